@@ -1,0 +1,114 @@
+// Rounds each prediction's miss to a whole number of steps, and checks what that rebuilds.
+//
+// The error limit rests on that check alone. The predictions and the size of a step only decide
+// how many cells pass it, and a cell that doesn't is stored whole.
+
+import ./cell { Cell }
+
+// What's stored for a cell. The codes from `first_steps` up stand for 0, -1, 1, -2, 2… steps.
+pub const whole: u32 = 0   // The cell's bit pattern is stored apart from the codes.
+pub const repeat: u32 = 1  // The cell is the same as the last one that was stored whole.
+const first_steps: u32 = 2
+
+// A code has to fit in 32 bits, so a larger miss than this is stored whole.
+const max_steps = 1 << 30
+
+pub type Quantizer<C: Cell> { limit: C.Number, pub readonly step: C.Number, markers: List<C> }
+
+pub fn Quantizer.new(max_error: F64, markers: [C]) -> Quantizer<C> {
+  require max_error >= 0.0
+
+  nearest = C.Number(max_error)
+  limit = if F64(nearest) > max_error { nearest.nextafter(0.0) } else { nearest }
+
+  // A step is a little under twice the limit, so that a miss of exactly half a step still passes.
+  // Those are common in a grid of whole numbers.
+  step = min(limit * (2.0 - 1.0 / 512.0), C.Number.max_value())
+  Quantizer { limit, step, markers }
+}
+
+// Gives each cell its code, and the value that the decoder will have for it. Returns whether any of
+// the codes is `whole`.
+pub simd fn Quantizer.quantize_run(
+  self,
+  wanted: [C],
+  predicted: [C],
+  edit codes: [u32],
+  edit rebuilt: [C],
+) -> Bool {
+  require predicted.size == wanted.size, codes.size == wanted.size, rebuilt.size == wanted.size
+
+  (limit, step) = (@limit, @step)
+  steps_per_unit = 1.0 / step
+  var has_whole = false
+  for k in 0..wanted.size {
+    steps = nearest_steps((wanted[k].number() - predicted[k].number()) * steps_per_unit)
+    candidate = add_steps(predicted[k], steps, step)
+    passes = candidate.is_same(wanted[k]) | is_near(candidate.number(), wanted[k].number(), limit)
+    codes[k] = if passes { to_code(steps) } else { whole }
+    rebuilt[k] = if passes { candidate } else { wanted[k] }
+    has_whole |= not passes
+  }
+
+  // Being near isn't enough for a marker, or for a real value that would turn into one.
+  for marker in @markers {
+    missing = marker.number()
+    for k in 0..wanted.size {
+      is_involved = (wanted[k].number() == missing) | (rebuilt[k].number() == missing)
+      is_spoiled = is_involved & (not rebuilt[k].is_same(wanted[k]))
+      codes[k] = if is_spoiled { whole } else { codes[k] }
+      rebuilt[k] = if is_spoiled { wanted[k] } else { rebuilt[k] }
+      has_whole |= is_spoiled
+    }
+  }
+
+  has_whole
+}
+
+// Rebuilds the cells from their codes. Returns whether any of the codes is `whole` or `repeat`,
+// since the caller has to fill in those cells.
+pub simd fn rebuild_run<C: Cell>(
+  step: C.Number,
+  predicted: [C],
+  codes: [u32],
+  edit rebuilt: [C],
+) -> Bool {
+  require codes.size == predicted.size, rebuilt.size == predicted.size
+
+  var has_whole = false
+  for k in 0..predicted.size {
+    rebuilt[k] = add_steps(predicted[k], from_code(codes[k]), step)
+    has_whole |= codes[k] < first_steps
+  }
+
+  has_whole
+}
+
+// Whether two floats are finite and within the limit of each other. The subtraction rounds, and
+// can round a distance that's just too large down to the limit, but never below it. So this has to
+// be `<` and not `<=`.
+inline fn is_near<N: Float + Ordered>(a: N, b: N, limit: N) -> Bool { (a - b).abs() < limit }
+
+// A miss that's too large, or isn't a number, gets no steps, and the check then decides its fate.
+inline fn nearest_steps<N: Float + Ordered>(miss: N) -> i32 {
+  steps = if miss.abs() <= N(max_steps) { miss.round_half_even() } else { 0.0 }
+  i32(steps.to_int_clamped(-max_steps, max_steps))
+}
+
+// With no steps the prediction is kept bit for bit, which is how a marker can be predicted.
+inline fn add_steps<C: Cell>(predicted: C, steps: i32, step: C.Number) -> C {
+  moved = C.from_number(predicted.number() + C.Number(steps) * step)
+  if steps == 0 { predicted } else { moved }
+}
+
+inline fn to_code(steps: i32) -> u32 {
+  claim from_code(result) == steps by bits
+  claim if -max_steps <= steps <= max_steps { result >= first_steps } by bits
+
+  ((u32.wrap(steps) <<% 1) ^ u32.wrap(steps >> 31)) +% first_steps
+}
+
+inline fn from_code(code: u32) -> i32 {
+  zigzag = code -% first_steps
+  i32.wrap((zigzag >> 1) ^ (u32(0) -% (zigzag & 1)))
+}

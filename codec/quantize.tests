@@ -1,0 +1,61 @@
+import math
+
+// Returns one cell's code and rebuilt value, having checked that the decoder would agree.
+fn quantize<C: Cell>(wanted: C, predicted: C, max_error: F64, markers: [C] = []) -> (u32, C) {
+  quantizer = Quantizer<C>.new(max_error, markers)
+  var codes = [u32(0)], rebuilt = [predicted], decoded = [predicted]
+  has_whole = quantizer.quantize_run([wanted], [predicted], edit codes, edit rebuilt)
+  expect has_whole == (codes[0] == whole)
+  expect rebuild_run(quantizer.step, [predicted], codes, edit decoded) == has_whole
+  expect rebuilt[0].is_same(if has_whole { wanted } else { decoded[0] })
+  (codes[0], rebuilt[0])
+}
+
+test "a miss is rounded to the nearest step" {
+  codes = [10.0, 9.2, 11.1, 7.9, 12.4].map(wanted => quantize(wanted, 10.0, 0.5).0)
+  expect codes == [2, 3, 4, 5, 6]
+}
+
+test "a miss of exactly the allowed error isn't stored whole" {
+  expect quantize(3.0, 2.5, 0.5).0 == 4
+}
+
+test "a cell is stored whole if the final rounding takes it past the limit" {
+  // Floats are 2 apart here. One step of 2.8 is near enough to 4, but it rounds to 2.
+  expect quantize(F32(16777220.0), F32(16777216.0), 1.4) == (whole, 16777220.0)
+}
+
+test "a distance that only rounds to the limit isn't near" { expect not is_near(1.0, -1e-30, 1.0) }
+
+test "the limit for 32-bit cells is never above the one that was asked for" {
+  expect F64(Quantizer<F32>.new(0.1, []).limit) < 0.1
+  expect Quantizer<F32>.new(1e300, []).limit == F32.max_value()
+  expect Quantizer<F32>.new(1e-300, []).limit == 0.0
+}
+
+test "a huge miss is stored whole" {
+  expect quantize(1e30, 0.0, 1.0) == (whole, 1e30)
+  expect quantize(F64.max_value(), -F64.max_value(), 1.0).0 == whole
+}
+
+test "with no error allowed, only the same bits will do" {
+  expect quantize(1.5, 1.5, 0.0).0 == 2
+  expect quantize(-0.0, 0.0, 0.0).0 == whole
+}
+
+test "a marker is kept exactly, and nothing else becomes one" {
+  expect quantize(-9999.0, -9999.0, 1.0, [-9999.0]) == (2, -9999.0)
+  expect quantize(-9999.0, -9998.9, 1.0, [7.0, -9999.0]) == (whole, -9999.0)
+  expect quantize(-9998.9, -9999.0, 1.0, [-9999.0, 7.0]) == (whole, -9998.9)
+}
+
+test "any 32-bit cell is rebuilt within the limit" (wanted: u32, predicted: u32, error: u32) {
+  max_error = F64(F32.from_bits(error % 0x7f80_0000))
+  (_, rebuilt) = quantize(wanted, predicted, max_error)
+  if wanted.number().is_finite() {
+    (a, b) = (F64(wanted.number()), F64(rebuilt.number()))
+    expect math.exact_sum([max(a, b), -min(a, b), -max_error]) <= 0.0
+  } else {
+    expect rebuilt == wanted
+  }
+}
