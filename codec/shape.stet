@@ -1,0 +1,75 @@
+// A grid's size, and the smaller grids that are its levels.
+
+// The number of cells along each axis. The cell at (i, j, k) is item `i + x * (j + y * k)`.
+pub data Shape { x: Size, y: Size, z: Size }
+
+// Halving stops at a grid of this many cells or fewer, which is the lattice.
+const max_lattice_cells = 8
+
+// Returns none if there are more cells than a list could hold.
+pub fn Shape.checked_count(self) -> Size? {
+  if @x == 0 or @y == 0 or @z == 0 { return 0 }
+  Size.of(try (try @x.checked_mul(@y)).checked_mul(@z))
+}
+
+pub fn Shape.count(self) -> Size { @checked_count() else panic("the shape is a real grid's") }
+
+// The grid of the cells whose coordinates are all even.
+pub fn Shape.halved(self) -> Shape { Shape { x: (@x + 1) / 2, y: (@y + 1) / 2, z: (@z + 1) / 2 } }
+
+// The same cells in the same order, with any axes of size 1 moved to where they cost least. Rows
+// along x are vectorized, and planes along z are shared among threads.
+pub fn Shape.packed(self) -> Shape {
+  match [@x, @y, @z].filter(size => size != 1) {
+    [x] => Shape { x, y: 1, z: 1 }
+    [x, z] => Shape { x, y: 1, z }
+    else => self
+  }
+}
+
+// Item n is the grid of every 2^n-th cell. The first is the whole grid, and the last is the
+// lattice.
+pub fn Shape.halvings(self) -> List<Shape> {
+  var shapes = List<Shape>(), current = self
+  while current.count() > max_lattice_cells {
+    shapes.push(current)
+    current = current.halved()
+  }
+
+  shapes.push(current)
+  shapes
+}
+
+// A box of evenly spaced cells in a larger grid's list.
+pub data View { shape: Shape, start: Size, x_stride: Size, y_stride: Size, z_stride: Size }
+
+// Views every cell of a grid that isn't empty.
+pub fn View.of(shape: Shape) -> View {
+  View { shape, start: 0, x_stride: 1, y_stride: shape.x, z_stride: shape.x * shape.y }
+}
+
+pub fn View.index(self, x: Size, y: Size, z: Size) -> Size {
+  @start + x * @x_stride + y * @y_stride + z * @z_stride
+}
+
+// An axis that's down to one cell keeps its stride, which would otherwise grow past any limit.
+pub fn View.halved(self) -> View {
+  View {
+    shape: @shape.halved(),
+    start: @start,
+    x_stride: if @shape.x > 1 { 2 * @x_stride } else { @x_stride },
+    y_stride: if @shape.y > 1 { 2 * @y_stride } else { @y_stride },
+    z_stride: if @shape.z > 1 { 2 * @z_stride } else { @z_stride },
+  }
+}
+
+pub fn View.gather<T: Copy>(self, cells: [T]) -> List<T> {
+  var gathered = List<T>()
+  for z in 0..@shape.z {
+    for y in 0..@shape.y {
+      for x in 0..@shape.x { gathered.push(cells[@index(x, y, z)]) }
+    }
+  }
+
+  gathered
+}
