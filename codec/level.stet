@@ -1,0 +1,107 @@
+// Encodes and decodes one level, with its slabs shared among threads. Slabs are cut by the level's
+// shape alone, so the bytes are the same on any number of cores.
+
+import parallel
+import ./cell { Cell }
+import ./quantize { Quantizer }
+import ./refine { Level, max_run }
+import ./shape { Shape, View }
+import ./slab
+
+// A slab is the fewest planes that have this many cells.
+const min_slab_cells = 1 << 17
+
+pub type DamagedSlab {}
+
+fn planes_per_slab(shape: Shape) -> Size { min_slab_cells.ceil_div(shape.x * shape.y) }
+
+pub fn slab_count(shape: Shape) -> Size { shape.z.ceil_div(planes_per_slab(shape)) }
+
+// The first plane of a slab. For the slab after the last, that's the end of the level.
+fn first_plane(shape: Shape, index: Size) -> Size { min(index * planes_per_slab(shape), shape.z) }
+
+// Where each slab starts in a list of the level's cells. If the list is empty, so is each part.
+fn slab_bounds(shape: Shape, list_size: Size) -> List<Int> {
+  List.filled_by(slab_count(shape) + 1, index => {
+    if list_size == 0 { 0 } else { first_plane(shape, index) * shape.x * shape.y }
+  })
+}
+
+// Returns the slabs that store the viewed cells. What the decoder will make of them is written to
+// `rebuilt`, unless that's empty.
+pub fn encode<C: Cell>(
+  level: Level<C>,
+  cells: [C],
+  view: View,
+  quantizer: Quantizer<C>,
+  edit rebuilt: [C],
+) -> List<List<u8>> {
+  require view.shape == level.shape
+
+  bounds = slab_bounds(level.shape, rebuilt.size)
+  parallel.map_parts(edit rebuilt, bounds, (index, edit planes) => {
+    encode_slab(level, index, cells, view, quantizer, edit planes)
+  })
+}
+
+fn encode_slab<C: Cell>(
+  level: Level<C>,
+  index: Size,
+  cells: [C],
+  view: View,
+  quantizer: Quantizer<C>,
+  edit planes: [C],
+) -> List<u8> {
+  var writer = slab.Writer.new()
+  var wanted = [cell.zero<C>(); max_run], codes = [u32(0); max_run]
+  (first, end) = (first_plane(level.shape, index), first_plane(level.shape, index + 1))
+  level.refine(first, end, edit planes, (run, predicted, edit rebuilt) => {
+    size = predicted.size
+    gather(cells[view.index(run.x, run.y, run.z)..], 2 * view.x_stride, edit wanted[..size])
+    has_whole = quantizer.quantize_run(wanted[..size], predicted, edit codes[..size], edit rebuilt)
+    writer.put_run(run.axis, codes[..size], wanted[..if has_whole { size } else { 0 }])
+  })
+
+  writer.finish()
+}
+
+simd fn gather<C: Cell>(cells: [C], stride: Size, edit gathered: [C]) {
+  // The finest level has seven cells in eight, and only a constant stride is vectorized.
+  if stride == 2 and 2 * gathered.size <= cells.size {
+    for k in 0..gathered.size { gathered[k] = cells[2 * k] }
+  } else {
+    for k in 0..gathered.size { gathered[k] = cells[stride * k] }
+  }
+}
+
+pub fn decode<C: Cell>(level: Level<C>, step: C.Number, slabs: [[u8]]) -> List<C> {
+  require slabs.size == slab_count(level.shape)
+
+  var cells = List.filled(level.shape.count(), cell.zero<C>())
+  bounds = slab_bounds(level.shape, cells.size)
+  parallel.parts(edit cells, bounds, (index, edit planes) => {
+    decode_slab(level, index, step, slabs[index], edit planes)
+  })
+
+  cells
+}
+
+fn decode_slab<C: Cell>(
+  level: Level<C>,
+  index: Size,
+  step: C.Number,
+  stored: [u8],
+  edit planes: [C],
+) {
+  var reader = slab.Reader.new(stored) else fail DamagedSlab {}
+  var buffer = [u32(0); max_run]
+  (first, end) = (first_plane(level.shape, index), first_plane(level.shape, index + 1))
+  level.refine(first, end, edit planes, (run, predicted, edit rebuilt) => {
+    edit codes = buffer[..predicted.size]
+    if not reader.read_codes(run.axis, edit codes) { fail DamagedSlab {} }
+    has_whole = quantize.rebuild_run(step, predicted, codes, edit rebuilt)
+    if has_whole and not reader.read_whole_cells(codes, edit rebuilt) { fail DamagedSlab {} }
+  })
+
+  if not reader.is_at_end() { fail DamagedSlab {} }
+}
