@@ -40,29 +40,31 @@ pub fn encode<C: Cell>(
 
   bounds = slab_bounds(level.shape, rebuilt.size)
   parallel.map_parts(edit rebuilt, bounds, (index, edit planes) => {
-    encode_slab(level, index, cells, view, quantizer, edit planes)
+    var writer = slab.Writer.new()
+    (first, end) = (first_plane(level.shape, index), first_plane(level.shape, index + 1))
+    encode_planes(level, first, end, cells, view, quantizer, edit writer, edit planes)
+    writer.finish()
   })
 }
 
-fn encode_slab<C: Cell>(
+// Adds the planes from `first` up to `end` to a slab.
+pub fn encode_planes<C: Cell>(
   level: Level<C>,
-  index: Size,
+  first: Size,
+  end: Size,
   cells: [C],
   view: View,
   quantizer: Quantizer<C>,
+  edit writer: slab.Writer,
   edit planes: [C],
-) -> List<u8> {
-  var writer = slab.Writer.new()
+) {
   var wanted = [cell.zero<C>(); max_run], codes = [u32(0); max_run]
-  (first, end) = (first_plane(level.shape, index), first_plane(level.shape, index + 1))
   level.refine(first, end, edit planes, (run, predicted, edit rebuilt) => {
     size = predicted.size
     gather(cells[view.index(run.x, run.y, run.z)..], 2 * view.x_stride, edit wanted[..size])
     has_whole = quantizer.quantize_run(wanted[..size], predicted, edit codes[..size], edit rebuilt)
     writer.put_run(run.axis, codes[..size], wanted[..if has_whole { size } else { 0 }])
   })
-
-  writer.finish()
 }
 
 simd fn gather<C: Cell>(cells: [C], stride: Size, edit gathered: [C]) {

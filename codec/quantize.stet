@@ -13,7 +13,11 @@ const first_steps: u32 = 2
 // A code has to fit in 32 bits, so a larger miss than this is stored whole.
 const max_steps = 1 << 30
 
-pub type Quantizer<C: Cell> { limit: C.Number, pub readonly step: C.Number, markers: List<C> }
+pub type Quantizer<C: Cell> {
+  limit: C.Number,
+  pub readonly step: C.Number,
+  pub readonly markers: List<C>,
+}
 
 pub fn Quantizer.new(max_error: F64, markers: [C]) -> Quantizer<C> {
   require max_error >= 0.0

@@ -63,6 +63,13 @@ pub fn View.halved(self) -> View {
   }
 }
 
+// The part of the view that starts at (x, y, z), and has the given shape.
+pub fn View.box(self, x: Size, y: Size, z: Size, shape: Shape) -> View {
+  require x + shape.x <= @shape.x, y + shape.y <= @shape.y, z + shape.z <= @shape.z
+
+  View { ..self, shape, start: @index(x, y, z) }
+}
+
 pub fn View.gather<T: Copy>(self, cells: [T]) -> List<T> {
   var gathered = List<T>()
   for z in 0..@shape.z {
