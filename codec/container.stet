@@ -1,0 +1,133 @@
+// The layout of a compressed grid. Fixed-width numbers are little-endian, varints are LEB128, and a
+// cell is its bit pattern in 4 or 8 bytes.
+//
+//   4 bytes    "GRDP"
+//   1 byte     the format's version, which is 1
+//   1 byte     the bits in a cell, 32 or 64
+//   3 varints  the shape: x, y and z
+//   8 bytes    the allowed error, as a 64-bit float
+//   8 bytes    the step, as a 64-bit float
+//   varint     the number of missing-value markers, and then those cells
+//   cells      the lattice, which is the last of `shape.packed().halvings()`
+//   levels     the other halvings, from coarse to fine. Each has a byte for its predictor (0 for
+//              linear and 1 for cubic), and then its slabs (slab.stet), each after a varint size
+//   4 bytes    the CRC-32C of all that comes before
+
+import crc
+import cursor
+import leb128
+import ./level
+import ./predict { Predictor }
+import ./shape { Shape }
+
+const magic = "GRDP"
+const version = 1
+const checksum_size = 4
+
+pub type FloatBits = Int where it == 32 or it == 64
+
+pub type Unreadable =
+  | not_a_grid                  // The bytes don't start as a compressed grid does.
+  | unknown_version(u8)         // They're in a format that this release doesn't know.
+  | damaged                     // They were changed, cut short or added to.
+  | wrong_precision(FloatBits)  // The cells have this many bits, and not those asked for.
+  | too_large(Shape)            // A grid of this shape is over the caller's limit.
+
+Unreadable is Shown {
+  fn text(self) -> Text {
+    match self {
+      :not_a_grid => "this isn't a compressed grid"
+      :unknown_version(found) => "the grid is in version {found} of the format, and not {version}"
+      :damaged => "the compressed grid is damaged"
+      :wrong_precision(bits) => "the grid has {bits}-bit cells, and has to be read as those"
+      :too_large(Shape { x, y, z }) => "a grid of {x} by {y} by {z} cells is more than max_bytes"
+    }
+  }
+}
+
+// The markers and the lattice are bit patterns.
+pub data Header {
+  float_bits: FloatBits,
+  shape: Shape,
+  max_error: F64,
+  step: F64,
+  markers: List<u64>,
+  lattice: List<u64>,
+}
+
+pub data StoredLevel { shape: Shape, predictor: Predictor, slabs: List<[u8]> }
+
+// The levels go from coarse to fine.
+pub data Contents { header: Header, levels: List<StoredLevel> }
+
+// Whether a number can be an allowed error or a step.
+pub fn is_distance(number: F64) -> Bool { number.is_finite() and number >= 0.0 }
+
+// To write a grid, call `begin`, then `add_level` for each level, and then `seal`.
+pub fn begin(header: Header) -> List<u8> {
+  var output = copy magic.bytes
+  output.extend([version, u8(header.float_bits)])
+  for side in [header.shape.x, header.shape.y, header.shape.z] {
+    leb128.put(edit output, u64(side))
+  }
+
+  output.put_le64(header.max_error.bits())
+  output.put_le64(header.step.bits())
+  leb128.put(edit output, u64(header.markers.size))
+  for pattern in header.markers + header.lattice {
+    output.extend(pattern.le_bytes()[..header.float_bits / 8])
+  }
+
+  output
+}
+
+pub fn add_level(edit output: List<u8>, predictor: Predictor, take slabs: List<List<u8>>) {
+  output.push(u8(Int(predictor)))
+  for stored in take slabs { cursor.put_length_prefixed(edit output, stored) }
+}
+
+pub fn seal(edit output: List<u8>) { output.put_le32(crc.crc32c(0, output)) }
+
+// Checks the checksum and finds the parts. It doesn't look inside the slabs.
+pub fn parse(bytes: [u8]) -> Contents fails Unreadable {
+  rest = bytes.strip_prefix(magic) else fail :not_a_grid
+  found = rest.first() else fail :damaged
+  if found != version { fail :unknown_version(found) }
+
+  end = bytes.size - checksum_size
+  body = bytes.slice(magic.size + 1, end) else fail :damaged
+  if crc.crc32c(0, bytes[..end]) != bytes.load_le32(end) { fail :damaged }
+  parse_body(body) catch cursor.Error(_) { fail :damaged }
+}
+
+fn parse_body(body: [u8]) -> Contents {
+  var input = cursor.new(body)
+  float_bits = FloatBits.of(input.u8()) else fail Unreadable.damaged
+  shape = Shape { x: input.varint_size(), y: input.varint_size(), z: input.varint_size() }
+  (max_error, step) = (F64.from_bits(input.le64()), F64.from_bits(input.le64()))
+  if shape.checked_count() is none or not is_distance(max_error) or not is_distance(step) {
+    fail Unreadable.damaged
+  }
+
+  marker_count = input.varint_size()
+  markers = read_patterns(edit input, marker_count, float_bits)
+  var shapes = shape.packed().halvings()
+  lattice_shape = shapes.pop() else panic("the halvings end with the lattice")
+  lattice = read_patterns(edit input, lattice_shape.count(), float_bits)
+
+  var levels = List<StoredLevel>()
+  for level_shape in reverse shapes {
+    predictor = Predictor.all.get(input.u8()) else fail Unreadable.damaged
+    var slabs = List<[u8]>()
+    for _ in 0..level.slab_count(level_shape) { slabs.push(input.length_prefixed()) }
+    levels.push(StoredLevel { shape: level_shape, predictor, slabs })
+  }
+
+  if not input.is_at_end() { fail Unreadable.damaged }
+  Contents { header: Header { float_bits, shape, max_error, step, markers, lattice }, levels }
+}
+
+fn read_patterns(edit input: cursor.Cursor, count: Size, float_bits: FloatBits) -> List<u64> {
+  stored = input.bytes(count * (float_bits / 8))
+  stored.chunks(float_bits / 8).map(pattern => pattern.load_le64_padded())
+}

@@ -1,0 +1,74 @@
+const header = Header {
+  float_bits: 32,
+  shape: Shape { x: 1, y: 3, z: 3 },
+  max_error: 0.5,
+  step: 1.0,
+  markers: [0xc61c_3c00],
+  lattice: [1, 2, 3, 4],
+}
+
+fn stored(first: Header = header) -> List<u8> {
+  var output = begin(first)
+  add_level(edit output, :cubic, [[7, 8]])
+  seal(edit output)
+  output
+}
+
+fn resealed(body: [u8]) -> List<u8> {
+  var output = copy body
+  seal(edit output)
+  output
+}
+
+test "the parts are found as they were written" {
+  bytes = stored()
+  contents = parse(bytes)
+  expect contents.header == header
+  [only] = contents.levels else panic("nine cells make one level")
+  expect only.shape == Shape { x: 3, y: 1, z: 3 } and only.predictor == :cubic
+  expect only.slabs.size == 1 and only.slabs[0] == [7, 8]
+}
+
+test "other files and other versions are told apart from damage" {
+  expect parse("") fails :not_a_grid
+  expect parse("CDF\u{1} and so on") fails :not_a_grid
+  expect parse("GRDP\u{2} and so on") fails :unknown_version(2)
+}
+
+test "a flipped bit, a lost end or an extra byte is noticed" {
+  bytes = stored()
+  for at in 5..bytes.size {
+    expect parse(bytes[..at - 1]) fails :damaged
+    for bit in 0..8 {
+      var flipped = copy bytes
+      flipped[at] ^= u8(1) << bit
+      expect parse(flipped) fails :damaged
+    }
+  }
+
+  expect parse(bytes + [0]) fails :damaged
+}
+
+test "a good checksum doesn't excuse an impossible layout" {
+  body = copy stored()[..stored().size - checksum_size]
+  expect parse(resealed(body[..each(5..body.size)])) fails :damaged
+  expect parse(resealed(body + [0])) fails :damaged
+
+  // These are the bits in a cell, and the predictor.
+  for at in [5, body.size - 4] {
+    var changed = copy body
+    changed[at] = 2
+    expect parse(resealed(changed)) fails :damaged
+  }
+}
+
+test "a good checksum doesn't excuse an impossible header" {
+  bad = each(
+    Header { ..header, step: F64.nan() },
+    Header { ..header, max_error: -1.0 },
+    Header { ..header, shape: Shape { x: 1 << 40, y: 1 << 40, z: 1 } },
+    Header { ..header, shape: Shape { x: 1 << 18, y: 1 << 18, z: 1 << 18 } },
+  )
+
+  expect parse(stored(bad)) fails :damaged
+}
