@@ -20,6 +20,8 @@ pub fn Shape.halved(self) -> Shape { Shape { x: (@x + 1) / 2, y: (@y + 1) / 2, z
 // The same cells in the same order, with any axes of size 1 moved to where they cost least. Rows
 // along x are vectorized, and planes along z are shared among threads.
 pub fn Shape.packed(self) -> Shape {
+  // An empty grid's other sides may be too long to multiply or loop over.
+  if @count() == 0 { return Shape { x: 0, y: 0, z: 0 } }
   match [@x, @y, @z].filter(size => size != 1) {
     [x] => Shape { x, y: 1, z: 1 }
     [x, z] => Shape { x, y: 1, z }
@@ -43,7 +45,7 @@ pub fn Shape.halvings(self) -> List<Shape> {
 // A box of evenly spaced cells in a larger grid's list.
 pub data View { shape: Shape, start: Size, x_stride: Size, y_stride: Size, z_stride: Size }
 
-// Views every cell of a grid that isn't empty.
+// Views every cell of a grid.
 pub fn View.of(shape: Shape) -> View {
   View { shape, start: 0, x_stride: 1, y_stride: shape.x, z_stride: shape.x * shape.y }
 }
@@ -61,6 +63,12 @@ pub fn View.halved(self) -> View {
     y_stride: if @shape.y > 1 { 2 * @y_stride } else { @y_stride },
     z_stride: if @shape.z > 1 { 2 * @z_stride } else { @z_stride },
   }
+}
+
+// The views whose shapes are `shape.halvings()`.
+pub fn View.halvings(self) -> List<View> {
+  var current = self
+  @shape.halvings().map(_ => replace(edit current, current.halved()))
 }
 
 // The part of the view that starts at (x, y, z), and has the given shape.

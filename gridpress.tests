@@ -1,0 +1,60 @@
+fn cube(side: Size) -> Shape { Shape { x: side, y: side, z: side } }
+
+fn waves(shape: Shape) -> List<F32> {
+  List.filled_by(shape.count(), i => {
+    (x, y, z) = (i % shape.x, i / shape.x % shape.y, i / shape.x / shape.y)
+    (F32(x) * 0.11).sin() * (F32(y) * 0.07).cos() + (F32(z) * 0.09).sin()
+  })
+}
+
+test "a smooth grid shrinks, and comes back within the limit" {
+  cells = waves(cube(40))
+  stored = compress(cells, cube(40), max_error: 1e-3)
+  expect stored.size < cells.size * 4 / 20
+
+  grid = decompress<F32>(stored)
+  expect grid.shape == cube(40) and grid.cells.size == cells.size
+  for i in 0..cells.size { expect (F64(grid.cells[i]) - cells[i]).abs() <= 1e-3 }
+}
+
+test "a grid describes itself" {
+  shape = Shape { x: 1, y: 30, z: 20 }
+  found = describe(compress(waves(shape), shape, 1e-5, missing: [-9999.0]))
+  expect found.shape == shape and found.float_bits == 32 and found.max_error == 1e-5
+  expect found.missing == [-9999.0]
+  expect found.predictors.size == 4 and found.predictors.last() == :cubic
+
+  level_grid = describe(compress([7.0; 125], cube(5), 0.1, missing: [1e300]))
+  expect level_grid.float_bits == 64 and level_grid.missing == [1e300]
+  expect level_grid.predictors == [:linear, :linear]
+}
+
+test "an empty grid keeps its shape" {
+  shape =
+    each(cube(0), Shape { x: 0, y: 1 << 50, z: 1 << 50 }, Shape { x: 1 << 50, y: 1 << 50, z: 0 })
+  expect decompress<F64>(compress<F64>([], shape, 1.0)) == Grid<F64> { shape, cells: [] }
+}
+
+test "a wrong shape or an impossible limit is refused" {
+  cells = [1.0; 8]
+  expect compress(
+    cells,
+    each(cube(0), cube(1), cube(3), cube(1 << 40)),
+    0.1,
+  ) fails :wrong_cell_count
+  expect compress(cells, cube(2), each(-0.1, F64.nan(), F64.infinity())) fails :invalid_max_error
+}
+
+test "cells have to be read at their own width, as floats or as bit patterns" {
+  stored = compress(waves(cube(6)), cube(6), 0.01)
+  expect decompress<F64>(stored) fails :wrong_precision(32)
+  expect decompress<u64>(stored) fails :wrong_precision(32)
+  expect decompress<u32>(stored).cells == decompress<F32>(stored).cells.map(x => x.bits())
+  expect compress(waves(cube(6)).map(x => x.bits()), cube(6), 0.01) == stored
+}
+
+test "a grid over the caller's limit is refused" {
+  stored = compress([0.0; 27], cube(3), 0.1)
+  expect decompress<F64>(stored, max_bytes: 27 * 8).cells.size == 27
+  expect decompress<F64>(stored, max_bytes: 27 * 8 - 1) fails :too_large(Shape { x: 3, .. })
+}
