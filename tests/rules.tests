@@ -1,0 +1,166 @@
+// Tests the promises in NOTES.md as a caller would, on grids that are meant to break them.
+
+import crc
+import gridpress { Shape }
+import math
+import random
+
+type Side = Int where 1 <= it <= 12
+
+type Field = waves | noise | whole_numbers | any_bits | near_markers | extremes | islands
+
+const markers = [-9999.0, 0.0, 1e20]
+
+// A quiet NaN with a payload, a signaling one, a negative one, and the infinities.
+const odd_32: [u32; 5] = [0x7fc0_1234, 0x7f80_0001, 0xffc0_0000, 0x7f80_0000, 0xff80_0000]
+
+const odd_64: [u64; 5] = [
+  0x7ff8_0000_0000_07a2,
+  0x7ff0_0000_0000_0001,
+  0xfff8_0000_0000_0000,
+  0x7ff0_0000_0000_0000,
+  0xfff0_0000_0000_0000,
+]
+
+// Makes a cell from its position, for floats whose largest value is `largest`.
+fn draw(field: Field, at: Size, largest: F64, edit rng: random.Rng) -> F64 {
+  wave = 20.0 * (F64(at) * 0.05).sin()
+  match field {
+    :waves => wave
+    :noise => 1000.0 + rng.normal()
+    :whole_numbers => F64(rng.below(7))
+    :any_bits => rng.normal().ldexp(rng.between(-150, 120))
+    :near_markers => markers[at / 40 % 3] + F64(rng.below(3) - 1) * rng.float() * 0.01
+    :extremes => [largest, -largest, largest * 0.9, 1e-45, 5e-324, -0.0][rng.below(6)]
+    :islands => if wave > 5.0 { markers[0] } else if wave < -15.0 { F64.nan() } else { wave }
+  }
+}
+
+// Compares by exact arithmetic, so that the test can't share a rounding with the code.
+fn is_within(a: F64, b: F64, max_error: F64) -> Bool {
+  a.is_finite() and b.is_finite() and math.exact_sum([max(a, b), -min(a, b), -max_error]) <= 0.0
+}
+
+fn expect_rules<P: Equal + Shown + Plain>(
+  given: [P],
+  returned: [P],
+  number: fn(P) -> F64,
+  missing: [P],
+  max_error: F64,
+) {
+  missing_numbers = missing.map(pattern => number(pattern))
+  expect returned.size == given.size
+  for i, pattern in given {
+    (before, after) = (number(pattern), number(returned[i]))
+    if max_error == 0.0 or not before.is_finite() or missing_numbers.has(before) {
+      expect returned[i] == pattern
+    } else {
+      expect is_within(before, after, max_error) and not missing_numbers.has(after)
+    }
+  }
+}
+
+fn expect_rules_at_both_widths(
+  shape: Shape,
+  field: Field,
+  max_error: F64,
+  marker_count: Size,
+  seed: u32,
+) {
+  var rng = random.new(seed)
+  (count, listed) = (shape.x * shape.y * shape.z, markers[..marker_count])
+  var narrow = List.filled_by(count, i => F32(draw(field, i, F32.max_value(), edit rng)).bits())
+  var wide = List.filled_by(count, i => draw(field, i, F64.max_value(), edit rng).bits())
+  for _ in 0..rng.below(count / 10 + 2) {
+    at = rng.below(count)
+    (narrow[at], wide[at]) = (odd_32[rng.below(5)], odd_64[rng.below(5)])
+  }
+
+  missing_32 = listed.map(marker => F32(marker).bits())
+  back_32 = gridpress.decompress<u32>(gridpress.compress(narrow, shape, max_error, missing_32))
+  expect back_32.shape == shape
+  expect_rules(narrow, back_32.cells, bits => F64(F32.from_bits(bits)), missing_32, max_error)
+
+  missing_64 = listed.map(marker => marker.bits())
+  back_64 = gridpress.decompress<u64>(gridpress.compress(wide, shape, max_error, missing_64))
+  expect back_64.shape == shape
+  expect_rules(wide, back_64.cells, bits => F64.from_bits(bits), missing_64, max_error)
+}
+
+// From none at all, through a float's own spacing near 1000, to more than any float.
+const limits = [0.0, 5e-324, 1e-44, 1e-13, 1e-9, 5e-5, 1e-4, 0.004, 0.5, 1e4, 3e38, 1.7e308]
+
+test "every cell comes back as promised" (x: Side, y: Side, z: Side, field: Field, seed: u32) {
+  var rng = random.new(seed)
+  max_error = limits[rng.below(limits.size)]
+  expect_rules_at_both_widths(Shape { x, y, z }, field, max_error, rng.below(4), seed)
+}
+
+test "every kind of field, at every limit" {
+  shape = Shape { x: 37, y: 5, z: 4 }
+  expect_rules_at_both_widths(shape, each(Field.all), each(limits), each(0, 1, 3), 1)
+}
+
+test "long, flat and thin grids" {
+  (x, y, z) = each((2500, 1, 1), (1, 1, 2500), (1, 1026, 3), (1025, 2, 2), (2, 2, 600), (3, 700, 2))
+  expect_rules_at_both_widths(Shape { x, y, z }, :islands, 0.004, 1, 2)
+}
+
+test "plain floats keep their markers too" {
+  cells: List<F32> = [1.0, F32.nan(), 1e20, -F32.infinity(), 2.0, 1e20, 3.0, 4.0, 1e20, F32.nan()]
+  stored = gridpress.compress(cells, Shape { x: 5, y: 2, z: 1 }, 1e19, missing: [1e20])
+  returned = gridpress.decompress<F32>(stored).cells.map(x => x.bits())
+  given = cells.map(x => x.bits())
+  expect_rules(given, returned, bits => F64(F32.from_bits(bits)), [F32(1e20).bits()], 1e19)
+}
+
+test "cells that can't be predicted take little more than their own size" {
+  var rng = random.new(3)
+  cells = List.filled_by(30 * 30 * 30, _ => u32.wrap(rng.next()))
+  stored = gridpress.compress(cells, Shape { x: 30, y: 30, z: 30 }, each(0.0, 1e-30, 1.0))
+  expect stored.size <= cells.size * 4 * 101 / 100
+}
+
+// It has every part of the format: markers, several levels, large codes, and whole cells.
+fn small_file() -> List<u8> {
+  var rng = random.new(4)
+  cells = List.filled_by(7 * 5 * 4, i => F32(draw(:islands, 3 * i, 0.0, edit rng)))
+  gridpress.compress(cells, Shape { x: 7, y: 5, z: 4 }, 0.01, missing: [-9999.0])
+}
+
+test "any changed byte is refused" {
+  stored = small_file()
+  for at in 0..stored.size {
+    var changed = copy stored
+    changed[at] ^= u8(1) << (at % 8)
+    expect gridpress.decompress<F32>(changed) fails _
+    expect gridpress.decompress<F32>(stored[..at]) fails _
+  }
+}
+
+// Damages a file as an attacker would, with a checksum to match.
+fn expect_no_crash(stored: [u8], changes: [(Int, u8)]) {
+  var forged = copy stored[..stored.size - 4]
+  for (at, byte) in changes { forged[at % forged.size] = byte }
+  forged.put_le32(crc.crc32c(0, forged))
+  grid = gridpress.decompress<F32>(forged) catch _ { return }
+  expect grid.cells.size == grid.shape.x * grid.shape.y * grid.shape.z
+}
+
+test "no one forged byte crashes the decoder" {
+  stored = small_file()
+  for at, byte in stored {
+    for forged in [0, 0xff, byte ^ 1, byte ^ 0x10, byte ^ 0x80] {
+      expect_no_crash(stored, [(at, forged)])
+    }
+  }
+}
+
+test "several forged bytes don't crash the decoder" (seed: u32) {
+  var rng = random.new(seed)
+  stored = small_file()
+  for _ in 0..20 {
+    changes = List.filled_by(1 + rng.below(3), _ => (rng.below(stored.size), u8.wrap(rng.next())))
+    expect_no_crash(stored, changes)
+  }
+}
