@@ -10,7 +10,7 @@
 pub module
 
 import system
-import ./codec/cell { Cell }
+import ./codec/cell
 import ./codec/container { Header }
 import ./codec/level
 import ./codec/predict
@@ -20,6 +20,9 @@ import ./codec/sample
 import ./codec/shape as shapes { View }
 
 pub type FloatBits = container.FloatBits
+
+// F32, F64, u32 and u64 are cells.
+pub trait Cell = cell.Cell
 
 pub type Shape = shapes.Shape
 pub type Predictor = predict.Predictor
