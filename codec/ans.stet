@@ -207,16 +207,19 @@ simd fn encode_block(tokens: [u8], encoding: EncodingTable, edit buffer: [u8]) -
   }
 
   output.flush(edit buffer)
+
+  // In an array, the states would be kept in a vector register, which takes twice as long.
+  var first = states[0], second = states[1], third = states[2], fourth = states[3]
   while at >= lanes {
     at -= lanes
-    for lane in reverse 0..lanes {
-      encoding.retreat(edit states[lane], tokens[at + lane], edit output)
-    }
-
+    encoding.retreat(edit fourth, tokens[at + 3], edit output)
+    encoding.retreat(edit third, tokens[at + 2], edit output)
+    encoding.retreat(edit second, tokens[at + 1], edit output)
+    encoding.retreat(edit first, tokens[at], edit output)
     output.flush(edit buffer)
   }
 
-  for lane in reverse 0..lanes { output.prepend(states[lane], encoding.log) }
+  for state in [fourth, third, second, first] { output.prepend(state, encoding.log) }
   output.prepend(1, 1)
   output.prepend(0, -output.count & 7)
   output.flush(edit buffer)
@@ -225,7 +228,7 @@ simd fn encode_block(tokens: [u8], encoding: EncodingTable, edit buffer: [u8]) -
 
 inline fn EncodingTable.retreat(self, edit state: Int, token: u8, edit output: BackwardBits) {
   rule = @rules[Int(token)]
-  width = (state + rule.width_bias) >> 16
+  width = ((state + rule.width_bias) >> 16) & 15  // It always fits, and the mask saves a guard.
   output.prepend(state, width)
   state = @states_by_rank[(state >> width) + rule.rank_bias]
 }

@@ -9,6 +9,8 @@
 
 import ./cell { Cell }
 
+const block_size = 16
+
 pub type Predictor = linear | cubic
 
 // The neighbors of a run of cells. Item k of each slice belongs to the run's cell k.
@@ -20,62 +22,92 @@ pub simd fn predict_run<C: Cell>(
   markers: [C],
   edit predicted: [C],
 ) {
-  // A loop over the markers can't be vectorized, so the usual counts have loops of their own.
-  match markers {
-    [] => predict_each(predictor, neighbors, edit predicted, n => n.is_finite())
-    [marker] => {
-      missing = marker.number()
-      predict_each(predictor, neighbors, edit predicted, n => n.is_finite() & (n != missing))
+  size = predicted.size
+  if size < block_size {
+    for at in 0..size {
+      predict_block<C, 1>(predictor, neighbors, at, markers, edit predicted)
     }
-    else => predict_each(predictor, neighbors, edit predicted, n => {
-      n.is_finite() and markers.all(marker => n != marker.number())
-    })
+
+    return
+  }
+
+  // The last block overlaps the one before, so that no cells are left over.
+  for start in 0..size by block_size {
+    at = min(start, size - block_size)
+    predict_block<C, block_size>(predictor, neighbors, at, markers, edit predicted)
   }
 }
 
-inline fn predict_each<C: Cell>(
+// Predicts the n cells from `at` on.
+inline fn predict_block<C: Cell, n>(
   predictor: Predictor,
   neighbors: Neighbors<C>,
+  at: Size,
+  markers: [C],
   edit predicted: [C],
-  is_known: fn(C.Number) -> Bool,
 ) {
-  size = predicted.size
-  far_before = neighbors.far_before[..size]
-  before = neighbors.before[..size]
-  after = neighbors.after[..size]
-  far_after = neighbors.far_after[..size]
-  is_cubic = predictor is :cubic
-  for k in 0..size {
-    (a, b) = (far_before[k].number(), before[k].number())
-    (c, d) = (after[k].number(), far_after[k].number())
-    (has_a, has_b, has_c, has_d) = (is_known(a), is_known(b), is_known(c), is_known(d))
-
-    // How much the line through each pair of neighbors rises as it comes toward the cell.
-    rise_before = if has_a { b - a } else { 0.0 }
-    rise_after = if has_d { c - d } else { 0.0 }
-
-    // With a far neighbor on just one side, the curve is the parabola through the three.
-    bend = if has_a & has_d {
-      (rise_before + rise_after) * 0.0625
-    } else if has_a {
-      (rise_before + (b - c)) * 0.125
-    } else if has_d {
-      (rise_after + (c - b)) * 0.125
-    } else {
-      0.0
-    }
-
-    middle = b * 0.5 + c * 0.5
-    between = if is_cubic { middle + bend } else { middle }
-    number = if has_b & has_c {
-      between
-    } else if has_b {
-      b + rise_before * 0.5
-    } else {
-      c + rise_after * 0.5
-    }
-
-    // A cell between two unknown ones is probably the same marker, so the inside of a hole is free.
-    predicted[k] = if has_b | has_c { C.from_number(number) } else { before[k] }
+  before = neighbors.before[at..at + n]
+  var a = numbers<C, n>(neighbors.far_before[at..at + n]), b = numbers<C, n>(before)
+  var c = numbers<C, n>(neighbors.after[at..at + n])
+  var d = numbers<C, n>(neighbors.far_after[at..at + n])
+  for marker in markers {
+    hide(marker.number(), edit a)
+    hide(marker.number(), edit b)
+    hide(marker.number(), edit c)
+    hide(marker.number(), edit d)
   }
+
+  // Most cells are far from any edge or hole, and this short form of `interpolate` does for them.
+  // The curve is only finite if all four neighbors are.
+  edit results = predicted[at..at + n]
+  var has_unknown = false
+  for k in 0..n {
+    middle = b[k] * 0.5 + c[k] * 0.5
+    curve = middle + ((b[k] - a[k]) + (c[k] - d[k])) * 0.0625
+    results[k] = C.from_number(if predictor is :cubic { curve } else { middle })
+    has_unknown |= not curve.is_finite()
+  }
+
+  if not has_unknown { return }
+  for k in 0..n {
+    // A cell between two unknown ones is probably the same marker, so the inside of a hole is free.
+    interpolated = C.from_number(interpolate(predictor, a[k], b[k], c[k], d[k]))
+    results[k] = if b[k].is_finite() | c[k].is_finite() { interpolated } else { before[k] }
+  }
+}
+
+inline fn numbers<C: Cell, n>(cells: [C]) -> [C.Number; n] {
+  var row = [C.Number(0); n]
+  for k in 0..n { row[k] = cells[k].number() }
+  row
+}
+
+inline fn hide<N: Float + Ordered, n>(marker: N, edit row: [N; n]) {
+  for k in 0..n {
+    row[k] = if row[k] == marker { N.nan() } else { row[k] }
+  }
+}
+
+// Takes the four neighbors in order, and uses those that are finite.
+inline fn interpolate<N: Float + Ordered>(predictor: Predictor, a: N, b: N, c: N, d: N) -> N {
+  // How much the line through each pair of neighbors rises as it comes toward the cell.
+  (has_a, has_d) = (a.is_finite(), d.is_finite())
+  rise_before = if has_a { b - a } else { 0.0 }
+  rise_after = if has_d { c - d } else { 0.0 }
+
+  // With a far neighbor on just one side, the curve is the parabola through the three.
+  bend = if has_a & has_d {
+    (rise_before + rise_after) * 0.0625
+  } else if has_a {
+    (rise_before + (b - c)) * 0.125
+  } else if has_d {
+    (rise_after + (c - b)) * 0.125
+  } else {
+    0.0
+  }
+
+  middle = b * 0.5 + c * 0.5
+  between = if predictor is :cubic { middle + bend } else { middle }
+  one_sided = if b.is_finite() { b + rise_before * 0.5 } else { c + rise_after * 0.5 }
+  if b.is_finite() & c.is_finite() { between } else { one_sided }
 }

@@ -52,3 +52,21 @@ test "inside a hole, a NaN's payload is carried on" {
 test "the largest floats don't overflow where they're level" {
   expect predict(each(Predictor.all), [F32.max_value(); 4]) == F32.max_value()
 }
+
+test "a cell gets the same prediction in a block as by itself" (picks: [u8; 43], size: u8) {
+  choices = [1.0, 2.5, -7.0, 0.1, 0.3, 1e308, -1e308, 11.0, 12.0, 13.0, -9999.0, 1e20, nan]
+  line = picks.map(pick => choices[Int(pick) % choices.size].bits())
+  markers = [(-9999.0).bits(), 1e20.bits()]
+  neighbors = Neighbors {
+    far_before: line,
+    before: line[1..],
+    after: line[2..],
+    far_after: line[3..],
+  }
+
+  for predictor in Predictor.all {
+    var predicted = List.filled(block_size + size % 25, u64(0))
+    predict_run(predictor, neighbors, markers, edit predicted)
+    for k, found in predicted { expect found == predict(predictor, line[k..k + 4], markers) }
+  }
+}
