@@ -60,7 +60,7 @@ pub fn compress<C: Cell>(cells: [C], shape: Shape, max_error: F64, missing: [C] 
   if shape.checked_count() != cells.size { fail :wrong_cell_count }
   if not container.is_distance(max_error) { fail :invalid_max_error }
 
-  quantizer = Quantizer<C>.new(max_error, missing)
+  quantizer = Quantizer<C>.new(max_error, missing, cells)
   var views = View.of(shape.packed()).halvings()
   lattice = views.pop() else panic("the halvings end with the lattice")
   var coarse = lattice.gather(cells)

@@ -58,3 +58,10 @@ test "a grid over the caller's limit is refused" {
   expect decompress<F64>(stored, max_bytes: 27 * 8).cells.size == 27
   expect decompress<F64>(stored, max_bytes: 27 * 8 - 1) fails :too_large(Shape { x: 3, .. })
 }
+
+test "a limit near a float's own precision still shrinks the grid" {
+  // Floats are 3e-5 apart here. If the step ignored that, many cells would be stored whole.
+  cells = waves(cube(40)).map(wave => 290.0 + wave)
+  expect compress(cells, cube(40), max_error: each(0.0, 1e-6, 2.9e-5, 6e-5)).size
+    < cells.size * 4 / 9
+}

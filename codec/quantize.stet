@@ -19,16 +19,47 @@ pub type Quantizer<C: Cell> {
   pub readonly markers: List<C>,
 }
 
-pub fn Quantizer.new(max_error: F64, markers: [C]) -> Quantizer<C> {
+// The step is chosen to suit `cells`, if they're given.
+pub fn Quantizer.new(max_error: F64, markers: [C], cells: [C] = []) -> Quantizer<C> {
   require max_error >= 0.0
 
   nearest = C.Number(max_error)
   limit = if F64(nearest) > max_error { nearest.nextafter(0.0) } else { nearest }
+  (narrow_gap, wide_gap) = float_gaps(cells, markers)
+  Quantizer { limit, step: choose_step(limit, narrow_gap, wide_gap), markers }
+}
 
+// The gaps are the distances between neighboring floats, at the grid's small and large values.
+fn choose_step<N: Float + Ordered>(limit: N, narrow_gap: N, wide_gap: N) -> N {
   // A step is a little under twice the limit, so that a miss of exactly half a step still passes.
   // Those are common in a grid of whole numbers.
-  step = min(limit * (2.0 - 1.0 / 512.0), C.Number.max_value())
-  Quantizer { limit, step, markers }
+  longest = min(limit * (2.0 - 1.0 / 512.0), N.max_value())
+
+  // The final rounding can move a cell by half a gap, so leave room for that. But it can't do worse
+  // than double the error, so a step as short as the limit is always enough.
+  with_room = max(min(longest, limit + (limit - wide_gap)), limit)
+
+  // A limit that's under the gap calls for the exact cell, and steps of one gap can reach that.
+  max(with_room, narrow_gap)
+}
+
+// Estimates the gaps from a few cells, and disregards the smallest and largest twentieth of those.
+// It returns zeros if none of them is an ordinary value.
+fn float_gaps<C: Cell>(cells: [C], markers: [C]) -> (C.Number, C.Number) {
+  var magnitudes = List<C.Number>()
+  for n in 0..min(cells.size, 1000) {
+    // Multiples of the golden ratio don't line up with the grid's rows, as every n-th cell could.
+    fraction = u32(n) *% 0x9e37_79b9
+    number = cells[Int((i128(cells.size) * fraction) >> 32)].number()
+    is_marker = markers.any(marker => marker.number() == number)
+    if number.is_finite() and number != 0.0 and not is_marker { magnitudes.push(number.abs()) }
+  }
+
+  if magnitudes.is_empty() { return (0.0, 0.0) }
+  magnitudes.sort()
+  small = magnitudes[magnitudes.size / 20]
+  large = magnitudes[magnitudes.size - 1 - magnitudes.size / 20]
+  (small - small.nextafter(0.0), large - large.nextafter(0.0))
 }
 
 // Gives each cell its code, and the value that the decoder will have for it. Returns whether any of

@@ -59,3 +59,17 @@ test "any 32-bit cell is rebuilt within the limit" (wanted: u32, predicted: u32,
     expect rebuilt == wanted
   }
 }
+
+test "a step only feels the gaps when they're near the limit" {
+  expect choose_step(1.0, 0.0, 1e-9) == 2.0 - 1.0 / 512.0
+  expect choose_step(1.0, 0.125, 0.25) == 1.75
+  expect choose_step(1.0, 0.125, 8.0) == 1.0
+  expect choose_step(1.0, 4.0, 8.0) == 4.0
+  expect choose_step(0.0, 0.0, 0.0) == 0.0
+}
+
+test "the gaps are those of the ordinary cells" {
+  cells = List.filled_by(5000, i => [F32(3.0), 300.0, 0.0, F32.nan(), 1e20][i % 5])
+  expect float_gaps(cells, [1e20]) == (2.0 * F32.epsilon(), 256.0 * F32.epsilon())
+  expect float_gaps([F64.infinity(), 0.0], []) == (0.0, 0.0)
+}
