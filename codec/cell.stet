@@ -16,6 +16,7 @@ pub trait Cell: Plain {
 
   // Whether the bit patterns are equal. It doesn't widen them, which would halve a loop's lanes.
   is_same(self, other: Self) -> Bool uses nothing
+    claim result == identical(self, other)
 }
 
 pub F32 is Cell {

@@ -73,10 +73,26 @@ pub simd fn Quantizer.quantize_run(
 ) -> Bool {
   require predicted.size == wanted.size, codes.size == wanted.size, rebuilt.size == wanted.size
 
+  claim every k in 0..wanted.size { is_faithful(wanted[k], rebuilt[k], @limit, @markers) }
+
+  // What was checked is what `rebuild_run` makes of the code, or else the cell that's stored whole.
+  claim every k in 0..wanted.size {
+    is_decoded(wanted[k], predicted[k], codes[k], rebuilt[k], @step)
+  }
+
+  claim if not result {
+    every code in codes { code != whole }
+  }
+
   (limit, step) = (@limit, @step)
   steps_per_unit = 1.0 / step
   var has_whole = false
   for k in 0..wanted.size {
+    invariant every i in 0..k { is_faithful(wanted[i], rebuilt[i], limit, []) }
+    invariant every i in 0..k {
+      is_decoded(wanted[i], predicted[i], codes[i], rebuilt[i], step)
+    }
+
     steps = nearest_steps((wanted[k].number() - predicted[k].number()) * steps_per_unit)
     candidate = add_steps(predicted[k], steps, step)
     passes = candidate.is_same(wanted[k]) | is_near(candidate.number(), wanted[k].number(), limit)
@@ -86,9 +102,15 @@ pub simd fn Quantizer.quantize_run(
   }
 
   // Being near isn't enough for a marker, or for a real value that would turn into one.
-  for marker in @markers {
+  for m, marker in @markers {
+    invariant every i in 0..wanted.size { is_faithful(wanted[i], rebuilt[i], limit, @markers[..m]) }
+
     missing = marker.number()
     for k in 0..wanted.size {
+      invariant every i in 0..wanted.size {
+        is_faithful(wanted[i], rebuilt[i], limit, @markers[..if i < k { m + 1 } else { m }])
+      }
+
       is_involved = (wanted[k].number() == missing) | (rebuilt[k].number() == missing)
       is_spoiled = is_involved & (not rebuilt[k].is_same(wanted[k]))
       codes[k] = if is_spoiled { whole } else { codes[k] }
@@ -100,6 +122,28 @@ pub simd fn Quantizer.quantize_run(
   has_whole
 }
 
+// Whether a cell may come back as `rebuilt`. Only an ordinary value may change, and only into
+// another that's near it.
+spec fn is_faithful<C: Cell>(wanted: C, rebuilt: C, limit: C.Number, markers: [C]) -> Bool {
+  (a, b) = (wanted.number(), rebuilt.number())
+  identical(rebuilt, wanted)
+    or (a.is_finite()
+      and b.is_finite()
+      and (b - a).abs() < limit
+      and every marker in markers { a != marker.number() and b != marker.number() })
+}
+
+spec fn is_decoded<C: Cell>(
+  wanted: C,
+  predicted: C,
+  code: u32,
+  rebuilt: C,
+  step: C.Number,
+) -> Bool {
+  if code == whole { return identical(rebuilt, wanted) }
+  code >= first_steps and identical(rebuilt, add_steps(predicted, from_code(code), step))
+}
+
 // Rebuilds the cells from their codes. Returns whether any of the codes is `whole` or `repeat`,
 // since the caller has to fill in those cells.
 pub simd fn rebuild_run<C: Cell>(
@@ -109,6 +153,10 @@ pub simd fn rebuild_run<C: Cell>(
   edit rebuilt: [C],
 ) -> Bool {
   require codes.size == predicted.size, rebuilt.size == predicted.size
+
+  claim every k in 0..codes.size {
+    identical(rebuilt[k], add_steps(predicted[k], from_code(codes[k]), step))
+  }
 
   var has_whole = false
   for k in 0..predicted.size {
