@@ -1,3 +1,5 @@
+import random
+
 fn cube(side: Size) -> Shape { Shape { x: side, y: side, z: side } }
 
 fn waves(shape: Shape) -> List<F32> {
@@ -64,4 +66,20 @@ test "a limit near a float's own precision still shrinks the grid" {
   cells = waves(cube(40)).map(wave => 290.0 + wave)
   expect compress(cells, cube(40), max_error: each(0.0, 1e-6, 2.9e-5, 6e-5)).size
     < cells.size * 4 / 9
+}
+
+test "each level is stored with the predictor that was cheaper for it" (seed: u32) {
+  // Waves that are smooth at the fine levels are noise at the coarse ones, so both predictors win.
+  var rng = random.new(seed)
+  (shape, noise) = (Shape { x: 33, y: 12, z: 9 }, F32(10.0.powi(-rng.below(7))))
+  cells = waves(shape).map(wave => (4.0 * wave).sin() + noise * F32(rng.normal()))
+  stored = compress(cells, shape, max_error: 1e-4)
+  (returned, levels) = (decompress<F32>(stored).cells, container.parse(stored).levels)
+  for depth, found in levels.reversed() {
+    view = View.of(shape).halvings()[depth]
+    costs =
+      sample.costs(cells, view, view.halved().gather(returned), Quantizer.new(1e-4, [], cells))
+    expect 8 * found.slabs[0].size == min(costs.linear, costs.cubic)
+    expect (found.predictor == :linear) == (costs.linear <= costs.cubic)
+  }
 }
