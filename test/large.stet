@@ -1,0 +1,36 @@
+// Takes a grid of 16 million cells through the built package, on real threads and vector
+// instructions, and checks every cell.
+
+import gridpress { Shape }
+
+const land: F32 = 9.96921e36
+const shape = Shape { x: 1100, y: 121, z: 126 }
+
+fn value(at: Int) -> u32 {
+  (x, y, z) = (F32(at % shape.x), F32(at / shape.x % shape.y), F32(at / shape.x / shape.y))
+  wave = (x * 0.05).sin() * (y * 0.08).cos() + (z * 0.11).sin()
+  if at % 100_003 == 0 { return 0x7f80_0000 + u32(at % 7) }  // An infinity, or a signaling NaN.
+  (if wave > 1.2 { land } else { 280.0 + 10.0 * wave }).bits()
+}
+
+fn main() -> u8 {
+  cells = List.filled_by(shape.x * shape.y * shape.z, value)
+  for (max_error, min_ratio) in [(0.05, 200), (1e-4, 20), (0.0, 10)] {
+    stored = gridpress.compress(cells, shape, max_error, missing: [land.bits()])
+    returned = gridpress.decompress<u32>(stored).cells
+    ratio = 4 * cells.size / stored.size
+    Console.print("within {max_error}: {ratio} to 1")
+    if ratio < min_ratio or returned.size != cells.size { return 1 }
+
+    for at, bits in cells {
+      (before, after) = (F64(F32.from_bits(bits)), F64(F32.from_bits(returned[at])))
+      is_ordinary = before.is_finite() and bits != land.bits()
+      if returned[at] != bits and not (is_ordinary and (after - before).abs() <= max_error) {
+        Log.line("cell {at} was {before}, and came back as {after}")
+        return 1
+      }
+    }
+  }
+
+  0
+}
