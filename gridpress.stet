@@ -19,12 +19,11 @@ import ./codec/refine { Level }
 import ./codec/sample
 import ./codec/shape as shapes { View }
 
-pub type FloatBits = container.FloatBits
-
 // F32, F64, u32 and u64 are cells.
 pub trait Cell = cell.Cell
 
 pub type Shape = shapes.Shape
+pub type FloatBits = container.FloatBits
 pub type Predictor = predict.Predictor
 pub type Unreadable = container.Unreadable
 
@@ -46,7 +45,7 @@ pub data Grid<C: Cell> { shape: Shape, cells: List<C> }
 // What a compressed grid says about itself.
 pub data Description {
   shape: Shape,
-  float_bits: container.FloatBits,
+  float_bits: FloatBits,
   max_error: F64,
   missing: List<F64>,
   predictors: List<Predictor>,  // One for each level, from coarse to fine.

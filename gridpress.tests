@@ -83,3 +83,11 @@ test "each level is stored with the predictor that was cheaper for it" (seed: u3
     expect (found.predictor == :linear) == (costs.linear <= costs.cubic)
   }
 }
+
+test "a failure says what to change" {
+  expect "{InvalidInput.invalid_max_error}"
+    == "max_error has to be a finite number that's 0 or more"
+  expect "{Unreadable.too_large(cube(3))}" == "a grid of 3 by 3 by 3 cells is more than max_bytes"
+  expect "{Unreadable.wrong_precision(64)}"
+    == "the grid has 64-bit cells, and has to be read as those"
+}
