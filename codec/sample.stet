@@ -90,6 +90,8 @@ fn regions(shape: Shape) -> List<Region> {
 fn span(size: Size, fraction: u32) -> (Size, Size) {
   require size > 0
 
+  claim result.1 > 0 and result.0 + result.1 <= size
+
   boxes = (size - 1).ceil_div(box_pitch)
   start = Int((i128(boxes) * fraction) >> 32) * box_pitch
   (start, min(size - start, box_pitch + 1))
