@@ -16,3 +16,18 @@ SPEC.md is silent on these. Each says what the package does for now.
 4. Each level uses the predictor that cost the fewest bits on its sample, and linear on a tie.
 5. A damaged file is refused. It doesn't crash my program or pass for a grid.
 6. Working memory stays near one grid, whatever the grid's shape.
+
+## Other rules
+- The lattice is what's left after halving every axis until there are at most 8 cells. It's stored whole.
+- A level of up to 65,536 cells is its own sample. A larger one's is boxes of 17 cells a side, which
+  add up to 1 cell in 128, or 65,536 if that's more. So on the level as a whole, the other predictor
+  may now and then have been cheaper.
+- A sample's cost is the size that it's really stored in, with its tables and its padding to whole
+  bytes. Costs that come to the same number of bytes are a tie.
+- Beside an edge or a hole, both predictors use the neighbors that there are: a parabola in place of
+  a cubic, and with just one side to go by, the line through that side.
+- Markers are matched by value, so listing 0 makes -0 one too. Each still keeps its own bits.
+- With a limit above 0, a zero's sign may change, as any other ordinary cell may.
+- A grid may have a side of 0 or 1. An empty one keeps its shape.
+- The same cells give the same bytes on any number of cores, and as floats or as bit patterns.
+- A 32-bit grid can't be read as 64-bit cells, or the other way round.
