@@ -69,9 +69,9 @@ pub fn make<C: Cell>(field: Field, shape: Shape) -> List<C> {
         :noise => rng.float()
         :ocean if floor[x] > 0.45 - 0.4 * depth => land
         :ocean => 2.0 + 25.0 * warmth * sunlight + (0.1 + 3.0 * warmth * sunlight) * eddies[x]
-        :atmosphere =>
-          215.0 + (45.0 + 40.0 * warmth) * (1.0 - 1.4 * height).abs()
-            + (4.0 - 3.0 * height) * eddies[x]
+        :atmosphere => 215.0
+          + (45.0 + 40.0 * warmth) * (1.0 - 1.4 * height).abs()
+          + (4.0 - 3.0 * height) * eddies[x]
       }))
     }
   })

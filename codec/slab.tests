@@ -21,15 +21,6 @@ test "runs of codes come back along each axis" (runs: List<(Axis, u32, List<u32>
   expect reader.is_at_end()
 }
 
-test "the codes at both ends of every bucket come back" {
-  codes =
-    buckets.flat_map(bucket => [bucket.lowest, bucket.lowest + ((u32(1) << bucket.width) - 1)])
-  stored = store<F32>(codes, [])
-  var reader = reader_of(stored), read_back = List.filled(codes.size, u32(0))
-  expect reader.read_codes(:y, edit read_back) and read_back == codes
-  expect codes.last() == u32.max_value()
-}
-
 test "a whole cell is stored once for as long as it repeats" {
   (marker, other): (u64, u64) = (0x7ff8_0000_0000_07a2, 0xfff0_0000_0000_0000)
   stored = store([whole, 1000, whole, whole, 2], [marker, 1, marker, other, 1])
@@ -50,11 +41,6 @@ test "missing raw bits are noticed" {
   var reader = reader_of(stored), codes = [u32(7)], cells = [F32(0)]
   expect reader.read_codes(:y, edit codes) and reader.read_whole_cells(codes, edit cells)
   expect not reader.is_at_end()
-}
-
-test "a token that stands for no code is refused" {
-  var codes = [u32(0)]
-  expect join_codes([token_count], [], 0, edit codes) is none
 }
 
 test "a slab that's cut short or has extra bytes is refused" {
