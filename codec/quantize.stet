@@ -8,7 +8,7 @@ import ./cell { Cell }
 // What's stored for a cell. The codes from `first_steps` up stand for 0, -1, 1, -2, 2… steps.
 pub const whole: u32 = 0   // The cell's bit pattern is stored apart from the codes.
 pub const repeat: u32 = 1  // The cell is the same as the last one that was stored whole.
-const first_steps: u32 = 2
+pub const first_steps: u32 = 2
 
 // A code has to fit in 32 bits, so a larger miss than this is stored whole.
 const max_steps = 1 << 30
