@@ -38,6 +38,8 @@ pub fn put(symbols: [u8], edit output: List<u8>, may_be_sparse: Bool = true) {
     var flags = List.filled(symbols.size.ceil_div(64) * 8, u8(0))
     var others = List.filled(symbols.size - common_count + 64, u8(0))
     separate(symbols, common, edit flags, edit others)
+
+    // allow(deep-input): the flags are an eighth as long as the symbols
     put(flags[..symbols.size.ceil_div(8)], edit output)
     put(others[..symbols.size - common_count], edit output, may_be_sparse: false)
   } else {
@@ -112,13 +114,13 @@ pub fn read(edit input: cursor.Cursor, edit symbols: [u8], may_be_sparse: Bool =
     :raw => symbols.copy_from(input.bytes(symbols.size) catch _ { return false })
     :same => symbols.fill(input.u8() catch _ { return false })
     :huffman => return huffman.read(edit input, edit symbols)
+    // allow(deep-input): the flags are an eighth as long as the symbols
     :sparse => return may_be_sparse and read_sparse(edit input, edit symbols)
   }
 
   true
 }
 
-// The flags are an eighth as long as the symbols, which limits how deeply they can nest.
 fn read_sparse(edit input: cursor.Cursor, edit symbols: [u8]) -> Bool {
   decreases 3 * symbols.size + 1
 
