@@ -12,11 +12,11 @@ pub module
 import system
 import ./codec/cell
 import ./codec/container { Header }
-import ./codec/level
+import ./codec/v1/level
 import ./codec/predict
 import ./codec/quantize { Quantizer }
-import ./codec/refine { Level }
-import ./codec/sample
+import ./codec/v1/refine { Level }
+import ./codec/v1/sample
 import ./codec/shape as shapes { View }
 
 // F32, F64, u32 and u64 are cells.

@@ -16,7 +16,7 @@
 import crc
 import cursor
 import leb128
-import ./level
+import ./v1/level
 import ./predict { Predictor }
 import ./shape { Shape }
 

@@ -11,9 +11,9 @@
 import cursor
 import cursor/low_bits
 import ./ans
-import ./cell { Cell }
-import ./quantize { repeat, whole }
-import ./tokens { join_codes, split_codes }
+import ../cell { Cell }
+import ../quantize { repeat, whole }
+import ../tokens { join_codes, split_codes }
 
 pub type Axis = x | y | z
 

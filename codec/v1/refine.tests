@@ -1,4 +1,4 @@
-import ./shape { View }
+import ../shape { View }
 
 type Side = Int where 1 <= it <= 9
 

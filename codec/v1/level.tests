@@ -1,4 +1,4 @@
-import ./predict { Predictor }
+import ../predict { Predictor }
 
 // Waves, with a scattering of infinities and of spikes that are too high to predict.
 fn rough_cells(shape: Shape) -> List<F32> {

@@ -4,12 +4,12 @@
 // a little level of its own, from the cells that were rebuilt for the coarser one.
 
 import parallel
-import ./cell { Cell }
+import ../cell { Cell }
 import ./level
-import ./predict { Predictor }
-import ./quantize { Quantizer }
+import ../predict { Predictor }
+import ../quantize { Quantizer }
 import ./refine { Level }
-import ./shape { Shape, View }
+import ../shape { Shape, View }
 import ./slab
 
 // A sample has about one cell in `sparseness`, but no fewer than `min_cells`.

@@ -2,10 +2,10 @@
 // shape alone, so the bytes are the same on any number of cores.
 
 import parallel
-import ./cell { Cell }
-import ./quantize { Quantizer }
+import ../cell { Cell }
+import ../quantize { Quantizer }
 import ./refine { Level, max_run }
-import ./shape { Shape, View }
+import ../shape { Shape, View }
 import ./slab
 
 // A slab is the fewest planes that have this many cells.

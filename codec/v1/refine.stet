@@ -11,9 +11,9 @@
 // built on separate threads, each while it's in the cache, and the encoder doesn't have to keep the
 // finest level at all.
 
-import ./cell { Cell }
-import ./predict { Neighbors, Predictor }
-import ./shape { Shape }
+import ../cell { Cell }
+import ../predict { Neighbors, Predictor }
+import ../shape { Shape }
 import ./slab { Axis }
 
 // The most cells that are predicted at once. A longer row is split into runs of this size.
