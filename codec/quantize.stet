@@ -3,6 +3,7 @@
 // The error limit rests on that check alone. The predictions and the size of a step only decide
 // how many cells pass it, and a cell that doesn't is stored whole.
 
+import masks
 import ./cell { Cell }
 
 // What's stored for a cell. The codes from `first_steps` up stand for 0, -1, 1, -2, 2… steps.
@@ -16,6 +17,7 @@ const max_steps = 1 << 30
 pub type Quantizer<C: Cell> {
   limit: C.Number,
   pub readonly step: C.Number,
+  steps_per_unit: C.Number,
   pub readonly markers: List<C>,
 }
 
@@ -26,7 +28,8 @@ pub fn Quantizer.new(max_error: F64, markers: [C], cells: [C] = []) -> Quantizer
   nearest = C.Number(max_error)
   limit = if F64(nearest) > max_error { nearest.nextafter(0.0) } else { nearest }
   (narrow_gap, wide_gap) = float_gaps(cells, markers)
-  Quantizer { limit, step: choose_step(limit, narrow_gap, wide_gap), markers }
+  step = choose_step(limit, narrow_gap, wide_gap)
+  Quantizer { limit, step, steps_per_unit: 1.0 / step, markers }
 }
 
 // The gaps are the distances between neighboring floats, at the grid's small and large values.
@@ -84,8 +87,7 @@ pub simd fn Quantizer.quantize_run(
     every code in codes { code != whole }
   }
 
-  (limit, step) = (@limit, @step)
-  steps_per_unit = 1.0 / step
+  (limit, step, steps_per_unit) = (@limit, @step, @steps_per_unit)
   var has_whole = false
   for k in 0..wanted.size {
     invariant every i in 0..k { is_faithful(wanted[i], rebuilt[i], limit, []) }
@@ -120,6 +122,35 @@ pub simd fn Quantizer.quantize_run(
   }
 
   has_whole
+}
+
+// A row's codes and rebuilt cells. Bit k of `failed` is set if lane k's can't be used.
+pub data Attempt<C: Cell> { codes: [u32; 16], rebuilt: [C; 16], failed: u16 }
+
+// A shorter way to do `quantize_run`, for the ordinary cells that come out near what's wanted.
+pub inline fn Quantizer.attempt_row(self, wanted: [C; 16], predicted: [C; 16]) -> Attempt<C> {
+  (limit, step, steps_per_unit) = (@limit, @step, @steps_per_unit)
+  var codes = [u32(0); 16], rebuilt = predicted
+  for k in 0..16 {
+    miss = (wanted[k].number() - predicted[k].number()) * steps_per_unit
+    steps = i32(miss.round_half_even().to_int_clamped(-max_steps, max_steps))
+    codes[k] = to_code(steps)
+    rebuilt[k] = add_steps(predicted[k], steps, step)
+  }
+
+  // The two largest codes are those of a miss that was clamped.
+  var failed = ~masks.bitmask_x16(k => {
+    is_near(rebuilt[k].number(), wanted[k].number(), limit) & (codes[k] <= 2 * max_steps)
+  })
+
+  for marker in @markers {
+    missing = marker.number()
+    failed |= masks.bitmask_x16(k => {
+      (wanted[k].number() == missing) | (rebuilt[k].number() == missing)
+    })
+  }
+
+  Attempt { codes, rebuilt, failed }
 }
 
 // Whether a cell may come back as `rebuilt`. Only an ordinary value may change, and only into
@@ -165,6 +196,20 @@ pub simd fn rebuild_run<C: Cell>(
   }
 
   has_whole
+}
+
+// Does what `rebuild_run` does, for one row.
+pub inline fn rebuild_row<C: Cell>(
+  step: C.Number,
+  predicted: [C; 16],
+  codes: [u32; 16],
+) -> [C; 16] {
+  var rebuilt = predicted
+  for k in 0..16 {
+    rebuilt[k] = add_steps(predicted[k], from_code(codes[k]), step)
+  }
+
+  rebuilt
 }
 
 // Whether two floats are finite and within the limit of each other. The subtraction rounds, and

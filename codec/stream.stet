@@ -123,7 +123,7 @@ fn Block.write(edit self, edit output: List<u8>) {
   @escape_tokens.clear()
 }
 
-pub type Damaged {}
+pub data Damaged {}
 
 // A chunk is unpacked after a row's worth of room, which takes what's left of the last one.
 type Place = Int where 0 <= it <= lanes + chunk_size
