@@ -12,12 +12,14 @@ pub module
 import system
 import ./codec/cell
 import ./codec/container { Header }
-import ./codec/v1/level
+import ./codec/level
 import ./codec/predict
 import ./codec/quantize { Quantizer }
-import ./codec/v1/refine { Level }
-import ./codec/v1/sample
+import ./codec/refine { Level }
+import ./codec/sample
 import ./codec/shape as shapes { View }
+import ./codec/v1/level as v1
+import ./codec/v1/refine as v1_refine
 
 // F32, F64, u32 and u64 are cells.
 pub trait Cell = cell.Cell
@@ -73,12 +75,9 @@ pub fn compress<C: Cell>(cells: [C], shape: Shape, max_error: F64, missing: [C] 
   })
 
   for depth, view in reverse views {
-    predictor = sample.costs(cells, view, coarse, quantizer).cheapest()
-    current = Level { shape: view.shape, coarse, predictor, markers: missing }
-
     // Nothing is predicted from the finest level, so that isn't kept.
-    var rebuilt = List.filled(if depth == 0 { 0 } else { view.shape.count() }, cell.zero<C>())
-    slabs = level.encode(current, cells, view, quantizer, edit rebuilt)
+    sample.Encoded { predictor, slabs, rebuilt } =
+      sample.encode_cheapest(cells, view, coarse, quantizer, is_kept: depth > 0)
     container.add_level(edit output, predictor, slabs)
     coarse = rebuilt
   }
@@ -95,11 +94,17 @@ pub fn decompress<C: Cell>(stored: [u8], max_bytes: Size = system.default_decode
   if header.float_bits != C.Number.float_bits() { fail :wrong_precision(header.float_bits) }
   if header.shape.count() > max_bytes / (header.float_bits / 8) { fail :too_large(header.shape) }
 
+  step = C.Number(header.step)
   markers = header.markers.map(pattern => C.from_pattern(pattern))
   var cells = header.lattice.map(pattern => C.from_pattern(pattern))
   for container.StoredLevel { shape, predictor, slabs } in levels {
-    current = Level { shape, coarse: cells, predictor, markers }
-    cells = level.decode(current, C.Number(header.step), slabs) catch _ { fail :damaged }
+    cells = (if header.version == 1 {
+      v1.decode(v1_refine.Level { shape, coarse: cells, predictor, markers }, step, slabs)
+    } else {
+      level.decode(Level { view: View.of(shape), coarse: cells, predictor, markers }, step, slabs)
+    }) catch _ {
+      fail :damaged
+    }
   }
 
   Grid { shape: header.shape, cells }

@@ -2,7 +2,7 @@
 // cell is its bit pattern in 4 or 8 bytes.
 //
 //   4 bytes    "GRDP"
-//   1 byte     the format's version, which is 1
+//   1 byte     the format's version, which is 2
 //   1 byte     the bits in a cell, 32 or 64
 //   3 varints  the shape: x, y and z
 //   8 bytes    the allowed error, as a 64-bit float
@@ -12,18 +12,22 @@
 //   levels     the other halvings, from coarse to fine. Each has a byte for its predictor (0 for
 //              linear and 1 for cubic), and then its slabs (slab.stet), each after a varint size
 //   4 bytes    the CRC-32C of all that comes before
+//
+// Version 1 only differs in how a level is cut into slabs, and in what those hold (v1/slab.stet).
 
 import crc
 import cursor
 import leb128
-import ./v1/level
+import ./level
 import ./predict { Predictor }
 import ./shape { Shape }
+import ./v1/level as v1
 
 const magic = "GRDP"
-const version = 1
+const latest = 2
 const checksum_size = 4
 
+pub type Version = Int where 1 <= it <= latest
 pub type FloatBits = Int where it == 32 or it == 64
 
 pub type Unreadable =
@@ -37,7 +41,7 @@ Unreadable is Shown {
   fn text(self) -> Text {
     match self {
       :not_a_grid => "this isn't a compressed grid"
-      :unknown_version(found) => "the grid is in version {found} of the format, and not {version}"
+      :unknown_version(found) => "the grid is in version {found} of the format, and not {latest}"
       :damaged => "the compressed grid is damaged"
       :wrong_precision(bits) => "the grid has {bits}-bit cells, and has to be read as those"
       :too_large(Shape { x, y, z }) => "a grid of {x} by {y} by {z} cells is more than max_bytes"
@@ -47,6 +51,7 @@ Unreadable is Shown {
 
 // The markers and the lattice are bit patterns.
 pub data Header {
+  version: Version = latest,
   float_bits: FloatBits,
   shape: Shape,
   max_error: F64,
@@ -66,7 +71,7 @@ pub fn is_distance(number: F64) -> Bool { number.is_finite() and number >= 0.0 }
 // To write a grid, call `begin`, then `add_level` for each level, and then `seal`.
 pub fn begin(header: Header) -> List<u8> {
   var output = copy magic.bytes
-  output.extend([version, u8(header.float_bits)])
+  output.extend([u8(header.version), u8(header.float_bits)])
   for side in [header.shape.x, header.shape.y, header.shape.z] {
     leb128.put(edit output, u64(side))
   }
@@ -92,15 +97,15 @@ pub fn seal(edit output: List<u8>) { output.put_le32(crc.crc32c(0, output)) }
 pub fn parse(bytes: [u8]) -> Contents fails Unreadable {
   rest = bytes.strip_prefix(magic) else fail :not_a_grid
   found = rest.first() else fail :damaged
-  if found != version { fail :unknown_version(found) }
+  version = Version.of(found) else fail :unknown_version(found)
 
   end = bytes.size - checksum_size
   body = bytes.slice(magic.size + 1, end) else fail :damaged
   if crc.crc32c(0, bytes[..end]) != bytes.load_le32(end) { fail :damaged }
-  parse_body(body) catch cursor.Error(_) { fail :damaged }
+  parse_body(version, body) catch cursor.Error(_) { fail :damaged }
 }
 
-fn parse_body(body: [u8]) -> Contents {
+fn parse_body(version: Version, body: [u8]) -> Contents {
   var input = cursor.new(body)
   float_bits = FloatBits.of(input.u8()) else fail Unreadable.damaged
   shape = Shape { x: input.varint_size(), y: input.varint_size(), z: input.varint_size() }
@@ -119,12 +124,16 @@ fn parse_body(body: [u8]) -> Contents {
   for level_shape in reverse shapes {
     predictor = Predictor.all.get(input.u8()) else fail Unreadable.damaged
     var slabs = List<[u8]>()
-    for _ in 0..level.slab_count(level_shape) { slabs.push(input.length_prefixed()) }
+    count = if version == 1 { v1.slab_count(level_shape) } else { level.slab_count(level_shape) }
+    for _ in 0..count { slabs.push(input.length_prefixed()) }
     levels.push(StoredLevel { shape: level_shape, predictor, slabs })
   }
 
   if not input.is_at_end() { fail Unreadable.damaged }
-  Contents { header: Header { float_bits, shape, max_error, step, markers, lattice }, levels }
+  Contents {
+    header: Header { version, float_bits, shape, max_error, step, markers, lattice },
+    levels,
+  }
 }
 
 fn read_patterns(edit input: cursor.Cursor, count: Size, float_bits: FloatBits) -> List<u64> {

@@ -32,7 +32,8 @@ test "the parts are found as they were written" {
 test "other files and other versions are told apart from damage" {
   expect parse("") fails :not_a_grid
   expect parse("CDF\u{1} and so on") fails :not_a_grid
-  expect parse("GRDP\u{2} and so on") fails :unknown_version(2)
+  expect parse("GRDP\u{0} and so on") fails :unknown_version(0)
+  expect parse("GRDP\u{3} and so on") fails :unknown_version(3)
 }
 
 test "a flipped bit, a lost end or an extra byte is noticed" {

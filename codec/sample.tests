@@ -37,8 +37,8 @@ test "a small level's cost is just what it takes to store" {
   coarse = view.halved().gather(cells)
   [linear, cubic] = Predictor.all.map(predictor => {
     var unkept = List<F64>()
-    whole_level = Level { shape, coarse, predictor, markers: [] }
-    8 * level.encode(whole_level, cells, view, Quantizer<F64>.new(1e-4, []), edit unkept)[0].size
+    whole_level = Level { view, coarse, predictor, markers: [] }
+    8 * level.encode(whole_level, cells, Quantizer<F64>.new(1e-4, []), edit unkept)[0].size
   }) else panic("there are two predictors")
 
   expect costs_of(shape, cells) == Costs { linear, cubic }

@@ -1,0 +1,154 @@
+// Chooses a level's predictor, by really encoding a sample of the level with each of them.
+//
+// A small level is its own sample. A larger one's is a number of boxes, each of which is encoded as
+// a little level of its own, from the cells that were rebuilt for the coarser one. The boxes are
+// stored in a few slabs, so that threads can share them.
+
+import parallel
+import ./cell { Cell }
+import ./level
+import ./predict { Predictor }
+import ./quantize { Quantizer }
+import ./refine { Level }
+import ./shape { Shape, View }
+import ./slab
+
+// A sample has about one cell in `sparseness`, but no fewer than `min_cells`.
+const min_cells = 1 << 16
+const sparseness = 128
+
+// A sample has a slab for each `slab_cells`, up to `max_slabs`.
+const slab_cells = 1 << 15
+const max_slabs = 8
+
+// Boxes start at multiples of this. They're a cell longer, so that they end on the coarser level.
+const box_pitch = 16
+
+// The bits that a sample took to store, with its Huffman codes and its whole cells.
+pub data Costs { linear: Size, cubic: Size }
+
+pub fn Costs.cheapest(self) -> Predictor {
+  claim @of(result) == min(@linear, @cubic)
+  claim if @linear == @cubic { result == :linear }
+
+  if @cubic < @linear { :cubic } else { :linear }
+}
+
+spec fn Costs.of(self, predictor: Predictor) -> Int {
+  match predictor {
+    :linear => @linear
+    :cubic => @cubic
+  }
+}
+
+// `rebuilt` is what the decoder will make of the slabs, if that was asked for.
+pub data Encoded<C: Cell> { predictor: Predictor, slabs: List<List<u8>>, rebuilt: List<C> }
+
+// Encodes a level with the predictor that's cheaper on its sample. `view` picks the level out of
+// `cells`, and `coarse` is the coarser level as it was rebuilt.
+pub fn encode_cheapest<C: Cell>(
+  cells: [C],
+  view: View,
+  coarse: [C],
+  quantizer: Quantizer<C>,
+  is_kept: Bool,
+) -> Encoded<C> {
+  if view.shape.count() > min_cells {
+    predictor = costs(cells, view, coarse, quantizer).cheapest()
+    return encode_with(predictor, cells, view, coarse, quantizer, is_kept)
+  }
+
+  // The level is its own sample, so the winner needn't be encoded again.
+  (linear, cubic) = parallel.both_complete(
+    () => encode_with(:linear, cells, view, coarse, quantizer, is_kept),
+    () => encode_with(:cubic, cells, view, coarse, quantizer, is_kept),
+  )
+
+  match Costs { linear: linear.bits(), cubic: cubic.bits() }.cheapest() {
+    :linear => linear
+    :cubic => cubic
+  }
+}
+
+fn Encoded.bits(self) -> Size { 8 * @slabs.sum(stored => stored.size) }
+
+fn encode_with<C: Cell>(
+  predictor: Predictor,
+  cells: [C],
+  view: View,
+  coarse: [C],
+  quantizer: Quantizer<C>,
+  is_kept: Bool,
+) -> Encoded<C> {
+  var rebuilt = List.filled(if is_kept { view.shape.count() } else { 0 }, cell.zero<C>())
+  current = Level { view, coarse, predictor, markers: quantizer.markers }
+  slabs = level.encode(current, cells, quantizer, edit rebuilt)
+  Encoded { predictor, slabs, rebuilt }
+}
+
+pub fn costs<C: Cell>(cells: [C], view: View, coarse: [C], quantizer: Quantizer<C>) -> Costs {
+  boxes = regions(view.shape)
+  count = (boxes.sum(box => box.shape.count()) / slab_cells).clamp(1, min(boxes.size, max_slabs))
+  bits = parallel.filled_by(2 * count, job => {
+    part = boxes[job / 2 * boxes.size / count..(job / 2 + 1) * boxes.size / count]
+    cost(Predictor.all[job % 2], part, cells, view, coarse, quantizer)
+  })
+
+  Costs {
+    linear: bits.chunks(2).map(pair => pair[0]).sum(),
+    cubic: bits.chunks(2).map(pair => pair[1]).sum(),
+  }
+}
+
+// The bits in a slab that has these boxes.
+fn cost<C: Cell>(
+  predictor: Predictor,
+  boxes: [Region],
+  cells: [C],
+  view: View,
+  coarse: [C],
+  quantizer: Quantizer<C>,
+) -> Int {
+  coarse_view = View.of(view.shape.halved())
+  var writer = slab.Writer.new(), unkept = List<C>()
+  for Region { x, y, z, shape } in boxes {
+    corners = coarse_view.box(x / 2, y / 2, z / 2, shape.halved()).gather(coarse)
+    box = view.box(x, y, z, shape)
+    part = Level { view: box, coarse: corners, predictor, markers: quantizer.markers }
+    level.encode_planes(part, 0, shape.z, cells, quantizer, edit writer, edit unkept)
+  }
+
+  8 * writer.finish().size
+}
+
+data Region { x: Size, y: Size, z: Size, shape: Shape }
+
+fn regions(shape: Shape) -> List<Region> {
+  if shape.count() <= min_cells { return [Region { x: 0, y: 0, z: 0, shape }] }
+  var chosen = List<Region>(), needed = max(shape.count() / sparseness, min_cells)
+  while needed > 0 {
+    decreases needed
+
+    // Multiples of these fractions cover a cube evenly, and never line up with a pattern in the
+    // grid, as every n-th box could. They're Roberts's R3 sequence, in units of 2^-32.
+    n = u32.wrap(chosen.size + 1)
+    (x, width) = span(shape.x, n *% 0xd1b5_4a33)
+    (y, height) = span(shape.y, n *% 0xabc9_8389)
+    (z, depth) = span(shape.z, n *% 0x8cb9_2ba7)
+    chosen.push(Region { x, y, z, shape: Shape { x: width, y: height, z: depth } })
+    needed -= width * height * depth
+  }
+
+  chosen
+}
+
+// Returns the start and the length of the box that's this fraction of the way along an axis.
+fn span(size: Size, fraction: u32) -> (Size, Size) {
+  require size > 0
+
+  claim result.1 > 0 and result.0 + result.1 <= size
+
+  boxes = (size - 1).ceil_div(box_pitch)
+  start = Int((i128(boxes) * fraction) >> 32) * box_pitch
+  (start, min(size - start, box_pitch + 1))
+}

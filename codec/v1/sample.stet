@@ -1,98 +1,0 @@
-// Chooses a level's predictor, by really encoding a sample of the level with each of them.
-//
-// A small level is its own sample. A larger one's is a number of boxes, each of which is encoded as
-// a little level of its own, from the cells that were rebuilt for the coarser one.
-
-import parallel
-import ../cell { Cell }
-import ./level
-import ../predict { Predictor }
-import ../quantize { Quantizer }
-import ./refine { Level }
-import ../shape { Shape, View }
-import ./slab
-
-// A sample has about one cell in `sparseness`, but no fewer than `min_cells`.
-const min_cells = 1 << 16
-const sparseness = 128
-
-// Boxes start at multiples of this. They're a cell longer, so that they end on the coarser level.
-const box_pitch = 16
-
-// The bits that a sample took to store, with its frequency tables and its whole cells.
-pub data Costs { linear: Size, cubic: Size }
-
-pub fn Costs.cheapest(self) -> Predictor {
-  claim @of(result) == min(@linear, @cubic)
-  claim if @linear == @cubic { result == :linear }
-
-  if @cubic < @linear { :cubic } else { :linear }
-}
-
-spec fn Costs.of(self, predictor: Predictor) -> Int {
-  match predictor {
-    :linear => @linear
-    :cubic => @cubic
-  }
-}
-
-// `view` picks the level out of `cells`, and `coarse` is the coarser level as it was rebuilt.
-pub fn costs<C: Cell>(cells: [C], view: View, coarse: [C], quantizer: Quantizer<C>) -> Costs {
-  (linear, cubic) = parallel.both_complete(
-    () => cost(:linear, cells, view, coarse, quantizer),
-    () => cost(:cubic, cells, view, coarse, quantizer),
-  )
-
-  Costs { linear, cubic }
-}
-
-fn cost<C: Cell>(
-  predictor: Predictor,
-  cells: [C],
-  view: View,
-  coarse: [C],
-  quantizer: Quantizer<C>,
-) -> Size {
-  coarse_view = View.of(view.shape.halved())
-  var writer = slab.Writer.new(), unkept = List<C>()
-  for Region { x, y, z, shape } in regions(view.shape) {
-    corners = coarse_view.box(x / 2, y / 2, z / 2, shape.halved()).gather(coarse)
-    part = Level { shape, coarse: corners, predictor, markers: quantizer.markers }
-    box = view.box(x, y, z, shape)
-    level.encode_planes(part, 0, shape.z, cells, box, quantizer, edit writer, edit unkept)
-  }
-
-  8 * writer.finish().size
-}
-
-data Region { x: Size, y: Size, z: Size, shape: Shape }
-
-fn regions(shape: Shape) -> List<Region> {
-  if shape.count() <= min_cells { return [Region { x: 0, y: 0, z: 0, shape }] }
-  var chosen = List<Region>(), needed = max(shape.count() / sparseness, min_cells)
-  while needed > 0 {
-    decreases needed
-
-    // Multiples of these fractions cover a cube evenly, and never line up with a pattern in the
-    // grid, as every n-th box could. They're Roberts's R3 sequence, in units of 2^-32.
-    n = u32.wrap(chosen.size + 1)
-    (x, width) = span(shape.x, n *% 0xd1b5_4a33)
-    (y, height) = span(shape.y, n *% 0xabc9_8389)
-    (z, depth) = span(shape.z, n *% 0x8cb9_2ba7)
-    chosen.push(Region { x, y, z, shape: Shape { x: width, y: height, z: depth } })
-    needed -= width * height * depth
-  }
-
-  chosen
-}
-
-// Returns the start and the length of the box that's this fraction of the way along an axis.
-fn span(size: Size, fraction: u32) -> (Size, Size) {
-  require size > 0
-
-  claim result.1 > 0 and result.0 + result.1 <= size
-
-  boxes = (size - 1).ceil_div(box_pitch)
-  start = Int((i128(boxes) * fraction) >> 32) * box_pitch
-  (start, min(size - start, box_pitch + 1))
-}

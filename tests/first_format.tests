@@ -1,0 +1,98 @@
+// Compares the package with its first release, which is the plain version of the same method. A
+// file that the first release would have written still opens, and has the very same cells as a new
+// one that has the same predictors.
+
+import gridpress { Cell, Predictor, Shape }
+import random
+import ../codec/cell
+import ../codec/container { Header }
+import ../codec/quantize { Quantizer }
+import ../codec/shape as shapes { View }
+import ../codec/v1/level
+import ../codec/v1/refine { Level }
+
+type Width = Int where 1 <= it <= 70
+type Side = Int where 1 <= it <= 10
+
+fn first_compress<C: Cell>(
+  cells: [C],
+  shape: Shape,
+  max_error: F64,
+  missing: [C],
+  predictors: [Predictor],
+) -> List<u8> {
+  quantizer = Quantizer<C>.new(max_error, missing, cells)
+  var views = View.of(shape.packed()).halvings()
+  var coarse = (views.pop() else panic("the halvings end with the lattice")).gather(cells)
+  var output = container.begin(Header {
+    version: 1,
+    float_bits: C.Number.float_bits(),
+    shape,
+    max_error,
+    step: F64(quantizer.step),
+    markers: missing.map(marker => marker.pattern()),
+    lattice: coarse.map(each_cell => each_cell.pattern()),
+  })
+
+  for number, view in views.reversed() {
+    current = Level { shape: view.shape, coarse, predictor: predictors[number], markers: missing }
+    var rebuilt = List.filled(view.shape.count(), cell.zero<C>())
+    slabs = level.encode(current, cells, view, quantizer, edit rebuilt)
+    container.add_level(edit output, predictors[number], slabs)
+    coarse = rebuilt
+  }
+
+  container.seal(edit output)
+  output
+}
+
+// Returns the sizes of the first release's file and of the new one.
+fn expect_same_cells<C: Cell + Equal>(
+  cells: [C],
+  shape: Shape,
+  max_error: F64,
+  missing: [C],
+) -> (Size, Size) {
+  stored = gridpress.compress(cells, shape, max_error, missing)
+  first = first_compress(cells, shape, max_error, missing, gridpress.describe(stored).predictors)
+  expect gridpress.decompress<C>(first) == gridpress.decompress<C>(stored)
+  expect gridpress.describe(first) == gridpress.describe(stored)
+  (first.size, stored.size)
+}
+
+// Waves that get rougher along z, with land wherever they're above `shore`.
+fn sea(shape: Shape, shore: F64, edit rng: random.Rng) -> List<F64> {
+  List.filled_by(shape.x * shape.y * shape.z, i => {
+    (x, y, z) = (F64(i % shape.x), F64(i / shape.x % shape.y), F64(i / shape.x / shape.y))
+    wave = (x * 0.07).sin() * (y * 0.11 + 1.0).cos() + 0.3 * (z * 0.2 + x * 0.3).sin()
+    if wave > shore { -9999.0 } else { wave + 1e-4 * z * rng.normal() }
+  })
+}
+
+test "generated grids come back as they did" (x: Width, y: Side, z: Side, seed: u32) {
+  var rng = random.new(seed)
+  shape = Shape { x, y, z }
+  var cells = sea(shape, 2.0 * rng.normal(), edit rng)
+  for _ in 0..rng.below(8) {
+    cells[rng.below(cells.size)] = [F64.nan(), F64.infinity(), -0.0, 1e30, 5e-324][rng.below(5)]
+  }
+
+  max_error = [0.0, 1e-44, 1e-12, 1e-7, 1e-5, 1e-3, 0.1, 1e4][rng.below(8)]
+  missing = [-9999.0, 0.0][..rng.below(3)]
+  _ = expect_same_cells(cells.map(n => n.bits()), shape, max_error, missing.map(n => n.bits()))
+  _ = expect_same_cells(
+    cells.map(n => F32(n).bits()),
+    shape,
+    max_error,
+    missing.map(n => F32(n).bits()),
+  )
+}
+
+test "a grid with several slabs and blocks comes back as it did, and is about as small" {
+  set_time_limit(120s)
+  var rng = random.new(1)
+  shape = Shape { x: 150, y: 61, z: 20 }
+  cells = sea(shape, each(0.4, 9.0), edit rng).map(n => F32(n))
+  (before, now) = expect_same_cells(cells, shape, each(1e-3, 1e-5), [-9999.0])
+  expect now <= before * 103 / 100
+}
