@@ -15,7 +15,7 @@ import ./codec/container { Header }
 import ./codec/level
 import ./codec/predict
 import ./codec/quantize { Quantizer }
-import ./codec/refine { Level }
+import ./codec/refine { Level, margin }
 import ./codec/sample
 import ./codec/shape as shapes { View }
 import ./codec/v1/level as v1
@@ -64,16 +64,17 @@ pub fn compress<C: Cell>(cells: [C], shape: Shape, max_error: F64, missing: [C] 
   quantizer = Quantizer<C>.new(max_error, missing, cells)
   var views = View.of(shape.packed()).halvings()
   lattice = views.pop() else panic("the halvings end with the lattice")
-  var coarse = lattice.gather(cells)
+  corners = lattice.gather(cells)
   var output = container.begin(Header {
     float_bits: C.Number.float_bits(),
     shape,
     max_error,
     step: F64(quantizer.step),
     markers: missing.map(marker => marker.pattern()),
-    lattice: coarse.map(each_cell => each_cell.pattern()),
+    lattice: corners.map(each_cell => each_cell.pattern()),
   })
 
+  var coarse = refine.with_margins(corners)
   for depth, view in reverse views {
     // Nothing is predicted from the finest level, so that isn't kept.
     sample.Encoded { predictor, slabs, rebuilt } =
@@ -94,20 +95,42 @@ pub fn decompress<C: Cell>(stored: [u8], max_bytes: Size = system.default_decode
   if header.float_bits != C.Number.float_bits() { fail :wrong_precision(header.float_bits) }
   if header.shape.count() > max_bytes / (header.float_bits / 8) { fail :too_large(header.shape) }
 
-  step = C.Number(header.step)
-  markers = header.markers.map(pattern => C.from_pattern(pattern))
-  var cells = header.lattice.map(pattern => C.from_pattern(pattern))
-  for container.StoredLevel { shape, predictor, slabs } in levels {
-    cells = (if header.version == 1 {
-      v1.decode(v1_refine.Level { shape, coarse: cells, predictor, markers }, step, slabs)
-    } else {
-      level.decode(Level { view: View.of(shape), coarse: cells, predictor, markers }, step, slabs)
-    }) catch _ {
-      fail :damaged
-    }
+  cells = (if header.version == 1 {
+    rebuild_v1<C>(header, levels)
+  } else {
+    rebuild<C>(header, levels)
+  }) catch _ {
+    fail :damaged
   }
 
   Grid { shape: header.shape, cells }
+}
+
+fn rebuild<C: Cell>(header: Header, levels: [container.StoredLevel]) -> List<C> {
+  markers = header.markers.map(pattern => C.from_pattern(pattern))
+  lattice = header.lattice.map(pattern => C.from_pattern(pattern))
+  if levels.is_empty() { return lattice }
+  var coarse = refine.with_margins(lattice)
+  for number, container.StoredLevel { shape, predictor, slabs } in levels {
+    spare = if number + 1 < levels.size { margin } else { 0 }
+    var cells = List.filled(shape.count() + 2 * spare, cell.zero<C>())
+    current = Level { shape, coarse, predictor, markers }
+    level.decode(current, C.Number(header.step), slabs, edit cells[spare..spare + shape.count()])
+    coarse = cells
+  }
+
+  coarse
+}
+
+fn rebuild_v1<C: Cell>(header: Header, levels: [container.StoredLevel]) -> List<C> {
+  markers = header.markers.map(pattern => C.from_pattern(pattern))
+  var cells = header.lattice.map(pattern => C.from_pattern(pattern))
+  for container.StoredLevel { shape, predictor, slabs } in levels {
+    current = v1_refine.Level { shape, coarse: cells, predictor, markers }
+    cells = v1.decode(current, C.Number(header.step), slabs)
+  }
+
+  cells
 }
 
 // Checks a compressed grid's checksum and describes it, without rebuilding any cells.

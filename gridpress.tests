@@ -77,8 +77,12 @@ test "each level is stored with the predictor that was cheaper for it" (seed: u3
   (returned, levels) = (decompress<F32>(stored).cells, container.parse(stored).levels)
   for depth, found in levels.reversed() {
     view = View.of(shape).halvings()[depth]
-    costs =
-      sample.costs(cells, view, view.halved().gather(returned), Quantizer.new(1e-4, [], cells))
+    costs = sample.costs(
+      cells,
+      view,
+      refine.with_margins(view.halved().gather(returned)),
+      Quantizer.new(1e-4, [], cells),
+    )
     expect 8 * found.slabs[0].size == min(costs.linear, costs.cubic)
     expect (found.predictor == :linear) == (costs.linear <= costs.cubic)
   }

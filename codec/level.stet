@@ -3,12 +3,12 @@
 
 import hint
 import parallel
+import cpu/simd512
 import ./cell { Cell }
-import ./packing { lanes }
+import ./packing { lanes, max_run }
 import ./quantize { Quantizer }
-import ./refine { Level, Place }
-import ./rows { Row }
-import ./shape { Shape }
+import ./refine { Level, Run }
+import ./shape { Shape, View }
 import ./slab
 import ./stream { Damaged }
 
@@ -33,80 +33,97 @@ fn slab_bounds(shape: Shape, list_size: Size) -> List<Int> {
   })
 }
 
-// Returns the slabs that store the level's view of `cells`. What the decoder will make of them is
-// written to `rebuilt`, unless that's empty.
+// Returns the slabs that store the viewed cells. What the decoder will make of them is written to
+// `rebuilt`, unless that's empty.
 pub fn encode<C: Cell>(
   level: Level<C>,
   cells: [C],
+  view: View,
   quantizer: Quantizer<C>,
   edit rebuilt: [C],
 ) -> List<List<u8>> {
-  shape = level.view.shape
-  parallel.map_parts(edit rebuilt, slab_bounds(shape, rebuilt.size), (index, edit planes) => {
+  require view.shape == level.shape
+
+  bounds = slab_bounds(level.shape, rebuilt.size)
+  parallel.map_parts(edit rebuilt, bounds, (index, edit planes) => {
     var writer = slab.Writer.new()
-    (first, end) = (first_plane(shape, index), first_plane(shape, index + 1))
-    encode_planes(level, first, end, cells, quantizer, edit writer, edit planes)
+    (first, end) = (first_plane(level.shape, index), first_plane(level.shape, index + 1))
+    encode_planes(level, first, end, cells, view, quantizer, edit writer, edit planes)
     writer.finish()
   })
 }
 
 // Adds the planes from `first` up to `end` to a slab.
-pub simd fn encode_planes<C: Cell>(
+pub fn encode_planes<C: Cell>(
   level: Level<C>,
   first: Size,
   end: Size,
   cells: [C],
+  view: View,
   quantizer: Quantizer<C>,
   edit writer: slab.Writer,
   edit planes: [C],
 ) {
-  stride = 2 * level.view.x_stride
-  level.refine(first, end, edit planes, (place, prediction) => {
-    writer.put_row(place, gather(cells, place, stride), prediction, quantizer)
+  var wanted = [cell.zero<C>(); max_run + lanes]
+  level.refine(first, end, edit planes, (run, predictions, edit rebuilt) => {
+    gather(cells, view, run, edit wanted)
+    writer.put_run(run.axis, wanted[..rebuilt.size], predictions, quantizer, edit rebuilt)
   })
 }
 
-// The two finest levels have all but one cell in 64, and only a constant stride is vectorized.
-inline fn gather<C: Cell>(cells: [C], place: Place, stride: Size) -> Row<C> {
-  var row = [cell.zero<C>(); lanes]
-  if stride == 2 and place.index <= cells.size - 2 * lanes {
-    part = cells[place.index..place.index + 2 * lanes]
-    for k in 0..lanes { row[k] = part[2 * k] }
-  } else if stride == 4 and place.index <= cells.size - 4 * lanes {
-    part = cells[place.index..place.index + 4 * lanes]
-    for k in 0..lanes { row[k] = part[4 * k] }
-  } else {
-    hint.cold_path()
-    var part = [cell.zero<C>(); lanes]
-    for k in 0..place.count { part[k] = cells[place.index + stride * k] }
-    row = copy part
-  }
+// Copies a run's cells, and may write up to a row more.
+simd fn gather<C: Cell>(cells: [C], view: View, run: Run, edit gathered: [C]) {
+  hint.no_inline()
+  simd512.enable()
+  (stride, size, padded) = (2 * view.x_stride, run.shape.x, run.shape.x.round_up(lanes))
+  var filled: Size = 0
+  for plane in 0..run.shape.z {
+    var start = view.index(run.x, run.y, run.z + 2 * plane)
+    for _ in 0..run.shape.y {
+      // The two finest levels have all but one cell in 64, and only a constant stride is
+      // vectorized.
+      edit line = gathered[filled..filled + padded]
+      if stride == 2 and start + 2 * padded <= cells.size {
+        gather_rows<C, 2>(cells[start..start + 2 * padded], edit line)
+      } else if stride == 4 and start + 4 * padded <= cells.size {
+        gather_rows<C, 4>(cells[start..start + 4 * padded], edit line)
+      } else {
+        for k in 0..size { line[k] = cells[start + stride * k] }
+      }
 
-  row
+      (start, filled) = (start + 2 * view.y_stride, filled + size)
+    }
+  }
 }
 
-pub fn decode<C: Cell>(level: Level<C>, step: C.Number, slabs: [[u8]]) -> List<C> fails Damaged {
-  shape = level.view.shape
-  var cells = List.filled(shape.count(), cell.zero<C>())
-  parallel.parts(edit cells, slab_bounds(shape, cells.size), (index, edit planes) => {
+inline fn gather_rows<C: Cell, stride>(cells: [C], edit line: [C]) {
+  var at: Size = 0
+  while at + lanes <= line.size {
+    for k in 0..lanes { line[at + k] = cells[stride * (at + k)] }
+    at += lanes
+  }
+}
+
+pub fn decode<C: Cell>(level: Level<C>, step: C.Number, slabs: [[u8]], edit cells: [C])
+    fails Damaged {
+  require slabs.size == slab_count(level.shape), cells.size == level.shape.count()
+
+  parallel.parts(edit cells, slab_bounds(level.shape, cells.size), (index, edit planes) => {
     decode_slab(level, index, step, slabs[index], edit planes)
   })
-
-  cells
 }
 
-simd fn decode_slab<C: Cell>(
+fn decode_slab<C: Cell>(
   level: Level<C>,
   index: Size,
   step: C.Number,
   stored: [u8],
   edit planes: [C],
 ) fails Damaged {
-  shape = level.view.shape
   var reader = slab.Reader.new(stored, planes.size)
-  (first, end) = (first_plane(shape, index), first_plane(shape, index + 1))
-  level.refine(first, end, edit planes, (place, prediction) => {
-    reader.next_row(place, prediction, step)
+  (first, end) = (first_plane(level.shape, index), first_plane(level.shape, index + 1))
+  level.refine(first, end, edit planes, (run, predictions, edit rebuilt) => {
+    reader.next_run(run.axis, predictions, step, edit rebuilt)
   })
 
   if not reader.is_at_end() { fail Damaged {} }

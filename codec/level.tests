@@ -1,5 +1,5 @@
 import ./predict { Predictor }
-import ./shape { View }
+import ./refine { with_margins }
 import ./v1/level as plain
 import ./v1/refine as plain_refine
 
@@ -19,18 +19,24 @@ fn rough_cells(shape: Shape) -> List<F32> {
   })
 }
 
+fn decoded(level: Level<F32>, step: F32, slabs: [[u8]]) -> List<F32> {
+  var cells = List.filled(level.shape.count(), F32(0))
+  decode(level, step, slabs, edit cells)
+  cells
+}
+
 test "the decoder rebuilds just what the encoder checked, and what the plain version does" {
   shape = each(Shape { x: 7, y: 4, z: 3 }, Shape { x: 130, y: 101, z: 13 })
   (cells, view, predictor) = (rough_cells(shape), View.of(shape), each(Predictor.all))
   coarse = view.halved().gather(cells)
   quantizer = Quantizer<F32>.new(1e-3, [-9999.0])
-  level = Level { view, coarse, predictor, markers: quantizer.markers }
+  level = Level { shape, coarse: with_margins(coarse), predictor, markers: quantizer.markers }
 
   var rebuilt = List.filled(cells.size, F32(0)), unkept = List<F32>()
-  slabs = encode(level, cells, quantizer, edit rebuilt)
+  slabs = encode(level, cells, view, quantizer, edit rebuilt)
   expect slabs.size == if shape.z == 3 { 1 } else { 3 }
-  expect encode(level, cells, quantizer, edit unkept) == slabs
-  expect decode(level, quantizer.step, slabs.map(stored => stored[..])) == rebuilt
+  expect encode(level, cells, view, quantizer, edit unkept) == slabs
+  expect decoded(level, quantizer.step, slabs.map(stored => stored[..])) == rebuilt
 
   var expected = List.filled(cells.size, F32(0))
   plain_level = plain_refine.Level { shape, coarse, predictor, markers: quantizer.markers }
@@ -43,12 +49,12 @@ test "a slab with too few or too many cells is refused" {
   (cells, view) = (rough_cells(shape), View.of(shape))
   coarse = view.halved().gather(cells)
   quantizer = Quantizer<F32>.new(1e-3, [])
-  level = Level { view, coarse, predictor: :linear, markers: [] }
-  smaller = Level { ..level, view: View.of(Shape { ..shape, z: 3 }) }
+  level = Level { shape, coarse: with_margins(coarse), predictor: :linear, markers: [] }
+  smaller = Level { ..level, shape: Shape { ..shape, z: 3 } }
 
   var unkept = List<F32>()
-  slabs = encode(level, cells, quantizer, edit unkept)
-  expect decode(smaller, quantizer.step, [slabs[0][..]]) fails Damaged {}
-  fewer = encode(smaller, cells, quantizer, edit unkept)
-  expect decode(level, quantizer.step, [fewer[0][..]]) fails Damaged {}
+  slabs = encode(level, cells, view, quantizer, edit unkept)
+  expect decoded(smaller, quantizer.step, [slabs[0][..]]) fails Damaged {}
+  fewer = encode(smaller, cells, View.of(smaller.shape), quantizer, edit unkept)
+  expect decoded(level, quantizer.step, [fewer[0][..]]) fails Damaged {}
 }

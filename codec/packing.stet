@@ -22,8 +22,9 @@ import ./quantize { first_steps }
 pub const chunk_size = 2048
 pub const lanes = 16
 
-// A chunk has room for a row of lanes past its end.
-pub type Chunk = [u32; chunk_size + lanes]
+// A chunk has room for a run of codes past its end.
+pub const max_run = 1024
+pub type Chunk = [u32; chunk_size + max_run]
 pub type Count = Int where 0 <= it <= chunk_size
 
 pub type Shift = Int where 0 <= it <= 16
@@ -64,9 +65,10 @@ pub simd fn Layout.pack(
   count: Count,
   edit symbols: [u8],
   edit raw: [u8],
-  edit escapes: Chunk,
+  edit escapes: [u32],
 ) -> Count {
   require symbols.size == @symbol_count(count), raw.size == @raw_size(count)
+  require escapes.size == chunk_size + lanes
 
   if self is :singles {
     escapes[..count].copy_from(codes[..count])
@@ -80,7 +82,8 @@ pub simd fn Layout.pack(
     for k in 0..lanes { row[k] = codes[at + k] }
     for k in 0..lanes { high[k] = min((row[k] -% first_steps) >> shift, escape) }
     for k in 0..lanes { digits[at + k] = u8.wrap(high[k]) }
-    append(row, masks.bitmask_x16(k => high[k] == escape), edit escapes, edit found)
+    mask = masks.bitmask_x16(k => high[k] == escape)
+    found = filters.append_selected_u32(row, mask, edit escapes, found)
   }
 
   for at in 0..found by lanes {
@@ -106,10 +109,6 @@ pub simd fn Layout.pack(
 
   if shift > 0 { put_raw_bits(codes, count, shift, edit raw) }
   found
-}
-
-inline fn append(row: [u32; lanes], mask: u16, edit target: Chunk, edit end: Int) {
-  end = filters.append_selected_u32(row, mask, edit target, end)
 }
 
 inline fn put_raw_bits(codes: Chunk, count: Count, shift: Shift, edit raw: [u8]) {

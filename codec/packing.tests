@@ -3,7 +3,7 @@ import random
 data Packed { symbols: List<u8>, raw: List<u8>, escapes: List<u32> }
 
 fn packed(layout: Layout, codes: [u32]) -> Packed {
-  var chunk = [first_steps; chunk_size + lanes], escapes = [u32(0); chunk_size + lanes]
+  var chunk = [first_steps; chunk_size + max_run], escapes = [u32(0); chunk_size + lanes]
   chunk[..codes.size].copy_from(codes)
   var symbols = List.filled(layout.symbol_count(codes.size), u8(0))
   var raw = List.filled(layout.raw_size(codes.size), u8(0))

@@ -1,8 +1,9 @@
 import random
+import ./packing { max_run }
 
 // The codes for misses of this many steps, give or take.
 fn chunk_of(steps: fn(Int) -> F64) -> Chunk {
-  var chunk = [first_steps; chunk_size + lanes]
+  var chunk = [first_steps; chunk_size + max_run]
   for i in 0..chunk_size {
     miss = steps(i).round().to_int_clamped()
     chunk[i] = u32(if miss < 0 { 1 - 2 * miss } else { 2 + 2 * miss })

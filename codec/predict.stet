@@ -82,14 +82,14 @@ inline fn numbers<C: Cell, n>(cells: [C]) -> [C.Number; n] {
   row
 }
 
-inline fn hide<N: Float + Ordered, n>(marker: N, edit row: [N; n]) {
+pub inline fn hide<N: Float + Ordered, n>(marker: N, edit row: [N; n]) {
   for k in 0..n {
     row[k] = if row[k] == marker { N.nan() } else { row[k] }
   }
 }
 
 // Takes the four neighbors in order, and uses those that are finite.
-inline fn interpolate<N: Float + Ordered>(predictor: Predictor, a: N, b: N, c: N, d: N) -> N {
+pub inline fn interpolate<N: Float + Ordered>(predictor: Predictor, a: N, b: N, c: N, d: N) -> N {
   // How much the line through each pair of neighbors rises as it comes toward the cell.
   (has_a, has_d) = (a.is_finite(), d.is_finite())
   rise_before = if has_a { b - a } else { 0.0 }

@@ -3,7 +3,7 @@
 // The error limit rests on that check alone. The predictions and the size of a step only decide
 // how many cells pass it, and a cell that doesn't is stored whole.
 
-import masks
+import cpu/simd512
 import ./cell { Cell }
 
 // What's stored for a cell. The codes from `first_steps` up stand for 0, -1, 1, -2, 2… steps.
@@ -87,6 +87,7 @@ pub simd fn Quantizer.quantize_run(
     every code in codes { code != whole }
   }
 
+  simd512.enable()
   (limit, step, steps_per_unit) = (@limit, @step, @steps_per_unit)
   var has_whole = false
   for k in 0..wanted.size {
@@ -124,33 +125,38 @@ pub simd fn Quantizer.quantize_run(
   has_whole
 }
 
-// A row's codes and rebuilt cells. Bit k of `failed` is set if lane k's can't be used.
-pub data Attempt<C: Cell> { codes: [u32; 16], rebuilt: [C; 16], failed: u16 }
+// A quicker `quantize_run`, for cells that all come out near what's wanted and aren't markers.
+// Returns false if they don't, and then what it wrote means nothing.
+pub simd fn Quantizer.attempt_run(
+  self,
+  wanted: [C],
+  predicted: [C],
+  edit codes: [u32],
+  edit rebuilt: [C],
+) -> Bool {
+  require predicted.size == wanted.size, codes.size == wanted.size, rebuilt.size == wanted.size
 
-// A shorter way to do `quantize_run`, for the ordinary cells that come out near what's wanted.
-pub inline fn Quantizer.attempt_row(self, wanted: [C; 16], predicted: [C; 16]) -> Attempt<C> {
+  simd512.enable()
   (limit, step, steps_per_unit) = (@limit, @step, @steps_per_unit)
-  var codes = [u32(0); 16], rebuilt = predicted
-  for k in 0..16 {
+  var has_failed = false, all_bits = u32(0)
+  for k in 0..wanted.size {
     miss = (wanted[k].number() - predicted[k].number()) * steps_per_unit
     steps = i32(miss.round_half_even().to_int_clamped(-max_steps, max_steps))
-    codes[k] = to_code(steps)
-    rebuilt[k] = add_steps(predicted[k], steps, step)
+    candidate = add_steps(predicted[k], steps, step)
+    (codes[k], rebuilt[k]) = (to_code(steps), candidate)
+    has_failed |= not is_near(candidate.number(), wanted[k].number(), limit)
+    all_bits |= codes[k]
   }
-
-  // The two largest codes are those of a miss that was clamped.
-  var failed = ~masks.bitmask_x16(k => {
-    is_near(rebuilt[k].number(), wanted[k].number(), limit) & (codes[k] <= 2 * max_steps)
-  })
 
   for marker in @markers {
     missing = marker.number()
-    failed |= masks.bitmask_x16(k => {
-      (wanted[k].number() == missing) | (rebuilt[k].number() == missing)
-    })
+    for k in 0..wanted.size {
+      has_failed |= (wanted[k].number() == missing) | (rebuilt[k].number() == missing)
+    }
   }
 
-  Attempt { codes, rebuilt, failed }
+  // A miss that was clamped has one of the largest codes.
+  not has_failed and all_bits < 2 * max_steps
 }
 
 // Whether a cell may come back as `rebuilt`. Only an ordinary value may change, and only into
@@ -189,6 +195,7 @@ pub simd fn rebuild_run<C: Cell>(
     identical(rebuilt[k], add_steps(predicted[k], from_code(codes[k]), step))
   }
 
+  simd512.enable()
   var has_whole = false
   for k in 0..predicted.size {
     rebuilt[k] = add_steps(predicted[k], from_code(codes[k]), step)
@@ -196,20 +203,6 @@ pub simd fn rebuild_run<C: Cell>(
   }
 
   has_whole
-}
-
-// Does what `rebuild_run` does, for one row.
-pub inline fn rebuild_row<C: Cell>(
-  step: C.Number,
-  predicted: [C; 16],
-  codes: [u32; 16],
-) -> [C; 16] {
-  var rebuilt = predicted
-  for k in 0..16 {
-    rebuilt[k] = add_steps(predicted[k], from_code(codes[k]), step)
-  }
-
-  rebuilt
 }
 
 // Whether two floats are finite and within the limit of each other. The subtraction rounds, and

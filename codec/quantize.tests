@@ -1,4 +1,3 @@
-import arrays
 import math
 
 // Returns one cell's code and rebuilt value, having checked that the decoder would agree.
@@ -75,38 +74,30 @@ test "the gaps are those of the ordinary cells" {
   expect float_gaps([F64.infinity(), 0.0], []) == (0.0, 0.0)
 }
 
-fn expect_attempt_agrees<C: Cell + Equal>(wanted: [C; 16], predicted: [C; 16], max_error: F64) {
-  quantizer = Quantizer<C>.new(max_error, [predicted[0]])
-  var codes = [u32(0); 16], rebuilt = predicted
-  _ = quantizer.quantize_run(wanted, predicted, edit codes, edit rebuilt)
-  attempt = quantizer.attempt_row(wanted, predicted)
-  decoded = rebuild_row(quantizer.step, predicted, attempt.codes)
-  for k in 0..16 {
-    if (attempt.failed >> k) & 1 == 1 { continue }
-    expect attempt.codes[k] == codes[k] and attempt.rebuilt[k] == rebuilt[k]
-    expect decoded[k] == rebuilt[k]
+// Tries each cell by itself, since one that fails spoils its run.
+fn expect_attempts_agree<C: Cell + Equal>(values: [C], max_error: F64) {
+  quantizer = Quantizer<C>.new(max_error, values[..1])
+  for wanted in values {
+    for predicted in values {
+      var codes = [u32(0)], rebuilt = [predicted]
+      if quantizer.attempt_run([wanted], [predicted], edit codes, edit rebuilt) {
+        expect (codes[0], rebuilt[0]) == quantize(wanted, predicted, max_error, values[..1])
+      }
+    }
   }
 }
 
-test "a lane that passes in a row gets what it would in a run" (picks: [(u8, u8); 16], pick: u8) {
-  values = [0.0, -0.0, 1e-44, 1.0, 1.0005, 0.3, 2145386.5, -7e8, 3e38, F64.infinity(), F64.nan()]
-  max_error = [0.0, 1e-44, 1e-9, 1e-3, 0.5, 1e38][pick % 6]
-  wanted = arrays.map(picks, pair => values[pair.0 % values.size])
-  predicted = arrays.map(picks, pair => values[pair.1 % values.size])
-  expect_attempt_agrees(
-    arrays.map(wanted, x => x.bits()),
-    arrays.map(predicted, x => x.bits()),
-    max_error,
-  )
-  expect_attempt_agrees(
-    arrays.map(wanted, x => F32(x).bits()),
-    arrays.map(predicted, x => F32(x).bits()),
-    max_error,
-  )
+test "an attempt that succeeds gives what the full check would" {
+  values = [1.0, 0.0, -0.0, 1e-44, 1.0005, 0.3, 2145386.5, -7e8, 3e38, F64.infinity(), F64.nan()]
+  max_error = each(0.0, 1e-44, 1e-9, 1e-3, 0.5, 1e38)
+  expect_attempts_agree(values.map(x => x.bits()), max_error)
+  expect_attempts_agree(values.map(x => F32(x).bits()), max_error)
 }
 
-test "ordinary cells pass in a row, and a marker doesn't" {
-  var wanted = [F32(10.3); 16]
-  wanted[2] = -9999.0
-  expect Quantizer<F32>.new(0.01, [-9999.0]).attempt_row(wanted, [9.0; 16]).failed == 0b100
+test "an attempt succeeds on ordinary cells, and not if any is a marker" {
+  quantizer = Quantizer<F32>.new(0.01, [-9999.0])
+  var wanted = [F32(10.3); 40], codes = [u32(0); 40], rebuilt = [F32(0); 40]
+  expect quantizer.attempt_run(wanted, [9.0; 40], edit codes, edit rebuilt)
+  wanted[each(0, 17, 39)] = -9999.0
+  expect not quantizer.attempt_run(wanted, [9.0; 40], edit codes, edit rebuilt)
 }

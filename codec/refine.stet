@@ -8,157 +8,239 @@
 //   along x   the cells with x odd
 //
 // In that order, a plane of the new level needs only the coarser level and itself. So planes can be
-// built on separate threads, and the encoder doesn't have to keep the finest level at all. Within a
-// plane, the passes take turns on a band of lines that's small enough to stay in the cache. Each
-// line is cut into rows of 16 lanes, and a last row of what's left.
+// built on separate threads, and the encoder doesn't have to keep the finest level at all.
+//
+// The passes take turns on a *tile*, which is a part of the coarser level that's small enough to
+// stay in the cache. It's several whole planes, or else several whole lines of one plane, or else
+// one line, which is then done in pieces. The order of the runs is part of the format.
 
 import hint
+import cpu/simd512
 import ./cell { Cell }
-import ./packing { lanes }
-import ./predict { Predictor }
-import ./rows { Edges, Prediction, Row, Window }
-import ./shape { Shape, View }
-import ./stream { LaneCount }
+import ./packing { lanes, max_run }
+import ./predict { Neighbors, Predictor }
+import ./rows { Lines }
+import ./shape { Shape }
 
-// A band is the fewest pairs of lines that have this many cells. It's part of the format, since it
-// decides the order of the cells that are stored whole.
-const band_cells = 2048
+// A list of known cells has this many spare ones at each end, since whole rows are read.
+pub const margin = 2 * lanes
 
 pub type Axis = x | y | z
 
-// `coarse` is the coarser level as it was rebuilt, and its shape is `view.shape.halved()`.
-pub data Level<C: Cell> { view: View, coarse: [C], predictor: Predictor, markers: [C] }
+// `coarse` is the coarser level as it was rebuilt, with margins. Its shape is `shape.halved()`.
+pub data Level<C: Cell> { shape: Shape, coarse: [C], predictor: Predictor, markers: [C] }
 
-// A row's cells are at every second x. The first has this index in the level's view.
-pub data Place { axis: Axis, index: Size, count: LaneCount }
+pub fn with_margins<C: Cell>(cells: [C]) -> List<C> {
+  var padded = List.filled(cells.size + 2 * margin, cell.zero<C>())
+  padded[margin..margin + cells.size].copy_from(cells)
+  padded
+}
 
-// Goes through the planes from `first` up to `end`, and has `resolve` turn each row's predictions
+// A box of a level's cells, which starts at (x, y, z) and has every second cell along each axis.
+pub data Run { axis: Axis, x: Size, y: Size, z: Size, shape: Shape }
+
+pub fn Run.size(self) -> Size { @shape.x * @shape.y * @shape.z }
+
+// Bit n of `holes` is set if row n of the cells is in a hole.
+pub data Predictions<C: Cell> { cells: [C], holes: u64 }
+
+// Goes through the planes from `first` up to `end`, and has `resolve` turn each run's predictions
 // into its rebuilt cells. The planes are written to `fine`, unless that's empty.
 pub inline fn Level.refine<C: Cell, E>(
   self,
   first: Size,
   end: Size,
   edit fine: [C],
-  resolve: fn(Place, Prediction<C>) -> Row<C> fails E,
+  resolve: fn(Run, Predictions<C>, edit [C]) fails E,
 ) fails E {
-  Level { view, coarse, predictor, markers } = self
-  (width, height) = (view.shape.x, view.shape.y)
-  half = view.shape.halved()
-  (plane_size, band_pairs) = (half.x * half.y, band_cells.ceil_div(2 * width))
+  (width, height) = (@shape.x, @shape.y)
+  half = @shape.halved()
+  plane_size = half.x * half.y
+  (tile_lines, tile_planes) =
+    ((max_run / half.x).clamp(1, half.y), (max_run / plane_size).clamp(1, half.z))
+  longest = min(tile_planes * tile_lines * half.x, max_run)
+  var scratch = Scratch<C>.new(@predictor, @markers, longest)
+  var odd_planes = List<C>(), odd_cells = List.filled(longest, cell.zero<C>())
+  var odd_lines =
+    List.filled(tile_planes * min(tile_lines, height / 2) * half.x + 2 * margin, cell.zero<C>())
 
-  // These have margins, since whole rows are read and written.
-  has_odd_plane = first % 2 == 1 or end > first + 1
-  var odd_plane =
-    List.filled(if has_odd_plane { plane_size + 3 * lanes } else { 0 }, cell.zero<C>())
-  var odd_lines = List.filled(min(band_pairs, height / 2) * half.x + 3 * lanes, cell.zero<C>())
-  for z in first..end {
+  // Even planes and odd ones take turns.
+  for turn in 0..2 * (end - first).ceil_div(2 * tile_planes) {
+    z = first + turn / 2 * 2 * tile_planes + turn % 2
+    if z >= end { continue }
+    planes = min((end - z + 1) / 2, tile_planes)
+    if z % 2 == 1 {
+      odd_planes.grow_to(tile_planes * plane_size + 2 * margin, cell.zero<C>())
+    }
+
     var ready = if z % 2 == 1 { 0 } else { half.y }
-    for top in 0..half.y by band_pairs {
-      bottom = min(top + band_pairs, half.y)
-
+    for top in 0..half.y by tile_lines {
       // The pass along y looks two lines ahead.
-      z_edges = edges_between(z / 2, half.z)
-      while ready < min(bottom + 2, half.y) {
-        (line, index) = (ready * half.x, view.index(0, 2 * ready, z))
-        for from in 0..half.x by lanes {
-          count = min(half.x - from, lanes)
-          start = z / 2 * plane_size + line + from
-          window = Window { start, reach: plane_size, count, edges: z_edges }
-          place = Place { axis: :z, index: index + 2 * from * view.x_stride, count }
-          rebuilt = resolve(place, rows.predict_row(predictor, coarse, window, markers))
-          store(rebuilt, edit odd_plane, lanes + line + from)
+      while ready < min(top + tile_lines + 2, half.y) {
+        lines = min(tile_lines, half.y - ready)
+        for from in 0..half.x by max_run {
+          run = Run {
+            axis: :z,
+            x: 2 * from,
+            y: 2 * ready,
+            z,
+            shape: Shape { x: min(half.x - from, max_run), y: lines, z: planes },
+          }
+
+          at = margin + ready * half.x + from
+          gaps = Gaps { start: at, reach: plane_size, count: half.z, size: run.shape.x * lines }
+          scratch.predict_between(@coarse, gaps, z / 2, z / 2 + planes)
+          scratch.hand_over(found => resolve(run, found, edit odd_planes[at..at + run.size()]))
         }
 
-        ready += 1
+        ready += lines
       }
 
-      plane = if z % 2 == 1 { odd_plane[..] } else { coarse }
-      plane_start = if z % 2 == 1 { lanes } else { z / 2 * plane_size }
-      for pair in top..min(bottom, height / 2) {
-        (y_edges, index) = (edges_between(pair, half.y), view.index(0, 2 * pair + 1, z))
-        for from in 0..half.x by lanes {
-          count = min(half.x - from, lanes)
-          start = plane_start + pair * half.x + from
-          window = Window { start, reach: half.x, count, edges: y_edges }
-          place = Place { axis: :y, index: index + 2 * from * view.x_stride, count }
-          rebuilt = resolve(place, rows.predict_row(predictor, plane, window, markers))
-          store(rebuilt, edit odd_lines, lanes + (pair - top) * half.x + from)
+      known = if z % 2 == 1 { odd_planes[..] } else { @coarse[z / 2 * plane_size..] }
+      odd_count = min(tile_lines, height / 2 - top)
+      for from in 0..(if odd_count > 0 { half.x } else { 0 }) by max_run {
+        run = Run {
+          axis: :y,
+          x: 2 * from,
+          y: 2 * top + 1,
+          z,
+          shape: Shape { x: min(half.x - from, max_run), y: odd_count, z: planes },
         }
+
+        for plane in 0..planes {
+          start = margin + plane * plane_size + from
+          gaps = Gaps { start, reach: half.x, count: half.y, size: run.shape.x }
+          scratch.predict_between(known, gaps, top, top + odd_count)
+        }
+
+        scratch.hand_over(
+          found => resolve(run, found, edit odd_lines[margin + from..][..run.size()])
+        )
       }
 
-      for y in 2 * top..min(2 * bottom, height) {
-        evens = if y % 2 == 1 { odd_lines[..] } else { plane }
-        line = if y % 2 == 1 {
-          lanes + (y / 2 - top) * half.x
-        } else {
-          plane_start + y / 2 * half.x
-        }
+      for y in 2 * top..min(2 * top + 2, height) {
+        evens = if y % 2 == 1 { odd_lines[..] } else { known[top * half.x..] }
+        count = if y % 2 == 1 { odd_count } else { min(tile_lines, half.y - top) }
+        lines = Lines { start: margin, count: count * planes, known_size: half.x, size: width / 2 }
+        for from in 0..half.x by max_run {
+          run = Run {
+            axis: :x,
+            x: 2 * from + 1,
+            y,
+            z,
+            shape: Shape { x: min(width / 2 - from, max_run), y: count, z: planes },
+          }
 
-        (index, fine_start) = (view.index(0, y, z), ((z - first) * height + y) * width)
-        for from in 0..width / 2 by lanes {
-          count = min(width / 2 - from, lanes)
-          window = Window { start: line + from, reach: 1, count, edges: edges_along(from, half.x) }
-          prediction = rows.predict_row(predictor, evens, window, markers)
-          place = Place { axis: :x, index: index + (2 * from + 1) * view.x_stride, count }
-          rebuilt = resolve(place, prediction)
+          if run.size() > 0 {
+            scratch.predict_along(evens, lines, from, from + run.shape.x)
+            scratch.hand_over(found => resolve(run, found, edit odd_cells[..run.size()]))
+          }
+
           if not fine.is_empty() {
-            interleave(prediction.before, rebuilt, count, edit fine, fine_start + 2 * from)
+            edit rest = fine[((z - first) * height + y) * width + 2 * from..]
+            interleave(evens[margin + from..], odd_cells, run, @shape, edit rest)
           }
         }
-
-        if width % 2 == 1 and not fine.is_empty() {
-          fine[fine_start + width - 1] = evens[line + half.x - 1]
-        }
       }
     }
   }
 }
 
-// The edges of a row that's between this line or plane and the next, out of `count`.
-inline fn edges_between(position: Size, count: Size) -> Edges {
-  Edges {
-    far_before_from: if position > 0 { 0 } else { lanes },
-    after_until: if position + 1 < count { lanes } else { 0 },
-    far_after_until: if position + 2 < count { lanes } else { 0 },
+// The gaps between `count` lines or planes that are `reach` apart. The first starts at `start`, and
+// `size` cells of each gap are to be predicted.
+data Gaps { start: Size, reach: Size, count: Size, size: Size }
+
+// Collects a run's predictions.
+type Scratch<C: Cell> {
+  predictor: Predictor,
+  markers: [C],
+  predicted: List<C>,
+  filled: Size = 0,
+  is_finite: Bool = true,
+  outside: List<C>,  // All NaNs.
+}
+
+fn Scratch.new(predictor: Predictor, markers: [C], longest_run: Size) -> Scratch<C> {
+  Scratch {
+    predictor,
+    markers,
+    predicted: List.filled(longest_run + lanes, cell.zero<C>()),
+    outside: List.filled(longest_run + lanes, cell.nan<C>()),
   }
 }
 
-// The edges of a row that starts just after this cell of a line that has `count`.
-inline fn edges_along(position: Size, count: Size) -> Edges {
-  Edges {
-    far_before_from: Int(position == 0),
-    after_until: count - position - 1,
-    far_after_until: count - position - 2,
+// Adds the gaps from `first` up to `end`. If there are several, each has to be predicted in full.
+fn Scratch.predict_between(edit self, known: [C], gaps: Gaps, first: Size, end: Size) {
+  var gap = first
+  while gap < end {
+    decreases end - gap
+
+    // The gaps that have all of their neighbors are done together.
+    count = if gap == 0 { 1 } else { max(min(end, gaps.count - 2) - gap, 1) }
+    at = gaps.start + gap * gaps.reach
+    neighbors = Neighbors {
+      far_before: if gap > 0 { known[at - gaps.reach..] } else { @outside[..] },
+      before: known[at..],
+      after: if gap + 1 < gaps.count { known[at + gaps.reach..] } else { @outside[..] },
+      far_after: if gap + 2 < gaps.count { known[at + 2 * gaps.reach..] } else { @outside[..] },
+    }
+
+    size = count * gaps.size
+    @is_finite &= rows.predict_flat(
+      @predictor,
+      neighbors,
+      size,
+      @markers,
+      edit @predicted[@filled..],
+    )
+    @filled += size
+    gap += count
   }
 }
 
-inline fn store<C: Cell>(row: Row<C>, edit cells: [C], start: Size) {
-  edit part = cells[start..start + lanes]
-  for k in 0..lanes { part[k] = row[k] }
+fn Scratch.predict_along(edit self, known: [C], lines: Lines, from: Size, to: Size) {
+  @is_finite = rows.predict_along(@predictor, known, lines, from, to, @markers, edit @predicted)
+  @filled = lines.count * (to - from)
 }
 
-// The lanes past `count` may be written too, since the next line then overwrites them.
-inline fn interleave<C: Cell>(
-  evens: Row<C>,
-  odds: Row<C>,
-  count: LaneCount,
-  edit cells: [C],
-  start: Size,
-) {
-  if start <= cells.size - 2 * lanes {
-    edit part = cells[start..start + 2 * lanes]
-    for k in 0..lanes {
-      part[2 * k] = evens[k]
-      part[2 * k + 1] = odds[k]
-    }
-  } else {
-    hint.cold_path()
-    var both = [cell.zero<C>(); 2 * lanes]
-    for k in 0..lanes {
-      both[2 * k] = evens[k]
-      both[2 * k + 1] = odds[k]
-    }
+// Passes on the run that has been collected, and gets ready for the next.
+inline fn Scratch.hand_over<C: Cell, E>(edit self, resolve: fn(Predictions<C>) fails E) fails E {
+  cells = @predicted[..@filled]
+  holes = if @is_finite and @markers.is_empty() { 0 } else { rows.find_holes(cells, @markers) }
+  resolve(Predictions { cells, holes })
+  (@filled, @is_finite) = (0, true)
+}
 
-    cells[start..start + 2 * count].copy_from(both[..2 * count])
+// Writes the lines of a run along x, each with the known cells that it was predicted from.
+simd fn interleave<C: Cell>(evens: [C], odds: [C], run: Run, shape: Shape, edit fine: [C]) {
+  hint.no_inline()
+  simd512.enable()
+  (size, known_size) = (run.shape.x, (shape.x + 1) / 2)
+  has_last = run.x + 2 * size == shape.x
+  var even_at: Size = 0, odd_at: Size = 0
+  for plane in 0..run.shape.z {
+    for line in 0..run.shape.y {
+      start = 2 * (plane * shape.y + line) * shape.x
+      (left, right) = (evens[even_at..even_at + size], odds[odd_at..odd_at + size])
+      edit both = fine[start..start + 2 * size]
+      if size >= lanes {
+        // The last row overlaps the one before, so that no cells are left over.
+        for from in 0..size by lanes {
+          at = min(from, size - lanes)
+          for k in 0..lanes {
+            both[2 * (at + k)] = left[at + k]
+            both[2 * (at + k) + 1] = right[at + k]
+          }
+        }
+      } else {
+        for k in 0..size {
+          both[2 * k] = left[k]
+          both[2 * k + 1] = right[k]
+        }
+      }
+
+      if has_last { fine[start + 2 * size] = evens[even_at + size] }
+      (even_at, odd_at) = (even_at + known_size, odd_at + size)
+    }
   }
 }

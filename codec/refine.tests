@@ -1,10 +1,11 @@
 import random
+import ./shape { View }
 import ./v1/refine as plain
 
 type Side = Int where 1 <= it <= 9
 type Width = Int where 1 <= it <= 70
 
-// Refines a level with `cells` as the answer for every row. Returns what it predicted for each
+// Refines a level with `cells` as the answer for every run. Returns what it predicted for each
 // cell, having checked that it asked once for each new cell, and put each answer in its place.
 fn predictions<C: Cell + Equal>(
   shape: Shape,
@@ -15,18 +16,23 @@ fn predictions<C: Cell + Equal>(
   view = View.of(shape)
   coarse = view.halved().gather(cells)
   var fine = List.filled(cells.size, cell.nan<C>()), predicted = copy cells, asked = Set<Int>()
-  level = Level { view, coarse, predictor, markers }
-  level.refine(0, shape.z, edit fine, (place, prediction) => {
-    var rebuilt = [cell.nan<C>(); lanes]
-    for k in 0..place.count {
-      at = place.index + 2 * k
-      expect asked.add(at)
-      predicted[at] = prediction.cells[k]
-      rebuilt[k] = cells[at]
-    }
+  level = Level { shape, coarse: with_margins(coarse), predictor, markers }
 
-    rebuilt
-  })
+  // The planes are done in two parts, as slabs would be.
+  middle = shape.z / 3
+  for (first, end) in [(0, middle), (middle, shape.z)] {
+    edit planes = fine[first * shape.x * shape.y..end * shape.x * shape.y]
+    level.refine(first, end, edit planes, (run, found, edit rebuilt) => {
+      expect found.cells.size == run.size() and 0 < run.size() <= max_run
+      for k, guess in found.cells {
+        (line, plane) = (k / run.shape.x % run.shape.y, k / run.shape.x / run.shape.y)
+        at = view.index(run.x + 2 * (k % run.shape.x), run.y + 2 * line, run.z + 2 * plane)
+        expect asked.add(at)
+        predicted[at] = guess
+        rebuilt[k] = cells[at]
+      }
+    })
+  }
 
   expect fine == cells and asked.size == cells.size - coarse.size
   predicted
@@ -99,21 +105,24 @@ test "they're the same wherever a line ends in its row" {
   )
 }
 
-test "they're the same across bands" {
-  (x, y) = each((1100, 9), (100, 70), (3, 1400))
-  expect_plain_predictions(Shape { x, y, z: 2 }, each(Predictor.all), 4)
+test "they're the same across tiles, and across the pieces of a long line" {
+  (x, y, z) =
+    each((100, 71, 2), (3, 1400, 2), (19, 17, 31), (2047, 3, 2), (2049, 2, 3), (2052, 3, 1))
+  expect_plain_predictions(Shape { x, y, z }, each(Predictor.all), 4)
 }
 
-test "a row is in a hole if none of its cells has a known neighbor beside it" {
-  // The first row has an island at its far end, and the last ends at the grid's edge.
-  coarse = List.filled_by(40, i => if i == 16 { 1.0 } else if i < 35 { -9999.0 } else { F64.nan() })
-  view = View.of(Shape { x: 80, y: 1, z: 1 })
-  level = Level { view, coarse, predictor: each(Predictor.all), markers: [-9999.0] }
-  var unkept = List<F64>(), found = List<Bool>()
-  level.refine(0, 1, edit unkept, (_, prediction) => {
-    found.push(prediction.is_in_hole)
-    prediction.cells
-  })
+test "a row is in a hole if none of its predictions is an ordinary value" {
+  // The first two rows have an island between them, and the last isn't whole.
+  coarse = List.filled_by(70, i => if i == 16 { 1.0 } else if i < 35 { -9999.0 } else { F64.nan() })
+  shape = Shape { x: 140, y: 1, z: 1 }
+  level = Level {
+    shape,
+    coarse: with_margins(coarse),
+    predictor: each(Predictor.all),
+    markers: [-9999.0],
+  }
 
-  expect found == [false, false, true]
+  var unkept = List<F64>(), holes = List<u64>()
+  level.refine(0, 1, edit unkept, (_, found, edit _) => holes.push(found.holes))
+  expect holes == [0b1100]
 }

@@ -1,187 +1,292 @@
-// Predicts a row of lanes at once. It gives just what `predict_run` would, and calls that for the
-// rows that are beside a hole. All others take a shorter way, which stays in vector registers.
+// Predicts many cells at once, a row of lanes at a time. It gives just what `predict_run` would.
+//
+// Whole rows are read and written, so up to 15 cells past the end of a stretch get predictions
+// that mean nothing. The lists have margins for that.
 
 import hint
 import masks
+import cpu/simd512
 import ./cell { Cell }
 import ./packing { lanes }
-import ./predict { Neighbors, Predictor }
-import ./stream { LaneCount }
+import ./predict { Neighbors, Predictor, hide, interpolate }
 
-pub type Row<C: Cell> = [C; lanes]
+type Numbers<C: Cell> = [C.Number; lanes]
 
-// Says where the neighbors are, in a list of cells that have been rebuilt. Lane k's `before` is at
-// `start + k`, and its others are `reach` apart. Only the first `count` lanes matter.
-pub data Window { start: Size, reach: Size, count: LaneCount, edges: Edges }
-
-// Which lanes have their neighbors inside the grid. They all have a `before`.
-pub data Edges {
-  far_before_from: Int,  // The first lane that has one.
-  after_until: Int,      // The first lane that has none.
-  far_after_until: Int,
-}
-
-// A row is in a *hole* if none of its cells has a known neighbor beside it.
-pub data Prediction<C: Cell> { cells: Row<C>, before: Row<C>, is_in_hole: Bool }
-
-pub inline fn predict_row<C: Cell>(
+// Predicts `size` cells. Returns false if some of the predictions may not be finite.
+pub simd fn predict_flat<C: Cell>(
   predictor: Predictor,
-  known: [C],
-  window: Window,
+  neighbors: Neighbors<C>,
+  size: Size,
   markers: [C],
-) -> Prediction<C> {
-  Window { start, reach, count, edges } = window
-
-  // If no lane has a neighbor, `before` is read in its place.
-  first = if edges.far_before_from < lanes { start - reach } else { start }
-  next = if edges.after_until > 0 { start + reach } else { start }
-  last = if edges.far_after_until > 0 { next + reach } else { next }
-  if 0 <= first and last <= known.size - lanes {
-    (before, after) = (load(known, start), load(known, next))
-    (b, c) = (numbers(before), numbers(after))
-    var guess = [C.Number(0); lanes], doubtful = u16(0)
-    if predictor is :linear and edges.after_until >= count {
-      for k in 0..lanes { guess[k] = b[k] * 0.5 + c[k] * 0.5 }
-    } else {
-      (a, d) = (numbers(load(known, first)), numbers(load(known, last)))
-      if predictor is :cubic and edges.far_before_from <= 0 and edges.far_after_until >= count {
-        for k in 0..lanes {
-          guess[k] = b[k] * 0.5 + c[k] * 0.5 + ((b[k] - a[k]) + (c[k] - d[k])) * 0.0625
-        }
-      } else {
-        guess = at_edge(predictor, a, b, c, d, edges)
-      }
-
-      for marker in markers {
-        doubtful |= masks.bitmask_x16(k => (a[k] == marker.number()) | (d[k] == marker.number()))
-      }
-    }
-
-    // A guess is only finite if the neighbors that it came from are.
-    doubtful |= masks.bitmask_x16(k => not guess[k].is_finite())
-    for marker in markers {
-      doubtful |= masks.bitmask_x16(k => (b[k] == marker.number()) | (c[k] == marker.number()))
-    }
-
-    if doubtful & first_lanes(count) == 0 {
-      var cells = before
-      for k in 0..lanes { cells[k] = C.from_number(guess[k]) }
-      return Prediction { cells, before, is_in_hole: false }
-    }
-
-    if is_hole(before, after, window, markers) {
-      return Prediction { cells: before, before, is_in_hole: true }
-    }
-  }
-
-  hint.cold_path()
-  predict_slowly(predictor, known, window, markers)
-}
-
-// What `interpolate` gives if all of the neighbors that are inside the grid are known.
-inline fn at_edge<N: Float + Ordered + Plain>(
-  predictor: Predictor,
-  a: [N; lanes],
-  b: [N; lanes],
-  c: [N; lanes],
-  d: [N; lanes],
-  edges: Edges,
-) -> [N; lanes] {
-  a_from = i32.wrap(min(edges.far_before_from, lanes))
-  c_until = i32.wrap(min(edges.after_until, lanes))
-  d_until = i32.wrap(min(edges.far_after_until, lanes))
-  var guess = [N(0); lanes]
-  for k in 0..lanes { guess[k] = b[k] * 0.5 + c[k] * 0.5 }
-  if predictor is :cubic {
-    for k in 0..lanes {
-      (has_a, has_d) = (i32(k) >= a_from, i32(k) < d_until)
-      rise_before = if has_a { b[k] - a[k] } else { c[k] - b[k] }
-      rise_after = if has_d { c[k] - d[k] } else { b[k] - c[k] }
-      guess[k] += (rise_before + rise_after) * (if has_a & has_d { 0.0625 } else { 0.125 })
-    }
-  }
-
-  if c_until < lanes {
-    for k in 0..lanes {
-      rise = if i32(k) >= a_from { b[k] - a[k] } else { 0.0 }
-      guess[k] = if i32(k) < c_until { guess[k] } else { b[k] + rise * 0.5 }
-    }
-  }
-
-  guess
-}
-
-inline fn is_hole<C: Cell>(before: Row<C>, after: Row<C>, window: Window, markers: [C]) -> Bool {
-  has_after = first_lanes(window.edges.after_until.clamp(0, lanes))
-  is_usable = ~unknown_lanes(before, markers) | (~unknown_lanes(after, markers) & has_after)
-  is_usable & first_lanes(window.count) == 0
-}
-
-inline fn unknown_lanes<C: Cell>(row: Row<C>, markers: [C]) -> u16 {
-  var found = masks.bitmask_x16(k => not row[k].number().is_finite())
-  for marker in markers {
-    found |= masks.bitmask_x16(k => row[k].number() == marker.number())
-  }
-
-  found
-}
-
-simd fn predict_slowly<C: Cell>(
-  predictor: Predictor,
-  known: [C],
-  window: Window,
-  markers: [C],
-) -> Prediction<C> {
+  edit predicted: [C],
+) -> Bool {
   hint.no_inline()
-  Window { start, reach, count, edges } = window
-  far_before = load_lanes(known, start - reach, edges.far_before_from, count)
-  before = load_lanes(known, start, 0, count)
-  after = load_lanes(known, start + reach, 0, min(edges.after_until, count))
-  far_after = load_lanes(known, start + 2 * reach, 0, min(edges.far_after_until, count))
-  var cells = before
-  predict.predict_run(
-    predictor,
-    Neighbors { far_before, before, after, far_after },
-    markers,
-    edit cells,
-  )
-  Prediction { cells, before, is_in_hole: is_hole(before, after, window, markers) }
+  simd512.enable()
+  end = size.round_up(lanes)
+  (a, b) = (neighbors.far_before[..end], neighbors.before[..end])
+  (c, d) = (neighbors.after[..end], neighbors.far_after[..end])
+  edit results = predicted[..end]
+  if not markers.is_empty() {
+    predict_rows(predictor, a, b, c, d, markers, edit results)
+  } else if predictor is :cubic {
+    predict_rows(:cubic, a, b, c, d, [], edit results)
+  } else {
+    predict_rows(:linear, a, b, c, d, [], edit results)
+  }
 }
 
-// Loads the lanes from `from` up to `until`, and makes the others NaNs.
-inline fn load_lanes<C: Cell>(cells: [C], start: Int, from: Int, until: Int) -> Row<C> {
-  var row = [cell.nan<C>(); lanes]
-  if 0 <= start <= cells.size - lanes {
-    whole = load(cells, start)
-    (low, high) = (i32(from.clamp(0, lanes)), i32(until.clamp(0, lanes)))
-    for k in 0..lanes {
-      row[k] = if (low <= i32(k)) & (i32(k) < high) { whole[k] } else { row[k] }
-    }
+// Lines of known cells that come one after another. There's a cell to predict after each known
+// one, or after all but the last if `size` is one less than `known_size`.
+pub data Lines { start: Size, count: Size, known_size: Size, size: Size }
+
+// Does the same for the cells from `from` up to `to` of each line, from their neighbors along it.
+pub simd fn predict_along<C: Cell>(
+  predictor: Predictor,
+  known: [C],
+  lines: Lines,
+  from: Size,
+  to: Size,
+  markers: [C],
+  edit predicted: [C],
+) -> Bool {
+  hint.no_inline()
+  simd512.enable()
+  Lines { start, count, known_size, size } = lines
+  width = to - from
+
+  // First all are predicted as if the lines went on forever, which takes one loop if they're whole
+  // and as long as the known ones.
+  (stretches, end) = if width == known_size {
+    (1, (count * width).round_up(lanes))
   } else {
-    var part = [cell.nan<C>(); lanes]
-    for k in max(from, 0)..until { part[k] = cells[start + k] }
-    row = copy part
+    (count, width.round_up(lanes))
   }
 
-  row
+  is_finite = if not markers.is_empty() {
+    predict_stretches(
+      predictor,
+      known,
+      start + from,
+      known_size,
+      stretches,
+      end,
+      width,
+      markers,
+      edit predicted,
+    )
+  } else if predictor is :cubic {
+    predict_stretches(
+      :cubic,
+      known,
+      start + from,
+      known_size,
+      stretches,
+      end,
+      width,
+      [],
+      edit predicted,
+    )
+  } else {
+    predict_stretches(
+      :linear,
+      known,
+      start + from,
+      known_size,
+      stretches,
+      end,
+      width,
+      [],
+      edit predicted,
+    )
+  }
+
+  var are_ends_finite = true
+  for at in [0, max(known_size - 2, 1), max(known_size - 1, 2)] {
+    if from <= at < min(to, size) {
+      are_ends_finite &= predict_column(
+        predictor,
+        known,
+        lines,
+        at,
+        markers,
+        width,
+        edit predicted[at - from..],
+      )
+    }
+  }
+
+  is_finite & are_ends_finite
 }
 
-pub inline fn load<C: Cell>(cells: [C], start: Int) -> Row<C> {
-  part = cells[start..start + lanes]
-  var row = [cell.zero<C>(); lanes]
-  for k in 0..lanes { row[k] = part[k] }
-  row
+inline fn predict_stretches<C: Cell>(
+  predictor: Predictor,
+  known: [C],
+  start: Size,
+  known_pitch: Size,
+  count: Size,
+  size: Size,
+  pitch: Size,
+  markers: [C],
+  edit predicted: [C],
+) -> Bool {
+  var is_finite = true
+  for n in 0..count {
+    line = known[start + n * known_pitch - 1..][..size + 3]
+    edit results = predicted[n * pitch..][..size]
+    is_finite &= predict_rows(
+      predictor,
+      line[..size],
+      line[1..size + 1],
+      line[2..size + 2],
+      line[3..],
+      markers,
+      edit results,
+    )
+  }
+
+  is_finite
 }
 
-inline fn numbers<C: Cell>(cells: Row<C>) -> [C.Number; lanes] {
+inline fn predict_rows<C: Cell>(
+  predictor: Predictor,
+  far_before: [C],
+  before: [C],
+  after: [C],
+  far_after: [C],
+  markers: [C],
+  edit predicted: [C],
+) -> Bool {
+  var is_finite = true, at: Size = 0
+  while at + lanes <= predicted.size {
+    var a = numbers(far_before, at), b = numbers(before, at)
+    var c = numbers(after, at), d = numbers(far_after, at)
+
+    // Most cells are far from any edge or hole, and this short form of `interpolate` does for them.
+    // It's only finite if the neighbors that it came from are.
+    var guess = [C.Number(0); lanes]
+    for k in 0..lanes { guess[k] = b[k] * 0.5 + c[k] * 0.5 }
+    if predictor is :cubic {
+      for k in 0..lanes { guess[k] += ((b[k] - a[k]) + (c[k] - d[k])) * 0.0625 }
+    }
+
+    var doubtful = masks.bitmask_x16(k => not guess[k].is_finite())
+    for marker in markers {
+      m = marker.number()
+      doubtful |= masks.bitmask_x16(k => (a[k] == m) | (b[k] == m) | (c[k] == m) | (d[k] == m))
+    }
+
+    if doubtful == 0 {
+      for k in 0..lanes { predicted[at + k] = C.from_number(guess[k]) }
+    } else {
+      for marker in markers {
+        hide(marker.number(), edit a)
+        hide(marker.number(), edit b)
+        hide(marker.number(), edit c)
+        hide(marker.number(), edit d)
+      }
+
+      if masks.bitmask_x16(k => b[k].is_finite() | c[k].is_finite()) == 0 {
+        for k in 0..lanes { predicted[at + k] = before[at + k] }
+        is_finite = false
+      } else {
+        for k in 0..lanes { guess[k] = interpolate(predictor, a[k], b[k], c[k], d[k]) }
+        for k in 0..lanes {
+          is_near_known = b[k].is_finite() | c[k].is_finite()
+          predicted[at + k] = if is_near_known { C.from_number(guess[k]) } else { before[at + k] }
+        }
+
+        is_finite &= masks.bitmask_x16(k => not guess[k].is_finite()) == 0
+      }
+    }
+
+    at += lanes
+  }
+
+  is_finite
+}
+
+// Predicts the cell that's after known cell `at` of each line, which is too near an end to have all
+// of its neighbors. The predictions are `pitch` apart.
+inline fn predict_column<C: Cell>(
+  predictor: Predictor,
+  known: [C],
+  lines: Lines,
+  at: Size,
+  markers: [C],
+  pitch: Size,
+  edit predicted: [C],
+) -> Bool {
+  (has_a, has_c, has_d) = (at > 0, at + 1 < lines.known_size, at + 2 < lines.known_size)
+  var is_finite = true
+  for n in 0..lines.count {
+    near = known[lines.start + n * lines.known_size + at - 1..][..4]
+    (a, b, c, d) = (near[0].number(), near[1].number(), near[2].number(), near[3].number())
+    guess = if not has_c {
+      b + (if has_a { b - a } else { 0.0 }) * 0.5
+    } else if predictor is :linear {
+      b * 0.5 + c * 0.5
+    } else {
+      rise_before = if has_a { b - a } else { c - b }
+      rise_after = if has_d { c - d } else { b - c }
+      b * 0.5 + c * 0.5 + (rise_before + rise_after) * 0.125
+    }
+
+    if guess.is_finite() and markers.is_empty() {
+      predicted[n * pitch] = C.from_number(guess)
+    } else {
+      predicted[n * pitch] = predict_one(predictor, near, has_a, has_c, has_d, markers)
+      is_finite = false
+    }
+  }
+
+  is_finite
+}
+
+inline fn predict_one<C: Cell>(
+  predictor: Predictor,
+  near: [C],
+  has_a: Bool,
+  has_c: Bool,
+  has_d: Bool,
+  markers: [C],
+) -> C {
+  (a, b) = (usable(near[0], has_a, markers), usable(near[1], true, markers))
+  (c, d) = (usable(near[2], has_c, markers), usable(near[3], has_d, markers))
+  if b.is_finite() | c.is_finite() {
+    C.from_number(interpolate(predictor, a, b, c, d))
+  } else {
+    near[1]
+  }
+}
+
+inline fn usable<C: Cell>(neighbor: C, is_inside: Bool, markers: [C]) -> C.Number {
+  number = neighbor.number()
+  if is_inside and not markers.any(marker => marker.number() == number) {
+    number
+  } else {
+    C.Number.nan()
+  }
+}
+
+// Bit n is set if row n of the predictions is in a *hole*: each is a marker, or isn't finite.
+pub simd fn find_holes<C: Cell>(predicted: [C], markers: [C]) -> u64 {
+  require predicted.size <= 64 * lanes
+
+  simd512.enable()
+  var holes = u64(0)
+  for n in 0..predicted.size / lanes {
+    row = numbers(predicted, n * lanes)
+    var unknown = masks.bitmask_x16(k => not row[k].is_finite())
+    for marker in markers { unknown |= masks.bitmask_x16(k => row[k] == marker.number()) }
+    holes |= u64(unknown == 0xffff) << n
+  }
+
+  holes
+}
+
+inline fn numbers<C: Cell>(cells: [C], at: Size) -> Numbers<C> {
+  part = cells[at..at + lanes]
   var row = [C.Number(0); lanes]
-  for k in 0..lanes { row[k] = cells[k].number() }
+  for k in 0..lanes { row[k] = part[k].number() }
   row
-}
-
-// A mask of this many lanes.
-pub inline fn first_lanes(count: Int) -> u16 {
-  require 0 <= count <= lanes
-
-  u16((u32(1) << count) - 1)
 }

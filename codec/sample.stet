@@ -9,7 +9,7 @@ import ./cell { Cell }
 import ./level
 import ./predict { Predictor }
 import ./quantize { Quantizer }
-import ./refine { Level }
+import ./refine { Level, margin }
 import ./shape { Shape, View }
 import ./slab
 
@@ -41,11 +41,11 @@ spec fn Costs.of(self, predictor: Predictor) -> Int {
   }
 }
 
-// `rebuilt` is what the decoder will make of the slabs, if that was asked for.
+// `rebuilt` is what the decoder will make of the slabs, if that was asked for. It has margins.
 pub data Encoded<C: Cell> { predictor: Predictor, slabs: List<List<u8>>, rebuilt: List<C> }
 
 // Encodes a level with the predictor that's cheaper on its sample. `view` picks the level out of
-// `cells`, and `coarse` is the coarser level as it was rebuilt.
+// `cells`, and `coarse` is the coarser level as it was rebuilt, with margins.
 pub fn encode_cheapest<C: Cell>(
   cells: [C],
   view: View,
@@ -80,9 +80,10 @@ fn encode_with<C: Cell>(
   quantizer: Quantizer<C>,
   is_kept: Bool,
 ) -> Encoded<C> {
-  var rebuilt = List.filled(if is_kept { view.shape.count() } else { 0 }, cell.zero<C>())
-  current = Level { view, coarse, predictor, markers: quantizer.markers }
-  slabs = level.encode(current, cells, quantizer, edit rebuilt)
+  size = if is_kept { view.shape.count() } else { 0 }
+  var rebuilt = List.filled(size + 2 * margin, cell.zero<C>())
+  current = Level { shape: view.shape, coarse, predictor, markers: quantizer.markers }
+  slabs = level.encode(current, cells, view, quantizer, edit rebuilt[margin..margin + size])
   Encoded { predictor, slabs, rebuilt }
 }
 
@@ -109,13 +110,14 @@ fn cost<C: Cell>(
   coarse: [C],
   quantizer: Quantizer<C>,
 ) -> Int {
-  coarse_view = View.of(view.shape.halved())
+  coarse_view = View { ..View.of(view.shape.halved()), start: margin }
   var writer = slab.Writer.new(), unkept = List<C>()
   for Region { x, y, z, shape } in boxes {
-    corners = coarse_view.box(x / 2, y / 2, z / 2, shape.halved()).gather(coarse)
+    corners =
+      refine.with_margins(coarse_view.box(x / 2, y / 2, z / 2, shape.halved()).gather(coarse))
     box = view.box(x, y, z, shape)
-    part = Level { view: box, coarse: corners, predictor, markers: quantizer.markers }
-    level.encode_planes(part, 0, shape.z, cells, quantizer, edit writer, edit unkept)
+    part = Level { shape, coarse: corners, predictor, markers: quantizer.markers }
+    level.encode_planes(part, 0, shape.z, cells, box, quantizer, edit writer, edit unkept)
   }
 
   8 * writer.finish().size

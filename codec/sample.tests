@@ -4,7 +4,7 @@ type Side = Int where 1 <= it <= 700
 
 fn costs_of(shape: Shape, cells: [F64]) -> Costs {
   view = View.of(shape)
-  costs(cells, view, view.halved().gather(cells), Quantizer<F64>.new(1e-4, []))
+  costs(cells, view, refine.with_margins(view.halved().gather(cells)), Quantizer<F64>.new(1e-4, []))
 }
 
 fn waves(shape: Shape) -> List<F64> {
@@ -34,11 +34,11 @@ test "cubic wins on waves, linear on noise, and neither on a slope" {
 test "a small level's cost is just what it takes to store" {
   shape = Shape { x: 20, y: 15, z: 12 }
   (cells, view) = (waves(shape), View.of(shape))
-  coarse = view.halved().gather(cells)
+  coarse = refine.with_margins(view.halved().gather(cells))
   [linear, cubic] = Predictor.all.map(predictor => {
     var unkept = List<F64>()
-    whole_level = Level { view, coarse, predictor, markers: [] }
-    8 * level.encode(whole_level, cells, Quantizer<F64>.new(1e-4, []), edit unkept)[0].size
+    whole_level = Level { shape, coarse, predictor, markers: [] }
+    8 * level.encode(whole_level, cells, view, Quantizer<F64>.new(1e-4, []), edit unkept)[0].size
   }) else panic("there are two predictors")
 
   expect costs_of(shape, cells) == Costs { linear, cubic }

@@ -9,85 +9,120 @@
 //   the rest   the bit patterns of the cells whose code is `whole`
 
 import cursor
-import hint
 import leb128
 import masks
+import cpu/simd512
 import ./cell { Cell }
 import ./huffman { max_symbols }
 import ./packing { lanes }
 import ./quantize { Quantizer, first_steps, repeat, whole }
-import ./refine { Place }
-import ./rows { Prediction, Row, first_lanes }
-import ./stream { Codes, Damaged }
+import ./refine { Axis, Predictions }
+import ./stream { Damaged }
 import ./symbols
 
 pub type Writer {
   streams: [stream.Writer; 3],
   holes: List<u8> = [],
-  whole_cells: List<u8> = [],
-  last_whole: u64? = none,
+  whole_cells: WholeCells = WholeCells {},
+  had_whole: Bool = false,  // Whether the last stretch did, and so the next probably will.
 }
+
+type WholeCells { patterns: List<u8> = [], last: u64? = none }
 
 pub fn Writer.new() -> Writer {
   Writer { streams: [stream.Writer.new(), stream.Writer.new(), stream.Writer.new()] }
 }
 
-// Stores a row, and returns what the decoder will make of it.
-pub inline fn Writer.put_row<C: Cell>(
+// Stores a run, and writes what the decoder will make of it to `rebuilt`.
+pub fn Writer.put_run<C: Cell>(
   edit self,
-  place: Place,
-  wanted: Row<C>,
-  prediction: Prediction<C>,
+  axis: Axis,
+  wanted: [C],
+  predictions: Predictions<C>,
   quantizer: Quantizer<C>,
-) -> Row<C> {
-  in_use = first_lanes(place.count)
-  if prediction.is_in_hole {
-    differs = masks.bitmask_x16(k => not wanted[k].is_same(prediction.cells[k])) & in_use != 0
-    @holes.push(u8(differs))
-    if not differs { return prediction.cells }
-  }
-
-  attempt = quantizer.attempt_row(wanted, prediction.cells)
-  if attempt.failed & in_use != 0 {
-    hint.cold_path()
-    return @put_slowly(place, copy wanted, copy prediction.cells, quantizer)
-  }
-
-  @streams[Int(place.axis)].put(attempt.codes, place.count)
-  attempt.rebuilt
+  edit rebuilt: [C],
+) {
+  predicted = predictions.cells
+  skipped = if predictions.holes == 0 { 0 } else { flag_holes(wanted, predictions, edit @holes) }
+  each_stretch(predicted, skipped, edit rebuilt, (from, to, edit results) => {
+    (given, guesses) = (wanted[from..to], predicted[from..to])
+    @streams[Int(axis)].put(to - from, (edit codes) => {
+      if @had_whole or not quantizer.attempt_run(given, guesses, edit codes, edit results) {
+        @had_whole = quantizer.quantize_run(given, guesses, edit codes, edit results)
+        if @had_whole { @whole_cells.add(given, edit codes) }
+      }
+    })
+  })
 }
 
-simd fn Writer.put_slowly<C: Cell>(
-  edit self,
-  place: Place,
-  wanted: Row<C>,
-  predicted: Row<C>,
-  quantizer: Quantizer<C>,
-) -> Row<C> {
-  hint.no_inline()
-  var codes = [u32(0); lanes], rebuilt = copy predicted
-  _ = quantizer.quantize_run(wanted, predicted, edit codes, edit rebuilt)
-  var found = masks.bitmask_x16(k => codes[k] == whole) & first_lanes(place.count)
-  while found != 0 {
-    k = masks.first_set_bit(found)
-    pattern = wanted[k].pattern()
-    if @last_whole == pattern {
-      codes[k] = repeat
-    } else {
-      if cell.is_64_bit<C>() {
-        @whole_cells.put_le64(pattern)
-      } else {
-        @whole_cells.put_le32(u32(pattern))
-      }
-
-      @last_whole = pattern
-    }
-
-    found &= found - 1
+// Adds a flag for each row that's in a hole. Returns those that are just as predicted.
+simd fn flag_holes<C: Cell>(wanted: [C], predictions: Predictions<C>, edit flags: List<u8>) -> u64 {
+  simd512.enable()
+  var holes = predictions.holes, skipped = u64(0)
+  while holes != 0 {
+    row = masks.first_set_bit(holes)
+    (given, guesses) = (wanted.chunk(row, lanes), predictions.cells.chunk(row, lanes))
+    differs = masks.bitmask_x16(k => not given[k].is_same(guesses[k])) != 0
+    flags.push(u8(differs))
+    skipped |= u64(not differs) << row
+    holes = masks.clear_first_set_bit(holes)
   }
 
-  @streams[Int(place.axis)].put(codes, place.count)
-  rebuilt
+  skipped
+}
+
+// Copies the predictions of the rows that are skipped, and has `resolve` rebuild each stretch of
+// cells between them.
+inline fn each_stretch<C: Cell, E>(
+  predicted: [C],
+  skipped: u64,
+  edit rebuilt: [C],
+  resolve: fn(Size, Size, edit [C]) fails E,
+) fails E {
+  var row = 0
+  while row * lanes < predicted.size {
+    decreases 64 - row
+
+    is_skipped = (skipped >> row) & 1 == 1
+    end = row + ((if is_skipped { ~skipped } else { skipped }) >> row).trailing_zeros()
+    (from, to) = (row * lanes, min(end * lanes, predicted.size))
+    if is_skipped {
+      rebuilt[from..to].copy_from(predicted[from..to])
+    } else {
+      resolve(from, to, edit rebuilt[from..to])
+    }
+
+    row = end
+  }
+}
+
+// Stores the cells whose code is `whole`, or makes that `repeat`.
+simd fn WholeCells.add<C: Cell>(edit self, cells: [C], edit codes: [u32]) {
+  for at in 0..codes.size by lanes {
+    var found = lanes_under(repeat, codes, at)
+    while found != 0 {
+      k = at + masks.first_set_bit(found)
+      pattern = cells[k].pattern()
+      if @last == pattern {
+        codes[k] = repeat
+      } else if cell.is_64_bit<C>() {
+        @patterns.put_le64(pattern)
+      } else {
+        @patterns.put_le32(u32(pattern))
+      }
+
+      @last = pattern
+      found = masks.clear_first_set_bit(found)
+    }
+  }
+}
+
+// Bit k is set if there's a code at `at + k`, and it's under the limit.
+inline fn lanes_under(limit: u32, codes: [u32], at: Size) -> u64 {
+  if at + lanes <= codes.size { return masks.bitmask_x16(k => codes[at + k] < limit) }
+  var found = u64(0)
+  for k, code in codes[at..] { found |= u64(code < limit) << k }
+  found
 }
 
 pub fn Writer.finish(edit self) -> List<u8> {
@@ -95,7 +130,7 @@ pub fn Writer.finish(edit self) -> List<u8> {
   for edit each_stream in @streams { each_stream.finish(edit output) }
   leb128.put(edit output, u64(@holes.size))
   for part in @holes.chunks(max_symbols) { symbols.put(part, edit output) }
-  output.extend(@whole_cells)
+  output.extend(@whole_cells.patterns)
   output
 }
 
@@ -103,9 +138,10 @@ pub type Reader {
   streams: [stream.Reader; 3],
   holes: List<u8>,
   holes_at: Size = 0,
-  whole_cells: cursor.Cursor,
-  last_whole: u64? = none,
+  whole_cells: WholeReader,
 }
+
+type WholeReader { patterns: cursor.Cursor, last: u64? = none }
 
 // A slab that says it has more rows than `cell_count` is refused before they take any memory.
 pub fn Reader.new(stored: [u8], cell_count: Size) -> Reader fails Damaged {
@@ -128,57 +164,52 @@ pub fn Reader.new(stored: [u8], cell_count: Size) -> Reader fails Damaged {
   Reader {
     streams: [stream.Reader.new(x), stream.Reader.new(y), stream.Reader.new(z)],
     holes,
-    whole_cells: input,
+    whole_cells: WholeReader { patterns: input },
   }
 }
 
-pub inline fn Reader.next_row<C: Cell>(
+pub fn Reader.next_run<C: Cell>(
   edit self,
-  place: Place,
-  prediction: Prediction<C>,
+  axis: Axis,
+  predictions: Predictions<C>,
   step: C.Number,
-) -> Row<C> fails Damaged {
-  if prediction.is_in_hole {
+  edit rebuilt: [C],
+) fails Damaged {
+  var holes = predictions.holes, skipped = u64(0)
+  while holes != 0 {
     differs = @holes.get(@holes_at) else fail Damaged {}
     @holes_at += 1
-    if differs == 0 { return prediction.cells }
+    skipped |= u64(differs == 0) << masks.first_set_bit(holes)
+    holes = masks.clear_first_set_bit(holes)
   }
 
-  codes = @streams[Int(place.axis)].next(place.count)
-  rebuilt = quantize.rebuild_row(step, prediction.cells, codes)
-  found = masks.bitmask_x16(k => codes[k] < first_steps) & first_lanes(place.count)
-  if found == 0 { return rebuilt }
-  hint.cold_path()
-  @with_whole_cells(found, copy codes, copy rebuilt)
+  each_stretch(predictions.cells, skipped, edit rebuilt, (from, to, edit results) => {
+    edit codes = @streams[Int(axis)].next(to - from)
+    if quantize.rebuild_run(step, predictions.cells[from..to], codes, edit results) {
+      @whole_cells.fill_in(codes, edit results) catch _ { fail Damaged {} }
+    }
+  })
 }
 
-// Fills in the lanes that are set in the mask, whose codes are `whole` or `repeat`.
-simd fn Reader.with_whole_cells<C: Cell>(edit self, mask: u16, codes: Codes, row: Row<C>) -> Row<C>
-    fails Damaged {
-  hint.no_inline()
-  var found = mask, cells = copy row
-  while found != 0 {
-    k = masks.first_set_bit(found)
-    if codes[k] == whole {
-      @last_whole = (if cell.is_64_bit<C>() {
-        @whole_cells.le64()
-      } else {
-        u64(@whole_cells.le32())
-      }) catch _ {
-        fail Damaged {}
+// Fills in the cells whose codes are `whole` or `repeat`.
+simd fn WholeReader.fill_in<C: Cell>(edit self, codes: [u32], edit cells: [C]) {
+  for at in 0..codes.size by lanes {
+    var found = lanes_under(first_steps, codes, at)
+    while found != 0 {
+      k = at + masks.first_set_bit(found)
+      if codes[k] == whole {
+        @last = if cell.is_64_bit<C>() { @patterns.le64() } else { u64(@patterns.le32()) }
       }
+
+      cells[k] = C.from_pattern(@last else fail Damaged {})
+      found = masks.clear_first_set_bit(found)
     }
-
-    cells[k] = C.from_pattern(@last_whole else fail Damaged {})
-    found &= found - 1
   }
-
-  cells
 }
 
 // Whether all of the slab has been read, and no more than that.
 pub fn Reader.is_at_end(self) -> Bool {
   @streams.all(each_stream => each_stream.is_at_end())
     and @holes_at == @holes.size
-    and @whole_cells.is_at_end()
+    and @whole_cells.patterns.is_at_end()
 }

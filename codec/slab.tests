@@ -1,52 +1,65 @@
+import ./rows
+
 const quantizer = Quantizer<u64>.new(0.5, [])
 const marker: u64 = 0x7ff8_0000_0000_07a2
 const infinity: u64 = 0xfff0_0000_0000_0000
-const zeros = Prediction<u64> { cells: [0; lanes], before: [0; lanes], is_in_hole: false }
-const hole = Prediction<u64> { cells: [marker; lanes], before: [marker; lanes], is_in_hole: true }
 
-// Stores one row, whose other lanes mustn't matter.
-fn store(cells: [u64], prediction: Prediction<u64>) -> List<u8> {
-  var writer = Writer.new(), row = [infinity + 1; lanes]
-  row[..cells.size].copy_from(cells)
-  _ = writer.put_row(Place { axis: :y, index: 0, count: cells.size }, row, prediction, quantizer)
+// Every cell has the same prediction. If that's the marker, each whole row is in a hole.
+fn holes_of(prediction: u64, count: Size) -> u64 {
+  rows.find_holes(List.filled(count, prediction), [])
+}
+
+fn store(cells: [u64], prediction: u64) -> List<u8> {
+  var writer = Writer.new(), rebuilt = List.filled(cells.size, u64(0))
+  guesses = List.filled(cells.size, prediction)
+  predictions = Predictions { cells: guesses, holes: holes_of(prediction, cells.size) }
+  writer.put_run(:y, cells, predictions, quantizer, edit rebuilt)
+  expect rebuilt == cells
   writer.finish()
 }
 
-fn read_back(stored: [u8], count: Size, prediction: Prediction<u64>) -> List<u64> fails Damaged {
-  var reader = Reader.new(stored, count)
-  row = reader.next_row(Place { axis: :y, index: 0, count }, prediction, quantizer.step)
+fn read_back(stored: [u8], count: Size, prediction: u64) -> List<u64> fails Damaged {
+  var reader = Reader.new(stored, count), rebuilt = List.filled(count, u64(0))
+  guesses = List.filled(count, prediction)
+  predictions = Predictions { cells: guesses, holes: holes_of(prediction, count) }
+  reader.next_run(:y, predictions, quantizer.step, edit rebuilt)
   if not reader.is_at_end() { fail Damaged {} }
-  row[..count]
+  rebuilt
 }
 
 test "a whole cell is stored once for as long as it repeats" {
   cells = [marker, 0, marker, infinity, 0]
-  stored = store(cells, zeros)
-  expect read_back(stored, 5, zeros) == cells
+  stored = store(cells, 0)
+  expect read_back(stored, 5, 0) == cells
   expect stored.ends_with([u8(0)].list() + marker.le_bytes() + infinity.le_bytes())
 }
 
-test "a row in a hole has no codes if it's just as predicted" {
-  expect store([marker; 3], hole) == [0, 0, 0, 1, 1, 0]
-  expect read_back(store([marker; 3], hole), 3, hole) == [marker; 3]
-  expect read_back(store([marker, 1.5.bits()], hole), 2, hole) == [marker, 1.5.bits()]
+test "rows in a hole have no codes if they're just as predicted" {
+  expect store([marker; 1024], marker) == [0, 0, 0, 64, 1, 0]
+  expect read_back([0, 0, 0, 64, 1, 0], 1024, marker) == [marker; 1024]
+}
+
+test "islands in a hole come back" (islands: List<u16>, is_whole: Bool) {
+  var cells = List.filled(if is_whole { 1024 } else { 1000 }, marker)
+  for at in islands { cells[at % cells.size] = F64(at % 3).bits() }
+  expect read_back(store(cells, marker), cells.size, marker) == cells
 }
 
 test "a repeat of nothing is refused" {
-  expect read_back(one_code(2), 1, zeros) == [0]
-  expect read_back(one_code(u8(repeat)), 1, zeros) fails Damaged {}
+  expect read_back(one_code(2), 1, 0) == [0]
+  expect read_back(one_code(u8(repeat)), 1, 0) fails Damaged {}
 }
 
 fn one_code(code: u8) -> List<u8> { [0, 6, 1, 0, 1, 1, code, 0, 0, 0] }
 
 test "too many holes, or too few, are refused" {
-  expect read_back(store([marker], hole), 1, zeros) fails Damaged {}
-  expect read_back(store([0], zeros), 1, hole) fails Damaged {}
+  expect read_back(store([marker; 16], marker), 16, 0) fails Damaged {}
+  expect read_back(store([0; 16], 0), 16, marker) fails Damaged {}
   expect Reader.new([0, 0, 0, 0xff, 0xff, 0xff, 0xff, 0x7f, 1, 0], 1000) fails Damaged {}
 }
 
 test "a slab that's cut short or has extra bytes is refused" {
-  stored = store([marker, 1000.0.bits()], zeros)
-  expect read_back(stored[..each(0..stored.size)], 2, zeros) fails Damaged {}
-  expect read_back(stored + [0], 2, zeros) fails Damaged {}
+  stored = store([marker, (1000.0 * quantizer.step).bits()], 0)
+  expect read_back(stored[..each(0..stored.size)], 2, 0) fails Damaged {}
+  expect read_back(stored + [0], 2, 0) fails Damaged {}
 }

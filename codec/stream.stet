@@ -1,4 +1,4 @@
-// Stores a stream of codes, which are written and read a row of lanes at a time.
+// Stores a stream of codes, which are written and read a run at a time.
 //
 // A stream is a series of blocks, each with its own layout and Huffman codes, so that it follows
 // the grid from calm regions to rough ones. A block's codes are packed (packing.stet) in chunks of
@@ -16,7 +16,7 @@ import cursor
 import hint
 import leb128
 import cursor/low_bits
-import ./packing { Chunk, Count, Layout, Shift, chunk_size, lanes }
+import ./packing { Chunk, Count, Layout, Shift, chunk_size, lanes, max_run }
 import ./planning { Trend }
 import ./quantize { first_steps }
 import ./symbols
@@ -27,12 +27,10 @@ const max_block = 1 << 18
 // The writer also ends a block when it has this many symbols and escapes.
 const enough_symbols = 1 << 16
 
-// A row of codes. Only its first few lanes may be in use.
-pub type Codes = [u32; lanes]
-pub type LaneCount = Int where 1 <= it <= lanes
+pub type RunSize = Int where 0 <= it <= max_run
 
 pub type Writer {
-  chunk: Chunk = [0; chunk_size + lanes],
+  chunk: Chunk = [0; chunk_size + max_run],
   filled: Int where 0 <= it < chunk_size = 0,
   block: Block = Block {},
   output: List<u8> = [],
@@ -45,22 +43,23 @@ type Block {
   trend: Trend = Trend.new(),
   symbols: List<u8> = [],
   raw: List<u8> = [],
+  escapes: List<u32> = [],  // Scratch space for one chunk's.
   escape_tokens: List<u8> = [],
   escape_bits: low_bits.Writer = low_bits.Writer.new(),
 }
 
 pub fn Writer.new() -> Writer { Writer {} }
 
-pub inline fn Writer.put(edit self, codes: Codes, count: LaneCount) {
-  at = @filled
-  for k in 0..lanes { @chunk[at + k] = codes[k] }
-  if at + count < chunk_size {
-    @filled = at + count
-  } else {
-    hint.cold_path()
+// Has `fill` write the next few codes where they're kept.
+pub inline fn Writer.put(edit self, count: RunSize, fill: fn(edit [u32])) {
+  end = @filled + count
+  fill(edit @chunk[@filled..end])
+  if end >= chunk_size {
     @end_chunk(chunk_size)
-    @filled = at + count - chunk_size
+    @chunk.copy_items(chunk_size, 0, end - chunk_size)
   }
+
+  @filled = end % chunk_size
 }
 
 pub fn Writer.finish(edit self, edit output: List<u8>) {
@@ -85,17 +84,17 @@ fn Writer.end_chunk(edit self, count: Count) {
   }
 
   block.add(@chunk, count)
-  @chunk.copy_items(chunk_size, 0, lanes)
 }
 
 fn Block.add(edit self, codes: Chunk, count: Count) {
   (symbols_at, raw_at, tokens_at) = (@symbols.size, @raw.size, @escape_tokens.size)
   @symbols.grow_by(@layout.symbol_count(count), 0)
   @raw.grow_by(@layout.raw_size(count), 0)
-  var escapes: Chunk = [0; chunk_size + lanes]
-  found = @layout.pack(codes, count, edit @symbols[symbols_at..], edit @raw[raw_at..], edit escapes)
+  @escapes.grow_to(chunk_size + lanes, 0)
+  found =
+    @layout.pack(codes, count, edit @symbols[symbols_at..], edit @raw[raw_at..], edit @escapes)
   @escape_tokens.grow_by(found, 0)
-  tokens.split_codes(escapes[..found], edit @escape_tokens[tokens_at..], edit @escape_bits)
+  tokens.split_codes(@escapes[..found], edit @escape_tokens[tokens_at..], edit @escape_bits)
   @count += count
 }
 
@@ -125,14 +124,14 @@ fn Block.write(edit self, edit output: List<u8>) {
 
 pub data Damaged {}
 
-// A chunk is unpacked after a row's worth of room, which takes what's left of the last one.
-type Place = Int where 0 <= it <= lanes + chunk_size
+// A chunk is unpacked after a run's worth of room, which takes what's left of the last one.
+type Place = Int where 0 <= it <= max_run + chunk_size
 
 pub type Reader {
   input: cursor.Cursor,
-  codes: [u32; chunk_size + 2 * lanes] = [0; chunk_size + 2 * lanes],
-  at: Place = lanes,
-  end: Place = lanes,
+  codes: Chunk = [0; max_run + chunk_size],
+  at: Place = max_run,
+  end: Place = max_run,
 
   // What's left of the block.
   remaining: Size = 0,
@@ -146,18 +145,10 @@ pub type Reader {
 
 pub fn Reader.new(input: [u8]) -> Reader { Reader { input: cursor.new(input) } }
 
-// Returns the next few codes, in a row whose other lanes may hold anything.
-pub inline fn Reader.next(edit self, count: LaneCount) -> Codes fails Damaged {
-  if @at + count > @end {
-    hint.cold_path()
-    if not @next_chunk() or @at + count > @end { fail Damaged {} }
-  }
-
-  at = @at
-  var codes = [u32(0); lanes]
-  for k in 0..lanes { codes[k] = @codes[at + k] }
-  @at = at + count
-  codes
+pub fn Reader.next(edit self, count: RunSize) -> edit [u32] fails Damaged {
+  if @at + count > @end and (not @next_chunk() or @at + count > @end) { fail Damaged {} }
+  @at += count
+  @codes[@at - count..@at]
 }
 
 // Whether all of the stream has been read, and no more than that.
@@ -174,7 +165,7 @@ fn Reader.next_chunk(edit self) -> Bool {
   }
 
   left_over = @end - @at
-  @codes.copy_items(@at, lanes - left_over, left_over)
+  @codes.copy_items(@at, max_run - left_over, left_over)
   count = min(@remaining, chunk_size)
   (symbol_count, raw_size) = (@layout.symbol_count(count), @layout.raw_size(count))
   @escapes_at += @layout.unpack(
@@ -182,13 +173,13 @@ fn Reader.next_chunk(edit self) -> Bool {
     @raw[..raw_size],
     @escapes[@escapes_at..],
     count,
-    edit @codes[lanes..lanes + chunk_size],
+    edit @codes[max_run..],
   ) else return false
 
   @symbols_at += symbol_count
   @raw = @raw[raw_size..]
   @remaining -= count
-  (@at, @end) = (lanes - left_over, lanes + count)
+  (@at, @end) = (max_run - left_over, max_run + count)
   true
 }
 

@@ -1,24 +1,21 @@
 import random
 
-// Writes the codes in rows of this many.
-fn encode(codes: [u32], row_size: LaneCount = lanes) -> List<u8> {
-  var writer = Writer.new(), output = List<u8>()
-  for part in codes.chunks(row_size) {
-    var row = [u32(0xdead); lanes]
-    row[..part.size].copy_from(part)
-    writer.put(row, part.size)
-  }
+type Run = Int where 1 <= it <= max_run
 
+// Writes the codes in runs of this many.
+fn encode(codes: [u32], run_size: Run = 100) -> List<u8> {
+  var writer = Writer.new(), output = List<u8>()
+  for run in codes.chunks(run_size) { writer.put(run.size, (edit room) => room.copy_from(run)) }
   writer.finish(edit output)
   var input = cursor.new(output)
   copy input.length_prefixed()
 }
 
-fn decodes_as(stored: [u8], codes: [u32], row_size: LaneCount = lanes) -> Bool {
+fn decodes_as(stored: [u8], codes: [u32], run_size: Run = 100) -> Bool {
   var reader = Reader.new(stored)
-  for part in codes.chunks(row_size) {
-    row = reader.next(part.size) catch _ { return false }
-    if row[..part.size] != part { return false }
+  for run in codes.chunks(run_size) {
+    edit found = reader.next(run.size) catch _ { return false }
+    if found != run { return false }
   }
 
   reader.is_at_end()
@@ -37,11 +34,11 @@ fn entropy_in_bytes(codes: [u32]) -> F64 {
   counts.values().sum(count => F64(count) * (F64(codes.size) / F64(count)).log2()) / 8.0
 }
 
-test "decoding undoes encoding" (codes: List<u32>, written: LaneCount, read: LaneCount) {
+test "decoding undoes encoding" (codes: List<u32>, written: Run, read: Run) {
   expect decodes_as(encode(codes, written), codes, read)
 }
 
-test "calm and rough stretches come back" (seed: u32, written: LaneCount, read: LaneCount) {
+test "calm and rough stretches come back" (seed: u32, written: Run, read: Run) {
   var rng = random.new(seed), codes = List<u32>()
   for _ in 0..3 {
     codes.append(normal_codes(rng.below(5000), 3.0.powi(rng.below(20) - 3), edit rng))
