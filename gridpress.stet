@@ -65,26 +65,25 @@ pub fn compress<C: Cell>(cells: [C], shape: Shape, max_error: F64, missing: [C] 
   var views = View.of(shape.packed()).halvings()
   lattice = views.pop() else panic("the halvings end with the lattice")
   corners = lattice.gather(cells)
-  var output = container.begin(Header {
+  header = Header {
     float_bits: C.Number.float_bits(),
     shape,
     max_error,
     step: F64(quantizer.step),
     markers: missing.map(marker => marker.pattern()),
     lattice: corners.map(each_cell => each_cell.pattern()),
-  })
+  }
 
-  var coarse = refine.with_margins(corners)
+  var coarse = refine.with_margins(corners), levels = List<container.EncodedLevel>()
   for depth, view in reverse views {
     // Nothing is predicted from the finest level, so that isn't kept.
     sample.Encoded { predictor, slabs, rebuilt } =
       sample.encode_cheapest(cells, view, coarse, quantizer, is_kept: depth > 0)
-    container.add_level(edit output, predictor, slabs)
+    levels.push(container.EncodedLevel { predictor, slabs })
     coarse = rebuilt
   }
 
-  container.seal(edit output)
-  output
+  container.assemble(header, levels)
 }
 
 // Rebuilds a grid, whose cells have to be as wide as C. A few bytes can stand for a great many

@@ -15,9 +15,10 @@
 //
 // Version 1 only differs in how a level is cut into slabs, and in what those hold (v1/slab.stet).
 
-import crc
 import cursor
 import leb128
+import parallel
+import ./checksum
 import ./level
 import ./predict { Predictor }
 import ./shape { Shape }
@@ -26,6 +27,9 @@ import ./v1/level as v1
 const magic = "GRDP"
 const latest = 2
 const checksum_size = 4
+
+// Fewer bytes than this are copied on one thread, and so stay in its cache for the checksum.
+const min_shared = 1 << 20
 
 pub type Version = Int where 1 <= it <= latest
 pub type FloatBits = Int where it == 32 or it == 64
@@ -68,8 +72,7 @@ pub data Contents { header: Header, levels: List<StoredLevel> }
 // Whether a number can be an allowed error or a step.
 pub fn is_distance(number: F64) -> Bool { number.is_finite() and number >= 0.0 }
 
-// To write a grid, call `begin`, then `add_level` for each level, and then `seal`.
-pub fn begin(header: Header) -> List<u8> {
+fn header_bytes(header: Header) -> List<u8> {
   var output = copy magic.bytes
   output.extend([u8(header.version), u8(header.float_bits)])
   for side in [header.shape.x, header.shape.y, header.shape.z] {
@@ -86,12 +89,42 @@ pub fn begin(header: Header) -> List<u8> {
   output
 }
 
-pub fn add_level(edit output: List<u8>, predictor: Predictor, take slabs: List<List<u8>>) {
-  output.push(u8(Int(predictor)))
-  for stored in take slabs { cursor.put_length_prefixed(edit output, stored) }
+pub data EncodedLevel { predictor: Predictor, slabs: List<List<u8>> }
+
+// The levels go from coarse to fine.
+pub fn assemble(header: Header, levels: [EncodedLevel]) -> List<u8> {
+  // Each slab comes after a few other bytes: its size, and perhaps a predictor and the header.
+  var waiting = header_bytes(header), pieces = List<(List<u8>, [u8])>(), bounds: List<Int> = [0]
+  var size = 0
+  for each_level in levels {
+    waiting.push(u8(Int(each_level.predictor)))
+    for stored in each_level.slabs {
+      leb128.put(edit waiting, u64(stored.size))
+      size += waiting.size + stored.size
+      bounds.push(size)
+      pieces.push((waiting.take(), stored[..]))
+    }
+  }
+
+  end = size + waiting.size
+  var output = List.filled(end + checksum_size, u8(0))
+  if size < min_shared {
+    for n, (prefix, stored) in pieces {
+      join(prefix, stored, edit output[bounds[n]..bounds[n + 1]])
+    }
+  } else {
+    parallel.parts(edit output, bounds, (n, edit part) => join(pieces[n].0, pieces[n].1, edit part))
+  }
+
+  output[size..end].copy_from(waiting)
+  output.store_le32(end, checksum.of(output[..end]))
+  output
 }
 
-pub fn seal(edit output: List<u8>) { output.put_le32(crc.crc32c(0, output)) }
+fn join(first: [u8], second: [u8], edit both: [u8]) {
+  both[..first.size].copy_from(first)
+  both[first.size..].copy_from(second)
+}
 
 // Checks the checksum and finds the parts. It doesn't look inside the slabs.
 pub fn parse(bytes: [u8]) -> Contents fails Unreadable {
@@ -101,7 +134,7 @@ pub fn parse(bytes: [u8]) -> Contents fails Unreadable {
 
   end = bytes.size - checksum_size
   body = bytes.slice(magic.size + 1, end) else fail :damaged
-  if crc.crc32c(0, bytes[..end]) != bytes.load_le32(end) { fail :damaged }
+  if checksum.of(bytes[..end]) != bytes.load_le32(end) { fail :damaged }
   parse_body(version, body) catch cursor.Error(_) { fail :damaged }
 }
 

@@ -1,3 +1,5 @@
+import crc
+
 const header = Header {
   float_bits: 32,
   shape: Shape { x: 1, y: 3, z: 3 },
@@ -8,15 +10,12 @@ const header = Header {
 }
 
 fn stored(first: Header = header) -> List<u8> {
-  var output = begin(first)
-  add_level(edit output, :cubic, [[7, 8]])
-  seal(edit output)
-  output
+  assemble(first, [EncodedLevel { predictor: :cubic, slabs: [[7, 8]] }])
 }
 
 fn resealed(body: [u8]) -> List<u8> {
   var output = copy body
-  seal(edit output)
+  output.put_le32(crc.crc32c(0, body))
   output
 }
 
@@ -27,6 +26,13 @@ test "the parts are found as they were written" {
   [only] = contents.levels else panic("nine cells make one level")
   expect only.shape == Shape { x: 3, y: 1, z: 3 } and only.predictor == :cubic
   expect only.slabs.size == 1 and only.slabs[0] == [7, 8]
+}
+
+test "large slabs are laid out as small ones are" {
+  slab = List.filled_by(min_shared, i => u8.wrap(i / 3))
+  bytes = assemble(header, [EncodedLevel { predictor: :cubic, slabs: [slab] }])
+  expect parse(bytes).levels[0].slabs[0] == slab
+  expect bytes == resealed(bytes[..bytes.size - checksum_size])
 }
 
 test "other files and other versions are told apart from damage" {

@@ -24,7 +24,7 @@ fn first_compress<C: Cell>(
   quantizer = Quantizer<C>.new(max_error, missing, cells)
   var views = View.of(shape.packed()).halvings()
   var coarse = (views.pop() else panic("the halvings end with the lattice")).gather(cells)
-  var output = container.begin(Header {
+  header = Header {
     version: 1,
     float_bits: C.Number.float_bits(),
     shape,
@@ -32,18 +32,18 @@ fn first_compress<C: Cell>(
     step: F64(quantizer.step),
     markers: missing.map(marker => marker.pattern()),
     lattice: coarse.map(each_cell => each_cell.pattern()),
-  })
+  }
 
+  var levels = List<container.EncodedLevel>()
   for number, view in views.reversed() {
     current = Level { shape: view.shape, coarse, predictor: predictors[number], markers: missing }
     var rebuilt = List.filled(view.shape.count(), cell.zero<C>())
     slabs = level.encode(current, cells, view, quantizer, edit rebuilt)
-    container.add_level(edit output, predictors[number], slabs)
+    levels.push(container.EncodedLevel { predictor: predictors[number], slabs })
     coarse = rebuilt
   }
 
-  container.seal(edit output)
-  output
+  container.assemble(header, levels)
 }
 
 // Returns the sizes of the first release's file and of the new one.
