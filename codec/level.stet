@@ -8,6 +8,7 @@ import ./cell { Cell }
 import ./packing { lanes, max_run }
 import ./quantize { Quantizer }
 import ./refine { Level, Run }
+import ./rows
 import ./shape { Shape, View }
 import ./slab
 import ./stream { Damaged }
@@ -75,33 +76,39 @@ pub fn encode_planes<C: Cell>(
 simd fn gather<C: Cell>(cells: [C], view: View, run: Run, edit gathered: [C]) {
   hint.no_inline()
   simd512.enable()
-  (stride, size, padded) = (2 * view.x_stride, run.shape.x, run.shape.x.round_up(lanes))
-  var filled: Size = 0
+  (stride, pitch) = (2 * view.x_stride, 2 * view.y_stride)
+  (size, lines) = (run.shape.x, run.shape.y)
   for plane in 0..run.shape.z {
-    var start = view.index(run.x, run.y, run.z + 2 * plane)
-    for _ in 0..run.shape.y {
-      // The two finest levels have all but one cell in 64, and only a constant stride is
-      // vectorized.
-      edit line = gathered[filled..filled + padded]
-      if stride == 2 and start + 2 * padded <= cells.size {
-        gather_rows<C, 2>(cells[start..start + 2 * padded], edit line)
-      } else if stride == 4 and start + 4 * padded <= cells.size {
-        gather_rows<C, 4>(cells[start..start + 4 * padded], edit line)
-      } else {
-        for k in 0..size { line[k] = cells[start + stride * k] }
-      }
+    source = cells[view.index(run.x, run.y, run.z + 2 * plane)..]
+    edit target = gathered[plane * lines * size..]
 
-      (start, filled) = (start + 2 * view.y_stride, filled + size)
+    // The two finest levels have all but one cell in 64, and only a constant stride is vectorized.
+    has_room = (lines - 1) * pitch + stride * (max(size, lanes) - 1) < source.size
+    if has_room and stride == 2 {
+      gather_rows<C, 2>(source, pitch, size, lines, edit target)
+    } else if has_room and stride == 4 {
+      gather_rows<C, 4>(source, pitch, size, lines, edit target)
+    } else {
+      for line in 0..lines {
+        for k in 0..size { target[line * size + k] = source[line * pitch + stride * k] }
+      }
     }
   }
 }
 
-inline fn gather_rows<C: Cell, stride>(cells: [C], edit line: [C]) {
-  var at: Size = 0
-  while at + lanes <= line.size {
-    for k in 0..lanes { line[at + k] = cells[stride * (at + k)] }
-    at += lanes
-  }
+inline fn gather_rows<C: Cell, stride>(
+  source: [C],
+  pitch: Size,
+  size: Size,
+  lines: Size,
+  edit target: [C],
+) {
+  rows.each_row(size, lines, (line, at) => {
+    (from, to) = (line * pitch + stride * at, line * size + at)
+    spread = source[from..from + stride * (lanes - 1) + 1]
+    edit row = target[to..to + lanes]
+    for k in 0..lanes { row[k] = spread[stride * k] }
+  })
 }
 
 pub fn decode<C: Cell>(level: Level<C>, step: C.Number, slabs: [[u8]], edit cells: [C])

@@ -18,8 +18,8 @@ import hint
 import cpu/simd512
 import ./cell { Cell }
 import ./packing { lanes, max_run }
-import ./predict { Neighbors, Predictor }
-import ./rows { Lines }
+import ./predict { Predictor }
+import ./rows { Edges, Rows }
 import ./shape { Shape }
 
 // A list of known cells has this many spare ones at each end, since whole rows are read.
@@ -121,7 +121,7 @@ pub inline fn Level.refine<C: Cell, E>(
       for y in 2 * top..min(2 * top + 2, height) {
         evens = if y % 2 == 1 { odd_lines[..] } else { known[top * half.x..] }
         count = if y % 2 == 1 { odd_count } else { min(tile_lines, half.y - top) }
-        lines = Lines { start: margin, count: count * planes, known_size: half.x, size: width / 2 }
+        lines = Lines { count: count * planes, size: half.x }
         for from in 0..half.x by max_run {
           run = Run {
             axis: :x,
@@ -132,7 +132,7 @@ pub inline fn Level.refine<C: Cell, E>(
           }
 
           if run.size() > 0 {
-            scratch.predict_along(evens, lines, from, from + run.shape.x)
+            scratch.predict_along(evens, lines, from, run.shape.x)
             scratch.hand_over(found => resolve(run, found, edit odd_cells[..run.size()]))
           }
 
@@ -157,16 +157,10 @@ type Scratch<C: Cell> {
   predicted: List<C>,
   filled: Size = 0,
   is_finite: Bool = true,
-  outside: List<C>,  // All NaNs.
 }
 
 fn Scratch.new(predictor: Predictor, markers: [C], longest_run: Size) -> Scratch<C> {
-  Scratch {
-    predictor,
-    markers,
-    predicted: List.filled(longest_run + lanes, cell.zero<C>()),
-    outside: List.filled(longest_run + lanes, cell.nan<C>()),
-  }
+  Scratch { predictor, markers, predicted: List.filled(longest_run + lanes, cell.zero<C>()) }
 }
 
 // Adds the gaps from `first` up to `end`. If there are several, each has to be predicted in full.
@@ -177,36 +171,56 @@ fn Scratch.predict_between(edit self, known: [C], gaps: Gaps, first: Size, end: 
 
     // The gaps that have all of their neighbors are done together.
     count = if gap == 0 { 1 } else { max(min(end, gaps.count - 2) - gap, 1) }
-    at = gaps.start + gap * gaps.reach
-    neighbors = Neighbors {
-      far_before: if gap > 0 { known[at - gaps.reach..] } else { @outside[..] },
-      before: known[at..],
-      after: if gap + 1 < gaps.count { known[at + gaps.reach..] } else { @outside[..] },
-      far_after: if gap + 2 < gaps.count { known[at + 2 * gaps.reach..] } else { @outside[..] },
-    }
-
     size = count * gaps.size
-    @is_finite &= rows.predict_flat(
-      @predictor,
-      neighbors,
-      size,
-      @markers,
-      edit @predicted[@filled..],
-    )
+    start = gaps.start + gap * gaps.reach
+    edges = Edges.between(gap, gaps.count)
+    @predict(known, Rows { count: size.ceil_div(lanes), start, reach: gaps.reach, edges }, @filled)
     @filled += size
     gap += count
   }
 }
 
-fn Scratch.predict_along(edit self, known: [C], lines: Lines, from: Size, to: Size) {
-  @is_finite = rows.predict_along(@predictor, known, lines, from, to, @markers, edit @predicted)
-  @filled = lines.count * (to - from)
+// Lines of known cells that come one after another, after a margin.
+data Lines { count: Size, size: Size }
+
+// Predicts the `size` cells that come just after those from `from` on, in each line.
+fn Scratch.predict_along(edit self, known: [C], lines: Lines, from: Size, size: Size) {
+  // The rows in the middle of a line have no edges.
+  last = max(size - lanes, 0)
+  if last > lanes and size == lines.size {
+    @predict(known, Rows { count: (lines.count * size) / lanes, start: margin, reach: 1 }, 0)
+  } else if last > lanes {
+    for line in 0..lines.count {
+      start = margin + line * lines.size + from + lanes
+      @predict(known, Rows { count: (last - 1) / lanes, start, reach: 1 }, line * size + lanes)
+    }
+  }
+
+  // The last row of a line overlaps the one before, so that it has all of the cells near the end.
+  for at in [0, last][..1 + Int(last > 0)] {
+    column = Rows {
+      count: lines.count,
+      start: margin + from + at,
+      reach: 1,
+      edges: Edges.along(from + at, lines.size),
+      pitch: lines.size,
+      predicted_pitch: size,
+    }
+
+    @predict(known, column, at)
+  }
+
+  @filled = lines.count * size
+}
+
+inline fn Scratch.predict(edit self, known: [C], wanted: Rows, at: Size) {
+  @is_finite &= rows.predict(@predictor, known, wanted, @markers, edit @predicted[at..])
 }
 
 // Passes on the run that has been collected, and gets ready for the next.
 inline fn Scratch.hand_over<C: Cell, E>(edit self, resolve: fn(Predictions<C>) fails E) fails E {
   cells = @predicted[..@filled]
-  holes = if @is_finite and @markers.is_empty() { 0 } else { rows.find_holes(cells, @markers) }
+  holes = if @is_finite { 0 } else { rows.find_holes(cells, @markers) }
   resolve(Predictions { cells, holes })
   (@filled, @is_finite) = (0, true)
 }
@@ -217,30 +231,74 @@ simd fn interleave<C: Cell>(evens: [C], odds: [C], run: Run, shape: Shape, edit 
   simd512.enable()
   (size, known_size) = (run.shape.x, (shape.x + 1) / 2)
   has_last = run.x + 2 * size == shape.x
-  var even_at: Size = 0, odd_at: Size = 0
+  (pitch, lines) = (2 * shape.x, run.shape.y)
   for plane in 0..run.shape.z {
-    for line in 0..run.shape.y {
-      start = 2 * (plane * shape.y + line) * shape.x
-      (left, right) = (evens[even_at..even_at + size], odds[odd_at..odd_at + size])
-      edit both = fine[start..start + 2 * size]
-      if size >= lanes {
-        // The last row overlaps the one before, so that no cells are left over.
-        for from in 0..size by lanes {
-          at = min(from, size - lanes)
-          for k in 0..lanes {
-            both[2 * (at + k)] = left[at + k]
-            both[2 * (at + k) + 1] = right[at + k]
-          }
-        }
-      } else {
-        for k in 0..size {
-          both[2 * k] = left[k]
-          both[2 * k + 1] = right[k]
+    left = evens[plane * lines * known_size..]
+    right = odds[plane * lines * size..]
+    edit both = fine[plane * pitch * shape.y..]
+    if size >= lanes {
+      rows.each_row(size, lines, (line, at) => {
+        interleave_row<C, lanes>(
+          left,
+          line * known_size + at,
+          right,
+          line * size + at,
+          edit both,
+          line * pitch + 2 * at,
+        )
+      })
+    } else if size >= lanes / 2 {
+      for at in [0, size - lanes / 2][..1 + Int(size > lanes / 2)] {
+        for line in 0..lines {
+          interleave_row<C, lanes / 2>(
+            left,
+            line * known_size + at,
+            right,
+            line * size + at,
+            edit both,
+            line * pitch + 2 * at,
+          )
         }
       }
+    } else {
+      for at in 0..size {
+        for line in 0..lines {
+          interleave_row<C, 1>(
+            left,
+            line * known_size + at,
+            right,
+            line * size + at,
+            edit both,
+            line * pitch + 2 * at,
+          )
+        }
+      }
+    }
 
-      if has_last { fine[start + 2 * size] = evens[even_at + size] }
-      (even_at, odd_at) = (even_at + known_size, odd_at + size)
+    if has_last {
+      for line in 0..lines {
+        both[line * pitch + 2 * size] = left[line * known_size + size]
+      }
     }
   }
+}
+
+inline fn interleave_row<C: Cell, n>(
+  evens: [C],
+  even_at: Int,
+  odds: [C],
+  odd_at: Int,
+  edit both: [C],
+  at: Int,
+) {
+  (left, right) = (evens[even_at..even_at + n], odds[odd_at..odd_at + n])
+  var a = [cell.zero<C>(); n], b = [cell.zero<C>(); n], row = [cell.zero<C>(); 2 * n]
+  for k in 0..n { a[k] = left[k] }
+  for k in 0..n { b[k] = right[k] }
+  for k in 0..2 * n {
+    row[k] = if k % 2 == 0 { a[k / 2] } else { b[k / 2] }
+  }
+
+  edit part = both[at..at + 2 * n]
+  for k in 0..2 * n { part[k] = row[k] }
 }

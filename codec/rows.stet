@@ -8,263 +8,246 @@ import masks
 import cpu/simd512
 import ./cell { Cell }
 import ./packing { lanes }
-import ./predict { Neighbors, Predictor, hide, interpolate }
+import ./predict { Predictor, hide, interpolate }
 
 type Numbers<C: Cell> = [C.Number; lanes]
+type Lane = i32 where 0 <= it <= lanes
 
-// Predicts `size` cells. Returns false if some of the predictions may not be finite.
-pub simd fn predict_flat<C: Cell>(
-  predictor: Predictor,
-  neighbors: Neighbors<C>,
-  size: Size,
-  markers: [C],
-  edit predicted: [C],
-) -> Bool {
-  hint.no_inline()
-  simd512.enable()
-  end = size.round_up(lanes)
-  (a, b) = (neighbors.far_before[..end], neighbors.before[..end])
-  (c, d) = (neighbors.after[..end], neighbors.far_after[..end])
-  edit results = predicted[..end]
-  if not markers.is_empty() {
-    predict_rows(predictor, a, b, c, d, markers, edit results)
-  } else if predictor is :cubic {
-    predict_rows(:cubic, a, b, c, d, [], edit results)
-  } else {
-    predict_rows(:linear, a, b, c, d, [], edit results)
+// Which lanes of a row have their neighbors inside the grid. They all have a `before`.
+pub data Edges {
+  far_before_from: Lane = 0,  // The first lane that has one.
+  after_until: Lane = lanes,  // The first lane that has none.
+  far_after_until: Lane = lanes,
+}
+
+// The edges of a row that's between this line or plane and the next, out of `count`.
+pub fn Edges.between(position: Size, count: Size) -> Edges {
+  Edges {
+    far_before_from: if position > 0 { 0 } else { lanes },
+    after_until: if position + 1 < count { lanes } else { 0 },
+    far_after_until: if position + 2 < count { lanes } else { 0 },
   }
 }
 
-// Lines of known cells that come one after another. There's a cell to predict after each known
-// one, or after all but the last if `size` is one less than `known_size`.
-pub data Lines { start: Size, count: Size, known_size: Size, size: Size }
+// The edges of a row that starts just after this cell of a line that has `count`.
+pub fn Edges.along(position: Size, count: Size) -> Edges {
+  Edges {
+    far_before_from: i32(position == 0),
+    after_until: i32((count - position - 1).clamp(0, lanes)),
+    far_after_until: i32((count - position - 2).clamp(0, lanes)),
+  }
+}
 
-// Does the same for the cells from `from` up to `to` of each line, from their neighbors along it.
-pub simd fn predict_along<C: Cell>(
+// Evenly spaced rows that all have the same edges. Row n's `before` is at `start + n * pitch` in
+// the known cells, and its other neighbors are `reach` apart. Its predictions go at
+// `n * predicted_pitch`.
+pub data Rows {
+  count: Size,
+  start: Size,
+  reach: Size,
+  edges: Edges = Edges {},
+  pitch: Size = lanes,
+  predicted_pitch: Size = lanes,
+}
+
+// Where the first row's neighbors are. If no lane has one, another is read in its place.
+inline fn Rows.starts(self) -> [Int; 4] {
+  after = if @edges.after_until > 0 { @start + @reach } else { @start }
+  [
+    if @edges.far_before_from < lanes { @start - @reach } else { @start },
+    @start,
+    after,
+    if @edges.far_after_until > 0 { after + @reach } else { after },
+  ]
+}
+
+// Returns false if some of the predictions may not be finite.
+pub fn predict<C: Cell>(
   predictor: Predictor,
   known: [C],
-  lines: Lines,
-  from: Size,
-  to: Size,
+  rows: Rows,
   markers: [C],
+  edit predicted: [C],
+) -> Bool {
+  if markers.is_empty() {
+    is_finite = if rows.edges == Edges {}
+        and rows.pitch == lanes
+        and rows.predicted_pitch == lanes {
+      attempt_inside(predictor, known, rows, edit predicted)
+    } else {
+      attempt_at_edge(predictor, known, rows, edit predicted)
+    }
+
+    if is_finite { return true }
+  }
+
+  predict_carefully(predictor, known, rows, markers, edit predicted)
+  false
+}
+
+// The two attempts take it that every neighbor inside the grid is known. A prediction is only
+// finite if that's true of its own, and their sum is only finite if they all are.
+simd fn attempt_inside<C: Cell>(
+  predictor: Predictor,
+  known: [C],
+  rows: Rows,
   edit predicted: [C],
 ) -> Bool {
   hint.no_inline()
   simd512.enable()
-  Lines { start, count, known_size, size } = lines
-  width = to - from
-
-  // First all are predicted as if the lines went on forever, which takes one loop if they're whole
-  // and as long as the known ones.
-  (stretches, end) = if width == known_size {
-    (1, (count * width).round_up(lanes))
+  size = rows.count * lanes
+  (a, b) = (known[rows.start - rows.reach..][..size], known[rows.start..][..size])
+  (c, d) = (known[rows.start + rows.reach..][..size], known[rows.start + 2 * rows.reach..][..size])
+  edit results = predicted[..size]
+  var sum = [C.Number(0); lanes]
+  if predictor is :cubic {
+    for at in 0..size by lanes {
+      guess = inside(:cubic, numbers(a, at), numbers(b, at), numbers(c, at), numbers(d, at))
+      keep(guess, edit results, at, edit sum)
+    }
   } else {
-    (count, width.round_up(lanes))
-  }
-
-  is_finite = if not markers.is_empty() {
-    predict_stretches(
-      predictor,
-      known,
-      start + from,
-      known_size,
-      stretches,
-      end,
-      width,
-      markers,
-      edit predicted,
-    )
-  } else if predictor is :cubic {
-    predict_stretches(
-      :cubic,
-      known,
-      start + from,
-      known_size,
-      stretches,
-      end,
-      width,
-      [],
-      edit predicted,
-    )
-  } else {
-    predict_stretches(
-      :linear,
-      known,
-      start + from,
-      known_size,
-      stretches,
-      end,
-      width,
-      [],
-      edit predicted,
-    )
-  }
-
-  var are_ends_finite = true
-  for at in [0, max(known_size - 2, 1), max(known_size - 1, 2)] {
-    if from <= at < min(to, size) {
-      are_ends_finite &= predict_column(
-        predictor,
-        known,
-        lines,
-        at,
-        markers,
-        width,
-        edit predicted[at - from..],
-      )
+    for at in 0..size by lanes {
+      guess = inside(:linear, numbers(a, at), numbers(b, at), numbers(c, at), numbers(d, at))
+      keep(guess, edit results, at, edit sum)
     }
   }
 
-  is_finite & are_ends_finite
+  are_finite(sum)
 }
 
-inline fn predict_stretches<C: Cell>(
+simd fn attempt_at_edge<C: Cell>(
   predictor: Predictor,
   known: [C],
-  start: Size,
-  known_pitch: Size,
-  count: Size,
-  size: Size,
-  pitch: Size,
-  markers: [C],
+  rows: Rows,
   edit predicted: [C],
 ) -> Bool {
-  var is_finite = true
-  for n in 0..count {
-    line = known[start + n * known_pitch - 1..][..size + 3]
-    edit results = predicted[n * pitch..][..size]
-    is_finite &= predict_rows(
+  hint.no_inline()
+  simd512.enable()
+  [a, b, c, d] = rows.starts()
+  Rows { count, pitch, predicted_pitch, edges, .. } = rows
+  size = (count - 1) * pitch + lanes
+  (far_before, before) = (known[a..a + size], known[b..b + size])
+  (after, far_after) = (known[c..c + size], known[d..d + size])
+  var sum = [C.Number(0); lanes], at: Size = 0, to: Size = 0
+  for _ in 0..count {
+    guess = at_edge(
       predictor,
-      line[..size],
-      line[1..size + 1],
-      line[2..size + 2],
-      line[3..],
-      markers,
-      edit results,
+      numbers(far_before, at),
+      numbers(before, at),
+      numbers(after, at),
+      numbers(far_after, at),
+      edges,
     )
+    keep(guess, edit predicted, to, edit sum)
+    (at, to) = (at + pitch, to + predicted_pitch)
   }
 
-  is_finite
+  are_finite(sum)
 }
 
-inline fn predict_rows<C: Cell>(
+inline fn keep<C: Cell>(guess: Numbers<C>, edit predicted: [C], at: Size, edit sum: Numbers<C>) {
+  edit row = predicted[at..at + lanes]
+  for k in 0..lanes { row[k] = C.from_number(guess[k]) }
+  for k in 0..lanes { sum[k] += guess[k] }
+}
+
+inline fn are_finite<N: Float + Ordered + Plain>(row: [N; lanes]) -> Bool {
+  masks.bitmask_x16(k => not row[k].is_finite()) == 0
+}
+
+// What `interpolate` gives if all four neighbors are known.
+inline fn inside<N: Float + Ordered + Plain>(
   predictor: Predictor,
-  far_before: [C],
-  before: [C],
-  after: [C],
-  far_after: [C],
+  a: [N; lanes],
+  b: [N; lanes],
+  c: [N; lanes],
+  d: [N; lanes],
+) -> [N; lanes] {
+  var guess = [N(0); lanes]
+  for k in 0..lanes { guess[k] = b[k] * 0.5 + c[k] * 0.5 }
+  if predictor is :cubic {
+    for k in 0..lanes { guess[k] += ((b[k] - a[k]) + (c[k] - d[k])) * 0.0625 }
+  }
+
+  guess
+}
+
+// What it gives if those that are inside the grid are known.
+inline fn at_edge<N: Float + Ordered + Plain>(
+  predictor: Predictor,
+  a: [N; lanes],
+  b: [N; lanes],
+  c: [N; lanes],
+  d: [N; lanes],
+  edges: Edges,
+) -> [N; lanes] {
+  var guess = inside(:linear, a, b, c, d)
+  if predictor is :cubic {
+    for k in 0..lanes {
+      (has_a, has_d) = (i32(k) >= edges.far_before_from, i32(k) < edges.far_after_until)
+      rise_before = if has_a { b[k] - a[k] } else { c[k] - b[k] }
+      rise_after = if has_d { c[k] - d[k] } else { b[k] - c[k] }
+      weight = if has_a & has_d { N(0.0625) } else { N(0.125) }
+      guess[k] += (rise_before + rise_after) * weight
+    }
+  }
+
+  if edges.after_until < lanes {
+    for k in 0..lanes {
+      rise = if i32(k) >= edges.far_before_from { b[k] - a[k] } else { 0.0 }
+      guess[k] = if i32(k) < edges.after_until { guess[k] } else { b[k] + rise * 0.5 }
+    }
+  }
+
+  guess
+}
+
+simd fn predict_carefully<C: Cell>(
+  predictor: Predictor,
+  known: [C],
+  rows: Rows,
   markers: [C],
   edit predicted: [C],
-) -> Bool {
-  var is_finite = true, at: Size = 0
-  while at + lanes <= predicted.size {
+) {
+  hint.no_inline()
+  simd512.enable()
+  [a_start, b_start, c_start, d_start] = rows.starts()
+  Rows { count, pitch, predicted_pitch, edges, .. } = rows
+  size = (count - 1) * pitch + lanes
+  (far_before, before) = (known[a_start..a_start + size], known[b_start..b_start + size])
+  (after, far_after) = (known[c_start..c_start + size], known[d_start..d_start + size])
+  is_inside = edges == Edges {}
+  var at: Size = 0, to: Size = 0
+  for _ in 0..count {
     var a = numbers(far_before, at), b = numbers(before, at)
     var c = numbers(after, at), d = numbers(far_after, at)
-
-    // Most cells are far from any edge or hole, and this short form of `interpolate` does for them.
-    // It's only finite if the neighbors that it came from are.
-    var guess = [C.Number(0); lanes]
-    for k in 0..lanes { guess[k] = b[k] * 0.5 + c[k] * 0.5 }
-    if predictor is :cubic {
-      for k in 0..lanes { guess[k] += ((b[k] - a[k]) + (c[k] - d[k])) * 0.0625 }
-    }
-
-    var doubtful = masks.bitmask_x16(k => not guess[k].is_finite())
     for marker in markers {
-      m = marker.number()
-      doubtful |= masks.bitmask_x16(k => (a[k] == m) | (b[k] == m) | (c[k] == m) | (d[k] == m))
+      hide(marker.number(), edit a)
+      hide(marker.number(), edit b)
+      hide(marker.number(), edit c)
+      hide(marker.number(), edit d)
     }
 
-    if doubtful == 0 {
-      for k in 0..lanes { predicted[at + k] = C.from_number(guess[k]) }
+    edit row = predicted[to..to + lanes]
+    guess = inside(predictor, a, b, c, d)
+    if is_inside and are_finite(guess) {
+      for k in 0..lanes { row[k] = C.from_number(guess[k]) }
+    } else if masks.bitmask_x16(k => b[k].is_finite() | c[k].is_finite()) == 0 {
+      for k in 0..lanes { row[k] = before[at + k] }
     } else {
-      for marker in markers {
-        hide(marker.number(), edit a)
-        hide(marker.number(), edit b)
-        hide(marker.number(), edit c)
-        hide(marker.number(), edit d)
+      for k in 0..lanes {
+        a[k] = if i32(k) >= edges.far_before_from { a[k] } else { C.Number.nan() }
+        c[k] = if i32(k) < edges.after_until { c[k] } else { C.Number.nan() }
+        d[k] = if i32(k) < edges.far_after_until { d[k] } else { C.Number.nan() }
       }
 
-      if masks.bitmask_x16(k => b[k].is_finite() | c[k].is_finite()) == 0 {
-        for k in 0..lanes { predicted[at + k] = before[at + k] }
-        is_finite = false
-      } else {
-        for k in 0..lanes { guess[k] = interpolate(predictor, a[k], b[k], c[k], d[k]) }
-        for k in 0..lanes {
-          is_near_known = b[k].is_finite() | c[k].is_finite()
-          predicted[at + k] = if is_near_known { C.from_number(guess[k]) } else { before[at + k] }
-        }
-
-        is_finite &= masks.bitmask_x16(k => not guess[k].is_finite()) == 0
+      for k in 0..lanes {
+        interpolated = C.from_number(interpolate(predictor, a[k], b[k], c[k], d[k]))
+        row[k] = if b[k].is_finite() | c[k].is_finite() { interpolated } else { before[at + k] }
       }
     }
 
-    at += lanes
-  }
-
-  is_finite
-}
-
-// Predicts the cell that's after known cell `at` of each line, which is too near an end to have all
-// of its neighbors. The predictions are `pitch` apart.
-inline fn predict_column<C: Cell>(
-  predictor: Predictor,
-  known: [C],
-  lines: Lines,
-  at: Size,
-  markers: [C],
-  pitch: Size,
-  edit predicted: [C],
-) -> Bool {
-  (has_a, has_c, has_d) = (at > 0, at + 1 < lines.known_size, at + 2 < lines.known_size)
-  var is_finite = true
-  for n in 0..lines.count {
-    near = known[lines.start + n * lines.known_size + at - 1..][..4]
-    (a, b, c, d) = (near[0].number(), near[1].number(), near[2].number(), near[3].number())
-    guess = if not has_c {
-      b + (if has_a { b - a } else { 0.0 }) * 0.5
-    } else if predictor is :linear {
-      b * 0.5 + c * 0.5
-    } else {
-      rise_before = if has_a { b - a } else { c - b }
-      rise_after = if has_d { c - d } else { b - c }
-      b * 0.5 + c * 0.5 + (rise_before + rise_after) * 0.125
-    }
-
-    if guess.is_finite() and markers.is_empty() {
-      predicted[n * pitch] = C.from_number(guess)
-    } else {
-      predicted[n * pitch] = predict_one(predictor, near, has_a, has_c, has_d, markers)
-      is_finite = false
-    }
-  }
-
-  is_finite
-}
-
-inline fn predict_one<C: Cell>(
-  predictor: Predictor,
-  near: [C],
-  has_a: Bool,
-  has_c: Bool,
-  has_d: Bool,
-  markers: [C],
-) -> C {
-  (a, b) = (usable(near[0], has_a, markers), usable(near[1], true, markers))
-  (c, d) = (usable(near[2], has_c, markers), usable(near[3], has_d, markers))
-  if b.is_finite() | c.is_finite() {
-    C.from_number(interpolate(predictor, a, b, c, d))
-  } else {
-    near[1]
-  }
-}
-
-inline fn usable<C: Cell>(neighbor: C, is_inside: Bool, markers: [C]) -> C.Number {
-  number = neighbor.number()
-  if is_inside and not markers.any(marker => marker.number() == number) {
-    number
-  } else {
-    C.Number.nan()
+    (at, to) = (at + pitch, to + predicted_pitch)
   }
 }
 
@@ -289,4 +272,21 @@ inline fn numbers<C: Cell>(cells: [C], at: Size) -> Numbers<C> {
   var row = [C.Number(0); lanes]
   for k in 0..lanes { row[k] = part[k].number() }
   row
+}
+
+// Visits the start of each row of some lines, with the longer loop on the inside. A line's last row
+// overlaps the one before, so that no cells are left over.
+pub inline fn each_row(size: Size, lines: Size, visit: fn(Size, Size)) {
+  last = max(size - lanes, 0)
+  if size > lanes * lines {
+    for line in 0..lines {
+      for at in 0..last by lanes { visit(line, at) }
+      visit(line, last)
+    }
+  } else {
+    for from in 0..size by lanes {
+      at = min(from, last)
+      for line in 0..lines { visit(line, at) }
+    }
+  }
 }
