@@ -7,27 +7,18 @@
 //                  1       it differs by 1, and the next bit is set if it's shorter
 //                  2       no change: the number of symbols to skip follows (an Elias gamma code)
 //                  n > 2   it differs by n - 1, and the next bit is set if it's shorter
-//   varints      the number of bits in each of the four parts, or in all if there are few symbols
-//   the codes    bits, lowest first, and padded with zeros to a whole byte
-//
-// Each of the first three parts has a quarter of the symbols, rounded down. Knowing where they
-// start lets a processor decode all four at once.
+//   the codes    for 2,048 symbols or more, see lanes.stet. For fewer, they're bits, lowest first, and
+//                padded with zeros to a whole byte
 
 import cursor
-import leb128
 import masks
+import cpu/filters
 import cursor/low_bits
+import ./lanes { table_size }
 
 const max_length = 11
-const table_size = 1 << max_length
 const first_length = 6
 const skip = 2
-
-// Fewer symbols than this aren't split into parts.
-const min_split = 256
-
-// This many codes fit in the 56 bits that one load or store can be sure of.
-const group = 5
 
 // The most symbols that can be coded at once. It keeps the counts within a float's precision.
 pub const max_symbols = 1 << 20
@@ -71,20 +62,31 @@ simd fn histogram(symbols: [u8]) -> [u32; 256] {
 // take, the best shares are the counts times one scale, rounded down to powers of two. Searching
 // for the largest scale that fits needs no sorting, and can be done in vectors.
 simd fn choose_lengths(counts: [u32; 256], total: Size) -> [Length; 256] {
-  var weights = [F32(0); 256]
-  for s in 0..256 { weights[s] = F32(i32.wrap(counts[s])) }
+  // The search only looks at the symbols that occur, which may be few.
+  var weights = [F32(0); 256 + 16], packed = [u32(0); 256 + 16], present = 0
+  for at in 0..256 by 16 {
+    var row = [u32(0); 16]
+    for k in 0..16 { row[k] = counts[at + k] }
+    present =
+      filters.append_selected_u32(row, masks.bitmask_x16(k => row[k] != 0), edit packed, present)
+  }
+
+  size = present.round_up(16)
+  for s in 0..size {
+    weights[s] = if s < present { F32(i32.wrap(packed[s])) } else { 0.0 }
+  }
 
   // At the low end, the shares come to half of the table, and at most 1 more for each symbol.
   var scale = F32(table_size / 2) / F32(total), stride = 2.0 * scale
   for _ in 0..10 {
     var sum = u32(0)
-    for s in 0..256 { sum +%= share_of(weights[s], scale + stride) }
-    if sum <= table_size { scale += stride }
+    for s in 0..size { sum +%= share_of(weights[s], scale + stride) }
+    scale += if sum <= table_size { stride } else { 0.0 }
     stride *= 0.5
   }
 
   var shares = [u32(0); 256], used = u32(0)
-  for s in 0..256 {
+  for s in 0..size {
     shares[s] = share_of(weights[s], scale)
     used +%= shares[s]
   }
@@ -97,8 +99,8 @@ simd fn choose_lengths(counts: [u32; 256], total: Size) -> [Length; 256] {
 
     room = min(u32(table_size) - used, table_size / 4)
     var best = u32(0)
-    for s in 0..256 {
-      gain = ((counts[s] <<% headroom) >> ((shares[s] | 1).bit_width() & 31)) | 256
+    for s in 0..size {
+      gain = ((packed[s] <<% headroom) >> ((shares[s] | 1).bit_width() & 31)) | 256
       best = max(best, if shares[s] -% 1 < room { (gain & ~u32(255)) | u32(s) } else { 0 })
     }
 
@@ -106,9 +108,14 @@ simd fn choose_lengths(counts: [u32; 256], total: Size) -> [Length; 256] {
     shares[Int(best & 255)] *= 2
   }
 
-  var lengths: [Length; 256] = [0; 256]
-  for s in 0..256 {
-    lengths[s] = if shares[s] == 0 { 0 } else { u8(max_length + 1 - shares[s].bit_width()) }
+  var lengths: [Length; 256] = [0; 256], taken = 0
+  for at in 0..256 by 16 {
+    var row = [u32(0); 16]
+    for k in 0..16 { row[k] = shares[taken + k] }
+    occurs = masks.bitmask_x16(k => counts[at + k] != 0)
+    spread = filters.expand_u32(row, occurs, [table_size; 16])
+    for k in 0..16 { lengths[at + k] = u8(max_length + 1 - spread[k].bit_width()) }
+    taken += occurs.count_ones()
   }
 
   lengths
@@ -122,56 +129,54 @@ inline fn share_of(weight: F32, scale: F32) -> u32 {
 // Appends the code and the symbols that it was made for.
 pub fn Code.put(self, symbols: [u8], edit output: List<u8>) {
   put_lengths(@lengths, edit output)
-  var table = [u64(0); 256]
-  each_code(@lengths, (symbol, length, bits) => {
-    table[symbol] = (u64(bits) <<% (64 - length)) | u64(length)
-  })
+  table = entries_for(@lengths)
+
+  if symbols.size >= lanes.min_symbols { return lanes.put(symbols, table, @bit_count, edit output) }
 
   // The margin is for stores that are 8 bytes wide.
-  size = @bit_count.ceil_div(8)
-  var buffer = List.filled(size + 8, u8(0)), position: Size = 0
-  quarter = quarter_of(symbols.size)
-  for part in (if quarter == 0 { 3 } else { 0 })..4 {
-    end = if part == 3 { symbols.size } else { (part + 1) * quarter }
-    start =
-      replace(edit position, put_codes(symbols[part * quarter..end], table, position, edit buffer))
-    leb128.put(edit output, u64(position - start))
-  }
-
-  output.extend(buffer[..size])
-}
-
-fn quarter_of(count: Size) -> Size {
-  if count < min_split { 0 } else { count / 4 }
-}
-
-fn put_lengths(lengths: [Length; 256], edit output: List<u8>) {
-  var bytes = [u8(0); 1024], at = 0, word = u64(0), count = 0
-  var previous = first_length, skipped = u64(0)
-  for length in lengths {
-    if length == 0 {
-      skipped += 1
-      continue
-    }
-
-    if skipped > 0 {
-      width = skipped.bit_width() - 1
-      low_bits.add_bits(edit word, edit count, 1 << skip, skip + 1)
-      low_bits.add_bits(edit word, edit count, u64(1) << width, width + 1)
-      low_bits.add_bits(edit word, edit count, skipped - (u64(1) << width), width)
-      skipped = 0
-    }
-
-    change = Int(length) - previous
-    zeros = change.abs() + Int(change.abs() >= skip)
-    bits = u64(1 + 2 * Int(change < 0)) << zeros
-    low_bits.add_bits(edit word, edit count, bits, zeros + 1 + Int(change != 0))
+  var bytes = [u8(0); lanes.min_symbols * max_length / 8 + 8], at = 0, word = u64(0), count = 0
+  for symbol in symbols {
+    entry = table[Int(symbol)]
+    low_bits.add_bits(edit word, edit count, entry >> 8, entry & 15)
     low_bits.flush_bytes(edit bytes, edit at, edit word, edit count)
-    previous = length
   }
 
   output.extend(bytes[..at + Int(count > 0)])
 }
+
+simd fn put_lengths(lengths: [Length; 256], edit output: List<u8>) {
+  var bytes = [u8(0); 1024], at = 0, word = u64(0), count = 0
+  var previous = first_length, expected = 0
+  for first in 0..256 by 64 {
+    var found = masks.bitmask_x64(k => lengths[first + k] != 0)
+    while found != 0 {
+      symbol = first + masks.first_set_bit(found)
+      if symbol > expected {
+        skipped = u64(symbol - expected)
+        width = skipped.bit_width() - 1
+        low_bits.add_bits(edit word, edit count, (1 << skip) | (u64(8) << width), skip + 2 + width)
+        low_bits.add_bits(edit word, edit count, skipped, width)
+      }
+
+      change = changes[max_length + Int(lengths[symbol]) - previous]
+      low_bits.add_bits(edit word, edit count, change.bits, change.width)
+      low_bits.flush_bytes(edit bytes, edit at, edit word, edit count)
+      (previous, expected) = (lengths[symbol], symbol + 1)
+      found = masks.clear_first_set_bit(found)
+    }
+  }
+
+  output.extend(bytes[..at + Int(count > 0)])
+}
+
+data Change { bits: u16, width: u8 where it <= 15 }
+
+// Item `max_length + n` is how a change of n is stored.
+const changes = List.filled_by(2 * max_length + 1, index => {
+  change = index - max_length
+  zeros = change.abs() + Int(change.abs() >= skip)
+  Change { bits: u16((1 + 2 * Int(change < 0)) << zeros), width: u8(zeros + 1 + Int(change != 0)) }
+})
 
 // Returns the lengths and the number of bytes that they took, or none unless they fill the code.
 fn read_lengths(input: [u8]) -> ([Length; 256], Size)? {
@@ -221,121 +226,51 @@ inline fn each_code(lengths: [Length; 256], visit: fn(Int, Int, Int)) {
   }
 }
 
-// An entry in the table has a code in its top bits, and the code's length in its lowest byte.
-// Returns the position after the last bit.
-simd fn put_codes(symbols: [u8], table: [u64; 256], start: Size, edit buffer: [u8]) -> Size {
-  var at = start / 8, count = u64(start % 8)
-  var word = (u64(buffer[at]) <<% 1) <<% (63 - start % 8)
-  var done: Size = 0
-  while done + group <= symbols.size {
-    var bits = u64(0), sum = u64(0)
-    for k in 0..group {
-      entry = table[Int(symbols[done + k])]
-      bits = (bits >> (entry & 63)) | entry
-      sum +%= entry
-    }
-
-    word = (word >> (sum & 63)) | (bits & ~u64(255))
-    count = (count +% sum) & 63
-    buffer.store_le64(at, word >> ((0 -% count) & 63))
-    at += Int(count >> 3)
-    count &= 7
-    done += group
-  }
-
-  for symbol in symbols[done..] {
-    entry = table[Int(symbol)]
-    word = (word >> (entry & 63)) | entry
-    count = (count +% entry) & 63
-    buffer.store_le64(at, word >> ((0 -% count) & 63))
-    at += Int(count >> 3)
-    count &= 7
-  }
-
-  8 * at + Int(count)
+// An entry is a symbol's code times 256, plus the code's length.
+simd fn entries_for(lengths: [Length; 256]) -> [u32; 256] {
+  var table = [u32(0); 256]
+  each_code(lengths, (symbol, length, bits) => { table[symbol] = u32(bits << 8 | length) })
+  table
 }
 
-// Fills `symbols` from the input. Returns false if that's damaged, or has another number of them.
+// Fills `symbols` from the input. Returns false if that's damaged.
 pub fn read(edit input: cursor.Cursor, edit symbols: [u8]) -> Bool {
   (lengths, size) = read_lengths(input.rest) else return false
-  var ends: [Size; 4] = [0; 4], bit_count: Size = 0
-  bits = {
-    _ = input.bytes(size)
-    for part in (if quarter_of(symbols.size) == 0 { 3 } else { 0 })..4 {
-      bit_count += min(input.varint_size(), 1 << 50)
-      ends[part] = bit_count
-    }
+  _ = input.bytes(size) catch _ { return false }
+  var table = [u32(0); table_size]
+  fill_table(lengths, edit table)
+  if symbols.size >= lanes.min_symbols { return lanes.read(edit input, table, edit symbols) }
 
-    input.bytes(bit_count.ceil_div(8))
-  } catch _ {
-    return false
+  bits = input.rest
+  var position: Size = 0, word = u64(0)
+  for n, edit symbol in symbols {
+    if n % 4 == 0 { word = low_bits.peek_at(bits, position) }
+    entry = table[Int(word % table_size)]
+    symbol = u8.wrap(entry >> 8)
+    word >>= entry & 63
+    position += entry & 63
   }
 
-  read_codes(bits, lengths, ends, edit symbols)
+  _ = input.bytes(position.ceil_div(8)) catch _ { return false }
+  true
 }
 
-simd fn read_codes(
-  bits: [u8],
-  lengths: [Length; 256],
-  ends: [Size; 4],
-  edit symbols: [u8],
-) -> Bool {
-  // An entry has a symbol in its high byte, and the length of its code in the low one. The table
-  // is doubled as the codes get longer, which repeats the shorter ones in all of their places.
-  var table = [u16(0); table_size], filled = 2
+// An entry is the symbol whose code its index ends with, times 256, plus that code's length.
+simd fn fill_table(lengths: [Length; 256], edit table: [u32; table_size]) {
+  // The table is doubled as the codes get longer, which repeats the shorter ones in all of their
+  // places.
+  var filled = 2
   each_code(lengths, (symbol, length, code) => {
     while filled < 1 << length {
       table.copy_items(0, filled, filled)
       filled *= 2
     }
 
-    table[code] = u16(symbol << 8 | length)
+    table[code] = u32(symbol << 8 | length)
   })
 
   while filled < table_size {
     table.copy_items(0, filled, filled)
     filled *= 2
   }
-
-  quarter = quarter_of(symbols.size)
-  var a: Size = 0, b = ends[0], c = ends[1], d = ends[2], done: Size = 0
-  while done + group <= quarter and max(max(a, b), max(c, d)) / 8 + 8 <= bits.size {
-    var first = load(bits, a), second = load(bits, b), third = load(bits, c), fourth = load(bits, d)
-    for k in 0..group {
-      symbols[done + k] = take_code(table, edit first)
-      symbols[quarter + done + k] = take_code(table, edit second)
-      symbols[2 * quarter + done + k] = take_code(table, edit third)
-      symbols[3 * quarter + done + k] = take_code(table, edit fourth)
-    }
-
-    a += first.leading_zeros()
-    b += second.leading_zeros()
-    c += third.leading_zeros()
-    d += fourth.leading_zeros()
-    done += group
-  }
-
-  for part, start in [a, b, c, d] {
-    var position = start
-    for at in part * quarter + done..(if part == 3 { symbols.size } else { (part + 1) * quarter }) {
-      entry = table[Int(low_bits.peek_at(bits, position) % table_size)]
-      symbols[at] = u8(entry >> 8)
-      position += entry & 63
-    }
-
-    if position != ends[part] { return false }
-  }
-
-  true
-}
-
-// The top bit is set, so that the zeros above it count the bits that have been taken.
-inline fn load(bits: [u8], position: Size) -> u64 {
-  (bits.load_le64(position >> 3) >> (position & 7)) | (u64(1) << 63)
-}
-
-inline fn take_code(table: [u16; table_size], edit word: u64) -> u8 {
-  entry = table[Int(word % table_size)]
-  word >>= entry & 63
-  u8(entry >> 8)
 }

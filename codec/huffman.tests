@@ -29,16 +29,16 @@ test "decoding undoes encoding" (rest: List<u8>, first: u8) {
   expect decodes_as(encode(symbols), symbols)
 }
 
-test "every number of symbols that's left over from the parts and groups" {
-  symbols = List.filled_by(each(250..280), i => u8(i * i % 251))
+test "every number of symbols that's left over from the rounds, with each number of lanes" {
+  symbols = List.filled_by(each(2030, 4090, 15_990) + 7 * each(0..=10), i => u8(i * i % 251))
   expect decodes_as(encode(symbols), symbols)
 }
 
 test "symbols that are all the same have no code" { expect Code.of([7, 7, 7]) is none }
 
 test "a code, worked by hand" {
-  // Skip 1, five shorter, one longer, the same. Then come 6 bits, which are 0, 10, 11 and 0.
-  expect encode([1, 2, 3, 1]) == [0b0000_1_100, 0b1_0_10_1_100, 6, 0b0_11_01_0]
+  // Skip 1, five shorter, one longer, the same. Then come the codes 0, 10, 11 and 0.
+  expect encode([1, 2, 3, 1]) == [0b0000_1_100, 0b1_0_10_1_100, 0b0_11_01_0]
 }
 
 test "rare symbols keep their codes beside a very common one" {
@@ -61,12 +61,10 @@ test "a code takes at most 2% more bits than Huffman's" (seed: u32) {
   expect decodes_as(encode(symbols), symbols)
 }
 
-test "input that's cut short, or has another number of symbols, is refused" {
-  symbols = List.filled_by(each(40, 300), i => u8(i % 7))
+test "input that's cut short is refused" {
+  symbols = List.filled_by(each(40, 2100), i => u8(i % 7))
   stored = encode(symbols)
   for size in 0..stored.size { expect not decodes_as(stored[..size], symbols) }
-  expect not decodes_as(stored, symbols + [0])
-    and not decodes_as(stored, symbols[..symbols.size - 1])
 }
 
 test "lengths that overfill the code, or never fill it, are refused" {
@@ -76,7 +74,7 @@ test "lengths that overfill the code, or never fill it, are refused" {
 }
 
 test "no damage crashes the decoder" (at: u16, byte: u8) {
-  symbols = List.filled_by(400, i => u8(i * i % 37))
+  symbols = List.filled_by(400 + at % 2 * 1700, i => u8(i * i % 37))
   var stored = encode(symbols)
   stored[at % stored.size] ^= byte
   expect byte != 0 or decodes_as(stored, symbols)

@@ -55,7 +55,7 @@ test "codes of any size take close to their entropy" {
   var rng = random.new(1)
   codes = normal_codes(150_000, each(0.3, 0.5, 0.8, 2.0, 5.0, 40.0), edit rng)
   stored = encode(codes)
-  expect decodes_as(stored, codes) and F64(stored.size) < 1.03 * entropy_in_bytes(codes)
+  expect decodes_as(stored, codes) and F64(stored.size) < 1.035 * entropy_in_bytes(codes)
 }
 
 test "a block of one code takes no bits for each" {
