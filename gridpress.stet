@@ -12,14 +12,12 @@ pub module
 import system
 import ./codec/cell
 import ./codec/container { Header }
-import ./codec/level
+import ./codec/grid
 import ./codec/predict
 import ./codec/quantize { Quantizer }
-import ./codec/refine { Level, margin }
+import ./codec/refine
 import ./codec/sample
 import ./codec/shape as shapes { View }
-import ./codec/v1/level as v1
-import ./codec/v1/refine as v1_refine
 
 // F32, F64, u32 and u64 are cells.
 pub trait Cell = cell.Cell
@@ -94,42 +92,8 @@ pub fn decompress<C: Cell>(stored: [u8], max_bytes: Size = system.default_decode
   if header.float_bits != C.Number.float_bits() { fail :wrong_precision(header.float_bits) }
   if header.shape.count() > max_bytes / (header.float_bits / 8) { fail :too_large(header.shape) }
 
-  cells = (if header.version == 1 {
-    rebuild_v1<C>(header, levels)
-  } else {
-    rebuild<C>(header, levels)
-  }) catch _ {
-    fail :damaged
-  }
-
+  cells = grid.rebuild<C>(header, levels) catch _ { fail :damaged }
   Grid { shape: header.shape, cells }
-}
-
-fn rebuild<C: Cell>(header: Header, levels: [container.StoredLevel]) -> List<C> {
-  markers = header.markers.map(pattern => C.from_pattern(pattern))
-  lattice = header.lattice.map(pattern => C.from_pattern(pattern))
-  if levels.is_empty() { return lattice }
-  var coarse = refine.with_margins(lattice)
-  for number, container.StoredLevel { shape, predictor, slabs } in levels {
-    spare = if number + 1 < levels.size { margin } else { 0 }
-    var cells = List.filled(shape.count() + 2 * spare, cell.zero<C>())
-    current = Level { shape, coarse, predictor, markers }
-    level.decode(current, C.Number(header.step), slabs, edit cells[spare..spare + shape.count()])
-    coarse = cells
-  }
-
-  coarse
-}
-
-fn rebuild_v1<C: Cell>(header: Header, levels: [container.StoredLevel]) -> List<C> {
-  markers = header.markers.map(pattern => C.from_pattern(pattern))
-  var cells = header.lattice.map(pattern => C.from_pattern(pattern))
-  for container.StoredLevel { shape, predictor, slabs } in levels {
-    current = v1_refine.Level { shape, coarse: cells, predictor, markers }
-    cells = v1.decode(current, C.Number(header.step), slabs)
-  }
-
-  cells
 }
 
 // Checks a compressed grid's checksum and describes it, without rebuilding any cells.

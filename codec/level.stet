@@ -15,7 +15,7 @@ import ./stream { Damaged }
 
 // A slab is the fewest planes that have a 32nd of the level's cells, within these limits. Each has
 // its own Huffman codes, which a small one would spend too much on.
-pub const min_slab_cells = 1 << 16
+const min_slab_cells = 1 << 16
 const max_slab_cells = 1 << 20
 
 fn planes_per_slab(shape: Shape) -> Size {
@@ -25,7 +25,9 @@ fn planes_per_slab(shape: Shape) -> Size {
 pub fn slab_count(shape: Shape) -> Size { shape.z.ceil_div(planes_per_slab(shape)) }
 
 // The first plane of a slab. For the slab after the last, that's the end of the level.
-fn first_plane(shape: Shape, index: Size) -> Size { min(index * planes_per_slab(shape), shape.z) }
+pub fn first_plane(shape: Shape, index: Size) -> Size {
+  min(index * planes_per_slab(shape), shape.z)
+}
 
 // Where each slab starts in a list of the level's cells. If the list is empty, so is each part.
 fn slab_bounds(shape: Shape, list_size: Size) -> List<Int> {
@@ -111,13 +113,19 @@ inline fn gather_rows<C: Cell, stride>(
   })
 }
 
-pub fn decode<C: Cell>(level: Level<C>, step: C.Number, slabs: [[u8]], edit cells: [C])
+// Rebuilds the planes of some consecutive slabs, which start with slab `first`.
+pub fn decode<C: Cell>(level: Level<C>, step: C.Number, slabs: [[u8]], first: Size, edit cells: [C])
     fails Damaged {
-  require slabs.size == slab_count(level.shape), cells.size == level.shape.count()
-
-  parallel.parts(edit cells, slab_bounds(level.shape, cells.size), (index, edit planes) => {
-    decode_slab(level, index, step, slabs[index], edit planes)
+  shape = level.shape
+  bounds = List.filled_by(slabs.size + 1, n => {
+    (first_plane(shape, first + n) - first_plane(shape, first)) * shape.x * shape.y
   })
+
+  parallel.parts(
+    edit cells,
+    bounds,
+    (n, edit planes) => decode_slab(level, first + n, step, slabs[n], edit planes),
+  )
 }
 
 fn decode_slab<C: Cell>(

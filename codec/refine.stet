@@ -27,8 +27,15 @@ pub const margin = 2 * lanes
 
 pub type Axis = x | y | z
 
-// `coarse` is the coarser level as it was rebuilt, with margins. Its shape is `shape.halved()`.
-pub data Level<C: Cell> { shape: Shape, coarse: [C], predictor: Predictor, markers: [C] }
+// `coarse` is the coarser level as it was rebuilt, with margins. Its shape is `shape.halved()`, but
+// it leaves out the planes before `coarse_from`.
+pub data Level<C: Cell> {
+  shape: Shape,
+  coarse: [C],
+  coarse_from: Size = 0,
+  predictor: Predictor,
+  markers: [C],
+}
 
 pub fn with_margins<C: Cell>(cells: [C]) -> List<C> {
   var padded = List.filled(cells.size + 2 * margin, cell.zero<C>())
@@ -88,7 +95,8 @@ pub inline fn Level.refine<C: Cell, E>(
           }
 
           at = margin + ready * half.x + from
-          gaps = Gaps { start: at, reach: plane_size, count: half.z, size: run.shape.x * lines }
+          start = at - @coarse_from * plane_size
+          gaps = Gaps { start, reach: plane_size, count: half.z, size: run.shape.x * lines }
           scratch.predict_between(@coarse, gaps, z / 2, z / 2 + planes)
           scratch.hand_over(found => resolve(run, found, edit odd_planes[at..at + run.size()]))
         }
@@ -96,7 +104,12 @@ pub inline fn Level.refine<C: Cell, E>(
         ready += lines
       }
 
-      known = if z % 2 == 1 { odd_planes[..] } else { @coarse[z / 2 * plane_size..] }
+      known = if z % 2 == 1 {
+        odd_planes[..]
+      } else {
+        @coarse[(z / 2 - @coarse_from) * plane_size..]
+      }
+
       odd_count = min(tile_lines, height / 2 - top)
       for from in 0..(if odd_count > 0 { half.x } else { 0 }) by max_run {
         run = Run {
@@ -148,7 +161,7 @@ pub inline fn Level.refine<C: Cell, E>(
 
 // The gaps between `count` lines or planes that are `reach` apart. The first starts at `start`, and
 // `size` cells of each gap are to be predicted.
-data Gaps { start: Size, reach: Size, count: Size, size: Size }
+data Gaps { start: Int, reach: Size, count: Size, size: Size }
 
 // Collects a run's predictions.
 type Scratch<C: Cell> {
