@@ -70,8 +70,18 @@ pub fn encode_planes<C: Cell>(
   var wanted = [cell.zero<C>(); max_run + lanes]
   level.refine(first, end, edit planes, (run, predictions, edit rebuilt) => {
     gather(cells, view, run, edit wanted)
-    writer.put_run(run.axis, wanted[..rebuilt.size], predictions, quantizer, edit rebuilt)
+    start = upcoming_start(view, run)
+    upcoming = if start < cells.size and view.x_stride == 1 { cells[start..] } else { wanted[..] }
+    writer.put_run(run.axis, wanted[..rebuilt.size], predictions, quantizer, edit rebuilt, upcoming)
   })
+}
+
+// In the finest level, a tile's runs along y and x each load a third of the next tile's lines. An
+// odd plane's pass along z is a tile ahead, so there they load the tile after that.
+fn upcoming_start(view: View, run: Run) -> Size {
+  third = if run.axis is :x { 1 + run.y % 2 } else { 0 }
+  lines = 2 * run.shape.y * (1 + run.z % 2)
+  view.index(run.x, run.y / 2 * 2 + lines, run.z) + third * run.size() * 4 / 3
 }
 
 // Copies a run's cells, and may write up to a row more.

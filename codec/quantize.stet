@@ -3,6 +3,7 @@
 // The error limit rests on that check alone. The predictions and the size of a step only decide
 // how many cells pass it, and a cell that doesn't is stored whole.
 
+import masks
 import cpu/simd512
 import ./cell { Cell }
 
@@ -127,25 +128,41 @@ pub simd fn Quantizer.quantize_run(
 
 // A quicker `quantize_run`, for cells that all come out near what's wanted and aren't markers.
 // Returns false if they don't, and then what it wrote means nothing.
+//
+// This loop takes the longest of any, so it also starts loading the first of `upcoming` into the
+// cache: four cells for every three of its own.
 pub simd fn Quantizer.attempt_run(
   self,
   wanted: [C],
   predicted: [C],
   edit codes: [u32],
   edit rebuilt: [C],
+  upcoming: [C] = [],
 ) -> Bool {
   require predicted.size == wanted.size, codes.size == wanted.size, rebuilt.size == wanted.size
 
   simd512.enable()
   (limit, step, steps_per_unit) = (@limit, @step, @steps_per_unit)
-  var has_failed = false, all_bits = u32(0)
-  for k in 0..wanted.size {
-    miss = (wanted[k].number() - predicted[k].number()) * steps_per_unit
-    steps = i32(miss.round_half_even().to_int_clamped(-max_steps, max_steps))
-    candidate = add_steps(predicted[k], steps, step)
-    (codes[k], rebuilt[k]) = (to_code(steps), candidate)
-    has_failed |= not is_near(candidate.number(), wanted[k].number(), limit)
-    all_bits |= codes[k]
+  var all_bits = [u32(0); 16], at: Size = 0
+  while at + 16 <= wanted.size {
+    ahead = (43 * at) >> 5
+    for n in 0..C.Number.float_bits() / 32 { upcoming.prefetch(ahead + 11 * n) }
+    for k in 0..16 {
+      (code, candidate, passes) =
+        attempt(wanted[at + k], predicted[at + k], limit, step, steps_per_unit)
+      (codes[at + k], rebuilt[at + k]) = (code, candidate)
+      all_bits[k] = if passes { all_bits[k] | code } else { u32.max_value() }
+    }
+
+    at += 16
+  }
+
+  // A miss that was clamped has one of the largest codes.
+  var has_failed = masks.bitmask_x16(k => all_bits[k] >= 2 * max_steps) != 0
+  for k in at..wanted.size {
+    (code, candidate, passes) = attempt(wanted[k], predicted[k], limit, step, steps_per_unit)
+    (codes[k], rebuilt[k]) = (code, candidate)
+    has_failed |= (not passes) | (code >= 2 * max_steps)
   }
 
   for marker in @markers {
@@ -155,8 +172,21 @@ pub simd fn Quantizer.attempt_run(
     }
   }
 
-  // A miss that was clamped has one of the largest codes.
-  not has_failed and all_bits < 2 * max_steps
+  not has_failed
+}
+
+// Returns a cell's code, the value that it rebuilds, and whether that's near.
+inline fn attempt<C: Cell>(
+  wanted: C,
+  predicted: C,
+  limit: C.Number,
+  step: C.Number,
+  steps_per_unit: C.Number,
+) -> (u32, C, Bool) {
+  miss = (wanted.number() - predicted.number()) * steps_per_unit
+  steps = i32(miss.round_half_even().to_int_clamped(-max_steps, max_steps))
+  candidate = add_steps(predicted, steps, step)
+  (to_code(steps), candidate, is_near(candidate.number(), wanted.number(), limit))
 }
 
 // Whether a cell may come back as `rebuilt`. Only an ordinary value may change, and only into

@@ -113,9 +113,10 @@ fn cost<C: Cell>(
   coarse_view = View { ..View.of(view.shape.halved()), start: margin }
   var writer = slab.Writer.new(), unkept = List<C>()
   for Region { x, y, z, shape } in boxes {
+    box = view.box(x, y, z, shape)
+    box.prefetch(cells)
     corners =
       refine.with_margins(coarse_view.box(x / 2, y / 2, z / 2, shape.halved()).gather(coarse))
-    box = view.box(x, y, z, shape)
     part = Level { shape, coarse: corners, predictor, markers: quantizer.markers }
     level.encode_planes(part, 0, shape.z, cells, box, quantizer, edit writer, edit unkept)
   }

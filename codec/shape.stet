@@ -78,6 +78,18 @@ pub fn View.box(self, x: Size, y: Size, z: Size, shape: Shape) -> View {
   View { ..self, shape, start: @index(x, y, z) }
 }
 
+// Starts loading both ends of each line, which is all of a short one.
+pub fn View.prefetch<T>(self, cells: [T]) {
+  for z in 0..@shape.z {
+    var start = @index(0, 0, z)
+    for _ in 0..@shape.y {
+      cells.prefetch(start)
+      cells.prefetch(start + (@shape.x - 1) * @x_stride)
+      start += @y_stride
+    }
+  }
+}
+
 pub fn View.gather<T: Copy>(self, cells: [T]) -> List<T> {
   var gathered = List<T>()
   for z in 0..@shape.z {

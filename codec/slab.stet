@@ -33,7 +33,8 @@ pub fn Writer.new() -> Writer {
   Writer { streams: [stream.Writer.new(), stream.Writer.new(), stream.Writer.new()] }
 }
 
-// Stores a run, and writes what the decoder will make of it to `rebuilt`.
+// Stores a run, and writes what the decoder will make of it to `rebuilt`. Meanwhile, some of
+// `upcoming` may be loaded into the cache.
 pub fn Writer.put_run<C: Cell>(
   edit self,
   axis: Axis,
@@ -41,13 +42,15 @@ pub fn Writer.put_run<C: Cell>(
   predictions: Predictions<C>,
   quantizer: Quantizer<C>,
   edit rebuilt: [C],
+  upcoming: [C] = [],
 ) {
   predicted = predictions.cells
   skipped = if predictions.holes == 0 { 0 } else { flag_holes(wanted, predictions, edit @holes) }
   each_stretch(predicted, skipped, edit rebuilt, (from, to, edit results) => {
     (given, guesses) = (wanted[from..to], predicted[from..to])
     @streams[Int(axis)].put(to - from, (edit codes) => {
-      if @had_whole or not quantizer.attempt_run(given, guesses, edit codes, edit results) {
+      if @had_whole
+          or not quantizer.attempt_run(given, guesses, edit codes, edit results, upcoming) {
         @had_whole = quantizer.quantize_run(given, guesses, edit codes, edit results)
         if @had_whole { @whole_cells.add(given, edit codes) }
       }
