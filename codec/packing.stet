@@ -166,7 +166,23 @@ pub simd fn Layout.unpack(
     }
   }
 
-  (shift, escape) = (@shift(), @escape())
+  // Without raw bits, the loop is half as long.
+  if @shift() == 0 {
+    join_digits(digits, @escape(), 0, raw, escapes, count, edit codes)
+  } else {
+    join_digits(digits, @escape(), @shift(), raw, escapes, count, edit codes)
+  }
+}
+
+inline fn join_digits(
+  digits: [u8; chunk_size],
+  escape: u32,
+  shift: Shift,
+  raw: [u8],
+  escapes: [u32],
+  count: Count,
+  edit codes: [u32],
+) -> Size? {
   low_mask = (u32(1) << shift) - 1
   var waiting = [u32(0); lanes], width = 0, read: Size = 0, used: Size = 0
   for at in 0..count by lanes {
@@ -186,7 +202,8 @@ pub simd fn Layout.unpack(
     edit row = codes[at..at + lanes]
     for k in 0..lanes {
       rank = ((high[k] +% spread[k] -% first_steps) <<% shift) | (waiting[k] & low_mask)
-      row[k] = if spread[k] < first_steps { spread[k] } else { rank +% first_steps }
+      large = if shift == 0 { high[k] +% spread[k] } else { rank +% first_steps }
+      row[k] = if spread[k] < first_steps { spread[k] } else { large }
     }
 
     for k in 0..lanes { waiting[k] >>= shift }

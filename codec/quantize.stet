@@ -28,9 +28,16 @@ pub fn Quantizer.new(max_error: F64, markers: [C], cells: [C] = []) -> Quantizer
 
   nearest = C.Number(max_error)
   limit = if F64(nearest) > max_error { nearest.nextafter(0.0) } else { nearest }
-  (narrow_gap, wide_gap) = float_gaps(cells, markers)
-  step = choose_step(limit, narrow_gap, wide_gap)
+  step = step_for(limit, some_magnitudes(cells, markers))
   Quantizer { limit, step, steps_per_unit: 1.0 / step, markers }
+}
+
+fn step_for<N: Float + Ordered + Plain>(limit: N, take magnitudes: List<N>) -> N {
+  // Usually even the widest gap is too narrow to matter, and that saves sorting them.
+  (usual, widest) = (choose_step(limit, 0.0, 0.0), gap_below(magnitudes.max() else 0.0))
+  if widest < limit and choose_step(limit, 0.0, widest) == usual { return usual }
+  (narrow_gap, wide_gap) = float_gaps(magnitudes)
+  choose_step(limit, narrow_gap, wide_gap)
 }
 
 // The gaps are the distances between neighboring floats, at the grid's small and large values.
@@ -47,24 +54,31 @@ fn choose_step<N: Float + Ordered>(limit: N, narrow_gap: N, wide_gap: N) -> N {
   max(with_room, narrow_gap)
 }
 
-// Estimates the gaps from a few cells, and disregards the smallest and largest twentieth of those.
-// It returns zeros if none of them is an ordinary value.
-fn float_gaps<C: Cell>(cells: [C], markers: [C]) -> (C.Number, C.Number) {
-  var magnitudes = List<C.Number>()
-  for n in 0..min(cells.size, 1000) {
-    // Multiples of the golden ratio don't line up with the grid's rows, as every n-th cell could.
-    fraction = u32(n) *% 0x9e37_79b9
-    number = cells[Int((i128(cells.size) * fraction) >> 32)].number()
-    is_marker = markers.any(marker => marker.number() == number)
-    if number.is_finite() and number != 0.0 and not is_marker { magnitudes.push(number.abs()) }
-  }
+// The magnitudes of a few of the ordinary cells that aren't 0.
+fn some_magnitudes<C: Cell>(cells: [C], markers: [C]) -> List<C.Number> {
+  // Multiples of the golden ratio don't line up with the grid's rows, as every n-th cell could.
+  // The cells are all fetched first, so that their cache misses overlap.
+  var magnitudes = List.filled_by(min(cells.size, 1000), n => {
+    cells[Int((i128(cells.size) * (u32(n) *% 0x9e37_79b9)) >> 32)].number()
+  })
 
-  if magnitudes.is_empty() { return (0.0, 0.0) }
-  magnitudes.sort()
-  small = magnitudes[magnitudes.size / 20]
-  large = magnitudes[magnitudes.size - 1 - magnitudes.size / 20]
-  (small - small.nextafter(0.0), large - large.nextafter(0.0))
+  magnitudes.retain(number => {
+    number.is_finite() and number != 0.0 and not markers.any(marker => marker.number() == number)
+  })
+
+  for edit magnitude in magnitudes { magnitude = magnitude.abs() }
+  magnitudes
 }
+
+// Estimates the gaps, and disregards the smallest and largest twentieth of the magnitudes. It
+// returns zeros if there are none.
+fn float_gaps<N: Float + Ordered + Plain>(take magnitudes: List<N>) -> (N, N) {
+  if magnitudes.is_empty() { return (0.0, 0.0) }
+  sorted = magnitudes.sorted()
+  (gap_below(sorted[sorted.size / 20]), gap_below(sorted[sorted.size - 1 - sorted.size / 20]))
+}
+
+fn gap_below<N: Float + Ordered>(magnitude: N) -> N { magnitude - magnitude.nextafter(0.0) }
 
 // Gives each cell its code, and the value that the decoder will have for it. Returns whether any of
 // the codes is `whole`.

@@ -70,8 +70,15 @@ test "a step only feels the gaps when they're near the limit" {
 
 test "the gaps are those of the ordinary cells" {
   cells = List.filled_by(5000, i => [F32(3.0), 300.0, 0.0, F32.nan(), 1e20][i % 5])
-  expect float_gaps(cells, [1e20]) == (2.0 * F32.epsilon(), 256.0 * F32.epsilon())
-  expect float_gaps([F64.infinity(), 0.0], []) == (0.0, 0.0)
+  expect float_gaps(some_magnitudes(cells, [1e20])) == (2.0 * F32.epsilon(), 256.0 * F32.epsilon())
+  expect float_gaps(some_magnitudes([F64.infinity(), 0.0], [])) == (0.0, 0.0)
+}
+
+test "skipping the sort doesn't change the step" (powers: List<i8>, limit_power: i8) {
+  magnitudes = powers.map(power => F32(1.5).ldexp(Int(power) / 4))
+  limit = F32(1.1).ldexp(Int(limit_power) / 4 - 14)
+  (narrow_gap, wide_gap) = float_gaps(magnitudes)
+  expect step_for(limit, magnitudes) == choose_step(limit, narrow_gap, wide_gap)
 }
 
 // Tries each cell by itself, since one that fails spoils its run.

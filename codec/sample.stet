@@ -112,11 +112,13 @@ fn cost<C: Cell>(
 ) -> Int {
   coarse_view = View { ..View.of(view.shape.halved()), start: margin }
   var writer = slab.Writer.new(), unkept = List<C>()
+  var corners = List.filled(margin, cell.zero<C>())
   for Region { x, y, z, shape } in boxes {
     box = view.box(x, y, z, shape)
     box.prefetch(cells)
-    corners =
-      refine.with_margins(coarse_view.box(x / 2, y / 2, z / 2, shape.halved()).gather(coarse))
+    corners.truncate(margin)
+    coarse_view.box(x / 2, y / 2, z / 2, shape.halved()).append_to(edit corners, coarse)
+    corners.grow_by(margin, cell.zero<C>())
     part = Level { shape, coarse: corners, predictor, markers: quantizer.markers }
     level.encode_planes(part, 0, shape.z, cells, box, quantizer, edit writer, edit unkept)
   }

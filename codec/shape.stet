@@ -90,13 +90,21 @@ pub fn View.prefetch<T>(self, cells: [T]) {
   }
 }
 
-pub fn View.gather<T: Copy>(self, cells: [T]) -> List<T> {
+pub fn View.gather<T: Plain>(self, cells: [T]) -> List<T> {
   var gathered = List<T>()
+  @append_to(edit gathered, cells)
+  gathered
+}
+
+pub fn View.append_to<T: Plain>(self, edit gathered: List<T>, cells: [T]) {
   for z in 0..@shape.z {
     for y in 0..@shape.y {
-      for x in 0..@shape.x { gathered.push(cells[@index(x, y, z)]) }
+      line = cells[@index(0, y, z)..]
+      if @x_stride == 1 {
+        gathered.extend(line[..@shape.x])
+      } else {
+        for x in 0..@shape.x { gathered.push(line[x * @x_stride]) }
+      }
     }
   }
-
-  gathered
 }

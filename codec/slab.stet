@@ -129,10 +129,18 @@ inline fn lanes_under(limit: u32, codes: [u32], at: Size) -> u64 {
 }
 
 pub fn Writer.finish(edit self) -> List<u8> {
+  var flags = List<u8>()
+  leb128.put(edit flags, u64(@holes.size))
+  for part in @holes.chunks(max_symbols) { symbols.put(part, edit flags) }
+  streams = [@streams[0].finish(), @streams[1].finish(), @streams[2].finish()]
+
+  // All of a grid's slabs are held at once, so none should have much room to spare.
   var output = List<u8>()
-  for edit each_stream in @streams { each_stream.finish(edit output) }
-  leb128.put(edit output, u64(@holes.size))
-  for part in @holes.chunks(max_symbols) { symbols.put(part, edit output) }
+  output.reserve_exact(
+    streams.sum(stored => stored.size + 10) + flags.size + @whole_cells.patterns.size
+  )
+  for stored in streams { cursor.put_length_prefixed(edit output, stored) }
+  output.extend(flags)
   output.extend(@whole_cells.patterns)
   output
 }

@@ -62,14 +62,14 @@ pub inline fn Writer.put(edit self, count: RunSize, fill: fn(edit [u32])) {
   @filled = end % chunk_size
 }
 
-pub fn Writer.finish(edit self, edit output: List<u8>) {
+pub fn Writer.finish(edit self) -> List<u8> {
   if @filled > 0 {
     @chunk[@filled..@filled + lanes].fill(first_steps)
     @end_chunk(@filled)
   }
 
   @block.write(edit @output)
-  cursor.put_length_prefixed(edit output, @output)
+  @output.take()
 }
 
 fn Writer.end_chunk(edit self, count: Count) {
@@ -88,6 +88,7 @@ fn Writer.end_chunk(edit self, count: Count) {
 
 fn Block.add(edit self, codes: Chunk, count: Count) {
   (symbols_at, raw_at, tokens_at) = (@symbols.size, @raw.size, @escape_tokens.size)
+  if symbols_at == 0 and count == chunk_size { @symbols.reserve(enough_symbols + chunk_size) }
   @symbols.grow_by(@layout.symbol_count(count), 0)
   @raw.grow_by(@layout.raw_size(count), 0)
   @escapes.grow_to(chunk_size + lanes, 0)

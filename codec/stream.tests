@@ -4,11 +4,9 @@ type Run = Int where 1 <= it <= max_run
 
 // Writes the codes in runs of this many.
 fn encode(codes: [u32], run_size: Run = 100) -> List<u8> {
-  var writer = Writer.new(), output = List<u8>()
+  var writer = Writer.new()
   for run in codes.chunks(run_size) { writer.put(run.size, (edit room) => room.copy_from(run)) }
-  writer.finish(edit output)
-  var input = cursor.new(output)
-  copy input.length_prefixed()
+  writer.finish()
 }
 
 fn decodes_as(stored: [u8], codes: [u32], run_size: Run = 100) -> Bool {
