@@ -76,11 +76,12 @@ pub fn encode_planes<C: Cell>(
   })
 }
 
-// In the finest level, a tile's runs along y and x each load a third of the next tile's lines. An
-// odd plane's pass along z is a tile ahead, so there they load the tile after that.
+// In the finest level, a tile's runs along y and x each load a third of the next tile's lines. If
+// an odd plane has several, its pass along z is a tile ahead, so they load the one after that.
 fn upcoming_start(view: View, run: Run) -> Size {
   third = if run.axis is :x { 1 + run.y % 2 } else { 0 }
-  lines = 2 * run.shape.y * (1 + run.z % 2)
+  is_ahead = run.z % 2 == 1 and 2 * run.shape.y + 1 < view.shape.y
+  lines = 2 * run.shape.y * (1 + Int(is_ahead))
   view.index(run.x, run.y / 2 * 2 + lines, run.z) + third * run.size() * 4 / 3
 }
 

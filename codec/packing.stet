@@ -68,7 +68,7 @@ pub simd fn Layout.pack(
   edit escapes: [u32],
 ) -> Count {
   require symbols.size == @symbol_count(count), raw.size == @raw_size(count)
-  require escapes.size == chunk_size + lanes
+  require escapes.size >= count + lanes
 
   if self is :singles {
     escapes[..count].copy_from(codes[..count])

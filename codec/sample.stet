@@ -21,6 +21,9 @@ const sparseness = 128
 const slab_cells = 1 << 15
 const max_slabs = 8
 
+// A level with fewer cells than this takes less time than asking another thread would save.
+const min_shared = 1024
+
 // Boxes start at multiples of this. They're a cell longer, so that they end on the coarser level.
 const box_pitch = 16
 
@@ -59,10 +62,17 @@ pub fn encode_cheapest<C: Cell>(
   }
 
   // The level is its own sample, so the winner needn't be encoded again.
-  (linear, cubic) = parallel.both_complete(
-    () => encode_with(:linear, cells, view, coarse, quantizer, is_kept),
-    () => encode_with(:cubic, cells, view, coarse, quantizer, is_kept),
-  )
+  (linear, cubic) = if view.shape.count() < min_shared {
+    (
+      encode_with(:linear, cells, view, coarse, quantizer, is_kept),
+      encode_with(:cubic, cells, view, coarse, quantizer, is_kept),
+    )
+  } else {
+    parallel.both_complete(
+      () => encode_with(:linear, cells, view, coarse, quantizer, is_kept),
+      () => encode_with(:cubic, cells, view, coarse, quantizer, is_kept),
+    )
+  }
 
   match Costs { linear: linear.bits(), cubic: cubic.bits() }.cheapest() {
     :linear => linear

@@ -91,7 +91,7 @@ fn Block.add(edit self, codes: Chunk, count: Count) {
   if symbols_at == 0 and count == chunk_size { @symbols.reserve(enough_symbols + chunk_size) }
   @symbols.grow_by(@layout.symbol_count(count), 0)
   @raw.grow_by(@layout.raw_size(count), 0)
-  @escapes.grow_to(chunk_size + lanes, 0)
+  @escapes.grow_to(count + lanes, 0)
   found =
     @layout.pack(codes, count, edit @symbols[symbols_at..], edit @raw[raw_at..], edit @escapes)
   @escape_tokens.grow_by(found, 0)
