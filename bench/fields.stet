@@ -57,7 +57,7 @@ pub fn make<C: Cell>(field: Field, shape: Shape) -> List<C> {
   parallel.each_index(shape.y * shape.z, row => {
     (y, z) = (F64(row % shape.y), F64(row / shape.y))
     var rng = random.stream(2, row)
-    eddies = sum_along(waves, shape.x, y, z)
+    eddies = sum_along(waves, if field == :noise { 0 } else { shape.x }, y, z)
     floor = sum_along(hills, if field == :ocean { shape.x } else { 0 }, y, 0.0)
     warmth = (3.1416 * y / F64(shape.y)).sin()
     depth = z / F64(shape.z)

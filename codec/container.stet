@@ -30,6 +30,7 @@ const checksum_size = 4
 
 // Fewer bytes than this are copied on one thread, and so stay in its cache for the checksum.
 const min_shared = 1 << 20
+const batch_size = 1 << 25
 
 pub type Version = Int where 1 <= it <= latest
 pub type FloatBits = Int where it == 32 or it == 64
@@ -92,38 +93,46 @@ fn header_bytes(header: Header) -> List<u8> {
 pub data EncodedLevel { predictor: Predictor, slabs: List<List<u8>> }
 
 // The levels go from coarse to fine.
-pub fn assemble(header: Header, levels: [EncodedLevel]) -> List<u8> {
-  // Each slab comes after a few other bytes: its size, and perhaps a predictor and the header.
-  var waiting = header_bytes(header), pieces = List<(List<u8>, [u8])>(), bounds: List<Int> = [0]
-  var size = 0
-  for each_level in levels {
-    waiting.push(u8(Int(each_level.predictor)))
-    for stored in each_level.slabs {
-      leb128.put(edit waiting, u64(stored.size))
-      size += waiting.size + stored.size
-      bounds.push(size)
-      pieces.push((waiting.take(), stored[..]))
+pub fn assemble(header: Header, take levels: List<EncodedLevel>) -> List<u8> {
+  var pieces: List<List<u8>> = [header_bytes(header)]
+  for EncodedLevel { predictor, slabs } in take levels {
+    pieces.push([u8(Int(predictor))])
+    for stored in take slabs {
+      var size = List<u8>()
+      leb128.put(edit size, u64(stored.size))
+      pieces.push(size)
+      pieces.push(stored)
     }
   }
 
-  end = size + waiting.size
+  end = pieces.sum(piece => piece.size)
   var output = List.filled(end + checksum_size, u8(0))
-  if size < min_shared {
-    for n, (prefix, stored) in pieces {
-      join(prefix, stored, edit output[bounds[n]..bounds[n + 1]])
-    }
-  } else {
-    parallel.parts(edit output, bounds, (n, edit part) => join(pieces[n].0, pieces[n].1, edit part))
-  }
-
-  output[size..end].copy_from(waiting)
+  move_pieces(pieces, edit output[..end], batch_size)
   output.store_le32(end, checksum.of(output[..end]))
   output
 }
 
-fn join(first: [u8], second: [u8], edit both: [u8]) {
-  both[..first.size].copy_from(first)
-  both[first.size..].copy_from(second)
+// A large output only takes memory as it's written, so the pieces are dropped a batch at a time.
+fn move_pieces(take pieces: List<List<u8>>, edit output: [u8], batch: Size) {
+  var bounds: List<Int> = [0], remaining = take pieces
+  for piece in remaining { bounds.push(bounds[bounds.size - 1] + piece.size) }
+  if output.size < min_shared {
+    for n, piece in remaining { output[bounds[n]..bounds[n + 1]].copy_from(piece) }
+    return
+  }
+
+  while not remaining.is_empty() {
+    decreases remaining.size
+
+    end = remaining.size
+    first = min(bounds.partition_point(start => start < bounds[end] - batch), end - 1)
+    parallel.parts(
+      edit output,
+      bounds[first..=end],
+      (n, edit part) => part.copy_from(remaining[first + n]),
+    )
+    remaining.truncate(first)
+  }
 }
 
 // Checks the checksum and finds the parts. It doesn't look inside the slabs.

@@ -35,6 +35,13 @@ test "large slabs are laid out as small ones are" {
   expect bytes == resealed(bytes[..bytes.size - checksum_size])
 }
 
+test "pieces are joined in order, in batches of any size" {
+  pieces = List.filled_by(9, n => List.filled(n % 4 * min_shared / 8, u8(n)))
+  var output = List.filled(pieces.flatten().size, u8(99))
+  move_pieces(pieces, edit output, each(0, min_shared / 3, batch_size))
+  expect output == pieces.flatten()
+}
+
 test "other files and other versions are told apart from damage" {
   expect parse("") fails :not_a_grid
   expect parse("CDF\u{1} and so on") fails :not_a_grid
