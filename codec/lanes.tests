@@ -1,8 +1,12 @@
-import arrays
+// The entries of a code that gives every symbol 8 bits.
+fn entries<n>() -> [u32; n] {
+  var found = [u32(0); n]
+  for index in 0..n { found[index] = u32((index % 256) << 8 | 8) }
+  found
+}
 
-// A code that gives every symbol 8 bits.
-const codes: [u32; 256] = arrays.filled_by(symbol => u32(symbol << 8 | 8))
-const table: [u32; table_size] = arrays.filled_by(index => u32((index % 256) << 8 | 8))
+const codes = entries<256>()
+const table = entries<table_size>()
 
 fn encode(symbols: [u8]) -> List<u8> {
   var output = List<u8>()

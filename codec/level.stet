@@ -1,7 +1,6 @@
 // Encodes and decodes one level, with its slabs shared among threads. Slabs are cut by the level's
 // shape alone, so the bytes are the same on any number of cores.
 
-import hint
 import parallel
 import cpu/simd512
 import ./cell { Cell }
@@ -87,7 +86,6 @@ fn upcoming_start(view: View, run: Run) -> Size {
 
 // Copies a run's cells, and may write up to a row more.
 simd fn gather<C: Cell>(cells: [C], view: View, run: Run, edit gathered: [C]) {
-  hint.no_inline()
   simd512.enable()
   (stride, pitch) = (2 * view.x_stride, 2 * view.y_stride)
   (size, lines) = (run.shape.x, run.shape.y)

@@ -14,7 +14,6 @@
 // stay in the cache. It's several whole planes, or else several whole lines of one plane, or else
 // one line, which is then done in pieces. The order of the runs is part of the format.
 
-import hint
 import cpu/simd512
 import ./cell { Cell }
 import ./packing { lanes, max_run }
@@ -240,7 +239,6 @@ inline fn Scratch.hand_over<C: Cell, E>(edit self, resolve: fn(Predictions<C>) f
 
 // Writes the lines of a run along x, each with the known cells that it was predicted from.
 simd fn interleave<C: Cell>(evens: [C], odds: [C], run: Run, shape: Shape, edit fine: [C]) {
-  hint.no_inline()
   simd512.enable()
   (size, known_size) = (run.shape.x, (shape.x + 1) / 2)
   has_last = run.x + 2 * size == shape.x

@@ -3,7 +3,6 @@
 // Whole rows are read and written, so up to 15 cells past the end of a stretch get predictions
 // that mean nothing. The lists have margins for that.
 
-import hint
 import masks
 import cpu/simd512
 import ./cell { Cell }
@@ -93,7 +92,6 @@ simd fn attempt_inside<C: Cell>(
   rows: Rows,
   edit predicted: [C],
 ) -> Bool {
-  hint.no_inline()
   simd512.enable()
   size = rows.count * lanes
   (a, b) = (known[rows.start - rows.reach..][..size], known[rows.start..][..size])
@@ -121,7 +119,6 @@ simd fn attempt_at_edge<C: Cell>(
   rows: Rows,
   edit predicted: [C],
 ) -> Bool {
-  hint.no_inline()
   simd512.enable()
   [a, b, c, d] = rows.starts()
   Rows { count, pitch, predicted_pitch, edges, .. } = rows
@@ -209,7 +206,6 @@ simd fn predict_carefully<C: Cell>(
   markers: [C],
   edit predicted: [C],
 ) {
-  hint.no_inline()
   simd512.enable()
   [a_start, b_start, c_start, d_start] = rows.starts()
   Rows { count, pitch, predicted_pitch, edges, .. } = rows

@@ -13,7 +13,6 @@
 //   bytes     their raw bits, lowest first, after a varint with their size
 
 import cursor
-import hint
 import leb128
 import cursor/low_bits
 import ./packing { Chunk, Count, Layout, Shift, chunk_size, lanes, max_run }
@@ -73,7 +72,6 @@ pub fn Writer.finish(edit self) -> List<u8> {
 }
 
 fn Writer.end_chunk(edit self, count: Count) {
-  hint.no_inline()
   edit block = @block
   is_full =
     block.count == max_block or block.symbols.size + block.escape_tokens.size >= enough_symbols
@@ -159,7 +157,6 @@ fn Reader.is_block_done(self) -> Bool { @remaining == 0 and @escapes_at + lanes 
 
 // Returns false if the stream is damaged, or has ended.
 fn Reader.next_chunk(edit self) -> Bool {
-  hint.no_inline()
   if @remaining == 0 {
     if not @is_block_done() { return false }
     @next_block() catch _ { return false }
