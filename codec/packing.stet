@@ -17,6 +17,7 @@
 
 import masks
 import cpu/filters
+import cpu/simd512
 import ./quantize { first_steps }
 
 pub const chunk_size = 2048
@@ -149,6 +150,7 @@ pub simd fn Layout.unpack(
   require symbols.size == @symbol_count(count), raw.size == @raw_size(count)
   require codes.size == chunk_size
 
+  simd512.enable()
   if self is :singles {
     codes[..count].copy_from(try escapes.slice(0, count))
     return if count + lanes <= escapes.size { count } else { none }
@@ -166,25 +168,35 @@ pub simd fn Layout.unpack(
     }
   }
 
-  // Without raw bits, the loop is half as long.
   if @shift() == 0 {
-    join_digits(digits, @escape(), 0, raw, escapes, count, edit codes)
+    for i in 0..count.round_up(lanes) { codes[i] = u32(digits[i]) + first_steps }
   } else {
-    join_digits(digits, @escape(), @shift(), raw, escapes, count, edit codes)
+    join_raw_bits(digits, @shift(), raw, count, edit codes)
   }
+
+  // Escapes are few, so they're found first and then mended one by one.
+  var places = [u16(0); chunk_size + 2 * lanes]
+  found = find_all(u8(@escape()), digits, count, edit places)
+  if found + lanes > escapes.size { return none }
+  shift = @shift()
+  for n, escape in escapes[..found] {
+    at = Int(places[n])
+    large = codes[at] +% ((escape -% first_steps) <<% shift)
+    codes[at] = if escape < first_steps { escape } else { large }
+  }
+
+  found
 }
 
-inline fn join_digits(
+inline fn join_raw_bits(
   digits: [u8; chunk_size],
-  escape: u32,
   shift: Shift,
   raw: [u8],
-  escapes: [u32],
   count: Count,
   edit codes: [u32],
-) -> Size? {
+) {
   low_mask = (u32(1) << shift) - 1
-  var waiting = [u32(0); lanes], width = 0, read: Size = 0, used: Size = 0
+  var waiting = [u32(0); lanes], width = 0, read: Size = 0
   for at in 0..count by lanes {
     if width < shift {
       bytes = raw[read..read + 2 * lanes]
@@ -192,23 +204,27 @@ inline fn join_digits(
       (width, read) = (width + 16, read + 2 * lanes)
     }
 
-    next = try escapes.slice(used, used + lanes)
-    var high = [u32(0); lanes], packed = [u32(0); lanes]
-    for k in 0..lanes { high[k] = digits[at + k] }
-    for k in 0..lanes { packed[k] = next[k] }
-    mask = masks.bitmask_x16(k => high[k] == escape)
-    spread = filters.expand_u32(packed, mask, [first_steps; lanes])
-    used += mask.count_ones()
     edit row = codes[at..at + lanes]
     for k in 0..lanes {
-      rank = ((high[k] +% spread[k] -% first_steps) <<% shift) | (waiting[k] & low_mask)
-      large = if shift == 0 { high[k] +% spread[k] } else { rank +% first_steps }
-      row[k] = if spread[k] < first_steps { spread[k] } else { large }
+      row[k] = ((u32(digits[at + k]) <<% shift) | (waiting[k] & low_mask)) +% first_steps
     }
 
     for k in 0..lanes { waiting[k] >>= shift }
     width -= shift
   }
+}
 
-  if used + lanes <= escapes.size { used } else { none }
+// Lists where a digit is among the first `count`, and returns how many times it is.
+inline fn find_all(digit: u8, digits: [u8; chunk_size], count: Count, edit places: [u16]) -> Size {
+  var row = [u16(0); 32], found = 0
+  for k in 0..32 { row[k] = u16(k) }
+  for at in 0..count by 32 {
+    mask = masks.bitmask_x32(k => digits[at + k] == digit)
+    found = filters.append_selected_u16(row, mask, edit places, found)
+    for k in 0..32 { row[k] +%= 32 }
+  }
+
+  // The last symbol may have more digits than there are codes.
+  while found > 0 and places[found - 1] >= count { found -= 1 }
+  found
 }

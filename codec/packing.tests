@@ -49,3 +49,8 @@ test "too few escapes are refused" {
   parts.escapes.truncate(each(0, 20, 39))
   expect unpacked(layout, parts, 40) is none
 }
+
+test "digits past the last code aren't taken for escapes" {
+  parts = Packed { symbols: [0b11_11_01_11], raw: [], escapes: [6] }
+  expect unpacked(:quads, parts, 2) == [9, 3]
+}

@@ -14,6 +14,7 @@
 import cursor
 import masks
 import cpu/filters
+import cpu/simd
 import ./huffman
 
 type Form = raw | same | huffman | sparse
@@ -141,17 +142,33 @@ simd fn count_flags(flags: [u8]) -> Size {
   count
 }
 
+// Byte k of item n is how many bits of n are set below bit k, or 128 if that bit isn't set.
+const ranks = List.filled_by(256, mask => {
+  var bytes = u64(0)
+  for k in 0..8 {
+    rank = if (mask >> k) & 1 == 1 { u64(mask % (1 << k)).count_ones() } else { 128 }
+    bytes |= u64(rank) << (8 * k)
+  }
+
+  bytes
+})
+
 // Returns how many of `others` it used. That list has 16 more than there are flags set.
 simd fn merge(flags: [u8], common: u8, others: [u8], edit symbols: [u8]) -> Size {
   var used: Size = 0
   for group in 0..symbols.size / 16 {
     mask = flags.load_le16(2 * group)
     next = others[used..used + 16]
-    var packed = [u32(0); 16]
-    for k in 0..16 { packed[k] = next[k] }
-    spread = filters.expand_u32(packed, mask, [u32(common); 16])
+    (low, high) = (mask & 255, mask >> 8)
+    var packed = [u8(0); 16], order = [u8(0); 16]
+    for k in 0..16 { packed[k] = next[k] ^ common }
+    order.store_le64(0, ranks[Int(low)])
+    order.store_le64(8, ranks[Int(high)] + u64(low.count_ones()) * 0x0101_0101_0101_0101)
+
+    // A lane whose order is 128 or more gets 0, which is then turned into `common`.
+    spread = simd.shuffle_u8x16(packed, order)
     edit row = symbols[16 * group..16 * group + 16]
-    for k in 0..16 { row[k] = u8.wrap(spread[k]) }
+    for k in 0..16 { row[k] = spread[k] ^ common }
     used += mask.count_ones()
   }
 
