@@ -143,8 +143,7 @@ pub simd fn Quantizer.quantize_run(
 // A quicker `quantize_run`, for cells that all come out near what's wanted and aren't markers.
 // Returns false if they don't, and then what it wrote means nothing.
 //
-// This loop takes the longest of any, so it also starts loading the first of `upcoming` into the
-// cache: four cells for every three of its own.
+// This loop takes the longest of any, so it also starts loading `upcoming` into the cache.
 pub simd fn Quantizer.attempt_run(
   self,
   wanted: [C],
@@ -159,8 +158,7 @@ pub simd fn Quantizer.attempt_run(
   (limit, step, steps_per_unit) = (@limit, @step, @steps_per_unit)
   var all_bits = [u32(0); 16], at: Size = 0
   while at + 16 <= wanted.size {
-    ahead = (43 * at) >> 5
-    for n in 0..C.Number.float_bits() / 32 { upcoming.prefetch(ahead + 11 * n) }
+    load_ahead(upcoming, at)
     for k in 0..16 {
       (code, candidate, passes) =
         attempt(wanted[at + k], predicted[at + k], limit, step, steps_per_unit)
@@ -187,6 +185,11 @@ pub simd fn Quantizer.attempt_run(
   }
 
   not has_failed
+}
+
+// If it's called for each row of a run, it loads four of `upcoming` for every three of the run's.
+inline fn load_ahead<C: Cell>(upcoming: [C], at: Size) {
+  for n in 0..C.Number.float_bits() / 32 { upcoming.prefetch(((43 * at) >> 5) + 11 * n) }
 }
 
 // Returns a cell's code, the value that it rebuilds, and whether that's near.
@@ -226,22 +229,34 @@ spec fn is_decoded<C: Cell>(
 }
 
 // Rebuilds the cells from their codes. Returns whether any of the codes is `whole` or `repeat`,
-// since the caller has to fill in those cells.
+// since the caller has to fill in those cells. Meanwhile, it starts loading `upcoming`.
 pub simd fn rebuild_run<C: Cell>(
   step: C.Number,
   predicted: [C],
   codes: [u32],
   edit rebuilt: [C],
+  upcoming: [C] = [],
 ) -> Bool {
   require codes.size == predicted.size, rebuilt.size == predicted.size
 
-  claim every k in 0..codes.size {
+  tested claim every k in 0..codes.size {
     identical(rebuilt[k], add_steps(predicted[k], from_code(codes[k]), step))
   }
 
   simd512.enable()
-  var has_whole = false
-  for k in 0..predicted.size {
+  var least = [first_steps; 16], at: Size = 0
+  while at + 16 <= predicted.size {
+    load_ahead(upcoming, at)
+    for k in 0..16 {
+      rebuilt[at + k] = add_steps(predicted[at + k], from_code(codes[at + k]), step)
+      least[k] = min(least[k], codes[at + k])
+    }
+
+    at += 16
+  }
+
+  var has_whole = masks.bitmask_x16(k => least[k] < first_steps) != 0
+  for k in at..predicted.size {
     rebuilt[k] = add_steps(predicted[k], from_code(codes[k]), step)
     has_whole |= codes[k] < first_steps
   }

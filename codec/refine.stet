@@ -47,8 +47,11 @@ pub data Run { axis: Axis, x: Size, y: Size, z: Size, shape: Shape }
 
 pub fn Run.size(self) -> Size { @shape.x * @shape.y * @shape.z }
 
-// Bit n of `holes` is set if row n of the cells is in a hole.
-pub data Predictions<C: Cell> { cells: [C], holes: u64 }
+pub data Predictions<C: Cell> {
+  cells: [C],
+  holes: u64,             // Bit n is set if row n of the cells is in a hole.
+  destination: [C] = [],  // This run's share of where the next tile goes, to be loaded meanwhile.
+}
 
 // Goes through the planes from `first` up to `end`, and has `resolve` turn each run's predictions
 // into its rebuilt cells. The planes are written to `fine`, unless that's empty.
@@ -97,7 +100,7 @@ pub inline fn Level.refine<C: Cell, E>(
           start = at - @coarse_from * plane_size
           gaps = Gaps { start, reach: plane_size, count: half.z, size: run.shape.x * lines }
           scratch.predict_between(@coarse, gaps, z / 2, z / 2 + planes)
-          scratch.hand_over(found => resolve(run, found, edit odd_planes[at..at + run.size()]))
+          scratch.hand_over([], found => resolve(run, found, edit odd_planes[at..at + run.size()]))
         }
 
         ready += lines
@@ -109,6 +112,7 @@ pub inline fn Level.refine<C: Cell, E>(
         @coarse[(z / 2 - @coarse_from) * plane_size..]
       }
 
+      var ahead = ((z - first) * height + 2 * (top + tile_lines)) * width
       odd_count = min(tile_lines, height / 2 - top)
       for from in 0..(if odd_count > 0 { half.x } else { 0 }) by max_run {
         run = Run {
@@ -126,7 +130,8 @@ pub inline fn Level.refine<C: Cell, E>(
         }
 
         scratch.hand_over(
-          found => resolve(run, found, edit odd_lines[margin + from..][..run.size()])
+          next_share(fine, run, edit ahead),
+          found => resolve(run, found, edit odd_lines[margin + from..][..run.size()]),
         )
       }
 
@@ -145,7 +150,10 @@ pub inline fn Level.refine<C: Cell, E>(
 
           if run.size() > 0 {
             scratch.predict_along(evens, lines, from, run.shape.x)
-            scratch.hand_over(found => resolve(run, found, edit odd_cells[..run.size()]))
+            scratch.hand_over(
+              next_share(fine, run, edit ahead),
+              found => resolve(run, found, edit odd_cells[..run.size()]),
+            )
           }
 
           if not fine.is_empty() {
@@ -156,6 +164,12 @@ pub inline fn Level.refine<C: Cell, E>(
       }
     }
   }
+}
+
+// A tile's runs along y and x make three quarters of its cells, so between them they cover the
+// next.
+inline fn next_share<C: Cell>(fine: [C], run: Run, edit ahead: Int) -> [C] {
+  fine[min(replace(edit ahead, ahead + run.size() * 4 / 3), fine.size)..]
 }
 
 // The gaps between `count` lines or planes that are `reach` apart. The first starts at `start`, and
@@ -230,10 +244,14 @@ inline fn Scratch.predict(edit self, known: [C], wanted: Rows, at: Size) {
 }
 
 // Passes on the run that has been collected, and gets ready for the next.
-inline fn Scratch.hand_over<C: Cell, E>(edit self, resolve: fn(Predictions<C>) fails E) fails E {
+inline fn Scratch.hand_over<C: Cell, E>(
+  edit self,
+  destination: [C],
+  resolve: fn(Predictions<C>) fails E,
+) fails E {
   cells = @predicted[..@filled]
   holes = if @is_finite { 0 } else { rows.find_holes(cells, @markers) }
-  resolve(Predictions { cells, holes })
+  resolve(Predictions { cells, holes, destination })
   (@filled, @is_finite) = (0, true)
 }
 

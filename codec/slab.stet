@@ -196,7 +196,8 @@ pub fn Reader.next_run<C: Cell>(
 
   each_stretch(predictions.cells, skipped, edit rebuilt, (from, to, edit results) => {
     edit codes = @streams[Int(axis)].next(to - from)
-    if quantize.rebuild_run(step, predictions.cells[from..to], codes, edit results) {
+    predicted = predictions.cells[from..to]
+    if quantize.rebuild_run(step, predicted, codes, edit results, predictions.destination) {
       @whole_cells.fill_in(codes, edit results) catch _ { fail Damaged {} }
     }
   })
