@@ -70,7 +70,7 @@ pub fn encode_planes<C: Cell>(
   level.refine(first, end, edit planes, (run, predictions, edit rebuilt) => {
     gather(cells, view, run, edit wanted)
     start = upcoming_start(view, run)
-    upcoming = if start < cells.size and view.x_stride == 1 { cells[start..] } else { wanted[..] }
+    upcoming = if start < cells.size and view.x_stride == 1 { cells[start..] } else { predictions.destination }
     writer.put_run(run.axis, wanted[..rebuilt.size], predictions, quantizer, edit rebuilt, upcoming)
   })
 }
