@@ -33,12 +33,13 @@ pub fn rebuild<C: Cell>(
     return decoder.rebuild_in_place(coarser, finest)
   }
 
-  var (cells, coarse) = if count < min_shared {
-    (List.filled(count, cell.zero<C>()), decoder.with_margins(coarser))
+  // The first job runs on this thread and so starts at once, and decoding is the longer.
+  var (coarse, cells) = if count < min_shared {
+    (decoder.with_margins(coarser), List.filled(count, cell.zero<C>()))
   } else {
     parallel.both_complete(
-      () => List.filled(count, cell.zero<C>()),
       () => decoder.with_margins(coarser),
+      () => List.filled(count, cell.zero<C>()),
     )
   }
 

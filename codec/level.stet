@@ -17,8 +17,13 @@ import ./stream { Damaged }
 const min_slab_cells = 1 << 16
 const max_slab_cells = 1 << 20
 
+// But a smaller level is still cut in two, down to halves of this size. With both predictors tried
+// on it, that's work for four threads, and one that has none falls asleep and is slow to wake.
+const min_half_cells = 1 << 13
+
 fn planes_per_slab(shape: Shape) -> Size {
-  (shape.count() / 32).clamp(min_slab_cells, max_slab_cells).ceil_div(shape.x * shape.y)
+  least = (shape.count() / 2).clamp(min_half_cells, min_slab_cells)
+  (shape.count() / 32).clamp(least, max_slab_cells).ceil_div(shape.x * shape.y)
 }
 
 pub fn slab_count(shape: Shape) -> Size { shape.z.ceil_div(planes_per_slab(shape)) }
@@ -70,7 +75,12 @@ pub fn encode_planes<C: Cell>(
   level.refine(first, end, edit planes, (run, predictions, edit rebuilt) => {
     gather(cells, view, run, edit wanted)
     start = upcoming_start(view, run)
-    upcoming = if start < cells.size and view.x_stride == 1 { cells[start..] } else { predictions.destination }
+    upcoming = if start < cells.size and view.x_stride == 1 {
+      cells[start..]
+    } else {
+      predictions.destination
+    }
+
     writer.put_run(run.axis, wanted[..rebuilt.size], predictions, quantizer, edit rebuilt, upcoming)
   })
 }

@@ -22,7 +22,7 @@ const slab_cells = 1 << 15
 const max_slabs = 8
 
 // A level with fewer cells than this takes less time than asking another thread would save.
-const min_shared = 1024
+const min_shared = 256
 
 // Boxes start at multiples of this. They're a cell longer, so that they end on the coarser level.
 const box_pitch = 16

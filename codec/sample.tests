@@ -59,3 +59,19 @@ test "a sample reaches every eighth of a grid" {
   octants = regions(Shape { x: 256, y: 256, z: 256 }).map(r => (r.x / 128, r.y / 128, r.z / 128))
   expect Set.of(octants).size == 8
 }
+
+test "a level that's its own sample is judged by both of its slabs" {
+  // The first half is a little cheaper with linear, and the second is much cheaper with cubic.
+  var rng = random.new(5)
+  shape = Shape { x: 32, y: 32, z: 16 }
+  var cells = waves(shape)
+  for edit each_cell in cells[..cells.size / 2] { each_cell = rng.normal() }
+
+  (view, quantizer) = (View.of(shape), Quantizer<F64>.new(1e-4, []))
+  coarse = refine.with_margins(view.halved().gather(cells))
+  linear = encode_with(:linear, cells, view, coarse, quantizer, false)
+  cubic = encode_with(:cubic, cells, view, coarse, quantizer, false)
+  expect linear.slabs.size == 2 and linear.slabs[0].size < cubic.slabs[0].size
+  expect cubic.bits() < linear.bits()
+  expect encode_cheapest(cells, view, coarse, quantizer, false).slabs == cubic.slabs
+}
