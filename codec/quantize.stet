@@ -14,6 +14,7 @@ pub const first_steps: u32 = 2
 
 // A code has to fit in 32 bits, so a larger miss than this is stored whole.
 const max_steps = 1 << 30
+const too_large: u32 = 2 * max_steps
 
 pub type Quantizer<C: Cell> {
   limit: C.Number,
@@ -154,37 +155,87 @@ pub simd fn Quantizer.attempt_run(
 ) -> Bool {
   require predicted.size == wanted.size, codes.size == wanted.size, rebuilt.size == wanted.size
 
+  claim if result {
+    every k in 0..wanted.size { is_faithful(wanted[k], rebuilt[k], @limit, @markers) }
+  }
+
+  claim if result {
+    every k in 0..wanted.size { is_stepped(predicted[k], codes[k], rebuilt[k], @step) }
+  }
+
   simd512.enable()
   (limit, step, steps_per_unit) = (@limit, @step, @steps_per_unit)
-  var all_bits = [u32(0); 16], at: Size = 0
+
+  // A miss that was clamped has one of the largest codes, and a cell that isn't near counts as one.
+  var largest = [u32(0); 16], at: Size = 0
   while at + 16 <= wanted.size {
+    invariant every i in 0..at { is_stepped(predicted[i], codes[i], rebuilt[i], step) }
+    invariant every i in 0..at {
+      largest[i % 16] >= too_large or is_faithful(wanted[i], rebuilt[i], limit, [])
+    }
+
+    invariant at % 16 == 0
+
     load_ahead(upcoming, at)
     for k in 0..16 {
+      invariant every i in 0..at + k { is_stepped(predicted[i], codes[i], rebuilt[i], step) }
+      invariant every i in 0..at + k {
+        largest[i % 16] >= too_large or is_faithful(wanted[i], rebuilt[i], limit, [])
+      }
+
       (code, candidate, passes) =
         attempt(wanted[at + k], predicted[at + k], limit, step, steps_per_unit)
       (codes[at + k], rebuilt[at + k]) = (code, candidate)
-      all_bits[k] = if passes { all_bits[k] | code } else { u32.max_value() }
+      largest[k] = if passes { max(largest[k], code) } else { u32.max_value() }
     }
 
     at += 16
   }
 
-  // A miss that was clamped has one of the largest codes.
-  var has_failed = masks.bitmask_x16(k => all_bits[k] >= 2 * max_steps) != 0
+  var has_failed = masks.bitmask_x16(k => largest[k] >= too_large) != 0
   for k in at..wanted.size {
+    invariant every i in 0..k { is_stepped(predicted[i], codes[i], rebuilt[i], step) }
+    invariant has_failed or every i in 0..k { is_faithful(wanted[i], rebuilt[i], limit, []) }
+
     (code, candidate, passes) = attempt(wanted[k], predicted[k], limit, step, steps_per_unit)
     (codes[k], rebuilt[k]) = (code, candidate)
-    has_failed |= (not passes) | (code >= 2 * max_steps)
+    has_failed |= (not passes) | (code >= too_large)
   }
 
-  for marker in @markers {
-    missing = marker.number()
-    for k in 0..wanted.size {
-      has_failed |= (wanted[k].number() == missing) | (rebuilt[k].number() == missing)
+  not has_failed and not has_any(@markers, wanted, rebuilt)
+}
+
+// Whether any cell is a marker, either as it's wanted or as it's rebuilt.
+inline fn has_any<C: Cell>(markers: [C], wanted: [C], rebuilt: [C]) -> Bool {
+  require rebuilt.size == wanted.size
+
+  claim result or every k in 0..wanted.size {
+    every marker in markers {
+      wanted[k].number() != marker.number() and rebuilt[k].number() != marker.number()
     }
   }
 
-  not has_failed
+  var is_found = false
+  for m, marker in markers {
+    invariant is_found or every i in 0..wanted.size {
+      every other in markers[..m] {
+        wanted[i].number() != other.number() and rebuilt[i].number() != other.number()
+      }
+    }
+
+    missing = marker.number()
+    for k in 0..wanted.size {
+      invariant is_found or every i in 0..wanted.size {
+        every other in markers[..if i < k { m + 1 } else { m }] {
+          wanted[i].number() != other.number() and rebuilt[i].number() != other.number()
+        }
+      }
+
+      is_found |= (wanted[k].number() == missing) | (rebuilt[k].number() == missing)
+    }
+  }
+
+  is_found
 }
 
 // If it's called for each row of a run, it loads four of `upcoming` for every three of the run's.
@@ -200,6 +251,9 @@ inline fn attempt<C: Cell>(
   step: C.Number,
   steps_per_unit: C.Number,
 ) -> (u32, C, Bool) {
+  claim is_stepped(predicted, result.0, result.1, step)
+  claim if result.2 { is_faithful(wanted, result.1, limit, []) }
+
   miss = (wanted.number() - predicted.number()) * steps_per_unit
   steps = i32(miss.round_half_even().to_int_clamped(-max_steps, max_steps))
   candidate = add_steps(predicted, steps, step)
@@ -224,7 +278,14 @@ spec fn is_decoded<C: Cell>(
   rebuilt: C,
   step: C.Number,
 ) -> Bool {
-  if code == whole { return identical(rebuilt, wanted) }
+  if code == whole {
+    identical(rebuilt, wanted)
+  } else {
+    is_stepped(predicted, code, rebuilt, step)
+  }
+}
+
+spec fn is_stepped<C: Cell>(predicted: C, code: u32, rebuilt: C, step: C.Number) -> Bool {
   code >= first_steps and identical(rebuilt, add_steps(predicted, from_code(code), step))
 }
 
@@ -239,7 +300,7 @@ pub simd fn rebuild_run<C: Cell>(
 ) -> Bool {
   require codes.size == predicted.size, rebuilt.size == predicted.size
 
-  tested claim every k in 0..codes.size {
+  claim every k in 0..codes.size {
     identical(rebuilt[k], add_steps(predicted[k], from_code(codes[k]), step))
   }
 
