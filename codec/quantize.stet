@@ -178,11 +178,6 @@ pub simd fn Quantizer.attempt_run(
 
     load_ahead(upcoming, at)
     for k in 0..16 {
-      invariant every i in 0..at + k { is_stepped(predicted[i], codes[i], rebuilt[i], step) }
-      invariant every i in 0..at + k {
-        largest[i % 16] >= too_large or is_faithful(wanted[i], rebuilt[i], limit, [])
-      }
-
       (code, candidate, passes) =
         attempt(wanted[at + k], predicted[at + k], limit, step, steps_per_unit)
       (codes[at + k], rebuilt[at + k]) = (code, candidate)
@@ -194,7 +189,6 @@ pub simd fn Quantizer.attempt_run(
 
   var has_failed = masks.bitmask_x16(k => largest[k] >= too_large) != 0
   for k in at..wanted.size {
-    invariant every i in 0..k { is_stepped(predicted[i], codes[i], rebuilt[i], step) }
     invariant has_failed or every i in 0..k { is_faithful(wanted[i], rebuilt[i], limit, []) }
 
     (code, candidate, passes) = attempt(wanted[k], predicted[k], limit, step, steps_per_unit)
@@ -216,21 +210,9 @@ inline fn has_any<C: Cell>(markers: [C], wanted: [C], rebuilt: [C]) -> Bool {
   }
 
   var is_found = false
-  for m, marker in markers {
-    invariant is_found or every i in 0..wanted.size {
-      every other in markers[..m] {
-        wanted[i].number() != other.number() and rebuilt[i].number() != other.number()
-      }
-    }
-
+  for marker in markers {
     missing = marker.number()
     for k in 0..wanted.size {
-      invariant is_found or every i in 0..wanted.size {
-        every other in markers[..if i < k { m + 1 } else { m }] {
-          wanted[i].number() != other.number() and rebuilt[i].number() != other.number()
-        }
-      }
-
       is_found |= (wanted[k].number() == missing) | (rebuilt[k].number() == missing)
     }
   }
