@@ -16,6 +16,7 @@ SPEC.md is silent on these. Each says what the package does for now.
 4. Each level uses the predictor that cost the fewest bits on its sample, and linear on a tie.
 5. A damaged file is refused. It doesn't crash my program or pass for a grid.
 6. Working memory stays near one grid, whatever the grid's shape.
+7. A file that an earlier release wrote still opens, with the same cells.
 
 ## Other rules
 - The lattice is what's left after halving every axis until there are at most 8 cells. It's stored whole.
@@ -23,7 +24,9 @@ SPEC.md is silent on these. Each says what the package does for now.
   add up to 1 cell in 128, or 65,536 if that's more. So on the level as a whole, the other predictor
   may now and then have been cheaper.
 - A sample's cost is the size that it's really stored in, with its tables and its padding to whole
-  bytes. Costs that come to the same number of bytes are a tie.
+  bytes. Costs that come to the same number of bytes are a tie. That's its size in version 2 of the
+  format, so a level whose two costs are close may not get the predictor that the first release gave
+  it, and the cells then come back as other values within the limit.
 - Beside an edge or a hole, both predictors use the neighbors that there are: a parabola in place of
   a cubic, and with just one side to go by, the line through that side.
 - Markers are matched by value, so listing 0 makes -0 one too. Each still keeps its own bits.

@@ -28,31 +28,34 @@ fn main() {
 - **Missing values** are every NaN, and each number that you list in `missing`. They and the infinities come back bit for bit, they aren't interpolated, and no real value comes back as one. A marker that you don't list is an ordinary cell, and only comes back within the limit.
 - **For files that you don't trust,** set `max_bytes`, since a small file can stand for a huge grid. Each listed marker adds a comparison for every cell, so look at how many `describe` finds too.
 
-demo/main.stet is a longer example, which `stet build demo/main.stet -o tmp/demo && tmp/demo` builds and runs. The format is described at the top of codec/container.stet.
+demo/main.stet is a longer example, which `stet build demo/main.stet -o tmp/demo && tmp/demo` builds and runs. The format is described at the top of codec/container.stet. Files are written in its version 2, which the first release can't open. That release's own files still open, by the code in codec/v1.
 
 ## Speed and memory
-These are from bench/main.stet, on made-up 512 × 512 × 512 grids of F32s that are about 1 in size, with four cores of a Xeon. One core is about a third as fast. Rows of only a few cells along x are up to ten times slower.
+These are from bench/main.stet, on made-up 512 × 512 × 512 grids of F32s, with four cores of a Xeon that has AVX-512. Apart from the ocean, they're about 1 in size.
 
 | Field | Limit | Ratio | Compress | Decompress |
 |-|-|-:|-:|-:|
-| Smooth waves | 0.0001 | 138 | 2.6 GB/s | 4.3 GB/s |
-| Turbulence | 0.01 | 55 | 2.7 GB/s | 4.6 GB/s |
-| Turbulence | 0.0001 | 5.5 | 1.9 GB/s | 3.5 GB/s |
-| Turbulence, with land marked as missing | 0.01 | 58 | 2.2 GB/s | 3.7 GB/s |
-| Noise | 0.0001 | 2.5 | 1.3 GB/s | 2.7 GB/s |
+| Smooth waves | 0.0001 | 156 | 5.8 GB/s | 6.3 GB/s |
+| Turbulence | 0.01 | 56 | 6.1 GB/s | 6.8 GB/s |
+| Turbulence | 0.0001 | 5.5 | 3.8 GB/s | 5.0 GB/s |
+| An ocean's temperatures, with land marked as missing | 0.01 | 76 | 3.6 GB/s | 4.1 GB/s |
+| Noise | 0.0001 | 2.5 | 2.9 GB/s | 5.0 GB/s |
 
-Neither call copies the grid. Beyond its input and its result, each needed under a fifth of a grid at 1024 × 1024 × 1024. The most that was measured is about one grid, to compress a single long row of noise with no error allowed.
+One core is about a third as fast, and AVX2 without AVX-512 is about three quarters as fast. Blocks of 64 × 64 × 64, with a call for each, go in at about 1.7 GB/s and come out at 3.8 GB/s. Rows of only a few cells along x are about ten times slower than the table, and so is compressing a grid that's one long row. bench/load.stet times a whole simulation's output.
+
+Neither call copies the grid. Beyond its input and its result, compressing turbulence at 1024 × 1024 × 1024 needed a seventh of a grid, and decompressing it a fiftieth. The most that was measured is about one grid, to compress a single long row of noise with no error allowed.
 
 ## What's proved
-- The encoder checks every predicted cell after its final rounding. Whatever the prediction and the step, the value that it keeps is the cell bit for bit, or else both are finite, neither is a marker, and their difference as a float is under the limit that the check was given.
-- A cell that it doesn't mark to be stored whole gets a code from which the decoder's arithmetic rebuilds just that value, given the same prediction and step.
+- The encoder checks each run of cells after its final rounding, first by a quick check and then, if that gives up, by a full one. With either, whatever the prediction and the step, the value that it keeps is the cell bit for bit, or else both are finite, neither is a marker, and their difference as a float is under the limit that the check was given.
+- A cell that a check doesn't mark to be stored whole gets a code from which the decoder's arithmetic rebuilds just that value, given the same prediction and step.
 - Splitting a code into a token and raw bits loses nothing.
 - Given a sample's two costs, the cheaper predictor is chosen, and linear on a tie.
 
 ## What's only tested
-- The whole round trip: that the check is given your limit, that a rounded difference under it means an exact one within it, that the decoder makes the same predictions, and that codes and whole cells survive being stored. Tests measure every cell by exact arithmetic, on hostile grids of both widths, at limits from 0 to beyond any float. They also compare the cells with a plain version of the method.
+- The whole round trip: that every predicted cell is checked against your limit, unless it's inside a hole and is just as predicted; that a rounded difference under the limit means an exact one within it; that the decoder makes the same predictions; and that codes and whole cells survive being packed, Huffman coded and stored. Tests measure every cell by exact arithmetic, on hostile grids of both widths, at limits from 0 to beyond any float. They also compare the cells with a plain version of the method, and bit for bit with the first release's, given the same predictors.
+- That the quick check accepts ordinary cells, and gives them the codes that the full one would.
 - That a sample's cost is what it takes to store, and that a level is stored with the predictor that was chosen.
 - That damaged files are refused, by a CRC-32C, and that forged ones with a good checksum don't crash the decoder. Many of its indexes are checked at run time, and not proved.
-- That a file from the first release still gives the same cells.
+- That a saved file in each version of the format still gives the same cells.
 
 Speed and memory are only measured by hand.
