@@ -58,12 +58,10 @@ simd fn histogram(symbols: [u8]) -> [u32; 256] {
   counts
 }
 
-// A code of n bits takes a share of 2^(11 - n) in the decoder's table. For the space that they
-// take, the best shares are the counts times one scale, rounded down to powers of two. Searching
-// for the largest scale that fits needs no sorting, and can be done in vectors.
+// A code of n bits takes a share of 2^(11 - n) in the decoder's table.
 simd fn choose_lengths(counts: [u32; 256], total: Size) -> [Length; 256] {
   // The search only looks at the symbols that occur, which may be few.
-  var weights = [F32(0); 256 + 16], packed = [u32(0); 256 + 16], present = 0
+  var packed = [u32(0); 256 + 16], present = 0
   for at in 0..256 by 16 {
     var row = [u32(0); 16]
     for k in 0..16 { row[k] = counts[at + k] }
@@ -72,40 +70,27 @@ simd fn choose_lengths(counts: [u32; 256], total: Size) -> [Length; 256] {
   }
 
   size = present.round_up(16)
-  for s in 0..size {
-    weights[s] = if s < present { F32(i32.wrap(packed[s])) } else { 0.0 }
-  }
+  packed[present..size].fill(0)
 
-  // At the low end, the shares come to half of the table, and at most 1 more for each symbol.
-  var scale = F32(table_size / 2) / F32(total), stride = 2.0 * scale
-  for _ in 0..10 {
-    var sum = u32(0)
-    for s in 0..size { sum +%= share_of(weights[s], scale + stride) }
-    scale += if sum <= table_size { stride } else { 0.0 }
-    stride *= 0.5
-  }
-
-  var shares = [u32(0); 256], used = u32(0)
-  for s in 0..size {
-    shares[s] = share_of(weights[s], scale)
-    used +%= shares[s]
-  }
-
-  // What's left goes to the symbols that gain the most from it. It's a multiple of the smallest
-  // share, so one always fits.
-  headroom = u32(total).leading_zeros() & 31
-  while used < table_size {
-    decreases table_size - Int(used)
-
-    room = min(u32(table_size) - used, table_size / 4)
-    var best = u32(0)
+  // If a common symbol only just misses a larger share, it may be better for the rest to make room.
+  var shares = [u32(0); 256], tried = [u32(0); 256], reserved = [u32(0); 256]
+  var fewest = u32.max_value(), least_used = present
+  for _ in 0..max_tries {
+    passed_over = fit(packed[..size], total, reserved[..size], edit tried[..size])
+    var bits = u32(0)
     for s in 0..size {
-      gain = ((packed[s] <<% headroom) >> ((shares[s] | 1).bit_width() & 31)) | 256
-      best = max(best, if shares[s] -% 1 < room { (gain & ~u32(255)) | u32(s) } else { 0 })
+      bits +%= packed[s] *% u32(max_length + 1 - min(tried[s].bit_width(), max_length))
     }
 
-    used += shares[Int(best & 255)]
-    shares[Int(best & 255)] *= 2
+    if bits < fewest {
+      fewest = bits
+      shares[..size].copy_from(tried[..size])
+    }
+
+    Claimant { symbol, share } = passed_over else break
+    reserved[symbol] = share
+    least_used += share
+    if least_used > table_size { break }
   }
 
   var lengths: [Length; 256] = [0; 256], taken = 0
@@ -119,6 +104,75 @@ simd fn choose_lengths(counts: [u32; 256], total: Size) -> [Length; 256] {
   }
 
   lengths
+}
+
+data Claimant { symbol: Int, share: u32 }
+
+// With less room than this to spare, it hardly matters who gets it.
+const ample_room = table_size / 32
+const max_tries = 3
+
+// Shares out the table, apart from what's `reserved` for each symbol. Returns one that was the next
+// to deserve a larger share, if it had to be passed over though there was ample room.
+//
+// For the space that they take, the best shares are the counts times one scale, rounded down to
+// powers of two. Searching for the largest scale that fits needs no sorting, and can be done in
+// vectors.
+inline fn fit(counts: [u32], total: Size, reserved: [u32], edit shares: [u32]) -> Claimant? {
+  require counts.size <= 256, reserved.size == counts.size, shares.size == counts.size
+
+  var weights = [F32(0); 256], used = u32(0)
+  for s in 0..counts.size {
+    weights[s] = if reserved[s] == 0 { F32(i32.wrap(counts[s])) } else { 0.0 }
+    used +%= reserved[s]
+  }
+
+  // At the low end, the shares come to half of the table, and at most 1 more for each symbol. That
+  // may be too much beside what's reserved.
+  var stride = F32(table_size) / F32(total), scale = if used == 0 { stride / 2.0 } else { 0.0 }
+  for _ in 0..10 {
+    var sum = used
+    for s in 0..counts.size { sum +%= share_of(weights[s], scale + stride) }
+    scale += if sum <= table_size { stride } else { 0.0 }
+    stride *= 0.5
+  }
+
+  for s in 0..counts.size {
+    share = share_of(weights[s], scale)
+    shares[s] = share | reserved[s]
+    used +%= share
+  }
+
+  // What's left goes to the symbols that gain the most from it. It's a multiple of the smallest
+  // share, so one always fits.
+  var passed_over: Claimant? = none
+  while used < table_size {
+    room = min(u32(table_size) - used, table_size / 4)
+    if room >= ample_room and passed_over is none {
+      symbol = neediest(counts, total, shares, table_size / 4)
+      if shares[symbol] > room { passed_over = Claimant { symbol, share: 2 * shares[symbol] } }
+    }
+
+    best = neediest(counts, total, shares, room)
+    used += shares[best]
+    shares[best] *= 2
+  }
+
+  passed_over
+}
+
+// The symbol that gains the most from the space that doubling its share takes, if that's in `room`.
+inline fn neediest(counts: [u32], total: Size, shares: [u32], room: u32) -> Int {
+  require counts.size <= 256, shares.size == counts.size
+
+  headroom = u32(total).leading_zeros() & 31
+  var best = u32(0)
+  for s in 0..counts.size {
+    gain = ((counts[s] <<% headroom) >> ((shares[s] | 1).bit_width() & 31)) | 256
+    best = max(best, if shares[s] -% 1 < room { (gain & ~u32(255)) | u32(s) } else { 0 })
+  }
+
+  Int(best & 255)
 }
 
 inline fn share_of(weight: F32, scale: F32) -> u32 {

@@ -52,12 +52,34 @@ test "the longest codes can follow one another" {
   expect decodes_as(encode(symbols), symbols)
 }
 
-test "a code takes at most 2% more bits than Huffman's" (seed: u32) {
+fn expect_near_huffman(seed: u32) {
   var rng = random.new(seed)
   spread = 1.5 + 60.0 * rng.float() * rng.float()
   symbols = List.filled_by(3000, _ => u8.wrap((spread * rng.normal()).to_int_clamped()))
   code = Code.of(symbols) else panic("the symbols differ")
   expect code.bit_count <= fewest_bits(symbols) * 102 / 100
+  expect decodes_as(encode(symbols), symbols)
+}
+
+test "a code takes at most 2% more bits than Huffman's" (seed: u32) { expect_near_huffman(seed) }
+
+test "that holds where the commonest symbol only just deserves one bit" {
+  expect_near_huffman(3711909511)
+}
+
+test "and where the next commonest only just deserves two" {
+  var symbols = List<u8>()
+  for symbol, count in [1507, 551, 193, 52, 10, 1, 6, 49, 185, 446] {
+    symbols.grow_by(count, u8(symbol))
+  }
+
+  code = Code.of(symbols) else panic("the symbols differ")
+  expect code.bit_count <= fewest_bits(symbols) * 102 / 100
+}
+
+test "any counts get a code that's full" (powers: List<u8>) {
+  var symbols: List<u8> = [0, 1]
+  for symbol, power in powers.first_items(256) { symbols.grow_by(1 << (power % 9), u8(symbol)) }
   expect decodes_as(encode(symbols), symbols)
 }
 
