@@ -26,7 +26,7 @@ fn main() {
 
 - **Cells** are `F32` or `F64`. Stet's floats have only one NaN, so if yours have signs or payloads that matter, pass the floats' bit patterns as `u32` or `u64` cells, and read them back as those.
 - **Missing values** are every NaN, and each number that you list in `missing`. They and the infinities come back bit for bit, they aren't interpolated, and no real value comes back as one. A marker that you don't list is an ordinary cell, and only comes back within the limit.
-- **For files that you don't trust,** set `max_bytes`, since a small file can stand for a huge grid. Each listed marker adds a comparison for every cell, so look at how many `describe` finds too.
+- **For files that you don't trust,** set `max_bytes`, since a small file can stand for a huge grid. That limits the time too, since a long list of markers is searched by halves.
 
 demo/main.stet is a longer example, which `stet build demo/main.stet -o tmp/demo && tmp/demo` builds and runs. The format is described at the top of codec/container.stet. Files are written in its version 2, which the first release can't open. That release's own files still open, by the code in codec/v1.
 

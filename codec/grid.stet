@@ -4,6 +4,7 @@ import parallel
 import ./cell { Cell }
 import ./container { Header, StoredLevel }
 import ./level
+import ./markers { Markers }
 import ./refine { Level, margin }
 import ./v1/level as v1
 import ./v1/refine as v1_refine
@@ -22,7 +23,7 @@ pub fn rebuild<C: Cell>(
 ) -> List<C> {
   decoder = Decoder<C> {
     step: C.Number(header.step),
-    markers: header.markers.map(pattern => C.from_pattern(pattern)),
+    markers: Markers<C>.new(header.markers.map(pattern => C.from_pattern(pattern))),
     lattice: header.lattice.map(pattern => C.from_pattern(pattern)),
   }
 
@@ -47,7 +48,7 @@ pub fn rebuild<C: Cell>(
   cells
 }
 
-type Decoder<C: Cell> { step: C.Number, markers: List<C>, lattice: List<C> }
+type Decoder<C: Cell> { step: C.Number, markers: Markers<C>, lattice: List<C> }
 
 // Returns the cells of the last of these levels, with margins.
 fn Decoder.with_margins(self, levels: [StoredLevel]) -> List<C> {

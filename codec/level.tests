@@ -30,7 +30,7 @@ test "the decoder rebuilds just what the encoder checked, and what the plain ver
   (cells, view, predictor) = (rough_cells(shape), View.of(shape), each(Predictor.all))
   coarse = view.halved().gather(cells)
   quantizer = Quantizer<F32>.new(1e-3, [-9999.0])
-  level = Level { shape, coarse: with_margins(coarse), predictor, markers: quantizer.markers }
+  level = Level { shape, coarse: with_margins(coarse), predictor, markers: quantizer.lookup }
 
   var rebuilt = List.filled(cells.size, F32(0)), unkept = List<F32>()
   slabs = encode(level, cells, view, quantizer, edit rebuilt)
@@ -39,7 +39,7 @@ test "the decoder rebuilds just what the encoder checked, and what the plain ver
   expect decoded(level, quantizer.step, slabs.map(stored => stored[..])) == rebuilt
 
   var expected = List.filled(cells.size, F32(0))
-  plain_level = plain_refine.Level { shape, coarse, predictor, markers: quantizer.markers }
+  plain_level = plain_refine.Level { shape, coarse, predictor, markers: quantizer.lookup }
   _ = plain.encode(plain_level, cells, view, quantizer, edit expected)
   expect rebuilt == expected
 }
@@ -49,7 +49,13 @@ test "a slab with too few or too many cells is refused" {
   (cells, view) = (rough_cells(shape), View.of(shape))
   coarse = view.halved().gather(cells)
   quantizer = Quantizer<F32>.new(1e-3, [])
-  level = Level { shape, coarse: with_margins(coarse), predictor: :linear, markers: [] }
+  level = Level {
+    shape,
+    coarse: with_margins(coarse),
+    predictor: :linear,
+    markers: quantizer.lookup,
+  }
+
   smaller = Level { ..level, shape: Shape { ..shape, z: 3 } }
 
   var unkept = List<F32>()

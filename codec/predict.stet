@@ -8,6 +8,7 @@
 // outside the grid is passed as a NaN, so a grid's edge is handled as a hole in it would be.
 
 import ./cell { Cell }
+import ./markers { Markers }
 
 const block_size = 16
 
@@ -19,7 +20,7 @@ pub data Neighbors<C: Cell> { far_before: [C], before: [C], after: [C], far_afte
 pub simd fn predict_run<C: Cell>(
   predictor: Predictor,
   neighbors: Neighbors<C>,
-  markers: [C],
+  markers: Markers<C>,
   edit predicted: [C],
 ) {
   size = predicted.size
@@ -43,19 +44,18 @@ inline fn predict_block<C: Cell, n>(
   predictor: Predictor,
   neighbors: Neighbors<C>,
   at: Size,
-  markers: [C],
+  markers: Markers<C>,
   edit predicted: [C],
 ) {
   before = neighbors.before[at..at + n]
-  var a = numbers<C, n>(neighbors.far_before[at..at + n]), b = numbers<C, n>(before)
-  var c = numbers<C, n>(neighbors.after[at..at + n])
-  var d = numbers<C, n>(neighbors.far_after[at..at + n])
-  for marker in markers {
-    hide(marker.number(), edit a)
-    hide(marker.number(), edit b)
-    hide(marker.number(), edit c)
-    hide(marker.number(), edit d)
-  }
+  var rows = [
+    numbers<C, n>(neighbors.far_before[at..at + n]),
+    numbers<C, n>(before),
+    numbers<C, n>(neighbors.after[at..at + n]),
+    numbers<C, n>(neighbors.far_after[at..at + n]),
+  ]
+  markers.hide(edit rows)
+  [a, b, c, d] = rows
 
   // Most cells are far from any edge or hole, and this short form of `interpolate` does for them.
   // The curve is only finite if all four neighbors are.
@@ -80,12 +80,6 @@ inline fn numbers<C: Cell, n>(cells: [C]) -> [C.Number; n] {
   var row = [C.Number(0); n]
   for k in 0..n { row[k] = cells[k].number() }
   row
-}
-
-pub inline fn hide<N: Float + Ordered, n>(marker: N, edit row: [N; n]) {
-  for k in 0..n {
-    row[k] = if row[k] == marker { N.nan() } else { row[k] }
-  }
 }
 
 // Takes the four neighbors in order, and uses those that are finite.

@@ -10,7 +10,7 @@ fn predict<C: Cell>(predictor: Predictor, line: [C], markers: [C] = []) -> C {
   }
 
   var predicted = [line[0]]
-  predict_run(predictor, neighbors, markers, edit predicted)
+  predict_run(predictor, neighbors, Markers<C>.new(markers), edit predicted)
   predicted[0]
 }
 
@@ -66,7 +66,7 @@ test "a cell gets the same prediction in a block as by itself" (picks: [u8; 43],
 
   for predictor in Predictor.all {
     var predicted = List.filled(block_size + size % 25, u64(0))
-    predict_run(predictor, neighbors, markers, edit predicted)
+    predict_run(predictor, neighbors, Markers<u64>.new(markers), edit predicted)
     for k, found in predicted { expect found == predict(predictor, line[k..k + 4], markers) }
   }
 }

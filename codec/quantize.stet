@@ -6,6 +6,7 @@
 import masks
 import cpu/simd512
 import ./cell { Cell }
+import ./markers { Markers }
 
 // What's stored for a cell. The codes from `first_steps` up stand for 0, -1, 1, -2, 2… steps.
 pub const whole: u32 = 0   // The cell's bit pattern is stored apart from the codes.
@@ -21,6 +22,7 @@ pub type Quantizer<C: Cell> {
   pub readonly step: C.Number,
   steps_per_unit: C.Number,
   pub readonly markers: List<C>,
+  pub readonly lookup: Markers<C>,  // The same markers, for predictions.
 }
 
 // The step is chosen to suit `cells`, if they're given.
@@ -30,7 +32,7 @@ pub fn Quantizer.new(max_error: F64, markers: [C], cells: [C] = []) -> Quantizer
   nearest = C.Number(max_error)
   limit = if F64(nearest) > max_error { nearest.nextafter(0.0) } else { nearest }
   step = step_for(limit, some_magnitudes(cells, markers))
-  Quantizer { limit, step, steps_per_unit: 1.0 / step, markers }
+  Quantizer { limit, step, steps_per_unit: 1.0 / step, markers, lookup: Markers<C>.new(markers) }
 }
 
 fn step_for<N: Float + Ordered + Plain>(limit: N, take magnitudes: List<N>) -> N {

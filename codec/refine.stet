@@ -16,6 +16,7 @@
 
 import cpu/simd512
 import ./cell { Cell }
+import ./markers { Markers }
 import ./packing { lanes, max_run }
 import ./predict { Predictor }
 import ./rows { Edges, Rows }
@@ -33,7 +34,7 @@ pub data Level<C: Cell> {
   coarse: [C],
   coarse_from: Size = 0,
   predictor: Predictor,
-  markers: [C],
+  markers: read Markers<C>,
 }
 
 pub fn with_margins<C: Cell>(cells: [C]) -> List<C> {
@@ -179,13 +180,13 @@ data Gaps { start: Int, reach: Size, count: Size, size: Size }
 // Collects a run's predictions.
 type Scratch<C: Cell> {
   predictor: Predictor,
-  markers: [C],
+  markers: read Markers<C>,
   predicted: List<C>,
   filled: Size = 0,
   is_finite: Bool = true,
 }
 
-fn Scratch.new(predictor: Predictor, markers: [C], longest_run: Size) -> Scratch<C> {
+fn Scratch.new(predictor: Predictor, markers: Markers<C>, longest_run: Size) -> Scratch<C> {
   Scratch { predictor, markers, predicted: List.filled(longest_run + lanes, cell.zero<C>()) }
 }
 

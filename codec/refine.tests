@@ -11,8 +11,9 @@ fn predictions<C: Cell + Equal>(
   shape: Shape,
   cells: [C],
   predictor: Predictor,
-  markers: [C],
+  listed: [C],
 ) -> List<C> {
+  markers = Markers<C>.new(listed)
   view = View.of(shape)
   coarse = view.halved().gather(cells)
   var fine = List.filled(cells.size, cell.nan<C>()), predicted = copy cells, asked = Set<Int>()
@@ -42,8 +43,9 @@ fn plain_predictions<C: Cell>(
   shape: Shape,
   cells: [C],
   predictor: Predictor,
-  markers: [C],
+  listed: [C],
 ) -> List<C> {
+  markers = Markers<C>.new(listed)
   view = View.of(shape)
   coarse = view.halved().gather(cells)
   var unkept = List<C>(), predicted = copy cells
@@ -115,12 +117,8 @@ test "a row is in a hole if none of its predictions is an ordinary value" {
   // The first two rows have an island between them, and the last isn't whole.
   coarse = List.filled_by(70, i => if i == 16 { 1.0 } else if i < 35 { -9999.0 } else { F64.nan() })
   shape = Shape { x: 140, y: 1, z: 1 }
-  level = Level {
-    shape,
-    coarse: with_margins(coarse),
-    predictor: each(Predictor.all),
-    markers: [-9999.0],
-  }
+  markers = Markers<F64>.new([-9999.0])
+  level = Level { shape, coarse: with_margins(coarse), predictor: each(Predictor.all), markers }
 
   var unkept = List<F64>(), holes = List<u64>()
   level.refine(0, 1, edit unkept, (_, found, edit _) => holes.push(found.holes))

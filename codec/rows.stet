@@ -6,8 +6,9 @@
 import masks
 import cpu/simd512
 import ./cell { Cell }
+import ./markers { Markers }
 import ./packing { lanes }
-import ./predict { Predictor, hide, interpolate }
+import ./predict { Predictor, interpolate }
 
 type Numbers<C: Cell> = [C.Number; lanes]
 type Lane = i32 where 0 <= it <= lanes
@@ -65,7 +66,7 @@ pub fn predict<C: Cell>(
   predictor: Predictor,
   known: [C],
   rows: Rows,
-  markers: [C],
+  markers: Markers<C>,
   edit predicted: [C],
 ) -> Bool {
   if markers.is_empty() {
@@ -203,7 +204,7 @@ simd fn predict_carefully<C: Cell>(
   predictor: Predictor,
   known: [C],
   rows: Rows,
-  markers: [C],
+  markers: Markers<C>,
   edit predicted: [C],
 ) {
   simd512.enable()
@@ -215,14 +216,15 @@ simd fn predict_carefully<C: Cell>(
   is_inside = edges == Edges {}
   var at: Size = 0, to: Size = 0
   for _ in 0..count {
-    var a = numbers(far_before, at), b = numbers(before, at)
-    var c = numbers(after, at), d = numbers(far_after, at)
-    for marker in markers {
-      hide(marker.number(), edit a)
-      hide(marker.number(), edit b)
-      hide(marker.number(), edit c)
-      hide(marker.number(), edit d)
-    }
+    var neighbors = [
+      numbers(far_before, at),
+      numbers(before, at),
+      numbers(after, at),
+      numbers(far_after, at),
+    ]
+    markers.hide(edit neighbors)
+    var a = copy neighbors[0], c = copy neighbors[2], d = copy neighbors[3]
+    b = neighbors[1]
 
     edit row = predicted[to..to + lanes]
     guess = inside(predictor, a, b, c, d)
@@ -248,16 +250,15 @@ simd fn predict_carefully<C: Cell>(
 }
 
 // Bit n is set if row n of the predictions is in a *hole*: each is a marker, or isn't finite.
-pub simd fn find_holes<C: Cell>(predicted: [C], markers: [C]) -> u64 {
+pub simd fn find_holes<C: Cell>(predicted: [C], markers: Markers<C>) -> u64 {
   require predicted.size <= 64 * lanes
 
   simd512.enable()
   var holes = u64(0)
   for n in 0..predicted.size / lanes {
-    row = numbers(predicted, n * lanes)
-    var unknown = masks.bitmask_x16(k => not row[k].is_finite())
-    for marker in markers { unknown |= masks.bitmask_x16(k => row[k] == marker.number()) }
-    holes |= u64(unknown == 0xffff) << n
+    var row = [numbers(predicted, n * lanes)]
+    markers.hide(edit row)
+    holes |= u64(masks.bitmask_x16(k => row[0][k].is_finite()) == 0) << n
   }
 
   holes

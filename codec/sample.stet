@@ -92,7 +92,7 @@ fn encode_with<C: Cell>(
 ) -> Encoded<C> {
   size = if is_kept { view.shape.count() } else { 0 }
   var rebuilt = List.filled(size + 2 * margin, cell.zero<C>())
-  current = Level { shape: view.shape, coarse, predictor, markers: quantizer.markers }
+  current = Level { shape: view.shape, coarse, predictor, markers: quantizer.lookup }
   slabs = level.encode(current, cells, view, quantizer, edit rebuilt[margin..margin + size])
   Encoded { predictor, slabs, rebuilt }
 }
@@ -129,7 +129,7 @@ fn cost<C: Cell>(
     corners.truncate(margin)
     coarse_view.box(x / 2, y / 2, z / 2, shape.halved()).append_to(edit corners, coarse)
     corners.grow_by(margin, cell.zero<C>())
-    part = Level { shape, coarse: corners, predictor, markers: quantizer.markers }
+    part = Level { shape, coarse: corners, predictor, markers: quantizer.lookup }
     level.encode_planes(part, 0, shape.z, cells, box, quantizer, edit writer, edit unkept)
   }
 

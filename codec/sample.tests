@@ -35,10 +35,11 @@ test "a small level's cost is just what it takes to store" {
   shape = Shape { x: 20, y: 15, z: 12 }
   (cells, view) = (waves(shape), View.of(shape))
   coarse = refine.with_margins(view.halved().gather(cells))
+  quantizer = Quantizer<F64>.new(1e-4, [])
   [linear, cubic] = Predictor.all.map(predictor => {
     var unkept = List<F64>()
-    whole_level = Level { shape, coarse, predictor, markers: [] }
-    8 * level.encode(whole_level, cells, view, Quantizer<F64>.new(1e-4, []), edit unkept)[0].size
+    whole_level = Level { shape, coarse, predictor, markers: quantizer.lookup }
+    8 * level.encode(whole_level, cells, view, quantizer, edit unkept)[0].size
   }) else panic("there are two predictors")
 
   expect costs_of(shape, cells) == Costs { linear, cubic }

@@ -1,3 +1,4 @@
+import ./markers { Markers }
 import ./rows
 
 const quantizer = Quantizer<u64>.new(0.5, [])
@@ -6,7 +7,7 @@ const infinity: u64 = 0xfff0_0000_0000_0000
 
 // Every cell has the same prediction. If that's the marker, each whole row is in a hole.
 fn holes_of(prediction: u64, count: Size) -> u64 {
-  rows.find_holes(List.filled(count, prediction), [])
+  rows.find_holes(List.filled(count, prediction), Markers<u64>.new([]))
 }
 
 fn store(cells: [u64], prediction: u64) -> List<u8> {

@@ -36,7 +36,13 @@ fn first_compress<C: Cell>(
 
   var levels = List<container.EncodedLevel>()
   for number, view in views.reversed() {
-    current = Level { shape: view.shape, coarse, predictor: predictors[number], markers: missing }
+    current = Level {
+      shape: view.shape,
+      coarse,
+      predictor: predictors[number],
+      markers: quantizer.lookup,
+    }
+
     var rebuilt = List.filled(view.shape.count(), cell.zero<C>())
     slabs = level.encode(current, cells, view, quantizer, edit rebuilt)
     levels.push(container.EncodedLevel { predictor: predictors[number], slabs })

@@ -114,6 +114,16 @@ test "plain floats keep their markers too" {
   expect_rules(given, returned, bits => F64(F32.from_bits(bits)), [F32(1e20).bits()], 1e19)
 }
 
+test "a long list of markers is kept as a short one is" {
+  var rng = random.new(5)
+  shape = Shape { x: 70, y: 5, z: 4 }
+  field = each(Field.islands, :near_markers)
+  cells = List.filled_by(70 * 5 * 4, i => draw(field, i, 0.0, edit rng).bits())
+  missing = (List.filled_by(100, n => 25.0 - F64(n) / 2.0) + markers).map(x => x.bits()) + odd_64
+  returned = gridpress.decompress<u64>(gridpress.compress(cells, shape, 0.25, missing)).cells
+  expect_rules(cells, returned, bits => F64.from_bits(bits), missing, 0.25)
+}
+
 test "cells that can't be predicted take little more than their own size" {
   var rng = random.new(3)
   cells = List.filled_by(30 * 30 * 30, _ => u32.wrap(rng.next()))

@@ -12,6 +12,7 @@
 // finest level at all.
 
 import ../cell { Cell }
+import ../markers { Markers }
 import ../predict { Neighbors, Predictor }
 import ../shape { Shape }
 import ./slab { Axis }
@@ -20,7 +21,12 @@ import ./slab { Axis }
 pub const max_run = 512
 
 // `coarse` is the coarser level as it was rebuilt, and its shape is `shape.halved()`.
-pub data Level<C: Cell> { shape: Shape, coarse: [C], predictor: Predictor, markers: [C] }
+pub data Level<C: Cell> {
+  shape: Shape,
+  coarse: [C],
+  predictor: Predictor,
+  markers: read Markers<C>,
+}
 
 // Where a run starts in its level. Its cells are at x, x + 2, x + 4…
 pub data Run { axis: Axis, x: Size, y: Size, z: Size }
@@ -93,13 +99,13 @@ inline fn Lines.piece(self, line: Int, from: Size, outside: [C]) -> [C] {
 
 type Scratch<C: Cell> {
   predictor: Predictor,
-  markers: [C],
+  markers: read Markers<C>,
   predicted: List<C>,
   outside: List<C>,  // All NaNs.
   padded: List<C>,
 }
 
-fn Scratch.new(predictor: Predictor, markers: [C], longest_run: Size) -> Scratch<C> {
+fn Scratch.new(predictor: Predictor, markers: Markers<C>, longest_run: Size) -> Scratch<C> {
   Scratch {
     predictor,
     markers,

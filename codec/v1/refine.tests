@@ -8,7 +8,8 @@ fn predictions(shape: Shape, cells: [F64], predictor: Predictor) -> List<F64> {
   view = View.of(shape)
   coarse = view.halved().gather(cells)
   var fine = List.filled(cells.size, F64.nan()), predicted = copy cells, asked = Set<Int>()
-  level = Level { shape, coarse, predictor, markers: [] }
+  markers = Markers<F64>.new([])
+  level = Level { shape, coarse, predictor, markers }
   level.refine(0, shape.z, edit fine, (run, guesses, edit rebuilt) => {
     for k, guess in guesses {
       at = view.index(run.x + 2 * k, run.y, run.z)

@@ -1,0 +1,55 @@
+// The missing-value markers, in the form that predictions look them up in.
+//
+// A file can list any number of markers, so a long list is searched by halves. If each were
+// compared with every cell, a small forged file could keep the decoder busy for hours.
+
+import ./cell { Cell }
+
+// Up to this many, it's quicker to compare a whole row with each.
+pub const max_few = 64
+
+pub type Markers<C: Cell> { numbers: List<C.Number> }  // They're in order, and none is a NaN.
+
+pub fn Markers.new(listed: [C]) -> Markers<C> {
+  var numbers = listed.map(marker => marker.number())
+  numbers.retain(number => not number.is_nan())
+  numbers.sort()
+  Markers { numbers }
+}
+
+pub fn Markers.is_empty(self) -> Bool { @numbers.is_empty() }
+
+// Turns each marker in some rows into a NaN.
+pub inline fn Markers.hide<C: Cell, n, count>(self, edit rows: [[C.Number; n]; count]) {
+  if @numbers.size > max_few {
+    rows = @hidden_by_search(rows)
+    return
+  }
+
+  for marker in @numbers {
+    for r in 0..count {
+      for k in 0..n {
+        rows[r][k] = if rows[r][k] == marker { C.Number.nan() } else { rows[r][k] }
+      }
+    }
+  }
+}
+
+// It works on a copy, so that the usual path can keep its rows in registers.
+fn Markers.hidden_by_search<C: Cell, n, count>(
+  self,
+  take rows: [[C.Number; n]; count],
+) -> [[C.Number; n]; count] {
+  for edit row in rows {
+    for edit number in row {
+      if @has(number) { number = C.Number.nan() }
+    }
+  }
+
+  rows
+}
+
+fn Markers.has(self, number: C.Number) -> Bool {
+  at = @numbers.partition_point(marker => marker < number)
+  at < @numbers.size and @numbers[at] == number
+}

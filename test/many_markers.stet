@@ -1,0 +1,31 @@
+// Forges a million markers into a file's header, and checks that it still opens promptly. That
+// takes under a second, where comparing every cell with each marker would take minutes.
+
+import gridpress { Shape }
+import ../codec/container { EncodedLevel, Header }
+
+const shape = Shape { x: 128, y: 128, z: 128 }
+const time_limit = 20s
+
+// None of the new markers is a cell of the grid.
+fn with_many_markers(stored: [u8]) -> List<u8> {
+  container.Contents { header, levels } = container.parse(stored)
+  forged = List.filled_by(1_000_000, n => u64(F32(1e6 + F64(n * 7919 % 1_000_000)).bits()))
+  container.assemble(Header { ..header, markers: header.markers + forged }, levels.map(level => {
+    EncodedLevel { predictor: level.predictor, slabs: level.slabs.map(slab => copy slab) }
+  }))
+}
+
+fn opens_promptly(stored: [u8]) -> Bool {
+  forged = with_many_markers(stored)
+  start = Clock.monotonic()
+  cells = gridpress.decompress<u32>(forged).cells
+  time = Clock.monotonic() - start
+  Console.print("{cells.size} cells opened in {time}")
+  time < time_limit and cells == gridpress.decompress<u32>(stored).cells
+}
+
+fn main() -> u8 {
+  cells = List.filled_by(shape.count(), i => (F32(i) * 0.01).sin())
+  if opens_promptly(gridpress.compress(cells, shape, 0.01)) { 0 } else { 1 }
+}
