@@ -6,6 +6,7 @@ import ../codec/container { EncodedLevel, Header }
 
 const shape = Shape { x: 128, y: 128, z: 128 }
 const time_limit = 20s
+const version_1: [u8] = embed "../tests/saved/version_1/flat.grdp"
 
 // None of the new markers is a cell of the grid.
 fn with_many_markers(stored: [u8]) -> List<u8> {
@@ -27,5 +28,6 @@ fn opens_promptly(stored: [u8]) -> Bool {
 
 fn main() -> u8 {
   cells = List.filled_by(shape.count(), i => (F32(i) * 0.01).sin())
-  if opens_promptly(gridpress.compress(cells, shape, 0.01)) { 0 } else { 1 }
+  latest = gridpress.compress(cells, shape, 0.01)
+  if opens_promptly(latest) and opens_promptly(version_1) { 0 } else { 1 }
 }

@@ -1,6 +1,7 @@
 // A file in each version of the format. The decoder has to repeat the encoder's arithmetic exactly,
 // so even reordering a sum in a predictor could take the cells of old files past their limits. A
-// change that fails these tests needs a new version of the format.
+// change that fails these tests needs a new version of the format. test/saved_files.stet opens
+// larger files, and 64-bit ones.
 
 import crc
 import gridpress { Shape }
