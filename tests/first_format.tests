@@ -4,53 +4,10 @@
 
 import gridpress { Cell, Predictor, Shape }
 import random
-import ../codec/cell
-import ../codec/container { Header }
-import ../codec/quantize { Quantizer }
-import ../codec/shape as shapes { View }
-import ../codec/v1/level
-import ../codec/v1/refine { Level }
+import ./first_release
 
 type Width = Int where 1 <= it <= 70
 type Side = Int where 1 <= it <= 10
-
-fn first_compress<C: Cell>(
-  cells: [C],
-  shape: Shape,
-  max_error: F64,
-  missing: [C],
-  predictors: [Predictor],
-) -> List<u8> {
-  quantizer = Quantizer<C>.new(max_error, missing, cells)
-  var views = View.of(shape.packed()).halvings()
-  var coarse = (views.pop() else panic("the halvings end with the lattice")).gather(cells)
-  header = Header {
-    version: 1,
-    float_bits: C.Number.float_bits(),
-    shape,
-    max_error,
-    step: F64(quantizer.step),
-    markers: missing.map(marker => marker.pattern()),
-    lattice: coarse.map(each_cell => each_cell.pattern()),
-  }
-
-  var levels = List<container.EncodedLevel>()
-  for number, view in views.reversed() {
-    current = Level {
-      shape: view.shape,
-      coarse,
-      predictor: predictors[number],
-      markers: quantizer.lookup,
-    }
-
-    var rebuilt = List.filled(view.shape.count(), cell.zero<C>())
-    slabs = level.encode(current, cells, view, quantizer, edit rebuilt)
-    levels.push(container.EncodedLevel { predictor: predictors[number], slabs })
-    coarse = rebuilt
-  }
-
-  container.assemble(header, levels)
-}
 
 // Returns the sizes of the first release's file and of the new one.
 fn expect_same_cells<C: Cell + Equal>(
@@ -60,7 +17,8 @@ fn expect_same_cells<C: Cell + Equal>(
   missing: [C],
 ) -> (Size, Size) {
   stored = gridpress.compress(cells, shape, max_error, missing)
-  first = first_compress(cells, shape, max_error, missing, gridpress.describe(stored).predictors)
+  first =
+    first_release.compress(cells, shape, max_error, missing, gridpress.describe(stored).predictors)
   expect gridpress.decompress<C>(first) == gridpress.decompress<C>(stored)
   expect gridpress.describe(first) == gridpress.describe(stored)
   (first.size, stored.size)

@@ -1,9 +1,10 @@
 // Tests the promises in NOTES.md as a caller would, on grids that are meant to break them.
 
 import crc
-import gridpress { Shape }
+import gridpress { Cell, Shape }
 import math
 import random
+import ./first_release
 
 type Side = Int where 1 <= it <= 12
 
@@ -132,19 +133,29 @@ test "cells that can't be predicted take little more than their own size" {
 }
 
 // It has every part of the format: markers, several levels, large codes, and whole cells.
-fn small_file() -> List<u8> {
+fn small_file_of<C: Cell>(version: Int) -> List<u8> {
   var rng = random.new(4)
-  cells = List.filled_by(7 * 5 * 4, i => F32(draw(:islands, 3 * i, 0.0, edit rng)))
-  gridpress.compress(cells, Shape { x: 7, y: 5, z: 4 }, 0.01, missing: [-9999.0])
+  cells =
+    List.filled_by(7 * 5 * 4, i => C.from_number(C.Number(draw(:islands, 3 * i, 0.0, edit rng))))
+  (shape, missing) = (Shape { x: 7, y: 5, z: 4 }, [C.from_number(-9999.0)])
+  stored = gridpress.compress(cells, shape, 0.01, missing)
+  if version == 2 { return stored }
+  first_release.compress(cells, shape, 0.01, missing, gridpress.describe(stored).predictors)
+}
+
+fn small_file(version: Int, float_bits: Int) -> List<u8> {
+  if float_bits == 64 { small_file_of<F64>(version) } else { small_file_of<F32>(version) }
 }
 
 test "any changed byte is refused" {
-  stored = small_file()
+  stored = small_file(each(1, 2), each(32, 64))
   for at in 0..stored.size {
     var changed = copy stored
     changed[at] ^= u8(1) << (at % 8)
-    expect gridpress.decompress<F32>(changed) fails _
-    expect gridpress.decompress<F32>(stored[..at]) fails _
+    for damaged in [changed[..], stored[..at]] {
+      expect gridpress.decompress<F32>(damaged) fails _
+      expect gridpress.decompress<F64>(damaged) fails _
+    }
   }
 }
 
@@ -153,12 +164,17 @@ fn expect_no_crash(stored: [u8], changes: [(Int, u8)]) {
   var forged = copy stored[..stored.size - 4]
   for (at, byte) in changes { forged[at % forged.size] = byte }
   forged.put_le32(crc.crc32c(0, forged))
-  grid = gridpress.decompress<F32>(forged) catch _ { return }
+  expect_refusal_or_grid<F32>(forged)
+  expect_refusal_or_grid<F64>(forged)
+}
+
+fn expect_refusal_or_grid<C: Cell>(forged: [u8]) {
+  grid = gridpress.decompress<C>(forged) catch _ { return }
   expect grid.cells.size == grid.shape.x * grid.shape.y * grid.shape.z
 }
 
 test "no one forged byte crashes the decoder" {
-  stored = small_file()
+  stored = small_file(each(1, 2), each(32, 64))
   for at, byte in stored {
     for forged in [0, 0xff, byte ^ 1, byte ^ 0x10, byte ^ 0x80] {
       expect_no_crash(stored, [(at, forged)])
@@ -168,7 +184,7 @@ test "no one forged byte crashes the decoder" {
 
 test "several forged bytes don't crash the decoder" (seed: u32) {
   var rng = random.new(seed)
-  stored = small_file()
+  stored = small_file(each(1, 2), each(32, 64))
   for _ in 0..20 {
     changes = List.filled_by(1 + rng.below(3), _ => (rng.below(stored.size), u8.wrap(rng.next())))
     expect_no_crash(stored, changes)
