@@ -15,7 +15,8 @@ const min_shared = 1 << 17
 // From this size on, a new list's memory is only cleared as it's first written.
 const min_in_place = 1 << 23
 
-// It fails if a slab is damaged.
+// It fails if a slab is damaged. A large grid's memory is only asked for once its coarse levels
+// have been decoded, so a header that merely claims a huge shape is refused.
 pub fn rebuild<C: Cell>(
   header: Header,
   levels: [StoredLevel],
@@ -35,7 +36,7 @@ pub fn rebuild<C: Cell>(
   }
 
   // The first job runs on this thread and so starts at once, and decoding is the longer.
-  var (coarse, cells) = if count < min_shared {
+  var (coarse, cells) = if count < min_shared or count >= min_in_place {
     (decoder.with_margins(coarser), List.filled(count, cell.zero<C>()))
   } else {
     parallel.both_complete(
@@ -76,14 +77,11 @@ const wave_multiple = 8
 fn Decoder.rebuild_in_place(self, coarser: [StoredLevel], finest: StoredLevel) -> List<C> {
   StoredLevel { shape, predictor, slabs } = finest
   half = shape.halved()
+  var third = @with_margins(coarser[..coarser.size - 1])
   var cells = List.filled(shape.count(), cell.zero<C>())
   tail = cells.size - half.count() - 2 * margin
   second = coarser.last() else panic("a level that has several slabs isn't the coarsest")
-  @decode(
-    second,
-    @with_margins(coarser[..coarser.size - 1]),
-    edit cells[tail + margin..][..half.count()],
-  )
+  @decode(second, third.take(), edit cells[tail + margin..][..half.count()])
 
   plane_size = shape.x * shape.y
   wave = tail / (level.first_plane(shape, 1) * plane_size) / wave_multiple * wave_multiple

@@ -11,3 +11,27 @@ test "a grid that's rebuilt in place has the same cells" {
   expect levels[levels.size - 1].slabs.size >= 2 * wave_multiple
   expect rebuild<F32>(header, levels, in_place_from: 0) == rebuild<F32>(header, levels)
 }
+
+test "a huge shape with nothing behind it is refused before its memory is asked for" {
+  // The second has enough slabs to be rebuilt in place.
+  shape = each(Shape { x: 1 << 45, y: 1, z: 1 }, Shape { x: 1 << 20, y: 1 << 20, z: 32 })
+  var shapes = shape.halvings()
+  lattice = shapes.pop() else panic("the halvings end with the lattice")
+  header = Header {
+    version: each(1, 2),
+    float_bits: 32,
+    shape,
+    max_error: 1.0,
+    step: 1.0,
+    markers: [],
+    lattice: List.filled(lattice.count(), u64(0)),
+  }
+
+  forged = container.assemble(header, shapes.reversed().map(halving => {
+    count = if header.version == 1 { v1.slab_count(halving) } else { level.slab_count(halving) }
+    container.EncodedLevel { predictor: :linear, slabs: List.filled(count, List<u8>()) }
+  }))
+
+  expect gridpress.describe(forged).shape == shape
+  expect gridpress.decompress<F32>(forged) fails :damaged
+}
