@@ -1,3 +1,4 @@
+import gridpress
 import random
 
 type Side = Int where 1 <= it <= 700
@@ -75,4 +76,89 @@ test "a level that's its own sample is judged by both of its slabs" {
   expect linear.slabs.size == 2 and linear.slabs[0].size < cubic.slabs[0].size
   expect cubic.bits() < linear.bits()
   expect encode_cheapest(cells, view, coarse, quantizer, false).slabs == cubic.slabs
+}
+
+// Copies every `spacing`-th cell of a grid, starting from a corner.
+fn copy_box(cells: [F32], grid: Shape, corner: [Int; 3], spacing: Int, box: Shape) -> List<F32> {
+  List.filled_by(box.count(), i => {
+    x = corner[0] + spacing * (i % box.x)
+    y = corner[1] + spacing * (i / box.x % box.y)
+    z = corner[2] + spacing * (i / box.x / box.y)
+    cells[x + grid.x * (y + grid.y * z)]
+  })
+}
+
+data RoundTrip { shape: Shape, given: List<F32>, returned: List<F32>, quantizer: Quantizer<F32> }
+
+// A plain version of a sample's cost, for the level that has every `spacing`-th cell. It takes the
+// known cells from what `decompress` returned. A sample of the least size is stored in two slabs.
+fn plain_cost(trip: RoundTrip, spacing: Int, boxes: [Region], predictor: Predictor) -> Int {
+  RoundTrip { shape: grid, given, returned, quantizer } = trip
+  [boxes[..boxes.size / 2], boxes[boxes.size / 2..]].sum(half => {
+    var writer = slab.Writer.new(), unkept = List<F32>()
+    for Region { x, y, z, shape } in half {
+      corner = [spacing * x, spacing * y, spacing * z]
+      wanted = copy_box(given, grid, corner, spacing, shape)
+      coarse = refine.with_margins(copy_box(returned, grid, corner, 2 * spacing, shape.halved()))
+      box = Level { shape, coarse, predictor, markers: quantizer.lookup }
+      view = View.of(shape)
+      level.encode_planes(box, 0, shape.z, wanted, view, quantizer, edit writer, edit unkept)
+    }
+
+    8 * writer.finish().size
+  })
+}
+
+// Checks the stored predictor of each level that's larger than its sample. Returns their costs.
+fn expect_cheapest_on_boxes(shape: Shape, given: [F32]) -> List<Costs> {
+  stored = gridpress.compress(given, shape, 1e-3, missing: [-9999.0])
+  returned = gridpress.decompress<F32>(stored).cells
+  trip = RoundTrip { shape, given, returned, quantizer: Quantizer<F32>.new(1e-3, [-9999.0], given) }
+  var found = List<Costs>()
+  for depth, predictor in gridpress.describe(stored).predictors.reversed() {
+    view = View.of(shape).halvings()[depth]
+    if view.shape.count() <= 65_536 { break }
+    boxes = regions(view.shape)
+    linear = plain_cost(trip, 1 << depth, boxes, :linear)
+    cubic = plain_cost(trip, 1 << depth, boxes, :cubic)
+    expect (predictor == :linear) == (linear <= cubic)
+
+    coarse = refine.with_margins(view.halved().gather(returned))
+    expect costs(given, view, coarse, trip.quantizer) == Costs { linear, cubic }
+    found.push(Costs { linear, cubic })
+  }
+
+  found
+}
+
+test "each large level is stored with the predictor that was cheaper on its boxes" {
+  set_time_limit(120s)
+
+  // The noise outweighs the waves' curves in the finest level, but not in the next.
+  var rng = random.new(7)
+  shape = Shape { x: 100, y: 75, z: 72 }
+  cells =
+    waves(shape).map(wave => F32(if wave > 1.7 { -9999.0 } else { wave + 0.05 * rng.normal() }))
+  expect expect_cheapest_on_boxes(shape, cells).map(found => found.cheapest()) == [:linear, :cubic]
+}
+
+test "a tie on a large level's boxes goes to linear" {
+  shape = Shape { x: 50, y: 40, z: 37 }
+  found = expect_cheapest_on_boxes(shape, List.filled(shape.count(), F32(7)))
+  expect found.size == 1 and found[0].linear == found[0].cubic
+}
+
+test "close costs are told apart, on large levels of any shape" {
+  set_time_limit(120s)
+  var rng = random.new(7)
+  (x, y, z) = each((50, 40, 37), (65_537, 1, 1), (300, 1, 250), (3, 5, 4500))
+  (shape, noise) = (Shape { x, y, z }, each(0.02, 0.025, 0.03))
+  cells = waves(shape).map(wave => F32(wave + noise * rng.normal()))
+  expect expect_cheapest_on_boxes(shape, cells).size == 1
+}
+
+test "a large level's boxes come to 1 cell in 128, or 65,536" (x: Side, y: Side, z: Side) {
+  shape = Shape { x: x + 40, y: y + 40, z: z + 40 }
+  least = max(shape.count() / 128, 65_536)
+  expect least <= regions(shape).sum(region => region.shape.count()) < least + 17 * 17 * 17
 }
