@@ -29,6 +29,10 @@ pub type Quantizer<C: Cell> {
 pub fn Quantizer.new(max_error: F64, markers: [C], cells: [C] = []) -> Quantizer<C> {
   require max_error >= 0.0
 
+  // The checks are given the caller's markers, and never a larger limit than the caller's.
+  claim F64(result.limit) <= max_error
+  claim identical(result.markers[..], markers)
+
   nearest = C.Number(max_error)
   limit = if F64(nearest) > max_error { nearest.nextafter(0.0) } else { nearest }
   step = step_for(limit, some_magnitudes(cells, markers))
@@ -288,9 +292,14 @@ pub simd fn rebuild_run<C: Cell>(
     identical(rebuilt[k], add_steps(predicted[k], from_code(codes[k]), step))
   }
 
+  claim result or every code in codes { code >= first_steps }
+
   simd512.enable()
   var least = [first_steps; 16], at: Size = 0
   while at + 16 <= predicted.size {
+    invariant at % 16 == 0
+    invariant every i in 0..at { least[i % 16] <= codes[i] }
+
     load_ahead(upcoming, at)
     for k in 0..16 {
       rebuilt[at + k] = add_steps(predicted[at + k], from_code(codes[at + k]), step)
@@ -302,6 +311,8 @@ pub simd fn rebuild_run<C: Cell>(
 
   var has_whole = masks.bitmask_x16(k => least[k] < first_steps) != 0
   for k in at..predicted.size {
+    invariant has_whole or every i in 0..k { codes[i] >= first_steps }
+
     rebuilt[k] = add_steps(predicted[k], from_code(codes[k]), step)
     has_whole |= codes[k] < first_steps
   }
