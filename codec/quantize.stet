@@ -248,6 +248,10 @@ inline fn attempt<C: Cell>(
   (to_code(steps), candidate, is_near(candidate.number(), wanted.number(), limit))
 }
 
+pub spec fn Quantizer.allows(self, wanted: C, rebuilt: C) -> Bool {
+  is_faithful(wanted, rebuilt, @limit, @markers)
+}
+
 // Whether a cell may come back as `rebuilt`. Only an ordinary value may change, and only into
 // another that's near it.
 spec fn is_faithful<C: Cell>(wanted: C, rebuilt: C, limit: C.Number, markers: [C]) -> Bool {

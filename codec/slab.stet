@@ -13,9 +13,10 @@ import leb128
 import masks
 import cpu/simd512
 import ./cell { Cell }
+import ./coder { Decoder, Encoder }
 import ./huffman { max_symbols }
-import ./packing { lanes }
-import ./quantize { Quantizer, first_steps, repeat, whole }
+import ./packing { lanes, max_run }
+import ./quantize { Quantizer }
 import ./refine { Axis, Predictions }
 import ./stream { Damaged }
 import ./symbols
@@ -23,11 +24,8 @@ import ./symbols
 pub type Writer {
   streams: [stream.Writer; 3],
   holes: List<u8> = [],
-  whole_cells: WholeCells = WholeCells {},
-  had_whole: Bool = false,  // Whether the last stretch did, and so the next probably will.
+  coder: Encoder = Encoder.new(),
 }
-
-type WholeCells { patterns: List<u8> = [], last: u64? = none }
 
 pub fn Writer.new() -> Writer {
   Writer { streams: [stream.Writer.new(), stream.Writer.new(), stream.Writer.new()] }
@@ -44,29 +42,65 @@ pub fn Writer.put_run<C: Cell>(
   edit rebuilt: [C],
   upcoming: [C] = [],
 ) {
+  require predictions.cells.size == wanted.size, rebuilt.size == wanted.size
+
+  // Every cell keeps to the rules, whether it's skipped, passes either check, or is stored whole.
+  claim every k in 0..wanted.size { quantizer.allows(wanted[k], rebuilt[k]) }
+
   predicted = predictions.cells
   skipped = if predictions.holes == 0 { 0 } else { flag_holes(wanted, predictions, edit @holes) }
-  each_stretch(predicted, skipped, edit rebuilt, (from, to, edit results) => {
+  var from: Size = 0
+  while from < wanted.size {
+    invariant from <= wanted.size and every k in 0..from { quantizer.allows(wanted[k], rebuilt[k]) }
+    decreases wanted.size - from
+
+    Stretch { to, is_skipped } = Stretch.at(from, skipped, wanted.size)
     (given, guesses) = (wanted[from..to], predicted[from..to])
-    @streams[Int(axis)].put(to - from, (edit codes) => {
-      if @had_whole
-          or not quantizer.attempt_run(given, guesses, edit codes, edit results, upcoming) {
-        @had_whole = quantizer.quantize_run(given, guesses, edit codes, edit results)
-        if @had_whole { @whole_cells.add(given, edit codes) }
+    if is_skipped {
+      prove every k in from..to { is_row_same(wanted, predicted, k / lanes) }
+      prove every k in from..to { identical(wanted[k], predicted[k]) } by {
+        prove is_row_same(wanted, predicted, k / lanes)
       }
-    })
-  })
+
+      rebuilt[from..to].copy_from(guesses)
+    } else {
+      @streams[Int(axis)].put(to - from, (edit codes) => {
+        @coder.encode(given, guesses, quantizer, edit codes, edit rebuilt[from..to], upcoming)
+      })
+
+      prove every k in from..to {
+        quantizer.allows(given[k - from], rebuilt[from..to][k - from])
+      }
+    }
+
+    from = to
+  }
 }
 
 // Adds a flag for each row that's in a hole. Returns those that are just as predicted.
 simd fn flag_holes<C: Cell>(wanted: [C], predictions: Predictions<C>, edit flags: List<u8>) -> u64 {
+  claim every row in 0..64 {
+    if has_bit(result, row) { is_row_same(wanted, predictions.cells, row) }
+  }
+
   simd512.enable()
   var holes = predictions.holes, skipped = u64(0)
   while holes != 0 {
+    invariant every n in 0..64 {
+      if has_bit(skipped, n) { is_row_same(wanted, predictions.cells, n) }
+    }
+
     row = masks.first_set_bit(holes)
     (given, guesses) = (wanted.chunk(row, lanes), predictions.cells.chunk(row, lanes))
     differs = masks.bitmask_x16(k => not given[k].is_same(guesses[k])) != 0
     flags.push(u8(differs))
+    prove differs or every k in 0..lanes { identical(given[k], guesses[k]) }
+    prove differs or every k in row * lanes..(row + 1) * lanes {
+      identical(given[k - row * lanes], guesses[k - row * lanes])
+    }
+
+    prove differs or is_row_same(wanted, predictions.cells, row)
+    proof set_bit_if(skipped, row, not differs)
     skipped |= u64(not differs) << row
     holes = masks.clear_first_set_bit(holes)
   }
@@ -74,58 +108,33 @@ simd fn flag_holes<C: Cell>(wanted: [C], predictions: Predictions<C>, edit flags
   skipped
 }
 
-// Copies the predictions of the rows that are skipped, and has `resolve` rebuild each stretch of
-// cells between them.
-inline fn each_stretch<C: Cell, E>(
-  predicted: [C],
-  skipped: u64,
-  edit rebuilt: [C],
-  resolve: fn(Size, Size, edit [C]) fails E,
-) fails E {
-  var row = 0
-  while row * lanes < predicted.size {
-    decreases 64 - row
-
-    is_skipped = (skipped >> row) & 1 == 1
-    end = row + ((if is_skipped { ~skipped } else { skipped }) >> row).trailing_zeros()
-    (from, to) = (row * lanes, min(end * lanes, predicted.size))
-    if is_skipped {
-      rebuilt[from..to].copy_from(predicted[from..to])
-    } else {
-      resolve(from, to, edit rebuilt[from..to])
-    }
-
-    row = end
-  }
+spec fn is_row_same<C: Cell>(wanted: [C], predicted: [C], row: Int) -> Bool {
+  0 <= row
+    and (row + 1) * lanes <= min(wanted.size, predicted.size)
+    and every k in row * lanes..(row + 1) * lanes { identical(wanted[k], predicted[k]) }
 }
 
-// Stores the cells whose code is `whole`, or makes that `repeat`.
-simd fn WholeCells.add<C: Cell>(edit self, cells: [C], edit codes: [u32]) {
-  for at in 0..codes.size by lanes {
-    var found = lanes_under(repeat, codes, at)
-    while found != 0 {
-      k = at + masks.first_set_bit(found)
-      pattern = cells[k].pattern()
-      if @last == pattern {
-        codes[k] = repeat
-      } else if cell.is_64_bit<C>() {
-        @patterns.put_le64(pattern)
-      } else {
-        @patterns.put_le32(u32(pattern))
-      }
+// Some consecutive rows of a run, which are all skipped or all coded. They end at the cell `to`.
+data Stretch { to: Size, is_skipped: Bool }
 
-      @last = pattern
-      found = masks.clear_first_set_bit(found)
-    }
+// The stretch that starts at a cell, in a run of `size`.
+inline fn Stretch.at(from: Size, skipped: u64, size: Size) -> Stretch {
+  require from < size <= max_run
+
+  claim from < result.to <= size
+  claim if result.is_skipped {
+    every k in from..result.to { has_bit(skipped, k / lanes) }
   }
-}
 
-// Bit k is set if there's a code at `at + k`, and it's under the limit.
-inline fn lanes_under(limit: u32, codes: [u32], at: Size) -> u64 {
-  if at + lanes <= codes.size { return masks.bitmask_x16(k => codes[at + k] < limit) }
-  var found = u64(0)
-  for k, code in codes[at..] { found |= u64(code < limit) << k }
-  found
+  row = from / lanes
+  is_skipped = (skipped >> row) & 1 == 1
+  end = row + ((if is_skipped { ~skipped } else { skipped }) >> row).trailing_zeros()
+  prove end > row by bits
+  prove every n in 0..64 {
+    if is_skipped and row <= n < end { has_bit(skipped, n) }
+  } by bits
+
+  Stretch { to: min(end * lanes, size), is_skipped }
 }
 
 pub fn Writer.finish(edit self) -> List<u8> {
@@ -136,23 +145,14 @@ pub fn Writer.finish(edit self) -> List<u8> {
 
   // All of a grid's slabs are held at once, so none should have much room to spare.
   var output = List<u8>()
-  output.reserve_exact(
-    streams.sum(stored => stored.size + 10) + flags.size + @whole_cells.patterns.size
-  )
+  output.reserve_exact(streams.sum(stored => stored.size + 10) + flags.size + @coder.patterns.size)
   for stored in streams { cursor.put_length_prefixed(edit output, stored) }
   output.extend(flags)
-  output.extend(@whole_cells.patterns)
+  output.extend(@coder.patterns)
   output
 }
 
-pub type Reader {
-  streams: [stream.Reader; 3],
-  holes: List<u8>,
-  holes_at: Size = 0,
-  whole_cells: WholeReader,
-}
-
-type WholeReader { patterns: cursor.Cursor, last: u64? = none }
+pub type Reader { streams: [stream.Reader; 3], holes: List<u8>, holes_at: Size = 0, coder: Decoder }
 
 // A slab that says it has more rows than `cell_count` is refused before they take any memory.
 pub fn Reader.new(stored: [u8], cell_count: Size) -> Reader fails Damaged {
@@ -175,7 +175,7 @@ pub fn Reader.new(stored: [u8], cell_count: Size) -> Reader fails Damaged {
   Reader {
     streams: [stream.Reader.new(x), stream.Reader.new(y), stream.Reader.new(z)],
     holes,
-    whole_cells: WholeReader { patterns: input },
+    coder: Decoder.new(input.rest),
   }
 }
 
@@ -194,28 +194,20 @@ pub fn Reader.next_run<C: Cell>(
     holes = masks.clear_first_set_bit(holes)
   }
 
-  each_stretch(predictions.cells, skipped, edit rebuilt, (from, to, edit results) => {
-    edit codes = @streams[Int(axis)].next(to - from)
+  var from: Size = 0
+  while from < rebuilt.size {
+    decreases rebuilt.size - from
+
+    Stretch { to, is_skipped } = Stretch.at(from, skipped, rebuilt.size)
     predicted = predictions.cells[from..to]
-    if quantize.rebuild_run(step, predicted, codes, edit results, predictions.destination) {
-      @whole_cells.fill_in(codes, edit results) catch _ { fail Damaged {} }
+    if is_skipped {
+      rebuilt[from..to].copy_from(predicted)
+    } else {
+      edit codes = @streams[Int(axis)].next(to - from)
+      @coder.decode(predicted, codes, step, edit rebuilt[from..to], predictions.destination)
     }
-  })
-}
 
-// Fills in the cells whose codes are `whole` or `repeat`.
-simd fn WholeReader.fill_in<C: Cell>(edit self, codes: [u32], edit cells: [C]) {
-  for at in 0..codes.size by lanes {
-    var found = lanes_under(first_steps, codes, at)
-    while found != 0 {
-      k = at + masks.first_set_bit(found)
-      if codes[k] == whole {
-        @last = if cell.is_64_bit<C>() { @patterns.le64() } else { u64(@patterns.le32()) }
-      }
-
-      cells[k] = C.from_pattern(@last else fail Damaged {})
-      found = masks.clear_first_set_bit(found)
-    }
+    from = to
   }
 }
 
@@ -223,5 +215,5 @@ simd fn WholeReader.fill_in<C: Cell>(edit self, codes: [u32], edit cells: [C]) {
 pub fn Reader.is_at_end(self) -> Bool {
   @streams.all(each_stream => each_stream.is_at_end())
     and @holes_at == @holes.size
-    and @whole_cells.patterns.is_at_end()
+    and @coder.is_at_end()
 }

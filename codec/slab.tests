@@ -1,4 +1,5 @@
 import ./markers { Markers }
+import ./quantize { repeat }
 import ./rows
 
 const quantizer = Quantizer<u64>.new(0.5, [])
