@@ -12,7 +12,11 @@ pub trait Cell: Plain {
 
   // The IEEE 754 bit pattern. A 32-bit cell's is in the low half.
   pattern(self) -> u64 uses nothing
+
   from_pattern(pattern: u64) -> Self uses nothing
+    claim every other: Self {
+      if other.pattern() == pattern { identical(result, other) }
+    }
 
   // Whether the bit patterns are equal. It doesn't widen them, which would halve a loop's lanes.
   is_same(self, other: Self) -> Bool uses nothing

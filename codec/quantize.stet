@@ -277,7 +277,7 @@ spec fn is_decoded<C: Cell>(
   }
 }
 
-spec fn is_stepped<C: Cell>(predicted: C, code: u32, rebuilt: C, step: C.Number) -> Bool {
+pub spec fn is_stepped<C: Cell>(predicted: C, code: u32, rebuilt: C, step: C.Number) -> Bool {
   code >= first_steps and identical(rebuilt, add_steps(predicted, from_code(code), step))
 }
 
