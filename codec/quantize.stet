@@ -33,8 +33,8 @@ pub fn Quantizer.new(max_error: F64, markers: [C], cells: [C] = []) -> Quantizer
   claim F64(result.limit) <= max_error
   claim identical(result.markers[..], markers)
 
-  nearest = C.Number(max_error)
-  limit = if F64(nearest) > max_error { nearest.nextafter(0.0) } else { nearest }
+  var limit = C.Number(max_error)
+  while not (F64(limit) <= max_error) { limit = limit.nextafter(0.0) }
   step = step_for(limit, some_magnitudes(cells, markers))
   Quantizer { limit, step, steps_per_unit: 1.0 / step, markers, lookup: Markers<C>.new(markers) }
 }
