@@ -56,6 +56,9 @@ pub data Description {
 // whatever the limit, and no other cell comes back as one of those.
 pub fn compress<C: Cell>(cells: [C], shape: Shape, max_error: F64, missing: [C] = []) -> List<u8>
     fails InvalidInput {
+  claim succeeds
+    == (cells.size == shape.x * shape.y * shape.z and max_error.is_finite() and max_error >= 0.0)
+
   if shape.checked_count() != cells.size { fail :wrong_cell_count }
   if not container.is_distance(max_error) { fail :invalid_max_error }
 
@@ -72,6 +75,24 @@ pub fn compress<C: Cell>(cells: [C], shape: Shape, max_error: F64, missing: [C] 
     lattice: corners.map(each_cell => each_cell.pattern()),
   }
 
+  container.assemble(
+    header,
+    encode_levels(cells, views, corners, quantizer, proof_only(max_error), proof_only(missing)),
+  )
+}
+
+// Returns the levels from coarse to fine.
+fn encode_levels<C: Cell>(
+  cells: [C],
+  views: [View],
+  corners: [C],
+  quantizer: Quantizer<C>,
+  max_error: ProofOnly<F64>,
+  missing: ProofOnly<List<C>>,
+) -> List<container.EncodedLevel> {
+  // The levels are checked against the limit and the markers that `compress` was given.
+  proved require quantizer.is_for(max_error, missing)
+
   var coarse = refine.with_margins(corners), levels = List<container.EncodedLevel>()
   for depth, view in reverse views {
     // Nothing is predicted from the finest level, so that isn't kept.
@@ -81,13 +102,20 @@ pub fn compress<C: Cell>(cells: [C], shape: Shape, max_error: F64, missing: [C] 
     coarse = rebuilt
   }
 
-  container.assemble(header, levels)
+  levels
 }
 
 // Rebuilds a grid, whose cells have to be as wide as C. A few bytes can stand for a great many
 // cells, so for input that you don't trust, limit the cells' total size with `max_bytes`.
 pub fn decompress<C: Cell>(stored: [u8], max_bytes: Size = system.default_decode_limit) -> Grid<C>
     fails Unreadable {
+  // A grid has a cell for each place in its shape, and is within the caller's limit.
+  claim if succeeds {
+    result.cells.size == result.shape.x * result.shape.y * result.shape.z
+  }
+
+  claim if succeeds { result.cells.size * (C.Number.float_bits() / 8) <= max_bytes }
+
   container.Contents { header, levels } = container.parse(stored)
   if header.float_bits != C.Number.float_bits() { fail :wrong_precision(header.float_bits) }
   if header.shape.count() > max_bytes / (header.float_bits / 8) { fail :too_large(header.shape) }

@@ -70,6 +70,12 @@ pub data StoredLevel { shape: Shape, predictor: Predictor, slabs: List<[u8]> }
 // The levels go from coarse to fine.
 pub data Contents { header: Header, levels: List<StoredLevel> }
 
+// Whether the finest level, or else the lattice, has as many cells as the header says.
+pub spec fn Header.is_filled_by(self, levels: [StoredLevel]) -> Bool {
+  @shape.volume()
+    == if levels.last() is some(finest) { finest.shape.volume() } else { @lattice.size }
+}
+
 // Whether a number can be an allowed error or a step.
 pub fn is_distance(number: F64) -> Bool { number.is_finite() and number >= 0.0 }
 
@@ -137,6 +143,12 @@ fn move_pieces(take pieces: List<List<u8>>, edit output: [u8], batch: Size) {
 
 // Checks the checksum and finds the parts. It doesn't look inside the slabs.
 pub fn parse(bytes: [u8]) -> Contents fails Unreadable {
+  claim if succeeds { result.header.is_filled_by(result.levels) }
+  claim if succeeds {
+    bytes.size >= checksum_size
+      and bytes.le32(bytes.size - checksum_size) == checksum.of(bytes[..bytes.size - checksum_size])
+  }
+
   rest = bytes.strip_prefix(magic) else fail :not_a_grid
   found = rest.first() else fail :damaged
   version = Version.of(found) else fail :unknown_version(found)
@@ -148,6 +160,8 @@ pub fn parse(bytes: [u8]) -> Contents fails Unreadable {
 }
 
 fn parse_body(version: Version, body: [u8]) -> Contents {
+  claim if succeeds { result.header.is_filled_by(result.levels) }
+
   var input = cursor.new(body)
   float_bits = FloatBits.of(input.u8()) else fail Unreadable.damaged
   shape = Shape { x: input.varint_size(), y: input.varint_size(), z: input.varint_size() }
@@ -163,7 +177,10 @@ fn parse_body(version: Version, body: [u8]) -> Contents {
   lattice = read_patterns(edit input, lattice_shape.count(), float_bits)
 
   var levels = List<StoredLevel>()
-  for level_shape in reverse shapes {
+  for depth, level_shape in reverse shapes {
+    invariant levels.size == shapes.size - depth
+    invariant levels.is_empty() or levels[levels.size - 1].shape == shapes[depth]
+
     predictor = Predictor.all.get(input.u8()) else fail Unreadable.damaged
     var slabs = List<[u8]>()
     count = if version == 1 { v1.slab_count(level_shape) } else { level.slab_count(level_shape) }
@@ -179,6 +196,8 @@ fn parse_body(version: Version, body: [u8]) -> Contents {
 }
 
 fn read_patterns(edit input: cursor.Cursor, count: Size, float_bits: FloatBits) -> List<u64> {
+  claim if succeeds { result.size == count }
+
   stored = input.bytes(count * (float_bits / 8))
   stored.chunks(float_bits / 8).map(pattern => pattern.load_le64_padded())
 }

@@ -22,6 +22,8 @@ pub fn rebuild<C: Cell>(
   levels: [StoredLevel],
   in_place_from: Size = min_in_place,
 ) -> List<C> {
+  claim if succeeds and header.is_filled_by(levels) { result.size == header.shape.volume() }
+
   decoder = Decoder<C> {
     step: C.Number(header.step),
     markers: Markers<C>.new(header.markers.map(pattern => C.from_pattern(pattern))),
@@ -75,6 +77,8 @@ const wave_multiple = 8
 // Keeps the second finest level at the end of the grid's own list. A first wave of slabs stops
 // short of it, and then only the planes that the rest are predicted from need a list of their own.
 fn Decoder.rebuild_in_place(self, coarser: [StoredLevel], finest: StoredLevel) -> List<C> {
+  claim if succeeds { result.size == finest.shape.volume() }
+
   StoredLevel { shape, predictor, slabs } = finest
   half = shape.halved()
   var third = @with_margins(coarser[..coarser.size - 1])
@@ -105,8 +109,12 @@ fn copied<C: Cell>(cells: [C]) -> List<C> {
 }
 
 fn Decoder.rebuild_v1(self, levels: [StoredLevel]) -> List<C> {
+  claim if succeeds and levels.last() is some(finest) { result.size == finest.shape.volume() }
+
   var cells = copy @lattice
-  for StoredLevel { shape, predictor, slabs } in levels {
+  for done, StoredLevel { shape, predictor, slabs } in levels {
+    invariant done == 0 or cells.size == levels[done - 1].shape.volume()
+
     cells = v1.decode(
       v1_refine.Level { shape, coarse: cells, predictor, markers: @markers },
       @step,

@@ -30,8 +30,7 @@ pub fn Quantizer.new(max_error: F64, markers: [C], cells: [C] = []) -> Quantizer
   require max_error >= 0.0
 
   // The checks are given the caller's markers, and never a larger limit than the caller's.
-  claim F64(result.limit) <= max_error
-  claim identical(result.markers[..], markers)
+  claim result.is_for(max_error, markers)
 
   var limit = C.Number(max_error)
   while not (F64(limit) <= max_error) { limit = limit.nextafter(0.0) }
@@ -246,6 +245,10 @@ inline fn attempt<C: Cell>(
   steps = i32(miss.round_half_even().to_int_clamped(-max_steps, max_steps))
   candidate = add_steps(predicted, steps, step)
   (to_code(steps), candidate, is_near(candidate.number(), wanted.number(), limit))
+}
+
+pub spec fn Quantizer.is_for(self, max_error: F64, markers: [C]) -> Bool {
+  F64(@limit) <= max_error and identical(@markers[..], markers)
 }
 
 pub spec fn Quantizer.allows(self, wanted: C, rebuilt: C) -> Bool {

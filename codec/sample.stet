@@ -56,6 +56,17 @@ pub fn encode_cheapest<C: Cell>(
   quantizer: Quantizer<C>,
   is_kept: Bool,
 ) -> Encoded<C> {
+  // What's stored is the level as it's encoded with the predictor that's reported.
+  claim identical(result, encode_with(result.predictor, cells, view, coarse, quantizer, is_kept))
+
+  claim (result.predictor is :linear)
+    == if view.shape.count() > min_cells {
+      costs(cells, view, coarse, quantizer).linear <= costs(cells, view, coarse, quantizer).cubic
+    } else {
+      encode_with(:linear, cells, view, coarse, quantizer, is_kept).bits()
+        <= encode_with(:cubic, cells, view, coarse, quantizer, is_kept).bits()
+    }
+
   if view.shape.count() > min_cells {
     predictor = costs(cells, view, coarse, quantizer).cheapest()
     return encode_with(predictor, cells, view, coarse, quantizer, is_kept)
@@ -90,6 +101,8 @@ fn encode_with<C: Cell>(
   quantizer: Quantizer<C>,
   is_kept: Bool,
 ) -> Encoded<C> {
+  claim result.predictor == predictor
+
   size = if is_kept { view.shape.count() } else { 0 }
   var rebuilt = List.filled(size + 2 * margin, cell.zero<C>())
   current = Level { shape: view.shape, coarse, predictor, markers: quantizer.lookup }

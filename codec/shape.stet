@@ -6,8 +6,12 @@ pub data Shape { x: Size, y: Size, z: Size }
 // Halving stops at a grid of this many cells or fewer, which is the lattice.
 const max_lattice_cells = 8
 
+pub spec fn Shape.volume(self) -> Int { @x * @y * @z }
+
 // Returns none if there are more cells than a list could hold.
 pub fn Shape.checked_count(self) -> Size? {
+  claim if result is some(count) { count == @volume() } else { @volume() > 1 << 56 }
+
   if @x == 0 or @y == 0 or @z == 0 { return 0 }
   Size.of(try (try @x.checked_mul(@y)).checked_mul(@z))
 }
@@ -20,6 +24,8 @@ pub fn Shape.halved(self) -> Shape { Shape { x: (@x + 1) / 2, y: (@y + 1) / 2, z
 // The same cells in the same order, with any axes of size 1 moved to where they cost least. Rows
 // along x are vectorized, and planes along z are shared among threads.
 pub fn Shape.packed(self) -> Shape {
+  claim result.volume() == @volume()
+
   // An empty grid's other sides may be too long to multiply or loop over.
   if @count() == 0 { return Shape { x: 0, y: 0, z: 0 } }
   match [@x, @y, @z].filter(size => size != 1) {
@@ -32,8 +38,12 @@ pub fn Shape.packed(self) -> Shape {
 // Item n is the grid of every 2^n-th cell. The first is the whole grid, and the last is the
 // lattice.
 pub fn Shape.halvings(self) -> List<Shape> {
+  claim result.first() == self
+
   var shapes = List<Shape>(), current = self
   while current.count() > max_lattice_cells {
+    invariant (shapes.first() else current) == self
+
     shapes.push(current)
     current = current.halved()
   }

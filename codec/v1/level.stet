@@ -79,6 +79,8 @@ simd fn gather<C: Cell>(cells: [C], stride: Size, edit gathered: [C]) {
 pub fn decode<C: Cell>(level: Level<C>, step: C.Number, slabs: [[u8]]) -> List<C> {
   require slabs.size == slab_count(level.shape)
 
+  claim if succeeds { result.size == level.shape.volume() }
+
   var cells = List.filled(level.shape.count(), cell.zero<C>())
   bounds = slab_bounds(level.shape, cells.size)
   parallel.parts(edit cells, bounds, (index, edit planes) => {
