@@ -143,6 +143,7 @@ fn move_pieces(take pieces: List<List<u8>>, edit output: [u8], batch: Size) {
 
 // Checks the checksum and finds the parts. It doesn't look inside the slabs.
 pub fn parse(bytes: [u8]) -> Contents fails Unreadable {
+  claim never panics
   claim if succeeds { result.header.is_filled_by(result.levels) }
   claim if succeeds {
     bytes.size >= checksum_size
@@ -181,6 +182,9 @@ fn parse_body(version: Version, body: [u8]) -> Contents {
     invariant levels.size == shapes.size - depth
     invariant levels.is_empty() or levels[levels.size - 1].shape == shapes[depth]
 
+    prove 0 < level_shape.volume() <= 1 << 56
+    prove level_shape.z > 0
+    prove 0 < level_shape.x * level_shape.y <= 1 << 56
     predictor = Predictor.all.get(input.u8()) else fail Unreadable.damaged
     var slabs = List<[u8]>()
     count = if version == 1 { v1.slab_count(level_shape) } else { level.slab_count(level_shape) }

@@ -234,6 +234,8 @@ const changes = List.filled_by(2 * max_length + 1, index => {
 
 // Returns the lengths and the number of bytes that they took, or none unless they fill the code.
 fn read_lengths(input: [u8]) -> ([Length; 256], Size)? {
+  claim never panics
+
   var lengths: [Length; 256] = [0; 256]
   var position: Size = 0, symbol = 0, length = first_length, room = table_size
   while room > 0 {
@@ -289,6 +291,9 @@ simd fn entries_for(lengths: [Length; 256]) -> [u32; 256] {
 
 // Fills `symbols` from the input. Returns false if that's damaged.
 pub fn read(edit input: cursor.Cursor, edit symbols: [u8]) -> Bool {
+  // That the lengths' shares stay inside the table is only checked at run time.
+  claim never panics except [each_code]
+
   (lengths, size) = read_lengths(input.rest) else return false
   _ = input.bytes(size) catch _ { return false }
   var table = [u32(0); table_size]
@@ -315,7 +320,11 @@ simd fn fill_table(lengths: [Length; 256], edit table: [u32; table_size]) {
   // places.
   var filled = 2
   each_code(lengths, (symbol, length, code) => {
+    invariant is_table_size(filled)
+
     while filled < 1 << length {
+      invariant is_table_size(filled)
+
       table.copy_items(0, filled, filled)
       filled *= 2
     }
@@ -324,7 +333,13 @@ simd fn fill_table(lengths: [Length; 256], edit table: [u32; table_size]) {
   })
 
   while filled < table_size {
+    invariant is_table_size(filled)
+
     table.copy_items(0, filled, filled)
     filled *= 2
   }
+}
+
+spec fn is_table_size(size: Int) -> Bool {
+  size is 2 | 4 | 8 | 16 | 32 | 64 | 128 | 256 | 512 | 1024 | 2048
 }

@@ -107,6 +107,8 @@ inline fn retreat(
 pub fn read(edit input: cursor.Cursor, table: [u32; table_size], edit symbols: [u8]) -> Bool {
   require symbols.size >= min_symbols
 
+  claim never panics
+
   rows = rows_for(symbols.size)
   whole = symbols.size - symbols.size % (rows * width)
   stored = {

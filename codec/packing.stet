@@ -55,6 +55,11 @@ pub fn Layout.symbol_count(self, count: Size) -> Size {
 
 // How many bytes of raw bits this many codes have.
 pub fn Layout.raw_size(self, count: Size) -> Size {
+  require count <= 1 << 32
+
+  claim never panics
+
+  prove 0 <= count.ceil_div(lanes) * @shift() <= 1 << 32
   (count.ceil_div(lanes) * @shift()).ceil_div(16) * 2 * lanes
 }
 
@@ -150,6 +155,9 @@ pub simd fn Layout.unpack(
   require symbols.size == @symbol_count(count), raw.size == @raw_size(count)
   require codes.size == chunk_size
 
+  claim never panics
+  claim if result is some(used) { used <= escapes.size }
+
   simd512.enable()
   if self is :singles {
     codes[..count].copy_from(try escapes.slice(0, count))
@@ -195,15 +203,26 @@ inline fn join_raw_bits(
   count: Count,
   edit codes: [u32],
 ) {
+  proved require codes.size == chunk_size
+  proved require 16 * (raw.size / (2 * lanes)) >= count.ceil_div(lanes) * shift
+
+  claim never panics
+
   low_mask = (u32(1) << shift) - 1
   var waiting = [u32(0); lanes], width = 0, read: Size = 0
   for at in 0..count by lanes {
+    invariant codes.size == chunk_size and at % lanes == 0
+    invariant read % (2 * lanes) == 0 and read / 2 == at / lanes * shift + width
+
+    prove at / lanes * shift + shift <= count.ceil_div(lanes) * shift
     if width < shift {
       bytes = raw[read..read + 2 * lanes]
       for k in 0..lanes { waiting[k] |= u32(bytes.load_le16(2 * k)) <<% (width & 15) }
       (width, read) = (width + 16, read + 2 * lanes)
     }
 
+    prove at % lanes == 0
+    prove at + lanes <= chunk_size
     edit row = codes[at..at + lanes]
     for k in 0..lanes {
       row[k] = ((u32(digits[at + k]) <<% shift) | (waiting[k] & low_mask)) +% first_steps
@@ -216,12 +235,37 @@ inline fn join_raw_bits(
 
 // Lists where a digit is among the first `count`, and returns how many times it is.
 inline fn find_all(digit: u8, digits: [u8; chunk_size], count: Count, edit places: [u16]) -> Size {
+  proved require places.size >= chunk_size + 32
+
+  claim result <= places.size
+  claim every n in 0..result { places[n] < chunk_size }
+
   var row = [u16(0); 32], found = 0
-  for k in 0..32 { row[k] = u16(k) }
+  for k in 0..32 {
+    invariant every i in 0..k { row[i] == i }
+
+    row[k] = u16(k)
+  }
+
   for at in 0..count by 32 {
+    invariant every k in 0..32 { row[k] == at + k }
+    invariant 0 <= found <= min(at, places.size) and every n in 0..found { places[n] < chunk_size }
+
     mask = masks.bitmask_x32(k => digits[at + k] == digit)
+    spec before = found
+    prove every place in row { place < chunk_size }
     found = filters.append_selected_u16(row, mask, edit places, found)
-    for k in 0..32 { row[k] +%= 32 }
+    prove every n in 0..before { places[n] < chunk_size }
+    prove every place in places[before..found] { row.has(place) }
+    prove every n in before..found { places[before..found][n - before] < chunk_size }
+    prove every n in 0..found { places[n] < chunk_size }
+    for k in 0..32 {
+      invariant every i in 0..32 {
+        row[i] == at + i + if i < k { 32 } else { 0 }
+      }
+
+      row[k] +%= 32
+    }
   }
 
   // The last symbol may have more digits than there are codes.

@@ -19,7 +19,11 @@ pub fn Shape.checked_count(self) -> Size? {
 pub fn Shape.count(self) -> Size { @checked_count() else panic("the shape is a real grid's") }
 
 // The grid of the cells whose coordinates are all even.
-pub fn Shape.halved(self) -> Shape { Shape { x: (@x + 1) / 2, y: (@y + 1) / 2, z: (@z + 1) / 2 } }
+pub fn Shape.halved(self) -> Shape {
+  claim result.volume() <= @volume()
+
+  Shape { x: (@x + 1) / 2, y: (@y + 1) / 2, z: (@z + 1) / 2 }
+}
 
 // The same cells in the same order, with any axes of size 1 moved to where they cost least. Rows
 // along x are vectorized, and planes along z are shared among threads.
@@ -39,10 +43,14 @@ pub fn Shape.packed(self) -> Shape {
 // lattice.
 pub fn Shape.halvings(self) -> List<Shape> {
   claim result.first() == self
+  claim every shape in result { shape.volume() <= @volume() }
+  claim every n in 0..result.size - 1 { result[n].volume() > max_lattice_cells }
 
   var shapes = List<Shape>(), current = self
   while current.count() > max_lattice_cells {
     invariant (shapes.first() else current) == self
+    invariant current.volume() <= @volume()
+    invariant every shape in shapes { max_lattice_cells < shape.volume() <= @volume() }
 
     shapes.push(current)
     current = current.halved()

@@ -15,6 +15,7 @@
 import cursor
 import leb128
 import cursor/low_bits
+import ./huffman
 import ./packing { Chunk, Count, Layout, Shift, chunk_size, lanes, max_run }
 import ./planning { Trend }
 import ./quantize { first_steps }
@@ -141,6 +142,14 @@ pub type Reader {
   escapes: List<u32> = List.filled(lanes, u32(0)),  // These end with a row of padding.
   escapes_at: Size = 0,
 }
+  claim @at <= @end and @remaining <= max_block
+
+  // The block has all that its remaining codes are unpacked from.
+  claim if @remaining > 0 {
+    @symbols_at + @layout.symbol_count(@remaining) <= @symbols.size
+      and @layout.raw_size(@remaining) <= @raw.size
+      and @escapes_at <= @escapes.size
+  }
 
 pub fn Reader.new(input: [u8]) -> Reader { Reader { input: cursor.new(input) } }
 
@@ -157,6 +166,10 @@ fn Reader.is_block_done(self) -> Bool { @remaining == 0 and @escapes_at + lanes 
 
 // Returns false if the stream is damaged, or has ended.
 fn Reader.next_chunk(edit self) -> Bool {
+  proved require @end - @at <= max_run
+
+  claim never panics except [huffman.each_code, symbols.merge, "deep recursion"]
+
   if @remaining == 0 {
     if not @is_block_done() { return false }
     @next_block() catch _ { return false }
@@ -165,6 +178,7 @@ fn Reader.next_chunk(edit self) -> Bool {
   left_over = @end - @at
   @codes.copy_items(@at, max_run - left_over, left_over)
   count = min(@remaining, chunk_size)
+  prove 0 <= count.ceil_div(lanes) * @layout.shift() <= chunk_size
   (symbol_count, raw_size) = (@layout.symbol_count(count), @layout.raw_size(count))
   @escapes_at += @layout.unpack(
     @symbols[@symbols_at..@symbols_at + symbol_count],
@@ -182,6 +196,11 @@ fn Reader.next_chunk(edit self) -> Bool {
 }
 
 fn Reader.next_block(edit self) {
+  proved require @remaining == 0
+
+  claim if succeeds { @remaining > 0 }
+  claim never panics except [huffman.each_code, symbols.merge, "deep recursion"]
+
   count = @input.varint_size()
   if not (1 <= count <= max_block) { fail Damaged {} }
   @layout = match @input.u8() {

@@ -109,6 +109,8 @@ simd fn separate(symbols: [u8], common: u8, edit flags: [u8], edit others: [u8])
 pub fn read(edit input: cursor.Cursor, edit symbols: [u8], may_be_sparse: Bool = true) -> Bool {
   decreases 3 * symbols.size + 2 * Int(may_be_sparse)
 
+  claim never panics except [huffman.each_code, merge, "deep recursion"]
+
   if symbols.is_empty() { return true }
   form = Form.all.get(input.u8() catch _ { return false }) else return false
   match form {
@@ -124,6 +126,8 @@ pub fn read(edit input: cursor.Cursor, edit symbols: [u8], may_be_sparse: Bool =
 
 fn read_sparse(edit input: cursor.Cursor, edit symbols: [u8]) -> Bool {
   decreases 3 * symbols.size + 1
+
+  claim never panics except [huffman.each_code, merge, "deep recursion"]
 
   if symbols.size < min_sparse { return false }
   common = input.u8() catch _ { return false }

@@ -71,6 +71,9 @@ pub fn Reader.next_run(edit self, count: Size) -> edit [u8]? {
 pub fn Reader.is_at_end(self) -> Bool { @at == @block.size and @input.is_at_end() }
 
 fn Reader.load_block(edit self) -> Bool {
+  // That each token gets just its share of the states is only checked at run time.
+  claim never panics except [DecodingTable.of]
+
   count = @input.varint_size() catch _ { return false }
   stored = @input.length_prefixed() catch _ { return false }
   if not (1 <= count <= block_size) { return false }

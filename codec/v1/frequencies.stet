@@ -72,6 +72,8 @@ pub fn Frequencies.bytes(self) -> List<u8> {
 // Returns the frequencies that `input` starts with, and the bytes after them, or none if it doesn't
 // start with a table that's exactly full.
 pub fn Frequencies.read(input: [u8]) -> (Frequencies, [u8])? {
+  claim never panics
+
   var reader = low_bits.reader(input), shares = List<Share>()
   log = try Log.of(reader.unsigned(4) catch _ { return none })
   var room = 1 << log
