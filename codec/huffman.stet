@@ -232,13 +232,23 @@ const changes = List.filled_by(2 * max_length + 1, index => {
   Change { bits: u16((1 + 2 * Int(change < 0)) << zeros), width: u8(zeros + 1 + Int(change != 0)) }
 })
 
+// How much of the decoder's table some codes take.
+spec fn total_share(lengths: [Length]) -> Int {
+  claim result >= 0
+
+  lengths.sum(length => if length == 0 { 0 } else { table_size >> length })
+}
+
 // Returns the lengths and the number of bytes that they took, or none unless they fill the code.
 fn read_lengths(input: [u8]) -> ([Length; 256], Size)? {
   claim never panics
+  claim if result is some((found, _)) { total_share(found) == table_size }
 
   var lengths: [Length; 256] = [0; 256]
   var position: Size = 0, symbol = 0, length = first_length, room = table_size
   while room > 0 {
+    invariant 0 <= symbol <= 256 and every s in symbol..256 { lengths[s] == 0 }
+    invariant room + total_share(lengths) == table_size
     decreases 256 - symbol
 
     var word = low_bits.peek_at(input, position)
@@ -270,10 +280,32 @@ const reversed: List<u16> = List.filled_by(table_size, n => u16(n).reverse_bits(
 // length and its bits.
 inline fn each_code(lengths: [Length; 256], visit: fn(Int, Int, Int)) {
   var start = 0
+  spec var unvisited = lengths
   for length in 1..=max_length {
+    invariant start >= 0 and start == total_share(lengths) - total_share(unvisited)
+    invariant every s in 0..256 { lengths[s] < length or unvisited[s] == lengths[s] }
+
     for first in 0..256 by 64 {
+      invariant start >= 0 and start == total_share(lengths) - total_share(unvisited)
+      invariant every s in 0..256 {
+        lengths[s] < length + Int(s < first) or unvisited[s] == lengths[s]
+      }
+
       var found = masks.bitmask_x64(k => lengths[first + k] == u8(length))
       while found != 0 {
+        invariant start >= 0 and start == total_share(lengths) - total_share(unvisited)
+        invariant every s in 0..256 {
+          lengths[s] < length + Int(s < first + 64) or unvisited[s] == lengths[s]
+        }
+
+        invariant every k in 0..64 {
+          if has_bit(found, k) {
+            unvisited[first + k] == length and lengths[first + k] == length
+          }
+        }
+
+        spec unvisited[first + masks.first_set_bit(found)] = 0
+        prove start + (table_size >> length) == total_share(lengths) - total_share(unvisited)
         visit(first + masks.first_set_bit(found), length, reversed[start])
         start += table_size >> length
         found = masks.clear_first_set_bit(found)
@@ -291,8 +323,7 @@ simd fn entries_for(lengths: [Length; 256]) -> [u32; 256] {
 
 // Fills `symbols` from the input. Returns false if that's damaged.
 pub fn read(edit input: cursor.Cursor, edit symbols: [u8]) -> Bool {
-  // That the lengths' shares stay inside the table is only checked at run time.
-  claim never panics except [each_code]
+  claim never panics
 
   (lengths, size) = read_lengths(input.rest) else return false
   _ = input.bytes(size) catch _ { return false }
@@ -316,6 +347,10 @@ pub fn read(edit input: cursor.Cursor, edit symbols: [u8]) -> Bool {
 
 // An entry is the symbol whose code its index ends with, times 256, plus that code's length.
 simd fn fill_table(lengths: [Length; 256], edit table: [u32; table_size]) {
+  proved require total_share(lengths) == table_size
+
+  claim never panics
+
   // The table is doubled as the codes get longer, which repeats the shorter ones in all of their
   // places.
   var filled = 2

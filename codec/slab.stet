@@ -156,7 +156,7 @@ pub type Reader { streams: [stream.Reader; 3], holes: List<u8>, holes_at: Size =
 
 // A slab that says it has more rows than `cell_count` is refused before they take any memory.
 pub fn Reader.new(stored: [u8], cell_count: Size) -> Reader fails Damaged {
-  claim never panics except [huffman.each_code, symbols.merge, "deep recursion"]
+  claim never panics except ["deep recursion"]
 
   var input = cursor.new(stored)
   (x, y, z, hole_count) = (

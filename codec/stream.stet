@@ -15,7 +15,6 @@
 import cursor
 import leb128
 import cursor/low_bits
-import ./huffman
 import ./packing { Chunk, Count, Layout, Shift, chunk_size, lanes, max_run }
 import ./planning { Trend }
 import ./quantize { first_steps }
@@ -168,7 +167,7 @@ fn Reader.is_block_done(self) -> Bool { @remaining == 0 and @escapes_at + lanes 
 fn Reader.next_chunk(edit self) -> Bool {
   proved require @end - @at <= max_run
 
-  claim never panics except [huffman.each_code, symbols.merge, "deep recursion"]
+  claim never panics except ["deep recursion"]
 
   if @remaining == 0 {
     if not @is_block_done() { return false }
@@ -199,7 +198,7 @@ fn Reader.next_block(edit self) {
   proved require @remaining == 0
 
   claim if succeeds { @remaining > 0 }
-  claim never panics except [huffman.each_code, symbols.merge, "deep recursion"]
+  claim never panics except ["deep recursion"]
 
   count = @input.varint_size()
   if not (1 <= count <= max_block) { fail Damaged {} }

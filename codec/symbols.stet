@@ -109,7 +109,7 @@ simd fn separate(symbols: [u8], common: u8, edit flags: [u8], edit others: [u8])
 pub fn read(edit input: cursor.Cursor, edit symbols: [u8], may_be_sparse: Bool = true) -> Bool {
   decreases 3 * symbols.size + 2 * Int(may_be_sparse)
 
-  claim never panics except [huffman.each_code, merge, "deep recursion"]
+  claim never panics except ["deep recursion"]
 
   if symbols.is_empty() { return true }
   form = Form.all.get(input.u8() catch _ { return false }) else return false
@@ -127,7 +127,7 @@ pub fn read(edit input: cursor.Cursor, edit symbols: [u8], may_be_sparse: Bool =
 fn read_sparse(edit input: cursor.Cursor, edit symbols: [u8]) -> Bool {
   decreases 3 * symbols.size + 1
 
-  claim never panics except [huffman.each_code, merge, "deep recursion"]
+  claim never panics except ["deep recursion"]
 
   if symbols.size < min_sparse { return false }
   common = input.u8() catch _ { return false }
@@ -141,9 +141,55 @@ fn read_sparse(edit input: cursor.Cursor, edit symbols: [u8]) -> Bool {
 }
 
 simd fn count_flags(flags: [u8]) -> Size {
+  claim result == set_flags(flags, flags.size / 8 * 4)
+
   var count: Size = 0
-  for word in 0..flags.size / 8 { count += flags.load_le64(8 * word).count_ones() }
+  for word in 0..flags.size / 8 {
+    invariant count == set_flags(flags, 4 * word)
+
+    proof word_is_four_groups(flags, word)
+    count += flags.load_le64(8 * word).count_ones()
+  }
+
   count
+}
+
+// How many flags are set in the first few groups of 16.
+spec fn set_flags(flags: [u8], groups: Int) -> Int {
+  claim 0 <= result <= 16 * max(groups, 0)
+
+  if not (0 < 2 * groups <= flags.size <= 1 << 48) { return 0 }
+  set_flags(flags, groups - 1) + flags.load_le16(2 * (groups - 1)).count_ones()
+}
+
+proof fn more_groups_more_flags(flags: [u8], fewer: Int, more: Int) {
+  require 0 <= fewer <= more, 2 * more <= flags.size <= 1 << 48
+  claim set_flags(flags, fewer) <= set_flags(flags, more)
+  decreases more
+
+  if fewer < more { more_groups_more_flags(flags, fewer, more - 1) }
+}
+
+proof fn word_is_four_groups(flags: [u8], word: Int) {
+  require 0 <= word, 8 * word + 8 <= flags.size <= 1 << 48
+  claim set_flags(flags, 4 * word + 4)
+    == set_flags(flags, 4 * word) + flags.load_le64(8 * word).count_ones()
+
+  spec bits = flags.load_le64(8 * word)
+  ones_by_quarters(bits)
+  prove flags.load_le16(8 * word) == u16.wrap(bits)
+  prove flags.load_le16(8 * word + 2) == u16.wrap(bits >> 16)
+  prove flags.load_le16(8 * word + 4) == u16.wrap(bits >> 32)
+  prove flags.load_le16(8 * word + 6) == u16.wrap(bits >> 48)
+  prove set_flags(flags, 4 * word + 2)
+    == set_flags(flags, 4 * word) + u16.wrap(bits).count_ones() + u16.wrap(bits >> 16).count_ones()
+}
+
+proof fn ones_by_quarters(bits: u64) {
+  claim bits.count_ones()
+    == u16.wrap(bits).count_ones()
+      + u16.wrap(bits >> 16).count_ones()
+      + (u16.wrap(bits >> 32).count_ones() + u16.wrap(bits >> 48).count_ones()) by bits
 }
 
 // Byte k of item n is how many bits of n are set below bit k, or 128 if that bit isn't set.
@@ -159,8 +205,16 @@ const ranks = List.filled_by(256, mask => {
 
 // Returns how many of `others` it used. That list has 16 more than there are flags set.
 simd fn merge(flags: [u8], common: u8, others: [u8], edit symbols: [u8]) -> Size {
+  proved require symbols.size <= 8 * flags.size
+  proved require others.size == set_flags(flags, flags.size / 2) + 16
+
+  claim never panics
+
   var used: Size = 0
   for group in 0..symbols.size / 16 {
+    invariant used == set_flags(flags, group) and used + 16 <= others.size
+
+    proof more_groups_more_flags(flags, group + 1, flags.size / 2)
     mask = flags.load_le16(2 * group)
     next = others[used..used + 16]
     (low, high) = (mask & 255, mask >> 8)
@@ -177,6 +231,8 @@ simd fn merge(flags: [u8], common: u8, others: [u8], edit symbols: [u8]) -> Size
   }
 
   for at in symbols.size / 16 * 16..symbols.size {
+    invariant used + 16 <= others.size + at - symbols.size / 16 * 16
+
     is_other = (flags[at / 8] >> (at % 8)) & 1 == 1
     symbols[at] = if is_other { others[used] } else { common }
     used += Int(is_other)
