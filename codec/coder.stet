@@ -119,6 +119,11 @@ pub type Decoder { patterns: [u8], at: Size = 0, last: u64? = none }
 
 pub fn Decoder.new(patterns: [u8]) -> Decoder { Decoder { patterns } }
 
+// Whether the last pattern that it read is as narrow as C.
+pub inline fn Decoder.suits<C: Cell>(self) -> Bool {
+  cell.is_64_bit<C>() or (@last else 0) <= u32.max_value()
+}
+
 // Undoes `encode`. Meanwhile, it starts loading `upcoming`.
 pub inline fn Decoder.decode<C: Cell>(
   edit self,
@@ -128,8 +133,10 @@ pub inline fn Decoder.decode<C: Cell>(
   edit rebuilt: [C],
   upcoming: [C],
 ) fails Damaged {
-  require codes.size == predicted.size, rebuilt.size == predicted.size
+  require codes.size == predicted.size, rebuilt.size == predicted.size, @suits<C>()
 
+  claim never panics
+  claim @suits<C>()
   claim if (old self).has_enough<C>(codes) { succeeds }
   claim if succeeds {
     every k in 0..codes.size {
@@ -154,18 +161,20 @@ pub inline fn Decoder.decode<C: Cell>(
 
 // Fills in the cells whose codes are `whole` or `repeat`.
 simd fn Decoder.fill_in<C: Cell>(edit self, codes: [u32], edit cells: [C]) fails Damaged {
-  require cells.size == codes.size
+  require cells.size == codes.size, @suits<C>()
 
+  claim never panics
+  claim @suits<C>()
   claim if succeeds { @has_filled(old self, codes, old cells, cells, codes.size) }
   claim if (old self).has_enough<C>(codes) { succeeds }
 
   for at in 0..codes.size by lanes {
-    invariant @has_filled(old self, codes, old cells, cells, at)
+    invariant @has_filled(old self, codes, old cells, cells, at) and @suits<C>()
 
     var found = lanes_under(first_steps, codes, at)
     spec var done = at
     while found != 0 {
-      invariant @has_filled(old self, codes, old cells, cells, done)
+      invariant @has_filled(old self, codes, old cells, cells, done) and @suits<C>()
       invariant marks(found, first_steps, codes, at, done)
 
       k = at + masks.first_set_bit(found)
@@ -173,7 +182,9 @@ simd fn Decoder.fill_in<C: Cell>(edit self, codes: [u32], edit cells: [C]) fails
       proof none_whole(codes, done, k)
       proof next_whole(codes, k)
       if codes[k] == whole {
-        @last = pattern_at<C>(@patterns, @at)
+        prove pattern_at<C>(@patterns, @at) == (old self).pattern_for<C>(codes, k + 1)
+        pattern = pattern_at<C>(@patterns, @at) else fail Damaged {}
+        @last = pattern
         @at += width<C>()
       }
 

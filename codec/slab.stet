@@ -188,6 +188,11 @@ pub fn Reader.next_run<C: Cell>(
   step: C.Number,
   edit rebuilt: [C],
 ) fails Damaged {
+  require predictions.cells.size == rebuilt.size, rebuilt.size <= max_run, @coder.suits<C>()
+
+  claim never panics except ["deep recursion"]
+  claim @coder.suits<C>()
+
   var holes = predictions.holes, skipped = u64(0)
   while holes != 0 {
     differs = @holes.get(@holes_at) else fail Damaged {}
@@ -198,6 +203,7 @@ pub fn Reader.next_run<C: Cell>(
 
   var from: Size = 0
   while from < rebuilt.size {
+    invariant @coder.suits<C>()
     decreases rebuilt.size - from
 
     Stretch { to, is_skipped } = Stretch.at(from, skipped, rebuilt.size)
