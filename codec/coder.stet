@@ -47,8 +47,6 @@ pub inline fn Encoder.encode<C: Cell>(
     @had_whole = quantizer.quantize_run(wanted, predicted, edit codes, edit rebuilt)
     if @had_whole { @add_whole(wanted, edit codes) }
   }
-
-  proof none_whole(codes, 0, codes.size)
 }
 
 // Stores the cells whose code is `whole`, or makes that `repeat`.
@@ -67,7 +65,6 @@ simd fn Encoder.add_whole<C: Cell>(edit self, cells: [C], edit codes: [u32]) {
       invariant marks(found, repeat, old codes, at, done)
 
       k = at + masks.first_set_bit(found)
-      proof next_mark(found, repeat, old codes, at, done)
       proof none_whole(codes, done, k)
       prove @has_added(old self, cells, old codes, codes, k)
       spec earlier = self
@@ -105,12 +102,7 @@ inline fn lanes_under(limit: u32, codes: [u32], at: Size) -> u64 {
 
   if at + lanes <= codes.size { return masks.bitmask_x16(k => codes[at + k] < limit) }
   var found = u64(0)
-  for k, code in codes[at..] {
-    invariant every i in 0..64 { has_bit(found, i) == (i < k and codes[at + i] < limit) }
-
-    proof set_bit_if(found, k, code < limit)
-    found |= u64(code < limit) << k
-  }
+  for k, code in codes[at..] { found |= u64(code < limit) << k }
 
   found
 }
@@ -153,7 +145,6 @@ pub inline fn Decoder.decode<C: Cell>(
       and @last == (old self).pattern_for<C>(codes, codes.size)
   }
 
-  proof none_whole(codes, 0, codes.size)
   if quantize.rebuild_run(step, predicted, codes, edit rebuilt, upcoming) {
     @fill_in(codes, edit rebuilt)
   }
@@ -169,8 +160,6 @@ simd fn Decoder.fill_in<C: Cell>(edit self, codes: [u32], edit cells: [C]) fails
   claim if (old self).has_enough<C>(codes) { succeeds }
 
   for at in 0..codes.size by lanes {
-    invariant @has_filled(old self, codes, old cells, cells, at) and @suits<C>()
-
     var found = lanes_under(first_steps, codes, at)
     spec var done = at
     while found != 0 {

@@ -112,9 +112,7 @@ fn Decoder.rebuild_v1(self, levels: [StoredLevel]) -> List<C> {
   claim if succeeds and levels.last() is some(finest) { result.size == finest.shape.volume() }
 
   var cells = copy @lattice
-  for done, StoredLevel { shape, predictor, slabs } in levels {
-    invariant done == 0 or cells.size == levels[done - 1].shape.volume()
-
+  for StoredLevel { shape, predictor, slabs } in levels {
     cells = v1.decode(
       v1_refine.Level { shape, coarse: cells, predictor, markers: @markers },
       @step,

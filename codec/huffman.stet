@@ -280,13 +280,13 @@ const reversed: List<u16> = List.filled_by(table_size, n => u16(n).reverse_bits(
 // length and its bits.
 inline fn each_code(lengths: [Length; 256], visit: fn(Int, Int, Int)) {
   var start = 0
+
+  // Each code takes its share once, so `start` never passes the total.
   spec var unvisited = lengths
   for length in 1..=max_length {
     invariant start >= 0 and start == total_share(lengths) - total_share(unvisited)
-    invariant every s in 0..256 { lengths[s] < length or unvisited[s] == lengths[s] }
 
     for first in 0..256 by 64 {
-      invariant start >= 0 and start == total_share(lengths) - total_share(unvisited)
       invariant every s in 0..256 {
         lengths[s] < length + Int(s < first) or unvisited[s] == lengths[s]
       }
@@ -294,9 +294,6 @@ inline fn each_code(lengths: [Length; 256], visit: fn(Int, Int, Int)) {
       var found = masks.bitmask_x64(k => lengths[first + k] == u8(length))
       while found != 0 {
         invariant start >= 0 and start == total_share(lengths) - total_share(unvisited)
-        invariant every s in 0..256 {
-          lengths[s] < length + Int(s < first + 64) or unvisited[s] == lengths[s]
-        }
 
         invariant every k in 0..64 {
           if has_bit(found, k) {

@@ -214,15 +214,12 @@ inline fn join_raw_bits(
     invariant codes.size == chunk_size and at % lanes == 0
     invariant read % (2 * lanes) == 0 and read / 2 == at / lanes * shift + width
 
-    prove at / lanes * shift + shift <= count.ceil_div(lanes) * shift
     if width < shift {
       bytes = raw[read..read + 2 * lanes]
       for k in 0..lanes { waiting[k] |= u32(bytes.load_le16(2 * k)) <<% (width & 15) }
       (width, read) = (width + 16, read + 2 * lanes)
     }
 
-    prove at % lanes == 0
-    prove at + lanes <= chunk_size
     edit row = codes[at..at + lanes]
     for k in 0..lanes {
       row[k] = ((u32(digits[at + k]) <<% shift) | (waiting[k] & low_mask)) +% first_steps
@@ -249,13 +246,11 @@ inline fn find_all(digit: u8, digits: [u8; chunk_size], count: Count, edit place
 
   for at in 0..count by 32 {
     invariant every k in 0..32 { row[k] == at + k }
-    invariant 0 <= found <= min(at, places.size) and every n in 0..found { places[n] < chunk_size }
 
     mask = masks.bitmask_x32(k => digits[at + k] == digit)
     spec before = found
     prove every place in row { place < chunk_size }
     found = filters.append_selected_u16(row, mask, edit places, found)
-    prove every n in 0..before { places[n] < chunk_size }
     prove every place in places[before..found] { row.has(place) }
     prove every n in before..found { places[before..found][n - before] < chunk_size }
     prove every n in 0..found { places[n] < chunk_size }

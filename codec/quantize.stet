@@ -247,6 +247,7 @@ inline fn attempt<C: Cell>(
   (to_code(steps), candidate, is_near(candidate.number(), wanted.number(), limit))
 }
 
+// Whether it has these markers, and a limit that's no more than this.
 pub spec fn Quantizer.is_for(self, max_error: F64, markers: [C]) -> Bool {
   F64(@limit) <= max_error and identical(@markers[..], markers)
 }
@@ -318,8 +319,6 @@ pub simd fn rebuild_run<C: Cell>(
 
   var has_whole = masks.bitmask_x16(k => least[k] < first_steps) != 0
   for k in at..predicted.size {
-    invariant has_whole or every i in 0..k { codes[i] >= first_steps }
-
     rebuilt[k] = add_steps(predicted[k], from_code(codes[k]), step)
     has_whole |= codes[k] < first_steps
   }

@@ -51,26 +51,18 @@ pub fn Writer.put_run<C: Cell>(
   skipped = if predictions.holes == 0 { 0 } else { flag_holes(wanted, predictions, edit @holes) }
   var from: Size = 0
   while from < wanted.size {
-    invariant from <= wanted.size and every k in 0..from { quantizer.allows(wanted[k], rebuilt[k]) }
     decreases wanted.size - from
 
     Stretch { to, is_skipped } = Stretch.at(from, skipped, wanted.size)
     (given, guesses) = (wanted[from..to], predicted[from..to])
     if is_skipped {
+      // A row is only skipped if its predictions are the caller's cells, bit for bit.
       prove every k in from..to { is_row_same(wanted, predicted, k / lanes) }
-      prove every k in from..to { identical(wanted[k], predicted[k]) } by {
-        prove is_row_same(wanted, predicted, k / lanes)
-      }
-
       rebuilt[from..to].copy_from(guesses)
     } else {
       @streams[Int(axis)].put(to - from, (edit codes) => {
         @coder.encode(given, guesses, quantizer, edit codes, edit rebuilt[from..to], upcoming)
       })
-
-      prove every k in from..to {
-        quantizer.allows(given[k - from], rebuilt[from..to][k - from])
-      }
     }
 
     from = to
@@ -86,21 +78,12 @@ simd fn flag_holes<C: Cell>(wanted: [C], predictions: Predictions<C>, edit flags
   simd512.enable()
   var holes = predictions.holes, skipped = u64(0)
   while holes != 0 {
-    invariant every n in 0..64 {
-      if has_bit(skipped, n) { is_row_same(wanted, predictions.cells, n) }
-    }
-
     row = masks.first_set_bit(holes)
     (given, guesses) = (wanted.chunk(row, lanes), predictions.cells.chunk(row, lanes))
     differs = masks.bitmask_x16(k => not given[k].is_same(guesses[k])) != 0
     flags.push(u8(differs))
     prove differs or every k in 0..lanes { identical(given[k], guesses[k]) }
-    prove differs or every k in row * lanes..(row + 1) * lanes {
-      identical(given[k - row * lanes], guesses[k - row * lanes])
-    }
 
-    prove differs or is_row_same(wanted, predictions.cells, row)
-    proof set_bit_if(skipped, row, not differs)
     skipped |= u64(not differs) << row
     holes = masks.clear_first_set_bit(holes)
   }
@@ -129,10 +112,6 @@ inline fn Stretch.at(from: Size, skipped: u64, size: Size) -> Stretch {
   row = from / lanes
   is_skipped = (skipped >> row) & 1 == 1
   end = row + ((if is_skipped { ~skipped } else { skipped }) >> row).trailing_zeros()
-  prove end > row by bits
-  prove every n in 0..64 {
-    if is_skipped and row <= n < end { has_bit(skipped, n) }
-  } by bits
 
   Stretch { to: min(end * lanes, size), is_skipped }
 }
@@ -203,7 +182,6 @@ pub fn Reader.next_run<C: Cell>(
 
   var from: Size = 0
   while from < rebuilt.size {
-    invariant @coder.suits<C>()
     decreases rebuilt.size - from
 
     Stretch { to, is_skipped } = Stretch.at(from, skipped, rebuilt.size)

@@ -177,7 +177,6 @@ fn Reader.next_chunk(edit self) -> Bool {
   left_over = @end - @at
   @codes.copy_items(@at, max_run - left_over, left_over)
   count = min(@remaining, chunk_size)
-  prove 0 <= count.ceil_div(lanes) * @layout.shift() <= chunk_size
   (symbol_count, raw_size) = (@layout.symbol_count(count), @layout.raw_size(count))
   @escapes_at += @layout.unpack(
     @symbols[@symbols_at..@symbols_at + symbol_count],

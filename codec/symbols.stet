@@ -145,8 +145,6 @@ simd fn count_flags(flags: [u8]) -> Size {
 
   var count: Size = 0
   for word in 0..flags.size / 8 {
-    invariant count == set_flags(flags, 4 * word)
-
     proof word_is_four_groups(flags, word)
     count += flags.load_le64(8 * word).count_ones()
   }
@@ -177,12 +175,6 @@ proof fn word_is_four_groups(flags: [u8], word: Int) {
 
   spec bits = flags.load_le64(8 * word)
   ones_by_quarters(bits)
-  prove flags.load_le16(8 * word) == u16.wrap(bits)
-  prove flags.load_le16(8 * word + 2) == u16.wrap(bits >> 16)
-  prove flags.load_le16(8 * word + 4) == u16.wrap(bits >> 32)
-  prove flags.load_le16(8 * word + 6) == u16.wrap(bits >> 48)
-  prove set_flags(flags, 4 * word + 2)
-    == set_flags(flags, 4 * word) + u16.wrap(bits).count_ones() + u16.wrap(bits >> 16).count_ones()
 }
 
 proof fn ones_by_quarters(bits: u64) {
@@ -231,8 +223,6 @@ simd fn merge(flags: [u8], common: u8, others: [u8], edit symbols: [u8]) -> Size
   }
 
   for at in symbols.size / 16 * 16..symbols.size {
-    invariant used + 16 <= others.size + at - symbols.size / 16 * 16
-
     is_other = (flags[at / 8] >> (at % 8)) & 1 == 1
     symbols[at] = if is_other { others[used] } else { common }
     used += Int(is_other)

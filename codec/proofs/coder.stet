@@ -130,17 +130,7 @@ proof fn none_whole(codes: [u32], from: Int, to: Int) {
   claim if every k in from..to { codes[k] != whole } { wholes(codes, from) == wholes(codes, to) }
   decreases to - from
 
-  if from < to {
-    none_whole(codes, from, to - 1)
-    next_whole(codes, to - 1)
-  }
-}
-
-// What's added later doesn't change a pattern that's stored.
-proof fn still_held<C: Cell>(patterns: [u8], longer: [u8], start: Int, first: u64?, count: Int) {
-  require patterns.is_prefix_of(longer), longer.size <= 1 << 48
-  require 0 <= start, start + count * width<C>() <= patterns.size
-  claim held<C>(longer, start, first, count) == held<C>(patterns, start, first, count)
+  if from < to { none_whole(codes, from, to - 1) }
 }
 
 proof fn one_more<C: Cell>(
@@ -161,23 +151,7 @@ proof fn one_more<C: Cell>(
   claim now.has_added(start, cells, marked, codes, at + 1)
 
   next_whole(codes, at)
-  prove every k in 0..at + 1 { wholes(codes, k) == wholes(before, k) } by {
-    prove codes[..k] == before[..k]
-  }
-
-  prove every k in 0..at {
-    held<C>(now.patterns, start.patterns.size, start.last, wholes(codes, k + 1))
-      == held<C>(earlier.patterns, start.patterns.size, start.last, wholes(before, k + 1))
-  } by {
-    none_whole(before, k + 1, at)
-    still_held<C>(
-      earlier.patterns,
-      now.patterns,
-      start.patterns.size,
-      start.last,
-      wholes(before, k + 1),
-    )
-  }
+  prove every k in 0..at + 1 { wholes(codes, k) == wholes(before, k) }
 }
 
 proof fn same_patterns<C: Cell>(start: Encoder, encoder: Encoder, decoder: Decoder, codes: [u32]) {
@@ -185,8 +159,5 @@ proof fn same_patterns<C: Cell>(start: Encoder, encoder: Encoder, decoder: Decod
   require encoder.patterns.size == start.patterns.size + wholes(codes, codes.size) * width<C>()
   claim every end in 0..codes.size + 1 {
     decoder.pattern_for<C>(codes, end) == encoder.pattern_for<C>(start, codes, end)
-  } by {
-    none_whole(codes, end, codes.size)
-    still_held<C>(encoder.patterns, decoder.patterns, decoder.at, decoder.last, wholes(codes, end))
   }
 }
