@@ -26,7 +26,7 @@ fn main() {
 
 - **Cells** are `F32` or `F64`. Stet's floats have only one NaN, so if yours have signs or payloads that matter, pass the floats' bit patterns as `u32` or `u64` cells, and read them back as those.
 - **Missing values** are every NaN, and each number that you list in `missing`. They and the infinities come back bit for bit, they aren't interpolated, and no real value comes back as one. A marker that you don't list is an ordinary cell, and only comes back within the limit.
-- **For files that you don't trust,** set `max_bytes`, since a small file can stand for a huge grid. That limits the time too, since a long list of markers is searched by halves.
+- **For files that you don't trust,** set `max_bytes`, since a small file can stand for a huge grid. That limits the time too, along with the file's own size: a million forged markers make a grid of 128 × 128 × 128 take about a third of a second.
 
 demo/main.stet is a longer example, which `stet build demo/main.stet -o tmp/demo && tmp/demo` builds and runs. The format is described at the top of codec/container.stet. Files are written in its version 2, which the first release can't open. That release's own files still open, by the code in codec/v1.
 
@@ -41,21 +41,38 @@ These are from bench/main.stet, on made-up 512 × 512 × 512 grids of F32s, with
 | An ocean's temperatures, with land marked as missing | 0.01 | 76 | 3.6 GB/s | 4.1 GB/s |
 | Noise | 0.0001 | 2.5 | 2.9 GB/s | 5.0 GB/s |
 
-One core is about a third as fast, and AVX2 without AVX-512 is about three quarters as fast. Blocks of 64 × 64 × 64, with a call for each, go in at about 1.7 GB/s and come out at 3.8 GB/s. Rows of only a few cells along x are about ten times slower than the table, and so is compressing a grid that's one long row. bench/load.stet times a whole simulation's output.
+One core is about a third as fast, and AVX2 without AVX-512 is about three quarters as fast. Blocks of 64 × 64 × 64, with a call for each, go in at about 1.7 GB/s and come out at 3.8 GB/s. Rows of only a few cells along x are about ten times slower than the table, and so is compressing a grid that's one long row. Each marker that you list adds a comparison for every cell that's compressed. bench/load.stet times a whole simulation's output.
 
-Neither call copies the grid. Beyond its input and its result, compressing turbulence at 1024 × 1024 × 1024 needed a seventh of a grid, and decompressing it a fiftieth. The most that was measured is about one grid, to compress a single long row of noise with no error allowed.
+Neither call copies the grid. Beyond its input and its result, compressing turbulence at 1024 × 1024 × 1024 needed a seventh of a grid, and decompressing it a fiftieth. The most that was measured is 1.3 grids, to compress a few very long rows of noise with no error allowed.
 
 ## What's proved
-- The encoder checks each run of cells after its final rounding, first by a quick check and then, if that gives up, by a full one. With either, whatever the prediction and the step, the value that it keeps is the cell bit for bit, or else both are finite, neither is a marker, and their difference as a float is under the limit that the check was given.
-- A cell that a check doesn't mark to be stored whole gets a code from which the decoder's arithmetic rebuilds just that value, given the same prediction and step.
+These hold for all four types of cell (proved.stet). No proof covers the whole round trip: they cover its two ends, and tests cover what's between.
+
+**The limit and the markers**
+- `compress` accepts just those calls whose shape matches the cells and whose limit is finite and not negative. It encodes the levels with your markers, and with a limit that's no larger than yours.
+- Cells are encoded a run at a time. For every cell of a run, whatever the prediction and the step, the value that the encoder keeps is the cell bit for bit, or else both are finite, neither is a marker, and their difference as a float is under that limit. That includes the rows that it skips inside a hole.
+- For the cells that aren't skipped, if the decoder is given the same predictions, step, codes and stored bit patterns, it accepts them and gives just the values that were kept. That includes the cells that are stored whole or repeated.
 - Splitting a code into a token and raw bits loses nothing.
-- Given a sample's two costs, the cheaper predictor is chosen, and linear on a tie.
+
+**The predictor**
+- Each level, large or small, is encoded with the predictor whose cost came out lower, and with linear on a tie. Working out those costs is only tested.
+
+**Damaged and forged files**
+- The parser that `decompress` and `describe` start with can't panic on any bytes, and refuses them unless their checksum matches. That the checksum is a CRC-32C is only tested.
+- No bytes can make the reader of a version 2 slab panic, from its Huffman tables to a run's cells, if it's asked for runs of a valid size. The proof leaves out running out of memory, and out of stack in one recursion, whose lists shrink to an eighth each time.
+- The same goes for reading a block of version 1's tokens, apart from building its table.
+- A grid that `decompress` returns has as many cells as its shape says, and they fit in `max_bytes`.
+
+## What's only checked at run time
+The other indexes and sums would panic if they were wrong. They're in the encoder, the rest of version 1's reader, and the code that cuts a level into slabs and runs and predicts its cells.
 
 ## What's only tested
-- The whole round trip: that every predicted cell is checked against your limit, unless it's inside a hole and is just as predicted; that a rounded difference under the limit means an exact one within it; that the decoder makes the same predictions; and that codes and whole cells survive being packed, Huffman coded and stored. Tests measure every cell by exact arithmetic, on hostile grids of both widths, at limits from 0 to beyond any float. They also compare the cells with a plain version of the method, and bit for bit with the first release's, given the same predictors.
-- That the quick check accepts ordinary cells, and gives them the codes that the full one would.
-- That a sample's cost is what it takes to store, and that a level is stored with the predictor that was chosen.
-- That damaged files are refused, by a CRC-32C, and that forged ones with a good checksum don't crash the decoder. Many of its indexes are checked at run time, and not proved.
-- That a saved file in each version of the format still gives the same cells.
+- **The rest of the round trip:** that each of your cells goes into a run or the lattice, and comes back in its place; that a rounded difference under the limit means an exact one within it; that the decoder makes the same predictions and skips the same rows; and that the header and the codes survive being packed, Huffman coded and stored. Tests measure every cell by exact arithmetic, on hostile grids of both widths and up to a million cells, at limits from 0 to beyond any float. They also compare the cells with a plain version of the method, and bit for bit with the first release's, given the same predictors.
+- **That the quick check** accepts ordinary cells, and gives them the codes that the full one would.
+- **That a sample's cost** is what it takes to store, and that the file names the predictor that was chosen. For a large level, the boxes are copied out of the caller's grid and costed again.
+- **That damaged files are refused,** and that forged ones with a good checksum don't crash the decoder as a whole. test/forged_files.stet tries 40,000 forgeries, of both versions and both widths. Others claim a huge shape, or list a million markers.
+- **That old files give the same cells.** Each version has ten saved files, which its own release wrote. They have both widths, long lines, thin shapes and up to 38 million cells.
+- **That working memory stays near one grid,** on seven shapes of 16 million 32-bit cells, on four cores. The test needs Linux.
+- **That the bytes and the cells are the same** on 1, 2, 3, 4 and 16 cores.
 
-Speed and memory are only measured by hand.
+Speed is only measured by hand.
