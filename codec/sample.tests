@@ -1,5 +1,6 @@
 import gridpress
 import random
+import ./container { EncodedLevel }
 
 type Side = Int where 1 <= it <= 700
 
@@ -76,6 +77,30 @@ test "a level that's its own sample is judged by both of its slabs" {
   expect linear.slabs.size == 2 and linear.slabs[0].size < cubic.slabs[0].size
   expect cubic.bits() < linear.bits()
   expect encode_cheapest(cells, view, coarse, quantizer, false).slabs == cubic.slabs
+}
+
+// The bytes that a level's slabs add to a file.
+fn size_in_file(slabs: [List<u8>]) -> Int {
+  header = container.parse(gridpress.compress([0.0], Shape { x: 1, y: 1, z: 1 }, 0.0)).header
+  container.assemble(header, [EncodedLevel { predictor: :linear, slabs }]).size
+    - container.assemble(header, [EncodedLevel { predictor: :linear, slabs: [] }]).size
+}
+
+test "a level that's its own sample gets the predictor that makes the file smaller" {
+  // Each has a slab on either side of 128 bytes, where a slab's size takes another byte to store.
+  (seed, cubic_saves) = each((532, 1), (9437, 0))
+  var rng = random.new(seed)
+  shape = Shape { x: 32, y: 32, z: 16 }
+  var cells = List.filled(shape.count(), F32(0))
+  for _ in 0..10 + rng.below(150) { cells[rng.below(cells.size)] = F32(rng.below(9)) }
+
+  stored = gridpress.compress(cells, shape, 0.5)
+  (view, quantizer) = (View.of(shape), Quantizer<F32>.new(0.5, [], cells))
+  coarse = refine.with_margins(view.halved().gather(gridpress.decompress<F32>(stored).cells))
+  linear = size_in_file(encode_with(:linear, cells, view, coarse, quantizer, false).slabs)
+  cubic = size_in_file(encode_with(:cubic, cells, view, coarse, quantizer, false).slabs)
+  expect linear - cubic == cubic_saves
+  expect (gridpress.describe(stored).predictors.last() == :linear) == (linear <= cubic)
 }
 
 // Copies every `spacing`-th cell of a grid, starting from a corner.
