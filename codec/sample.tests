@@ -86,6 +86,13 @@ fn size_in_file(slabs: [List<u8>]) -> Int {
     - container.assemble(header, [EncodedLevel { predictor: :linear, slabs: [] }]).size
 }
 
+type SlabSize = Int where 0 <= it <= 20_000
+
+test "a level's cost is all that its slabs add to the file" (sizes: List<SlabSize>) {
+  slabs = sizes.map(size => List.filled(size, u8(0)))
+  expect Encoded<F32> { predictor: :linear, slabs, rebuilt: [] }.bits() == 8 * size_in_file(slabs)
+}
+
 test "a level that's its own sample gets the predictor that makes the file smaller" {
   // Each has a slab on either side of 128 bytes, where a slab's size takes another byte to store.
   (seed, cubic_saves) = each((532, 1), (9437, 0))
