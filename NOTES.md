@@ -24,9 +24,10 @@ SPEC.md is silent on these. Each says what the package does for now.
   add up to 1 cell in 128, or 65,536 if that's more. So on the level as a whole, the other predictor
   may now and then have been cheaper.
 - A sample's cost is the size that it's really stored in, with its tables and its padding to whole
-  bytes. Costs that come to the same number of bytes are a tie. That's its size in version 2 of the
-  format, so a level whose two costs are close may not get the predictor that the first release gave
-  it, and the cells then come back as other values within the limit.
+  bytes. For a level that's its own sample, that's all that it adds to the file. Costs that come to
+  the same number of bytes are a tie. That's its size in version 2 of the format, so a level whose
+  two costs are close may not get the predictor that the first release gave it, and the cells then
+  come back as other values within the limit.
 - Beside an edge or a hole, both predictors use the neighbors that there are: a parabola in place of
   a cubic, and with just one side to go by, the line through that side.
 - Markers are matched by value, so listing 0 makes -0 one too. Each still keeps its own bits.

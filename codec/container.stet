@@ -104,9 +104,7 @@ pub fn assemble(header: Header, take levels: List<EncodedLevel>) -> List<u8> {
   for EncodedLevel { predictor, slabs } in take levels {
     pieces.push([u8(Int(predictor))])
     for stored in take slabs {
-      var size = List<u8>()
-      leb128.put(edit size, u64(stored.size))
-      pieces.push(size)
+      pieces.push(size_prefix(stored))
       pieces.push(stored)
     }
   }
@@ -116,6 +114,15 @@ pub fn assemble(header: Header, take levels: List<EncodedLevel>) -> List<u8> {
   move_pieces(pieces, edit output[..end], batch_size)
   output.store_le32(end, checksum.of(output[..end]))
   output
+}
+
+// The bytes that a slab takes in the file.
+pub fn stored_size(slab: [u8]) -> Int { size_prefix(slab).size + slab.size }
+
+fn size_prefix(slab: [u8]) -> List<u8> {
+  var prefix = List<u8>()
+  leb128.put(edit prefix, u64(slab.size))
+  prefix
 }
 
 // A large output only takes memory as it's written, so the pieces are dropped a batch at a time.

@@ -6,6 +6,7 @@
 
 import parallel
 import ./cell { Cell }
+import ./container
 import ./level
 import ./predict { Predictor }
 import ./quantize { Quantizer }
@@ -91,7 +92,7 @@ pub fn encode_cheapest<C: Cell>(
   }
 }
 
-fn Encoded.bits(self) -> Size { 8 * @slabs.sum(stored => stored.size) }
+fn Encoded.bits(self) -> Size { 8 * @slabs.sum(stored => container.stored_size(stored)) }
 
 fn encode_with<C: Cell>(
   predictor: Predictor,
