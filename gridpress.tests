@@ -68,6 +68,11 @@ test "a limit near a float's own precision still shrinks the grid" {
     < cells.size * 4 / 9
 }
 
+test "a smooth grid of tiny values shrinks too" {
+  cells = waves(cube(40)).map(wave => (3.0 + wave) * 1e-35)
+  expect compress(cells, cube(40), max_error: each(0.0, 1e-40)).size < cells.size * 4 / 3
+}
+
 test "each level is stored with the predictor that was cheaper for it" (seed: u32) {
   // Waves that are smooth at the fine levels are noise at the coarse ones, so both predictors win.
   var rng = random.new(seed)
