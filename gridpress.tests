@@ -73,6 +73,21 @@ test "a smooth grid of tiny values shrinks too" {
   expect compress(cells, cube(40), max_error: each(0.0, 1e-40)).size < cells.size * 4 / 3
 }
 
+// The cells, which are from 1 to 5, and the limit are all multiplied by 2^power.
+fn size_in_units<C: Cell>(power: Int, max_error: F64) -> Size {
+  cells = waves(cube(16)).map(wave => C.from_number(C.Number((3.0 + F64(wave)).ldexp(power))))
+  compress(cells, cube(16), max_error.ldexp(power)).size
+}
+
+type Power = Int where -1022 <= it <= 1021
+
+test "a grid shrinks as well in any units that its floats can hold" (power: Power) {
+  max_error = each(0.0, 1e-6, 1e-3)
+  expect size_in_units<F64>(power, max_error) <= size_in_units<F64>(0, max_error) * 105 / 100
+  expect size_in_units<F32>(power * 126 / 1022, max_error)
+    <= size_in_units<F32>(0, max_error) * 105 / 100
+}
+
 test "each level is stored with the predictor that was cheaper for it" (seed: u32) {
   // Waves that are smooth at the fine levels are noise at the coarse ones, so both predictors win.
   var rng = random.new(seed)
