@@ -20,7 +20,7 @@ const too_large: u32 = 2 * max_steps
 pub type Quantizer<C: Cell> {
   limit: C.Number,
   pub readonly step: C.Number,
-  steps_per_unit: C.Number,
+  steps_per_unit: C.Number,  // For a tiny step, this is infinite.
   pub readonly markers: List<C>,
   pub readonly lookup: Markers<C>,  // The same markers, for predictions.
 }
@@ -110,6 +110,7 @@ pub simd fn Quantizer.quantize_run(
 
   simd512.enable()
   (limit, step, steps_per_unit) = (@limit, @step, @steps_per_unit)
+  is_step_tiny = not steps_per_unit.is_finite()
   var has_whole = false
   for k in 0..wanted.size {
     invariant every i in 0..k { is_faithful(wanted[i], rebuilt[i], limit, []) }
@@ -117,7 +118,8 @@ pub simd fn Quantizer.quantize_run(
       is_decoded(wanted[i], predicted[i], codes[i], rebuilt[i], step)
     }
 
-    steps = nearest_steps((wanted[k].number() - predicted[k].number()) * steps_per_unit)
+    miss = wanted[k].number() - predicted[k].number()
+    steps = nearest_steps(if is_step_tiny { miss / step } else { miss * steps_per_unit })
     candidate = add_steps(predicted[k], steps, step)
     passes = candidate.is_same(wanted[k]) | is_near(candidate.number(), wanted[k].number(), limit)
     codes[k] = if passes { to_code(steps) } else { whole }
@@ -147,7 +149,8 @@ pub simd fn Quantizer.quantize_run(
 }
 
 // A quicker `quantize_run`, for cells that all come out near what's wanted and aren't markers.
-// Returns false if they don't, and then what it wrote means nothing.
+// Returns false if they don't, or if it can't count a miss in tiny steps, and then what it wrote
+// means nothing.
 //
 // This loop takes the longest of any, so it also starts loading `upcoming` into the cache.
 pub simd fn Quantizer.attempt_run(
