@@ -1,5 +1,5 @@
-// Forges a million markers into a file's header, and checks that it still opens promptly. That
-// takes under a second, where comparing every cell with each marker would take minutes.
+// Checks that a million markers don't stall either call. Each takes about a second or less, where
+// comparing every cell with each marker would take minutes.
 
 import gridpress { Shape }
 import ../codec/container { EncodedLevel, Header }
@@ -26,8 +26,19 @@ fn opens_promptly(stored: [u8]) -> Bool {
   time < time_limit and cells == gridpress.decompress<u32>(stored).cells
 }
 
+// A program that compresses a file again would pass on the markers that the file lists.
+fn compresses_promptly(cells: [F32], missing: [F32]) -> Bool {
+  start = Clock.monotonic()
+  stored = gridpress.compress(cells, shape, 0.01, missing)
+  time = Clock.monotonic() - start
+  Console.print("{stored.size} bytes written in {time}")
+  time < time_limit
+}
+
 fn main() -> u8 {
   cells = List.filled_by(shape.count(), i => (F32(i) * 0.01).sin())
   latest = gridpress.compress(cells, shape, 0.01)
-  if opens_promptly(latest) and opens_promptly(version_1) { 0 } else { 1 }
+  if not (opens_promptly(latest) and opens_promptly(version_1)) { return 1 }
+  missing = gridpress.describe(with_many_markers(latest)).missing.map(marker => F32(marker))
+  if compresses_promptly(cells, missing) { 0 } else { 1 }
 }
