@@ -1,7 +1,8 @@
 // Checks that a million markers don't stall either call. Each takes about a second or less, where
 // comparing every cell with each marker would take minutes.
 
-import gridpress { Shape }
+import gridpress { Cell, Shape }
+import random
 import ../codec/container { EncodedLevel, Header }
 
 const shape = Shape { x: 128, y: 128, z: 128 }
@@ -26,12 +27,30 @@ fn opens_promptly(stored: [u8]) -> Bool {
   time < time_limit and cells == gridpress.decompress<u32>(stored).cells
 }
 
+// Between them, these take each of the encoder's ways through a run.
+type Field = waves | any_bits | islands | among_markers
+
+fn make_cells<C: Cell>(field: Field, missing: [C]) -> List<C> {
+  var rng = random.new(1)
+  List.filled_by(shape.count(), i => {
+    wave = (F64(i) * 0.01).sin()
+    match field {
+      :any_bits => C.from_pattern(rng.next() >> (64 - C.Number.float_bits()))
+      :islands if wave > 0.5 => missing[i / 5000]
+      :among_markers => C.from_number(C.Number(1.5e6 + F64(rng.below(4000)) / 4.0))
+      else => C.from_number(C.Number(wave))
+    }
+  })
+}
+
 // A program that compresses a file again would pass on the markers that the file lists.
-fn compresses_promptly(cells: [F32], missing: [F32]) -> Bool {
+fn compresses_promptly<C: Cell>(field: Field, max_error: F64, markers: [F64]) -> Bool {
+  missing = markers.map(marker => C.from_number(C.Number(marker)))
+  cells = make_cells(field, missing)
   start = Clock.monotonic()
-  stored = gridpress.compress(cells, shape, 0.01, missing)
+  _ = gridpress.compress(cells, shape, max_error, missing)
   time = Clock.monotonic() - start
-  Console.print("{stored.size} bytes written in {time}")
+  Console.print("{field} of {C.Number.float_bits()} bits, within {max_error}, written in {time}")
   time < time_limit
 }
 
@@ -39,6 +58,14 @@ fn main() -> u8 {
   cells = List.filled_by(shape.count(), i => (F32(i) * 0.01).sin())
   latest = gridpress.compress(cells, shape, 0.01)
   if not (opens_promptly(latest) and opens_promptly(version_1)) { return 1 }
-  missing = gridpress.describe(with_many_markers(latest)).missing.map(marker => F32(marker))
-  if compresses_promptly(cells, missing) { 0 } else { 1 }
+
+  markers = gridpress.describe(with_many_markers(latest)).missing
+  for field in Field.all {
+    for max_error in [0.0, 0.5] {
+      if not compresses_promptly<F32>(field, max_error, markers) { return 1 }
+      if not compresses_promptly<u64>(field, max_error, markers) { return 1 }
+    }
+  }
+
+  0
 }
