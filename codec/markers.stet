@@ -1,16 +1,26 @@
-// The missing-value markers, in the form that predictions look them up in.
+// The missing-value markers, in the form that cells are looked up in.
 //
 // A file can list any number of markers, so a long list is searched by halves. If each were
-// compared with every cell, a small forged file could keep the decoder busy for hours.
+// compared with every cell, a small forged file could keep a program busy for hours.
 
 import ./cell { Cell }
 
 // Up to this many, it's quicker to compare a whole row with each.
 pub const max_few = 64
 
-pub type Markers<C: Cell> { numbers: List<C.Number> }  // They're in order, and none is a NaN.
+pub type Markers<C: Cell> { numbers: List<C.Number> }
+  // They're in order, and so none is a NaN.
+  claim every j in 0..@numbers.size {
+    every i in 0..=j { @numbers[i] <= @numbers[j] }
+  }
+
+pub spec fn Markers.has_all(self, listed: [C]) -> Bool {
+  every marker in listed { marker.number().is_nan() or @numbers.has(marker.number()) }
+}
 
 pub fn Markers.new(listed: [C]) -> Markers<C> {
+  claim result.has_all(listed)
+
   var numbers = listed.map(marker => marker.number())
   numbers.retain(number => not number.is_nan())
   numbers.sort()
@@ -49,7 +59,9 @@ fn Markers.hidden_by_search<C: Cell, n, count>(
   rows
 }
 
-fn Markers.has(self, number: C.Number) -> Bool {
+pub fn Markers.has(self, number: C.Number) -> Bool {
+  claim result == @numbers.has(number)
+
   at = @numbers.partition_point(marker => marker < number)
   at < @numbers.size and @numbers[at] == number
 }

@@ -6,7 +6,7 @@
 import masks
 import cpu/simd512
 import ./cell { Cell }
-import ./markers { Markers }
+import ./markers { Markers, max_few }
 
 // What's stored for a cell. The codes from `first_steps` up stand for 0, -1, 1, -2, 2… steps.
 pub const whole: u32 = 0   // The cell's bit pattern is stored apart from the codes.
@@ -22,8 +22,9 @@ pub type Quantizer<C: Cell> {
   pub readonly step: C.Number,
   steps_per_unit: C.Number,  // For a tiny step, this is infinite.
   pub readonly markers: List<C>,
-  pub readonly lookup: Markers<C>,  // The same markers, for predictions.
+  pub readonly lookup: Markers<C>,  // The same markers, in order.
 }
+  claim @lookup.has_all(@markers)
 
 // The step is chosen to suit `cells`, if they're given.
 pub fn Quantizer.new(max_error: F64, markers: [C], cells: [C] = []) -> Quantizer<C> {
@@ -34,8 +35,9 @@ pub fn Quantizer.new(max_error: F64, markers: [C], cells: [C] = []) -> Quantizer
 
   var limit = C.Number(max_error)
   while not (F64(limit) <= max_error) { limit = limit.nextafter(0.0) }
-  step = step_for(limit, some_magnitudes(cells, markers))
-  Quantizer { limit, step, steps_per_unit: 1.0 / step, markers, lookup: Markers<C>.new(markers) }
+  lookup = Markers<C>.new(markers)
+  step = step_for(limit, some_magnitudes(cells, lookup))
+  Quantizer { limit, step, steps_per_unit: 1.0 / step, markers, lookup }
 }
 
 fn step_for<N: Float + Ordered + Plain>(limit: N, take magnitudes: List<N>) -> N {
@@ -61,17 +63,14 @@ fn choose_step<N: Float + Ordered>(limit: N, narrow_gap: N, wide_gap: N) -> N {
 }
 
 // The magnitudes of a few of the ordinary cells that aren't 0.
-fn some_magnitudes<C: Cell>(cells: [C], markers: [C]) -> List<C.Number> {
+fn some_magnitudes<C: Cell>(cells: [C], markers: Markers<C>) -> List<C.Number> {
   // Multiples of the golden ratio don't line up with the grid's rows, as every n-th cell could.
   // The cells are all fetched first, so that their cache misses overlap.
   var magnitudes = List.filled_by(min(cells.size, 1000), n => {
     cells[Int((i128(cells.size) * (u32(n) *% 0x9e37_79b9)) >> 32)].number()
   })
 
-  magnitudes.retain(number => {
-    number.is_finite() and number != 0.0 and not markers.any(marker => marker.number() == number)
-  })
-
+  magnitudes.retain(number => number.is_finite() and number != 0.0 and not markers.has(number))
   for edit magnitude in magnitudes { magnitude = magnitude.abs() }
   magnitudes
 }
@@ -128,6 +127,20 @@ pub simd fn Quantizer.quantize_run(
   }
 
   // Being near isn't enough for a marker, or for a real value that would turn into one.
+  if @markers.size > max_few {
+    for k in 0..wanted.size {
+      invariant every i in 0..wanted.size { is_faithful(wanted[i], rebuilt[i], limit, []) }
+      invariant every i in 0..k { is_faithful(wanted[i], rebuilt[i], limit, @markers) }
+
+      if rebuilt[k].is_same(wanted[k]) { continue }
+      if @lookup.has(wanted[k].number()) or @lookup.has(rebuilt[k].number()) {
+        (codes[k], rebuilt[k], has_whole) = (whole, wanted[k], true)
+      }
+    }
+
+    return has_whole
+  }
+
   for m, marker in @markers {
     invariant every i in 0..wanted.size { is_faithful(wanted[i], rebuilt[i], limit, @markers[..m]) }
 
@@ -149,8 +162,8 @@ pub simd fn Quantizer.quantize_run(
 }
 
 // A quicker `quantize_run`, for cells that all come out near what's wanted and aren't markers.
-// Returns false if they don't, or if it can't count a miss in tiny steps, and then what it wrote
-// means nothing.
+// Returns false if they don't, and then what it wrote means nothing. It also gives up on a long
+// list of markers, or on a miss that's counted in tiny steps.
 //
 // This loop takes the longest of any, so it also starts loading `upcoming` into the cache.
 pub simd fn Quantizer.attempt_run(
@@ -172,6 +185,7 @@ pub simd fn Quantizer.attempt_run(
   }
 
   simd512.enable()
+  if @markers.size > max_few { return false }
   (limit, step, steps_per_unit) = (@limit, @step, @steps_per_unit)
 
   // A miss that was clamped has one of the largest codes, and a cell that isn't near counts as one.

@@ -49,6 +49,16 @@ test "a marker is kept exactly, and nothing else becomes one" {
   expect quantize(-9998.9, -9999.0, 1.0, [-9999.0, 7.0]) == (whole, -9998.9)
 }
 
+test "a long list of markers gives the codes that a short one does" {
+  values = [-9999.0, -9998.9, 0.0, -0.0, 0.1, 7.0, F64.infinity(), F64.nan()]
+  short: List<F64> = [0.0, F64.nan(), -9999.0]
+  long = short + List.filled_by(max_few, n => 1e6 - F64(n))
+  (wanted, predicted) = (each(values), each(values))
+  (code, rebuilt) = quantize(wanted, predicted, 1.0, long)
+  (expected_code, expected) = quantize(wanted, predicted, 1.0, short)
+  expect code == expected_code and rebuilt.is_same(expected)
+}
+
 test "any 32-bit cell is rebuilt within the limit" (wanted: u32, predicted: u32, error: u32) {
   max_error = F64(F32.from_bits(error % 0x7f80_0000))
   (_, rebuilt) = quantize(wanted, predicted, max_error)
@@ -70,8 +80,9 @@ test "a step only feels the gaps when they're near the limit" {
 
 test "the gaps are those of the ordinary cells" {
   cells = List.filled_by(5000, i => [F32(3.0), 300.0, 0.0, F32.nan(), 1e20][i % 5])
-  expect float_gaps(some_magnitudes(cells, [1e20])) == (2.0 * F32.epsilon(), 256.0 * F32.epsilon())
-  expect float_gaps(some_magnitudes([F64.infinity(), 0.0], [])) == (0.0, 0.0)
+  expect float_gaps(some_magnitudes(cells, Markers<F32>.new([1e20])))
+    == (2.0 * F32.epsilon(), 256.0 * F32.epsilon())
+  expect float_gaps(some_magnitudes([F64.infinity(), 0.0], Markers<F64>.new([]))) == (0.0, 0.0)
 }
 
 test "skipping the sort doesn't change the step" (powers: List<i8>, limit_power: i8) {
