@@ -93,6 +93,9 @@ fn encode_levels<C: Cell>(
   // The levels are checked against the limit and the markers that `compress` was given.
   proved require quantizer.is_for(max_error, missing)
 
+  // There's no other way to make a quantizer, so nothing below here can swap in a looser one.
+  claim Quantizer.new never called
+
   var coarse = refine.with_margins(corners), levels = List<container.EncodedLevel>()
   for depth, view in reverse views {
     // Nothing is predicted from the finest level, so that isn't kept.

@@ -102,13 +102,14 @@ fn encode_with<C: Cell>(
   quantizer: Quantizer<C>,
   is_kept: Bool,
 ) -> Encoded<C> {
+  // The predictor that's reported is read from the level that was encoded.
   claim result.predictor == predictor
 
   size = if is_kept { view.shape.count() } else { 0 }
   var rebuilt = List.filled(size + 2 * margin, cell.zero<C>())
   current = Level { shape: view.shape, coarse, predictor, markers: quantizer.lookup }
   slabs = level.encode(current, cells, view, quantizer, edit rebuilt[margin..margin + size])
-  Encoded { predictor, slabs, rebuilt }
+  Encoded { predictor: current.predictor, slabs, rebuilt }
 }
 
 pub fn costs<C: Cell>(cells: [C], view: View, coarse: [C], quantizer: Quantizer<C>) -> Costs {

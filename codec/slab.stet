@@ -137,6 +137,9 @@ pub type Reader { streams: [stream.Reader; 3], holes: List<u8>, holes_at: Size =
 pub fn Reader.new(stored: [u8], cell_count: Size) -> Reader fails Damaged {
   claim never panics except ["deep recursion"]
 
+  // It starts as `next_run` requires, even for the narrowest cells.
+  claim if succeeds { result.coder.suits<u32>() }
+
   var input = cursor.new(stored)
   (x, y, z, hole_count) = (
     input.length_prefixed(),
