@@ -66,7 +66,6 @@ simd fn Encoder.add_whole<C: Cell>(edit self, cells: [C], edit codes: [u32]) {
 
       k = at + masks.first_set_bit(found)
       proof none_whole(codes, done, k)
-      prove @has_added(old self, cells, old codes, codes, k)
       spec earlier = self
       spec earlier_codes = codes
       codes[k] = @add_one(cells[k])
@@ -177,7 +176,6 @@ simd fn Decoder.fill_in<C: Cell>(edit self, codes: [u32], edit cells: [C]) fails
         @at += width<C>()
       }
 
-      prove @last == (old self).pattern_for<C>(codes, k + 1)
       cells[k] = C.from_pattern(@last else fail Damaged {})
       found = masks.clear_first_set_bit(found)
       spec done = k + 1

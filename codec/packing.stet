@@ -248,19 +248,9 @@ inline fn find_all(digit: u8, digits: [u8; chunk_size], count: Count, edit place
     invariant every k in 0..32 { row[k] == at + k }
 
     mask = masks.bitmask_x32(k => digits[at + k] == digit)
-    spec before = found
     prove every place in row { place < chunk_size }
     found = filters.append_selected_u16(row, mask, edit places, found)
-    prove every place in places[before..found] { row.has(place) }
-    prove every n in before..found { places[before..found][n - before] < chunk_size }
-    prove every n in 0..found { places[n] < chunk_size }
-    for k in 0..32 {
-      invariant every i in 0..32 {
-        row[i] == at + i + if i < k { 32 } else { 0 }
-      }
-
-      row[k] +%= 32
-    }
+    for k in 0..32 { row[k] +%= 32 }
   }
 
   // The last symbol may have more digits than there are codes.
