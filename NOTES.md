@@ -7,6 +7,10 @@ SPEC.md is silent on these. Each says what the package does for now.
 - **Is the allowed error absolute or relative?** It's absolute, in the grid's own units.
 - **Which floats?** Both 32-bit and 64-bit ones. Stet's floats have only one NaN, so a caller whose
   NaNs have payloads passes the cells as bit patterns.
+- **Should `decompress` have a limit by default?** It has none, so a valid grid of any size opens.
+  But 436 bytes can stand for 4 GB of NaNs, so without `max_bytes`, a small file that was forged with
+  a good checksum can use up a program's memory. A default, or making `max_bytes` required, would
+  stop that, and would break callers who open larger grids or leave it out.
 
 ## Rules that must always hold
 1. Every finite cell comes back within the error that I asked for, measured exactly on the float
@@ -30,6 +34,7 @@ SPEC.md is silent on these. Each says what the package does for now.
   come back as other values within the limit.
 - Beside an edge or a hole, both predictors use the neighbors that there are: a parabola in place of
   a cubic, and with just one side to go by, the line through that side.
+- A miss of more than 2^30 steps is stored whole. So with a limit of 0, 64-bit cells hardly shrink.
 - Markers are matched by value, so listing 0 makes -0 one too. Each still keeps its own bits.
 - With a limit above 0, a zero's sign may change, as any other ordinary cell may.
 - A grid may have a side of 0 or 1. An empty one keeps its shape.

@@ -24,7 +24,7 @@ fn main() {
 | `decompress<C>(stored, max_bytes)` | Returns the shape and the cells. It fails if the bytes are damaged, the cells aren't as wide as C, or they'd take more than `max_bytes`, which is optional. |
 | `describe(stored)` | Returns the shape, the cells' width, the limit, the markers and each level's predictor, without rebuilding any cells. |
 
-- **Cells** are `F32` or `F64`. Stet's floats have only one NaN, so if yours have signs or payloads that matter, pass the floats' bit patterns as `u32` or `u64` cells, and read them back as those.
+- **Cells** are `F32` or `F64`. Stet's floats have only one NaN, so if yours have signs or payloads that matter, pass the floats' bit patterns as `u32` or `u64` cells, and read them back as those. They're always taken as floats' bits, so don't pass whole numbers that way.
 - **Missing values** are every NaN, and each number that you list in `missing`. They and the infinities come back bit for bit, they aren't interpolated, and no real value comes back as one. A marker that you don't list is an ordinary cell, and only comes back within the limit.
 - **For files that you don't trust,** set `max_bytes`, since a small file can stand for a huge grid. That limits the time too, along with the file's own size: a million forged markers make a grid of 128 × 128 × 128 take about a third of a second to open, or to compress again.
 
@@ -41,7 +41,7 @@ These are from bench/main.stet, on made-up 512 × 512 × 512 grids of F32s, with
 | An ocean's temperatures, with land marked as missing | 0.01 | 76 | 3.6 GB/s | 4.1 GB/s |
 | Noise | 0.0001 | 2.5 | 2.9 GB/s | 5.0 GB/s |
 
-One core is about a third as fast, and AVX2 without AVX-512 is about three quarters as fast. Blocks of 64 × 64 × 64, with a call for each, go in at about 1.7 GB/s and come out at 3.8 GB/s. Rows of only a few cells along x are about ten times slower than the table, and so is compressing a grid that's one long row. Each marker that you list adds a few comparisons for every cell. A list of more than 64 is searched by halves instead. bench/load.stet times a whole simulation's output.
+One core is about a third as fast, and AVX2 without AVX-512 is about three quarters as fast. Blocks of 64 × 64 × 64, with a call for each, go in at about 1.7 GB/s and come out at 3.8 GB/s. Rows of only a few cells along x are about ten times slower than the table, or up to fifty times if you list a marker. Compressing a grid that's one long row is about ten times slower too. Each marker that you list adds a few comparisons for every cell. A list of more than 64 is searched by halves instead. bench/load.stet times a whole simulation's output.
 
 Neither call copies the grid. Beyond its input and its result, compressing turbulence at 1024 × 1024 × 1024 needed a seventh of a grid, and decompressing it a fiftieth. The most that was measured is 1.3 grids, to compress a few very long rows of noise with no error allowed.
 
@@ -50,12 +50,12 @@ These hold for all four types of cell (proved.stet). No proof covers the whole r
 
 **The limit and the markers**
 - `compress` accepts just those calls whose shape matches the cells and whose limit is finite and not negative. It encodes the levels with your markers, and with a limit that's no larger than yours.
-- Cells are encoded a run at a time. For every cell of a run, whatever the prediction and the step, the value that the encoder keeps is the cell bit for bit, or else both are finite, neither is a marker, and their difference as a float is under that limit. That includes the rows that it skips inside a hole.
+- Cells are encoded a run at a time. For every cell of a run, whatever the prediction and the step, the value that the encoder keeps is the cell bit for bit, or else both are finite, neither is a marker, and their difference as a float is under that limit. That includes the rows that it skips inside a hole, and a list of markers that's long enough to be searched.
 - For the cells that aren't skipped, if the decoder is given the same predictions, step, codes and stored bit patterns, it accepts them and gives just the values that were kept. That includes the cells that are stored whole or repeated.
-- Splitting a code into a token and raw bits loses nothing.
+- The rule that splits a code into a token and raw bits loses nothing. The loops that apply it are only tested.
 
 **The predictor**
-- Each level, large or small, is encoded with the predictor whose cost came out lower, and with linear on a tie. Working out those costs is only tested.
+- Each level, large or small, is handed to the encoder with the predictor whose cost came out lower, and with linear on a tie. Working out those costs, and what each predictor computes, are only tested.
 
 **Damaged and forged files**
 - The parser that `decompress` and `describe` start with can't panic on any bytes, and refuses them unless their checksum matches. That the checksum is a CRC-32C is only tested.
@@ -69,7 +69,8 @@ The other indexes and sums would panic if they were wrong. They're in the encode
 ## What's only tested
 - **The rest of the round trip:** that each of your cells goes into a run or the lattice, and comes back in its place; that a rounded difference under the limit means an exact one within it; that the decoder makes the same predictions and skips the same rows; and that the header and the codes survive being packed, Huffman coded and stored. Tests measure every cell by exact arithmetic, on hostile grids of both widths and up to a million cells, at limits from 0 to beyond any float. They also compare the cells with a plain version of the method, and bit for bit with the first release's, given the same predictors.
 - **That the quick check** accepts ordinary cells, and gives them the codes that the full one would.
-- **That a sample's cost** is what it takes to store, and that the file names the predictor that was chosen. For a large level, the boxes are copied out of the caller's grid and costed again.
+- **That a grid shrinks,** and as well in any units that its floats can hold. The claims would let every cell be stored whole.
+- **That a sample's cost** is what it takes to store, and that the file names the predictor that was chosen. For a small level, the cost is compared with the file. For a large one, the boxes are copied out of the caller's grid and costed again.
 - **That damaged files are refused,** and that forged ones with a good checksum don't crash the decoder as a whole. test/forged_files.stet tries 40,000 forgeries, of both versions and both widths. Another claims a huge shape.
 - **That a million markers don't stall either call.**
 - **That old files give the same cells.** Each version has ten saved files, which its own release wrote. They have both widths, long lines, thin shapes and up to 38 million cells.
