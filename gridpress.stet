@@ -13,6 +13,7 @@ import system
 import ./codec/cell
 import ./codec/container { Header }
 import ./codec/grid
+import ./codec/limit as limits
 import ./codec/predict
 import ./codec/quantize { Quantizer }
 import ./codec/refine
@@ -24,6 +25,7 @@ pub trait Cell = cell.Cell
 
 pub type Shape = shapes.Shape
 pub type FloatBits = container.FloatBits
+pub type Limit = limits.Limit
 pub type Predictor = predict.Predictor
 pub type Unreadable = container.Unreadable
 
@@ -46,7 +48,8 @@ pub data Grid<C: Cell> { shape: Shape, cells: List<C> }
 pub data Description {
   shape: Shape,
   float_bits: FloatBits,
-  max_error: F64,
+  limit: Limit,
+  max_error: F64,  // An absolute limit's. With a relative one it's infinite, which no limit can be.
   missing: List<F64>,
   predictors: List<Predictor>,  // One for each level, from coarse to fine.
 }
@@ -60,16 +63,18 @@ pub fn compress<C: Cell>(cells: [C], shape: Shape, max_error: F64, missing: [C] 
     == (cells.size == shape.x * shape.y * shape.z and max_error.is_finite() and max_error >= 0.0)
 
   if shape.checked_count() != cells.size { fail :wrong_cell_count }
-  if not container.is_distance(max_error) { fail :invalid_max_error }
+  if not limits.is_distance(max_error) { fail :invalid_max_error }
 
   quantizer = Quantizer<C>.new(max_error, missing, cells)
   var views = View.of(shape.packed()).halvings()
   lattice = views.pop() else panic("the halvings end with the lattice")
   corners = lattice.gather(cells)
+  limit = Limit.absolute(max_error)
   header = Header {
+    version: container.version_for(limit),
     float_bits: C.Number.float_bits(),
     shape,
-    max_error,
+    limit,
     step: F64(quantizer.step),
     markers: missing.map(marker => marker.pattern()),
     lattice: corners.map(each_cell => each_cell.pattern()),
@@ -133,7 +138,8 @@ pub fn describe(stored: [u8]) -> Description fails Unreadable {
   Description {
     shape: header.shape,
     float_bits: header.float_bits,
-    max_error: header.max_error,
+    limit: header.limit,
+    max_error: if header.limit is :absolute(max_error) { max_error } else { F64.infinity() },
     missing: header.markers.map(pattern => {
       if header.float_bits == 64 { F64.from_bits(pattern) } else { F32.from_bits(u32(pattern)) }
     }),

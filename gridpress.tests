@@ -23,7 +23,7 @@ test "a grid describes itself" {
   shape = Shape { x: 1, y: 30, z: 20 }
   found = describe(compress(waves(shape), shape, 1e-5, missing: [-9999.0]))
   expect found.shape == shape and found.float_bits == 32 and found.max_error == 1e-5
-  expect found.missing == [-9999.0]
+  expect found.limit == :absolute(1e-5) and found.missing == [-9999.0]
   expect found.predictors.size == 4 and found.predictors.last() == :cubic
 
   level_grid = describe(compress([7.0; 125], cube(5), 0.1, missing: [1e300]))

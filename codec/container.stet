@@ -14,18 +14,22 @@
 //   4 bytes    the CRC-32C of all that comes before
 //
 // Version 1 only differs in how a level is cut into slabs, and in what those hold (v1/slab.stet).
+//
+// Version 3 is for a relative limit, so that earlier releases refuse it. In place of the allowed
+// error it has three 64-bit floats: the fraction, the floor, and the growth of a step.
 
 import cursor
 import leb128
 import parallel
 import ./checksum
 import ./level
+import ./limit as limits { Limit, is_distance }
 import ./predict { Predictor }
 import ./shape { Shape }
 import ./v1/level as v1
 
 const magic = "GRDP"
-const latest = 2
+const latest = 3
 const checksum_size = 4
 
 // Fewer bytes than this are copied on one thread, and so stay in its cache for the checksum.
@@ -56,10 +60,11 @@ Unreadable is Shown {
 
 // The markers and the lattice are bit patterns.
 pub data Header {
-  version: Version = latest,
+  version: Version,
   float_bits: FloatBits,
   shape: Shape,
-  max_error: F64,
+  limit: Limit,
+  growth: F64 = 0.0,  // Only a relative limit has one.
   step: F64,
   markers: List<u64>,
   lattice: List<u64>,
@@ -76,8 +81,11 @@ pub spec fn Header.is_filled_by(self, levels: [StoredLevel]) -> Bool {
     == if levels.last() is some(finest) { finest.shape.volume() } else { @lattice.size }
 }
 
-// Whether a number can be an allowed error or a step.
-pub fn is_distance(number: F64) -> Bool { number.is_finite() and number >= 0.0 }
+// The version that's written for a limit.
+pub table version_for(limit: Limit) -> Version {
+  :absolute(_)    => 2
+  :relative(_, _) => 3
+}
 
 fn header_bytes(header: Header) -> List<u8> {
   var output = copy magic.bytes
@@ -86,7 +94,13 @@ fn header_bytes(header: Header) -> List<u8> {
     leb128.put(edit output, u64(side))
   }
 
-  output.put_le64(header.max_error.bits())
+  match header.limit {
+    :absolute(max_error) => output.put_le64(max_error.bits())
+    :relative(fraction, floor) => {
+      for number in [fraction, floor, header.growth] { output.put_le64(number.bits()) }
+    }
+  }
+
   output.put_le64(header.step.bits())
   leb128.put(edit output, u64(header.markers.size))
   for pattern in header.markers + header.lattice {
@@ -173,10 +187,15 @@ fn parse_body(version: Version, body: [u8]) -> Contents {
   var input = cursor.new(body)
   float_bits = FloatBits.of(input.u8()) else fail Unreadable.damaged
   shape = Shape { x: input.varint_size(), y: input.varint_size(), z: input.varint_size() }
-  (max_error, step) = (F64.from_bits(input.le64()), F64.from_bits(input.le64()))
-  if shape.checked_count() is none or not is_distance(max_error) or not is_distance(step) {
-    fail Unreadable.damaged
+  (limit, growth) = if version == 3 {
+    (Limit.relative(read_float(edit input), read_float(edit input)), read_float(edit input))
+  } else {
+    (Limit.absolute(read_float(edit input)), 0.0)
   }
+
+  step = read_float(edit input)
+  if shape.checked_count() is none or not limit.is_valid() { fail Unreadable.damaged }
+  if not is_distance(growth) or not is_distance(step) { fail Unreadable.damaged }
 
   marker_count = input.varint_size()
   markers = read_patterns(edit input, marker_count, float_bits)
@@ -201,10 +220,12 @@ fn parse_body(version: Version, body: [u8]) -> Contents {
 
   if not input.is_at_end() { fail Unreadable.damaged }
   Contents {
-    header: Header { version, float_bits, shape, max_error, step, markers, lattice },
+    header: Header { version, float_bits, shape, limit, growth, step, markers, lattice },
     levels,
   }
 }
+
+fn read_float(edit input: cursor.Cursor) -> F64 { F64.from_bits(input.le64()) }
 
 fn read_patterns(edit input: cursor.Cursor, count: Size, float_bits: FloatBits) -> List<u64> {
   claim if succeeds { result.size == count }

@@ -1,13 +1,16 @@
 import crc
 
 const header = Header {
+  version: 2,
   float_bits: 32,
   shape: Shape { x: 1, y: 3, z: 3 },
-  max_error: 0.5,
+  limit: :absolute(0.5),
   step: 1.0,
   markers: [0xc61c_3c00],
   lattice: [1, 2, 3, 4],
 }
+
+const relative = Header { ..header, version: 3, limit: :relative(0.01, 1e300), growth: 0.02 }
 
 fn stored(first: Header = header) -> List<u8> {
   assemble(first, [EncodedLevel { predictor: :cubic, slabs: [[7, 8]] }])
@@ -28,6 +31,11 @@ test "the parts are found as they were written" {
   expect only.slabs.size == 1 and only.slabs[0] == [7, 8]
 }
 
+test "a relative limit is stored with its own numbers" {
+  expect parse(stored(relative)).header == relative
+  expect version_for(relative.limit) == 3 and version_for(header.limit) == 2
+}
+
 test "large slabs are laid out as small ones are" {
   slab = List.filled_by(min_shared, i => u8.wrap(i / 3))
   bytes = assemble(header, [EncodedLevel { predictor: :cubic, slabs: [slab] }])
@@ -46,11 +54,11 @@ test "other files and other versions are told apart from damage" {
   expect parse("") fails :not_a_grid
   expect parse("CDF\u{1} and so on") fails :not_a_grid
   expect parse("GRDP\u{0} and so on") fails :unknown_version(0)
-  expect parse("GRDP\u{3} and so on") fails :unknown_version(3)
+  expect parse("GRDP\u{4} and so on") fails :unknown_version(4)
 }
 
 test "a flipped bit, a lost end or an extra byte is noticed" {
-  bytes = stored()
+  bytes = stored(each(header, relative))
   for at in 5..bytes.size {
     expect parse(bytes[..at - 1]) fails :damaged
     for bit in 0..8 {
@@ -79,9 +87,21 @@ test "a good checksum doesn't excuse an impossible layout" {
 test "a good checksum doesn't excuse an impossible header" {
   bad = each(
     Header { ..header, step: F64.nan() },
-    Header { ..header, max_error: -1.0 },
+    Header { ..header, limit: :absolute(-1.0) },
     Header { ..header, shape: Shape { x: 1 << 40, y: 1 << 40, z: 1 } },
     Header { ..header, shape: Shape { x: 1 << 18, y: 1 << 18, z: 1 << 18 } },
+  )
+
+  expect parse(stored(bad)) fails :damaged
+}
+
+test "a good checksum doesn't excuse an impossible relative limit" {
+  number = each(-0.01, F64.infinity(), F64.nan())
+  bad = each(
+    Header { ..relative, limit: :relative(1.0, 0.0) },
+    Header { ..relative, limit: :relative(number, 0.0) },
+    Header { ..relative, limit: :relative(0.5, number) },
+    Header { ..relative, growth: number },
   )
 
   expect parse(stored(bad)) fails :damaged

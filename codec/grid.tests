@@ -21,7 +21,7 @@ test "a huge shape with nothing behind it is refused before its memory is asked 
     version: each(1, 2),
     float_bits: 32,
     shape,
-    max_error: 1.0,
+    limit: :absolute(1.0),
     step: 1.0,
     markers: [],
     lattice: List.filled(lattice.count(), u64(0)),

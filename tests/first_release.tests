@@ -22,7 +22,7 @@ pub fn compress<C: Cell>(
     version: 1,
     float_bits: C.Number.float_bits(),
     shape,
-    max_error,
+    limit: :absolute(max_error),
     step: F64(quantizer.step),
     markers: missing.map(marker => marker.pattern()),
     lattice: coarse.map(each_cell => each_cell.pattern()),
