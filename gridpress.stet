@@ -82,7 +82,7 @@ pub fn compress<C: Cell>(cells: [C], shape: Shape, max_error: F64, missing: [C] 
 
   container.assemble(
     header,
-    encode_levels(cells, views, corners, quantizer, proof_only(max_error), proof_only(missing)),
+    encode_levels(cells, views, corners, quantizer, proof_only(limit), proof_only(missing)),
   )
 }
 
@@ -92,11 +92,11 @@ fn encode_levels<C: Cell>(
   views: [View],
   corners: [C],
   quantizer: Quantizer<C>,
-  max_error: ProofOnly<F64>,
+  limit: ProofOnly<Limit>,
   missing: ProofOnly<List<C>>,
 ) -> List<container.EncodedLevel> {
   // The levels are checked against the limit and the markers that `compress` was given.
-  proved require quantizer.is_for(max_error, missing)
+  proved require quantizer.is_for(limit, missing)
 
   // There's no other way to make a quantizer, so nothing below here can swap in a looser one.
   claim Quantizer.new never called

@@ -64,3 +64,8 @@ pub fn is_64_bit<C: Cell>() -> Bool { C.Number.float_bits() == 64 }
 pub fn zero<C: Cell>() -> C { C.from_pattern(0) }
 
 pub fn nan<C: Cell>() -> C { C.from_number(C.Number.nan()) }
+
+// Whether a number is negative, or -0. No NaN is.
+pub inline fn has_minus<N: Float + Ordered>(number: N) -> Bool {
+  if N.float_bits() == 64 { F64(number).bits() >> 63 == 1 } else { F32(number).bits() >> 31 == 1 }
+}

@@ -6,7 +6,7 @@ part proofs/coder
 import masks
 import ./cell { Cell }
 import ./packing { lanes }
-import ./quantize { Quantizer, first_steps, repeat, whole }
+import ./quantize { Quantizer, Steps, first_steps, repeat, whole }
 import ./stream { Damaged }
 
 pub type Encoder {
@@ -35,7 +35,7 @@ pub inline fn Encoder.encode<C: Cell>(
     if codes[k] < first_steps {
       @pattern_for<C>(old self, codes, k + 1) == rebuilt[k].pattern()
     } else {
-      quantize.is_stepped(predicted[k], codes[k], rebuilt[k], quantizer.step)
+      quantize.is_stepped(predicted[k], codes[k], rebuilt[k], quantizer.steps())
     }
   }
 
@@ -120,7 +120,7 @@ pub inline fn Decoder.decode<C: Cell>(
   edit self,
   predicted: [C],
   codes: [u32],
-  step: C.Number,
+  steps: Steps<C.Number>,
   edit rebuilt: [C],
   upcoming: [C],
 ) fails Damaged {
@@ -134,7 +134,7 @@ pub inline fn Decoder.decode<C: Cell>(
       if codes[k] < first_steps {
         (old self).pattern_for<C>(codes, k + 1) is some(pattern) and is_cell_of(rebuilt[k], pattern)
       } else {
-        quantize.is_stepped(predicted[k], codes[k], rebuilt[k], step)
+        quantize.is_stepped(predicted[k], codes[k], rebuilt[k], steps)
       }
     }
   }
@@ -144,7 +144,7 @@ pub inline fn Decoder.decode<C: Cell>(
       and @last == (old self).pattern_for<C>(codes, codes.size)
   }
 
-  if quantize.rebuild_run(step, predicted, codes, edit rebuilt, upcoming) {
+  if quantize.rebuild(steps, predicted, codes, edit rebuilt, upcoming) {
     @fill_in(codes, edit rebuilt)
   }
 }
@@ -232,5 +232,5 @@ pub fn stretch_comes_back<C: Cell>(
     same_patterns<C>(old encoder, encoder, decoder, codes)
   }
 
-  decoder.decode(predicted, codes, quantizer.step, edit decoded, [])
+  decoder.decode(predicted, codes, quantizer.steps(), edit decoded, [])
 }

@@ -3,8 +3,10 @@
 import parallel
 import ./cell { Cell }
 import ./container { Header, StoredLevel }
+import ./ladder { Ladder }
 import ./level
 import ./markers { Markers }
+import ./quantize { Steps }
 import ./refine { Level, margin }
 import ./v1/level as v1
 import ./v1/refine as v1_refine
@@ -24,14 +26,18 @@ pub fn rebuild<C: Cell>(
 ) -> List<C> {
   claim if succeeds and header.is_filled_by(levels) { result.size == header.shape.volume() }
 
+  step = C.Number(header.step)
   decoder = Decoder<C> {
-    step: C.Number(header.step),
+    steps: match header.limit {
+      :absolute(_) => :even(step)
+      :relative(_, _) => :growing(Ladder.new(step, C.Number(header.growth)))
+    },
     markers: Markers<C>.new(header.markers.map(pattern => C.from_pattern(pattern))),
     lattice: header.lattice.map(pattern => C.from_pattern(pattern)),
   }
 
   finest = levels.last() else return decoder.lattice
-  if header.version == 1 { return decoder.rebuild_v1(levels) }
+  if header.version == 1 { return decoder.rebuild_v1(levels, step) }
   (count, coarser) = (finest.shape.count(), levels[..levels.size - 1])
   if count >= in_place_from and finest.slabs.size >= 2 * wave_multiple {
     return decoder.rebuild_in_place(coarser, finest)
@@ -51,7 +57,7 @@ pub fn rebuild<C: Cell>(
   cells
 }
 
-type Decoder<C: Cell> { step: C.Number, markers: Markers<C>, lattice: List<C> }
+type Decoder<C: Cell> { steps: Steps<C.Number>, markers: Markers<C>, lattice: List<C> }
 
 // Returns the cells of the last of these levels, with margins.
 fn Decoder.with_margins(self, levels: [StoredLevel]) -> List<C> {
@@ -68,7 +74,7 @@ fn Decoder.with_margins(self, levels: [StoredLevel]) -> List<C> {
 
 fn Decoder.decode(self, stored: StoredLevel, coarse: [C], edit cells: [C]) {
   current = Level { shape: stored.shape, coarse, predictor: stored.predictor, markers: @markers }
-  level.decode(current, @step, stored.slabs, 0, edit cells)
+  level.decode(current, @steps, stored.slabs, 0, edit cells)
 }
 
 // The first wave of slabs is a multiple of this, so that no thread is left waiting at its end.
@@ -92,13 +98,13 @@ fn Decoder.rebuild_in_place(self, coarser: [StoredLevel], finest: StoredLevel) -
   middle = level.first_plane(shape, wave)
   cells.edit_split(tail, (edit front, edit coarse) => {
     current = Level { shape, coarse, predictor, markers: @markers }
-    level.decode(current, @step, slabs[..wave], 0, edit front[..middle * plane_size])
+    level.decode(current, @steps, slabs[..wave], 0, edit front[..middle * plane_size])
   })
 
   coarse_from = max(middle / 2 - 1, 0)
   coarse = copied(cells[tail + coarse_from * half.x * half.y..])
   current = Level { shape, coarse, coarse_from, predictor, markers: @markers }
-  level.decode(current, @step, slabs[wave..], wave, edit cells[middle * plane_size..])
+  level.decode(current, @steps, slabs[wave..], wave, edit cells[middle * plane_size..])
   cells
 }
 
@@ -108,16 +114,13 @@ fn copied<C: Cell>(cells: [C]) -> List<C> {
   target
 }
 
-fn Decoder.rebuild_v1(self, levels: [StoredLevel]) -> List<C> {
+fn Decoder.rebuild_v1(self, levels: [StoredLevel], step: C.Number) -> List<C> {
   claim if succeeds and levels.last() is some(finest) { result.size == finest.shape.volume() }
 
   var cells = copy @lattice
   for StoredLevel { shape, predictor, slabs } in levels {
-    cells = v1.decode(
-      v1_refine.Level { shape, coarse: cells, predictor, markers: @markers },
-      @step,
-      slabs,
-    )
+    cells =
+      v1.decode(v1_refine.Level { shape, coarse: cells, predictor, markers: @markers }, step, slabs)
   }
 
   cells

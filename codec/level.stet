@@ -5,7 +5,7 @@ import parallel
 import cpu/simd512
 import ./cell { Cell }
 import ./packing { lanes, max_run }
-import ./quantize { Quantizer }
+import ./quantize { Quantizer, Steps }
 import ./refine { Level, Run }
 import ./rows
 import ./shape { Shape, View }
@@ -133,8 +133,13 @@ inline fn gather_rows<C: Cell, stride>(
 }
 
 // Rebuilds the planes of some consecutive slabs, which start with slab `first`.
-pub fn decode<C: Cell>(level: Level<C>, step: C.Number, slabs: [[u8]], first: Size, edit cells: [C])
-    fails Damaged {
+pub fn decode<C: Cell>(
+  level: Level<C>,
+  steps: Steps<C.Number>,
+  slabs: [[u8]],
+  first: Size,
+  edit cells: [C],
+) fails Damaged {
   shape = level.shape
   bounds = List.filled_by(slabs.size + 1, n => {
     (first_plane(shape, first + n) - first_plane(shape, first)) * shape.x * shape.y
@@ -143,21 +148,21 @@ pub fn decode<C: Cell>(level: Level<C>, step: C.Number, slabs: [[u8]], first: Si
   parallel.parts(
     edit cells,
     bounds,
-    (n, edit planes) => decode_slab(level, first + n, step, slabs[n], edit planes),
+    (n, edit planes) => decode_slab(level, first + n, steps, slabs[n], edit planes),
   )
 }
 
 fn decode_slab<C: Cell>(
   level: Level<C>,
   index: Size,
-  step: C.Number,
+  steps: Steps<C.Number>,
   stored: [u8],
   edit planes: [C],
 ) fails Damaged {
   var reader = slab.Reader.new(stored, planes.size)
   (first, end) = (first_plane(level.shape, index), first_plane(level.shape, index + 1))
   level.refine(first, end, edit planes, (run, predictions, edit rebuilt) => {
-    reader.next_run(run.axis, predictions, step, edit rebuilt)
+    reader.next_run(run.axis, predictions, steps, edit rebuilt)
   })
 
   if not reader.is_at_end() { fail Damaged {} }

@@ -21,7 +21,7 @@ fn rough_cells(shape: Shape) -> List<F32> {
 
 fn decoded(level: Level<F32>, step: F32, slabs: [[u8]]) -> List<F32> {
   var cells = List.filled(level.shape.count(), F32(0))
-  decode(level, step, slabs, 0, edit cells)
+  decode(level, :even(step), slabs, 0, edit cells)
   cells
 }
 

@@ -3,9 +3,13 @@
 // The error limit rests on that check alone. The predictions and the size of a step only decide
 // how many cells pass it, and a cell that doesn't is stored whole.
 
+part relative
+
 import masks
 import cpu/simd512
-import ./cell { Cell }
+import ./cell { Cell, has_minus }
+import ./ladder { Ladder }
+import ./limit { Limit }
 import ./markers { Markers, max_few }
 
 // What's stored for a cell. The codes from `first_steps` up stand for 0, -1, 1, -2, 2… steps.
@@ -23,21 +27,39 @@ pub type Quantizer<C: Cell> {
   steps_per_unit: C.Number,  // For a tiny step, this is infinite.
   pub readonly markers: List<C>,
   pub readonly lookup: Markers<C>,  // The same markers, in order.
+  relative: Relative<C.Number>? = none,
 }
   claim @lookup.has_all(@markers)
+
+// What the decoder has to know about the steps. They grow if the limit is relative.
+pub type Steps<N: Float + Ordered + Plain> = even(N) | growing(Ladder<N>)
+
+pub inline fn Quantizer.steps(self) -> Steps<C.Number> {
+  if @relative is some(relative) { :growing(relative.ladder) } else { :even(@step) }
+}
 
 // The step is chosen to suit `cells`, if they're given.
 pub fn Quantizer.new(max_error: F64, markers: [C], cells: [C] = []) -> Quantizer<C> {
   require max_error >= 0.0
 
   // The checks are given the caller's markers, and never a larger limit than the caller's.
-  claim result.is_for(max_error, markers)
+  claim result.is_for(:absolute(max_error), markers)
 
-  var limit = C.Number(max_error)
-  while not (F64(limit) <= max_error) { limit = limit.nextafter(0.0) }
+  limit = at_most<C.Number>(max_error)
   lookup = Markers<C>.new(markers)
   step = step_for(limit, some_magnitudes(cells, lookup))
   Quantizer { limit, step, steps_per_unit: 1.0 / step, markers, lookup }
+}
+
+// Rounds a number down to a cell's precision.
+fn at_most<N: Float + Ordered + Plain>(number: F64) -> N {
+  require number >= 0.0
+
+  claim F64(result) <= number
+
+  var rounded = N(number)
+  while not (F64(rounded) <= number) { rounded = rounded.nextafter(0.0) }
+  rounded
 }
 
 fn step_for<N: Float + Ordered + Plain>(limit: N, take magnitudes: List<N>) -> N {
@@ -96,11 +118,11 @@ pub simd fn Quantizer.quantize_run(
 ) -> Bool {
   require predicted.size == wanted.size, codes.size == wanted.size, rebuilt.size == wanted.size
 
-  claim every k in 0..wanted.size { is_faithful(wanted[k], rebuilt[k], @limit, @markers) }
+  claim every k in 0..wanted.size { @allows(wanted[k], rebuilt[k]) }
 
-  // What was checked is what `rebuild_run` makes of the code, or else the cell that's stored whole.
+  // What was checked is what the decoder makes of the code, or else the cell that's stored whole.
   claim every k in 0..wanted.size {
-    is_decoded(wanted[k], predicted[k], codes[k], rebuilt[k], @step)
+    is_decoded(wanted[k], predicted[k], codes[k], rebuilt[k], @steps())
   }
 
   claim if not result {
@@ -108,29 +130,17 @@ pub simd fn Quantizer.quantize_run(
   }
 
   simd512.enable()
-  (limit, step, steps_per_unit) = (@limit, @step, @steps_per_unit)
-  is_step_tiny = not steps_per_unit.is_finite()
-  var has_whole = false
-  for k in 0..wanted.size {
-    invariant every i in 0..k { is_faithful(wanted[i], rebuilt[i], limit, []) }
-    invariant every i in 0..k {
-      is_decoded(wanted[i], predicted[i], codes[i], rebuilt[i], step)
-    }
-
-    miss = wanted[k].number() - predicted[k].number()
-    steps = nearest_steps(if is_step_tiny { miss / step } else { miss * steps_per_unit })
-    candidate = add_steps(predicted[k], steps, step)
-    passes = candidate.is_same(wanted[k]) | is_near(candidate.number(), wanted[k].number(), limit)
-    codes[k] = if passes { to_code(steps) } else { whole }
-    rebuilt[k] = if passes { candidate } else { wanted[k] }
-    has_whole |= not passes
+  var has_whole = if @relative is some(relative) {
+    @climb_run(relative, wanted, predicted, edit codes, edit rebuilt)
+  } else {
+    @step_run(wanted, predicted, edit codes, edit rebuilt)
   }
 
   // Being near isn't enough for a marker, or for a real value that would turn into one.
   if @markers.size > max_few {
     for k in 0..wanted.size {
-      invariant every i in 0..wanted.size { is_faithful(wanted[i], rebuilt[i], limit, []) }
-      invariant every i in 0..k { is_faithful(wanted[i], rebuilt[i], limit, @markers) }
+      invariant every i in 0..wanted.size { @allows_among([], wanted[i], rebuilt[i]) }
+      invariant every i in 0..k { @allows(wanted[i], rebuilt[i]) }
 
       if rebuilt[k].is_same(wanted[k]) { continue }
       if @lookup.has(wanted[k].number()) or @lookup.has(rebuilt[k].number()) {
@@ -142,12 +152,12 @@ pub simd fn Quantizer.quantize_run(
   }
 
   for m, marker in @markers {
-    invariant every i in 0..wanted.size { is_faithful(wanted[i], rebuilt[i], limit, @markers[..m]) }
+    invariant every i in 0..wanted.size { @allows_among(@markers[..m], wanted[i], rebuilt[i]) }
 
     missing = marker.number()
     for k in 0..wanted.size {
       invariant every i in 0..wanted.size {
-        is_faithful(wanted[i], rebuilt[i], limit, @markers[..if i < k { m + 1 } else { m }])
+        @allows_among(@markers[..if i < k { m + 1 } else { m }], wanted[i], rebuilt[i])
       }
 
       is_involved = (wanted[k].number() == missing) | (rebuilt[k].number() == missing)
@@ -161,9 +171,40 @@ pub simd fn Quantizer.quantize_run(
   has_whole
 }
 
+// The first part of `quantize_run`, for an absolute limit.
+inline fn Quantizer.step_run(
+  self,
+  wanted: [C],
+  predicted: [C],
+  edit codes: [u32],
+  edit rebuilt: [C],
+) -> Bool {
+  require predicted.size == wanted.size, codes.size == wanted.size, rebuilt.size == wanted.size
+
+  (limit, step, steps_per_unit) = (@limit, @step, @steps_per_unit)
+  is_step_tiny = not steps_per_unit.is_finite()
+  var has_whole = false
+  for k in 0..wanted.size {
+    invariant every i in 0..k { is_faithful(wanted[i], rebuilt[i], limit, []) }
+    invariant every i in 0..k {
+      is_decoded(wanted[i], predicted[i], codes[i], rebuilt[i], :even(step))
+    }
+
+    miss = wanted[k].number() - predicted[k].number()
+    steps = nearest_steps(if is_step_tiny { miss / step } else { miss * steps_per_unit })
+    candidate = add_steps(predicted[k], steps, step)
+    passes = candidate.is_same(wanted[k]) | is_near(candidate.number(), wanted[k].number(), limit)
+    codes[k] = if passes { to_code(steps) } else { whole }
+    rebuilt[k] = if passes { candidate } else { wanted[k] }
+    has_whole |= not passes
+  }
+
+  has_whole
+}
+
 // A quicker `quantize_run`, for cells that all come out near what's wanted and aren't markers.
-// Returns false if they don't, and then what it wrote means nothing. It also gives up on a long
-// list of markers, or on a miss that's counted in tiny steps.
+// Returns false if they don't, and then what it wrote means nothing. It also gives up on a
+// relative limit, a long list of markers, or a miss that's counted in tiny steps.
 //
 // This loop takes the longest of any, so it also starts loading `upcoming` into the cache.
 pub simd fn Quantizer.attempt_run(
@@ -177,21 +218,21 @@ pub simd fn Quantizer.attempt_run(
   require predicted.size == wanted.size, codes.size == wanted.size, rebuilt.size == wanted.size
 
   claim if result {
-    every k in 0..wanted.size { is_faithful(wanted[k], rebuilt[k], @limit, @markers) }
+    every k in 0..wanted.size { @allows(wanted[k], rebuilt[k]) }
   }
 
   claim if result {
-    every k in 0..wanted.size { is_stepped(predicted[k], codes[k], rebuilt[k], @step) }
+    every k in 0..wanted.size { is_stepped(predicted[k], codes[k], rebuilt[k], @steps()) }
   }
 
   simd512.enable()
-  if @markers.size > max_few { return false }
+  if @relative is not none or @markers.size > max_few { return false }
   (limit, step, steps_per_unit) = (@limit, @step, @steps_per_unit)
 
   // A miss that was clamped has one of the largest codes, and a cell that isn't near counts as one.
   var largest = [u32(0); 16], at: Size = 0
   while at + 16 <= wanted.size {
-    invariant every i in 0..at { is_stepped(predicted[i], codes[i], rebuilt[i], step) }
+    invariant every i in 0..at { is_stepped(predicted[i], codes[i], rebuilt[i], :even(step)) }
     invariant every i in 0..at {
       largest[i % 16] >= too_large or is_faithful(wanted[i], rebuilt[i], limit, [])
     }
@@ -255,7 +296,7 @@ inline fn attempt<C: Cell>(
   step: C.Number,
   steps_per_unit: C.Number,
 ) -> (u32, C, Bool) {
-  claim is_stepped(predicted, result.0, result.1, step)
+  claim is_stepped(predicted, result.0, result.1, :even(step))
   claim if result.2 { is_faithful(wanted, result.1, limit, []) }
 
   miss = (wanted.number() - predicted.number()) * steps_per_unit
@@ -264,13 +305,25 @@ inline fn attempt<C: Cell>(
   (to_code(steps), candidate, is_near(candidate.number(), wanted.number(), limit))
 }
 
-// Whether it has these markers, and a limit that's no more than this.
-pub spec fn Quantizer.is_for(self, max_error: F64, markers: [C]) -> Bool {
-  F64(@limit) <= max_error and identical(@markers[..], markers)
+// Whether it has these markers, and a limit of this kind whose numbers are no larger.
+pub spec fn Quantizer.is_for(self, given: Limit, markers: [C]) -> Bool {
+  identical(@markers[..], markers) and match given {
+    :absolute(max_error) => @relative is none and F64(@limit) <= max_error
+    :relative(fraction, floor) =>
+      @relative is some(relative) and F64(relative.fraction) <= fraction and F64(@limit) <= floor
+  }
 }
 
 pub spec fn Quantizer.allows(self, wanted: C, rebuilt: C) -> Bool {
-  is_faithful(wanted, rebuilt, @limit, @markers)
+  @allows_among(@markers, wanted, rebuilt)
+}
+
+spec fn Quantizer.allows_among(self, markers: [C], wanted: C, rebuilt: C) -> Bool {
+  if @relative is some(relative) {
+    is_relatively_faithful(wanted, rebuilt, relative.fraction, @limit, markers)
+  } else {
+    is_faithful(wanted, rebuilt, @limit, markers)
+  }
 }
 
 // Whether a cell may come back as `rebuilt`. Only an ordinary value may change, and only into
@@ -289,21 +342,43 @@ spec fn is_decoded<C: Cell>(
   predicted: C,
   code: u32,
   rebuilt: C,
-  step: C.Number,
+  steps: Steps<C.Number>,
 ) -> Bool {
   if code == whole {
     identical(rebuilt, wanted)
   } else {
-    is_stepped(predicted, code, rebuilt, step)
+    is_stepped(predicted, code, rebuilt, steps)
   }
 }
 
-pub spec fn is_stepped<C: Cell>(predicted: C, code: u32, rebuilt: C, step: C.Number) -> Bool {
-  code >= first_steps and identical(rebuilt, add_steps(predicted, from_code(code), step))
+pub spec fn is_stepped<C: Cell>(
+  predicted: C,
+  code: u32,
+  rebuilt: C,
+  steps: Steps<C.Number>,
+) -> Bool {
+  code >= first_steps and match steps {
+    :even(step) => identical(rebuilt, add_steps(predicted, from_code(code), step))
+    :growing(ladder) => identical(rebuilt, climb(predicted, code, ladder))
+  }
 }
 
 // Rebuilds the cells from their codes. Returns whether any of the codes is `whole` or `repeat`,
-// since the caller has to fill in those cells. Meanwhile, it starts loading `upcoming`.
+// since the caller has to fill in those cells. Meanwhile, it may start loading `upcoming`.
+pub inline fn rebuild<C: Cell>(
+  steps: Steps<C.Number>,
+  predicted: [C],
+  codes: [u32],
+  edit rebuilt: [C],
+  upcoming: [C] = [],
+) -> Bool {
+  match steps {
+    :even(step) => rebuild_run(step, predicted, codes, edit rebuilt, upcoming)
+    :growing(ladder) => rebuild_climbed(ladder, predicted, codes, edit rebuilt)
+  }
+}
+
+// What `rebuild` does, for even steps.
 pub simd fn rebuild_run<C: Cell>(
   step: C.Number,
   predicted: [C],

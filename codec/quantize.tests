@@ -119,3 +119,64 @@ test "an attempt succeeds on ordinary cells, and not if any is a marker" {
   wanted[each(0, 17, 39)] = -9999.0
   expect not quantizer.attempt_run(wanted, [9.0; 40], edit codes, edit rebuilt)
 }
+
+// Like `quantize`, for a relative limit.
+fn climbed<C: Cell>(
+  wanted: C,
+  predicted: C,
+  fraction: F64,
+  floor: F64 = 0.0,
+  markers: [C] = [],
+) -> (u32, C) {
+  quantizer = Quantizer<C>.relative(fraction, floor, markers)
+  var codes = [u32(0)], rebuilt = [predicted], decoded = [predicted]
+  has_whole = quantizer.quantize_run([wanted], [predicted], edit codes, edit rebuilt)
+  expect has_whole == (codes[0] == whole)
+  expect rebuild(quantizer.steps(), [predicted], codes, edit decoded) == has_whole
+  expect rebuilt[0].is_same(if has_whole { wanted } else { decoded[0] })
+  (codes[0], rebuilt[0])
+}
+
+test "a relative miss takes the same steps at any size" {
+  unit = each(1e-300, -1.0, 1e300)
+  codes = [1.009, 0.98, 1.02, 0.96, 1.04].map(ratio => climbed(ratio * unit, unit, 0.01).0)
+  expect codes == [2, 3, 4, 5, 6]
+}
+
+test "no number of steps is taken for a zero" {
+  wanted = (0.01 * F64(each(-70..70))).exp()
+  (code, rebuilt) = climbed(wanted, 1.0, 0.01)
+  expect code >= first_steps and rebuilt.is_near(wanted, 0.01 * wanted)
+}
+
+test "a zero has a code that keeps its sign, whatever was predicted" {
+  (wanted, predicted) = (each(0.0, -0.0), each(0.0, -0.0, 1e-9, -5.0, F64.nan()))
+  (code, rebuilt) = climbed(wanted, predicted, 0.01, floor: each(0.0, 1.0))
+  expect rebuilt.is_same(wanted) and code != whole
+  expect (code == first_steps) == predicted.is_same(wanted)
+}
+
+test "a cell under the floor becomes a zero, unless that's a marker" {
+  expect climbed(-1e-9, 3.0, 0.01, floor: 1e-6) == (plus_zero, 0.0)
+  (code, rebuilt) = climbed(1e-9, 2e-6, 0.01, floor: 1e-6, markers: [0.0])
+  expect code != whole and 0.0 < rebuilt <= 1e-6
+}
+
+test "a product that only rounds up to the distance isn't near" {
+  expect not is_relatively_near(4.0 * 5e-324, 3.0 * 5e-324, 0.25, 0.0)
+}
+
+test "any 32-bit cell is rebuilt within its own limit" (wanted: u32, miss: i32, limit: u32) {
+  predicted = wanted +% u32.wrap(miss >> (limit % 32))
+  fraction = F64(F32.from_bits(0x3f7f_ffff - (limit >> (2 + limit % 7)) % 0x3f80_0000))
+  floor = if limit % 3 == 0 { F64(F32.from_bits(predicted % 0x7f80_0000)) } else { 0.0 }
+  (_, rebuilt) = climbed(wanted, predicted, fraction, floor)
+  (a, b) = (F64(wanted.number()), F64(rebuilt.number()))
+  if a.is_finite() and a != 0.0 {
+    // The product of two 32-bit floats is exact in 64 bits.
+    expect math.exact_sum([max(a, b), -min(a, b), -max(fraction * a.abs(), floor)]) <= 0.0
+    expect a * b >= 0.0
+  } else {
+    expect rebuilt == wanted
+  }
+}

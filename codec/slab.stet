@@ -16,7 +16,7 @@ import ./cell { Cell }
 import ./coder { Decoder, Encoder }
 import ./huffman { max_symbols }
 import ./packing { lanes, max_run }
-import ./quantize { Quantizer }
+import ./quantize { Quantizer, Steps }
 import ./refine { Axis, Predictions }
 import ./stream { Damaged }
 import ./symbols
@@ -167,7 +167,7 @@ pub fn Reader.next_run<C: Cell>(
   edit self,
   axis: Axis,
   predictions: Predictions<C>,
-  step: C.Number,
+  steps: Steps<C.Number>,
   edit rebuilt: [C],
 ) fails Damaged {
   require predictions.cells.size == rebuilt.size, rebuilt.size <= max_run, @coder.suits<C>()
@@ -193,7 +193,7 @@ pub fn Reader.next_run<C: Cell>(
       rebuilt[from..to].copy_from(predicted)
     } else {
       edit codes = @streams[Int(axis)].next(to - from)
-      @coder.decode(predicted, codes, step, edit rebuilt[from..to], predictions.destination)
+      @coder.decode(predicted, codes, steps, edit rebuilt[from..to], predictions.destination)
     }
 
     from = to

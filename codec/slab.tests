@@ -24,7 +24,7 @@ fn read_back(stored: [u8], count: Size, prediction: u64) -> List<u64> fails Dama
   var reader = Reader.new(stored, count), rebuilt = List.filled(count, u64(0))
   guesses = List.filled(count, prediction)
   predictions = Predictions { cells: guesses, holes: holes_of(prediction, count) }
-  reader.next_run(:y, predictions, quantizer.step, edit rebuilt)
+  reader.next_run(:y, predictions, quantizer.steps(), edit rebuilt)
   if not reader.is_at_end() { fail Damaged {} }
   rebuilt
 }

@@ -1,0 +1,154 @@
+// Quantizes cells under a relative limit. A cell's size is counted in steps (ladder.stet) from its
+// prediction's, and it takes the prediction's sign.
+
+part of quantize
+
+// The zeros have codes of their own, and the codes for steps skip these. They're the last two that
+// are their own tokens (tokens.stet), so they're cheap, and out of the way of small misses.
+const plus_zero: u32 = 62
+const minus_zero: u32 = 63
+
+// What a relative limit needs beyond its floor, which is the quantizer's `limit`.
+data Relative<N: Float + Ordered + Plain> {
+  fraction: N,
+  negligible: N,  // A cell that's smaller than this is stored as a zero.
+  ladder: Ladder<N>,
+}
+
+pub fn Quantizer.relative(
+  fraction: F64,
+  floor: F64,
+  markers: [C],
+  cells: [C] = [],
+) -> Quantizer<C> {
+  require 0.0 <= fraction < 1.0, floor >= 0.0
+
+  claim result.is_for(:relative(fraction, floor), markers)
+
+  (share, limit) = (at_most<C.Number>(fraction), at_most<C.Number>(floor))
+  lookup = Markers<C>.new(markers)
+
+  // Only the cells up to the knee take even steps, so only their gaps matter.
+  knee = if share > 0.0 { limit / share } else { C.Number.infinity() }
+  step = step_for(limit, some_magnitudes(cells, lookup).map(magnitude => min(magnitude, knee)))
+  relative = Relative {
+    fraction: share,
+    negligible: if lookup.has(0.0) { 0.0 } else { limit },
+    ladder: Ladder.new(step, growth_for(share)),
+  }
+
+  Quantizer { limit, step, steps_per_unit: 1.0 / step, markers, lookup, relative }
+}
+
+// It's a step in logarithms, where the gaps between floats are from half an epsilon to a whole one.
+fn growth_for<N: Float + Ordered + Plain>(fraction: N) -> N {
+  if fraction == 0.0 { return 0.0 }
+  choose_step(fraction.log1p(), N.epsilon() / 2.0, N.epsilon())
+}
+
+// The first part of `quantize_run`, for a relative limit.
+simd fn Quantizer.climb_run(
+  self,
+  relative: Relative<C.Number>,
+  wanted: [C],
+  predicted: [C],
+  edit codes: [u32],
+  edit rebuilt: [C],
+) -> Bool {
+  require predicted.size == wanted.size, codes.size == wanted.size, rebuilt.size == wanted.size
+
+  simd512.enable()
+  Relative { fraction, negligible, ladder } = relative
+  floor = @limit
+
+  // The loops are apart since each is a long chain of operations, and short loops overlap more.
+  for k in 0..wanted.size {
+    codes[k] = code_for(wanted[k].number(), predicted[k].number(), negligible, ladder)
+  }
+
+  var has_whole = false
+  for k in 0..wanted.size {
+    candidate = climb(predicted[k], codes[k], ladder)
+    passes = candidate.is_same(wanted[k])
+      | is_relatively_near(candidate.number(), wanted[k].number(), fraction, floor)
+    codes[k] = if passes { codes[k] } else { whole }
+    rebuilt[k] = if passes { candidate } else { wanted[k] }
+    has_whole |= not passes
+  }
+
+  has_whole
+}
+
+// What `rebuild` does, for steps that grow.
+simd fn rebuild_climbed<C: Cell>(
+  ladder: Ladder<C.Number>,
+  predicted: [C],
+  codes: [u32],
+  edit rebuilt: [C],
+) -> Bool {
+  require codes.size == predicted.size, rebuilt.size == predicted.size
+
+  simd512.enable()
+  var has_whole = false
+  for k in 0..codes.size {
+    rebuilt[k] = climb(predicted[k], codes[k], ladder)
+    has_whole |= codes[k] < first_steps
+  }
+
+  has_whole
+}
+
+// Whether a cell may come back as `rebuilt`. A zero may not change, and no sign may.
+spec fn is_relatively_faithful<C: Cell>(
+  wanted: C,
+  rebuilt: C,
+  fraction: C.Number,
+  floor: C.Number,
+  markers: [C],
+) -> Bool {
+  (a, b) = (wanted.number(), rebuilt.number())
+  (is_faithful(wanted, rebuilt, fraction * a.abs(), markers)
+      or is_faithful(wanted, rebuilt, floor, markers))
+    and (a != 0.0 or identical(rebuilt, wanted))
+    and not (a > 0.0 and b < 0.0)
+    and not (a < 0.0 and b > 0.0)
+}
+
+// No product or difference can round past another, so `is_near` is exact for this limit too.
+inline fn is_relatively_near<N: Float + Ordered>(
+  found: N,
+  wanted: N,
+  fraction: N,
+  floor: N,
+) -> Bool {
+  keeps_sign = ((wanted > 0.0) & (found >= 0.0)) | ((wanted < 0.0) & (found <= 0.0))
+  keeps_sign & (is_near(found, wanted, fraction * wanted.abs()) | is_near(found, wanted, floor))
+}
+
+inline fn code_for<N: Float + Ordered + Plain>(
+  wanted: N,
+  predicted: N,
+  negligible: N,
+  ladder: Ladder<N>,
+) -> u32 {
+  stepped = to_code(nearest_steps(ladder.steps_between(predicted.abs(), wanted.abs())))
+  if wanted == 0.0 {
+    is_hit = (predicted == 0.0) & (has_minus(predicted) == has_minus(wanted))
+    if is_hit { first_steps } else if has_minus(wanted) { minus_zero } else { plus_zero }
+  } else if wanted.abs() < negligible {
+    if predicted == 0.0 { first_steps } else { plus_zero }
+  } else if stepped < plus_zero {
+    stepped
+  } else {
+    stepped +% 2
+  }
+}
+
+// The cell that a code stands for. With no steps, that's the prediction bit for bit.
+inline fn climb<C: Cell>(predicted: C, code: u32, ladder: Ladder<C.Number>) -> C {
+  steps = from_code(if code > minus_zero { code -% 2 } else { code })
+  size = ladder.climb(predicted.number().abs(), C.Number(steps))
+  moved = if has_minus(predicted.number()) { -size } else { size }
+  number: C.Number = if code == plus_zero { 0.0 } else if code == minus_zero { -0.0 } else { moved }
+  if code == first_steps { predicted } else { C.from_number(number) }
+}
