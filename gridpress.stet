@@ -4,6 +4,10 @@
 //     stored = gridpress.compress(temperatures, shape, max_error: 0.01)
 //     grid = gridpress.decompress<F32>(stored)
 //
+// For values that span many orders of magnitude, the limit can be relative to each cell:
+//
+//     stored = gridpress.compress_relative(densities, shape, fraction: 0.01)
+//
 // Cells are F32 or F64. If NaNs have to keep their signs and payloads, which Stet's floats don't
 // hold, pass the floats' bit patterns as u32 or u64 cells. The stored form is the same either way.
 
@@ -42,6 +46,21 @@ InvalidInput is Shown {
   }
 }
 
+pub type InvalidRelativeInput =
+  | wrong_cell_count  // The number of cells isn't x * y * z.
+  | invalid_fraction  // It's negative, 1 or more, or NaN.
+  | invalid_floor     // It's negative, infinite or NaN.
+
+InvalidRelativeInput is Shown {
+  fn text(self) -> Text {
+    match self {
+      :wrong_cell_count => "{InvalidInput.wrong_cell_count}"
+      :invalid_fraction => "fraction has to be at least 0 and less than 1"
+      :invalid_floor => "floor has to be a finite number that's 0 or more"
+    }
+  }
+}
+
 pub data Grid<C: Cell> { shape: Shape, cells: List<C> }
 
 // What a compressed grid says about itself.
@@ -65,25 +84,62 @@ pub fn compress<C: Cell>(cells: [C], shape: Shape, max_error: F64, missing: [C] 
   if shape.checked_count() != cells.size { fail :wrong_cell_count }
   if not limits.is_distance(max_error) { fail :invalid_max_error }
 
-  quantizer = Quantizer<C>.new(max_error, missing, cells)
+  encode(cells, shape, :absolute(max_error), missing, Quantizer<C>.new(max_error, missing, cells))
+}
+
+// Like `compress`, but each finite cell will come back within `fraction` of its own size, or within
+// `floor` if that's more. Zeros come back bit for bit, and no cell crosses zero. One that's no
+// larger in size than the floor may come back as a zero, unless that's in `missing`.
+pub fn compress_relative<C: Cell>(
+  cells: [C],
+  shape: Shape,
+  fraction: F64,
+  floor: F64 = 0.0,
+  missing: [C] = [],
+) -> List<u8> fails InvalidRelativeInput {
+  claim succeeds
+    == (cells.size == shape.x * shape.y * shape.z
+      and 0.0 <= fraction < 1.0
+      and floor.is_finite()
+      and floor >= 0.0)
+
+  if shape.checked_count() != cells.size { fail :wrong_cell_count }
+  if not limits.is_fraction(fraction) { fail :invalid_fraction }
+  if not limits.is_distance(floor) { fail :invalid_floor }
+
+  quantizer = Quantizer<C>.relative(fraction, floor, missing, cells)
+  encode(cells, shape, :relative(fraction, floor), missing, quantizer)
+}
+
+fn encode<C: Cell>(
+  cells: [C],
+  shape: Shape,
+  limit: Limit,
+  missing: [C],
+  quantizer: Quantizer<C>,
+) -> List<u8> {
+  // The levels are checked against the limit and the markers that the caller gave.
+  proved require quantizer.is_for(limit, missing)
+
+  // There's no other way to make a quantizer, so nothing below here can swap in a looser one.
+  claim Quantizer.new never called
+  claim Quantizer.relative never called
+
   var views = View.of(shape.packed()).halvings()
   lattice = views.pop() else panic("the halvings end with the lattice")
   corners = lattice.gather(cells)
-  limit = Limit.absolute(max_error)
   header = Header {
     version: container.version_for(limit),
     float_bits: C.Number.float_bits(),
     shape,
     limit,
+    growth: if quantizer.steps() is :growing(ladder) { F64(ladder.growth) } else { 0.0 },
     step: F64(quantizer.step),
     markers: missing.map(marker => marker.pattern()),
     lattice: corners.map(each_cell => each_cell.pattern()),
   }
 
-  container.assemble(
-    header,
-    encode_levels(cells, views, corners, quantizer, proof_only(limit), proof_only(missing)),
-  )
+  container.assemble(header, encode_levels(cells, views, corners, quantizer))
 }
 
 // Returns the levels from coarse to fine.
@@ -92,15 +148,7 @@ fn encode_levels<C: Cell>(
   views: [View],
   corners: [C],
   quantizer: Quantizer<C>,
-  limit: ProofOnly<Limit>,
-  missing: ProofOnly<List<C>>,
 ) -> List<container.EncodedLevel> {
-  // The levels are checked against the limit and the markers that `compress` was given.
-  proved require quantizer.is_for(limit, missing)
-
-  // There's no other way to make a quantizer, so nothing below here can swap in a looser one.
-  claim Quantizer.new never called
-
   var coarse = refine.with_margins(corners), levels = List<container.EncodedLevel>()
   for depth, view in reverse views {
     // Nothing is predicted from the finest level, so that isn't kept.

@@ -31,6 +31,12 @@ test "a grid describes itself" {
   expect level_grid.predictors == [:linear, :linear]
 }
 
+test "a relative limit doesn't pass for an absolute one" {
+  found = describe(compress_relative(waves(cube(5)), cube(5), each(0.0, 0.1), floor: 0.3))
+  expect found.limit is :relative(_, floor) and floor == 0.3
+  expect found.max_error == F64.infinity()
+}
+
 test "an empty grid keeps its shape" {
   shape =
     each(cube(0), Shape { x: 0, y: 1 << 50, z: 1 << 50 }, Shape { x: 1 << 50, y: 1 << 50, z: 0 })
@@ -111,6 +117,10 @@ test "each level is stored with the predictor that was cheaper for it" (seed: u3
 test "a failure says what to change" {
   expect "{InvalidInput.invalid_max_error}"
     == "max_error has to be a finite number that's 0 or more"
+  expect "{InvalidRelativeInput.invalid_fraction}"
+    == "fraction has to be at least 0 and less than 1"
+  expect "{InvalidRelativeInput.invalid_floor}"
+    == "floor has to be a finite number that's 0 or more"
   expect "{Unreadable.too_large(cube(3))}" == "a grid of 3 by 3 by 3 cells is more than max_bytes"
   expect "{Unreadable.wrong_precision(64)}"
     == "the grid has 64-bit cells, and has to be read as those"

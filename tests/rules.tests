@@ -1,10 +1,11 @@
 // Tests the promises in NOTES.md as a caller would, on grids that are meant to break them.
 
 import crc
-import gridpress { Cell, Shape }
+import gridpress { Cell, Limit, Shape }
 import math
 import random
 import ./first_release
+import ./promise
 
 type Side = Int where 1 <= it <= 12
 
@@ -107,6 +108,65 @@ test "long, flat and thin grids" {
   expect_rules_at_both_widths(Shape { x, y, z }, :islands, 0.004, 1, 2)
 }
 
+// Returns the compressed bytes.
+fn expect_relative_rules<C: Cell>(
+  cells: [C],
+  shape: Shape,
+  limit: Limit,
+  listed: [F64],
+) -> List<u8> {
+  missing = listed.map(marker => C.from_number(C.Number(marker)))
+  stored = promise.compress(cells, shape, limit, missing)
+  grid = gridpress.decompress<C>(stored)
+  expect grid.shape == shape and gridpress.describe(stored).limit == limit
+  for at, given in cells {
+    expect promise.is_kept(given, grid.cells[at], limit, missing)
+  }
+
+  stored
+}
+
+fn expect_relative_rules_for_each_cell_type(shape: Shape, field: Field, limit: Limit, seed: u32) {
+  var rng = random.new(seed)
+  (count, listed) = (shape.x * shape.y * shape.z, markers[..rng.below(4)])
+  narrow = List.filled_by(count, i => F32(draw(field, i, F32.max_value(), edit rng)))
+  wide = List.filled_by(count, i => draw(field, i, F64.max_value(), edit rng))
+  var bits_32 = narrow.map(x => x.bits()), bits_64 = wide.map(x => x.bits())
+  expect expect_relative_rules(narrow, shape, limit, listed)
+    == expect_relative_rules(bits_32, shape, limit, listed)
+  expect expect_relative_rules(wide, shape, limit, listed)
+    == expect_relative_rules(bits_64, shape, limit, listed)
+
+  for _ in 0..1 + rng.below(count / 10 + 1) {
+    at = rng.below(count)
+    (bits_32[at], bits_64[at]) = (odd_32[rng.below(5)], odd_64[rng.below(5)])
+  }
+
+  _ = expect_relative_rules(bits_32, shape, limit, listed)
+  _ = expect_relative_rules(bits_64, shape, limit, listed)
+}
+
+// From none at all, through each width's own spacing, to the largest that's allowed.
+const fractions = [0.0, 5e-324, 2e-16, 1e-12, 1e-7, 1e-4, 0.01, 0.25, 0.9999999999999999]
+
+test "every cell keeps to a relative limit" (x: Side, y: Side, z: Side, field: Field, seed: u32) {
+  var rng = random.new(seed)
+  floor = if rng.chance(0.3) { 0.0 } else { limits[rng.below(limits.size)] }
+  limit = Limit.relative(fractions[rng.below(fractions.size)], floor)
+  expect_relative_rules_for_each_cell_type(Shape { x, y, z }, field, limit, seed)
+}
+
+test "every kind of field, at every fraction" {
+  set_time_limit(120s)
+  limit = Limit.relative(each(fractions), each(0.0, 1e-44, 0.004, 1.7e308))
+  expect_relative_rules_for_each_cell_type(
+    Shape { x: 37, y: 5, z: 4 },
+    each(Field.all),
+    limit,
+    each(1, 2),
+  )
+}
+
 test "plain floats keep their markers too" {
   cells: List<F32> = [1.0, F32.nan(), 1e20, -F32.infinity(), 2.0, 1e20, 3.0, 4.0, 1e20, F32.nan()]
   stored = gridpress.compress(cells, Shape { x: 5, y: 2, z: 1 }, 1e19, missing: [1e20])
@@ -123,6 +183,7 @@ test "a long list of markers is kept as a short one is" {
   missing = (List.filled_by(100, n => 25.0 - F64(n) / 2.0) + markers).map(x => x.bits()) + odd_64
   returned = gridpress.decompress<u64>(gridpress.compress(cells, shape, 0.25, missing)).cells
   expect_rules(cells, returned, bits => F64.from_bits(bits), missing, 0.25)
+  _ = expect_relative_rules(cells, shape, :relative(0.1, 0.25), missing.map(F64.from_bits))
 }
 
 test "cells that can't be predicted take little more than their own size" {
@@ -138,6 +199,10 @@ fn small_file_of<C: Cell>(version: Int) -> List<u8> {
   cells =
     List.filled_by(7 * 5 * 4, i => C.from_number(C.Number(draw(:islands, 3 * i, 0.0, edit rng))))
   (shape, missing) = (Shape { x: 7, y: 5, z: 4 }, [C.from_number(-9999.0)])
+  if version == 3 {
+    return gridpress.compress_relative(cells, shape, 0.01, 0.01, missing)
+  }
+
   stored = gridpress.compress(cells, shape, 0.01, missing)
   if version == 2 { return stored }
   first_release.compress(cells, shape, 0.01, missing, gridpress.describe(stored).predictors)
@@ -148,7 +213,7 @@ fn small_file(version: Int, float_bits: Int) -> List<u8> {
 }
 
 test "any changed byte is refused" {
-  stored = small_file(each(1, 2), each(32, 64))
+  stored = small_file(each(1, 2, 3), each(32, 64))
   for at in 0..stored.size {
     var changed = copy stored
     changed[at] ^= u8(1) << (at % 8)
@@ -174,7 +239,7 @@ fn expect_refusal_or_grid<C: Cell>(forged: [u8]) {
 }
 
 test "no one forged byte crashes the decoder" {
-  stored = small_file(each(1, 2), each(32, 64))
+  stored = small_file(each(1, 2, 3), each(32, 64))
   for at, byte in stored {
     for forged in [0, 0xff, byte ^ 1, byte ^ 0x10, byte ^ 0x80] {
       expect_no_crash(stored, [(at, forged)])
@@ -184,7 +249,7 @@ test "no one forged byte crashes the decoder" {
 
 test "several forged bytes don't crash the decoder" (seed: u32) {
   var rng = random.new(seed)
-  stored = small_file(each(1, 2), each(32, 64))
+  stored = small_file(each(1, 2, 3), each(32, 64))
   for _ in 0..20 {
     changes = List.filled_by(1 + rng.below(3), _ => (rng.below(stored.size), u8.wrap(rng.next())))
     expect_no_crash(stored, changes)

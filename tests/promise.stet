@@ -1,0 +1,53 @@
+// What a caller is promised of each cell, by exact arithmetic that shares nothing with the package.
+
+import gridpress { Cell, Limit }
+import math
+
+pub fn compress<C: Cell>(
+  cells: [C],
+  shape: gridpress.Shape,
+  limit: Limit,
+  missing: [C],
+) -> List<u8> {
+  match limit {
+    :absolute(max_error) => gridpress.compress(cells, shape, max_error, missing)
+    :relative(fraction, floor) =>
+      gridpress.compress_relative(cells, shape, fraction, floor, missing)
+  }
+}
+
+pub fn is_kept<C: Cell>(given: C, returned: C, limit: Limit, missing: [C] = []) -> Bool {
+  if returned.pattern() == given.pattern() { return true }
+  (a, b) = (F64(given.number()), F64(returned.number()))
+  [a, b].all(x => x.is_finite() and not missing.any(marker => F64(marker.number()) == x))
+    and match limit {
+      :absolute(max_error) => max_error > 0.0 and is_within(a, b, max_error)
+      :relative(fraction, floor) => (if a > 0.0 { b >= 0.0 } else { a < 0.0 and b <= 0.0 })
+        and (is_within(a, b, floor) or is_within_fraction(a.abs(), b.abs(), fraction))
+    }
+}
+
+fn is_within(a: F64, b: F64, max_error: F64) -> Bool {
+  math.exact_sum([max(a, b), -min(a, b), -max_error]) <= 0.0
+}
+
+// Both are scaled by the same power of two, so that no product is too small for a float to hold.
+fn is_within_fraction(given: F64, returned: F64, fraction: F64) -> Bool {
+  (a, exponent) = given.frexp()
+  b = returned.ldexp(-exponent)
+  math.exact_dot([max(a, b), min(a, b), a], [1.0, -1.0, -fraction]) <= 0.0
+}
+
+test "the measure is exact, from the tiniest floats to the largest" {
+  unit = each(5e-324, 1.0, (-1.0).ldexp(1021))
+  limit = Limit.relative(0.25, 0.0)
+  expect [2.0, 3.0, 5.0, 6.0].map(n => is_kept(4.0 * unit, n * unit, limit))
+    == [false, true, true, false]
+  expect not is_kept(3.0 * unit, 4.0 * unit, limit)
+}
+
+test "a zero and a sign are kept whatever the floor" {
+  limit = Limit.relative(0.25, 9.0)
+  expect is_kept(1.0, -0.0, limit) and not is_kept(1.0, 0.0, limit, [0.0])
+  expect not is_kept(0.0, each(-0.0, 1.0), limit) and not is_kept(1.0, -1.0, limit)
+}

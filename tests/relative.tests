@@ -1,0 +1,88 @@
+// The cases of the ticket that asked for relative limits.
+
+import crc
+import gridpress { Cell, Limit, Shape }
+import ./promise
+
+const large = Shape { x: 96, y: 96, z: 96 }
+const small = Shape { x: 16, y: 16, z: 16 }
+
+fn field(value: fn(F64) -> F64) -> List<F32> {
+  List.filled_by(96 * 96 * 96, at => {
+    (i, j, k) = (F64(at % 96), F64(at / 96 % 96), F64(at / 96 / 96))
+    F32(value((i / 9.0).sin() * (j / 11.0).cos() * (k / 13.0).cos()))
+  })
+}
+
+fn density() -> List<F32> { field(w => (14.0 * w).exp()) }
+
+fn repeating<C: Cell>(cells: [C]) -> List<C> {
+  List.filled_by(16 * 16 * 16, at => cells[at % cells.size])
+}
+
+fn cell_of<C: Cell>(number: F64) -> C { C.from_number(C.Number(number)) }
+
+fn expect_edges<C: Cell + Equal>(nan: C) {
+  (largest, land) = (F64(C.Number.max_value()), cell_of<C>(-9999.0))
+  edges = [cell_of<C>(0.0), cell_of<C>(-0.0), C.from_pattern(1), C.from_pattern(3)].list()
+    + [cell_of<C>(F64.infinity()), nan, land]
+    + [-9998.5, 1.0, largest, -largest].map(number => cell_of<C>(number))
+  cells = repeating(edges)
+  stored = gridpress.compress_relative(cells, small, 0.25, missing: [land])
+  for at, found in gridpress.decompress<C>(stored).cells {
+    number = F64(found.number())
+    expect match at % 11 {
+      7 => -12498.125 <= number <= -7498.875 and number != -9999.0
+      8 => 0.75 <= number <= 1.25
+      9 => 0.75 * largest <= number <= largest
+      10 => 0.75 * largest <= -number <= largest
+      else => found == cells[at]
+    }
+  }
+
+  exact = gridpress.compress_relative(cells, small, 0.0, missing: [land])
+  expect gridpress.decompress<C>(exact).cells == cells
+}
+
+test "the edges of both widths" {
+  expect_edges<u32>(0x7fc0_1234)
+  expect_edges<u64>(0x7ff8_0000_0000_07a2)
+}
+
+test "cells under the floor keep to their side of zero" {
+  (cells, missing) = (repeating<F32>([1e-9, -1e-9, 0.0]), [F32(0)][..each(0, 1)])
+  stored = gridpress.compress_relative(cells, small, 0.01, 1e-6, missing)
+  for at, found in gridpress.decompress<F32>(stored).cells {
+    expect promise.is_kept(cells[at], found, :relative(0.01, 1e-6), missing)
+    expect [found >= 0.0, found <= 0.0, found.bits() == 0][at % 3]
+    expect missing.is_empty() or at % 3 == 2 or found != 0.0
+  }
+}
+
+test "a bad fraction, floor or shape is refused as that" {
+  (cells, bad) = (repeating<F32>([1.0, -2.0, 0.0]), each(-0.01, -1.0, F64.infinity(), F64.nan()))
+  expect gridpress.compress_relative(cells, small, each(1.0, bad)) fails :invalid_fraction
+  expect gridpress.compress_relative(cells, small, 0.01, floor: bad) fails :invalid_floor
+  expect gridpress.compress_relative(cells, large, 0.01) fails :wrong_cell_count
+}
+
+test "the loosest limits are accepted, and so is an empty grid" {
+  cells = repeating<F32>([1.0, -2.0, 0.0])
+  stored = gridpress.compress_relative(cells, small, 0.999, floor: 1e300)
+  expect gridpress.describe(stored).limit == :relative(0.999, 1e300)
+  for at, found in gridpress.decompress<F32>(stored).cells {
+    expect promise.is_kept(cells[at], found, :relative(0.999, 1e300))
+  }
+
+  shape = Shape { x: 5, y: 0, z: 1 << 50 }
+  empty = gridpress.decompress<F32>(gridpress.compress_relative<F32>([], shape, 0.999, 1e300))
+  expect empty.shape == shape and empty.cells.is_empty()
+}
+
+test "an absolute limit gives the bytes that it always did" {
+  set_time_limit(120s)
+  stored = gridpress.compress(density(), large, 0.01)
+  expect (stored.size, crc.crc32(0, stored)) == (558832, 3859579285)
+  found = gridpress.describe(stored)
+  expect found.limit == :absolute(0.01) and found.max_error == 0.01
+}
