@@ -53,7 +53,7 @@ pub fn encode<C: Cell>(
 
   bounds = slab_bounds(level.shape, rebuilt.size)
   parallel.map_parts(edit rebuilt, bounds, (index, edit planes) => {
-    var writer = slab.Writer.new()
+    var writer = slab.Writer.new(quantizer.is_relative())
     (first, end) = (first_plane(level.shape, index), first_plane(level.shape, index + 1))
     encode_planes(level, first, end, cells, view, quantizer, edit writer, edit planes)
     writer.finish()
@@ -159,7 +159,7 @@ fn decode_slab<C: Cell>(
   stored: [u8],
   edit planes: [C],
 ) fails Damaged {
-  var reader = slab.Reader.new(stored, planes.size)
+  var reader = slab.Reader.new(stored, planes.size, is_relative: steps is :growing(_))
   (first, end) = (first_plane(level.shape, index), first_plane(level.shape, index + 1))
   level.refine(first, end, edit planes, (run, predictions, edit rebuilt) => {
     reader.next_run(run.axis, predictions, steps, edit rebuilt)

@@ -1,5 +1,5 @@
 // Quantizes cells under a relative limit. A cell's size is counted in steps (ladder.stet) from its
-// prediction's, and it takes the prediction's sign.
+// prediction's, and it takes the prediction's sign, which has been put right by then (signs.stet).
 
 part of quantize
 
@@ -9,11 +9,7 @@ const plus_zero: u32 = 62
 const minus_zero: u32 = 63
 
 // What a relative limit needs beyond its floor, which is the quantizer's `limit`.
-data Relative<N: Float + Ordered + Plain> {
-  fraction: N,
-  negligible: N,  // A cell that's smaller than this is stored as a zero.
-  ladder: Ladder<N>,
-}
+data Relative<N: Float + Ordered + Plain> { fraction: N, negligible: N, ladder: Ladder<N> }
 
 pub fn Quantizer.relative(
   fraction: F64,
@@ -39,6 +35,11 @@ pub fn Quantizer.relative(
 
   Quantizer { limit, step, steps_per_unit: 1.0 / step, markers, lookup, relative }
 }
+
+pub fn Quantizer.is_relative(self) -> Bool { @relative is not none }
+
+// A cell that's smaller than this is stored as a zero.
+pub fn Quantizer.negligible(self) -> C.Number { @relative?.negligible else 0.0 }
 
 // It's a step in logarithms, where the gaps between floats are from half an epsilon to a whole one.
 fn growth_for<N: Float + Ordered + Plain>(fraction: N) -> N {

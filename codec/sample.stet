@@ -136,7 +136,7 @@ fn cost<C: Cell>(
   quantizer: Quantizer<C>,
 ) -> Int {
   coarse_view = View { ..View.of(view.shape.halved()), start: margin }
-  var writer = slab.Writer.new(), unkept = List<C>()
+  var writer = slab.Writer.new(quantizer.is_relative()), unkept = List<C>()
   var corners = List.filled(margin, cell.zero<C>())
   for Region { x, y, z, shape } in boxes {
     box = view.box(x, y, z, shape)

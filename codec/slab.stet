@@ -6,6 +6,8 @@
 //   varint     how many of its rows are in holes
 //   symbols    for each of those, 0 if it's just as predicted and has no codes, or else 1. They're
 //              stored (symbols.stet) 2^20 at a time
+//   varint     only with a relative limit, how many bytes of flipped signs (signs.stet) it has
+//   symbols    those bytes, 2^20 at a time
 //   the rest   the bit patterns of the cells whose code is `whole`
 
 import cursor
@@ -18,22 +20,25 @@ import ./huffman { max_symbols }
 import ./packing { lanes, max_run }
 import ./quantize { Quantizer, Steps }
 import ./refine { Axis, Predictions }
+import ./signs
 import ./stream { Damaged }
 import ./symbols
 
 pub type Writer {
   streams: [stream.Writer; 3],
   holes: List<u8> = [],
+  is_relative: Bool,
+  flips: List<u8> = [],
   coder: Encoder = Encoder.new(),
 }
 
-pub fn Writer.new() -> Writer {
-  Writer { streams: [stream.Writer.new(), stream.Writer.new(), stream.Writer.new()] }
+pub fn Writer.new(is_relative: Bool = false) -> Writer {
+  Writer { streams: [stream.Writer.new(), stream.Writer.new(), stream.Writer.new()], is_relative }
 }
 
 // Stores a run, and writes what the decoder will make of it to `rebuilt`. Meanwhile, some of
 // `upcoming` may be loaded into the cache.
-pub fn Writer.put_run<C: Cell>(
+pub inline fn Writer.put_run<C: Cell>(
   edit self,
   axis: Axis,
   wanted: [C],
@@ -45,6 +50,54 @@ pub fn Writer.put_run<C: Cell>(
   require predictions.cells.size == wanted.size, rebuilt.size == wanted.size
 
   // Every cell keeps to the rules, whether it's skipped, passes either check, or is stored whole.
+  claim every k in 0..wanted.size { quantizer.allows(wanted[k], rebuilt[k]) }
+
+  if @is_relative {
+    @put_signed(axis, wanted, predictions, quantizer, edit rebuilt)
+  } else {
+    @put_cells(axis, wanted, predictions, quantizer, edit rebuilt, upcoming)
+  }
+}
+
+fn Writer.put_signed<C: Cell>(
+  edit self,
+  axis: Axis,
+  wanted: [C],
+  predictions: Predictions<C>,
+  quantizer: Quantizer<C>,
+  edit rebuilt: [C],
+) {
+  require predictions.cells.size == wanted.size, rebuilt.size == wanted.size
+
+  claim every k in 0..wanted.size { quantizer.allows(wanted[k], rebuilt[k]) }
+
+  start = @flips.size
+  @flips.grow_by(wanted.size.ceil_div(8), 0)
+  signs.find_flips(wanted, predictions.cells, quantizer, edit @flips[start..])
+  var room = [cell.zero<C>(); max_run]
+  edit signed = room[..wanted.size]
+  signs.flip(@flips[start..], predictions.cells, edit signed)
+  @put_cells(
+    axis,
+    wanted,
+    Predictions { ..predictions, cells: signed },
+    quantizer,
+    edit rebuilt,
+    [],
+  )
+}
+
+fn Writer.put_cells<C: Cell>(
+  edit self,
+  axis: Axis,
+  wanted: [C],
+  predictions: Predictions<C>,
+  quantizer: Quantizer<C>,
+  edit rebuilt: [C],
+  upcoming: [C],
+) {
+  require predictions.cells.size == wanted.size, rebuilt.size == wanted.size
+
   claim every k in 0..wanted.size { quantizer.allows(wanted[k], rebuilt[k]) }
 
   predicted = predictions.cells
@@ -118,8 +171,8 @@ inline fn Stretch.at(from: Size, skipped: u64, size: Size) -> Stretch {
 
 pub fn Writer.finish(edit self) -> List<u8> {
   var flags = List<u8>()
-  leb128.put(edit flags, u64(@holes.size))
-  for part in @holes.chunks(max_symbols) { symbols.put(part, edit flags) }
+  put_flags(@holes, edit flags)
+  if @is_relative { put_flags(@flips, edit flags) }
   streams = [@streams[0].finish(), @streams[1].finish(), @streams[2].finish()]
 
   // All of a grid's slabs are held at once, so none should have much room to spare.
@@ -131,39 +184,91 @@ pub fn Writer.finish(edit self) -> List<u8> {
   output
 }
 
-pub type Reader { streams: [stream.Reader; 3], holes: List<u8>, holes_at: Size = 0, coder: Decoder }
+fn put_flags(flags: [u8], edit output: List<u8>) {
+  leb128.put(edit output, u64(flags.size))
+  for part in flags.chunks(max_symbols) { symbols.put(part, edit output) }
+}
 
-// A slab that says it has more rows than `cell_count` is refused before they take any memory.
-pub fn Reader.new(stored: [u8], cell_count: Size) -> Reader fails Damaged {
+pub type Reader {
+  streams: [stream.Reader; 3],
+  holes: List<u8>,
+  holes_at: Size = 0,
+  is_relative: Bool,
+  flips: List<u8>,
+  flips_at: Size = 0,
+  coder: Decoder,
+}
+
+pub fn Reader.new(stored: [u8], cell_count: Size, is_relative: Bool = false) -> Reader
+    fails Damaged {
   claim never panics except ["deep recursion"]
 
   // It starts as `next_run` requires, even for the narrowest cells.
   claim if succeeds { result.coder.suits<u32>() }
 
   var input = cursor.new(stored)
-  (x, y, z, hole_count) = (
-    input.length_prefixed(),
-    input.length_prefixed(),
-    input.length_prefixed(),
-    input.varint_size(),
-  ) catch _ {
+  (x, y, z) = (input.length_prefixed(), input.length_prefixed(), input.length_prefixed()) catch _ {
     fail Damaged {}
   }
 
-  if hole_count > cell_count { fail Damaged {} }
-  var holes = List.filled(hole_count, u8(0))
-  for part in 0..hole_count.ceil_div(max_symbols) {
-    if not symbols.read(edit input, edit holes.chunk_up_to(part, max_symbols)) { fail Damaged {} }
-  }
-
+  holes = read_flags(edit input, cell_count)
+  flips = if is_relative { read_flags(edit input, cell_count) } else { List<u8>() }
   Reader {
     streams: [stream.Reader.new(x), stream.Reader.new(y), stream.Reader.new(z)],
     holes,
+    is_relative,
+    flips,
     coder: Decoder.new(input.rest),
   }
 }
 
-pub fn Reader.next_run<C: Cell>(
+// A slab that says it has more flags than `cell_count` is refused before they take any memory.
+fn read_flags(edit input: cursor.Cursor, cell_count: Size) -> List<u8> fails Damaged {
+  count = input.varint_size() catch _ { fail Damaged {} }
+  if count > cell_count { fail Damaged {} }
+  var flags = List.filled(count, u8(0))
+  for part in 0..count.ceil_div(max_symbols) {
+    if not symbols.read(edit input, edit flags.chunk_up_to(part, max_symbols)) { fail Damaged {} }
+  }
+
+  flags
+}
+
+pub inline fn Reader.next_run<C: Cell>(
+  edit self,
+  axis: Axis,
+  predictions: Predictions<C>,
+  steps: Steps<C.Number>,
+  edit rebuilt: [C],
+) fails Damaged {
+  require predictions.cells.size == rebuilt.size, rebuilt.size <= max_run, @coder.suits<C>()
+
+  claim never panics except ["deep recursion"]
+  claim @coder.suits<C>()
+
+  if @is_relative {
+    @next_signed(axis, predictions, steps, edit rebuilt)
+  } else {
+    @next_cells(axis, predictions, steps, edit rebuilt)
+  }
+}
+
+fn Reader.next_signed<C: Cell>(
+  edit self,
+  axis: Axis,
+  predictions: Predictions<C>,
+  steps: Steps<C.Number>,
+  edit rebuilt: [C],
+) fails Damaged {
+  flips = @flips.slice(@flips_at, @flips_at + rebuilt.size.ceil_div(8)) else fail Damaged {}
+  @flips_at += flips.size
+  var room = [cell.zero<C>(); max_run]
+  edit signed = room[..rebuilt.size]
+  signs.flip(flips, predictions.cells, edit signed)
+  @next_cells(axis, Predictions { ..predictions, cells: signed }, steps, edit rebuilt)
+}
+
+fn Reader.next_cells<C: Cell>(
   edit self,
   axis: Axis,
   predictions: Predictions<C>,
@@ -204,5 +309,6 @@ pub fn Reader.next_run<C: Cell>(
 pub fn Reader.is_at_end(self) -> Bool {
   @streams.all(each_stream => each_stream.is_at_end())
     and @holes_at == @holes.size
+    and @flips_at == @flips.size
     and @coder.is_at_end()
 }

@@ -65,3 +65,36 @@ test "a slab that's cut short or has extra bytes is refused" {
   expect read_back(stored[..each(0..stored.size)], 2, 0) fails Damaged {}
   expect read_back(stored + [0], 2, 0) fails Damaged {}
 }
+
+const relative = Quantizer<F64>.relative(0.01, 0.0, [])
+
+// Every cell is predicted to be 1.
+fn store_signed(cells: [F64]) -> List<u8> {
+  var writer = Writer.new(is_relative: true), rebuilt = copy cells
+  guesses = List.filled(cells.size, 1.0)
+  writer.put_run(:x, cells, Predictions { cells: guesses, holes: 0 }, relative, edit rebuilt)
+  writer.finish()
+}
+
+fn read_signed(stored: [u8], count: Size) -> List<F64> fails Damaged {
+  var reader = Reader.new(stored, count, is_relative: true), rebuilt = List.filled(count, 0.0)
+  guesses = List.filled(count, 1.0)
+  reader.next_run(:x, Predictions { cells: guesses, holes: 0 }, relative.steps(), edit rebuilt)
+  if not reader.is_at_end() { fail Damaged {} }
+  rebuilt
+}
+
+test "a sign that wasn't predicted costs about a bit" {
+  cells = List.filled_by(1000, i => if i * i % 1009 % 2 == 0 { 1.0 } else { -1.0 })
+  stored = store_signed(cells)
+  expect read_signed(stored, 1000) == cells and stored.size <= 1000 / 8 + 20
+}
+
+test "too many signs, or too few, are refused" {
+  // It ends with one byte of flips, in the form for symbols that are all the same.
+  stored = store_signed([-1.0; 8])
+  start = stored.strip_suffix([1, 1, 0xff]) else panic("all eight are flipped")
+  expect read_signed(stored, 8) == [-1.0; 8]
+  expect read_signed(concat([start, [0]]), 8) fails Damaged {}
+  expect read_signed(concat([start, [each(2, 9), 1, 0xff]]), 8) fails Damaged {}
+}
