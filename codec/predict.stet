@@ -14,6 +14,9 @@ const block_size = 16
 
 pub type Predictor = linear | cubic
 
+// What's interpolated: the cells, or the logarithms of their sizes (geometric.stet).
+pub type Scale = plain | logarithmic
+
 // The neighbors of a run of cells. Item k of each slice belongs to the run's cell k.
 pub data Neighbors<C: Cell> { far_before: [C], before: [C], after: [C], far_after: [C] }
 

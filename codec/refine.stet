@@ -18,7 +18,7 @@ import cpu/simd512
 import ./cell { Cell }
 import ./markers { Markers }
 import ./packing { lanes, max_run }
-import ./predict { Predictor }
+import ./predict { Predictor, Scale }
 import ./rows { Edges, Rows }
 import ./shape { Shape }
 
@@ -34,6 +34,7 @@ pub data Level<C: Cell> {
   coarse: [C],
   coarse_from: Size = 0,
   predictor: Predictor,
+  scale: Scale = :plain,
   markers: read Markers<C>,
 }
 
@@ -69,7 +70,7 @@ pub inline fn Level.refine<C: Cell, E>(
   (tile_lines, tile_planes) =
     ((max_run / half.x).clamp(1, half.y), (max_run / plane_size).clamp(1, half.z))
   longest = min(tile_planes * tile_lines * half.x, max_run)
-  var scratch = Scratch<C>.new(@predictor, @markers, longest)
+  var scratch = Scratch<C>.new(self, longest)
   var odd_planes = List<C>(), odd_cells = List.filled(longest, cell.zero<C>())
   var odd_lines =
     List.filled(tile_planes * min(tile_lines, height / 2) * half.x + 2 * margin, cell.zero<C>())
@@ -180,14 +181,16 @@ data Gaps { start: Int, reach: Size, count: Size, size: Size }
 // Collects a run's predictions.
 type Scratch<C: Cell> {
   predictor: Predictor,
+  scale: Scale,
   markers: read Markers<C>,
   predicted: List<C>,
   filled: Size = 0,
-  is_finite: Bool = true,
+  may_have_holes: Bool = false,
 }
 
-fn Scratch.new(predictor: Predictor, markers: Markers<C>, longest_run: Size) -> Scratch<C> {
-  Scratch { predictor, markers, predicted: List.filled(longest_run + lanes, cell.zero<C>()) }
+fn Scratch.new(level: Level<C>, longest_run: Size) -> Scratch<C> {
+  Level { predictor, scale, markers, .. } = level
+  Scratch { predictor, scale, markers, predicted: List.filled(longest_run + lanes, cell.zero<C>()) }
 }
 
 // Adds the gaps from `first` up to `end`. If there are several, each has to be predicted in full.
@@ -241,7 +244,12 @@ fn Scratch.predict_along(edit self, known: [C], lines: Lines, from: Size, size: 
 }
 
 inline fn Scratch.predict(edit self, known: [C], wanted: Rows, at: Size) {
-  @is_finite &= rows.predict(@predictor, known, wanted, @markers, edit @predicted[at..])
+  if @scale is :logarithmic {
+    rows.predict_geometric(@predictor, known, wanted, @markers, edit @predicted[at..])
+    @may_have_holes = true
+  } else {
+    @may_have_holes |= not rows.predict(@predictor, known, wanted, @markers, edit @predicted[at..])
+  }
 }
 
 // Passes on the run that has been collected, and gets ready for the next.
@@ -251,9 +259,9 @@ inline fn Scratch.hand_over<C: Cell, E>(
   resolve: fn(Predictions<C>) fails E,
 ) fails E {
   cells = @predicted[..@filled]
-  holes = if @is_finite { 0 } else { rows.find_holes(cells, @markers) }
+  holes = if @may_have_holes { rows.find_holes(cells, @markers, @scale) } else { 0 }
   resolve(Predictions { cells, holes, destination })
-  (@filled, @is_finite) = (0, true)
+  (@filled, @may_have_holes) = (0, false)
 }
 
 // Writes the lines of a run along x, each with the known cells that it was predicted from.

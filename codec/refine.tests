@@ -12,12 +12,13 @@ fn predictions<C: Cell + Equal>(
   cells: [C],
   predictor: Predictor,
   listed: [C],
+  scale: Scale = :plain,
 ) -> List<C> {
   markers = Markers<C>.new(listed)
   view = View.of(shape)
   coarse = view.halved().gather(cells)
   var fine = List.filled(cells.size, cell.nan<C>()), predicted = copy cells, asked = Set<Int>()
-  level = Level { shape, coarse: with_margins(coarse), predictor, markers }
+  level = Level { shape, coarse: with_margins(coarse), predictor, scale, markers }
 
   // The planes are done in two parts, as slabs would be.
   middle = shape.z / 3
@@ -123,4 +124,37 @@ test "a row is in a hole if none of its predictions is an ordinary value" {
   var unkept = List<F64>(), holes = List<u64>()
   level.refine(0, 1, edit unkept, (_, found, edit _) => holes.push(found.holes))
   expect holes == [0b1100]
+}
+
+test "on the logarithmic scale, they're the plain ones of the logarithms" (
+  x: Width,
+  y: Side,
+  z: Side,
+  seed: u32,
+) {
+  var rng = random.new(seed)
+  (shape, predictor) = (Shape { x, y, z }, Predictor.all[seed % 2])
+  unknown = [0.0, -0.0, -9999.0, F64.infinity()]
+  cells = List.filled_by(shape.count(), _ => {
+    if rng.chance(F64(seed % 5) * 0.24) { unknown[rng.below(4)] } else { rng.normal() }
+  })
+
+  logs = cells.map(value => if unknown.has(value) { F64.nan() } else { value.abs().ln() })
+  expected = plain_predictions(shape, logs, predictor, []).map(log => log.exp())
+  for at, found in predictions(shape, cells, predictor, [-9999.0], :logarithmic) {
+    expect if expected[at].is_nan() {
+      unknown.has(found)
+    } else {
+      found.abs().is_near(expected[at], 1e-12 * expected[at])
+    }
+  }
+}
+
+test "a row of zeros is only a hole on the logarithmic scale" {
+  (coarse, markers, scale) = (with_margins([0.0; 32]), Markers<F64>.new([]), each(Scale.all))
+  level = Level { shape: Shape { x: 64, y: 1, z: 1 }, coarse, predictor: :cubic, scale, markers }
+
+  var unkept = List<F64>(), holes = u64(0)
+  level.refine(0, 1, edit unkept, (_, found, edit _) => { holes = found.holes })
+  expect holes == if scale == :plain { 0 } else { 0b11 }
 }

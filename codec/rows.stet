@@ -6,9 +6,10 @@
 import masks
 import cpu/simd512
 import ./cell { Cell }
+import ./geometric
 import ./markers { Markers }
 import ./packing { lanes }
-import ./predict { Predictor, interpolate }
+import ./predict { Predictor, Scale, interpolate }
 
 type Numbers<C: Cell> = [C.Number; lanes]
 type Lane = i32 where 0 <= it <= lanes
@@ -249,8 +250,55 @@ simd fn predict_carefully<C: Cell>(
   }
 }
 
+// What `predict` does, on the logarithmic scale.
+pub simd fn predict_geometric<C: Cell>(
+  predictor: Predictor,
+  known: [C],
+  rows: Rows,
+  markers: Markers<C>,
+  edit predicted: [C],
+) {
+  simd512.enable()
+  starts = rows.starts()
+  Rows { count, pitch, predicted_pitch, edges, .. } = rows
+  for n in 0..count {
+    var neighbors = [[C.Number(0); lanes]; 4]
+    for r in 0..4 { neighbors[r] = numbers(known, starts[r] + n * pitch) }
+    markers.hide(edit neighbors)
+    hide_zeros(edit neighbors)
+    var a = copy neighbors[0], c = copy neighbors[2], d = copy neighbors[3]
+    b = neighbors[1]
+    for k in 0..lanes {
+      a[k] = if i32(k) >= edges.far_before_from { a[k] } else { C.Number.nan() }
+      c[k] = if i32(k) < edges.after_until { c[k] } else { C.Number.nan() }
+      d[k] = if i32(k) < edges.far_after_until { d[k] } else { C.Number.nan() }
+    }
+
+    before = known[starts[1] + n * pitch..][..lanes]
+    edit row = predicted[n * predicted_pitch..][..lanes]
+    if masks.bitmask_x16(k => b[k].is_finite() | c[k].is_finite()) == 0 {
+      for k in 0..lanes { row[k] = before[k] }
+      continue
+    }
+
+    for k in 0..lanes {
+      interpolated = C.from_number(geometric.interpolate(predictor, a[k], b[k], c[k], d[k]))
+      row[k] = if b[k].is_finite() | c[k].is_finite() { interpolated } else { before[k] }
+    }
+  }
+}
+
+inline fn hide_zeros<N: Float + Ordered + Plain, count>(edit rows: [[N; lanes]; count]) {
+  for r in 0..count {
+    for k in 0..lanes {
+      rows[r][k] = if rows[r][k] == 0.0 { N.nan() } else { rows[r][k] }
+    }
+  }
+}
+
 // Bit n is set if row n of the predictions is in a *hole*: each is a marker, or isn't finite.
-pub simd fn find_holes<C: Cell>(predicted: [C], markers: Markers<C>) -> u64 {
+// On the logarithmic scale, a zero counts too.
+pub simd fn find_holes<C: Cell>(predicted: [C], markers: Markers<C>, scale: Scale = :plain) -> u64 {
   require predicted.size <= 64 * lanes
 
   simd512.enable()
@@ -258,6 +306,7 @@ pub simd fn find_holes<C: Cell>(predicted: [C], markers: Markers<C>) -> u64 {
   for n in 0..predicted.size / lanes {
     var row = [numbers(predicted, n * lanes)]
     markers.hide(edit row)
+    if scale is :logarithmic { hide_zeros(edit row) }
     holes |= u64(masks.bitmask_x16(k => row[0][k].is_finite()) == 0) << n
   }
 
