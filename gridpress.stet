@@ -152,9 +152,9 @@ fn encode_levels<C: Cell>(
   var coarse = refine.with_margins(corners), levels = List<container.EncodedLevel>()
   for depth, view in reverse views {
     // Nothing is predicted from the finest level, so that isn't kept.
-    sample.Encoded { predictor, slabs, rebuilt } =
+    sample.Encoded { predictor, scale, slabs, rebuilt } =
       sample.encode_cheapest(cells, view, coarse, quantizer, is_kept: depth > 0)
-    levels.push(container.EncodedLevel { predictor, slabs })
+    levels.push(container.EncodedLevel { predictor, scale, slabs })
     coarse = rebuilt
   }
 

@@ -16,7 +16,9 @@
 // Version 1 only differs in how a level is cut into slabs, and in what those hold (v1/slab.stet).
 //
 // Version 3 is for a relative limit, so that earlier releases refuse it. In place of the allowed
-// error it has three 64-bit floats: the fraction, the floor, and the growth of a step.
+// error it has three 64-bit floats: the fraction, the floor, and the growth of a step
+// (ladder.stet). A level's byte has 2 added if it's on the logarithmic scale, and its slabs have
+// signs.
 
 import cursor
 import leb128
@@ -24,7 +26,7 @@ import parallel
 import ./checksum
 import ./level
 import ./limit as limits { Limit, is_distance }
-import ./predict { Predictor }
+import ./predict { Predictor, Scale }
 import ./shape { Shape }
 import ./v1/level as v1
 
@@ -70,7 +72,12 @@ pub data Header {
   lattice: List<u64>,
 }
 
-pub data StoredLevel { shape: Shape, predictor: Predictor, slabs: List<[u8]> }
+pub data StoredLevel {
+  shape: Shape,
+  predictor: Predictor,
+  scale: Scale = :plain,
+  slabs: List<[u8]>,
+}
 
 // The levels go from coarse to fine.
 pub data Contents { header: Header, levels: List<StoredLevel> }
@@ -110,13 +117,13 @@ fn header_bytes(header: Header) -> List<u8> {
   output
 }
 
-pub data EncodedLevel { predictor: Predictor, slabs: List<List<u8>> }
+pub data EncodedLevel { predictor: Predictor, scale: Scale = :plain, slabs: List<List<u8>> }
 
 // The levels go from coarse to fine.
 pub fn assemble(header: Header, take levels: List<EncodedLevel>) -> List<u8> {
   var pieces: List<List<u8>> = [header_bytes(header)]
-  for EncodedLevel { predictor, slabs } in take levels {
-    pieces.push([u8(Int(predictor))])
+  for EncodedLevel { predictor, scale, slabs } in take levels {
+    pieces.push([u8(Int(predictor) + 2 * Int(scale))])
     for stored in take slabs {
       pieces.push(size_prefix(stored))
       pieces.push(stored)
@@ -211,11 +218,13 @@ fn parse_body(version: Version, body: [u8]) -> Contents {
     prove 0 < level_shape.volume() <= 1 << 56
     prove level_shape.z > 0
     prove 0 < level_shape.x * level_shape.y <= 1 << 56
-    predictor = Predictor.all.get(input.u8()) else fail Unreadable.damaged
+    method = input.u8()
+    if method >= (if version == 3 { 4 } else { 2 }) { fail Unreadable.damaged }
+    (predictor, scale) = (Predictor.all[method % 2], Scale.all[method / 2])
     var slabs = List<[u8]>()
     count = if version == 1 { v1.slab_count(level_shape) } else { level.slab_count(level_shape) }
     for _ in 0..count { slabs.push(input.length_prefixed()) }
-    levels.push(StoredLevel { shape: level_shape, predictor, slabs })
+    levels.push(StoredLevel { shape: level_shape, predictor, scale, slabs })
   }
 
   if not input.is_at_end() { fail Unreadable.damaged }

@@ -106,3 +106,17 @@ test "a good checksum doesn't excuse an impossible relative limit" {
 
   expect parse(stored(bad)) fails :damaged
 }
+
+test "only a relative limit has levels on the logarithmic scale" {
+  levels: List<EncodedLevel> = [
+    EncodedLevel { predictor: each(Predictor.all), scale: :logarithmic, slabs: [[7]] },
+  ]
+  bytes = assemble(relative, levels)
+  found = parse(bytes).levels[0]
+  expect found.predictor == levels[0].predictor and found.scale == :logarithmic
+  expect parse(assemble(header, levels)) fails :damaged
+
+  var body = copy bytes[..bytes.size - checksum_size]
+  body[body.size - 3] = 4
+  expect parse(resealed(body)) fails :damaged
+}

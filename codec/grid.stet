@@ -73,7 +73,14 @@ fn Decoder.with_margins(self, levels: [StoredLevel]) -> List<C> {
 }
 
 fn Decoder.decode(self, stored: StoredLevel, coarse: [C], edit cells: [C]) {
-  current = Level { shape: stored.shape, coarse, predictor: stored.predictor, markers: @markers }
+  current = Level {
+    shape: stored.shape,
+    coarse,
+    predictor: stored.predictor,
+    scale: stored.scale,
+    markers: @markers,
+  }
+
   level.decode(current, @steps, stored.slabs, 0, edit cells)
 }
 
@@ -85,7 +92,7 @@ const wave_multiple = 8
 fn Decoder.rebuild_in_place(self, coarser: [StoredLevel], finest: StoredLevel) -> List<C> {
   claim if succeeds { result.size == finest.shape.volume() }
 
-  StoredLevel { shape, predictor, slabs } = finest
+  StoredLevel { shape, predictor, scale, slabs } = finest
   half = shape.halved()
   var third = @with_margins(coarser[..coarser.size - 1])
   var cells = List.filled(shape.count(), cell.zero<C>())
@@ -97,13 +104,13 @@ fn Decoder.rebuild_in_place(self, coarser: [StoredLevel], finest: StoredLevel) -
   wave = tail / (level.first_plane(shape, 1) * plane_size) / wave_multiple * wave_multiple
   middle = level.first_plane(shape, wave)
   cells.edit_split(tail, (edit front, edit coarse) => {
-    current = Level { shape, coarse, predictor, markers: @markers }
+    current = Level { shape, coarse, predictor, scale, markers: @markers }
     level.decode(current, @steps, slabs[..wave], 0, edit front[..middle * plane_size])
   })
 
   coarse_from = max(middle / 2 - 1, 0)
   coarse = copied(cells[tail + coarse_from * half.x * half.y..])
-  current = Level { shape, coarse, coarse_from, predictor, markers: @markers }
+  current = Level { shape, coarse, coarse_from, predictor, scale, markers: @markers }
   level.decode(current, @steps, slabs[wave..], wave, edit cells[middle * plane_size..])
   cells
 }
@@ -118,7 +125,7 @@ fn Decoder.rebuild_v1(self, levels: [StoredLevel], step: C.Number) -> List<C> {
   claim if succeeds and levels.last() is some(finest) { result.size == finest.shape.volume() }
 
   var cells = copy @lattice
-  for StoredLevel { shape, predictor, slabs } in levels {
+  for StoredLevel { shape, predictor, slabs, .. } in levels {
     cells =
       v1.decode(v1_refine.Level { shape, coarse: cells, predictor, markers: @markers }, step, slabs)
   }

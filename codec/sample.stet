@@ -3,12 +3,15 @@
 // A small level is its own sample. A larger one's is a number of boxes, each of which is encoded as
 // a little level of its own, from the cells that were rebuilt for the coarser one. The boxes are
 // stored in a few slabs, so that threads can share them.
+//
+// Under a relative limit, each predictor is tried on both scales, and costs what it does on the
+// better one. A density is smooth in its logarithm, and a wind in its own value, even through zero.
 
 import parallel
 import ./cell { Cell }
 import ./container
 import ./level
-import ./predict { Predictor }
+import ./predict { Predictor, Scale }
 import ./quantize { Quantizer }
 import ./refine { Level, margin }
 import ./shape { Shape, View }
@@ -38,7 +41,7 @@ pub fn Costs.cheapest(self) -> Predictor {
   if @cubic < @linear { :cubic } else { :linear }
 }
 
-spec fn Costs.of(self, predictor: Predictor) -> Int {
+fn Costs.of(self, predictor: Predictor) -> Size {
   match predictor {
     :linear => @linear
     :cubic => @cubic
@@ -46,7 +49,12 @@ spec fn Costs.of(self, predictor: Predictor) -> Int {
 }
 
 // `rebuilt` is what the decoder will make of the slabs, if that was asked for. It has margins.
-pub data Encoded<C: Cell> { predictor: Predictor, slabs: List<List<u8>>, rebuilt: List<C> }
+pub data Encoded<C: Cell> {
+  predictor: Predictor,
+  scale: Scale = :plain,
+  slabs: List<List<u8>>,
+  rebuilt: List<C>,
+}
 
 // Encodes a level with the predictor that's cheaper on its sample. `view` picks the level out of
 // `cells`, and `coarse` is the coarser level as it was rebuilt, with margins.
@@ -57,32 +65,70 @@ pub fn encode_cheapest<C: Cell>(
   quantizer: Quantizer<C>,
   is_kept: Bool,
 ) -> Encoded<C> {
-  // What's stored is the level as it's encoded with the predictor that's reported.
-  claim identical(result, encode_with(result.predictor, cells, view, coarse, quantizer, is_kept))
+  // What's stored is the level as it's encoded with the predictor and the scale that are reported.
+  claim identical(
+    result,
+    encode_with(result.predictor, cells, view, coarse, quantizer, is_kept, result.scale),
+  )
 
-  claim (result.predictor is :linear)
-    == if view.shape.count() > min_cells {
-      costs(cells, view, coarse, quantizer).linear <= costs(cells, view, coarse, quantizer).cubic
-    } else {
-      encode_with(:linear, cells, view, coarse, quantizer, is_kept).bits()
-        <= encode_with(:cubic, cells, view, coarse, quantizer, is_kept).bits()
-    }
+  claim quantizer.is_relative() or result.scale is :plain
+
+  // No other predictor or scale was cheaper, and cubic was only taken if linear cost more.
+  spec other = if quantizer.is_relative() { Scale.logarithmic } else { Scale.plain }
+  claim if view.shape.count() > min_cells {
+    is_best(
+      result.predictor,
+      costs(cells, view, coarse, quantizer, result.scale).of(result.predictor),
+      costs(cells, view, coarse, quantizer, :plain),
+      costs(cells, view, coarse, quantizer, other),
+    )
+  } else {
+    is_best(
+      result.predictor,
+      result.bits(),
+      Costs {
+        linear: encode_with(:linear, cells, view, coarse, quantizer, is_kept, :plain).bits(),
+        cubic: encode_with(:cubic, cells, view, coarse, quantizer, is_kept, :plain).bits(),
+      },
+      Costs {
+        linear: encode_with(:linear, cells, view, coarse, quantizer, is_kept, other).bits(),
+        cubic: encode_with(:cubic, cells, view, coarse, quantizer, is_kept, other).bits(),
+      },
+    )
+  }
 
   if view.shape.count() > min_cells {
-    predictor = costs(cells, view, coarse, quantizer).cheapest()
-    return encode_with(predictor, cells, view, coarse, quantizer, is_kept)
+    plain = costs(cells, view, coarse, quantizer, :plain)
+    logarithmic = if quantizer.is_relative() {
+      costs(cells, view, coarse, quantizer, :logarithmic)
+    } else {
+      plain
+    }
+
+    predictor = Costs {
+      linear: min(plain.linear, logarithmic.linear),
+      cubic: min(plain.cubic, logarithmic.cubic),
+    }.cheapest()
+
+    scale: Scale = if logarithmic.of(predictor) < plain.of(predictor) {
+      :logarithmic
+    } else {
+      :plain
+    }
+
+    return encode_with(predictor, cells, view, coarse, quantizer, is_kept, scale)
   }
 
   // The level is its own sample, so the winner needn't be encoded again.
   (linear, cubic) = if view.shape.count() < min_shared {
     (
-      encode_with(:linear, cells, view, coarse, quantizer, is_kept),
-      encode_with(:cubic, cells, view, coarse, quantizer, is_kept),
+      encode_on_best_scale(:linear, cells, view, coarse, quantizer, is_kept),
+      encode_on_best_scale(:cubic, cells, view, coarse, quantizer, is_kept),
     )
   } else {
     parallel.both_complete(
-      () => encode_with(:linear, cells, view, coarse, quantizer, is_kept),
-      () => encode_with(:cubic, cells, view, coarse, quantizer, is_kept),
+      () => encode_on_best_scale(:linear, cells, view, coarse, quantizer, is_kept),
+      () => encode_on_best_scale(:cubic, cells, view, coarse, quantizer, is_kept),
     )
   }
 
@@ -90,6 +136,26 @@ pub fn encode_cheapest<C: Cell>(
     :linear => linear
     :cubic => cubic
   }
+}
+
+// Whether a predictor that cost this much was the one to choose, given the costs on two scales.
+spec fn is_best(chosen: Predictor, bits: Int, first: Costs, second: Costs) -> Bool {
+  bits == min(min(first.linear, second.linear), min(first.cubic, second.cubic))
+    and (chosen is :linear) == (bits == min(first.linear, second.linear))
+}
+
+fn encode_on_best_scale<C: Cell>(
+  predictor: Predictor,
+  cells: [C],
+  view: View,
+  coarse: [C],
+  quantizer: Quantizer<C>,
+  is_kept: Bool,
+) -> Encoded<C> {
+  plain = encode_with(predictor, cells, view, coarse, quantizer, is_kept, :plain)
+  if not quantizer.is_relative() { return plain }
+  logarithmic = encode_with(predictor, cells, view, coarse, quantizer, is_kept, :logarithmic)
+  if logarithmic.bits() < plain.bits() { logarithmic } else { plain }
 }
 
 fn Encoded.bits(self) -> Size { 8 * @slabs.sum(stored => container.stored_size(stored)) }
@@ -101,23 +167,30 @@ fn encode_with<C: Cell>(
   coarse: [C],
   quantizer: Quantizer<C>,
   is_kept: Bool,
+  scale: Scale = :plain,
 ) -> Encoded<C> {
-  // The predictor that's reported is read from the level that was encoded.
-  claim result.predictor == predictor
+  // The predictor and the scale that are reported are read from the level that was encoded.
+  claim result.predictor == predictor and result.scale == scale
 
   size = if is_kept { view.shape.count() } else { 0 }
   var rebuilt = List.filled(size + 2 * margin, cell.zero<C>())
-  current = Level { shape: view.shape, coarse, predictor, markers: quantizer.lookup }
+  current = Level { shape: view.shape, coarse, predictor, scale, markers: quantizer.lookup }
   slabs = level.encode(current, cells, view, quantizer, edit rebuilt[margin..margin + size])
-  Encoded { predictor: current.predictor, slabs, rebuilt }
+  Encoded { predictor: current.predictor, scale: current.scale, slabs, rebuilt }
 }
 
-pub fn costs<C: Cell>(cells: [C], view: View, coarse: [C], quantizer: Quantizer<C>) -> Costs {
+pub fn costs<C: Cell>(
+  cells: [C],
+  view: View,
+  coarse: [C],
+  quantizer: Quantizer<C>,
+  scale: Scale = :plain,
+) -> Costs {
   boxes = regions(view.shape)
   count = (boxes.sum(box => box.shape.count()) / slab_cells).clamp(1, min(boxes.size, max_slabs))
   bits = parallel.filled_by(2 * count, job => {
     part = boxes[job / 2 * boxes.size / count..(job / 2 + 1) * boxes.size / count]
-    cost(Predictor.all[job % 2], part, cells, view, coarse, quantizer)
+    cost(Predictor.all[job % 2], scale, part, cells, view, coarse, quantizer)
   })
 
   Costs {
@@ -129,6 +202,7 @@ pub fn costs<C: Cell>(cells: [C], view: View, coarse: [C], quantizer: Quantizer<
 // The bits in a slab that has these boxes.
 fn cost<C: Cell>(
   predictor: Predictor,
+  scale: Scale,
   boxes: [Region],
   cells: [C],
   view: View,
@@ -144,7 +218,7 @@ fn cost<C: Cell>(
     corners.truncate(margin)
     coarse_view.box(x / 2, y / 2, z / 2, shape.halved()).append_to(edit corners, coarse)
     corners.grow_by(margin, cell.zero<C>())
-    part = Level { shape, coarse: corners, predictor, markers: quantizer.lookup }
+    part = Level { shape, coarse: corners, predictor, scale, markers: quantizer.lookup }
     level.encode_planes(part, 0, shape.z, cells, box, quantizer, edit writer, edit unkept)
   }
 

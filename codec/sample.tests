@@ -124,15 +124,21 @@ data RoundTrip { shape: Shape, given: List<F32>, returned: List<F32>, quantizer:
 
 // A plain version of a sample's cost, for the level that has every `spacing`-th cell. It takes the
 // known cells from what `decompress` returned. A sample of the least size is stored in two slabs.
-fn plain_cost(trip: RoundTrip, spacing: Int, boxes: [Region], predictor: Predictor) -> Int {
+fn plain_cost(
+  trip: RoundTrip,
+  spacing: Int,
+  boxes: [Region],
+  predictor: Predictor,
+  scale: Scale = :plain,
+) -> Int {
   RoundTrip { shape: grid, given, returned, quantizer } = trip
   [boxes[..boxes.size / 2], boxes[boxes.size / 2..]].sum(half => {
-    var writer = slab.Writer.new(), unkept = List<F32>()
+    var writer = slab.Writer.new(quantizer.is_relative()), unkept = List<F32>()
     for Region { x, y, z, shape } in half {
       corner = [spacing * x, spacing * y, spacing * z]
       wanted = copy_box(given, grid, corner, spacing, shape)
       coarse = refine.with_margins(copy_box(returned, grid, corner, 2 * spacing, shape.halved()))
-      box = Level { shape, coarse, predictor, markers: quantizer.lookup }
+      box = Level { shape, coarse, predictor, scale, markers: quantizer.lookup }
       view = View.of(shape)
       level.encode_planes(box, 0, shape.z, wanted, view, quantizer, edit writer, edit unkept)
     }
@@ -193,4 +199,29 @@ test "a large level's boxes come to 1 cell in 128, or 65,536" (x: Side, y: Side,
   shape = Shape { x: x + 40, y: y + 40, z: z + 40 }
   least = max(shape.count() / 128, 65_536)
   expect least <= regions(shape).sum(region => region.shape.count()) < least + 17 * 17 * 17
+}
+
+test "under a relative limit, a level is stored in the cheapest of the four ways" {
+  set_time_limit(120s)
+  var rng = random.new(7)
+  shape = each(Shape { x: 20, y: 15, z: 12 }, Shape { x: 50, y: 40, z: 37 })
+  smooth = waves(shape)
+  (cells, expected) = each(
+    (smooth, (Predictor.cubic, Scale.plain)),
+    (smooth.map(wave => (9.0 * wave).exp()), (Predictor.cubic, Scale.logarithmic)),
+    (smooth.map(wave => (9.0 * wave + rng.normal()).exp()), (Predictor.linear, Scale.logarithmic)),
+    (smooth.map(_ => 7.0), (Predictor.linear, Scale.plain)),
+  )
+
+  given = cells.map(value => F32(value))
+  stored = gridpress.compress_relative(given, shape, 1e-3)
+  levels = container.parse(stored).levels
+  finest = levels[levels.size - 1]
+  expect (finest.predictor, finest.scale) == expected
+
+  // The first of the cheapest wins, so a tie goes to linear.
+  returned = gridpress.decompress<F32>(stored).cells
+  trip = RoundTrip { shape, given, returned, quantizer: Quantizer.relative(1e-3, 0.0, [], given) }
+  ways = Predictor.all.flat_map(predictor => Scale.all.map(scale => (predictor, scale)))
+  expect ways.min_by(way => plain_cost(trip, 1, regions(shape), way.0, way.1)) == expected
 }

@@ -16,6 +16,67 @@ fn field(value: fn(F64) -> F64) -> List<F32> {
 
 fn density() -> List<F32> { field(w => (14.0 * w).exp()) }
 
+fn wind() -> List<F32> { field(w => 30.0 * w) }
+
+// Returns the file's size and its cells, having checked every one.
+fn round_trip(cells: [F32], limit: Limit) -> (Size, List<F32>) {
+  stored = promise.compress(cells, large, limit, [])
+  returned = gridpress.decompress<F32>(stored).cells
+  for at, given in cells { expect promise.is_kept(given, returned[at], limit) }
+  (stored.size, returned)
+}
+
+test "a density" {
+  set_time_limit(120s)
+  (size, returned) = round_trip(density(), :relative(0.01, 0.0))
+  expect size <= 55_000 and returned.all(found => found > 0.0)
+}
+
+test "cloud water" {
+  set_time_limit(120s)
+  (limit, max_size) =
+    each((Limit.relative(0.01, 0.0), 160_000), (Limit.relative(0.0, 1e-6), 100_000))
+  expect round_trip(field(w => 0.001 * max(0.0, w - 0.2)), limit).0 <= max_size
+}
+
+test "a wind" {
+  set_time_limit(120s)
+  (size, returned) = round_trip(wind(), :relative(0.01, 0.01))
+  expect size <= 230_000
+
+  at_zero = returned.chunks(96).map(line => line[0].bits())
+  expect at_zero == wind().chunks(96).map(line => line[0].bits())
+  expect Set.of(at_zero) == Set.of([u32(0), 0x8000_0000])
+}
+
+test "a wind's file is described and opened as any other is" {
+  set_time_limit(120s)
+  stored = gridpress.compress_relative(wind(), large, 0.01, floor: 0.01)
+  expect gridpress.describe(stored).limit == :relative(0.01, 0.01)
+  expect gridpress.decompress<F32>(stored, max_bytes: 3_538_944).shape == large
+  expect gridpress.decompress<F32>(stored, max_bytes: 3_538_943) fails :too_large(_)
+
+  // Earlier releases refuse any version but 1 and 2.
+  expect stored[4] == 3
+
+  var changed = copy stored
+  for at, byte in stored {
+    changed[at] ^= u8(1) << (at % 8)
+    expect gridpress.decompress<F32>(changed) fails _
+    changed[at] = byte
+  }
+
+  // The fraction is at byte 9, and the floor follows it.
+  for (at, number) in [(9, 1.0), (9, F64.nan()), (17, -1.0), (17, F64.infinity())] {
+    var forged = copy stored[..stored.size - 4]
+    expect forged.load_le64(at) == 0.01.bits()
+    forged.store_le64(at, number.bits())
+    forged.put_le32(crc.crc32c(0, forged))
+    expect gridpress.decompress<F32>(forged) fails :damaged
+    expect gridpress.describe(forged) fails :damaged
+  }
+}
+
 fn repeating<C: Cell>(cells: [C]) -> List<C> {
   List.filled_by(16 * 16 * 16, at => cells[at % cells.size])
 }
