@@ -9,6 +9,8 @@ pub type Field =
   | turbulence  // waves of every length, about 1 in size
   | ocean       // degrees Celsius, with depth along z, and about a third marked as land
   | atmosphere  // kelvins, with height along x
+  | density     // e to the power of 8 times the turbulence
+  | cloud       // up to 0.001 where the turbulence is high, and about two thirds zeros
   | noise       // nothing to predict
 
 const land = 9.96921e36
@@ -66,6 +68,8 @@ pub fn make<C: Cell>(field: Field, shape: Shape) -> List<C> {
       height = F64(x) / F64(shape.x)
       each_cell = C.from_number(C.Number(match field {
         :smooth | :turbulence => eddies[x]
+        :density => (8.0 * eddies[x]).exp()
+        :cloud => 0.001 * max(0.0, eddies[x] - 0.2)
         :noise => rng.float()
         :ocean if floor[x] > 0.45 - 0.4 * depth => land
         :ocean => 2.0 + 25.0 * warmth * sunlight + (0.1 + 3.0 * warmth * sunlight) * eddies[x]

@@ -1,9 +1,11 @@
 // Times the package on a made-up grid, checks every cell, and prints a line for each limit.
 //
 //     bench turbulence 512 512 512 1e-2 1e-4
+//     bench cloud 512 512 512 1e-6 0 --fraction 0.01
 
 import cli
-import gridpress { Cell, Shape }
+import gridpress { Cell, Limit, Shape }
+import ../tests/promise
 import ./fields { Field }
 
 // Times compression and decompression.
@@ -13,6 +15,7 @@ data Options {
   y: Size,
   z: Size,
   limits: List<F64>,
+  fraction: F64?,       // make the limits the floors of relative ones
   double: Bool,         // use 64-bit cells
   compress_only: Bool,  // don't decompress, so that the peak memory is that of compressing
 }
@@ -33,9 +36,15 @@ fn measure<C: Cell>(options: Options) -> Bool {
   cells = fields.make<C>(options.field, shape)
   missing = fields.markers<C>(options.field)
   size = cells.size * C.Number.float_bits() / 8
-  for limit in options.limits {
+  for error in options.limits {
+    limit: Limit = if options.fraction is some(fraction) {
+      :relative(fraction, error)
+    } else {
+      :absolute(error)
+    }
+
     start = Clock.monotonic()
-    stored = gridpress.compress(cells, shape, limit, missing)
+    stored = promise.compress(cells, shape, limit, missing)
     middle = Clock.monotonic()
     ratio = (F64(size) / F64(stored.size)).to_fixed(2)
     line = "{limit}: {stored.size} bytes, {ratio} to 1, in at {speed(size, middle - start)}"
@@ -53,7 +62,7 @@ fn measure<C: Cell>(options: Options) -> Bool {
 
     initials = gridpress.describe(stored).predictors.map(p => p.name.first_bytes(1)).join("")
     Console.print("{line}, out at {speed(size, end - middle)}, worst error {worst}, {initials}")
-    if not (worst <= limit) { return false }
+    if not promise.are_kept(cells, returned, limit, missing) { return false }
   }
 
   true

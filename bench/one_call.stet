@@ -5,8 +5,9 @@
 
 import cli
 import crc
-import gridpress { Shape }
+import gridpress { Limit, Shape }
 import io
+import ../tests/promise
 import ./fields { Field }
 
 const file: Path = "grid.grdp"
@@ -14,7 +15,15 @@ const file: Path = "grid.grdp"
 type Call = compress | decompress
 
 // Compresses a made-up grid to grid.grdp, or decompresses that.
-data Options { call: Call, field: Field, x: Size, y: Size, z: Size, max_error: F64 }
+data Options {
+  call: Call,
+  field: Field,
+  x: Size,
+  y: Size,
+  z: Size,
+  max_error: F64,
+  fraction: F64?,  // make MAX_ERROR the floor of a relative limit
+}
 
 Options is cli.Cli {
   call as "CALL", field as "FIELD", x as "X", y as "Y", z as "Z", max_error as "MAX_ERROR"
@@ -40,8 +49,14 @@ fn compress(options: Options, shape: Shape) -> Usage {
   cells =
     fields.make<u32>(options.field, Shape { x: 256, y: 256, z: shape.count().ceil_div(1 << 16) })
   missing = fields.markers<u32>(options.field)
+  limit: Limit = if options.fraction is some(fraction) {
+    :relative(fraction, options.max_error)
+  } else {
+    :absolute(options.max_error)
+  }
+
   before = memory("VmRSS:")
-  stored = gridpress.compress(cells[..shape.count()], shape, options.max_error, missing)
+  stored = promise.compress(cells[..shape.count()], shape, limit, missing)
   working_bytes = memory("VmHWM:") - before - stored.size
   io.save(file, stored)
   Usage { working_bytes, checksum: crc.crc32(0, stored) }

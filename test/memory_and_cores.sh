@@ -46,6 +46,12 @@ expect_memory_both_ways 140 60 noise 2896 2896 2 0
 expect_memory_both_ways 130 100 noise 16777216 1 1 0
 expect_memory_both_ways 155 85 noise 1864135 3 3 0
 
+# A relative limit makes no grid of logarithms, nor of signs.
+expect_memory_both_ways 45 35 density 256 256 256 0 --fraction 0.01
+expect_memory_both_ways 65 50 cloud 4096 4096 1 0.000001 --fraction 0.01
+expect_memory_both_ways 105 80 turbulence 16777216 1 1 0 --fraction 0.01
+expect_memory_both_ways 140 85 noise 1864135 3 3 0 --fraction 0
+
 # Prints the checksums of the compressed bytes and of the cells that they give.
 checksums() {
   cores=$1
@@ -69,5 +75,7 @@ expect_same_on_any_cores() {
 expect_same_on_any_cores turbulence 40 40 40 0.001
 expect_same_on_any_cores noise 3001 300 1 0
 expect_same_on_any_cores ocean 256 256 130 0.01  # This one is rebuilt in place.
+expect_same_on_any_cores cloud 40 40 40 0.000001 --fraction 0.01
+expect_same_on_any_cores density 256 256 130 0 --fraction 0.01
 
 exit $status

@@ -2,6 +2,7 @@
 
 import gridpress { Cell, Limit }
 import math
+import parallel
 
 pub fn compress<C: Cell>(
   cells: [C],
@@ -14,6 +15,20 @@ pub fn compress<C: Cell>(
     :relative(fraction, floor) =>
       gridpress.compress_relative(cells, shape, fraction, floor, missing)
   }
+}
+
+pub fn are_kept<C: Cell>(given: [C], returned: [C], limit: Limit, missing: [C]) -> Bool {
+  returned.size == given.size
+    and parallel
+      .filled_by(given.size.ceil_div(4096), part => {
+        (before, after) = (given.chunk_up_to(part, 4096), returned.chunk_up_to(part, 4096))
+        for k, each_cell in before {
+          if not is_kept(each_cell, after[k], limit, missing) { return false }
+        }
+
+        true
+      })
+      .all(is_right => is_right)
 }
 
 pub fn is_kept<C: Cell>(given: C, returned: C, limit: Limit, missing: [C] = []) -> Bool {
