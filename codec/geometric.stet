@@ -1,5 +1,5 @@
-// Predicts a cell on the logarithmic scale, from the neighbors that predict.stet describes. Here a
-// zero isn't known either, since it has no logarithm.
+// Predicts a cell on the logarithmic scale, from the neighbors that predict.stet describes. No
+// known neighbor is a zero, since a relative limit counts those with the markers.
 //
 // The weights in `predict.interpolate` are halves, eighths and sixteenths, so ratios and square
 // roots can stand in for the logarithms. Those are as precise in any units, and IEEE 754 fixes how

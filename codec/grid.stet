@@ -27,13 +27,15 @@ pub fn rebuild<C: Cell>(
   claim if succeeds and header.is_filled_by(levels) { result.size == header.shape.volume() }
 
   step = C.Number(header.step)
-  decoder = Decoder<C> {
-    steps: match header.limit {
-      :absolute(_) => :even(step)
-      :relative(_, _) => :growing(Ladder.new(step, C.Number(header.growth)))
-    },
-    markers: Markers<C>.new(header.markers.map(pattern => C.from_pattern(pattern))),
-    lattice: header.lattice.map(pattern => C.from_pattern(pattern)),
+  listed = header.markers.map(pattern => C.from_pattern(pattern))
+  lattice = header.lattice.map(pattern => C.from_pattern(pattern))
+  decoder = match header.limit {
+    :absolute(_) => Decoder<C> { steps: :even(step), markers: Markers.new(listed), lattice }
+    :relative(_, _) => Decoder<C> {
+      steps: :growing(Ladder.new(step, C.Number(header.growth))),
+      markers: Markers.with_zero(listed),
+      lattice,
+    }
   }
 
   finest = levels.last() else return decoder.lattice

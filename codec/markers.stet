@@ -27,6 +27,12 @@ pub fn Markers.new(listed: [C]) -> Markers<C> {
   Markers { numbers }
 }
 
+// Under a relative limit, zeros aren't interpolated either. They have no logarithm, and they're
+// often where a field was cut off, so the curve doesn't run through them.
+pub fn Markers.with_zero(listed: [C]) -> Markers<C> {
+  Markers.new(listed.list() + [cell.zero<C>()])
+}
+
 pub fn Markers.is_empty(self) -> Bool { @numbers.is_empty() }
 
 // Turns each marker in some rows into a NaN.

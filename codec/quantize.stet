@@ -27,7 +27,7 @@ pub type Quantizer<C: Cell> {
   steps_per_unit: C.Number,  // For a tiny step, this is infinite.
   pub readonly markers: List<C>,
   pub readonly lookup: Markers<C>,  // The same markers, in order.
-  relative: Relative<C.Number>? = none,
+  relative: Relative<C>? = none,
 }
   claim @lookup.has_all(@markers)
 

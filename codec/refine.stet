@@ -259,7 +259,7 @@ inline fn Scratch.hand_over<C: Cell, E>(
   resolve: fn(Predictions<C>) fails E,
 ) fails E {
   cells = @predicted[..@filled]
-  holes = if @may_have_holes { rows.find_holes(cells, @markers, @scale) } else { 0 }
+  holes = if @may_have_holes { rows.find_holes(cells, @markers) } else { 0 }
   resolve(Predictions { cells, holes, destination })
   (@filled, @may_have_holes) = (0, false)
 }

@@ -119,7 +119,13 @@ test "a row is in a hole if none of its predictions is an ordinary value" {
   coarse = List.filled_by(70, i => if i == 16 { 1.0 } else if i < 35 { -9999.0 } else { F64.nan() })
   shape = Shape { x: 140, y: 1, z: 1 }
   markers = Markers<F64>.new([-9999.0])
-  level = Level { shape, coarse: with_margins(coarse), predictor: each(Predictor.all), markers }
+  level = Level {
+    shape,
+    coarse: with_margins(coarse),
+    predictor: each(Predictor.all),
+    scale: each(Scale.all),
+    markers,
+  }
 
   var unkept = List<F64>(), holes = List<u64>()
   level.refine(0, 1, edit unkept, (_, found, edit _) => holes.push(found.holes))
@@ -141,20 +147,11 @@ test "on the logarithmic scale, they're the plain ones of the logarithms" (
 
   logs = cells.map(value => if unknown.has(value) { F64.nan() } else { value.abs().ln() })
   expected = plain_predictions(shape, logs, predictor, []).map(log => log.exp())
-  for at, found in predictions(shape, cells, predictor, [-9999.0], :logarithmic) {
+  for at, found in predictions(shape, cells, predictor, [-9999.0, 0.0], :logarithmic) {
     expect if expected[at].is_nan() {
       unknown.has(found)
     } else {
       found.abs().is_near(expected[at], 1e-12 * expected[at])
     }
   }
-}
-
-test "a row of zeros is only a hole on the logarithmic scale" {
-  (coarse, markers, scale) = (with_margins([0.0; 32]), Markers<F64>.new([]), each(Scale.all))
-  level = Level { shape: Shape { x: 64, y: 1, z: 1 }, coarse, predictor: :cubic, scale, markers }
-
-  var unkept = List<F64>(), holes = u64(0)
-  level.refine(0, 1, edit unkept, (_, found, edit _) => { holes = found.holes })
-  expect holes == if scale == :plain { 0 } else { 0b11 }
 }

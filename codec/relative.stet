@@ -9,7 +9,12 @@ const plus_zero: u32 = 62
 const minus_zero: u32 = 63
 
 // What a relative limit needs beyond its floor, which is the quantizer's `limit`.
-data Relative<N: Float + Ordered + Plain> { fraction: N, negligible: N, ladder: Ladder<N> }
+data Relative<C: Cell> {
+  fraction: C.Number,
+  negligible: C.Number,
+  ladder: Ladder<C.Number>,
+  unknown: Markers<C>,
+}
 
 pub fn Quantizer.relative(
   fraction: F64,
@@ -31,12 +36,18 @@ pub fn Quantizer.relative(
     fraction: share,
     negligible: if lookup.has(0.0) { 0.0 } else { limit },
     ladder: Ladder.new(step, growth_for(share)),
+    unknown: Markers.with_zero(markers),
   }
 
   Quantizer { limit, step, steps_per_unit: 1.0 / step, markers, lookup, relative }
 }
 
 pub fn Quantizer.is_relative(self) -> Bool { @relative is not none }
+
+// The finite cells that aren't interpolated.
+pub fn Quantizer.unknown(self) -> read Markers<C> {
+  if @relative is some(relative) { relative.unknown } else { @lookup }
+}
 
 // A cell that's smaller than this is stored as a zero.
 pub fn Quantizer.negligible(self) -> C.Number { @relative?.negligible else 0.0 }
@@ -50,7 +61,7 @@ fn growth_for<N: Float + Ordered + Plain>(fraction: N) -> N {
 // The first part of `quantize_run`, for a relative limit.
 simd fn Quantizer.climb_run(
   self,
-  relative: Relative<C.Number>,
+  relative: Relative<C>,
   wanted: [C],
   predicted: [C],
   edit codes: [u32],
@@ -59,7 +70,7 @@ simd fn Quantizer.climb_run(
   require predicted.size == wanted.size, codes.size == wanted.size, rebuilt.size == wanted.size
 
   simd512.enable()
-  Relative { fraction, negligible, ladder } = relative
+  Relative { fraction, negligible, ladder, .. } = relative
   floor = @limit
 
   // The loops are apart since each is a long chain of operations, and short loops overlap more.

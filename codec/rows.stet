@@ -9,7 +9,7 @@ import ./cell { Cell }
 import ./geometric
 import ./markers { Markers }
 import ./packing { lanes }
-import ./predict { Predictor, Scale, interpolate }
+import ./predict { Predictor, interpolate }
 
 type Numbers<C: Cell> = [C.Number; lanes]
 type Lane = i32 where 0 <= it <= lanes
@@ -265,7 +265,6 @@ pub simd fn predict_geometric<C: Cell>(
     var neighbors = [[C.Number(0); lanes]; 4]
     for r in 0..4 { neighbors[r] = numbers(known, starts[r] + n * pitch) }
     markers.hide(edit neighbors)
-    hide_zeros(edit neighbors)
     var a = copy neighbors[0], c = copy neighbors[2], d = copy neighbors[3]
     b = neighbors[1]
     for k in 0..lanes {
@@ -288,17 +287,8 @@ pub simd fn predict_geometric<C: Cell>(
   }
 }
 
-inline fn hide_zeros<N: Float + Ordered + Plain, count>(edit rows: [[N; lanes]; count]) {
-  for r in 0..count {
-    for k in 0..lanes {
-      rows[r][k] = if rows[r][k] == 0.0 { N.nan() } else { rows[r][k] }
-    }
-  }
-}
-
 // Bit n is set if row n of the predictions is in a *hole*: each is a marker, or isn't finite.
-// On the logarithmic scale, a zero counts too.
-pub simd fn find_holes<C: Cell>(predicted: [C], markers: Markers<C>, scale: Scale = :plain) -> u64 {
+pub simd fn find_holes<C: Cell>(predicted: [C], markers: Markers<C>) -> u64 {
   require predicted.size <= 64 * lanes
 
   simd512.enable()
@@ -306,7 +296,6 @@ pub simd fn find_holes<C: Cell>(predicted: [C], markers: Markers<C>, scale: Scal
   for n in 0..predicted.size / lanes {
     var row = [numbers(predicted, n * lanes)]
     markers.hide(edit row)
-    if scale is :logarithmic { hide_zeros(edit row) }
     holes |= u64(masks.bitmask_x16(k => row[0][k].is_finite()) == 0) << n
   }
 

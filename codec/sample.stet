@@ -174,7 +174,7 @@ fn encode_with<C: Cell>(
 
   size = if is_kept { view.shape.count() } else { 0 }
   var rebuilt = List.filled(size + 2 * margin, cell.zero<C>())
-  current = Level { shape: view.shape, coarse, predictor, scale, markers: quantizer.lookup }
+  current = Level { shape: view.shape, coarse, predictor, scale, markers: quantizer.unknown() }
   slabs = level.encode(current, cells, view, quantizer, edit rebuilt[margin..margin + size])
   Encoded { predictor: current.predictor, scale: current.scale, slabs, rebuilt }
 }
@@ -218,7 +218,7 @@ fn cost<C: Cell>(
     corners.truncate(margin)
     coarse_view.box(x / 2, y / 2, z / 2, shape.halved()).append_to(edit corners, coarse)
     corners.grow_by(margin, cell.zero<C>())
-    part = Level { shape, coarse: corners, predictor, scale, markers: quantizer.lookup }
+    part = Level { shape, coarse: corners, predictor, scale, markers: quantizer.unknown() }
     level.encode_planes(part, 0, shape.z, cells, box, quantizer, edit writer, edit unkept)
   }
 

@@ -138,7 +138,7 @@ fn plain_cost(
       corner = [spacing * x, spacing * y, spacing * z]
       wanted = copy_box(given, grid, corner, spacing, shape)
       coarse = refine.with_margins(copy_box(returned, grid, corner, 2 * spacing, shape.halved()))
-      box = Level { shape, coarse, predictor, scale, markers: quantizer.lookup }
+      box = Level { shape, coarse, predictor, scale, markers: quantizer.unknown() }
       view = View.of(shape)
       level.encode_planes(box, 0, shape.z, wanted, view, quantizer, edit writer, edit unkept)
     }

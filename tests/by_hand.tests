@@ -50,6 +50,12 @@ test "a floor alone does about as well as that absolute limit" {
     <= gridpress.compress(cells, shape, floor).size * 110 / 100
 }
 
+test "zeros cost no more than if they were listed as markers" {
+  cells = make<F32>(each(Field.cloud, :dropouts))
+  expect gridpress.compress_relative(cells, shape, 0.01).size
+    <= gridpress.compress_relative(cells, shape, 0.01, missing: [0.0]).size
+}
+
 test "noise under the floor costs far less than its signs would" {
   stored = gridpress.compress_relative(make<F32>(:noise, 1e-9), shape, 0.01, 1e-6)
   expect 8 * stored.size < shape.count() / 10
