@@ -12,6 +12,16 @@ test "a grid that's rebuilt in place has the same cells" {
   expect rebuild<F32>(header, levels, in_place_from: 0) == rebuild<F32>(header, levels)
 }
 
+test "so does one with a relative limit, on the logarithmic scale" {
+  set_time_limit(120s)
+  shape = Shape { x: 49, y: 50, z: 440 }
+  cells = List.filled_by(shape.count(), i => (F32(i % 49) - F32(i / 2450) * 0.1).exp())
+  stored = gridpress.compress_relative(cells, shape, 0.01)
+  container.Contents { header, levels } = container.parse(stored)
+  expect levels[levels.size - 1].scale == :logarithmic
+  expect rebuild<F32>(header, levels, in_place_from: 0) == rebuild<F32>(header, levels)
+}
+
 test "a huge shape with nothing behind it is refused before its memory is asked for" {
   // The second has enough slabs to be rebuilt in place.
   shape = each(Shape { x: 1 << 45, y: 1, z: 1 }, Shape { x: 1 << 20, y: 1 << 20, z: 32 })

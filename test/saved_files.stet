@@ -5,6 +5,7 @@
 import crc
 import gridpress { Cell }
 import ../tests/saved/originals { Original, max_error }
+import ../tests/saved/relative
 
 const version_1 = embed "../tests/saved/version_1/"
 const version_2 = embed "../tests/saved/version_2/"
@@ -52,6 +53,13 @@ fn main() -> u8 {
         Log.line("version_{index + 1}/{name} no longer opens with the same cells")
         has_failed = true
       }
+    }
+  }
+
+  for original in relative.Original.all {
+    if not original.has_same_cells() {
+      Log.line("version_3/{original.name}.grdp no longer opens with the same cells")
+      has_failed = true
     }
   }
 

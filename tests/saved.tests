@@ -5,6 +5,7 @@
 
 import crc
 import gridpress { Shape }
+import ./saved/relative
 
 const saved: [u8] = embed "version_1.grdp"
 
@@ -50,4 +51,9 @@ test "a saved file in the second version still gives the same cells" {
     error = F64(F32.from_bits(grid.cells[i])) - F64(F32.from_bits(bits))
     expect grid.cells[i] == bits or error.abs() <= 0.01
   }
+}
+
+// The script opens these too, with vector instructions, which a test doesn't use.
+test "saved files with a relative limit still give the same cells" {
+  expect each(relative.Original.all).has_same_cells()
 }
