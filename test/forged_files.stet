@@ -1,4 +1,4 @@
-// Forges saved files of both versions and both widths, each with a checksum to match, and opens
+// Forges saved files of each version and both widths, each with a checksum to match, and opens
 // them in the built package. A forgery may be refused or give a grid, but it mustn't crash.
 
 import crc
@@ -8,6 +8,7 @@ import ../codec/container { EncodedLevel, Header }
 
 const version_1 = embed "../tests/saved/version_1/"
 const version_2 = embed "../tests/saved/version_2/"
+const version_3 = embed "../tests/saved/version_3/"
 const small_1: [u8] = embed "../tests/version_1.grdp"
 const every_layout: [u8] = embed "../tests/version_2.grdp"
 
@@ -19,7 +20,17 @@ const max_bytes = 1 << 28
 const odd_steps = [0.0, 5e-324, 1e-45, 3e38, 1e39, F64.max_value()]
 const odd_cells = [0.0, -0.0, 1.5, F64.nan(), F64.infinity(), 3e38, -F64.max_value()]
 
-type Forgery = slab_bytes | swapped_slabs | predictor | shape | step | cells | width | version
+type Forgery =
+  | slab_bytes
+  | swapped_slabs
+  | predictor
+  | scale
+  | shape
+  | step
+  | growth
+  | cells
+  | width
+  | version
 
 fn forge(stored: [u8], edit rng: random.Rng) -> List<u8> {
   if rng.chance(0.1) {
@@ -34,7 +45,11 @@ fn forge(stored: [u8], edit rng: random.Rng) -> List<u8> {
   contents = container.parse(stored)
   var header = copy contents.header
   var levels = contents.levels.map(level => {
-    EncodedLevel { predictor: level.predictor, slabs: level.slabs.map(slab => copy slab) }
+    EncodedLevel {
+      predictor: level.predictor,
+      scale: level.scale,
+      slabs: level.slabs.map(slab => copy slab),
+    }
   })
 
   for _ in 0..1 + rng.below(2) {
@@ -53,11 +68,13 @@ fn apply(forgery: Forgery, edit header: Header, edit levels: [EncodedLevel], edi
     :slab_bytes => damage(edit level.slabs[index], edit rng)
     :swapped_slabs => level.slabs[index] = other_slab
     :predictor => level.predictor = if level.predictor is :linear { :cubic } else { :linear }
+    :scale => level.scale = if level.scale is :plain { :logarithmic } else { :plain }
     :shape => {
       Shape { x, y, z } = header.shape
       header.shape = Shape { x: nudge(x, edit rng), y: nudge(y, edit rng), z: nudge(z, edit rng) }
     }
     :step => header.step = pick(odd_steps, edit rng)
+    :growth => header.growth = pick(odd_steps, edit rng)
     :cells => {
       number = pick(odd_cells, edit rng)
       pattern = if header.float_bits == 64 { number.bits() } else { u64(F32(number).bits()) }
@@ -65,7 +82,7 @@ fn apply(forgery: Forgery, edit header: Header, edit levels: [EncodedLevel], edi
       header.markers.grow_by(pick([0, 1, 100], edit rng), pattern)
     }
     :width => header.float_bits = if header.float_bits == 64 { 32 } else { 64 }
-    :version => header.version = 3 - header.version
+    :version => header.version = 1 + (header.version + rng.below(2)) % 3
   }
 }
 
@@ -100,6 +117,7 @@ fn main() -> u8 {
   var files: List<[u8]> = [small_1, every_layout]
   for (_, stored) in version_1 { files.push(stored) }
   for (_, stored) in version_2 { files.push(stored) }
+  for (_, stored) in version_3 { files.push(stored) }
   for stored in files {
     for _ in 0..min(cell_budget / gridpress.describe(stored).shape.count(), max_forgeries) {
       forged = forge(stored, edit rng)

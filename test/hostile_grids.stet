@@ -2,15 +2,16 @@
 // large enough for several slabs, blocks and runs to a line, which the generated tests' grids
 // aren't.
 
-import gridpress { Cell, Shape }
-import math
+import gridpress { Cell, Limit, Shape }
 import random
+import ../tests/promise
 
 const grid_count = 150
 const max_cells = 1 << 20
 
 const markers = [-9999.0, 0.0, 1e20]
 const limits = [0.0, 1e-44, 1e-13, 1e-9, 5e-5, 0.004, 0.5, 1e4, 3e38]
+const fractions = [0.0, 1e-300, 1e-15, 1e-7, 1e-4, 0.01, 0.25, 0.999]
 const oddities = [F64.infinity(), -F64.infinity(), -0.0, 5e-324, 1e-45, 3e38, -1.7e308]
 
 type Patch = calm | rough | any_bits | marked | near_marker | nans | odd
@@ -41,14 +42,6 @@ fn make_cells<C: Cell>(count: Size, edit rng: random.Rng) -> List<C> {
 
 fn cell_of<C: Cell>(number: F64) -> C { C.from_number(C.Number(number)) }
 
-fn is_as_promised<C: Cell>(given: C, returned: C, max_error: F64, missing: [C]) -> Bool {
-  if returned.pattern() == given.pattern() { return true }
-  (a, b) = (F64(given.number()), F64(returned.number()))
-  max_error > 0.0
-    and [a, b].all(x => x.is_finite() and not missing.any(marker => F64(marker.number()) == x))
-    and math.exact_sum([max(a, b), -min(a, b), -max_error]) <= 0.0
-}
-
 fn comes_back<C: Cell>(seed: Int) -> Bool {
   var rng = random.new(seed), sides = List.filled_by(2, _ => 1 + rng.below(1 << rng.below(9)))
   sides.push(1 + rng.below(max_cells / (sides[0] * sides[1])))
@@ -58,12 +51,13 @@ fn comes_back<C: Cell>(seed: Int) -> Bool {
   missing = markers[..rng.below(markers.size + 1)].map(marker => cell_of<C>(marker))
   cells = make_cells<C>(shape.count(), edit rng)
 
-  grid = gridpress.decompress<C>(gridpress.compress(cells, shape, max_error, missing))
-  for at, given in cells {
-    if not is_as_promised(given, grid.cells[at], max_error, missing) { return false }
-  }
-
-  grid.shape == shape
+  fraction = fractions[rng.below(fractions.size)]
+  [Limit.absolute(max_error), :relative(fraction, 0.0), :relative(fraction, max_error)].all(
+    limit => {
+      grid = gridpress.decompress<C>(promise.compress(cells, shape, limit, missing))
+      grid.shape == shape and promise.are_kept(cells, grid.cells, limit, missing)
+    }
+  )
 }
 
 // An argument is the number of grids, for a longer search by hand.

@@ -1,7 +1,8 @@
 // Takes a grid of 16 million cells through the built package, on real threads and vector
 // instructions, and checks every cell.
 
-import gridpress { Shape }
+import gridpress { Limit, Shape }
+import ../tests/promise
 
 const land: F32 = 9.96921e36
 const shape = Shape { x: 1100, y: 121, z: 126 }
@@ -11,6 +12,27 @@ fn value(at: Int) -> u32 {
   wave = (x * 0.05).sin() * (y * 0.08).cos() + (z * 0.11).sin()
   if at % 100_003 == 0 { return 0x7f80_0000 + u32(at % 7) }  // An infinity, or a signaling NaN.
   (if wave > 1.2 { land } else { 280.0 + 10.0 * wave }).bits()
+}
+
+// Its cells are of both signs and from 1e-9 to 1e9 in size, and it has the same holes, and zeros.
+fn keeps_relative_limits(temperatures: [u32]) -> Bool {
+  cells = temperatures.map(bits => {
+    warmth = F32.from_bits(bits) - 280.0
+    if not (warmth.abs() <= 20.0) { return bits }
+    (if warmth.abs() < 1.0 {
+      0.0 * warmth
+    } else {
+      warmth.sign() * (1.3 * warmth + 5.0).exp()
+    }).bits()
+  })
+
+  [(Limit.relative(0.01, 0.0), 30), (Limit.relative(1e-3, 1e-6), 20)].all(((limit, min_ratio)) => {
+    stored = promise.compress(cells, shape, limit, [land.bits()])
+    ratio = 4 * cells.size / stored.size
+    Console.print("within {limit}: {ratio} to 1")
+    returned = gridpress.decompress<u32>(stored).cells
+    ratio >= min_ratio and promise.are_kept(cells, returned, limit, [land.bits()])
+  })
 }
 
 fn main() -> u8 {
@@ -32,5 +54,5 @@ fn main() -> u8 {
     }
   }
 
-  0
+  if keeps_relative_limits(cells) { 0 } else { 1 }
 }

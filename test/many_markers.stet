@@ -1,9 +1,10 @@
 // Checks that a million markers don't stall either call. Each takes about a second or less, where
 // comparing every cell with each marker would take minutes.
 
-import gridpress { Cell, Shape }
+import gridpress { Cell, Limit, Shape }
 import random
 import ../codec/container { EncodedLevel, Header }
+import ../tests/promise
 
 const shape = Shape { x: 128, y: 128, z: 128 }
 const time_limit = 20s
@@ -14,7 +15,11 @@ fn with_many_markers(stored: [u8]) -> List<u8> {
   container.Contents { header, levels } = container.parse(stored)
   forged = List.filled_by(1_000_000, n => u64(F32(1e6 + F64(n * 7919 % 1_000_000)).bits()))
   container.assemble(Header { ..header, markers: header.markers + forged }, levels.map(level => {
-    EncodedLevel { predictor: level.predictor, slabs: level.slabs.map(slab => copy slab) }
+    EncodedLevel {
+      predictor: level.predictor,
+      scale: level.scale,
+      slabs: level.slabs.map(slab => copy slab),
+    }
   }))
 }
 
@@ -44,13 +49,13 @@ fn make_cells<C: Cell>(field: Field, missing: [C]) -> List<C> {
 }
 
 // A program that compresses a file again would pass on the markers that the file lists.
-fn compresses_promptly<C: Cell>(field: Field, max_error: F64, markers: [F64]) -> Bool {
+fn compresses_promptly<C: Cell>(field: Field, limit: Limit, markers: [F64]) -> Bool {
   missing = markers.map(marker => C.from_number(C.Number(marker)))
   cells = make_cells(field, missing)
   start = Clock.monotonic()
-  _ = gridpress.compress(cells, shape, max_error, missing)
+  _ = promise.compress(cells, shape, limit, missing)
   time = Clock.monotonic() - start
-  Console.print("{field} of {C.Number.float_bits()} bits, within {max_error}, written in {time}")
+  Console.print("{field} of {C.Number.float_bits()} bits, within {limit}, written in {time}")
   time < time_limit
 }
 
@@ -58,12 +63,13 @@ fn main() -> u8 {
   cells = List.filled_by(shape.count(), i => (F32(i) * 0.01).sin())
   latest = gridpress.compress(cells, shape, 0.01)
   if not (opens_promptly(latest) and opens_promptly(version_1)) { return 1 }
+  if not opens_promptly(gridpress.compress_relative(cells, shape, 0.01)) { return 1 }
 
   markers = gridpress.describe(with_many_markers(latest)).missing
   for field in Field.all {
-    for max_error in [0.0, 0.5] {
-      if not compresses_promptly<F32>(field, max_error, markers) { return 1 }
-      if not compresses_promptly<u64>(field, max_error, markers) { return 1 }
+    for limit in [Limit.absolute(0.0), :absolute(0.5), :relative(1e-6, 0.01)] {
+      if not compresses_promptly<F32>(field, limit, markers) { return 1 }
+      if not compresses_promptly<u64>(field, limit, markers) { return 1 }
     }
   }
 
