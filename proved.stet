@@ -3,31 +3,40 @@
 
 import ./codec/coder
 import ./codec/quantize { Quantizer }
-import ./gridpress { Cell, Shape }
+import ./gridpress { Cell, Limit, Shape }
 
-pub fn with_f32(cells: [F32], shape: Shape, max_error: F64, missing: [F32], stored: [u8]) {
-  call_each(cells, shape, max_error, missing, stored)
+pub fn with_f32(cells: [F32], shape: Shape, limit: Limit, missing: [F32], stored: [u8]) {
+  call_each(cells, shape, limit, missing, stored)
 }
 
-pub fn with_f64(cells: [F64], shape: Shape, max_error: F64, missing: [F64], stored: [u8]) {
-  call_each(cells, shape, max_error, missing, stored)
+pub fn with_f64(cells: [F64], shape: Shape, limit: Limit, missing: [F64], stored: [u8]) {
+  call_each(cells, shape, limit, missing, stored)
 }
 
-pub fn with_u32(cells: [u32], shape: Shape, max_error: F64, missing: [u32], stored: [u8]) {
-  call_each(cells, shape, max_error, missing, stored)
+pub fn with_u32(cells: [u32], shape: Shape, limit: Limit, missing: [u32], stored: [u8]) {
+  call_each(cells, shape, limit, missing, stored)
 }
 
-pub fn with_u64(cells: [u64], shape: Shape, max_error: F64, missing: [u64], stored: [u8]) {
-  call_each(cells, shape, max_error, missing, stored)
+pub fn with_u64(cells: [u64], shape: Shape, limit: Limit, missing: [u64], stored: [u8]) {
+  call_each(cells, shape, limit, missing, stored)
 }
 
-fn call_each<C: Cell>(cells: [C], shape: Shape, max_error: F64, missing: [C], stored: [u8]) {
-  _ = gridpress.compress(cells, shape, max_error, missing)
+fn call_each<C: Cell>(cells: [C], shape: Shape, limit: Limit, missing: [C], stored: [u8]) {
+  quantizer = match limit {
+    :absolute(max_error) => {
+      _ = gridpress.compress(cells, shape, max_error, missing)
+      Quantizer<C>.new(max_error, missing)
+    }
+    :relative(fraction, floor) => {
+      _ = gridpress.compress_relative(cells, shape, fraction, floor, missing)
+      Quantizer<C>.relative(fraction, floor, missing)
+    }
+  }
+
   predicted = gridpress.decompress<C>(stored).cells
 
   var encoder = coder.Encoder.new(), decoder = coder.Decoder.new(stored)
   var codes = List.filled(cells.size, u32(0)), checked = copy cells, decoded = copy cells
-  quantizer = Quantizer<C>.new(max_error, missing)
   coder.stretch_comes_back(
     edit encoder,
     edit decoder,

@@ -69,17 +69,40 @@ simd fn Quantizer.climb_run(
 ) -> Bool {
   require predicted.size == wanted.size, codes.size == wanted.size, rebuilt.size == wanted.size
 
+  claim every k in 0..wanted.size {
+    is_relatively_faithful(wanted[k], rebuilt[k], relative.fraction, @limit, [])
+  }
+
+  claim every k in 0..wanted.size {
+    is_decoded(wanted[k], predicted[k], codes[k], rebuilt[k], :growing(relative.ladder))
+  }
+
+  claim if not result {
+    every code in codes { code != whole }
+  }
+
   simd512.enable()
   Relative { fraction, negligible, ladder, .. } = relative
   floor = @limit
 
   // The loops are apart since each is a long chain of operations, and short loops overlap more.
   for k in 0..wanted.size {
+    invariant every i in 0..k { codes[i] >= first_steps }
+
     codes[k] = code_for(wanted[k].number(), predicted[k].number(), negligible, ladder)
   }
 
   var has_whole = false
   for k in 0..wanted.size {
+    invariant every i in k..wanted.size { codes[i] >= first_steps }
+    invariant every i in 0..k {
+      is_relatively_faithful(wanted[i], rebuilt[i], fraction, floor, [])
+    }
+
+    invariant every i in 0..k {
+      is_decoded(wanted[i], predicted[i], codes[i], rebuilt[i], :growing(ladder))
+    }
+
     candidate = climb(predicted[k], codes[k], ladder)
     passes = candidate.is_same(wanted[k])
       | is_relatively_near(candidate.number(), wanted[k].number(), fraction, floor)
@@ -99,6 +122,9 @@ simd fn rebuild_climbed<C: Cell>(
   edit rebuilt: [C],
 ) -> Bool {
   require codes.size == predicted.size, rebuilt.size == predicted.size
+
+  claim every k in 0..codes.size { identical(rebuilt[k], climb(predicted[k], codes[k], ladder)) }
+  claim result or every code in codes { code >= first_steps }
 
   simd512.enable()
   var has_whole = false
@@ -143,6 +169,8 @@ inline fn code_for<N: Float + Ordered + Plain>(
   negligible: N,
   ladder: Ladder<N>,
 ) -> u32 {
+  claim result >= first_steps
+
   stepped = to_code(nearest_steps(ladder.steps_between(predicted.abs(), wanted.abs())))
   if wanted == 0.0 {
     is_hit = (predicted == 0.0) & (has_minus(predicted) == has_minus(wanted))
