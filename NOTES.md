@@ -28,6 +28,12 @@ None.
 - With a relative limit, a grid shrinks about as well as its logarithms would, zeros and signs included.
 - A file is opened in the same way whatever its kind of limit. Describing it gives the kind and the
   caller's own numbers, and a relative limit never passes for an absolute one.
+- With a relative limit, a cell that's smaller than the floor is nearly always stored as a zero, unless
+  zero is a listed marker. Zeros aren't interpolated, just as markers aren't.
+- With a relative limit, a predictor's cost is the lower of its costs on the values and on their
+  logarithms. The level uses that scale, and the values on a tie.
+- Cells that are only a few hundred times the smallest float shrink less than their logarithms would,
+  since the final rounding takes many of them past a relative limit, and those are stored whole.
 - A release that has no relative limits refuses a file that has one, as an unknown version.
 - The lattice is what's left after halving every axis until there are at most 8 cells. It's stored whole.
 - A level of up to 65,536 cells is its own sample. A larger one's is boxes of 17 cells a side, which

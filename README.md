@@ -1,5 +1,5 @@
 # gridpress
-Shrinks three-dimensional simulation output, with a firm error limit on every cell. It stores a sparse lattice, and then fills in finer and finer levels by predicting each cell from those already rebuilt. Each level uses linear or cubic interpolation, whichever took fewer bits on a sample. The misses are rounded to whole steps and entropy coded, and a cell that this can't bring within the limit is stored whole.
+Shrinks three-dimensional simulation output, with a firm error limit on every cell, which is either absolute or relative to the cell. It stores a sparse lattice, and then fills in finer and finer levels by predicting each cell from those already rebuilt. Each level uses linear or cubic interpolation, whichever took fewer bits on a sample. The misses are rounded to whole steps and entropy coded, and a cell that this can't bring within the limit is stored whole.
 
 Add it to a program with `stet add PATH_TO_THIS_FOLDER sim/gridpress`.
 
@@ -21,14 +21,50 @@ fn main() {
 | Call | What it does |
 |-|-|
 | `compress(cells, shape, max_error, missing = [])` | Returns the compressed bytes. `max_error` is absolute, and 0 keeps every bit. It fails if the shape doesn't match the cells, or the limit is negative or not finite. |
-| `decompress<C>(stored, max_bytes)` | Returns the shape and the cells. It fails if the bytes are damaged, the cells aren't as wide as C, or they'd take more than `max_bytes`, which is optional. |
-| `describe(stored)` | Returns the shape, the cells' width, the limit, the markers and each level's predictor, without rebuilding any cells. |
+| `compress_relative(cells, shape, fraction, floor = 0, missing = [])` | The same, with a [relative limit](#a-relative-limit). It fails if the shape doesn't match the cells, the fraction isn't at least 0 and less than 1, or the floor is negative or not finite, and says which. |
+| `decompress<C>(stored, max_bytes)` | Returns the shape and the cells, whatever the kind of limit. It fails if the bytes are damaged, the cells aren't as wide as C, or they'd take more than `max_bytes`, which is optional. |
+| `describe(stored)` | Returns the shape, the cells' width, the limit, the markers and each level's predictor, without rebuilding any cells. `limit` is `:absolute(max_error)` or `:relative(fraction, floor)`. The field `max_error` has an absolute limit's number, and is infinite for a relative one. |
 
 - **Cells** are `F32` or `F64`. Stet's floats have only one NaN, so if yours have signs or payloads that matter, pass the floats' bit patterns as `u32` or `u64` cells, and read them back as those. They're always taken as floats' bits, so don't pass whole numbers that way.
 - **Missing values** are every NaN, and each number that you list in `missing`. They and the infinities come back bit for bit, they aren't interpolated, and no real value comes back as one. A marker that you don't list is an ordinary cell, and only comes back within the limit.
 - **For files that you don't trust,** set `max_bytes`, since a small file can stand for a huge grid. That limits the time too, along with the file's own size: a million forged markers make a grid of 128 × 128 × 128 take about a third of a second to open, or to compress again.
 
-demo/main.stet is a longer example, which `stet build demo/main.stet -o tmp/demo && tmp/demo` builds and runs. The format is described at the top of codec/container.stet. Files are written in its version 2, which the first release can't open. That release's own files still open, by the code in codec/v1.
+demo/main.stet is a longer example, which `stet build demo/main.stet -o tmp/demo && tmp/demo` builds and runs. The format is described at the top of codec/container.stet. Files with an absolute limit are written in its version 2, which the first release can't open. That release's own files still open, by the code in codec/v1. Files with a relative limit are in version 3, which earlier releases refuse.
+
+## A relative limit
+For a density, a humidity or a tracer, whose values span many orders of magnitude, let each cell's error be a fraction of its own size.
+
+```stet
+import sim/gridpress
+
+fn main() {
+  // Cloud water, which is zero in clear air.
+  shape = gridpress.Shape { x: 64, y: 64, z: 32 }
+  water = List.filled_by(64 * 64 * 32, i => 0.001 * max(0.0, (F32(i % 64) / 9.0).sin()))
+
+  // Each cell comes back within 1%, or within 0.000001 if that's more.
+  stored = gridpress.compress_relative(water, shape, fraction: 0.01, floor: 1e-6)
+  grid = gridpress.decompress<F32>(stored)
+  Console.print("{stored.size} bytes: {water[7]} is now {grid.cells[7]}, and {grid.cells[40]} is kept")
+}
+```
+
+Zeros come back bit for bit, and no cell crosses zero. A cell that's no larger in size than the floor may come back as a zero of either sign, unless you list 0 in `missing`. So a fraction of 0 with a floor is an absolute limit that keeps zeros and signs, and with both at 0 every bit is kept. Each level is interpolated either in its values or in their logarithms, whichever took fewer bits on its sample.
+
+**Choosing a floor.** It's the largest error that you'd never care about, in the grid's units. The fraction takes over from it at `floor / fraction`, so divide by your fraction to see which cells get less than the fraction's precision.
+- **Leave it out** if the smallest values matter as much as the largest. A density that's smooth in its logarithm gains little from one, and a floor among its small values can even make the file a third larger.
+- **Give one if the field has noise near zero,** and put it above the noise. Otherwise the noise is kept to the same fraction as the rest. Cloud water with noise of 1e-9 took 966,000 bytes with no floor, and 53,000 with a floor of 0.000001.
+- **Give one if the field passes through zero,** as a wind does, or if it has scattered cells among zeros, as rain does. With no floor, a cell that has only zeros beside it is stored whole.
+- **Listing 0 as missing** keeps small cells from turning into zeros, but then each one's sign has to be stored.
+
+These grids have 96 × 96 × 96 F32s, or 3,538,944 bytes (tests/relative.tests). "By hand" is an absolute limit on logarithms.
+
+| Field | Fraction | Floor | Bytes | By hand |
+|-|-|-|-:|-:|
+| A density, from 8.3e-7 to 1.2e6 | 0.01 | | 41,416 | 41,413 |
+| Cloud water, three quarters zeros | 0.01 | | 64,673 | 126,555 |
+| The same | 0 | 0.000001 | 52,867 | |
+| A wind, from -30 to 30 | 0.01 | 0.01 | 34,875 | 183,170 |
 
 ## Speed and memory
 These are from bench/main.stet, on made-up 512 × 512 × 512 grids of F32s, with four cores of a Xeon that has AVX-512. Apart from the ocean, they're about 1 in size.
@@ -43,23 +79,38 @@ These are from bench/main.stet, on made-up 512 × 512 × 512 grids of F32s, with
 
 One core is about a third as fast, and AVX2 without AVX-512 is about three quarters as fast. Blocks of 64 × 64 × 64, with a call for each, go in at about 1.7 GB/s and come out at 3.8 GB/s. Rows of only a few cells along x are about ten times slower than the table, or up to fifty times if you list a marker. Compressing a grid that's one long row is about ten times slower too. Each marker that you list adds a few comparisons for every cell. A list of more than 64 is searched by halves instead. bench/load.stet times a whole simulation's output.
 
-Neither call copies the grid. Beyond its input and its result, compressing turbulence at 1024 × 1024 × 1024 needed a seventh of a grid, and decompressing it a fiftieth. The most that was measured is 1.3 grids, to compress a few very long rows of noise with no error allowed.
+A relative limit takes more arithmetic. The grids and the machine are the same.
+
+| Field | Fraction | Floor | Ratio | Compress | Decompress |
+|-|-|-|-:|-:|-:|
+| A density, e to the power of 8 times the turbulence | 0.01 | | 14 | 1.3 GB/s | 1.8 GB/s |
+| The same | 0.0001 | | 3.7 | 1.4 GB/s | 2.1 GB/s |
+| Turbulent cloud water, mostly zeros | 0.01 | | 24 | 1.4 GB/s | 3.1 GB/s |
+| The same | 0.01 | 0.000001 | 27 | 1.2 GB/s | 3.2 GB/s |
+| Turbulence | 0.01 | | 16 | 2.0 GB/s | 2.8 GB/s |
+| Turbulence | 0.01 | 0.001 | 19 | 1.6 GB/s | 2.6 GB/s |
+
+Without AVX-512, the density is about three fifths as fast. A block of 64 × 64 × 64 goes in at about 0.3 GB/s, since so much of it is sampled four times, and comes out at 1 GB/s. A floor that's under the smallest normal float, such as 1e-40 for F32s, takes two or three times as long.
+
+No call copies the grid. Beyond its input and its result, compressing turbulence at 1024 × 1024 × 1024 needed a seventh of a grid, and decompressing it a fiftieth. The most that was measured is 1.3 grids, to compress a few very long rows of noise with no error allowed. With a relative limit, the density at 1024 × 1024 × 1024 needed a sixth of a grid and a fiftieth, and the most that was measured is 1.2 grids.
 
 ## What's proved
 These hold for all four types of cell (proved.stet). No proof covers the whole round trip: they cover its two ends, and tests cover what's between.
 
 **The limit and the markers**
 - `compress` accepts just those calls whose shape matches the cells and whose limit is finite and not negative. It encodes the levels with your markers, and with a limit that's no larger than yours.
-- Cells are encoded a run at a time. For every cell of a run, whatever the prediction and the step, the value that the encoder keeps is the cell bit for bit, or else both are finite, neither is a marker, and their difference as a float is under that limit. That includes the rows that it skips inside a hole, and a list of markers that's long enough to be searched.
-- For the cells that aren't skipped, if the decoder is given the same predictions, step, codes and stored bit patterns, it accepts them and gives just the values that were kept. That includes the cells that are stored whole or repeated.
+- `compress_relative` accepts just those calls whose shape matches, whose fraction is at least 0 and less than 1, and whose floor is finite and not negative. It encodes the levels with your markers, and with a fraction and a floor that are no larger than yours. Which failure it reports is only tested.
+- Cells are encoded a run at a time. For every cell of a run, whatever the prediction and the step, the value that the encoder keeps is the cell bit for bit, or else both are finite, neither is a marker, and their difference as a float is under that limit. A relative limit is the floor, or the fraction times the cell's size as a float. That includes the rows that it skips inside a hole, and a list of markers that's long enough to be searched.
+- With a relative limit, the value that the encoder keeps for a zero is that zero bit for bit. It's never negative for a positive cell, nor positive for a negative one.
+- For the cells that aren't skipped, if the decoder is given the same predictions with the same signs, and the same steps, codes and stored bit patterns, it accepts them and gives just the values that were kept. That includes the cells that are stored whole or repeated.
 - The rule that splits a code into a token and raw bits loses nothing. The loops that apply it are only tested.
 
 **The predictor**
-- Each level, large or small, is handed to the encoder with the predictor whose cost came out lower, and with linear on a tie. Working out those costs, and what each predictor computes, are only tested.
+- Each level, large or small, is handed to the encoder with the predictor whose cost came out lower, and with linear on a tie. With a relative limit, that's the lowest cost on either scale, and the level is encoded on the scale that had it. Working out those costs, and what each predictor computes, are only tested.
 
 **Damaged and forged files**
 - The parser that `decompress` and `describe` start with can't panic on any bytes, and refuses them unless their checksum matches. That the checksum is a CRC-32C is only tested.
-- No bytes can make the reader of a version 2 slab panic, from its Huffman tables to a run's cells, if it's asked for runs of a valid size. The proof leaves out running out of memory, and out of stack in one recursion, whose lists shrink to an eighth each time.
+- No bytes can make the reader of a version 2 or 3 slab panic, from its Huffman tables to a run's cells, if it's asked for runs of a valid size. The proof leaves out running out of memory, and out of stack in one recursion, whose lists shrink to an eighth each time.
 - The same goes for reading a block of version 1's tokens, apart from building its table.
 - A grid that `decompress` returns has as many cells as its shape says, and they fit in `max_bytes`.
 
@@ -67,14 +118,14 @@ These hold for all four types of cell (proved.stet). No proof covers the whole r
 The other indexes and sums would panic if they were wrong. They're in the encoder, the rest of version 1's reader, and the code that cuts a level into slabs and runs and predicts its cells.
 
 ## What's only tested
-- **The rest of the round trip:** that each of your cells goes into a run or the lattice, and comes back in its place; that a rounded difference under the limit means an exact one within it; that the decoder makes the same predictions and skips the same rows; and that the header and the codes survive being packed, Huffman coded and stored. Tests measure every cell by exact arithmetic, on hostile grids of both widths and up to a million cells, at limits from 0 to beyond any float. They also compare the cells with a plain version of the method, and bit for bit with the first release's, given the same predictors.
+- **The rest of the round trip:** that each of your cells goes into a run or the lattice, and comes back in its place; that a rounded difference under a limit, which may be rounded too, means an exact one within it; that the decoder has the same steps, makes the same predictions, flips the same signs and skips the same rows; and that the header and the codes survive being packed, Huffman coded and stored. Tests measure every cell by exact arithmetic, on hostile grids of both widths and up to a million cells, at limits and floors from 0 to beyond any float, and fractions from 0 to just under 1. They also compare the cells with a plain version of the method. With an absolute limit, they compare them bit for bit with the first release's, given the same predictors.
 - **That the quick check** accepts ordinary cells, and gives them the codes that the full one would.
-- **That a grid shrinks,** and as well in any units that its floats can hold. The claims would let every cell be stored whole.
-- **That a sample's cost** is what it takes to store, and that the file names the predictor that was chosen. For a small level, the cost is compared with the file. For a large one, the boxes are copied out of the caller's grid and costed again.
-- **That damaged files are refused,** and that forged ones with a good checksum don't crash the decoder as a whole. test/forged_files.stet tries 40,000 forgeries, of both versions and both widths. Another claims a huge shape.
+- **That a grid shrinks,** and as well in any units that its floats can hold. With a relative limit, it's compared with taking logarithms by hand. The claims would let every cell be stored whole.
+- **That a sample's cost** is what it takes to store, and that the file names the predictor and the scale that were chosen. For a small level, the cost is compared with the file. For a large one, the boxes are copied out of the caller's grid and costed again.
+- **That damaged files are refused,** and that forged ones with a good checksum don't crash the decoder as a whole. test/forged_files.stet tries 70,000 forgeries, of each version and both widths. Others claim a huge shape, or a fraction or a floor that's out of range.
 - **That a million markers don't stall either call.**
-- **That old files give the same cells.** Each version has ten saved files, which its own release wrote. They have both widths, long lines, thin shapes and up to 38 million cells.
-- **That working memory stays near one grid,** on seven shapes of 16 million 32-bit cells, on four cores. The test needs Linux.
-- **That the bytes and the cells are the same** on 1, 2, 3, 4 and 16 cores.
+- **That old files give the same cells.** Versions 1 and 2 each have ten saved files, which their own releases wrote. They have both widths, long lines, thin shapes and up to 38 million cells. Version 3 has four small ones.
+- **That working memory stays near one grid,** on seven shapes of 16 million 32-bit cells, on four cores, and on four of those with a relative limit. The test needs Linux.
+- **That the bytes and the cells are the same** on 1, 2, 3, 4 and 16 cores. With a relative limit, they're also compared as floats and as bit patterns, and between builds with AVX-512, with AVX2 and with no vectors. No other kind of processor was tried.
 
 Speed is only measured by hand.
