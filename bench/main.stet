@@ -5,6 +5,7 @@
 
 import cli
 import gridpress { Cell, Limit, Shape }
+import ../tests/any_limit
 import ../tests/promise
 import ./fields { Field }
 
@@ -44,7 +45,7 @@ fn measure<C: Cell>(options: Options) -> Bool {
     }
 
     start = Clock.monotonic()
-    stored = promise.compress(cells, shape, limit, missing)
+    stored = any_limit.compress(cells, shape, limit, missing)
     middle = Clock.monotonic()
     ratio = (F64(size) / F64(stored.size)).to_fixed(2)
     line = "{limit}: {stored.size} bytes, {ratio} to 1, in at {speed(size, middle - start)}"

@@ -7,7 +7,7 @@ import cli
 import crc
 import gridpress { Limit, Shape }
 import io
-import ../tests/promise
+import ../tests/any_limit
 import ./fields { Field }
 
 const file: Path = "grid.grdp"
@@ -56,7 +56,7 @@ fn compress(options: Options, shape: Shape) -> Usage {
   }
 
   before = memory("VmRSS:")
-  stored = promise.compress(cells[..shape.count()], shape, limit, missing)
+  stored = any_limit.compress(cells[..shape.count()], shape, limit, missing)
   working_bytes = memory("VmHWM:") - before - stored.size
   io.save(file, stored)
   Usage { working_bytes, checksum: crc.crc32(0, stored) }

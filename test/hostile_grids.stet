@@ -4,6 +4,7 @@
 
 import gridpress { Cell, Limit, Shape }
 import random
+import ../tests/any_limit
 import ../tests/promise
 
 const grid_count = 150
@@ -54,7 +55,7 @@ fn comes_back<C: Cell>(seed: Int) -> Bool {
   fraction = fractions[rng.below(fractions.size)]
   [Limit.absolute(max_error), :relative(fraction, 0.0), :relative(fraction, max_error)].all(
     limit => {
-      grid = gridpress.decompress<C>(promise.compress(cells, shape, limit, missing))
+      grid = gridpress.decompress<C>(any_limit.compress(cells, shape, limit, missing))
       grid.shape == shape and promise.are_kept(cells, grid.cells, limit, missing)
     }
   )

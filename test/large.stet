@@ -2,6 +2,7 @@
 // instructions, and checks every cell.
 
 import gridpress { Limit, Shape }
+import ../tests/any_limit
 import ../tests/promise
 
 const land: F32 = 9.96921e36
@@ -27,7 +28,7 @@ fn keeps_relative_limits(temperatures: [u32]) -> Bool {
   })
 
   [(Limit.relative(0.01, 0.0), 30), (Limit.relative(1e-3, 1e-6), 20)].all(((limit, min_ratio)) => {
-    stored = promise.compress(cells, shape, limit, [land.bits()])
+    stored = any_limit.compress(cells, shape, limit, [land.bits()])
     ratio = 4 * cells.size / stored.size
     Console.print("within {limit}: {ratio} to 1")
     returned = gridpress.decompress<u32>(stored).cells

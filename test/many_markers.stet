@@ -4,7 +4,7 @@
 import gridpress { Cell, Limit, Shape }
 import random
 import ../codec/container { EncodedLevel, Header }
-import ../tests/promise
+import ../tests/any_limit
 
 const shape = Shape { x: 128, y: 128, z: 128 }
 const time_limit = 20s
@@ -53,7 +53,7 @@ fn compresses_promptly<C: Cell>(field: Field, limit: Limit, markers: [F64]) -> B
   missing = markers.map(marker => C.from_number(C.Number(marker)))
   cells = make_cells(field, missing)
   start = Clock.monotonic()
-  _ = promise.compress(cells, shape, limit, missing)
+  _ = any_limit.compress(cells, shape, limit, missing)
   time = Clock.monotonic() - start
   Console.print("{field} of {C.Number.float_bits()} bits, within {limit}, written in {time}")
   time < time_limit

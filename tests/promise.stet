@@ -4,19 +4,6 @@ import gridpress { Cell, Limit }
 import math
 import parallel
 
-pub fn compress<C: Cell>(
-  cells: [C],
-  shape: gridpress.Shape,
-  limit: Limit,
-  missing: [C],
-) -> List<u8> {
-  match limit {
-    :absolute(max_error) => gridpress.compress(cells, shape, max_error, missing)
-    :relative(fraction, floor) =>
-      gridpress.compress_relative(cells, shape, fraction, floor, missing)
-  }
-}
-
 pub fn are_kept<C: Cell>(given: [C], returned: [C], limit: Limit, missing: [C]) -> Bool {
   returned.size == given.size
     and parallel

@@ -2,6 +2,7 @@
 
 import crc
 import gridpress { Cell, Limit, Shape }
+import ./any_limit
 import ./promise
 
 const large = Shape { x: 96, y: 96, z: 96 }
@@ -20,7 +21,7 @@ fn wind() -> List<F32> { field(w => 30.0 * w) }
 
 // Returns the file's size and its cells, having checked every one.
 fn round_trip(cells: [F32], limit: Limit) -> (Size, List<F32>) {
-  stored = promise.compress(cells, large, limit, [])
+  stored = any_limit.compress(cells, large, limit, [])
   returned = gridpress.decompress<F32>(stored).cells
   for at, given in cells { expect promise.is_kept(given, returned[at], limit) }
   (stored.size, returned)

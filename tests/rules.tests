@@ -5,6 +5,7 @@ import gridpress { Cell, Limit, Shape }
 import math
 import random
 import ./first_release
+import ./any_limit
 import ./promise
 
 type Side = Int where 1 <= it <= 12
@@ -116,7 +117,7 @@ fn expect_relative_rules<C: Cell>(
   listed: [F64],
 ) -> List<u8> {
   missing = listed.map(marker => C.from_number(C.Number(marker)))
-  stored = promise.compress(cells, shape, limit, missing)
+  stored = any_limit.compress(cells, shape, limit, missing)
   grid = gridpress.decompress<C>(stored)
   expect grid.shape == shape and gridpress.describe(stored).limit == limit
   for at, given in cells {
