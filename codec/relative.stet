@@ -26,6 +26,9 @@ pub fn Quantizer.relative(
 
   claim result.is_for(:relative(fraction, floor), markers)
 
+  // So its levels are tried on both scales.
+  claim result.is_relative()
+
   (share, limit) = (at_most<C.Number>(fraction), at_most<C.Number>(floor))
   lookup = Markers<C>.new(markers)
 
