@@ -41,7 +41,7 @@ pub fn Costs.cheapest(self) -> Predictor {
   if @cubic < @linear { :cubic } else { :linear }
 }
 
-fn Costs.of(self, predictor: Predictor) -> Size {
+spec fn Costs.of(self, predictor: Predictor) -> Int {
   match predictor {
     :linear => @linear
     :cubic => @cubic
@@ -110,12 +110,12 @@ pub fn encode_cheapest<C: Cell>(
       cubic: min(plain.cubic, logarithmic.cubic),
     }.cheapest()
 
-    scale: Scale = if logarithmic.of(predictor) < plain.of(predictor) {
-      :logarithmic
-    } else {
-      :plain
+    saved = match predictor {
+      :linear => plain.linear - logarithmic.linear
+      :cubic => plain.cubic - logarithmic.cubic
     }
 
+    scale: Scale = if saved > 0 { :logarithmic } else { :plain }
     return encode_with(predictor, cells, view, coarse, quantizer, is_kept, scale)
   }
 
