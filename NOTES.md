@@ -1,7 +1,12 @@
 # Notes
 
 ## Open questions
-None.
+- Is an infinity a "value" that has to be inside the bounds? I took it that it isn't, and nor is a
+  marker, since rule 2 has them come back bit for bit. The other way to keep both rules would be to
+  refuse a grid that has an infinity beyond a bound.
+- What should happen to a cell that's already outside the bounds? Rules 1 and 9 can't both hold if
+  it's far outside, so that grid is refused. One that has only strayed by less than its allowed error
+  is accepted. Would you rather have those refused too?
 
 ## Rules that must always hold
 1. Every finite cell comes back within the error that I asked for, measured exactly on the float
@@ -14,6 +19,8 @@ None.
 6. Working memory stays near one grid, whatever the grid's shape.
 7. A file that an earlier release wrote still opens, with the same cells.
 8. With a relative limit, my zeros come back bit for bit, and no cell crosses zero.
+9. When I give bounds, no value comes back outside them. Infinities and missing-value markers aren't
+   values, and rule 2 goes for them wherever they lie.
 
 ## Other rules
 - Every NaN is a missing-value marker, and so is each number that the caller lists, such as -9999 or
@@ -35,6 +42,18 @@ None.
 - Cells that are only a few hundred times the smallest float shrink less than their logarithms would,
   since the final rounding takes many of them past a relative limit, and those are stored whole.
 - A release that has no relative limits refuses a file that has one, as an unknown version.
+- Bounds are a lowest value, a highest, or both, with either kind of limit. They're in the grid's own
+  units, and a value that's equal to one is inside it, as -0 is for a lowest of 0. Each is finite, and
+  the lowest is no more than the highest. Others are refused as bad bounds. In a file, they're damage.
+- A value that would come back outside the bounds comes back as the nearest one inside them that a
+  cell can hold and that isn't a marker. So with a lowest of 0 and 0 as a marker, that's the smallest
+  positive float. Bounds are 64-bit numbers and are compared exactly, even with 32-bit cells.
+- A cell that's given outside the bounds is accepted if that nearest value is less than its allowed
+  error away, and under a relative limit, if it isn't a zero and wouldn't cross zero. Otherwise the
+  grid is refused, and the failure has the index of the first such cell.
+- Bounds add 16 bytes to a file, and with neither bound it's the file that a call without bounds gives.
+- A file with bounds is opened as any other is, and describing it gives the caller's own bounds. A
+  release that has no bounds refuses it, as an unknown version.
 - The lattice is what's left after halving every axis until there are at most 8 cells. It's stored whole.
 - A level of up to 65,536 cells is its own sample. A larger one's is boxes of 17 cells a side, which
   add up to 1 cell in 128, or 65,536 if that's more. So on the level as a whole, the other predictor
