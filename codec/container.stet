@@ -19,10 +19,15 @@
 // error it has three 64-bit floats: the fraction, the floor, and the growth of a step
 // (ladder.stet). A level's byte has 2 added if it's on the logarithmic scale, and its slabs have
 // signs.
+//
+// Versions 4 and 5 are versions 2 and 3 with bounds, so that earlier releases refuse those too. The
+// step is followed by the lowest and the highest value, as 64-bit floats. A bound that was left out
+// is the infinity on its side.
 
 import cursor
 import leb128
 import parallel
+import ./bounds { Bounds }
 import ./checksum
 import ./level
 import ./limit as limits { Limit, is_distance }
@@ -31,7 +36,7 @@ import ./shape { Shape }
 import ./v1/level as v1
 
 const magic = "GRDP"
-const latest = 3
+const latest = 5
 const checksum_size = 4
 
 // Fewer bytes than this are copied on one thread, and so stay in its cache for the checksum.
@@ -68,6 +73,7 @@ pub data Header {
   limit: Limit,
   growth: F64 = 0.0,  // Only a relative limit has one.
   step: F64,
+  bounds: Bounds = Bounds {},
   markers: List<u64>,
   lattice: List<u64>,
 }
@@ -88,10 +94,12 @@ pub spec fn Header.is_filled_by(self, levels: [StoredLevel]) -> Bool {
     == if levels.last() is some(finest) { finest.shape.volume() } else { @lattice.size }
 }
 
-// The version that's written for a limit.
-pub table version_for(limit: Limit) -> Version {
-  :absolute(_)    => 2
-  :relative(_, _) => 3
+// The version that's written.
+pub table version_for(limit: Limit, has_bounds: Bool = false) -> Version {
+  :absolute(_)    | false => 2
+  :relative(_, _) | false => 3
+  :absolute(_)    | true  => 4
+  :relative(_, _) | true  => 5
 }
 
 fn header_bytes(header: Header) -> List<u8> {
@@ -109,6 +117,10 @@ fn header_bytes(header: Header) -> List<u8> {
   }
 
   output.put_le64(header.step.bits())
+  if header.bounds.has_any() {
+    for number in [header.bounds.low(), header.bounds.high()] { output.put_le64(number.bits()) }
+  }
+
   leb128.put(edit output, u64(header.markers.size))
   for pattern in header.markers + header.lattice {
     output.extend(pattern.le_bytes()[..header.float_bits / 8])
@@ -191,10 +203,11 @@ pub fn parse(bytes: [u8]) -> Contents fails Unreadable {
 fn parse_body(version: Version, body: [u8]) -> Contents {
   claim if succeeds { result.header.is_filled_by(result.levels) }
 
+  (is_relative, has_bounds) = (version is 3 | 5, version is 4 | 5)
   var input = cursor.new(body)
   float_bits = FloatBits.of(input.u8()) else fail Unreadable.damaged
   shape = Shape { x: input.varint_size(), y: input.varint_size(), z: input.varint_size() }
-  (limit, growth) = if version == 3 {
+  (limit, growth) = if is_relative {
     (Limit.relative(read_float(edit input), read_float(edit input)), read_float(edit input))
   } else {
     (Limit.absolute(read_float(edit input)), 0.0)
@@ -203,6 +216,14 @@ fn parse_body(version: Version, body: [u8]) -> Contents {
   step = read_float(edit input)
   if shape.checked_count() is none or not limit.is_valid() { fail Unreadable.damaged }
   if not is_distance(growth) or not is_distance(step) { fail Unreadable.damaged }
+
+  bounds = if has_bounds {
+    Bounds.between(read_float(edit input), read_float(edit input))
+  } else {
+    Bounds {}
+  }
+
+  if not bounds.is_valid() or bounds.has_any() != has_bounds { fail Unreadable.damaged }
 
   marker_count = input.varint_size()
   markers = read_patterns(edit input, marker_count, float_bits)
@@ -219,7 +240,7 @@ fn parse_body(version: Version, body: [u8]) -> Contents {
     prove level_shape.z > 0
     prove 0 < level_shape.x * level_shape.y <= 1 << 56
     method = input.u8()
-    if method >= (if version == 3 { 4 } else { 2 }) { fail Unreadable.damaged }
+    if method >= (if is_relative { 4 } else { 2 }) { fail Unreadable.damaged }
     (predictor, scale) = (Predictor.all[method % 2], Scale.all[method / 2])
     var slabs = List<[u8]>()
     count = if version == 1 { v1.slab_count(level_shape) } else { level.slab_count(level_shape) }
@@ -229,7 +250,7 @@ fn parse_body(version: Version, body: [u8]) -> Contents {
 
   if not input.is_at_end() { fail Unreadable.damaged }
   Contents {
-    header: Header { version, float_bits, shape, limit, growth, step, markers, lattice },
+    header: Header { version, float_bits, shape, limit, growth, step, bounds, markers, lattice },
     levels,
   }
 }

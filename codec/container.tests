@@ -12,6 +12,8 @@ const header = Header {
 
 const relative = Header { ..header, version: 3, limit: :relative(0.01, 1e300), growth: 0.02 }
 
+const bounded = Header { ..header, version: 4, bounds: Bounds { lowest: -1.8, highest: 1e300 } }
+
 fn stored(first: Header = header) -> List<u8> {
   assemble(first, [EncodedLevel { predictor: :cubic, slabs: [[7, 8]] }])
 }
@@ -36,6 +38,16 @@ test "a relative limit is stored with its own numbers" {
   expect version_for(relative.limit) == 3 and version_for(header.limit) == 2
 }
 
+test "bounds are stored with either kind of limit, in versions of their own" {
+  (plain, version) = each((header, 4), (relative, 5))
+  bounds = each(bounded.bounds, Bounds { lowest: 0.0 }, Bounds { highest: -5e-324 })
+  expect version_for(plain.limit, has_bounds: true) == version
+
+  given = Header { ..plain, version, bounds }
+  expect parse(stored(given)).header == given
+  expect stored(given).size == stored(plain).size + 16
+}
+
 test "large slabs are laid out as small ones are" {
   slab = List.filled_by(min_shared, i => u8.wrap(i / 3))
   bytes = assemble(header, [EncodedLevel { predictor: :cubic, slabs: [slab] }])
@@ -54,11 +66,11 @@ test "other files and other versions are told apart from damage" {
   expect parse("") fails :not_a_grid
   expect parse("CDF\u{1} and so on") fails :not_a_grid
   expect parse("GRDP\u{0} and so on") fails :unknown_version(0)
-  expect parse("GRDP\u{4} and so on") fails :unknown_version(4)
+  expect parse("GRDP\u{6} and so on") fails :unknown_version(6)
 }
 
 test "a flipped bit, a lost end or an extra byte is noticed" {
-  bytes = stored(each(header, relative))
+  bytes = stored(each(header, relative, bounded))
   for at in 5..bytes.size {
     expect parse(bytes[..at - 1]) fails :damaged
     for bit in 0..8 {
@@ -107,6 +119,20 @@ test "a good checksum doesn't excuse an impossible relative limit" {
   expect parse(stored(bad)) fails :damaged
 }
 
+test "a good checksum doesn't excuse impossible bounds" {
+  (nan, infinity) = (F64.nan(), F64.infinity())
+  bounds = each(
+    Bounds { lowest: 1.0, highest: 0.0 },
+    Bounds { lowest: nan },
+    Bounds { highest: nan },
+    Bounds { lowest: infinity },
+    Bounds { highest: -infinity },
+    Bounds { lowest: -infinity, highest: infinity },  // This is how no bounds at all would look.
+  )
+
+  expect parse(stored(Header { ..bounded, bounds })) fails :damaged
+}
+
 test "only a relative limit has levels on the logarithmic scale" {
   levels: List<EncodedLevel> = [
     EncodedLevel { predictor: each(Predictor.all), scale: :logarithmic, slabs: [[7]] },
@@ -114,7 +140,7 @@ test "only a relative limit has levels on the logarithmic scale" {
   bytes = assemble(relative, levels)
   found = parse(bytes).levels[0]
   expect found.predictor == levels[0].predictor and found.scale == :logarithmic
-  expect parse(assemble(header, levels)) fails :damaged
+  expect parse(assemble(each(header, bounded), levels)) fails :damaged
 
   var body = copy bytes[..bytes.size - checksum_size]
   body[body.size - 3] = 4
