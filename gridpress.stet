@@ -23,6 +23,7 @@ import ./codec/quantize { Quantizer }
 import ./codec/refine
 import ./codec/sample
 import ./codec/shape as shapes { View }
+import ./codec/trim { Trimmer }
 
 // F32, F64, u32 and u64 are cells.
 pub trait Cell = cell.Cell
@@ -176,7 +177,12 @@ pub fn decompress<C: Cell>(stored: [u8], max_bytes: Size = system.default_decode
   if header.float_bits != C.Number.float_bits() { fail :wrong_precision(header.float_bits) }
   if header.shape.count() > max_bytes / (header.float_bits / 8) { fail :too_large(header.shape) }
 
-  cells = grid.rebuild<C>(header, levels) catch _ { fail :damaged }
+  var cells = grid.rebuild<C>(header, levels) catch _ { fail :damaged }
+  if header.bounds.has_any() {
+    trimmer = Trimmer<C>.new(header.bounds, header.markers.map(pattern => C.from_pattern(pattern)))
+    if not trimmer.trim(edit cells) { fail :damaged }
+  }
+
   Grid { shape: header.shape, cells }
 }
 

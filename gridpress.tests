@@ -1,4 +1,5 @@
 import random
+import ./codec/bounds { Bounds }
 
 fn cube(side: Size) -> Shape { Shape { x: side, y: side, z: side } }
 
@@ -65,6 +66,27 @@ test "a grid over the caller's limit is refused" {
   stored = compress([0.0; 27], cube(3), 0.1)
   expect decompress<F64>(stored, max_bytes: 27 * 8).cells.size == 27
   expect decompress<F64>(stored, max_bytes: 27 * 8 - 1) fails :too_large(Shape { x: 3, .. })
+}
+
+// Writes bounds into a file that had none.
+fn with_bounds(stored: [u8], lowest: F64, highest: F64) -> List<u8> {
+  container.Contents { header, levels } = container.parse(stored)
+  bounded = Header { ..header, version: header.version + 2, bounds: Bounds { lowest, highest } }
+  container.assemble(bounded, levels.map(level => {
+    container.EncodedLevel {
+      predictor: level.predictor,
+      scale: level.scale,
+      slabs: level.slabs.map(slab => copy slab),
+    }
+  }))
+}
+
+test "a file's values are trimmed to its bounds, and it's damaged if they can't be" {
+  shape = cube(each(2, 9))  // The first is all lattice.
+  stored = compress(waves(shape), shape, 0.001)
+  expect decompress<F32>(with_bounds(stored, 0.0625, 0.125)).cells
+    == decompress<F32>(stored).cells.map(found => found.clamp(0.0625, 0.125))
+  expect decompress<F32>(with_bounds(stored, 0.1, 0.1)) fails :damaged
 }
 
 test "a limit near a float's own precision still shrinks the grid" {

@@ -1,0 +1,74 @@
+// Moves the values that were rebuilt outside the bounds to the nearest value inside them.
+//
+// That's done last, to the whole grid, so predictions never see it and the levels are stored just
+// as they are without bounds. If a cell was given inside the bounds, trimming can only bring it
+// nearer to what it was.
+
+import cpu/simd512
+import ./bounds { Bounds }
+import ./cell { Cell }
+import ./markers { Markers }
+import ./packing { lanes }
+
+// A thread takes this many cells at a time.
+const part_size = 1 << 16
+
+// `low` and `high` are the outermost *values* inside the bounds: the finite cells that aren't
+// markers. If there are none, `low` is more than `high`.
+pub type Trimmer<C: Cell> { low: C.Number, high: C.Number, markers: Markers<C> }
+
+pub fn Trimmer.new(bounds: Bounds, listed: [C]) -> Trimmer<C> {
+  (markers, infinity) = (Markers<C>.new(listed), C.Number.infinity())
+  var low = C.Number(bounds.low()), high = C.Number(bounds.high())
+
+  // A bound may have been rounded outward. And if it's a marker, a value mustn't be moved onto it.
+  while low < infinity and not (F64(low) >= bounds.low() and is_value(low, markers)) {
+    low = low.nextafter(infinity)
+  }
+
+  while high > -infinity and not (F64(high) <= bounds.high() and is_value(high, markers)) {
+    high = high.nextafter(-infinity)
+  }
+
+  Trimmer { low, high, markers }
+}
+
+inline fn is_value<C: Cell>(number: C.Number, markers: Markers<C>) -> Bool {
+  number.is_finite() and not markers.has(number)
+}
+
+// Returns false if there's a value among the cells, and none inside the bounds to move it to.
+pub fn Trimmer.trim(self, edit cells: [C]) -> Bool {
+  if @low > @high {
+    return not cells.any(found => is_value(found.number(), @markers))
+  }
+
+  cells.parallel_chunks(part_size, (_, edit part) => @trim_part(edit part))
+  true
+}
+
+simd fn Trimmer.trim_part(self, edit cells: [C]) {
+  simd512.enable()
+  for row in 0..cells.size / lanes { @trim_row<lanes>(edit cells[row * lanes..][..lanes]) }
+  for k in cells.size / lanes * lanes..cells.size { @trim_row<1>(edit cells[k..][..1]) }
+}
+
+inline fn Trimmer.trim_row<C: Cell, n>(self, edit cells: [C]) {
+  var row = [[C.Number(0); n]], has_outside = false
+  for k in 0..n { row[0][k] = cells[k].number() }
+  for k in 0..n { has_outside |= @is_outside(row[0][k]) }
+  if not has_outside { return }
+
+  @markers.hide(edit row)
+  for k in 0..n {
+    cells[k] = if @is_outside(row[0][k]) { C.from_number(@nearer_end(row[0][k])) } else { cells[k] }
+  }
+}
+
+inline fn Trimmer.is_outside(self, number: C.Number) -> Bool {
+  number.is_finite() & ((number < @low) | (number > @high))
+}
+
+inline fn Trimmer.nearer_end(self, outside: C.Number) -> C.Number {
+  if outside < @low { @low } else { @high }
+}
