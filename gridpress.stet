@@ -8,12 +8,18 @@
 //
 //     stored = gridpress.compress_relative(densities, shape, fraction: 0.01)
 //
+// With either kind of limit, values can be kept inside bounds:
+//
+//     stored = gridpress.compress_bounded(shares, shape, :absolute(0.01), lowest: 0.0, highest: 1.0)
+//
 // Cells are F32 or F64. If NaNs have to keep their signs and payloads, which Stet's floats don't
 // hold, pass the floats' bit patterns as u32 or u64 cells. The stored form is the same either way.
 
 pub module
 
+import parallel
 import system
+import ./codec/bounds { Bounds }
 import ./codec/cell
 import ./codec/container { Header }
 import ./codec/grid
@@ -62,6 +68,29 @@ InvalidRelativeInput is Shown {
   }
 }
 
+pub type InvalidBoundedInput =
+  | wrong_cell_count   // The number of cells isn't x * y * z.
+  | invalid_max_error  // As for `compress`.
+  | invalid_fraction   // As for `compress_relative`.
+  | invalid_floor      // As for `compress_relative`.
+  | invalid_bounds     // One is infinite or NaN, or the lowest is more than the highest.
+  // The first cell that can't come back both inside the bounds and within the limit.
+  | cell_out_of_bounds(index: Int)
+
+InvalidBoundedInput is Shown {
+  fn text(self) -> Text {
+    match self {
+      :wrong_cell_count => "{InvalidInput.wrong_cell_count}"
+      :invalid_max_error => "{InvalidInput.invalid_max_error}"
+      :invalid_fraction => "{InvalidRelativeInput.invalid_fraction}"
+      :invalid_floor => "{InvalidRelativeInput.invalid_floor}"
+      :invalid_bounds => "the bounds have to be finite, and lowest can't be more than highest"
+      :cell_out_of_bounds(index) =>
+        "cell {index} can't be brought inside the bounds within the limit"
+    }
+  }
+}
+
 pub data Grid<C: Cell> { shape: Shape, cells: List<C> }
 
 // What a compressed grid says about itself.
@@ -70,6 +99,8 @@ pub data Description {
   float_bits: FloatBits,
   limit: Limit,
   max_error: F64,  // An absolute limit's. With a relative one it's infinite, which no limit can be.
+  lowest: F64? = none,
+  highest: F64? = none,
   missing: List<F64>,
   predictors: List<Predictor>,  // One for each level, from coarse to fine.
 }
@@ -112,12 +143,47 @@ pub fn compress_relative<C: Cell>(
   encode(cells, shape, :relative(fraction, floor), missing, quantizer)
 }
 
+// Like `compress` or `compress_relative`, but no value will come back under `lowest` or over
+// `highest`. Infinities, NaNs and markers still come back bit for bit, wherever they lie. A cell
+// that's already outside the bounds is refused, unless its allowed error reaches inside them.
+pub fn compress_bounded<C: Cell>(
+  cells: [C],
+  shape: Shape,
+  limit: Limit,
+  lowest: F64? = none,
+  highest: F64? = none,
+  missing: [C] = [],
+) -> List<u8> fails InvalidBoundedInput {
+  if shape.checked_count() != cells.size { fail :wrong_cell_count }
+  quantizer = match limit {
+    :absolute(max_error) => {
+      if not limits.is_distance(max_error) { fail :invalid_max_error }
+      Quantizer<C>.new(max_error, missing, cells)
+    }
+    :relative(fraction, floor) => {
+      if not limits.is_fraction(fraction) { fail :invalid_fraction }
+      if not limits.is_distance(floor) { fail :invalid_floor }
+      Quantizer<C>.relative(fraction, floor, missing, cells)
+    }
+  }
+
+  bounds = Bounds { lowest, highest }
+  if not bounds.is_valid() { fail :invalid_bounds }
+  trimmer = Trimmer<C>.new(bounds, missing)
+  if parallel.find_where(cells, given => not trimmer.admits(given, quantizer)) is some(index) {
+    fail :cell_out_of_bounds(index)
+  }
+
+  encode(cells, shape, limit, missing, quantizer, bounds)
+}
+
 fn encode<C: Cell>(
   cells: [C],
   shape: Shape,
   limit: Limit,
   missing: [C],
   quantizer: Quantizer<C>,
+  bounds: Bounds = Bounds {},
 ) -> List<u8> {
   // The levels are checked against the limit and the markers that the caller gave.
   proved require quantizer.is_for(limit, missing)
@@ -130,12 +196,13 @@ fn encode<C: Cell>(
   lattice = views.pop() else panic("the halvings end with the lattice")
   corners = lattice.gather(cells)
   header = Header {
-    version: container.version_for(limit),
+    version: container.version_for(limit, bounds.has_any()),
     float_bits: C.Number.float_bits(),
     shape,
     limit,
     growth: if quantizer.steps() is :growing(ladder) { F64(ladder.growth) } else { 0.0 },
     step: F64(quantizer.step),
+    bounds,
     markers: missing.map(marker => marker.pattern()),
     lattice: corners.map(each_cell => each_cell.pattern()),
   }
@@ -194,6 +261,8 @@ pub fn describe(stored: [u8]) -> Description fails Unreadable {
     float_bits: header.float_bits,
     limit: header.limit,
     max_error: if header.limit is :absolute(max_error) { max_error } else { F64.infinity() },
+    lowest: header.bounds.lowest,
+    highest: header.bounds.highest,
     missing: header.markers.map(pattern => {
       if header.float_bits == 64 { F64.from_bits(pattern) } else { F32.from_bits(u32(pattern)) }
     }),

@@ -1,5 +1,4 @@
 import random
-import ./codec/bounds { Bounds }
 
 fn cube(side: Size) -> Shape { Shape { x: side, y: side, z: side } }
 
@@ -143,6 +142,10 @@ test "a failure says what to change" {
     == "fraction has to be at least 0 and less than 1"
   expect "{InvalidRelativeInput.invalid_floor}"
     == "floor has to be a finite number that's 0 or more"
+  expect "{InvalidBoundedInput.invalid_bounds}"
+    == "the bounds have to be finite, and lowest can't be more than highest"
+  expect "{InvalidBoundedInput.cell_out_of_bounds(7)}"
+    == "cell 7 can't be brought inside the bounds within the limit"
   expect "{Unreadable.too_large(cube(3))}" == "a grid of 3 by 3 by 3 cells is more than max_bytes"
   expect "{Unreadable.wrong_precision(64)}"
     == "the grid has 64-bit cells, and has to be read as those"

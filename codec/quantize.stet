@@ -305,6 +305,15 @@ inline fn attempt<C: Cell>(
   (to_code(steps), candidate, is_near(candidate.number(), wanted.number(), limit))
 }
 
+// Whether the limit lets a value come back as another one.
+pub inline fn Quantizer.is_within_limit(self, found: C.Number, wanted: C.Number) -> Bool {
+  if @relative is some(relative) {
+    is_relatively_near(found, wanted, relative.fraction, @limit)
+  } else {
+    is_near(found, wanted, @limit)
+  }
+}
+
 // Whether it has these markers, and a limit of this kind whose numbers are no larger.
 pub spec fn Quantizer.is_for(self, given: Limit, markers: [C]) -> Bool {
   identical(@markers[..], markers) and match given {

@@ -2,13 +2,14 @@
 //
 // That's done last, to the whole grid, so predictions never see it and the levels are stored just
 // as they are without bounds. If a cell was given inside the bounds, trimming can only bring it
-// nearer to what it was.
+// nearer to what it was. One that was given outside them has to pass `admits`.
 
 import cpu/simd512
 import ./bounds { Bounds }
 import ./cell { Cell }
 import ./markers { Markers }
 import ./packing { lanes }
+import ./quantize { Quantizer }
 
 // A thread takes this many cells at a time.
 const part_size = 1 << 16
@@ -35,6 +36,14 @@ pub fn Trimmer.new(bounds: Bounds, listed: [C]) -> Trimmer<C> {
 
 inline fn is_value<C: Cell>(number: C.Number, markers: Markers<C>) -> Bool {
   number.is_finite() and not markers.has(number)
+}
+
+// Whether a cell that's given can come back both inside the bounds and within the limit.
+pub inline fn Trimmer.admits(self, given: C, quantizer: Quantizer<C>) -> Bool {
+  number = given.number()
+  not @is_outside(number)
+    or @markers.has(number)
+    or (@low <= @high and quantizer.is_within_limit(@nearer_end(number), number))
 }
 
 // Returns false if there's a value among the cells, and none inside the bounds to move it to.
