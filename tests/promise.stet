@@ -21,12 +21,22 @@ pub fn are_kept<C: Cell>(given: [C], returned: [C], limit: Limit, missing: [C]) 
 pub fn is_kept<C: Cell>(given: C, returned: C, limit: Limit, missing: [C] = []) -> Bool {
   if returned.pattern() == given.pattern() { return true }
   (a, b) = (F64(given.number()), F64(returned.number()))
-  [a, b].all(x => x.is_finite() and not missing.any(marker => F64(marker.number()) == x))
-    and match limit {
-      :absolute(max_error) => max_error > 0.0 and is_within(a, b, max_error)
-      :relative(fraction, floor) => (if a > 0.0 { b >= 0.0 } else { a < 0.0 and b <= 0.0 })
-        and (is_within(a, b, floor) or is_within_fraction(a.abs(), b.abs(), fraction))
-    }
+  is_value(given, missing) and is_value(returned, missing) and match limit {
+    :absolute(max_error) => max_error > 0.0 and is_within(a, b, max_error)
+    :relative(fraction, floor) => (if a > 0.0 { b >= 0.0 } else { a < 0.0 and b <= 0.0 })
+      and (is_within(a, b, floor) or is_within_fraction(a.abs(), b.abs(), fraction))
+  }
+}
+
+pub fn is_value<C: Cell>(found: C, missing: [C]) -> Bool {
+  found.number().is_finite() and not missing.any(marker => marker.number() == found.number())
+}
+
+// Only a value can be outside the bounds.
+pub fn is_outside<C: Cell>(found: C, lowest: F64?, highest: F64?, missing: [C] = []) -> Bool {
+  number = F64(found.number())
+  is_value(found, missing)
+    and ((lowest is some(bound) and number < bound) or (highest is some(bound) and number > bound))
 }
 
 fn is_within(a: F64, b: F64, max_error: F64) -> Bool {

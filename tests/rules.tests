@@ -168,6 +168,106 @@ test "every kind of field, at every fraction" {
   )
 }
 
+// A bound is left out, or is a marker, or is at or just beside what the field could give.
+fn draw_bound(field: Field, largest: F64, edit rng: random.Rng) -> F64? {
+  number = draw(field, rng.below(200), largest, edit rng)
+  if rng.chance(0.2) or number.is_nan() { return none }
+  [number, F64(F32(number).clamp(-3e38, 3e38)), number * 0.999, markers[rng.below(3)]][rng.below(4)]
+}
+
+// The value inside the bounds that's nearest to a cell outside them, found by trying each float
+// that's near a bound.
+fn nearest_inside<C: Cell>(outside: C, lowest: F64?, highest: F64?, missing: [C]) -> C? {
+  is_under = lowest is some(bound) and F64(outside.number()) < bound
+  var number = C.Number((if is_under { lowest } else { highest }) else panic("it's past a bound"))
+  for _ in 0..4 {
+    found = C.from_number(number)
+    if promise.is_value(found, missing) and not promise.is_outside(found, lowest, highest) {
+      return found
+    }
+
+    number = number.nextafter(if is_under { C.Number.infinity() } else { -C.Number.infinity() })
+  }
+
+  none
+}
+
+fn expect_bounded_rules<C: Cell>(shape: Shape, field: Field, limit: Limit, odd: [C], seed: u32) {
+  var rng = random.new(seed)
+  largest = F64(C.Number.max_value())
+  var lowest = draw_bound(field, largest, edit rng), highest = draw_bound(field, largest, edit rng)
+  if lowest is some(low) and highest is some(high) and low > high {
+    swap(edit lowest, edit highest)
+  }
+
+  missing = markers[..rng.below(4)].map(marker => C.from_number(C.Number(marker)))
+
+  // Most of the cells that are drawn outside the bounds are put on them, and the rest are strays.
+  strays = [0.0, 0.01, 1.0][rng.below(3)]
+  var cells = List.filled_by(shape.x * shape.y * shape.z, at => {
+    drawn = C.from_number(C.Number(draw(field, at, largest, edit rng)))
+    if rng.chance(0.02) { return odd[rng.below(odd.size)] }
+    if rng.chance(strays) or not promise.is_outside(drawn, lowest, highest, missing) {
+      return drawn
+    }
+
+    nearest_inside(drawn, lowest, highest, missing) else odd[0]
+  })
+
+  // A stray may be refused when it's just within its allowed error, which is rounded to a cell's
+  // precision. But not when it's within half of that.
+  half: Limit = match limit {
+    :absolute(max_error) => :absolute(min(max_error, largest) / 2.0)
+    :relative(fraction, floor) => :relative(fraction / 2.0, min(floor, largest) / 2.0)
+  }
+
+  loop {
+    stored = gridpress.compress_bounded(cells, shape, limit, lowest, highest, missing) catch e {
+      :cell_out_of_bounds(at) = e else fail e
+      expect promise.is_outside(cells[at], lowest, highest, missing)
+      nearest = nearest_inside(cells[at], lowest, highest, missing) else odd[0]
+      expect not promise.is_kept(cells[at], nearest, half, missing)
+      cells[at] = nearest
+      continue
+    }
+
+    unbounded = gridpress.decompress<C>(any_limit.compress(cells, shape, limit, missing)).cells
+    for at, found in gridpress.decompress<C>(stored).cells {
+      expect promise.is_kept(cells[at], found, limit, missing)
+      expect not promise.is_outside(found, lowest, highest, missing)
+      if promise.is_outside(unbounded[at], lowest, highest, missing) {
+        expect nearest_inside(unbounded[at], lowest, highest, missing)?.number() == found.number()
+      } else {
+        expect found.is_same(unbounded[at])
+      }
+    }
+
+    return
+  }
+}
+
+fn expect_bounded_rules_at_both_widths(shape: Shape, field: Field, seed: u32) {
+  var rng = random.new(seed)
+  (error, fraction) = (limits[rng.below(limits.size)], fractions[rng.below(fractions.size)])
+  for limit in [Limit.absolute(error), :relative(fraction, 0.0), :relative(fraction, error)] {
+    expect_bounded_rules(shape, field, limit, odd_32, u32.wrap(rng.next()))
+    expect_bounded_rules(shape, field, limit, odd_64, u32.wrap(rng.next()))
+  }
+}
+
+test "every value comes back inside its bounds" (x: Side, y: Side, field: Field, seed: u32) {
+  expect_bounded_rules_at_both_widths(Shape { x, y, z: 1 + seed % 4 }, field, seed)
+}
+
+test "every kind of field, with many bounds" {
+  set_time_limit(120s)
+  expect_bounded_rules_at_both_widths(
+    Shape { x: 19, y: 3, z: 3 },
+    each(Field.all),
+    u32(each(0..40)),
+  )
+}
+
 test "plain floats keep their markers too" {
   cells: List<F32> = [1.0, F32.nan(), 1e20, -F32.infinity(), 2.0, 1e20, 3.0, 4.0, 1e20, F32.nan()]
   stored = gridpress.compress(cells, Shape { x: 5, y: 2, z: 1 }, 1e19, missing: [1e20])
@@ -200,6 +300,11 @@ fn small_file_of<C: Cell>(version: Int) -> List<u8> {
   cells =
     List.filled_by(7 * 5 * 4, i => C.from_number(C.Number(draw(:islands, 3 * i, 0.0, edit rng))))
   (shape, missing) = (Shape { x: 7, y: 5, z: 4 }, [C.from_number(-9999.0)])
+  if version >= 4 {
+    limit: Limit = if version == 4 { :absolute(0.01) } else { :relative(0.01, 0.01) }
+    return gridpress.compress_bounded(cells, shape, limit, -15.0, 5.0, missing)
+  }
+
   if version == 3 {
     return gridpress.compress_relative(cells, shape, 0.01, 0.01, missing)
   }
@@ -214,7 +319,7 @@ fn small_file(version: Int, float_bits: Int) -> List<u8> {
 }
 
 test "any changed byte is refused" {
-  stored = small_file(each(1, 2, 3), each(32, 64))
+  stored = small_file(each(1..=5), each(32, 64))
   for at in 0..stored.size {
     var changed = copy stored
     changed[at] ^= u8(1) << (at % 8)
@@ -240,7 +345,7 @@ fn expect_refusal_or_grid<C: Cell>(forged: [u8]) {
 }
 
 test "no one forged byte crashes the decoder" {
-  stored = small_file(each(1, 2, 3), each(32, 64))
+  stored = small_file(each(1..=5), each(32, 64))
   for at, byte in stored {
     for forged in [0, 0xff, byte ^ 1, byte ^ 0x10, byte ^ 0x80] {
       expect_no_crash(stored, [(at, forged)])
@@ -250,7 +355,7 @@ test "no one forged byte crashes the decoder" {
 
 test "several forged bytes don't crash the decoder" (seed: u32) {
   var rng = random.new(seed)
-  stored = small_file(each(1, 2, 3), each(32, 64))
+  stored = small_file(each(1..=5), each(32, 64))
   for _ in 0..20 {
     changes = List.filled_by(1 + rng.below(3), _ => (rng.below(stored.size), u8.wrap(rng.next())))
     expect_no_crash(stored, changes)
