@@ -2,6 +2,7 @@
 //
 //     bench turbulence 512 512 512 1e-2 1e-4
 //     bench cloud 512 512 512 1e-6 0 --fraction 0.01
+//     bench cloud 512 512 512 1e-6 --lowest 0
 
 import cli
 import gridpress { Cell, Limit, Shape }
@@ -17,6 +18,8 @@ data Options {
   z: Size,
   limits: List<F64>,
   fraction: F64?,       // make the limits the floors of relative ones
+  lowest: F64?,         // keep values at or over this
+  highest: F64?,        // keep values at or under this
   double: Bool,         // use 64-bit cells
   compress_only: Bool,  // don't decompress, so that the peak memory is that of compressing
 }
@@ -31,7 +34,7 @@ fn main() -> u8 {
   if is_right { 0 } else { 1 }
 }
 
-// Returns whether every cell came back within its limit.
+// Returns whether every cell came back within its limit and its bounds.
 fn measure<C: Cell>(options: Options) -> Bool {
   shape = Shape { x: options.x, y: options.y, z: options.z }
   cells = fields.make<C>(options.field, shape)
@@ -45,7 +48,7 @@ fn measure<C: Cell>(options: Options) -> Bool {
     }
 
     start = Clock.monotonic()
-    stored = any_limit.compress(cells, shape, limit, missing)
+    stored = any_limit.compress(cells, shape, limit, missing, options.lowest, options.highest)
     middle = Clock.monotonic()
     ratio = (F64(size) / F64(stored.size)).to_fixed(2)
     line = "{limit}: {stored.size} bytes, {ratio} to 1, in at {speed(size, middle - start)}"
@@ -64,6 +67,9 @@ fn measure<C: Cell>(options: Options) -> Bool {
     initials = gridpress.describe(stored).predictors.map(p => p.name.first_bytes(1)).join("")
     Console.print("{line}, out at {speed(size, end - middle)}, worst error {worst}, {initials}")
     if not promise.are_kept(cells, returned, limit, missing) { return false }
+    if returned.any(found => promise.is_outside(found, options.lowest, options.highest, missing)) {
+      return false
+    }
   }
 
   true

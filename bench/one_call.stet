@@ -23,6 +23,7 @@ data Options {
   z: Size,
   max_error: F64,
   fraction: F64?,  // make MAX_ERROR the floor of a relative limit
+  lowest: F64?,    // keep values at or over this
 }
 
 Options is cli.Cli {
@@ -56,7 +57,7 @@ fn compress(options: Options, shape: Shape) -> Usage {
   }
 
   before = memory("VmRSS:")
-  stored = any_limit.compress(cells[..shape.count()], shape, limit, missing)
+  stored = any_limit.compress(cells[..shape.count()], shape, limit, missing, options.lowest)
   working_bytes = memory("VmHWM:") - before - stored.size
   io.save(file, stored)
   Usage { working_bytes, checksum: crc.crc32(0, stored) }
