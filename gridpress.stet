@@ -17,7 +17,6 @@
 
 pub module
 
-import parallel
 import system
 import ./codec/bounds { Bounds }
 import ./codec/cell
@@ -169,8 +168,7 @@ pub fn compress_bounded<C: Cell>(
 
   bounds = Bounds { lowest, highest }
   if not bounds.is_valid() { fail :invalid_bounds }
-  trimmer = Trimmer<C>.new(bounds, missing)
-  if parallel.find_where(cells, given => not trimmer.admits(given, quantizer)) is some(index) {
+  if Trimmer<C>.new(bounds, missing).find_refused(cells, quantizer) is some(index) {
     fail :cell_out_of_bounds(index)
   }
 

@@ -4,6 +4,7 @@
 // as they are without bounds. If a cell was given inside the bounds, trimming can only bring it
 // nearer to what it was. One that was given outside them has to pass `admits`.
 
+import parallel
 import cpu/simd512
 import ./bounds { Bounds }
 import ./cell { Cell }
@@ -38,8 +39,36 @@ inline fn is_value<C: Cell>(number: C.Number, markers: Markers<C>) -> Bool {
   number.is_finite() and not markers.has(number)
 }
 
+// The index of the first cell that isn't admitted.
+pub fn Trimmer.find_refused(self, cells: [C], quantizer: Quantizer<C>) -> Int? {
+  found = parallel.filled_by(cells.size.ceil_div(part_size), part => {
+    @find_in_part(cells.chunk_up_to(part, part_size), quantizer)
+  })
+
+  for part, first in found {
+    if first is some(k) { return part * part_size + k }
+  }
+
+  none
+}
+
+simd fn Trimmer.find_in_part(self, cells: [C], quantizer: Quantizer<C>) -> Int? {
+  simd512.enable()
+  for at in 0..cells.size by lanes {
+    if at + lanes <= cells.size and not @has_outside(@values<lanes>(cells[at..at + lanes])) {
+      continue
+    }
+
+    for k in at..min(at + lanes, cells.size) {
+      if not @admits(cells[k], quantizer) { return k }
+    }
+  }
+
+  none
+}
+
 // Whether a cell that's given can come back both inside the bounds and within the limit.
-pub inline fn Trimmer.admits(self, given: C, quantizer: Quantizer<C>) -> Bool {
+inline fn Trimmer.admits(self, given: C, quantizer: Quantizer<C>) -> Bool {
   number = given.number()
   not @is_outside(number)
     or @markers.has(number)
@@ -63,15 +92,25 @@ simd fn Trimmer.trim_part(self, edit cells: [C]) {
 }
 
 inline fn Trimmer.trim_row<C: Cell, n>(self, edit cells: [C]) {
-  var row = [[C.Number(0); n]], has_outside = false
-  for k in 0..n { row[0][k] = cells[k].number() }
-  for k in 0..n { has_outside |= @is_outside(row[0][k]) }
-  if not has_outside { return }
-
-  @markers.hide(edit row)
+  row = @values<n>(cells)
+  if not @has_outside(row) { return }
   for k in 0..n {
-    cells[k] = if @is_outside(row[0][k]) { C.from_number(@nearer_end(row[0][k])) } else { cells[k] }
+    cells[k] = if @is_outside(row[k]) { C.from_number(@nearer_end(row[k])) } else { cells[k] }
   }
+}
+
+// The numbers in a row of cells, with a NaN in place of each marker.
+inline fn Trimmer.values<C: Cell, n>(self, cells: [C]) -> [C.Number; n] {
+  var row = [[C.Number(0); n]]
+  for k in 0..n { row[0][k] = cells[k].number() }
+  @markers.hide(edit row)
+  row[0]
+}
+
+inline fn Trimmer.has_outside<C: Cell, n>(self, row: [C.Number; n]) -> Bool {
+  var is_found = false
+  for k in 0..n { is_found |= @is_outside(row[k]) }
+  is_found
 }
 
 inline fn Trimmer.is_outside(self, number: C.Number) -> Bool {
