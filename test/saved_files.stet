@@ -4,6 +4,7 @@
 
 import crc
 import gridpress { Cell }
+import ../tests/saved/bounded
 import ../tests/saved/originals { Original, max_error }
 import ../tests/saved/relative
 
@@ -59,6 +60,13 @@ fn main() -> u8 {
   for original in relative.Original.all {
     if not original.has_same_cells() {
       Log.line("version_3/{original.name}.grdp no longer opens with the same cells")
+      has_failed = true
+    }
+  }
+
+  for original in bounded.Original.all {
+    if not original.has_same_cells() {
+      Log.line("versions_4_and_5/{original.name}.grdp no longer opens with the same cells")
       has_failed = true
     }
   }

@@ -5,6 +5,7 @@
 
 import crc
 import gridpress { Shape }
+import ./saved/bounded
 import ./saved/relative
 
 const saved: [u8] = embed "version_1.grdp"
@@ -56,4 +57,8 @@ test "a saved file in the second version still gives the same cells" {
 // The script opens these too, with vector instructions, which a test doesn't use.
 test "saved files with a relative limit still give the same cells" {
   expect each(relative.Original.all).has_same_cells()
+}
+
+test "saved files with bounds still give the same cells" {
+  expect each(bounded.Original.all).has_same_cells()
 }
