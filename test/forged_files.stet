@@ -1,14 +1,18 @@
 // Forges saved files of each version and both widths, each with a checksum to match, and opens
-// them in the built package. A forgery may be refused or give a grid, but it mustn't crash.
+// them in the built package. A forgery may be refused or give a grid, but it mustn't crash, or
+// give a value that's outside its own bounds.
 
 import crc
 import gridpress { Cell, Shape }
 import random
+import ../codec/bounds { Bounds }
 import ../codec/container { EncodedLevel, Header }
+import ../tests/promise
 
 const version_1 = embed "../tests/saved/version_1/"
 const version_2 = embed "../tests/saved/version_2/"
 const version_3 = embed "../tests/saved/version_3/"
+const versions_4_and_5 = embed "../tests/saved/versions_4_and_5/"
 const small_1: [u8] = embed "../tests/version_1.grdp"
 const every_layout: [u8] = embed "../tests/version_2.grdp"
 
@@ -28,6 +32,7 @@ type Forgery =
   | shape
   | step
   | growth
+  | bounds
   | cells
   | width
   | version
@@ -75,6 +80,10 @@ fn apply(forgery: Forgery, edit header: Header, edit levels: [EncodedLevel], edi
     }
     :step => header.step = pick(odd_steps, edit rng)
     :growth => header.growth = pick(odd_steps, edit rng)
+    :bounds => {
+      header.bounds = Bounds.between(pick(odd_cells, edit rng), pick(odd_steps, edit rng))
+      header.version = container.version_for(header.limit, has_bounds: true)
+    }
     :cells => {
       number = pick(odd_cells, edit rng)
       pattern = if header.float_bits == 64 { number.bits() } else { u64(F32(number).bits()) }
@@ -82,7 +91,7 @@ fn apply(forgery: Forgery, edit header: Header, edit levels: [EncodedLevel], edi
       header.markers.grow_by(pick([0, 1, 100], edit rng), pattern)
     }
     :width => header.float_bits = if header.float_bits == 64 { 32 } else { 64 }
-    :version => header.version = 1 + (header.version + rng.below(2)) % 3
+    :version => header.version = 1 + (header.version + rng.below(4)) % 5
   }
 }
 
@@ -108,6 +117,14 @@ fn nudge(side: Size, edit rng: random.Rng) -> Size { max(side + rng.below(3) - 1
 fn opens<C: Cell>(stored: [u8]) -> Bool {
   grid = gridpress.decompress<C>(stored, max_bytes) catch _ { return false }
   if grid.cells.size != grid.shape.count() { panic("the cells don't match the shape") }
+  gridpress.Description { lowest, highest, missing, .. } = gridpress.describe(stored) catch _ {
+    panic("a file that opens can be described")
+  }
+
+  if grid.cells.any(found => promise.is_outside(F64(found.number()), lowest, highest, missing)) {
+    panic("a value is outside the bounds")
+  }
+
   true
 }
 
@@ -118,6 +135,7 @@ fn main() -> u8 {
   for (_, stored) in version_1 { files.push(stored) }
   for (_, stored) in version_2 { files.push(stored) }
   for (_, stored) in version_3 { files.push(stored) }
+  for (_, stored) in versions_4_and_5 { files.push(stored) }
   for stored in files {
     for _ in 0..min(cell_budget / gridpress.describe(stored).shape.count(), max_forgeries) {
       forged = forge(stored, edit rng)

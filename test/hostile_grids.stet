@@ -53,12 +53,31 @@ fn comes_back<C: Cell>(seed: Int) -> Bool {
   cells = make_cells<C>(shape.count(), edit rng)
 
   fraction = fractions[rng.below(fractions.size)]
-  [Limit.absolute(max_error), :relative(fraction, 0.0), :relative(fraction, max_error)].all(
-    limit => {
-      grid = gridpress.decompress<C>(any_limit.compress(cells, shape, limit, missing))
-      grid.shape == shape and promise.are_kept(cells, grid.cells, limit, missing)
-    }
-  )
+  kinds = [Limit.absolute(max_error), :relative(fraction, 0.0), :relative(fraction, max_error)]
+  kinds.all(limit => {
+    grid = gridpress.decompress<C>(any_limit.compress(cells, shape, limit, missing))
+    grid.shape == shape and promise.are_kept(cells, grid.cells, limit, missing)
+  }) and stays_inside(cells, shape, kinds[rng.below(kinds.size)], missing, edit rng)
+}
+
+// The cells are first cut off at the bounds, which are often markers.
+fn stays_inside<C: Cell>(
+  uncut: [C],
+  shape: Shape,
+  limit: Limit,
+  missing: [C],
+  edit rng: random.Rng,
+) -> Bool {
+  (lowest, highest) = ([-9999.0, -7.5, 0.0][rng.below(3)], [0.0, 12.25, 1e6][rng.below(3)])
+  cells = uncut.map(given => {
+    if not promise.is_outside(given, lowest, highest, missing) { return given }
+    cell_of<C>(F64(given.number()).clamp(lowest, highest))
+  })
+
+  stored = any_limit.compress(cells, shape, limit, missing, lowest, highest)
+  returned = gridpress.decompress<C>(stored).cells
+  promise.are_kept(cells, returned, limit, missing)
+    and not returned.any(found => promise.is_outside(found, lowest, highest, missing))
 }
 
 // An argument is the number of grids, for a longer search by hand.

@@ -36,6 +36,23 @@ fn keeps_relative_limits(temperatures: [u32]) -> Bool {
   })
 }
 
+// Its values are cut off at both bounds, and its holes are outside them.
+fn keeps_bounds(temperatures: [u32]) -> Bool {
+  (lowest, highest, missing) = (271.25, 285.0, [land.bits()])
+  cells = temperatures.map(bits => {
+    if not promise.is_value(bits, missing) { return bits }
+    F32.from_bits(bits).clamp(F32(lowest), F32(highest)).bits()
+  })
+
+  [Limit.absolute(0.05), :relative(1e-4, 0.0)].all(limit => {
+    stored = gridpress.compress_bounded(cells, shape, limit, lowest, highest, missing)
+    returned = gridpress.decompress<u32>(stored).cells
+    stored.size == any_limit.compress(cells, shape, limit, missing).size + 16
+      and promise.are_kept(cells, returned, limit, missing)
+      and not returned.any(found => promise.is_outside(found, lowest, highest, missing))
+  })
+}
+
 fn main() -> u8 {
   cells = List.filled_by(shape.x * shape.y * shape.z, value)
   for (max_error, min_ratio) in [(0.05, 200), (1e-4, 20), (0.0, 10)] {
@@ -55,5 +72,5 @@ fn main() -> u8 {
     }
   }
 
-  if keeps_relative_limits(cells) { 0 } else { 1 }
+  if keeps_relative_limits(cells) and keeps_bounds(cells) { 0 } else { 1 }
 }

@@ -59,11 +59,25 @@ fn compresses_promptly<C: Cell>(field: Field, limit: Limit, markers: [F64]) -> B
   time < time_limit
 }
 
+// Each of the million floats from the lowest bound up is a marker, and the values are just above.
+fn trims_promptly() -> Bool {
+  missing = List.filled_by(1_000_000, n => F32(1.0).bits() + u32(n))
+  least = F32.from_bits(F32(1.0).bits() + 1_000_000)
+  cells = List.filled_by(shape.count(), i => (least + max(0.0, (F32(i) * 0.01).sin())).bits())
+  start = Clock.monotonic()
+  stored = gridpress.compress_bounded(cells, shape, :absolute(0.5), lowest: 1.0, missing: missing)
+  returned = gridpress.decompress<F32>(stored).cells
+  time = Clock.monotonic() - start
+  Console.print("with bounds, written and opened in {time}")
+  time < time_limit and returned.all(found => found >= least)
+}
+
 fn main() -> u8 {
   cells = List.filled_by(shape.count(), i => (F32(i) * 0.01).sin())
   latest = gridpress.compress(cells, shape, 0.01)
   if not (opens_promptly(latest) and opens_promptly(version_1)) { return 1 }
   if not opens_promptly(gridpress.compress_relative(cells, shape, 0.01)) { return 1 }
+  if not trims_promptly() { return 1 }
 
   markers = gridpress.describe(with_many_markers(latest)).missing
   for field in Field.all {

@@ -52,6 +52,9 @@ expect_memory_both_ways 65 50 cloud 4096 4096 1 0.000001 --fraction 0.01
 expect_memory_both_ways 105 80 turbulence 16777216 1 1 0 --fraction 0.01
 expect_memory_both_ways 140 85 noise 1864135 3 3 0 --fraction 0
 
+# Values are trimmed to their bounds where they lie.
+expect_memory_both_ways 45 35 cloud 256 256 256 0.00001 --lowest 0
+
 # Prints the checksums of the compressed bytes and of the cells that they give.
 checksums() {
   cores=$1
@@ -77,5 +80,6 @@ expect_same_on_any_cores noise 3001 300 1 0
 expect_same_on_any_cores ocean 256 256 130 0.01  # This one is rebuilt in place.
 expect_same_on_any_cores cloud 40 40 40 0.000001 --fraction 0.01
 expect_same_on_any_cores density 256 256 130 0 --fraction 0.01
+expect_same_on_any_cores cloud 256 256 130 0.00001 --lowest 0
 
 exit $status

@@ -1,6 +1,6 @@
 #!/bin/sh
-# Checks that a relative limit's bytes and cells are the same with the widest vectors that this
-# machine has, without AVX-512, and with no vectors at all.
+# Checks that the bytes and the cells of a relative limit, and of bounds, are the same with the widest
+# vectors that this machine has, without AVX-512, and with no vectors at all.
 set -eu
 
 if [ ! -r /proc/self/status ]; then
@@ -38,3 +38,4 @@ expect_same_in_each_build() {
 expect_same_in_each_build density 100 70 50 0 --fraction 0.000001
 expect_same_in_each_build cloud 100 70 50 0.000001 --fraction 0.01
 expect_same_in_each_build turbulence 100 70 50 0.001 --fraction 0.01
+expect_same_in_each_build cloud 101 70 50 0.00001 --lowest 0

@@ -35,8 +35,8 @@ pub fn is_value<C: Cell>(found: C, missing: [C]) -> Bool {
 // Only a value can be outside the bounds.
 pub fn is_outside<C: Cell>(found: C, lowest: F64?, highest: F64?, missing: [C] = []) -> Bool {
   number = F64(found.number())
-  is_value(found, missing)
-    and ((lowest is some(bound) and number < bound) or (highest is some(bound) and number > bound))
+  ((lowest is some(bound) and number < bound) or (highest is some(bound) and number > bound))
+    and is_value(found, missing)
 }
 
 fn is_within(a: F64, b: F64, max_error: F64) -> Bool {
