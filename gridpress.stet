@@ -153,6 +153,14 @@ pub fn compress_bounded<C: Cell>(
   highest: F64? = none,
   missing: [C] = [],
 ) -> List<u8> fails InvalidBoundedInput {
+  claim if succeeds {
+    cells.size == shape.x * shape.y * shape.z
+      and limit.is_valid()
+      and (if lowest is some(low) { low.is_finite() })
+      and (if highest is some(high) { high.is_finite() })
+      and (if lowest is some(low) and highest is some(high) { low <= high })
+  }
+
   if shape.checked_count() != cells.size { fail :wrong_cell_count }
   quantizer = match limit {
     :absolute(max_error) => {
@@ -238,17 +246,27 @@ pub fn decompress<C: Cell>(stored: [u8], max_bytes: Size = system.default_decode
 
   claim if succeeds { result.cells.size * (C.Number.float_bits() / 8) <= max_bytes }
 
+  // No value is outside the file's bounds.
+  claim if succeeds {
+    every found in result.cells { container.parse(stored).header.allows(found) }
+  }
+
   container.Contents { header, levels } = container.parse(stored)
   if header.float_bits != C.Number.float_bits() { fail :wrong_precision(header.float_bits) }
   if header.shape.count() > max_bytes / (header.float_bits / 8) { fail :too_large(header.shape) }
 
   var cells = grid.rebuild<C>(header, levels) catch _ { fail :damaged }
-  if header.bounds.has_any() {
-    trimmer = Trimmer<C>.new(header.bounds, header.markers.map(pattern => C.from_pattern(pattern)))
-    if not trimmer.trim(edit cells) { fail :damaged }
+  if header.bounds.has_any() { trim_to_bounds(header, edit cells) }
+  Grid { shape: header.shape, cells }
+}
+
+fn trim_to_bounds<C: Cell>(header: Header, edit cells: [C]) fails Unreadable {
+  claim if succeeds {
+    every found in cells { header.allows(found) }
   }
 
-  Grid { shape: header.shape, cells }
+  listed = header.markers.map(pattern => C.from_pattern(pattern))
+  if not Trimmer<C>.new(header.bounds, listed).trim(edit cells) { fail :damaged }
 }
 
 // Checks a compressed grid's checksum and describes it, without rebuilding any cells.

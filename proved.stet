@@ -1,8 +1,10 @@
 // A generic function is only proved for the types that it's called with, so this calls the package
 // with each type of cell.
 
+import ./codec/bounds { Bounds }
 import ./codec/coder
 import ./codec/quantize { Quantizer }
+import ./codec/trim
 import ./gridpress { Cell, Limit, Shape }
 
 pub fn with_f32(cells: [F32], shape: Shape, limit: Limit, missing: [F32], stored: [u8]) {
@@ -33,6 +35,7 @@ fn call_each<C: Cell>(cells: [C], shape: Shape, limit: Limit, missing: [C], stor
     }
   }
 
+  _ = gridpress.compress_bounded(cells, shape, limit, 0.0, 1.0, missing)
   predicted = gridpress.decompress<C>(stored).cells
 
   var encoder = coder.Encoder.new(), decoder = coder.Decoder.new(stored)
@@ -47,4 +50,6 @@ fn call_each<C: Cell>(cells: [C], shape: Shape, limit: Limit, missing: [C], stor
     edit checked,
     edit decoded,
   )
+
+  _ = trim.trimming_keeps_the_limit(Bounds { lowest: 0.0 }, quantizer, cells, edit decoded)
 }

@@ -8,7 +8,9 @@ pub trait Cell: Plain {
   type Number: Float + Ordered + Plain
 
   number(self) -> Self.Number uses nothing
+
   from_number(number: Self.Number) -> Self uses nothing
+    claim identical(result.number(), number)
 
   // The IEEE 754 bit pattern. A 32-bit cell's is in the low half.
   pattern(self) -> u64 uses nothing

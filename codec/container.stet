@@ -28,6 +28,7 @@ import cursor
 import leb128
 import parallel
 import ./bounds { Bounds }
+import ./cell { Cell }
 import ./checksum
 import ./level
 import ./limit as limits { Limit, is_distance }
@@ -92,6 +93,15 @@ pub data Contents { header: Header, levels: List<StoredLevel> }
 pub spec fn Header.is_filled_by(self, levels: [StoredLevel]) -> Bool {
   @shape.volume()
     == if levels.last() is some(finest) { finest.shape.volume() } else { @lattice.size }
+}
+
+// Whether a cell is inside the bounds, or else is a marker or isn't finite.
+pub spec fn Header.allows<C: Cell>(self, found: C) -> Bool {
+  number = found.number()
+  not number.is_finite()
+    or (any marker in @markers { C.from_pattern(marker).number() == number })
+    or ((if @bounds.lowest is some(lowest) { lowest <= F64(number) })
+      and (if @bounds.highest is some(highest) { F64(number) <= highest }))
 }
 
 // The version that's written.

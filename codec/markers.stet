@@ -18,8 +18,14 @@ pub spec fn Markers.has_all(self, listed: [C]) -> Bool {
   every marker in listed { marker.number().is_nan() or @numbers.has(marker.number()) }
 }
 
+pub spec fn Markers.has_only(self, listed: [C]) -> Bool {
+  every number in @numbers {
+    any marker in listed { marker.number() == number }
+  }
+}
+
 pub fn Markers.new(listed: [C]) -> Markers<C> {
-  claim result.has_all(listed)
+  claim result.has_all(listed) and result.has_only(listed)
 
   var numbers = listed.map(marker => marker.number())
   numbers.retain(number => not number.is_nan())
@@ -37,18 +43,54 @@ pub fn Markers.is_empty(self) -> Bool { @numbers.is_empty() }
 
 // Turns each marker in some rows into a NaN.
 pub inline fn Markers.hide<C: Cell, n, count>(self, edit rows: [[C.Number; n]; count]) {
+  claim @has_hidden(old rows, rows)
+
   if @numbers.size > max_few {
     rows = @hidden_by_search(rows)
     return
   }
 
-  for marker in @numbers {
+  for m, marker in @numbers {
+    invariant every i in 0..count {
+      every j in 0..n { is_hidden(@numbers[..m], (old rows)[i][j], rows[i][j]) }
+    }
+
     for r in 0..count {
+      invariant every i in 0..count {
+        every j in 0..n {
+          is_hidden(@numbers[..if i < r { m + 1 } else { m }], (old rows)[i][j], rows[i][j])
+        }
+      }
+
       for k in 0..n {
+        invariant every i in 0..count {
+          every j in 0..n {
+            is_hidden(
+              @numbers[..if i < r or (i == r and j < k) { m + 1 } else { m }],
+              (old rows)[i][j],
+              rows[i][j],
+            )
+          }
+        }
+
         rows[r][k] = if rows[r][k] == marker { C.Number.nan() } else { rows[r][k] }
       }
     }
   }
+}
+
+spec fn Markers.has_hidden<C: Cell, n, count>(
+  self,
+  given: [[C.Number; n]; count],
+  rows: [[C.Number; n]; count],
+) -> Bool {
+  every r in 0..count {
+    every k in 0..n { is_hidden(@numbers, given[r][k], rows[r][k]) }
+  }
+}
+
+spec fn is_hidden<N: Float + Ordered + Plain>(numbers: [N], given: N, found: N) -> Bool {
+  if numbers.has(given) { found.is_nan() } else { identical(found, given) }
 }
 
 // It works on a copy, so that the usual path can keep its rows in registers.
@@ -56,9 +98,27 @@ fn Markers.hidden_by_search<C: Cell, n, count>(
   self,
   take rows: [[C.Number; n]; count],
 ) -> [[C.Number; n]; count] {
-  for edit row in rows {
-    for edit number in row {
-      if @has(number) { number = C.Number.nan() }
+  claim @has_hidden(old rows, result)
+
+  for r in 0..count {
+    invariant every i in 0..count {
+      every j in 0..n {
+        is_hidden(if i < r { @numbers[..] } else { [] }, (old rows)[i][j], rows[i][j])
+      }
+    }
+
+    for k in 0..n {
+      invariant every i in 0..count {
+        every j in 0..n {
+          is_hidden(
+            if i < r or (i == r and j < k) { @numbers[..] } else { [] },
+            (old rows)[i][j],
+            rows[i][j],
+          )
+        }
+      }
+
+      if @has(rows[r][k]) { rows[r][k] = C.Number.nan() }
     }
   }
 
