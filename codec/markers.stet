@@ -101,12 +101,6 @@ fn Markers.hidden_by_search<C: Cell, n, count>(
   claim @has_hidden(old rows, result)
 
   for r in 0..count {
-    invariant every i in 0..count {
-      every j in 0..n {
-        is_hidden(if i < r { @numbers[..] } else { [] }, (old rows)[i][j], rows[i][j])
-      }
-    }
-
     for k in 0..n {
       invariant every i in 0..count {
         every j in 0..n {
