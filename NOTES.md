@@ -49,8 +49,8 @@
   cell can hold and that isn't a marker. So with a lowest of 0 and 0 as a marker, that's the smallest
   positive float. Bounds are 64-bit numbers and are compared exactly, even with 32-bit cells.
 - A cell that's given outside the bounds is accepted if that nearest value is less than its allowed
-  error away, and under a relative limit, if it isn't a zero and wouldn't cross zero. Otherwise the
-  grid is refused, and the failure has the index of the first such cell.
+  error away, as floats of its width compare them, and under a relative limit, if it isn't a zero and
+  wouldn't cross zero. Otherwise the grid is refused, and the failure has the first such cell's index.
 - Bounds add 16 bytes to a file, and with neither bound it's the file that a call without bounds gives.
 - A file with bounds is opened as any other is, and describing it gives the caller's own bounds. A
   release that has no bounds refuses it, as an unknown version.

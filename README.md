@@ -22,14 +22,15 @@ fn main() {
 |-|-|
 | `compress(cells, shape, max_error, missing = [])` | Returns the compressed bytes. `max_error` is absolute, and 0 keeps every bit. It fails if the shape doesn't match the cells, or the limit is negative or not finite. |
 | `compress_relative(cells, shape, fraction, floor = 0, missing = [])` | The same, with a [relative limit](#a-relative-limit). It fails if the shape doesn't match the cells, the fraction isn't at least 0 and less than 1, or the floor is negative or not finite, and says which. |
-| `decompress<C>(stored, max_bytes)` | Returns the shape and the cells, whatever the kind of limit. It fails if the bytes are damaged, the cells aren't as wide as C, or they'd take more than `max_bytes`, which is optional. |
-| `describe(stored)` | Returns the shape, the cells' width, the limit, the markers and each level's predictor, without rebuilding any cells. `limit` is `:absolute(max_error)` or `:relative(fraction, floor)`. The field `max_error` has an absolute limit's number, and is infinite for a relative one. |
+| `compress_bounded(cells, shape, limit, lowest, highest, missing = [])` | The same, with either kind of limit, and with [bounds](#bounds), each of which is optional. It fails as those two do, or if the bounds are wrong, or if a cell is too far outside them. |
+| `decompress<C>(stored, max_bytes)` | Returns the shape and the cells, whatever the kind of limit, and inside any bounds. It fails if the bytes are damaged, the cells aren't as wide as C, or they'd take more than `max_bytes`, which is optional. |
+| `describe(stored)` | Returns the shape, the cells' width, the limit, any `lowest` and `highest`, the markers and each level's predictor, without rebuilding any cells. `limit` is `:absolute(max_error)` or `:relative(fraction, floor)`. The field `max_error` has an absolute limit's number, and is infinite for a relative one. |
 
 - **Cells** are `F32` or `F64`. Stet's floats have only one NaN, so if yours have signs or payloads that matter, pass the floats' bit patterns as `u32` or `u64` cells, and read them back as those. They're always taken as floats' bits, so don't pass whole numbers that way.
 - **Missing values** are every NaN, and each number that you list in `missing`. They and the infinities come back bit for bit, they aren't interpolated, and no real value comes back as one. A marker that you don't list is an ordinary cell, and only comes back within the limit.
 - **For files that you don't trust,** set `max_bytes`, since a small file can stand for a huge grid. That limits the time too, along with the file's own size: a million forged markers make a grid of 128 × 128 × 128 take about a third of a second to open, or to compress again.
 
-demo/main.stet is a longer example, which `stet build demo/main.stet -o tmp/demo && tmp/demo` builds and runs. The format is described at the top of codec/container.stet. Files with an absolute limit are written in its version 2, which the first release can't open. That release's own files still open, by the code in codec/v1. Files with a relative limit are in version 3, which earlier releases refuse.
+demo/main.stet is a longer example, which `stet build demo/main.stet -o tmp/demo && tmp/demo` builds and runs. The format is described at the top of codec/container.stet. Files with an absolute limit are written in its version 2, which the first release can't open. That release's own files still open, by the code in codec/v1. Files with a relative limit are in version 3, which earlier releases refuse. Files with bounds are in version 4, or 5 with a relative limit, and releases without bounds refuse those.
 
 ## A relative limit
 For a density, a humidity or a tracer, whose values span many orders of magnitude, let each cell's error be a fraction of its own size.
@@ -66,6 +67,28 @@ These grids have 96 × 96 × 96 F32s, or 3,538,944 bytes (tests/relative.tests).
 | The same | 0 | 0.000001 | 52,867 | |
 | A wind, from -30 to 30 | 0.01 | 0.01 | 34,875 | 183,170 |
 
+## Bounds
+A volume fraction lies between 0 and 1, and whole regions sit right on those bounds, so even a small error would take them past. Give a lowest value, a highest, or both, and no value comes back outside them. The file holds the bounds, and is opened as any other is.
+
+```stet
+import sim/gridpress
+
+fn main() {
+  shape = gridpress.Shape { x: 64, y: 64, z: 32 }
+  shares = List.filled_by(64 * 64 * 32, i => (0.5 + 2.0 * (F32(i % 64) / 9.0).sin()).clamp(0.0, 1.0))
+
+  // For a relative limit, pass :relative(fraction, floor).
+  stored = gridpress.compress_bounded(shares, shape, :absolute(0.01), lowest: 0.0, highest: 1.0)
+  grid = gridpress.decompress<F32>(stored)
+  Console.print("{stored.size} bytes, all inside: {grid.cells.all(share => 0.0 <= share <= 1.0)}")
+}
+```
+
+- **The bounds** are in the grid's units, even if the cells are bit patterns, and a value that's equal to one is inside it. Each has to be finite, and the lowest no more than the highest, or the call fails with `:invalid_bounds`. They add 16 bytes to the file.
+- **The limit still holds.** A cell that has strayed outside the bounds by less than its allowed error comes back inside them. If one is further out, the call fails with `:cell_out_of_bounds(index)`, so trim such a grid first if that's what you want. A relative limit also refuses a zero that's outside the bounds, and a cell that would have to cross zero.
+- **Missing values and infinities** still come back bit for bit, even outside the bounds, so list a fill value such as -9999 in `missing`. If a bound is itself a marker, values stop at the next float inside it.
+- **32-bit cells** are compared with the bounds exactly. `F32(0.1)` is a little over 0.1, so with `highest: 0.1` it's a stray: it comes back lower, or is refused if no error is allowed. To have it inside, pass `F64(F32(0.1))`.
+
 ## Speed and memory
 These are from bench/main.stet, on made-up 512 × 512 × 512 grids of F32s, with four cores of a Xeon that has AVX-512. Apart from the ocean, they're about 1 in size.
 
@@ -92,6 +115,8 @@ A relative limit takes more arithmetic. The grids and the machine are the same.
 
 Without AVX-512, the density is about three fifths as fast. A block of 64 × 64 × 64 goes in at about 0.3 GB/s, since so much of it is sampled four times, and comes out at 1 GB/s. A floor that's under the smallest normal float, such as 1e-40 for F32s, takes two or three times as long.
 
+Bounds add a pass over the grid to each call, which takes up to about a quarter off its speed, and next to no memory.
+
 No call copies the grid. Beyond its input and its result, compressing turbulence at 1024 × 1024 × 1024 needed a seventh of a grid, and decompressing it a fiftieth. The most that was measured is 1.3 grids, to compress a few very long rows of noise with no error allowed. With a relative limit, the density at 1024 × 1024 × 1024 needed a sixth of a grid and a fiftieth, and the most that was measured is 1.2 grids.
 
 ## What's proved
@@ -105,12 +130,18 @@ These hold for all four types of cell (proved.stet). No proof covers the whole r
 - For the cells that aren't skipped, if the decoder is given the same predictions with the same signs, and the same steps, codes and stored bit patterns, it accepts them and gives just the values that were kept. That includes the cells that are stored whole or repeated.
 - The rule that splits a code into a token and raw bits loses nothing. The loops that apply it are only tested.
 
+**Bounds**
+- Every cell that `decompress` returns is inside the bounds that were parsed from the file, unless it's one of the file's markers or isn't finite. That goes for forged files too.
+- `compress_bounded` never accepts a bound that isn't finite, or a lowest that's over the highest. It encodes the levels with your markers, and with a limit that's no larger than yours.
+- If its check of the cells refuses none, then trimming the values that the encoder kept spoils none of what's proved above about the limit, the markers, zeros and signs.
+- That your bounds are the ones that are checked and stored, that a grid inside them is always accepted and opens, and which failure is reported, are only tested.
+
 **The predictor**
 - Each level, large or small, is handed to the encoder with the predictor whose cost came out lower, and with linear on a tie. With a relative limit, that's the lowest cost on either scale, and the level is encoded on the scale that had it. Working out those costs, and what each predictor computes, are only tested.
 
 **Damaged and forged files**
 - The parser that `decompress` and `describe` start with can't panic on any bytes, and refuses them unless their checksum matches. That the checksum is a CRC-32C is only tested.
-- No bytes can make the reader of a version 2 or 3 slab panic, from its Huffman tables to a run's cells, if it's asked for runs of a valid size. The proof leaves out running out of memory, and out of stack in one recursion, whose lists shrink to an eighth each time.
+- No bytes can make the reader of a slab of version 2 or later panic, from its Huffman tables to a run's cells, if it's asked for runs of a valid size. The proof leaves out running out of memory, and out of stack in one recursion, whose lists shrink to an eighth each time.
 - The same goes for reading a block of version 1's tokens, apart from building its table.
 - A grid that `decompress` returns has as many cells as its shape says, and they fit in `max_bytes`.
 
@@ -119,13 +150,14 @@ The other indexes and sums would panic if they were wrong. They're in the encode
 
 ## What's only tested
 - **The rest of the round trip:** that each of your cells goes into a run or the lattice, and comes back in its place; that a rounded difference under a limit, which may be rounded too, means an exact one within it; that the decoder has the same steps, makes the same predictions, flips the same signs and skips the same rows; and that the header and the codes survive being packed, Huffman coded and stored. Tests measure every cell by exact arithmetic, on hostile grids of both widths and up to a million cells, at limits and floors from 0 to beyond any float, and fractions from 0 to just under 1. They also compare the cells with a plain version of the method. With an absolute limit, they compare them bit for bit with the first release's, given the same predictors.
+- **That values stop at the nearest float** inside the bounds that isn't a marker. Generated grids, with bounds on and beside their cells and their markers, are compared with the same grids trimmed by hand.
 - **That the quick check** accepts ordinary cells, and gives them the codes that the full one would.
 - **That a grid shrinks,** and as well in any units that its floats can hold. With a relative limit, it's compared with taking logarithms by hand. The claims would let every cell be stored whole.
 - **That a sample's cost** is what it takes to store, and that the file names the predictor and the scale that were chosen. For a small level, the cost is compared with the file. For a large one, the boxes are copied out of the caller's grid and costed again.
-- **That damaged files are refused,** and that forged ones with a good checksum don't crash the decoder as a whole. test/forged_files.stet tries 70,000 forgeries, of each version and both widths. Others claim a huge shape, or a fraction or a floor that's out of range.
+- **That damaged files are refused,** and that forged ones with a good checksum don't crash the decoder as a whole. test/forged_files.stet tries 110,000 forgeries, of each version and both widths. Others claim a huge shape, or a fraction, a floor or a bound that's out of range.
 - **That a million markers don't stall either call.**
-- **That old files give the same cells.** Versions 1 and 2 each have ten saved files, which their own releases wrote. They have both widths, long lines, thin shapes and up to 38 million cells. Version 3 has four small ones.
-- **That working memory stays near one grid,** on seven shapes of 16 million 32-bit cells, on four cores, and on four of those with a relative limit. The test needs Linux.
-- **That the bytes and the cells are the same** on 1, 2, 3, 4 and 16 cores. With a relative limit, they're also compared as floats and as bit patterns, and between builds with AVX-512, with AVX2 and with no vectors. No other kind of processor was tried.
+- **That old files give the same cells.** Versions 1 and 2 each have ten saved files, which their own releases wrote. They have both widths, long lines, thin shapes and up to 38 million cells. Version 3 has four small ones, and versions 4 and 5 have two each.
+- **That working memory stays near one grid,** on seven shapes of 16 million 32-bit cells, on four cores, on four of those with a relative limit, and on one with bounds. The test needs Linux.
+- **That the bytes and the cells are the same** on 1, 2, 3, 4 and 16 cores. With a relative limit, and with bounds, they're also compared as floats and as bit patterns, and between builds with AVX-512, with AVX2 and with no vectors. No other kind of processor was tried.
 
 Speed is only measured by hand.

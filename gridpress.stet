@@ -10,7 +10,7 @@
 //
 // With either kind of limit, values can be kept inside bounds:
 //
-//     stored = gridpress.compress_bounded(shares, shape, :absolute(0.01), lowest: 0.0, highest: 1.0)
+//     stored = gridpress.compress_bounded(cells, shape, :absolute(0.01), lowest: 0.0, highest: 1.0)
 //
 // Cells are F32 or F64. If NaNs have to keep their signs and payloads, which Stet's floats don't
 // hold, pass the floats' bit patterns as u32 or u64 cells. The stored form is the same either way.

@@ -1,6 +1,6 @@
 #!/bin/sh
-# Checks that the bytes and the cells of a relative limit, and of bounds, are the same with the widest
-# vectors that this machine has, without AVX-512, and with no vectors at all.
+# Checks that the bytes and the cells of a relative limit, and of bounds, are the same with the
+# widest vectors that this machine has, without AVX-512, and with no vectors at all.
 set -eu
 
 if [ ! -r /proc/self/status ]; then
