@@ -120,33 +120,38 @@ Bounds add a pass over the grid to each call, which takes up to about a quarter 
 No call copies the grid. Beyond its input and its result, compressing turbulence at 1024 × 1024 × 1024 needed a seventh of a grid, and decompressing it a fiftieth. The most that was measured is 1.3 grids, to compress a few very long rows of noise with no error allowed. With a relative limit, the density at 1024 × 1024 × 1024 needed a sixth of a grid and a fiftieth, and the most that was measured is 1.2 grids.
 
 ## What's proved
-These hold for all four types of cell (proved.stet). No proof covers the whole round trip: they cover its two ends, and tests cover what's between.
+No proof covers the whole round trip. The proofs cover its two ends, and [tests](#whats-only-tested) cover what's between. They hold for all four types of cell (proved.stet), and take on trust the few lines that read a cell as a float. They only rule out a panic where they say so.
+
+**Which calls are accepted**
+- `compress` accepts just those calls whose shape matches the cells and whose limit is finite and not negative.
+- `compress_relative` accepts just those whose shape matches, whose fraction is at least 0 and less than 1, and whose floor is finite and not negative.
+- `compress_bounded` refuses what those two do, and a bound that isn't finite, and a lowest that's over the highest. That it accepts every grid inside good bounds is only tested.
+- Which failure is reported is only tested.
 
 **The limit and the markers**
-- `compress` accepts just those calls whose shape matches the cells and whose limit is finite and not negative. It encodes the levels with your markers, and with a limit that's no larger than yours.
-- `compress_relative` accepts just those calls whose shape matches, whose fraction is at least 0 and less than 1, and whose floor is finite and not negative. It encodes the levels with your markers, and with a fraction and a floor that are no larger than yours. Which failure it reports is only tested.
-- Cells are encoded a run at a time. For every cell of a run, whatever the prediction and the step, the value that the encoder keeps is the cell bit for bit, or else both are finite, neither is a marker, and their difference as a float is under that limit. A relative limit is the floor, or the fraction times the cell's size as a float. That includes the rows that it skips inside a hole, and a list of markers that's long enough to be searched.
-- With a relative limit, the value that the encoder keeps for a zero is that zero bit for bit. It's never negative for a positive cell, nor positive for a negative one.
-- For the cells that aren't skipped, if the decoder is given the same predictions with the same signs, and the same steps, codes and stored bit patterns, it accepts them and gives just the values that were kept. That includes the cells that are stored whole or repeated.
-- The rule that splits a code into a token and raw bits loses nothing. The loops that apply it are only tested.
+
+The encoder takes up to 1,024 cells at a time, which is called a *run*. For each cell it picks the value that's to come back, and a code that stands for that value.
+- All three calls give the encoder your markers, and a limit that's no larger than yours.
+- The picked value is the cell bit for bit, or else it's within that limit, as floats compare them. Infinities, NaNs and markers are always picked bit for bit, and no other cell is turned into one.
+- With a relative limit, a zero is picked bit for bit, and no picked value is across zero from its cell.
+- If the decoder is given the same codes, predictions and steps, and the cells that were stored whole, it gives just the picked values. That leaves out the rows that need no codes, inside a region of markers or zeros, which are only tested.
 
 **Bounds**
-- Every cell that `decompress` returns is inside the bounds that were parsed from the file, unless it's one of the file's markers or isn't finite. That goes for forged files too.
-- `compress_bounded` never accepts a bound that isn't finite, or a lowest that's over the highest. It encodes the levels with your markers, and with a limit that's no larger than yours.
-- If its check of the cells refuses none, then trimming the values that the encoder kept spoils none of what's proved above about the limit, the markers, zeros and signs.
-- That your bounds are the ones that are checked and stored, that a grid inside them is always accepted and opens, and which failure is reported, are only tested.
+- Every value that `decompress` returns is inside the bounds that it read from the file, even a forged one. Infinities, NaNs and the file's markers are exempt. That those are the bounds that you gave is only tested.
+- If a grid passes the check for cells that are too far outside the bounds, then trimming the picked values to the bounds keeps the limit, the markers, zeros and signs. That `compress_bounded` makes that check, and that `decompress` trims in that way and changes nothing else, are only tested.
 
 **The predictor**
-- Each level, large or small, is handed to the encoder with the predictor whose cost came out lower, and with linear on a tie. With a relative limit, that's the lowest cost on either scale, and the level is encoded on the scale that had it. Working out those costs, and what each predictor computes, are only tested.
+- Each level is encoded with the predictor whose cost came out lower, and with linear on a tie. With a relative limit, costs on the values and on their logarithms both count, and the level uses whichever had the lowest. Working out those costs, and what each predictor computes, are only tested.
 
 **Damaged and forged files**
-- The parser that `decompress` and `describe` start with can't panic on any bytes, and refuses them unless their checksum matches. That the checksum is a CRC-32C is only tested.
-- No bytes can make the reader of a slab of version 2 or later panic, from its Huffman tables to a run's cells, if it's asked for runs of a valid size. The proof leaves out running out of memory, and out of stack in one recursion, whose lists shrink to an eighth each time.
-- The same goes for reading a block of version 1's tokens, apart from building its table.
-- A grid that `decompress` returns has as many cells as its shape says, and they fit in `max_bytes`.
+
+That `decompress` as a whole never panics is only tested. These parts of it are proved:
+- Reading a file's header and finding its parts can't panic on any bytes, and refuses them unless their checksum matches. That's how `describe` starts too. That the checksum is a CRC-32C is only tested.
+- No bytes can cause a panic while a run's codes are read and turned into cells, in version 2 or later. The proof leaves out running out of memory, or out of stack in one shallow recursion. For version 1, it only covers reading a block of codes, apart from building that block's table.
+- A grid that `decompress` returns has as many cells as its shape says, and they fit in `max_bytes`. The proof doesn't limit the memory or the time that's spent on the way, or on a file that's refused.
 
 ## What's only checked at run time
-The other indexes and sums would panic if they were wrong. They're in the encoder, the rest of version 1's reader, and the code that cuts a level into slabs and runs and predicts its cells.
+The other indexes and sums would panic if they were wrong. They're in the encoder, the rest of version 1's reader, and the code that cuts a level into runs and predicts its cells.
 
 ## What's only tested
 - **The rest of the round trip:** that each of your cells goes into a run or the lattice, and comes back in its place; that a rounded difference under a limit, which may be rounded too, means an exact one within it; that the decoder has the same steps, makes the same predictions, flips the same signs and skips the same rows; and that the header and the codes survive being packed, Huffman coded and stored. Tests measure every cell by exact arithmetic, on hostile grids of both widths and up to a million cells, at limits and floors from 0 to beyond any float, and fractions from 0 to just under 1. They also compare the cells with a plain version of the method. With an absolute limit, they compare them bit for bit with the first release's, given the same predictors.
