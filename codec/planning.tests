@@ -47,3 +47,16 @@ test "a block lasts while its codes are alike, and ends when they change" {
   changed = spread * each(0.4, 2.5)
   expect not [0; 4].all(_ => trend.follow(layout, normal_chunk(changed, edit rng), chunk_size))
 }
+
+type Miss = Int where -30 <= it <= 30
+type Outlier = Int where -3000 <= it <= 3000
+type Spacing = Int where 12 <= it <= 100
+
+test "misses that are nearly all alike have no bits stored raw" (
+  usual: Miss,
+  outlier: Outlier,
+  spacing: Spacing,
+) {
+  chunk = chunk_of(i => F64(if i % spacing == 0 { outlier } else { usual }))
+  expect choose_layout(chunk, chunk_size).raw_size(chunk_size) == 0
+}
