@@ -32,11 +32,28 @@ pub fn choose_layout(codes: Chunk, count: Count) -> Layout {
 
   // If the misses aren't mostly small, they have some pattern, and their low bits may have it too.
   is_centered = share_under(4 << shift, codes, count) >= 0.15
-  if is_centered and share_under(15 << shift, codes, count) >= 0.6 {
+  fits = share_under(15 << shift, codes, count) >= 0.6
+  if is_centered and fits and not have_pattern(shift, codes, count) {
     :pairs(shift)
   } else {
     :singles
   }
+}
+
+// Whether over a third of the ranks' low bits would be wasted if they were stored raw. That's so if
+// the misses are nearly all alike, even though a few large ones may make those look small.
+fn have_pattern(shift: Size, codes: Chunk, count: Count) -> Bool {
+  // Singles have the low bits of larger ranks stored raw too (tokens.stet).
+  if not (1 <= shift <= 5) { return false }
+
+  mask = (u32(1) << shift) - 1
+  var entropy = 0.0
+  for low in 0..=mask {
+    share = mean_of(codes, count, rank => u32(rank & mask == low))
+    if share > 0.0 { entropy -= share * share.log2() }
+  }
+
+  entropy < F64(shift) * 2.0 / 3.0
 }
 
 // What it costs to tell two outcomes apart by a raw bit, if they have these shares of the codes.
