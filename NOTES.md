@@ -55,9 +55,9 @@
 - A file with bounds is opened as any other is, and describing it gives the caller's own bounds. A
   release that has no bounds refuses it, as an unknown version.
 - The lattice is what's left after halving every axis until there are at most 8 cells. It's stored whole.
-- A level of up to 65,536 cells is its own sample. A larger one's is boxes of 17 cells a side, which
-  add up to 1 cell in 128, or 65,536 if that's more. So on the level as a whole, the other predictor
-  may now and then have been cheaper. That's accepted.
+- A level of up to 65,536 cells is its own sample. A larger one is cut into boxes of 65 × 33 × 2 cells,
+  or deeper ones if it's narrower. Its sample is 1 box in 128, or about 65,536 cells if that's more.
+  So on the level as a whole, the other predictor may now and then have been cheaper. That's accepted.
 - A sample's cost is the size that it's really stored in, with its tables and its padding to whole
   bytes. For a level that's its own sample, that's all that it adds to the file. Costs that come to
   the same number of bytes are a tie. That's its size in version 2 of the format, so a level whose

@@ -1,8 +1,8 @@
 // Chooses a level's predictor, by really encoding a sample of the level with each of them.
 //
-// A small level is its own sample. A larger one's is a number of boxes, each of which is encoded as
-// a little level of its own, from the cells that were rebuilt for the coarser one. The boxes are
-// stored in a few slabs, so that threads can share them.
+// A small level is its own sample. A larger one's is a number of boxes (regions.stet), each of
+// which is encoded as a little level of its own, from the cells that were rebuilt for the coarser
+// one. The boxes are stored in a few slabs, so that threads can share them.
 //
 // Under a relative limit, each predictor is tried on both scales, and costs what it does on the
 // better one. A density is smooth in its logarithm, and a wind in its own value, even through zero.
@@ -14,12 +14,9 @@ import ./level
 import ./predict { Predictor, Scale }
 import ./quantize { Quantizer }
 import ./refine { Level, margin }
+import ./regions { Region, min_cells }
 import ./shape { Shape, View }
 import ./slab
-
-// A sample has about one cell in `sparseness`, but no fewer than `min_cells`.
-const min_cells = 1 << 16
-const sparseness = 128
 
 // A sample has a slab for each `slab_cells`, up to `max_slabs`.
 const slab_cells = 1 << 15
@@ -27,9 +24,6 @@ const max_slabs = 8
 
 // A level with fewer cells than this takes less time than asking another thread would save.
 const min_shared = 256
-
-// Boxes start at multiples of this. They're a cell longer, so that they end on the coarser level.
-const box_pitch = 16
 
 // The bits that a sample took to store, with its Huffman codes and its whole cells.
 pub data Costs { linear: Size, cubic: Size }
@@ -186,7 +180,7 @@ pub fn costs<C: Cell>(
   quantizer: Quantizer<C>,
   scale: Scale = :plain,
 ) -> Costs {
-  boxes = regions(view.shape)
+  boxes = regions.pick(view.shape)
   count = (boxes.sum(box => box.shape.count()) / slab_cells).clamp(1, min(boxes.size, max_slabs))
   bits = parallel.filled_by(2 * count, job => {
     part = boxes[job / 2 * boxes.size / count..(job / 2 + 1) * boxes.size / count]
@@ -209,50 +203,22 @@ fn cost<C: Cell>(
   coarse: [C],
   quantizer: Quantizer<C>,
 ) -> Int {
-  coarse_view = View { ..View.of(view.shape.halved()), start: margin }
   var writer = slab.Writer.new(quantizer.is_relative()), unkept = List<C>()
   var corners = List.filled(margin, cell.zero<C>())
-  for Region { x, y, z, shape } in boxes {
-    box = view.box(x, y, z, shape)
-    box.prefetch(cells)
+  for box in boxes {
+    view.box(box.x, box.y, box.z, box.shape).prefetch(cells)
+
+    // The planes on either side of a box aren't encoded, but it's predicted from them.
+    first = min(box.z, 2)
+    (z, end) = (box.z - first, first + box.shape.z)
+    shape = Shape { ..box.shape, z: min(end + 3, view.shape.z - z) }
     corners.truncate(margin)
-    coarse_view.box(x / 2, y / 2, z / 2, shape.halved()).append_to(edit corners, coarse)
+    Region { ..box, z, shape }.in_coarse(view.shape).append_to(edit corners, coarse)
     corners.grow_by(margin, cell.zero<C>())
     part = Level { shape, coarse: corners, predictor, scale, markers: quantizer.unknown() }
-    level.encode_planes(part, 0, shape.z, cells, box, quantizer, edit writer, edit unkept)
+    around = view.box(box.x, box.y, z, shape)
+    level.encode_planes(part, first, end, cells, around, quantizer, edit writer, edit unkept)
   }
 
   8 * writer.finish().size
-}
-
-data Region { x: Size, y: Size, z: Size, shape: Shape }
-
-fn regions(shape: Shape) -> List<Region> {
-  if shape.count() <= min_cells { return [Region { x: 0, y: 0, z: 0, shape }] }
-  var chosen = List<Region>(), needed = max(shape.count() / sparseness, min_cells)
-  while needed > 0 {
-    decreases needed
-
-    // Multiples of these fractions cover a cube evenly, and never line up with a pattern in the
-    // grid, as every n-th box could. They're Roberts's R3 sequence, in units of 2^-32.
-    n = u32.wrap(chosen.size + 1)
-    (x, width) = span(shape.x, n *% 0xd1b5_4a33)
-    (y, height) = span(shape.y, n *% 0xabc9_8389)
-    (z, depth) = span(shape.z, n *% 0x8cb9_2ba7)
-    chosen.push(Region { x, y, z, shape: Shape { x: width, y: height, z: depth } })
-    needed -= width * height * depth
-  }
-
-  chosen
-}
-
-// Returns the start and the length of the box that's this fraction of the way along an axis.
-fn span(size: Size, fraction: u32) -> (Size, Size) {
-  require size > 0
-
-  claim result.1 > 0 and result.0 + result.1 <= size
-
-  boxes = (size - 1).ceil_div(box_pitch)
-  start = Int((i128(boxes) * fraction) >> 32) * box_pitch
-  (start, min(size - start, box_pitch + 1))
 }

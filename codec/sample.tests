@@ -2,8 +2,6 @@ import gridpress
 import random
 import ./container { EncodedLevel }
 
-type Side = Int where 1 <= it <= 700
-
 fn costs_of(shape: Shape, cells: [F64]) -> Costs {
   view = View.of(shape)
   costs(cells, view, refine.with_margins(view.halved().gather(cells)), Quantizer<F64>.new(1e-4, []))
@@ -45,22 +43,6 @@ test "a small level's cost is just what it takes to store" {
   }) else panic("there are two predictors")
 
   expect costs_of(shape, cells) == Costs { linear, cubic }
-}
-
-test "boxes start on the coarser level, and stay inside their own" (x: Side, y: Side, z: Side) {
-  shape = Shape { x, y, z }
-  chosen = regions(shape)
-  expect chosen.sum(region => region.shape.count()) >= min(shape.count(), min_cells)
-  for region in chosen {
-    expect region.x % 2 == 0 and region.y % 2 == 0 and region.z % 2 == 0
-    expect region.x + region.shape.x <= x and region.y + region.shape.y <= y
-    expect region.z + region.shape.z <= z
-  }
-}
-
-test "a sample reaches every eighth of a grid" {
-  octants = regions(Shape { x: 256, y: 256, z: 256 }).map(r => (r.x / 128, r.y / 128, r.z / 128))
-  expect Set.of(octants).size == 8
 }
 
 test "a level that's its own sample is judged by both of its slabs" {
@@ -123,7 +105,8 @@ fn copy_box(cells: [F32], grid: Shape, corner: [Int; 3], spacing: Int, box: Shap
 data RoundTrip { shape: Shape, given: List<F32>, returned: List<F32>, quantizer: Quantizer<F32> }
 
 // A plain version of a sample's cost, for the level that has every `spacing`-th cell. It takes the
-// known cells from what `decompress` returned. A sample of the least size is stored in two slabs.
+// known cells from what `decompress` returned, and copies each box with all the planes above and
+// below it. A sample of the least size is stored in two slabs, or one if it comes to a little less.
 fn plain_cost(
   trip: RoundTrip,
   spacing: Int,
@@ -132,15 +115,18 @@ fn plain_cost(
   scale: Scale = :plain,
 ) -> Int {
   RoundTrip { shape: grid, given, returned, quantizer } = trip
-  [boxes[..boxes.size / 2], boxes[boxes.size / 2..]].sum(half => {
+  middle = if boxes.sum(box => box.shape.count()) < 65_536 { 0 } else { boxes.size / 2 }
+  [boxes[..middle], boxes[middle..]].sum(half => {
+    if half.is_empty() { return 0 }
     var writer = slab.Writer.new(quantizer.is_relative()), unkept = List<F32>()
-    for Region { x, y, z, shape } in half {
-      corner = [spacing * x, spacing * y, spacing * z]
+    for box in half {
+      corner = [spacing * box.x, spacing * box.y, 0]
+      shape = Shape { ..box.shape, z: grid.z.ceil_div(spacing) }
       wanted = copy_box(given, grid, corner, spacing, shape)
       coarse = refine.with_margins(copy_box(returned, grid, corner, 2 * spacing, shape.halved()))
-      box = Level { shape, coarse, predictor, scale, markers: quantizer.unknown() }
-      view = View.of(shape)
-      level.encode_planes(box, 0, shape.z, wanted, view, quantizer, edit writer, edit unkept)
+      column = Level { shape, coarse, predictor, scale, markers: quantizer.unknown() }
+      (view, end) = (View.of(shape), box.z + box.shape.z)
+      level.encode_planes(column, box.z, end, wanted, view, quantizer, edit writer, edit unkept)
     }
 
     8 * writer.finish().size
@@ -156,7 +142,7 @@ fn expect_cheapest_on_boxes(shape: Shape, given: [F32]) -> List<Costs> {
   for depth, predictor in gridpress.describe(stored).predictors.reversed() {
     view = View.of(shape).halvings()[depth]
     if view.shape.count() <= 65_536 { break }
-    boxes = regions(view.shape)
+    boxes = regions.pick(view.shape)
     linear = plain_cost(trip, 1 << depth, boxes, :linear)
     cubic = plain_cost(trip, 1 << depth, boxes, :cubic)
     expect (predictor == :linear) == (linear <= cubic)
@@ -195,12 +181,6 @@ test "close costs are told apart, on large levels of any shape" {
   expect expect_cheapest_on_boxes(shape, cells).size == 1
 }
 
-test "a large level's boxes come to 1 cell in 128, or 65,536" (x: Side, y: Side, z: Side) {
-  shape = Shape { x: x + 40, y: y + 40, z: z + 40 }
-  least = max(shape.count() / 128, 65_536)
-  expect least <= regions(shape).sum(region => region.shape.count()) < least + 17 * 17 * 17
-}
-
 test "under a relative limit, a level is stored in the cheapest of the four ways" {
   set_time_limit(120s)
   var rng = random.new(7)
@@ -223,5 +203,5 @@ test "under a relative limit, a level is stored in the cheapest of the four ways
   returned = gridpress.decompress<F32>(stored).cells
   trip = RoundTrip { shape, given, returned, quantizer: Quantizer.relative(1e-3, 0.0, [], given) }
   ways = Predictor.all.flat_map(predictor => Scale.all.map(scale => (predictor, scale)))
-  expect ways.min_by(way => plain_cost(trip, 1, regions(shape), way.0, way.1)) == expected
+  expect ways.min_by(way => plain_cost(trip, 1, regions.pick(shape), way.0, way.1)) == expected
 }

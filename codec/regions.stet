@@ -1,0 +1,66 @@
+// Picks the boxes that are a large level's sample.
+//
+// Where a box is cut out of its level, cubic loses a neighbor and looks dearer than it is. But a
+// plane needs only the coarser level and itself, so a cut between planes does no such harm. That's
+// why boxes are wide and shallow.
+
+import ./refine { margin }
+import ./shape { Shape, View }
+
+// A sample has one box in `sparseness`, or enough for about `min_cells` if that's more.
+pub const min_cells = 1 << 16
+const sparseness = 128
+
+// Boxes start at multiples of these. They're a cell longer, so that they end on the coarser level.
+const x_pitch = 64
+const y_pitch = 32
+
+pub data Region { x: Size, y: Size, z: Size, shape: Shape }
+
+// Views those of a box's cells that are in the coarser level, whose list has margins.
+pub fn Region.in_coarse(self, level: Shape) -> View {
+  View { ..View.of(level.halved()), start: margin }.box(@x / 2, @y / 2, @z / 2, @shape.halved())
+}
+
+pub fn pick(level: Shape) -> List<Region> {
+  if level.count() <= min_cells { return [Region { x: 0, y: 0, z: 0, shape: level }] }
+  tiling = Tiling.of(level)
+  candidates = List.filled_by(tiling.counts.count(), n => n)
+
+  fewest = min_cells.ceil_div(level.count() / tiling.counts.count())
+  count = min(max(candidates.size / sparseness, fewest), candidates.size)
+  List.filled_by(count, n => {
+    // Multiples of the golden ratio don't line up with a pattern in the grid, as the first box of
+    // each share could.
+    share = candidates[n * candidates.size / count..(n + 1) * candidates.size / count]
+    tiling.box(share[Int((i128(share.size) * (u32.wrap(n + 1) *% 0x9e37_79b9)) >> 32)])
+  })
+}
+
+// A level that's cut into boxes, which are numbered as cells are. `counts` says how many there are
+// along each axis.
+data Tiling { level: Shape, depth: Size, counts: Shape }
+
+fn Tiling.of(level: Shape) -> Tiling {
+  // A box has a pair of planes, or more pairs if the level is too narrow to fill it.
+  depth = 2 * (x_pitch * y_pitch / (min(level.x, x_pitch) * min(level.y, y_pitch)))
+  counts = Shape {
+    x: max((level.x - 1).ceil_div(x_pitch), 1),
+    y: max((level.y - 1).ceil_div(y_pitch), 1),
+    z: level.z.ceil_div(depth),
+  }
+
+  Tiling { level, depth, counts }
+}
+
+fn Tiling.box(self, n: Size) -> Region {
+  (x, y) = (n % @counts.x * x_pitch, n / @counts.x % @counts.y * y_pitch)
+  z = n / @counts.x / @counts.y * @depth
+  shape = Shape {
+    x: min(@level.x - x, x_pitch + 1),
+    y: min(@level.y - y, y_pitch + 1),
+    z: min(@level.z - z, @depth),
+  }
+
+  Region { x, y, z, shape }
+}

@@ -1,0 +1,33 @@
+type Side = Int where 1 <= it <= 700
+
+test "boxes start on the coarser level, and stay inside their own" (x: Side, y: Side, z: Side) {
+  for region in pick(Shape { x, y, z }) {
+    expect region.x % 2 == 0 and region.y % 2 == 0 and region.z % 2 == 0
+    expect region.x + region.shape.x <= x and region.y + region.shape.y <= y
+    expect region.z + region.shape.z <= z
+  }
+}
+
+test "every cell is in a box that could be picked" {
+  (x, y, z) = each((130, 33, 5), (65, 34, 4), (3, 5, 700), (200, 1, 70), (1000, 1, 1))
+  (tiling, view) = (Tiling.of(Shape { x, y, z }), View.of(Shape { x, y, z }))
+  var indexes = List.filled_by(x * y * z, at => at), covered = List<Int>()
+  for n in 0..tiling.counts.count() {
+    box = tiling.box(n)
+    view.box(box.x, box.y, box.z, box.shape).append_to(edit covered, indexes)
+  }
+
+  expect Set.of(covered).size == indexes.size
+}
+
+test "a sample reaches every eighth of a grid" {
+  octants = pick(Shape { x: 256, y: 256, z: 256 }).map(r => (r.x / 128, r.y / 128, r.z / 128))
+  expect Set.of(octants).size == 8
+}
+
+test "a large level's boxes stand for 1 cell in 128, or 65,536" (x: Side, y: Side, z: Side) {
+  shape = Shape { x: x + 40, y: y + 40, z: z + 40 }
+  (boxes, all) = (pick(shape), Tiling.of(shape).counts.count())
+  expect Set.of(boxes.map(box => (box.x, box.y, box.z))).size == boxes.size
+  expect (boxes.size - max(all / 128, 65_536 * all / shape.count())).abs() <= 1
+}
