@@ -2,7 +2,7 @@
 
 import gridpress { Cell, Limit }
 import ../tests/any_limit
-import ../tests/cubes { Cube }
+import ../tests/cubes { Cube, Place }
 import ../tests/promise
 
 type Checks { has_failed: Bool = false }
@@ -16,6 +16,37 @@ fn Checks.at_most<C: Cell>(edit self, max_size: Size, name: Str, cube: Cube<C>, 
   }
 
   @has_failed |= stored.size > max_size or not is_kept
+}
+
+fn puff<C: Cell>(center: Place) -> Cube<C> {
+  cubes.of<C>(256, place => {
+    d = place.distance_squared(center)
+    if d < 1600.0 { (-d / 100.0).exp() } else { 0.0 }
+  })
+}
+
+fn Checks.puffs(edit self) {
+  centers = [
+    (96, 128, 128),
+    (128, 128, 128),
+    (164, 47, 139),
+    (47, 45, 46),
+    (112, 190, 167),
+    (99, 213, 96),
+    (150, 203, 140),
+    (183, 85, 100),
+  ].map(((i, j, k)) => Place { i: F64(i), j: F64(j), k: F64(k) })
+
+  limit = Limit.relative(0.001, 0.0)
+  for center in centers {
+    @at_most(30_000, "the puff at {center}", puff<F32>(center), limit)
+  }
+
+  @at_most(30_000, "the 64-bit puff", puff<F64>(centers[0]), limit)
+
+  Cube { shape, cells } = puff<F32>(centers[0])
+  logs = cells.map(value => if value == 0.0 { F32.nan() } else { F32(F64(value).ln()) })
+  @at_most(26_000, "the puff's logarithms", Cube { shape, cells: logs }, :absolute(1.001.ln()))
 }
 
 fn Checks.waves(edit self) {
@@ -33,6 +64,7 @@ fn Checks.waves(edit self) {
 
 fn main() -> u8 {
   var checks = Checks {}
+  checks.puffs()
   checks.waves()
   u8(checks.has_failed)
 }

@@ -18,3 +18,7 @@ pub fn of<C: Cell>(side: Size, value: pure fn(Place) -> F64) -> Cube<C> {
 }
 
 pub fn Place.wave(self) -> F64 { (@i / 9.0).sin() * (@j / 11.0).cos() * (@k / 13.0).cos() }
+
+pub fn Place.distance_squared(self, other: Place) -> F64 {
+  (@i - other.i).powi(2) + (@j - other.j).powi(2) + (@k - other.k).powi(2)
+}
