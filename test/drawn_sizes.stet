@@ -10,7 +10,7 @@ import ../codec/quantize { Quantizer }
 import ../codec/refine { Level }
 import ../codec/shape { View }
 import ../tests/any_limit
-import ../tests/cubes { Cube }
+import ../tests/cubes { Cube, Place }
 
 type Checks { rng: random.Rng = random.new(1), has_failed: Bool = false }
 
@@ -65,8 +65,36 @@ fn Checks.waves(edit self) {
   }
 }
 
+fn Checks.place_in(edit self, side: Size) -> Place {
+  [i, j, k] = [0; 3].map(_ => F64(side) * (0.15 + 0.7 * @rng.float())) else panic("it has three")
+  Place { i, j, k }
+}
+
+// A small feature anywhere, on each kind of background that costs next to nothing.
+fn Checks.features(edit self) {
+  for n in 0..60 {
+    side = 150 + @rng.below(110)
+    (center, radius, error) = (@place_in(side), @between(15.0, 35.0), @between(1e-5, 1e-3))
+    cube = cubes.of<F32>(side, at => {
+      d = at.distance_squared(center) / (radius * radius)
+      outside = [0.0, F64.nan(), -9999.0, 1.0, 1.0 + 0.1 * error * at.wave(), 1.0 + at.k][n % 6]
+      if d >= 1.0 {
+        outside
+      } else if n % 6 < 3 {
+        (-9.0 * d).exp()
+      } else {
+        outside + (-9.0 * d).exp()
+      }
+    })
+
+    limit: Limit = if n / 6 % 2 == 0 { :absolute(error) } else { :relative(error, 0.0) }
+    @near_cheapest("feature {n}", cube, limit, missing: [-9999.0])
+  }
+}
+
 fn main() -> u8 {
   var checks = Checks {}
   checks.waves()
+  checks.features()
   u8(checks.has_failed)
 }
