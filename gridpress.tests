@@ -1,4 +1,5 @@
 import random
+import ./codec/regions { Region }
 
 fn cube(side: Size) -> Shape { Shape { x: side, y: side, z: side } }
 
@@ -125,6 +126,7 @@ test "each level is stored with the predictor that was cheaper for it" (seed: u3
   for depth, found in levels.reversed() {
     view = View.of(shape).halvings()[depth]
     costs = sample.costs(
+      [Region { x: 0, y: 0, z: 0, shape: view.shape }],
       cells,
       view,
       refine.with_margins(view.halved().gather(returned)),

@@ -3,11 +3,18 @@
 // Where a box is cut out of its level, cubic loses a neighbor and looks dearer than it is. But a
 // plane needs only the coarser level and itself, so a cut between planes does no such harm. That's
 // why boxes are wide and shallow.
+//
+// A *flat* box costs next to nothing with either predictor, so those are passed over. Otherwise a
+// sample could miss a small feature that's most of what the level takes to store.
 
+import parallel
+import ./cell { Cell }
+import ./quantize { Quantizer }
 import ./refine { margin }
 import ./shape { Shape, View }
 
-// A sample has one box in `sparseness`, or enough for about `min_cells` if that's more.
+// A sample has one in `sparseness` of the boxes that it's picked from, or enough for about
+// `min_cells` if that's more.
 pub const min_cells = 1 << 16
 const sparseness = 128
 
@@ -22,12 +29,15 @@ pub fn Region.in_coarse(self, level: Shape) -> View {
   View { ..View.of(level.halved()), start: margin }.box(@x / 2, @y / 2, @z / 2, @shape.halved())
 }
 
-pub fn pick(level: Shape) -> List<Region> {
+// `coarse` is the coarser level as it was rebuilt, with margins.
+pub fn pick<C: Cell>(level: Shape, coarse: [C], quantizer: Quantizer<C>) -> List<Region> {
   if level.count() <= min_cells { return [Region { x: 0, y: 0, z: 0, shape: level }] }
   tiling = Tiling.of(level)
-  candidates = List.filled_by(tiling.counts.count(), n => n)
+  all = List.filled_by(tiling.counts.count(), n => n)
+  busy = parallel.filter(all, n => not tiling.box(n).is_flat(level, coarse, quantizer))
+  candidates = if busy.is_empty() { all[..] } else { busy[..] }
 
-  fewest = min_cells.ceil_div(level.count() / tiling.counts.count())
+  fewest = min_cells.ceil_div(level.count() / all.size)
   count = min(max(candidates.size / sparseness, fewest), candidates.size)
   List.filled_by(count, n => {
     // Multiples of the golden ratio don't line up with a pattern in the grid, as the first box of
@@ -35,6 +45,27 @@ pub fn pick(level: Shape) -> List<Region> {
     share = candidates[n * candidates.size / count..(n + 1) * candidates.size / count]
     tiling.box(share[Int((i128(share.size) * (u32.wrap(n + 1) *% 0x9e37_79b9)) >> 32)])
   })
+}
+
+// Whether the cells that a box lies between are all the same, to within the limit. To be quick, it
+// only looks at every second one along x and y.
+fn Region.is_flat<C: Cell>(self, level: Shape, coarse: [C], quantizer: Quantizer<C>) -> Bool {
+  view = Region { ..self, shape: Shape { ..@shape, z: min(@shape.z + 1, level.z - @z) } }.in_coarse(
+    level
+  )
+  first = coarse[view.start]
+  for z in 0..view.shape.z {
+    for y in 0..view.shape.y by 2 {
+      line = coarse[view.index(0, y, z)..][..view.shape.x]
+      for x in 0..line.size by 2 {
+        found = line[x]
+        is_near = found.is_same(first) or quantizer.is_within_limit(found.number(), first.number())
+        if not is_near { return false }
+      }
+    }
+  }
+
+  true
 }
 
 // A level that's cut into boxes, which are numbered as cells are. `counts` says how many there are

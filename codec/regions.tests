@@ -1,7 +1,12 @@
 type Side = Int where 1 <= it <= 700
 
+// If every box is flat, any may be picked.
+fn pick_from_all(level: Shape) -> List<Region> {
+  pick(level, List.filled(level.halved().count() + 2 * margin, F32(0)), Quantizer<F32>.new(0.1, []))
+}
+
 test "boxes start on the coarser level, and stay inside their own" (x: Side, y: Side, z: Side) {
-  for region in pick(Shape { x, y, z }) {
+  for region in pick_from_all(Shape { x, y, z }) {
     expect region.x % 2 == 0 and region.y % 2 == 0 and region.z % 2 == 0
     expect region.x + region.shape.x <= x and region.y + region.shape.y <= y
     expect region.z + region.shape.z <= z
@@ -21,13 +26,34 @@ test "every cell is in a box that could be picked" {
 }
 
 test "a sample reaches every eighth of a grid" {
-  octants = pick(Shape { x: 256, y: 256, z: 256 }).map(r => (r.x / 128, r.y / 128, r.z / 128))
+  octants =
+    pick_from_all(Shape { x: 256, y: 256, z: 256 }).map(r => (r.x / 128, r.y / 128, r.z / 128))
   expect Set.of(octants).size == 8
 }
 
 test "a large level's boxes stand for 1 cell in 128, or 65,536" (x: Side, y: Side, z: Side) {
   shape = Shape { x: x + 40, y: y + 40, z: z + 40 }
-  (boxes, all) = (pick(shape), Tiling.of(shape).counts.count())
+  (boxes, all) = (pick_from_all(shape), Tiling.of(shape).counts.count())
   expect Set.of(boxes.map(box => (box.x, box.y, box.z))).size == boxes.size
   expect (boxes.size - max(all / 128, 65_536 * all / shape.count())).abs() <= 1
+}
+
+type Probe = Int where 0 <= it < 32
+
+test "a lone feature's boxes are all of the sample" (i: Probe, j: Probe, k: Probe) {
+  level = Shape { x: 128, y: 128, z: 64 }
+  var coarse = List.filled(level.halved().count(), each(F32(0), F32(7), F32.nan()))
+  coarse[View.of(level.halved()).index(2 * i, 2 * j, k)] = 9.0
+  boxes = pick(level, refine.with_margins(coarse), Quantizer<F32>.new(0.1, []))
+  expect not boxes.is_empty()
+  for box in boxes {
+    expect 0 <= 4 * i - box.x < box.shape.x and 0 <= 4 * j - box.y < box.shape.y
+    expect 0 <= 2 * k - box.z <= box.shape.z
+  }
+}
+
+test "level layers aren't flat, since the predictor and the scale matter between them" {
+  level = Shape { x: 128, y: 128, z: 64 }
+  coarse = refine.with_margins(List.filled_by(level.halved().count(), at => F32(at / (64 * 64))))
+  expect not Tiling.of(level).box(0).is_flat(level, coarse, Quantizer<F32>.new(0.1, []))
 }

@@ -68,13 +68,14 @@ pub fn encode_cheapest<C: Cell>(
   claim quantizer.is_relative() or result.scale is :plain
 
   // No other predictor or scale was cheaper, and cubic was only taken if linear cost more.
+  spec picked = regions.pick(view.shape, coarse, quantizer)
   spec other = if quantizer.is_relative() { Scale.logarithmic } else { Scale.plain }
   claim if view.shape.count() > min_cells {
     is_best(
       result.predictor,
-      costs(cells, view, coarse, quantizer, result.scale).of(result.predictor),
-      costs(cells, view, coarse, quantizer, :plain),
-      costs(cells, view, coarse, quantizer, other),
+      costs(picked, cells, view, coarse, quantizer, result.scale).of(result.predictor),
+      costs(picked, cells, view, coarse, quantizer, :plain),
+      costs(picked, cells, view, coarse, quantizer, other),
     )
   } else {
     is_best(
@@ -92,9 +93,10 @@ pub fn encode_cheapest<C: Cell>(
   }
 
   if view.shape.count() > min_cells {
-    plain = costs(cells, view, coarse, quantizer, :plain)
+    boxes = regions.pick(view.shape, coarse, quantizer)
+    plain = costs(boxes, cells, view, coarse, quantizer, :plain)
     logarithmic = if quantizer.is_relative() {
-      costs(cells, view, coarse, quantizer, :logarithmic)
+      costs(boxes, cells, view, coarse, quantizer, :logarithmic)
     } else {
       plain
     }
@@ -174,13 +176,13 @@ fn encode_with<C: Cell>(
 }
 
 pub fn costs<C: Cell>(
+  boxes: [Region],
   cells: [C],
   view: View,
   coarse: [C],
   quantizer: Quantizer<C>,
   scale: Scale = :plain,
 ) -> Costs {
-  boxes = regions.pick(view.shape)
   count = (boxes.sum(box => box.shape.count()) / slab_cells).clamp(1, min(boxes.size, max_slabs))
   bits = parallel.filled_by(2 * count, job => {
     part = boxes[job / 2 * boxes.size / count..(job / 2 + 1) * boxes.size / count]

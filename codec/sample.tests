@@ -3,8 +3,9 @@ import random
 import ./container { EncodedLevel }
 
 fn costs_of(shape: Shape, cells: [F64]) -> Costs {
-  view = View.of(shape)
-  costs(cells, view, refine.with_margins(view.halved().gather(cells)), Quantizer<F64>.new(1e-4, []))
+  (view, quantizer) = (View.of(shape), Quantizer<F64>.new(1e-4, []))
+  coarse = refine.with_margins(view.halved().gather(cells))
+  costs(regions.pick(shape, coarse, quantizer), cells, view, coarse, quantizer)
 }
 
 fn waves(shape: Shape) -> List<F64> {
@@ -142,13 +143,12 @@ fn expect_cheapest_on_boxes(shape: Shape, given: [F32]) -> List<Costs> {
   for depth, predictor in gridpress.describe(stored).predictors.reversed() {
     view = View.of(shape).halvings()[depth]
     if view.shape.count() <= 65_536 { break }
-    boxes = regions.pick(view.shape)
+    coarse = refine.with_margins(view.halved().gather(returned))
+    boxes = regions.pick(view.shape, coarse, trip.quantizer)
     linear = plain_cost(trip, 1 << depth, boxes, :linear)
     cubic = plain_cost(trip, 1 << depth, boxes, :cubic)
     expect (predictor == :linear) == (linear <= cubic)
-
-    coarse = refine.with_margins(view.halved().gather(returned))
-    expect costs(given, view, coarse, trip.quantizer) == Costs { linear, cubic }
+    expect costs(boxes, given, view, coarse, trip.quantizer) == Costs { linear, cubic }
     found.push(Costs { linear, cubic })
   }
 
@@ -202,6 +202,8 @@ test "under a relative limit, a level is stored in the cheapest of the four ways
   // The first of the cheapest wins, so a tie goes to linear.
   returned = gridpress.decompress<F32>(stored).cells
   trip = RoundTrip { shape, given, returned, quantizer: Quantizer.relative(1e-3, 0.0, [], given) }
+  coarse = refine.with_margins(View.of(shape).halved().gather(returned))
+  boxes = regions.pick(shape, coarse, trip.quantizer)
   ways = Predictor.all.flat_map(predictor => Scale.all.map(scale => (predictor, scale)))
-  expect ways.min_by(way => plain_cost(trip, 1, regions.pick(shape), way.0, way.1)) == expected
+  expect ways.min_by(way => plain_cost(trip, 1, boxes, way.0, way.1)) == expected
 }
