@@ -49,6 +49,23 @@ fn Checks.puffs(edit self) {
   @at_most(26_000, "the puff's logarithms", Cube { shape, cells: logs }, :absolute(1.001.ln()))
 }
 
+fn plume<C: Cell>(side: Size, spread: F64) -> Cube<C> {
+  center = Place { i: F64(side / 2), j: F64(side / 2), k: F64(side / 2) }
+  cubes.of<C>(side, place => (-place.distance_squared(center) / spread).exp())
+}
+
+fn Checks.floors(edit self) {
+  for floor in [0.0, 1e-20, 1e-15, 1e-12, 1e-9, 1e-6] {
+    @at_most(14_600, "the small plume", plume<F32>(96, 100.0), :relative(0.01, floor))
+    @at_most(14_600, "the 64-bit plume", plume<F64>(96, 100.0), :relative(0.01, floor))
+  }
+
+  @at_most(64_000, "the large plume", plume<F32>(200, 400.0), :relative(0.01, 1e-12))
+
+  cloud = cubes.of<F32>(96, place => 0.001 * max(0.0, place.wave() - 0.2))
+  @at_most(52_000, "cloud water", cloud, :relative(0.01, 1e-6))
+}
+
 fn Checks.waves(edit self) {
   wave = cubes.of<F32>(96, place => 10.0 * place.wave())
   for (fraction, max_size) in [
@@ -65,6 +82,7 @@ fn Checks.waves(edit self) {
 fn main() -> u8 {
   var checks = Checks {}
   checks.puffs()
+  checks.floors()
   checks.waves()
   u8(checks.has_failed)
 }
