@@ -102,9 +102,51 @@ fn Checks.features(edit self) {
   }
 }
 
+fn size_of(cube: Cube<F32>, fraction: F64, floor: F64) -> Size {
+  gridpress.compress_relative(cube.cells, cube.shape, fraction, floor).size
+}
+
+// Tracers that fall away as a bell or as a cone does, with a floor anywhere among their values.
+fn Checks.floors(edit self) {
+  var misjudged = 0
+  for n in 0..60 {
+    side = 30 + @rng.below(130)
+    (center, width) = (@place_in(side), F64(side) / @between(5.0, 8.0))
+    tracer = cubes.of<F32>(side, at => {
+      d = at.distance_squared(center) / (width * width)
+      (if n % 2 == 0 { -d } else { -4.0 * d.sqrt() }).exp()
+    })
+
+    (fraction, floor) = (@between(1e-4, 0.03), @between(1e-20, 1e-4))
+    (with_floor, without) = (size_of(tracer, fraction, floor), size_of(tracer, fraction, 0.0))
+    @at_most(2 * without, with_floor, "tracer {n} over {floor}")
+    misjudged += Int(with_floor > without * 4 / 3)
+
+    // The floor still has to hide noise, even if only the finest level has any.
+    var noisy = copy tracer, cleared = copy tracer
+    for at, value in tracer.cells {
+      if F64(value) >= floor / 2.0 { continue }
+      cleared.cells[at] = 0.0
+      if at % side % 2 == 1 { noisy.cells[at] = F32(floor / 2.0 * @rng.float()) }
+    }
+
+    @at_most(
+      4 * size_of(cleared, fraction, floor),
+      size_of(noisy, fraction, floor),
+      "noisy tracer {n} over {floor}",
+    )
+  }
+
+  if misjudged > 3 {
+    Log.line("a floor made {misjudged} tracers over a third larger, and may do that to 3")
+    @has_failed = true
+  }
+}
+
 fn main() -> u8 {
   var checks = Checks {}
   checks.waves()
   checks.features()
+  checks.floors()
   u8(checks.has_failed)
 }
