@@ -21,12 +21,11 @@ import system
 import ./codec/bounds { Bounds }
 import ./codec/cell
 import ./codec/container { Header }
+import ./codec/draft
 import ./codec/grid
 import ./codec/limit as limits
 import ./codec/predict
 import ./codec/quantize { Quantizer }
-import ./codec/refine
-import ./codec/sample
 import ./codec/shape as shapes { View }
 import ./codec/trim { Trimmer }
 
@@ -194,45 +193,28 @@ fn encode<C: Cell>(
   // The levels are checked against the limit and the markers that the caller gave.
   proved require quantizer.is_for(limit, missing)
 
-  // There's no other way to make a quantizer, so nothing below here can swap in a looser one.
+  // The only other way to make a quantizer is `without_floor`, so nothing below here can swap in a
+  // looser one.
   claim Quantizer.new never called
   claim Quantizer.relative never called
 
   var views = View.of(shape.packed()).halvings()
   lattice = views.pop() else panic("the halvings end with the lattice")
   corners = lattice.gather(cells)
+  draft.Draft { quantizer: used, levels, .. } = draft.encode(cells, views, corners, quantizer)
   header = Header {
     version: container.version_for(limit, bounds.has_any()),
     float_bits: C.Number.float_bits(),
     shape,
     limit,
-    growth: if quantizer.steps() is :growing(ladder) { F64(ladder.growth) } else { 0.0 },
-    step: F64(quantizer.step),
+    growth: if used.steps() is :growing(ladder) { F64(ladder.growth) } else { 0.0 },
+    step: F64(used.step),
     bounds,
     markers: missing.map(marker => marker.pattern()),
     lattice: corners.map(each_cell => each_cell.pattern()),
   }
 
-  container.assemble(header, encode_levels(cells, views, corners, quantizer))
-}
-
-// Returns the levels from coarse to fine.
-fn encode_levels<C: Cell>(
-  cells: [C],
-  views: [View],
-  corners: [C],
-  quantizer: Quantizer<C>,
-) -> List<container.EncodedLevel> {
-  var coarse = refine.with_margins(corners), levels = List<container.EncodedLevel>()
-  for depth, view in reverse views {
-    // Nothing is predicted from the finest level, so that isn't kept.
-    sample.Encoded { predictor, scale, slabs, rebuilt } =
-      sample.encode_cheapest(cells, view, coarse, quantizer, is_kept: depth > 0)
-    levels.push(container.EncodedLevel { predictor, scale, slabs })
-    coarse = rebuilt
-  }
-
-  levels
+  container.assemble(header, levels)
 }
 
 // Rebuilds a grid, whose cells have to be as wide as C. A few bytes can stand for a great many

@@ -1,5 +1,7 @@
 import random
+import ./codec/refine
 import ./codec/regions { Region }
+import ./codec/sample
 
 fn cube(side: Size) -> Shape { Shape { x: side, y: side, z: side } }
 

@@ -18,7 +18,7 @@
 // Version 3 is for a relative limit, so that earlier releases refuse it. In place of the allowed
 // error it has three 64-bit floats: the fraction, the floor, and the growth of a step
 // (ladder.stet). A level's byte has 2 added if it's on the logarithmic scale, and its slabs have
-// signs.
+// signs. The floor is the caller's, and if it wasn't used, the step is 0.
 //
 // Versions 4 and 5 are versions 2 and 3 with bounds, so that earlier releases refuse those too. The
 // step is followed by the lowest and the highest value, as 64-bit floats. A bound that was left out

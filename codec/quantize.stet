@@ -327,6 +327,14 @@ pub spec fn Quantizer.allows(self, wanted: C, rebuilt: C) -> Bool {
   @allows_among(@markers, wanted, rebuilt)
 }
 
+pub spec fn Quantizer.is_as_strict_as(self, other: Quantizer<C>) -> Bool {
+  every wanted: C {
+    every rebuilt: C {
+      if @allows(wanted, rebuilt) { other.allows(wanted, rebuilt) }
+    }
+  }
+}
+
 spec fn Quantizer.allows_among(self, markers: [C], wanted: C, rebuilt: C) -> Bool {
   if @relative is some(relative) {
     is_relatively_faithful(wanted, rebuilt, relative.fraction, @limit, markers)

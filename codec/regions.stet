@@ -29,9 +29,15 @@ pub fn Region.in_coarse(self, level: Shape) -> View {
   View { ..View.of(level.halved()), start: margin }.box(@x / 2, @y / 2, @z / 2, @shape.halved())
 }
 
+// The boxes stand for `population` of them, which each had about the same chance of being picked.
+pub data Sample { boxes: List<Region>, population: Size }
+
 // `coarse` is the coarser level as it was rebuilt, with margins.
-pub fn pick<C: Cell>(level: Shape, coarse: [C], quantizer: Quantizer<C>) -> List<Region> {
-  if level.count() <= min_cells { return [Region { x: 0, y: 0, z: 0, shape: level }] }
+pub fn pick<C: Cell>(level: Shape, coarse: [C], quantizer: Quantizer<C>) -> Sample {
+  if level.count() <= min_cells {
+    return Sample { boxes: [Region { x: 0, y: 0, z: 0, shape: level }], population: 1 }
+  }
+
   tiling = Tiling.of(level)
   all = List.filled_by(tiling.counts.count(), n => n)
   busy = parallel.filter(all, n => not tiling.box(n).is_flat(level, coarse, quantizer))
@@ -39,12 +45,14 @@ pub fn pick<C: Cell>(level: Shape, coarse: [C], quantizer: Quantizer<C>) -> List
 
   fewest = min_cells.ceil_div(level.count() / all.size)
   count = min(max(candidates.size / sparseness, fewest), candidates.size)
-  List.filled_by(count, n => {
+  boxes = List.filled_by(count, n => {
     // Multiples of the golden ratio don't line up with a pattern in the grid, as the first box of
     // each share could.
     share = candidates[n * candidates.size / count..(n + 1) * candidates.size / count]
     tiling.box(share[Int((i128(share.size) * (u32.wrap(n + 1) *% 0x9e37_79b9)) >> 32)])
   })
+
+  Sample { boxes, population: candidates.size }
 }
 
 // Whether the cells that a box lies between are all the same, to within the limit. To be quick, it

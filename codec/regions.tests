@@ -2,7 +2,11 @@ type Side = Int where 1 <= it <= 700
 
 // If every box is flat, any may be picked.
 fn pick_from_all(level: Shape) -> List<Region> {
-  pick(level, List.filled(level.halved().count() + 2 * margin, F32(0)), Quantizer<F32>.new(0.1, []))
+  pick(
+    level,
+    List.filled(level.halved().count() + 2 * margin, F32(0)),
+    Quantizer<F32>.new(0.1, []),
+  ).boxes
 }
 
 test "boxes start on the coarser level, and stay inside their own" (x: Side, y: Side, z: Side) {
@@ -44,8 +48,9 @@ test "a lone feature's boxes are all of the sample" (i: Probe, j: Probe, k: Prob
   level = Shape { x: 128, y: 128, z: 64 }
   var coarse = List.filled(level.halved().count(), each(F32(0), F32(7), F32.nan()))
   coarse[View.of(level.halved()).index(2 * i, 2 * j, k)] = 9.0
-  boxes = pick(level, refine.with_margins(coarse), Quantizer<F32>.new(0.1, []))
-  expect not boxes.is_empty()
+  Sample { boxes, population } =
+    pick(level, refine.with_margins(coarse), Quantizer<F32>.new(0.1, []))
+  expect not boxes.is_empty() and population == boxes.size
   for box in boxes {
     expect 0 <= 4 * i - box.x < box.shape.x and 0 <= 4 * j - box.y < box.shape.y
     expect 0 <= 2 * k - box.z <= box.shape.z

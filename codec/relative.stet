@@ -45,6 +45,23 @@ pub fn Quantizer.relative(
   Quantizer { limit, step, steps_per_unit: 1.0 / step, markers, lookup, relative }
 }
 
+// The same fraction and markers with no floor. It's none unless there's both a fraction and a
+// floor.
+pub fn Quantizer.without_floor(self) -> Quantizer<C>? {
+  claim if result is some(stricter) { stricter.is_as_strict_as(self) and stricter.is_relative() }
+
+  relative = try @relative
+  if not (relative.fraction > 0.0 and @limit > 0.0) { return none }
+  ladder = Ladder.new(0.0, relative.ladder.growth)
+  Quantizer {
+    ..self,
+    limit: 0.0,
+    step: 0.0,
+    steps_per_unit: C.Number.infinity(),
+    relative: Relative { ..relative, negligible: 0.0, ladder },
+  }
+}
+
 pub fn Quantizer.is_relative(self) -> Bool { @relative is not none }
 
 // The finite cells that aren't interpolated.

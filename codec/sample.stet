@@ -68,7 +68,7 @@ pub fn encode_cheapest<C: Cell>(
   claim quantizer.is_relative() or result.scale is :plain
 
   // No other predictor or scale was cheaper, and cubic was only taken if linear cost more.
-  spec picked = regions.pick(view.shape, coarse, quantizer)
+  spec picked = regions.pick(view.shape, coarse, quantizer).boxes
   spec other = if quantizer.is_relative() { Scale.logarithmic } else { Scale.plain }
   claim if view.shape.count() > min_cells {
     is_best(
@@ -93,7 +93,7 @@ pub fn encode_cheapest<C: Cell>(
   }
 
   if view.shape.count() > min_cells {
-    boxes = regions.pick(view.shape, coarse, quantizer)
+    boxes = regions.pick(view.shape, coarse, quantizer).boxes
     plain = costs(boxes, cells, view, coarse, quantizer, :plain)
     logarithmic = if quantizer.is_relative() {
       costs(boxes, cells, view, coarse, quantizer, :logarithmic)
@@ -173,6 +173,19 @@ fn encode_with<C: Cell>(
   current = Level { shape: view.shape, coarse, predictor, scale, markers: quantizer.unknown() }
   slabs = level.encode(current, cells, view, quantizer, edit rebuilt[margin..margin + size])
   Encoded { predictor: current.predictor, scale: current.scale, slabs, rebuilt }
+}
+
+// About how many bits a whole level would take on this scale, going by its sample.
+pub fn forecast<C: Cell>(
+  cells: [C],
+  view: View,
+  coarse: [C],
+  quantizer: Quantizer<C>,
+  scale: Scale,
+) -> Int {
+  regions.Sample { boxes, population } = regions.pick(view.shape, coarse, quantizer)
+  Costs { linear, cubic } = costs(boxes, cells, view, coarse, quantizer, scale)
+  min(linear, cubic) * population / boxes.size
 }
 
 pub fn costs<C: Cell>(

@@ -5,7 +5,7 @@ import ./container { EncodedLevel }
 fn costs_of(shape: Shape, cells: [F64]) -> Costs {
   (view, quantizer) = (View.of(shape), Quantizer<F64>.new(1e-4, []))
   coarse = refine.with_margins(view.halved().gather(cells))
-  costs(regions.pick(shape, coarse, quantizer), cells, view, coarse, quantizer)
+  costs(regions.pick(shape, coarse, quantizer).boxes, cells, view, coarse, quantizer)
 }
 
 fn waves(shape: Shape) -> List<F64> {
@@ -144,7 +144,7 @@ fn expect_cheapest_on_boxes(shape: Shape, given: [F32]) -> List<Costs> {
     view = View.of(shape).halvings()[depth]
     if view.shape.count() <= 65_536 { break }
     coarse = refine.with_margins(view.halved().gather(returned))
-    boxes = regions.pick(view.shape, coarse, trip.quantizer)
+    boxes = regions.pick(view.shape, coarse, trip.quantizer).boxes
     linear = plain_cost(trip, 1 << depth, boxes, :linear)
     cubic = plain_cost(trip, 1 << depth, boxes, :cubic)
     expect (predictor == :linear) == (linear <= cubic)
@@ -203,7 +203,7 @@ test "under a relative limit, a level is stored in the cheapest of the four ways
   returned = gridpress.decompress<F32>(stored).cells
   trip = RoundTrip { shape, given, returned, quantizer: Quantizer.relative(1e-3, 0.0, [], given) }
   coarse = refine.with_margins(View.of(shape).halved().gather(returned))
-  boxes = regions.pick(shape, coarse, trip.quantizer)
+  boxes = regions.pick(shape, coarse, trip.quantizer).boxes
   ways = Predictor.all.flat_map(predictor => Scale.all.map(scale => (predictor, scale)))
   expect ways.min_by(way => plain_cost(trip, 1, boxes, way.0, way.1)) == expected
 }

@@ -52,6 +52,11 @@ expect_memory_both_ways 65 50 cloud 4096 4096 1 0.000001 --fraction 0.01
 expect_memory_both_ways 105 80 turbulence 16777216 1 1 0 --fraction 0.01
 expect_memory_both_ways 140 85 noise 1864135 3 3 0 --fraction 0
 
+# With a floor, the coarser levels are drafted twice.
+expect_memory_both_ways 55 35 cloud 256 256 256 0.000001 --fraction 0.01
+expect_memory_both_ways 140 60 noise 2896 2896 2 0.00000001 --fraction 0.0000001
+expect_memory_both_ways 135 80 noise 16777216 1 1 0.00000001 --fraction 0.0000001
+
 # Values are trimmed to their bounds where they lie.
 expect_memory_both_ways 45 35 cloud 256 256 256 0.00001 --lowest 0
 

@@ -116,7 +116,7 @@ fn nearest_size(wanted: F64, guess: F64, fraction: F64, floor: F64) -> F64 {
   if even <= knee { max(even, step / 4.0) } else { knee * (even / knee - 1.0).exp() }
 }
 
-// Only the levels' predictors and scales are taken from the file.
+// Only the levels' predictors and scales, and whether the floor was used, are taken from the file.
 fn plain_relative_round_trip(
   cells: [F64],
   shape: Shape,
@@ -157,8 +157,9 @@ test "it agrees under a relative limit too" (x: Side, y: Side, z: Side, seed: u3
   })
 
   stored = gridpress.compress_relative(cells, shape, 0.01, floor, missing: [marker])
-  levels = container.parse(stored).levels
-  expected = plain_relative_round_trip(cells, shape, 0.01, floor, levels)
+  container.Contents { header, levels } = container.parse(stored)
+  used = if header.step == 0.0 { 0.0 } else { floor }
+  expected = plain_relative_round_trip(cells, shape, 0.01, used, levels)
   for at, value in gridpress.decompress<F64>(stored).cells {
     expect value == expected[at] or value.is_near(expected[at], 1e-8 * value.abs())
   }
