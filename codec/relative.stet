@@ -147,8 +147,23 @@ simd fn rebuild_climbed<C: Cell>(
   claim result or every code in codes { code >= first_steps }
 
   simd512.enable()
-  var has_whole = false
-  for k in 0..codes.size {
+  var has_whole = false, at: Size = 0
+  while at + 16 <= codes.size {
+    // Climbing is slow, and in a smooth field most rows take no steps.
+    if masks.bitmask_x16(k => codes[at + k] != first_steps) == 0 {
+      for k in 0..16 { rebuilt[at + k] = predicted[at + k] }
+    } else {
+      for k in 0..16 {
+        rebuilt[at + k] = climb(predicted[at + k], codes[at + k], ladder)
+      }
+
+      has_whole |= masks.bitmask_x16(k => codes[at + k] < first_steps) != 0
+    }
+
+    at += 16
+  }
+
+  for k in at..codes.size {
     rebuilt[k] = climb(predicted[k], codes[k], ladder)
     has_whole |= codes[k] < first_steps
   }
