@@ -12,6 +12,10 @@ import ./refine
 import ./sample
 import ./shape { View }
 
+// A level of up to this many cells leaves threads idle, so its two drafts are made at once. Those
+// of larger ones take turns, which needs less memory.
+const max_small = 1 << 18
+
 // `coarse` is the last of the levels as it was rebuilt, with margins.
 pub data Draft<C: Cell> {
   quantizer: Quantizer<C>,
@@ -31,14 +35,14 @@ pub fn encode<C: Cell>(
 
   finest = views.first() else return Draft.of(cells, [], corners, quantizer)
   var draft = if can_draft_twice(views) and quantizer.without_floor() is some(stricter) {
-    // The small levels would leave threads idle. The next is large, so the two take turns with it.
+    first_small = max(views.count(view => view.shape.count() > max_small), 1)
     var (with_floor, without) = parallel.both_complete(
-      () => Draft.of(cells, views[2..], corners, quantizer),
-      () => Draft.of(cells, views[2..], corners, stricter),
+      () => Draft.of(cells, views[first_small..], corners, quantizer),
+      () => Draft.of(cells, views[first_small..], corners, stricter),
     )
 
-    with_floor.add(cells, views[1], is_kept: true)
-    without.add(cells, views[1], is_kept: true)
+    with_floor.add_all(cells, views[1..first_small])
+    without.add_all(cells, views[1..first_small])
     (bits_with, bits_without) = parallel.both_complete(
       () => with_floor.forecast(cells, finest),
       () => without.forecast(cells, finest),
@@ -64,8 +68,12 @@ fn Draft.of(cells: [C], views: [View], corners: [C], quantizer: Quantizer<C>) ->
   claim identical(result.quantizer, quantizer)
 
   var draft = Draft { quantizer, coarse: refine.with_margins(corners) }
-  for view in reverse views { draft.add(cells, view, is_kept: true) }
+  draft.add_all(cells, views)
   draft
+}
+
+fn Draft.add_all(edit self, cells: [C], views: [View]) {
+  for view in reverse views { @add(cells, view, is_kept: true) }
 }
 
 fn Draft.add(edit self, cells: [C], view: View, is_kept: Bool) {
