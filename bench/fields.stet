@@ -12,6 +12,7 @@ pub type Field =
   | density     // e to the power of 8 times the turbulence
   | cloud       // up to 0.001 where the turbulence is high, and about two thirds zeros
   | noise       // nothing to predict
+  | nans        // nothing at all
 
 const land = 9.96921e36
 
@@ -59,7 +60,7 @@ pub fn make<C: Cell>(field: Field, shape: Shape) -> List<C> {
   parallel.each_index(shape.y * shape.z, row => {
     (y, z) = (F64(row % shape.y), F64(row / shape.y))
     var rng = random.stream(2, row)
-    eddies = sum_along(waves, if field == :noise { 0 } else { shape.x }, y, z)
+    eddies = sum_along(waves, if field is :noise | :nans { 0 } else { shape.x }, y, z)
     floor = sum_along(hills, if field == :ocean { shape.x } else { 0 }, y, 0.0)
     warmth = (3.1416 * y / F64(shape.y)).sin()
     depth = z / F64(shape.z)
@@ -71,6 +72,7 @@ pub fn make<C: Cell>(field: Field, shape: Shape) -> List<C> {
         :density => (8.0 * eddies[x]).exp()
         :cloud => 0.001 * max(0.0, eddies[x] - 0.2)
         :noise => rng.float()
+        :nans => F64.nan()
         :ocean if floor[x] > 0.45 - 0.4 * depth => land
         :ocean => 2.0 + 25.0 * warmth * sunlight + (0.1 + 3.0 * warmth * sunlight) * eddies[x]
         :atmosphere => 215.0

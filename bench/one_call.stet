@@ -12,9 +12,9 @@ import ./fields { Field }
 
 const file: Path = "grid.grdp"
 
-type Call = compress | decompress
+type Call = compress | decompress | refuse
 
-// Compresses a made-up grid to grid.grdp, or decompresses that.
+// Compresses a made-up grid to grid.grdp, or decompresses that, or has it refused as over 1 MiB.
 data Options {
   call: Call,
   field: Field,
@@ -36,6 +36,7 @@ fn main() -> u8 {
   Usage { working_bytes, checksum } = match options.call {
     :compress => compress(options, shape)
     :decompress => decompress()
+    :refuse => return refuse()
   }
 
   Console.print("{100 * working_bytes / (4 * shape.count())} {checksum}")
@@ -71,6 +72,18 @@ fn decompress() -> Usage {
   var checksum = u32(0)
   for bits in cells { checksum = crc.crc32c(checksum, bits.le_bytes()) }
   Usage { working_bytes, checksum }
+}
+
+// Prints the whole process's peak memory in KiB, and not the usual figures.
+fn refuse() -> u8 {
+  stored = io.read(file)
+  _ = gridpress.decompress<u32>(stored, max_bytes: 1 << 20) catch :too_large(_) {
+    Console.print("{memory("VmHWM:") / 1024}")
+    return 0
+  }
+
+  Log.line("the grid wasn't refused")
+  1
 }
 
 // Reads one of Linux's figures for this process, in bytes.

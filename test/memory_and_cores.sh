@@ -60,6 +60,14 @@ expect_memory_both_ways 135 80 noise 16777216 1 1 0.00000001 --fraction 0.000000
 # Values are trimmed to their bounds where they lie.
 expect_memory_both_ways 45 35 cloud 256 256 256 0.00001 --lowest 0
 
+# A grid that's over the size limit is refused before its memory is taken. This one has 512 MiB.
+./one_call compress nans 512 512 512 0 > /dev/null
+peak=$(STET_CORES=4 ./one_call refuse nans 512 512 512 0)
+if [ "$peak" -ge $((64 * 1024)) ]; then
+  echo "refusing a grid as too large took $peak KiB, and has to stay under 64 MiB" >&2
+  status=1
+fi
+
 # Prints the checksums of the compressed bytes and of the cells that they give.
 checksums() {
   cores=$1
