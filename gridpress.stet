@@ -228,6 +228,11 @@ pub fn decompress<C: Cell>(stored: [u8], max_bytes: Size = system.default_decode
 
   claim if succeeds { result.cells.size * (C.Number.float_bits() / 8) <= max_bytes }
 
+  // A grid that's over the limit is refused before any of it is rebuilt.
+  claim before grid.rebuild(found, _, _) {
+    found.shape.volume() * (C.Number.float_bits() / 8) <= max_bytes
+  }
+
   // No value is outside the file's bounds.
   claim if succeeds {
     every found in result.cells { container.parse(stored).header.allows(found) }
