@@ -182,3 +182,17 @@ test "32-bit cells are compared exactly with a bound that they can't hold" {
   exact = gridpress.compress_bounded(cells, small, :absolute(0.0), highest: F64(F32(0.1)))
   expect gridpress.decompress<F32>(exact).cells == cells
 }
+
+test "a 32-bit cell that seems to be on its bound is refused with a word about rounding" {
+  cells = [F32(0.7); 512]
+  var message = ""
+  _ = gridpress.compress_bounded(cells, small, :absolute(0.0), lowest: 0.7) catch e {
+    expect e == :cell_out_of_bounds(0)
+    message = "{e}"
+  }
+
+  expect message.starts_with("cell 0 ") and message.contains("rounding of 32-bit cells")
+
+  stored = gridpress.compress_bounded(cells, small, :absolute(0.0), lowest: F64(F32(0.7)))
+  expect gridpress.decompress<F32>(stored).cells == cells[..]
+}
