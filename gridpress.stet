@@ -84,7 +84,8 @@ InvalidBoundedInput is Shown {
       :invalid_floor => "{InvalidRelativeInput.invalid_floor}"
       :invalid_bounds => "the bounds have to be finite, and lowest can't be more than highest"
       :cell_out_of_bounds(index) =>
-        "cell {index} can't be brought inside the bounds within the limit"
+        "cell {index} can't be brought inside the bounds within the limit; if it seems to be on "
+          + "a bound, the rounding of 32-bit cells may have put it just outside"
     }
   }
 }

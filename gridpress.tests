@@ -149,7 +149,8 @@ test "a failure says what to change" {
   expect "{InvalidBoundedInput.invalid_bounds}"
     == "the bounds have to be finite, and lowest can't be more than highest"
   expect "{InvalidBoundedInput.cell_out_of_bounds(7)}"
-    == "cell 7 can't be brought inside the bounds within the limit"
+    == "cell 7 can't be brought inside the bounds within the limit; if it seems to be on "
+      + "a bound, the rounding of 32-bit cells may have put it just outside"
   expect "{Unreadable.too_large(cube(3))}" == "a grid of 3 by 3 by 3 cells is more than max_bytes"
   expect "{Unreadable.wrong_precision(64)}"
     == "the grid has 64-bit cells, and has to be read as those"
