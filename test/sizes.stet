@@ -54,6 +54,10 @@ fn plume<C: Cell>(side: Size, spread: F64) -> Cube<C> {
   cubes.of<C>(side, place => (-place.distance_squared(center) / spread).exp())
 }
 
+fn cloud() -> Cube<F32> {
+  cubes.of<F32>(96, place => 0.001 * max(0.0, place.wave() - 0.2))
+}
+
 fn Checks.floors(edit self) {
   for floor in [0.0, 1e-20, 1e-15, 1e-12, 1e-9, 1e-6] {
     @at_most(14_600, "the small plume", plume<F32>(96, 100.0), :relative(0.01, floor))
@@ -61,9 +65,7 @@ fn Checks.floors(edit self) {
   }
 
   @at_most(64_000, "the large plume", plume<F32>(200, 400.0), :relative(0.01, 1e-12))
-
-  cloud = cubes.of<F32>(96, place => 0.001 * max(0.0, place.wave() - 0.2))
-  @at_most(52_000, "cloud water", cloud, :relative(0.01, 1e-6))
+  @at_most(52_000, "cloud water", cloud(), :relative(0.01, 1e-6))
 }
 
 fn Checks.waves(edit self) {
@@ -79,10 +81,21 @@ fn Checks.waves(edit self) {
   }
 }
 
+// The sizes in README.md's table may get a twentieth worse.
+fn Checks.documented(edit self) {
+  density = cubes.of<F32>(96, place => (14.0 * place.wave()).exp())
+  wind = cubes.of<F32>(96, place => 30.0 * place.wave())
+  @at_most(41_416 * 21 / 20, "the density", density, :relative(0.01, 0.0))
+  @at_most(64_673 * 21 / 20, "cloud water", cloud(), :relative(0.01, 0.0))
+  @at_most(52_867 * 21 / 20, "cloud water", cloud(), :relative(0.0, 1e-6))
+  @at_most(34_875 * 21 / 20, "the wind", wind, :relative(0.01, 0.01))
+}
+
 fn main() -> u8 {
   var checks = Checks {}
   checks.puffs()
   checks.floors()
   checks.waves()
+  checks.documented()
   u8(checks.has_failed)
 }
