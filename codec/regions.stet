@@ -8,6 +8,7 @@
 // sample could miss a small feature that's most of what the level takes to store.
 
 import parallel
+import random
 import ./cell { Cell }
 import ./quantize { Quantizer }
 import ./refine { margin }
@@ -45,11 +46,13 @@ pub fn pick<C: Cell>(level: Shape, coarse: [C], quantizer: Quantizer<C>) -> Samp
 
   fewest = min_cells.ceil_div(level.count() / all.size)
   count = min(max(candidates.size / sparseness, fewest), candidates.size)
+
+  // One is drawn from each share of them, since any even spacing could line up with the grid's
+  // rows.
+  var rng = random.new(1)
   boxes = List.filled_by(count, n => {
-    // Multiples of the golden ratio don't line up with a pattern in the grid, as the first box of
-    // each share could.
     share = candidates[n * candidates.size / count..(n + 1) * candidates.size / count]
-    tiling.box(share[Int((i128(share.size) * (u32.wrap(n + 1) *% 0x9e37_79b9)) >> 32)])
+    tiling.box(share[rng.below(share.size)])
   })
 
   Sample { boxes, population: candidates.size }

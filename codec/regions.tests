@@ -62,3 +62,8 @@ test "level layers aren't flat, since the predictor and the scale matter between
   coarse = refine.with_margins(List.filled_by(level.halved().count(), at => F32(at / (64 * 64))))
   expect not Tiling.of(level).box(0).is_flat(level, coarse, Quantizer<F32>.new(0.1, []))
 }
+
+test "a sample doesn't line up with one column of boxes" {
+  boxes = pick_from_all(Shape { x: 200, y: 200, z: 2 * each(10..100) })
+  for x in [0, 64, 128, 192] { expect boxes.count(box => box.x == x) < boxes.size * 2 / 3 }
+}
