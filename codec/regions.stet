@@ -58,8 +58,8 @@ pub fn pick<C: Cell>(level: Shape, coarse: [C], quantizer: Quantizer<C>) -> Samp
   Sample { boxes, population: candidates.size }
 }
 
-// Whether the cells that a box lies between are all the same, to within the limit. To be quick, it
-// only looks at every second one along x and y.
+// Whether the cells that a box lies between could all have been the same. Each may have come back
+// off by the limit, either way. To be quick, it only looks at every second one along x and y.
 fn Region.is_flat<C: Cell>(self, level: Shape, coarse: [C], quantizer: Quantizer<C>) -> Bool {
   view = Region { ..self, shape: Shape { ..@shape, z: min(@shape.z + 1, level.z - @z) } }.in_coarse(
     level
@@ -70,8 +70,9 @@ fn Region.is_flat<C: Cell>(self, level: Shape, coarse: [C], quantizer: Quantizer
       line = coarse[view.index(0, y, z)..][..view.shape.x]
       for x in 0..line.size by 2 {
         found = line[x]
-        is_near = found.is_same(first) or quantizer.is_within_limit(found.number(), first.number())
-        if not is_near { return false }
+        if found.is_same(first) { continue }
+        halfway = found.number() * 0.5 + first.number() * 0.5
+        if not quantizer.is_within_limit(halfway, first.number()) { return false }
       }
     }
   }

@@ -67,3 +67,11 @@ test "a sample doesn't line up with one column of boxes" {
   boxes = pick_from_all(Shape { x: 200, y: 200, z: 2 * each(10..100) })
   for x in [0, 64, 128, 192] { expect boxes.count(box => box.x == x) < boxes.size * 2 / 3 }
 }
+
+test "a box is flat if its cells are off by less than the limit, either way" {
+  (level, ripple) = (Shape { x: 128, y: 128, z: 64 }, each(F32(0.09), F32(0.11)))
+  coarse = List.filled_by(level.halved().count(), at => if at % 3 == 0 { ripple } else { -ripple })
+  is_flat =
+    Tiling.of(level).box(0).is_flat(level, refine.with_margins(coarse), Quantizer<F32>.new(0.1, []))
+  expect is_flat == (ripple < 0.1)
+}

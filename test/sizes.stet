@@ -42,6 +42,10 @@ fn Checks.puffs(edit self) {
     @at_most(30_000, "the puff at {center}", puff<F32>(center), limit)
   }
 
+  for center in centers {
+    @at_most(65_000, "the puff at {center}", puff<F32>(center), :absolute(1e-5))
+  }
+
   @at_most(30_000, "the 64-bit puff", puff<F64>(centers[0]), limit)
 
   Cube { shape, cells } = puff<F32>(centers[0])
