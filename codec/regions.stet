@@ -47,8 +47,7 @@ pub fn pick<C: Cell>(level: Shape, coarse: [C], quantizer: Quantizer<C>) -> Samp
   fewest = min_cells.ceil_div(level.count() / all.size)
   count = min(max(candidates.size / sparseness, fewest), candidates.size)
 
-  // One is drawn from each share of them, since any even spacing could line up with the grid's
-  // rows.
+  // One is drawn from each share of them. An even spacing could line up with the grid's rows.
   var rng = random.new(1)
   boxes = List.filled_by(count, n => {
     share = candidates[n * candidates.size / count..(n + 1) * candidates.size / count]
@@ -61,9 +60,8 @@ pub fn pick<C: Cell>(level: Shape, coarse: [C], quantizer: Quantizer<C>) -> Samp
 // Whether the cells that a box lies between could all have been the same. Each may have come back
 // off by the limit, either way. To be quick, it only looks at every second one along x and y.
 fn Region.is_flat<C: Cell>(self, level: Shape, coarse: [C], quantizer: Quantizer<C>) -> Bool {
-  view = Region { ..self, shape: Shape { ..@shape, z: min(@shape.z + 1, level.z - @z) } }.in_coarse(
-    level
-  )
+  depth = min(@shape.z + 1, level.z - @z)
+  view = Region { ..self, shape: Shape { ..@shape, z: depth } }.in_coarse(level)
   first = coarse[view.start]
   for z in 0..view.shape.z {
     for y in 0..view.shape.y by 2 {
