@@ -1,12 +1,7 @@
 # Notes
 
 ## Open questions
-- Is an infinity a "value" that has to be inside the bounds? I took it that it isn't, and nor is a
-  marker, since rule 2 has them come back bit for bit. The other way to keep both rules would be to
-  refuse a grid that has an infinity beyond a bound.
-- What should happen to a cell that's already outside the bounds? Rules 1 and 9 can't both hold if
-  it's far outside, so that grid is refused. One that has only strayed by less than its allowed error
-  is accepted. Would you rather have those refused too?
+None.
 
 ## Rules that must always hold
 1. Every finite cell comes back within the error that I asked for, measured exactly on the float
@@ -21,6 +16,7 @@
 8. With a relative limit, my zeros come back bit for bit, and no cell crosses zero.
 9. When I give bounds, no value comes back outside them. Infinities and missing-value markers aren't
    values, and rule 2 goes for them wherever they lie.
+10. A grid that's over my size limit is refused before its memory is taken.
 
 ## Other rules
 - Every NaN is a missing-value marker, and so is each number that the caller lists, such as -9999 or
@@ -55,6 +51,7 @@
 - A cell that's given outside the bounds is accepted if that nearest value is less than its allowed
   error away, as floats of its width compare them, and under a relative limit, if it isn't a zero and
   wouldn't cross zero. Otherwise the grid is refused, and the failure has the first such cell's index.
+  Its message names the rounding of 32-bit cells as a possible cause.
 - Bounds add 16 bytes to a file, and with neither bound it's the file that a call without bounds gives.
 - A file with bounds is opened as any other is, and describing it gives the caller's own bounds. A
   release that has no bounds refuses it, as an unknown version.

@@ -28,7 +28,7 @@ fn main() {
 
 - **Cells** are `F32` or `F64`. Stet's floats have only one NaN, so if yours have signs or payloads that matter, pass the floats' bit patterns as `u32` or `u64` cells, and read them back as those. They're always taken as floats' bits, so don't pass whole numbers that way.
 - **Missing values** are every NaN, and each number that you list in `missing`. They and the infinities come back bit for bit, they aren't interpolated, and no real value comes back as one. A marker that you don't list is an ordinary cell, and only comes back within the limit.
-- **For files that you don't trust,** set `max_bytes`, since a small file can stand for a huge grid. That limits the time too, along with the file's own size: a million forged markers make a grid of 128 × 128 × 128 take about a third of a second to open, or to compress again.
+- **For files that you don't trust,** set `max_bytes`, since a small file can stand for a huge grid. One that's over it is refused before its memory is taken. That limits the time too, along with the file's own size: a million forged markers make a grid of 128 × 128 × 128 take about a third of a second to open, or to compress again.
 
 demo/main.stet is a longer example, which `stet build demo/main.stet -o tmp/demo && tmp/demo` builds and runs. The format is described at the top of codec/container.stet. Files with an absolute limit are written in its version 2, which the first release can't open. That release's own files still open, by the code in codec/v1. Files with a relative limit are in version 3, which earlier releases refuse. Files with bounds are in version 4, or 5 with a relative limit, and releases without bounds refuse those.
 
@@ -53,7 +53,7 @@ fn main() {
 Zeros come back bit for bit, and no cell crosses zero. A cell that's no larger in size than the floor may come back as a zero of either sign, unless you list 0 in `missing`. So a fraction of 0 with a floor is an absolute limit that keeps zeros and signs, and with both at 0 every bit is kept. Each level is interpolated either in its values or in their logarithms, whichever took fewer bits on its sample.
 
 **Choosing a floor.** It's the largest error that you'd never care about, in the grid's units. The fraction takes over from it at `floor / fraction`, so divide by your fraction to see which cells get less than the fraction's precision.
-- **Leave it out** if the smallest values matter as much as the largest. A density that's smooth in its logarithm gains little from one, and a floor among its small values can even make the file a third larger.
+- **Leave it out** if the smallest values matter as much as the largest. A density that's smooth in its logarithm gains little from one. If the file looks smaller without the floor, it goes unused, so don't count on cells under it coming back as zeros.
 - **Give one if the field has noise near zero,** and put it above the noise. Otherwise the noise is kept to the same fraction as the rest. Cloud water with noise of 1e-9 took 966,000 bytes with no floor, and 53,000 with a floor of 0.000001.
 - **Give one if the field passes through zero,** as a wind does, or if it has scattered cells among zeros, as rain does. With no floor, a cell that has only zeros beside it is stored whole.
 - **Listing 0 as missing** keeps small cells from turning into zeros, but then each one's sign has to be stored.
@@ -89,6 +89,16 @@ fn main() {
 - **Missing values and infinities** still come back bit for bit, even outside the bounds, so list a fill value such as -9999 in `missing`. If a bound is itself a marker, values stop at the next float inside it.
 - **32-bit cells** are compared with the bounds exactly. `F32(0.1)` is a little over 0.1, so with `highest: 0.1` it's a stray: it comes back lower, or is refused if no error is allowed. To have it inside, pass `F64(F32(0.1))`.
 
+## Planning disk space
+A large level's predictor is chosen on a sample, which passes over the parts of the grid that are flat. So a small feature among zeros, missing values or a constant takes about the same wherever it is: a puff in 256 × 256 × 256 cells took from 20,500 to 24,400 bytes at 36 places. But a sample can't always be right, and a looser limit isn't always cheaper. These are the worst that were found, on made-up grids of up to that size.
+
+| What changed | The worst that was found |
+|-|-|
+| A feature moved, on a background that isn't flat | The puff among level layers took from 43,000 to 110,000 bytes, since the sample can miss it. So can a feature that's under four cells thick. |
+| A floor was added | Of 3,564 trials, 12 grew by over a third. The worst was a plume, from 19,897 to 44,012 bytes. A grid that's one long row always uses its floor, whatever that costs. |
+| A floor went unused, though it would have helped | A plume took 53,581 bytes, where 38,506 would have done. If the floor hides noise that only the finest level has, and the sample misses that, the file is as large as with no floor. That was three times the size. |
+| The limit was loosened | Of 3,520 trials, the worst was a parabola in 144 × 144 × 144 cells, from 4,923 bytes at 0.02 to 18,552 at 0.025. Its misses are all alike, so their cost hangs on where they fall between two steps, with either predictor. No file of over 50,000 bytes had grown by more than 34%. |
+
 ## Speed and memory
 These are from bench/main.stet, on made-up 512 × 512 × 512 grids of F32s, with four cores of a Xeon that has AVX-512. Apart from the ocean, they're about 1 in size.
 
@@ -109,15 +119,17 @@ A relative limit takes more arithmetic. The grids and the machine are the same.
 | A density, e to the power of 8 times the turbulence | 0.01 | | 14 | 1.3 GB/s | 1.8 GB/s |
 | The same | 0.0001 | | 3.7 | 1.4 GB/s | 2.1 GB/s |
 | Turbulent cloud water, mostly zeros | 0.01 | | 24 | 1.4 GB/s | 3.1 GB/s |
-| The same | 0.01 | 0.000001 | 27 | 1.2 GB/s | 3.2 GB/s |
+| The same | 0.01 | 0.000001 | 27 | 1.0 GB/s | 3.2 GB/s |
 | Turbulence | 0.01 | | 16 | 2.0 GB/s | 2.8 GB/s |
-| Turbulence | 0.01 | 0.001 | 19 | 1.6 GB/s | 2.6 GB/s |
+| Turbulence | 0.01 | 0.001 | 19 | 1.3 GB/s | 2.6 GB/s |
+
+With both a fraction and a floor, the coarser levels are encoded with the floor and without it. That adds from a fifth to a third to the time, or about half for a grid that's nearly all zeros, and more for a small one. A file whose floor went unused opens as fast as one that had none, which can be a fifth slower than if the floor had turned most of it to zeros.
 
 Without AVX-512, the density is about three fifths as fast. A block of 64 × 64 × 64 goes in at about 0.3 GB/s, since so much of it is sampled four times, and comes out at 1 GB/s. A floor that's under the smallest normal float, such as 1e-40 for F32s, takes two or three times as long.
 
 Bounds add a pass over the grid to each call, which takes up to about a quarter off its speed, and next to no memory.
 
-No call copies the grid. Beyond its input and its result, compressing turbulence at 1024 × 1024 × 1024 needed a seventh of a grid, and decompressing it a fiftieth. The most that was measured is 1.3 grids, to compress a few very long rows of noise with no error allowed. With a relative limit, the density at 1024 × 1024 × 1024 needed a sixth of a grid and a fiftieth, and the most that was measured is 1.2 grids.
+No call copies the grid. Beyond its input and its result, compressing turbulence at 1024 × 1024 × 1024 needed a seventh of a grid, and decompressing it a fiftieth. The most that was measured is 1.3 grids, to compress a few very long rows of noise with no error allowed. With a relative limit, the density at 1024 × 1024 × 1024 needed a sixth of a grid and a fiftieth, and the most that was measured is 1.4 grids. A floor can add an eighth of a grid to compressing, or a quarter for a single plane.
 
 ## What's proved
 No proof covers the whole round trip. The proofs cover its two ends, and [tests](#whats-only-tested) cover what's between. They hold for all four types of cell (proved.stet), and take on trust the few lines that read a cell as a float. They only rule out a panic where they say so.
@@ -131,7 +143,7 @@ No proof covers the whole round trip. The proofs cover its two ends, and [tests]
 **The limit and the markers**
 
 The encoder takes up to 1,024 cells at a time, which is called a *run*. For each cell it picks the value that's to come back, and a code that stands for that value.
-- All three calls give the encoder your markers, and a limit that's no larger than yours.
+- All three calls give the encoder your markers, and a limit that's no larger than yours. If it leaves your floor unused, it allows no value that your own limit wouldn't.
 - The picked value is the cell bit for bit, or else it's within that limit, as floats compare them. Infinities, NaNs and markers are always picked bit for bit, and no other cell is turned into one.
 - With a relative limit, a zero is picked bit for bit, and no picked value is across zero from its cell.
 - If the decoder is given the same codes, predictions and steps, and the cells that were stored whole, it gives just the picked values. That leaves out the rows that need no codes, inside a region of markers or zeros, which are only tested.
@@ -141,14 +153,14 @@ The encoder takes up to 1,024 cells at a time, which is called a *run*. For each
 - If a grid passes the check for cells that are too far outside the bounds, then trimming the picked values to the bounds keeps the limit, the markers, zeros and signs. That `compress_bounded` makes that check, and that `decompress` trims in that way and changes nothing else, are only tested.
 
 **The predictor**
-- Each level is encoded with the predictor whose cost came out lower, and with linear on a tie. With a relative limit, costs on the values and on their logarithms both count, and the level uses whichever had the lowest. Working out those costs, and what each predictor computes, are only tested.
+- Each level is encoded with the predictor whose cost came out lower, and with linear on a tie. With a relative limit, costs on the values and on their logarithms both count, and the level uses whichever had the lowest. Picking the sample, working out its costs, and what each predictor computes, are only tested.
 
 **Damaged and forged files**
 
 That `decompress` as a whole never panics is only tested. These parts of it are proved:
 - Reading a file's header and finding its parts can't panic on any bytes, and refuses them unless their checksum matches. That's how `describe` starts too. That the checksum is a CRC-32C is only tested.
 - No bytes can cause a panic while a run's codes are read and turned into cells, in version 2 or later. The proof leaves out running out of memory, or out of stack in one shallow recursion. For version 1, it only covers reading a block of codes, apart from building that block's table.
-- A grid that `decompress` returns has as many cells as its shape says, and they fit in `max_bytes`. The proof doesn't limit the memory or the time that's spent on the way, or on a file that's refused.
+- A grid that `decompress` returns has as many cells as its shape says, and they fit in `max_bytes`. It never starts to rebuild a grid that doesn't. The proof doesn't otherwise limit the memory or the time that's spent on the way, or on a file that's refused.
 
 ## What's only checked at run time
 The other indexes and sums would panic if they were wrong. They're in the encoder, the rest of version 1's reader, and the code that cuts a level into runs and predicts its cells.
@@ -158,11 +170,12 @@ The other indexes and sums would panic if they were wrong. They're in the encode
 - **That values stop at the nearest float** inside the bounds that isn't a marker. Generated grids, with bounds on and beside their cells and their markers, are compared with the same grids trimmed by hand.
 - **That the quick check** accepts ordinary cells, and gives them the codes that the full one would.
 - **That a grid shrinks,** and as well in any units that its floats can hold. With a relative limit, it's compared with taking logarithms by hand. The claims would let every cell be stored whole.
+- **That sizes are steady.** test/sizes.stet holds the puff, plumes with floors, a wave and the table of relative limits above to their sizes. test/drawn_sizes.stet compares 260 drawn waves and features with the cheapest way to store their finest level, and 60 tracers with and without a floor.
 - **That a sample's cost** is what it takes to store, and that the file names the predictor and the scale that were chosen. For a small level, the cost is compared with the file. For a large one, the boxes are copied out of the caller's grid and costed again.
 - **That damaged files are refused,** and that forged ones with a good checksum don't crash the decoder as a whole. test/forged_files.stet tries 110,000 forgeries, of each version and both widths. Others claim a huge shape, or a fraction, a floor or a bound that's out of range.
 - **That a million markers don't stall either call.**
 - **That old files give the same cells.** Versions 1 and 2 each have ten saved files, which their own releases wrote. They have both widths, long lines, thin shapes and up to 38 million cells. Version 3 has four small ones, and versions 4 and 5 have two each.
-- **That working memory stays near one grid,** on seven shapes of 16 million 32-bit cells, on four cores, on four of those with a relative limit, and on one with bounds. The test needs Linux.
+- **That working memory stays near one grid,** on seven shapes of 16 million 32-bit cells, on four cores, on five of those with a relative limit, and on one with bounds. Refusing 512 MiB of cells as too large has to take under 64 MiB in all. The test needs Linux.
 - **That the bytes and the cells are the same** on 1, 2, 3, 4 and 16 cores. With a relative limit, and with bounds, they're also compared as floats and as bit patterns, and between builds with AVX-512, with AVX2 and with no vectors. No other kind of processor was tried.
 
 Speed is only measured by hand.
