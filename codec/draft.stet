@@ -12,10 +12,6 @@ import ./refine
 import ./sample
 import ./shape { View }
 
-// A level of up to this many cells leaves threads idle, so its two drafts are made at once. Those
-// of larger ones take turns, which needs less memory.
-const max_small = 1 << 18
-
 // `coarse` is the last of the levels as it was rebuilt, with margins.
 pub data Draft<C: Cell> {
   quantizer: Quantizer<C>,
@@ -34,19 +30,23 @@ pub fn encode<C: Cell>(
   claim result.quantizer.is_as_strict_as(quantizer)
 
   finest = views.first() else return Draft.of(cells, [], corners, quantizer)
-  var draft = if can_draft_twice(views) and quantizer.without_floor() is some(stricter) {
-    first_small = max(views.count(view => view.shape.count() > max_small), 1)
-    var (with_floor, without) = parallel.both_complete(
-      () => Draft.of(cells, views[first_small..], corners, quantizer),
-      () => Draft.of(cells, views[first_small..], corners, stricter),
-    )
 
-    with_floor.add_all(cells, views[1..first_small])
-    without.add_all(cells, views[1..first_small])
-    (bits_with, bits_without) = parallel.both_complete(
-      () => with_floor.forecast(cells, finest),
-      () => without.forecast(cells, finest),
-    )
+  // The coarser levels have a seventh as many cells as a cube, and a third as many as a plane. But
+  // they have as many as a single row, where a second draft would take too much time and memory.
+  (fifth, coarser) = (finest.shape.count() / 5, views[1..].sum(view => view.shape.count()))
+  var draft = if 0 < coarser <= 2 * fifth and quantizer.without_floor() is some(stricter) {
+    // It's quicker to make both at once, but for a plane that takes too much memory.
+    ((with_floor, bits_with), (without, bits_without)) = if coarser <= fifth {
+      parallel.both_complete(
+        () => with_forecast(cells, views, corners, quantizer),
+        () => with_forecast(cells, views, corners, stricter),
+      )
+    } else {
+      (
+        with_forecast(cells, views, corners, quantizer),
+        with_forecast(cells, views, corners, stricter),
+      )
+    }
 
     if bits_without < bits_with { without } else { with_floor }
   } else {
@@ -58,22 +58,12 @@ pub fn encode<C: Cell>(
   draft
 }
 
-// The coarser levels have a seventh as many cells as a cube, and a third as many as a plane. But
-// they have as many as a single row, where a second draft would take too much time and memory.
-fn can_draft_twice(views: [View]) -> Bool {
-  views.size >= 2 and views[1..].sum(view => view.shape.count()) <= views[0].shape.count() * 2 / 5
-}
-
 fn Draft.of(cells: [C], views: [View], corners: [C], quantizer: Quantizer<C>) -> Draft<C> {
   claim identical(result.quantizer, quantizer)
 
   var draft = Draft { quantizer, coarse: refine.with_margins(corners) }
-  draft.add_all(cells, views)
+  for view in reverse views { draft.add(cells, view, is_kept: true) }
   draft
-}
-
-fn Draft.add_all(edit self, cells: [C], views: [View]) {
-  for view in reverse views { @add(cells, view, is_kept: true) }
 }
 
 fn Draft.add(edit self, cells: [C], view: View, is_kept: Bool) {
@@ -83,10 +73,20 @@ fn Draft.add(edit self, cells: [C], view: View, is_kept: Bool) {
   @coarse = rebuilt
 }
 
-// About how many bits the levels would take with the finest added, which may have noise that the
-// others don't. To save time, that's only tried on the scale of the level before.
-fn Draft.forecast(self, cells: [C], finest: View) -> Int {
-  last = @levels.last() else panic("a draft is only judged if it has a level")
-  8 * @levels.sum(level => level.slabs.sum(slab => container.stored_size(slab)))
-    + sample.forecast(cells, finest, @coarse, @quantizer, last.scale)
+// Drafts all but the finest level, and says about how many bits they would take with that added. It
+// may have noise that the others don't. To save time, it's only tried on the scale of the one
+// before.
+fn with_forecast<C: Cell>(
+  cells: [C],
+  views: [View],
+  corners: [C],
+  quantizer: Quantizer<C>,
+) -> (Draft<C>, Int) {
+  claim identical(result.0.quantizer, quantizer)
+
+  draft = Draft.of(cells, views[1..], corners, quantizer)
+  last = draft.levels.last() else panic("a draft is only judged if it has a level")
+  bits = 8 * draft.levels.sum(level => level.slabs.sum(slab => container.stored_size(slab)))
+    + sample.forecast(cells, views[0], draft.coarse, quantizer, last.scale)
+  (draft, bits)
 }

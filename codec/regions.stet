@@ -57,25 +57,29 @@ pub fn pick<C: Cell>(level: Shape, coarse: [C], quantizer: Quantizer<C>) -> Samp
   Sample { boxes, population: candidates.size }
 }
 
-// Whether the cells that a box lies between could all have been the same. Each may have come back
-// off by the limit, either way. To be quick, it only looks at every second one along x and y.
-fn Region.is_flat<C: Cell>(self, level: Shape, coarse: [C], quantizer: Quantizer<C>) -> Bool {
-  depth = min(@shape.z + 1, level.z - @z)
-  view = Region { ..self, shape: Shape { ..@shape, z: depth } }.in_coarse(level)
+// Whether a box's cells in the coarser level could all have been the same. To be quick, it only
+// looks at every second line, and at one cell of the plane that comes next.
+simd fn Region.is_flat<C: Cell>(self, level: Shape, coarse: [C], quantizer: Quantizer<C>) -> Bool {
+  view = @in_coarse(level)
   first = coarse[view.start]
   for z in 0..view.shape.z {
     for y in 0..view.shape.y by 2 {
       line = coarse[view.index(0, y, z)..][..view.shape.x]
+      var differs = false
+      for found in line { differs |= not found.is_same(first) }
+      if not differs { continue }
       for x in 0..line.size by 2 {
-        found = line[x]
-        if found.is_same(first) { continue }
-        halfway = found.number() * 0.5 + first.number() * 0.5
-        if not quantizer.is_within_limit(halfway, first.number()) { return false }
+        if not are_alike(line[x], first, quantizer) { return false }
       }
     }
   }
 
-  true
+  @z + @shape.z == level.z or are_alike(coarse[view.index(0, 0, view.shape.z)], first, quantizer)
+}
+
+// Two cells that were the same may each have come back off by the limit, either way.
+inline fn are_alike<C: Cell>(a: C, b: C, quantizer: Quantizer<C>) -> Bool {
+  a.is_same(b) or quantizer.is_within_limit(a.number() * 0.5 + b.number() * 0.5, b.number())
 }
 
 // A level that's cut into boxes, which are numbered as cells are. `counts` says how many there are
