@@ -61,6 +61,7 @@ None.
   So on the level as a whole, the other predictor may now and then have been cheaper. That's accepted.
 - A box is left out of that count, and of the sample, if it's flat to within the limit in the coarser
   level, unless they all are. So a small feature on a flat background takes about the same anywhere.
+  If most boxes are left out, a sample's least size is halved.
 - A sample's cost is the size that it's really stored in, with its tables and its padding to whole
   bytes. For a level that's its own sample, that's all that it adds to the file. Costs that come to
   the same number of bytes are a tie. That's its size in version 2 of the format, so a level whose

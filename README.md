@@ -94,9 +94,9 @@ A large level's predictor is chosen on a sample, which passes over the parts of 
 
 | What changed | The worst that was found |
 |-|-|
-| A feature moved, on a background that isn't flat | The puff among level layers took from 43,000 to 110,000 bytes, since the sample can miss it. So can a feature that's under four cells thick. |
-| A floor was added | Of 3,564 trials, 12 grew by over a third. The worst was a plume, from 19,897 to 44,012 bytes. A grid that's one long row always uses its floor, whatever that costs. |
-| A floor went unused, though it would have helped | A plume took 53,581 bytes, where 38,506 would have done. If the floor hides noise that only the finest level has, and the sample misses that, the file is as large as with no floor. That was three times the size. |
+| A feature moved, on a background that isn't flat | The puff among level layers took from 43,000 to 110,000 bytes at an absolute limit, since the sample can miss it. So can a feature that's under four cells thick. |
+| A floor was added | Of 3,564 trials, 17 grew by over a third. The worst were plumes, from 2,560 to 5,902 bytes and from 36,054 to 69,732. A grid that's one long row always uses its floor, whatever that costs. |
+| A floor went unused, though it would have helped | A plume took 61,446 bytes, where 45,725 would have done. If the floor hides noise that only the finest level has, and the sample misses that, the file is as large as with no floor. That has been three times the size. |
 | The limit was loosened | Of 3,520 trials, the worst was a parabola in 144 × 144 × 144 cells, from 4,923 bytes at 0.02 to 18,552 at 0.025. Its misses are all alike, so their cost hangs on where they fall between two steps, with either predictor. No file of over 50,000 bytes had grown by more than 34%. |
 
 ## Speed and memory
@@ -123,7 +123,7 @@ A relative limit takes more arithmetic. The grids and the machine are the same.
 | Turbulence | 0.01 | | 16 | 2.0 GB/s | 2.8 GB/s |
 | Turbulence | 0.01 | 0.001 | 19 | 1.3 GB/s | 2.6 GB/s |
 
-With both a fraction and a floor, the coarser levels are encoded with the floor and without it. That adds from a fifth to a third to the time, or about half for a grid that's nearly all zeros, and more for a small one. A file whose floor went unused opens as fast as one that had none, which can be a fifth slower than if the floor had turned most of it to zeros.
+With both a fraction and a floor, the coarser levels are encoded with the floor and without it. That adds from a fifth to nearly half to a large grid's time, and up to three quarters to a small one's. A file whose floor went unused opens as fast as one that had none.
 
 Without AVX-512, the density is about three fifths as fast. A block of 64 × 64 × 64 goes in at about 0.3 GB/s, since so much of it is sampled four times, and comes out at 1 GB/s. A floor that's under the smallest normal float, such as 1e-40 for F32s, takes two or three times as long.
 

@@ -44,7 +44,9 @@ pub fn pick<C: Cell>(level: Shape, coarse: [C], quantizer: Quantizer<C>) -> Samp
   busy = parallel.filter(all, n => not tiling.box(n).is_flat(level, coarse, quantizer))
   candidates = if busy.is_empty() { all[..] } else { busy[..] }
 
-  fewest = min_cells.ceil_div(level.count() / all.size)
+  // A level that's mostly flat is quick to encode, so its sample has to be too.
+  min_size = if candidates.size < all.size / 2 { min_cells / 2 } else { min_cells }
+  fewest = min_size.ceil_div(level.count() / all.size)
   count = min(max(candidates.size / sparseness, fewest), candidates.size)
 
   // One is drawn from each share of them. An even spacing could line up with the grid's rows.
