@@ -31,10 +31,10 @@ None.
 - With a relative limit, a grid shrinks about as well as its logarithms would, zeros and signs included.
 - A file is opened in the same way whatever its kind of limit. Describing it gives the kind and the
   caller's own numbers, and a relative limit never passes for an absolute one.
-- With both a fraction and a floor, the floor goes unused if the file looks smaller without it, going
-  by the coarser levels and the finest one's sample. The file still gives the caller's floor, and it
-  still counts for a cell that has strayed outside the bounds. A grid whose coarser levels come to
-  over two fifths of its cells, as one long row's do, always uses its floor.
+- With both a fraction and a floor, the floor goes unused if the file looks a twentieth smaller
+  without it, going by the coarser levels and the finest one's sample. The file still gives the
+  caller's floor, and it still counts for a cell that has strayed outside the bounds. A grid whose
+  coarser levels come to over two fifths of its cells, as one long row's do, always uses its floor.
 - If the floor is used, a cell that's smaller than it is nearly always stored as a zero, unless zero
   is a listed marker. With a relative limit, zeros aren't interpolated, just as markers aren't.
 - With a relative limit, a predictor's cost is the lower of its costs on the values and on their

@@ -53,7 +53,7 @@ fn main() {
 Zeros come back bit for bit, and no cell crosses zero. A cell that's no larger in size than the floor may come back as a zero of either sign, unless you list 0 in `missing`. So a fraction of 0 with a floor is an absolute limit that keeps zeros and signs, and with both at 0 every bit is kept. Each level is interpolated either in its values or in their logarithms, whichever took fewer bits on its sample.
 
 **Choosing a floor.** It's the largest error that you'd never care about, in the grid's units. The fraction takes over from it at `floor / fraction`, so divide by your fraction to see which cells get less than the fraction's precision.
-- **Leave it out** if the smallest values matter as much as the largest. A density that's smooth in its logarithm gains little from one. If the file looks smaller without the floor, it goes unused, so don't count on cells under it coming back as zeros.
+- **Leave it out** if the smallest values matter as much as the largest. A density that's smooth in its logarithm gains little from one. If the file looks a twentieth smaller without the floor, it goes unused, so don't count on cells under it coming back as zeros.
 - **Give one if the field has noise near zero,** and put it above the noise. Otherwise the noise is kept to the same fraction as the rest. Cloud water with noise of 1e-9 took 966,000 bytes with no floor, and 53,000 with a floor of 0.000001.
 - **Give one if the field passes through zero,** as a wind does, or if it has scattered cells among zeros, as rain does. With no floor, a cell that has only zeros beside it is stored whole.
 - **Listing 0 as missing** keeps small cells from turning into zeros, but then each one's sign has to be stored.
@@ -95,7 +95,7 @@ A large level's predictor is chosen on a sample, which passes over the parts of 
 | What changed | The worst that was found |
 |-|-|
 | A feature moved, on a background that isn't flat | The puff among level layers took from 43,000 to 110,000 bytes at an absolute limit, since the sample can miss it. So can a feature that's under four cells thick. |
-| A floor was added | Of 3,564 trials, 17 grew by over a third. The worst were plumes, from 2,560 to 5,902 bytes and from 36,054 to 69,732. A grid that's one long row always uses its floor, whatever that costs. |
+| A floor was added | Of 3,564 trials, 22 grew by over a third. The worst were plumes, from 2,560 to 5,902 bytes and from 19,897 to 44,012. A grid that's one long row always uses its floor, whatever that costs. |
 | A floor went unused, though it would have helped | A plume took 61,446 bytes, where 45,725 would have done. If the floor hides noise that only the finest level has, and the sample misses that, the file is as large as with no floor. That has been three times the size. |
 | The limit was loosened | Of 3,520 trials, the worst was a parabola in 144 × 144 × 144 cells, from 4,923 bytes at 0.02 to 18,552 at 0.025. Its misses are all alike, so their cost hangs on where they fall between two steps, with either predictor. No file of over 50,000 bytes had grown by more than 34%. |
 

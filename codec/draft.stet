@@ -48,7 +48,8 @@ pub fn encode<C: Cell>(
       )
     }
 
-    if bits_without < bits_with { without } else { with_floor }
+    // A forecast is rough, so a close call goes to the floor.
+    if bits_without < bits_with * 19 / 20 { without } else { with_floor }
   } else {
     Draft.of(cells, views[1..], corners, quantizer)
   }

@@ -68,6 +68,7 @@ fn Checks.floors(edit self) {
     @at_most(14_600, "the 64-bit plume", plume<F64>(96, 100.0), :relative(0.01, floor))
   }
 
+  @at_most(8_682 * 21 / 20, "the small plume", plume<F32>(96, 100.0), :relative(0.01, 0.001))
   @at_most(64_000, "the large plume", plume<F32>(200, 400.0), :relative(0.01, 1e-12))
   @at_most(52_000, "cloud water", cloud(), :relative(0.01, 1e-6))
 }
