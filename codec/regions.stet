@@ -101,6 +101,10 @@ fn Tiling.of(level: Shape) -> Tiling {
 }
 
 fn Tiling.box(self, n: Size) -> Region {
+  claim result.x + result.shape.x <= @level.x
+    and result.y + result.shape.y <= @level.y
+    and result.z + result.shape.z <= @level.z
+
   (x, y) = (n % @counts.x * x_pitch, n / @counts.x % @counts.y * y_pitch)
   z = n / @counts.x / @counts.y * @depth
   shape = Shape {

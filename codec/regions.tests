@@ -13,7 +13,7 @@ test "boxes start on the coarser level, and stay inside their own" (x: Side, y: 
   for region in pick_from_all(Shape { x, y, z }) {
     expect region.x % 2 == 0 and region.y % 2 == 0 and region.z % 2 == 0
     expect region.x + region.shape.x <= x and region.y + region.shape.y <= y
-    expect region.z + region.shape.z <= z
+    expect region.z + region.shape.z <= z and region.shape.count() > 0
   }
 }
 
