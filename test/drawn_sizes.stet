@@ -1,7 +1,7 @@
 // Draws grids of the kinds that can mislead a sample, and checks each file against what could have
 // been had. A sample can't always be right, so the draws are always the same ones.
 
-import gridpress { Limit }
+import gridpress { Grid, Limit }
 import random
 import ../codec/container
 import ../codec/level
@@ -10,7 +10,7 @@ import ../codec/quantize { Quantizer }
 import ../codec/refine { Level }
 import ../codec/shape { View }
 import ../tests/any_limit
-import ../tests/cubes { Cube, Place }
+import ../tests/grids { Place }
 
 type Checks { rng: random.Rng = random.new(1), has_failed: Bool = false }
 
@@ -27,7 +27,7 @@ fn Checks.at_most(edit self, max_size: Int, size: Int, name: Str) {
 fn Checks.near_cheapest(
   edit self,
   name: Str,
-  cube: Cube<F32>,
+  cube: Grid<F32>,
   limit: Limit,
   missing: [F32] = [],
   max_percent: Int = 133,
@@ -58,7 +58,7 @@ fn Checks.near_cheapest(
 fn Checks.waves(edit self) {
   for n in 0..200 {
     (x, y, z) = (@between(5.0, 25.0), @between(5.0, 25.0), @between(5.0, 25.0))
-    cube = cubes.of<F32>(48 + @rng.below(80), at => {
+    cube = grids.cube<F32>(48 + @rng.below(80), at => {
       (a, b, c) = (at.i / x, at.j / y, at.k / z)
       if n % 2 == 0 { a.sin() * b.cos() * c.cos() } else { (a + b + c).sin() }
     })
@@ -82,7 +82,7 @@ fn Checks.features(edit self) {
   for n in 0..60 {
     side = 150 + @rng.below(110)
     (center, radius, error) = (@place_in(side), @between(15.0, 35.0), @between(1e-5, 1e-3))
-    cube = cubes.of<F32>(side, at => {
+    cube = grids.cube<F32>(side, at => {
       d = at.distance_squared(center) / (radius * radius)
       outside = [0.0, F64.nan(), -9999.0, 1.0, 1.0 + 0.1 * error * at.wave(), 1.0 + at.k][n % 6]
       if d >= 1.0 {
@@ -102,7 +102,7 @@ fn Checks.features(edit self) {
   }
 }
 
-fn size_of(cube: Cube<F32>, fraction: F64, floor: F64) -> Size {
+fn size_of(cube: Grid<F32>, fraction: F64, floor: F64) -> Size {
   gridpress.compress_relative(cube.cells, cube.shape, fraction, floor).size
 }
 
@@ -112,7 +112,7 @@ fn Checks.floors(edit self) {
   for n in 0..60 {
     side = 30 + @rng.below(130)
     (center, width) = (@place_in(side), F64(side) / @between(5.0, 8.0))
-    tracer = cubes.of<F32>(side, at => {
+    tracer = grids.cube<F32>(side, at => {
       d = at.distance_squared(center) / (width * width)
       (if n % 2 == 0 { -d } else { -4.0 * d.sqrt() }).exp()
     })

@@ -1,13 +1,13 @@
 // Checks the sizes that the owner has asked for, and that every cell of those grids comes back.
 
-import gridpress { Cell, Limit }
+import gridpress { Cell, Grid, Limit }
 import ../tests/any_limit
-import ../tests/cubes { Cube, Place }
+import ../tests/grids { Place }
 import ../tests/promise
 
 type Checks { has_failed: Bool = false }
 
-fn Checks.at_most<C: Cell>(edit self, max_size: Size, name: Str, cube: Cube<C>, limit: Limit) {
+fn Checks.at_most<C: Cell>(edit self, max_size: Size, name: Str, cube: Grid<C>, limit: Limit) {
   stored = any_limit.compress(cube.cells, cube.shape, limit, [])
   is_kept = promise.are_kept(cube.cells, gridpress.decompress<C>(stored).cells, limit, [])
   if not is_kept { Log.line("{name} didn't come back within {limit}") }
@@ -18,8 +18,8 @@ fn Checks.at_most<C: Cell>(edit self, max_size: Size, name: Str, cube: Cube<C>, 
   @has_failed |= stored.size > max_size or not is_kept
 }
 
-fn puff<C: Cell>(center: Place) -> Cube<C> {
-  cubes.of<C>(256, place => {
+fn puff<C: Cell>(center: Place) -> Grid<C> {
+  grids.cube<C>(256, place => {
     d = place.distance_squared(center)
     if d < 1600.0 { (-d / 100.0).exp() } else { 0.0 }
   })
@@ -48,18 +48,18 @@ fn Checks.puffs(edit self) {
 
   @at_most(30_000, "the 64-bit puff", puff<F64>(centers[0]), limit)
 
-  Cube { shape, cells } = puff<F32>(centers[0])
+  Grid { shape, cells } = puff<F32>(centers[0])
   logs = cells.map(value => if value == 0.0 { F32.nan() } else { F32(F64(value).ln()) })
-  @at_most(26_000, "the puff's logarithms", Cube { shape, cells: logs }, :absolute(1.001.ln()))
+  @at_most(26_000, "the puff's logarithms", Grid { shape, cells: logs }, :absolute(1.001.ln()))
 }
 
-fn plume<C: Cell>(side: Size, spread: F64) -> Cube<C> {
+fn plume<C: Cell>(side: Size, spread: F64) -> Grid<C> {
   center = Place { i: F64(side / 2), j: F64(side / 2), k: F64(side / 2) }
-  cubes.of<C>(side, place => (-place.distance_squared(center) / spread).exp())
+  grids.cube<C>(side, place => (-place.distance_squared(center) / spread).exp())
 }
 
-fn cloud() -> Cube<F32> {
-  cubes.of<F32>(96, place => 0.001 * max(0.0, place.wave() - 0.2))
+fn cloud() -> Grid<F32> {
+  grids.cube<F32>(96, place => 0.001 * max(0.0, place.wave() - 0.2))
 }
 
 fn Checks.floors(edit self) {
@@ -74,7 +74,7 @@ fn Checks.floors(edit self) {
 }
 
 fn Checks.waves(edit self) {
-  wave = cubes.of<F32>(96, place => 10.0 * place.wave())
+  wave = grids.cube<F32>(96, place => 10.0 * place.wave())
   for (fraction, max_size) in [
     (0.00015, 155_000),
     (0.00025, 123_000),
@@ -88,8 +88,8 @@ fn Checks.waves(edit self) {
 
 // The sizes in README.md's table may get a twentieth worse.
 fn Checks.documented(edit self) {
-  density = cubes.of<F32>(96, place => (14.0 * place.wave()).exp())
-  wind = cubes.of<F32>(96, place => 30.0 * place.wave())
+  density = grids.cube<F32>(96, place => (14.0 * place.wave()).exp())
+  wind = grids.cube<F32>(96, place => 30.0 * place.wave())
   @at_most(41_416 * 21 / 20, "the density", density, :relative(0.01, 0.0))
   @at_most(64_673 * 21 / 20, "cloud water", cloud(), :relative(0.01, 0.0))
   @at_most(52_867 * 21 / 20, "cloud water", cloud(), :relative(0.0, 1e-6))

@@ -2,22 +2,20 @@
 
 import crc
 import gridpress { Cell, Limit, Shape }
+import ./grids
 import ./promise
 
 const large = Shape { x: 96, y: 96, z: 96 }
 const small = Shape { x: 8, y: 8, z: 8 }
 const either_limit = [Limit.absolute(0.01), :relative(0.01, 0.0)]
 
-fn field<C: Cell>(value: fn(F64) -> F64) -> List<C> {
-  List.filled_by(96 * 96 * 96, at => {
-    (i, j, k) = (F64(at % 96), F64(at / 96 % 96), F64(at / 96 / 96))
-    C.from_number(C.Number(value((i / 9.0).sin() * (j / 11.0).cos() * (k / 13.0).cos())))
-  })
+fn volume_fraction<C: Cell>() -> List<C> {
+  grids.cells<C>(large, place => min(1.0, max(0.0, 0.5 + 8.0 * place.wave())))
 }
 
-fn volume_fraction<C: Cell>() -> List<C> { field<C>(w => min(1.0, max(0.0, 0.5 + 8.0 * w))) }
-
-fn seawater<C: Cell>() -> List<C> { field<C>(w => max(-1.8, 10.0 * w)) }
+fn seawater<C: Cell>() -> List<C> {
+  grids.cells<C>(large, place => max(-1.8, 10.0 * place.wave()))
+}
 
 test "a volume fraction, with either kind of limit" {
   set_time_limit(120s)

@@ -3,6 +3,7 @@
 
 import gridpress { Cell, Shape }
 import random
+import ./grids { Place }
 
 const shape = Shape { x: 44, y: 40, z: 38 }
 
@@ -11,8 +12,7 @@ type Field = density | negative | any_signs | dropouts | cloud | wind | noise
 fn make<C: Cell>(field: Field, unit: F64 = 1.0) -> List<C> {
   var rng = random.new(1)
   List.filled_by(shape.count(), at => {
-    (i, j, k) = (F64(at % shape.x), F64(at / shape.x % shape.y), F64(at / shape.x / shape.y))
-    w = (i / 9.0).sin() * (j / 11.0).cos() * (k / 13.0).cos()
+    w = Place.of(at, shape).wave()
     density = (14.0 * w).exp()
     C.from_number(
       C.Number(

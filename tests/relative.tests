@@ -3,21 +3,21 @@
 import crc
 import gridpress { Cell, Limit, Shape }
 import ./any_limit
+import ./grids
 import ./promise
 
 const large = Shape { x: 96, y: 96, z: 96 }
 const small = Shape { x: 16, y: 16, z: 16 }
 
-fn field(value: fn(F64) -> F64) -> List<F32> {
-  List.filled_by(96 * 96 * 96, at => {
-    (i, j, k) = (F64(at % 96), F64(at / 96 % 96), F64(at / 96 / 96))
-    F32(value((i / 9.0).sin() * (j / 11.0).cos() * (k / 13.0).cos()))
-  })
+fn density() -> List<F32> {
+  grids.cells<F32>(large, place => (14.0 * place.wave()).exp())
 }
 
-fn density() -> List<F32> { field(w => (14.0 * w).exp()) }
+fn cloud() -> List<F32> {
+  grids.cells<F32>(large, place => 0.001 * max(0.0, place.wave() - 0.2))
+}
 
-fn wind() -> List<F32> { field(w => 30.0 * w) }
+fn wind() -> List<F32> { grids.cells<F32>(large, place => 30.0 * place.wave()) }
 
 // Returns the file's size and its cells, having checked every one.
 fn round_trip(cells: [F32], limit: Limit) -> (Size, List<F32>) {
@@ -37,7 +37,7 @@ test "cloud water" {
   set_time_limit(120s)
   (limit, max_size) =
     each((Limit.relative(0.01, 0.0), 160_000), (Limit.relative(0.0, 1e-6), 100_000))
-  expect round_trip(field(w => 0.001 * max(0.0, w - 0.2)), limit).0 <= max_size
+  expect round_trip(cloud(), limit).0 <= max_size
 }
 
 test "a wind" {
