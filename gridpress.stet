@@ -42,30 +42,12 @@ pub type InvalidInput =
   | wrong_cell_count   // The number of cells isn't x * y * z.
   | invalid_max_error  // It's negative, infinite or NaN.
 
-InvalidInput is Shown {
-  fn text(self) -> Text {
-    match self {
-      :wrong_cell_count => "the number of cells doesn't match the shape"
-      :invalid_max_error => "max_error has to be a finite number that's 0 or more"
-    }
-  }
-}
-
 pub type InvalidRelativeInput =
   | wrong_cell_count  // The number of cells isn't x * y * z.
   | invalid_fraction  // It's negative, 1 or more, or NaN.
   | invalid_floor     // It's negative, infinite or NaN.
 
-InvalidRelativeInput is Shown {
-  fn text(self) -> Text {
-    match self {
-      :wrong_cell_count => "{InvalidInput.wrong_cell_count}"
-      :invalid_fraction => "fraction has to be at least 0 and less than 1"
-      :invalid_floor => "floor has to be a finite number that's 0 or more"
-    }
-  }
-}
-
+// It has every way that compressing can fail, and the two types above each have some of them.
 pub type InvalidBoundedInput =
   | wrong_cell_count   // The number of cells isn't x * y * z.
   | invalid_max_error  // As for `compress`.
@@ -78,15 +60,38 @@ pub type InvalidBoundedInput =
 InvalidBoundedInput is Shown {
   fn text(self) -> Text {
     match self {
-      :wrong_cell_count => "{InvalidInput.wrong_cell_count}"
-      :invalid_max_error => "{InvalidInput.invalid_max_error}"
-      :invalid_fraction => "{InvalidRelativeInput.invalid_fraction}"
-      :invalid_floor => "{InvalidRelativeInput.invalid_floor}"
+      :wrong_cell_count => "the number of cells doesn't match the shape"
+      :invalid_max_error => "max_error has to be a finite number that's 0 or more"
+      :invalid_fraction => "fraction has to be at least 0 and less than 1"
+      :invalid_floor => "floor has to be a finite number that's 0 or more"
       :invalid_bounds => "the bounds have to be finite, and lowest can't be more than highest"
       :cell_out_of_bounds(index) =>
         "cell {index} can't be brought inside the bounds within the limit; if it seems to be on "
           + "a bound, the rounding of 32-bit cells may have put it just outside"
     }
+  }
+}
+
+InvalidInput is Shown {
+  fn text(self) -> Text { "{@widened()}" }
+}
+
+InvalidRelativeInput is Shown {
+  fn text(self) -> Text { "{@widened()}" }
+}
+
+fn InvalidInput.widened(self) -> InvalidBoundedInput {
+  match self {
+    :wrong_cell_count => :wrong_cell_count
+    :invalid_max_error => :invalid_max_error
+  }
+}
+
+fn InvalidRelativeInput.widened(self) -> InvalidBoundedInput {
+  match self {
+    :wrong_cell_count => :wrong_cell_count
+    :invalid_fraction => :invalid_fraction
+    :invalid_floor => :invalid_floor
   }
 }
 
@@ -112,10 +117,13 @@ pub fn compress<C: Cell>(cells: [C], shape: Shape, max_error: F64, missing: [C] 
   claim succeeds
     == (cells.size == shape.x * shape.y * shape.z and max_error.is_finite() and max_error >= 0.0)
 
-  if shape.checked_count() != cells.size { fail :wrong_cell_count }
-  if not limits.is_distance(max_error) { fail :invalid_max_error }
-
-  encode(cells, shape, :absolute(max_error), missing, Quantizer<C>.new(max_error, missing, cells))
+  compress_bounded(cells, shape, :absolute(max_error), missing: missing) catch e {
+    match e {
+      :wrong_cell_count => fail :wrong_cell_count
+      :invalid_max_error => fail :invalid_max_error
+      else => panic("nothing else is refused with an absolute limit and no bounds")
+    }
+  }
 }
 
 // Like `compress`, but each finite cell will come back within `fraction` of its own size, or within
@@ -134,12 +142,14 @@ pub fn compress_relative<C: Cell>(
       and floor.is_finite()
       and floor >= 0.0)
 
-  if shape.checked_count() != cells.size { fail :wrong_cell_count }
-  if not limits.is_fraction(fraction) { fail :invalid_fraction }
-  if not limits.is_distance(floor) { fail :invalid_floor }
-
-  quantizer = Quantizer<C>.relative(fraction, floor, missing, cells)
-  encode(cells, shape, :relative(fraction, floor), missing, quantizer)
+  compress_bounded(cells, shape, :relative(fraction, floor), missing: missing) catch e {
+    match e {
+      :wrong_cell_count => fail :wrong_cell_count
+      :invalid_fraction => fail :invalid_fraction
+      :invalid_floor => fail :invalid_floor
+      else => panic("nothing else is refused with a relative limit and no bounds")
+    }
+  }
 }
 
 // Like `compress` or `compress_relative`, but no value will come back under `lowest` or over
@@ -161,22 +171,26 @@ pub fn compress_bounded<C: Cell>(
       and (if lowest is some(low) and highest is some(high) { low <= high })
   }
 
+  // `compress` and `compress_relative` count on this.
+  claim if lowest is none and highest is none {
+    succeeds == (cells.size == shape.x * shape.y * shape.z and limit.is_valid())
+  }
+
   if shape.checked_count() != cells.size { fail :wrong_cell_count }
-  quantizer = match limit {
-    :absolute(max_error) => {
-      if not limits.is_distance(max_error) { fail :invalid_max_error }
-      Quantizer<C>.new(max_error, missing, cells)
-    }
+  match limit {
+    :absolute(max_error) => if not limits.is_distance(max_error) { fail :invalid_max_error }
     :relative(fraction, floor) => {
       if not limits.is_fraction(fraction) { fail :invalid_fraction }
       if not limits.is_distance(floor) { fail :invalid_floor }
-      Quantizer<C>.relative(fraction, floor, missing, cells)
     }
   }
 
   bounds = Bounds { lowest, highest }
   if not bounds.is_valid() { fail :invalid_bounds }
-  if Trimmer<C>.new(bounds, missing).find_refused(cells, quantizer) is some(index) {
+
+  quantizer = Quantizer<C>.new(limit, missing, cells)
+  if bounds.has_any()
+      and Trimmer<C>.new(bounds, missing).find_refused(cells, quantizer) is some(index) {
     fail :cell_out_of_bounds(index)
   }
 
@@ -189,7 +203,7 @@ fn encode<C: Cell>(
   limit: Limit,
   missing: [C],
   quantizer: Quantizer<C>,
-  bounds: Bounds = Bounds {},
+  bounds: Bounds,
 ) -> List<u8> {
   // The levels are checked against the limit and the markers that the caller gave.
   proved require quantizer.is_for(limit, missing)
@@ -197,7 +211,6 @@ fn encode<C: Cell>(
   // The only other way to make a quantizer is `without_floor`, so nothing below here can swap in a
   // looser one.
   claim Quantizer.new never called
-  claim Quantizer.relative never called
 
   var views = View.of(shape.packed()).halvings()
   lattice = views.pop() else panic("the halvings end with the lattice")

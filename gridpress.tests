@@ -132,7 +132,7 @@ test "each level is stored with the predictor that was cheaper for it" (seed: u3
       cells,
       view,
       refine.with_margins(view.halved().gather(returned)),
-      Quantizer.new(1e-4, [], cells),
+      Quantizer.new(:absolute(1e-4), [], cells),
     )
     expect 8 * found.slabs[0].size == min(costs.linear, costs.cubic)
     expect (found.predictor == :linear) == (costs.linear <= costs.cubic)

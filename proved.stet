@@ -24,20 +24,17 @@ pub fn with_u64(cells: [u64], shape: Shape, limit: Limit, missing: [u64], stored
 }
 
 fn call_each<C: Cell>(cells: [C], shape: Shape, limit: Limit, missing: [C], stored: [u8]) {
-  quantizer = match limit {
-    :absolute(max_error) => {
-      _ = gridpress.compress(cells, shape, max_error, missing)
-      Quantizer<C>.new(max_error, missing)
-    }
+  match limit {
+    :absolute(max_error) => { _ = gridpress.compress(cells, shape, max_error, missing) }
     :relative(fraction, floor) => {
       _ = gridpress.compress_relative(cells, shape, fraction, floor, missing)
-      Quantizer<C>.relative(fraction, floor, missing)
     }
   }
 
   _ = gridpress.compress_bounded(cells, shape, limit, 0.0, 1.0, missing)
   predicted = gridpress.decompress<C>(stored).cells
 
+  quantizer = Quantizer<C>.new(limit, missing)
   var encoder = coder.Encoder.new(), decoder = coder.Decoder.new(stored)
   var codes = List.filled(cells.size, u32(0)), checked = copy cells, decoded = copy cells
   coder.stretch_comes_back(

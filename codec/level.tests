@@ -29,7 +29,7 @@ test "the decoder rebuilds just what the encoder checked, and what the plain ver
   shape = each(Shape { x: 7, y: 4, z: 3 }, Shape { x: 130, y: 101, z: 13 })
   (cells, view, predictor) = (rough_cells(shape), View.of(shape), each(Predictor.all))
   coarse = view.halved().gather(cells)
-  quantizer = Quantizer<F32>.new(1e-3, [-9999.0])
+  quantizer = Quantizer<F32>.new(:absolute(1e-3), [-9999.0])
   level = Level { shape, coarse: with_margins(coarse), predictor, markers: quantizer.lookup }
 
   var rebuilt = List.filled(cells.size, F32(0)), unkept = List<F32>()
@@ -48,7 +48,7 @@ test "a slab with too few or too many cells is refused" {
   shape = Shape { x: 8, y: 4, z: 4 }
   (cells, view) = (rough_cells(shape), View.of(shape))
   coarse = view.halved().gather(cells)
-  quantizer = Quantizer<F32>.new(1e-3, [])
+  quantizer = Quantizer<F32>.new(:absolute(1e-3), [])
   level = Level {
     shape,
     coarse: with_margins(coarse),

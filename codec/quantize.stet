@@ -39,11 +39,23 @@ pub inline fn Quantizer.steps(self) -> Steps<C.Number> {
 }
 
 // The step is chosen to suit `cells`, if they're given.
-pub fn Quantizer.new(max_error: F64, markers: [C], cells: [C] = []) -> Quantizer<C> {
-  require max_error >= 0.0
+pub fn Quantizer.new(limit: Limit, markers: [C], cells: [C] = []) -> Quantizer<C> {
+  require limit.is_valid()
 
   // The checks are given the caller's markers, and never a larger limit than the caller's.
-  claim result.is_for(:absolute(max_error), markers)
+  claim result.is_for(limit, markers)
+
+  // So a relative limit's levels are tried on both scales.
+  claim result.is_relative() == (limit is :relative(_, _))
+
+  match limit {
+    :absolute(max_error) => Quantizer.absolute(max_error, markers, cells)
+    :relative(fraction, floor) => Quantizer.relative(fraction, floor, markers, cells)
+  }
+}
+
+fn Quantizer.absolute(max_error: F64, markers: [C], cells: [C]) -> Quantizer<C> {
+  require max_error >= 0.0
 
   limit = at_most<C.Number>(max_error)
   lookup = Markers<C>.new(markers)

@@ -2,7 +2,7 @@ import math
 
 // Returns one cell's code and rebuilt value, having checked that the decoder would agree.
 fn quantize<C: Cell>(wanted: C, predicted: C, max_error: F64, markers: [C] = []) -> (u32, C) {
-  quantizer = Quantizer<C>.new(max_error, markers)
+  quantizer = Quantizer<C>.new(:absolute(max_error), markers)
   var codes = [u32(0)], rebuilt = [predicted], decoded = [predicted]
   has_whole = quantizer.quantize_run([wanted], [predicted], edit codes, edit rebuilt)
   expect has_whole == (codes[0] == whole)
@@ -28,9 +28,9 @@ test "a cell is stored whole if the final rounding takes it past the limit" {
 test "a distance that only rounds to the limit isn't near" { expect not is_near(1.0, -1e-30, 1.0) }
 
 test "the limit for 32-bit cells is never above the one that was asked for" {
-  expect F64(Quantizer<F32>.new(0.1, []).limit) < 0.1
-  expect Quantizer<F32>.new(1e300, []).limit == F32.max_value()
-  expect Quantizer<F32>.new(1e-300, []).limit == 0.0
+  expect F64(Quantizer<F32>.new(:absolute(0.1), []).limit) < 0.1
+  expect Quantizer<F32>.new(:absolute(1e300), []).limit == F32.max_value()
+  expect Quantizer<F32>.new(:absolute(1e-300), []).limit == 0.0
 }
 
 test "a huge miss is stored whole" {
@@ -94,7 +94,7 @@ test "skipping the sort doesn't change the step" (powers: List<i8>, limit_power:
 
 // Tries each cell by itself, since one that fails spoils its run.
 fn expect_attempts_agree<C: Cell + Equal>(values: [C], max_error: F64) {
-  quantizer = Quantizer<C>.new(max_error, values[..1])
+  quantizer = Quantizer<C>.new(:absolute(max_error), values[..1])
   for wanted in values {
     for predicted in values {
       var codes = [u32(0)], rebuilt = [predicted]
@@ -113,7 +113,7 @@ test "an attempt that succeeds gives what the full check would" {
 }
 
 test "an attempt succeeds on ordinary cells, and not if any is a marker" {
-  quantizer = Quantizer<F32>.new(0.01, [-9999.0])
+  quantizer = Quantizer<F32>.new(:absolute(0.01), [-9999.0])
   var wanted = [F32(10.3); 40], codes = [u32(0); 40], rebuilt = [F32(0); 40]
   expect quantizer.attempt_run(wanted, [9.0; 40], edit codes, edit rebuilt)
   wanted[each(0, 17, 39)] = -9999.0
@@ -128,7 +128,7 @@ fn climbed<C: Cell>(
   floor: F64 = 0.0,
   markers: [C] = [],
 ) -> (u32, C) {
-  quantizer = Quantizer<C>.relative(fraction, floor, markers)
+  quantizer = Quantizer<C>.new(:relative(fraction, floor), markers)
   var codes = [u32(0)], rebuilt = [predicted], decoded = [predicted]
   has_whole = quantizer.quantize_run([wanted], [predicted], edit codes, edit rebuilt)
   expect has_whole == (codes[0] == whole)

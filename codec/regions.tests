@@ -5,7 +5,7 @@ fn pick_from_all(level: Shape) -> List<Region> {
   pick(
     level,
     List.filled(level.halved().count() + 2 * margin, F32(0)),
-    Quantizer<F32>.new(0.1, []),
+    Quantizer<F32>.new(:absolute(0.1), []),
   ).boxes
 }
 
@@ -49,7 +49,7 @@ test "a lone feature's boxes are all of the sample" (i: Probe, j: Probe, k: Prob
   var coarse = List.filled(level.halved().count(), each(F32(0), F32(7), F32.nan()))
   coarse[View.of(level.halved()).index(2 * i, 2 * j, k)] = 9.0
   Sample { boxes, population } =
-    pick(level, refine.with_margins(coarse), Quantizer<F32>.new(0.1, []))
+    pick(level, refine.with_margins(coarse), Quantizer<F32>.new(:absolute(0.1), []))
   expect not boxes.is_empty() and population == boxes.size
   for box in boxes {
     expect 0 <= 4 * i - box.x < box.shape.x and 0 <= 4 * j - box.y < box.shape.y
@@ -60,7 +60,7 @@ test "a lone feature's boxes are all of the sample" (i: Probe, j: Probe, k: Prob
 test "level layers aren't flat, since the predictor and the scale matter between them" {
   level = Shape { x: 128, y: 128, z: 64 }
   coarse = refine.with_margins(List.filled_by(level.halved().count(), at => F32(at / (64 * 64))))
-  expect not Tiling.of(level).box(0).is_flat(level, coarse, Quantizer<F32>.new(0.1, []))
+  expect not Tiling.of(level).box(0).is_flat(level, coarse, Quantizer<F32>.new(:absolute(0.1), []))
 }
 
 test "a sample doesn't line up with one column of boxes" {
@@ -71,7 +71,8 @@ test "a sample doesn't line up with one column of boxes" {
 test "a box is flat if its cells are off by less than the limit, either way" {
   (level, ripple) = (Shape { x: 128, y: 128, z: 64 }, each(F32(0.09), F32(0.11)))
   coarse = List.filled_by(level.halved().count(), at => if at % 3 == 0 { ripple } else { -ripple })
-  is_flat =
-    Tiling.of(level).box(0).is_flat(level, refine.with_margins(coarse), Quantizer<F32>.new(0.1, []))
+  is_flat = Tiling.of(level)
+    .box(0)
+    .is_flat(level, refine.with_margins(coarse), Quantizer<F32>.new(:absolute(0.1), []))
   expect is_flat == (ripple < 0.1)
 }

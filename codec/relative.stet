@@ -16,18 +16,8 @@ data Relative<C: Cell> {
   unknown: Markers<C>,
 }
 
-pub fn Quantizer.relative(
-  fraction: F64,
-  floor: F64,
-  markers: [C],
-  cells: [C] = [],
-) -> Quantizer<C> {
+fn Quantizer.relative(fraction: F64, floor: F64, markers: [C], cells: [C]) -> Quantizer<C> {
   require 0.0 <= fraction < 1.0, floor >= 0.0
-
-  claim result.is_for(:relative(fraction, floor), markers)
-
-  // So its levels are tried on both scales.
-  claim result.is_relative()
 
   (share, limit) = (at_most<C.Number>(fraction), at_most<C.Number>(floor))
   lookup = Markers<C>.new(markers)

@@ -3,7 +3,7 @@ import random
 import ./container { EncodedLevel }
 
 fn costs_of(shape: Shape, cells: [F64]) -> Costs {
-  (view, quantizer) = (View.of(shape), Quantizer<F64>.new(1e-4, []))
+  (view, quantizer) = (View.of(shape), Quantizer<F64>.new(:absolute(1e-4), []))
   coarse = refine.with_margins(view.halved().gather(cells))
   costs(regions.pick(shape, coarse, quantizer).boxes, cells, view, coarse, quantizer)
 }
@@ -36,7 +36,7 @@ test "a small level's cost is just what it takes to store" {
   shape = Shape { x: 20, y: 15, z: 12 }
   (cells, view) = (waves(shape), View.of(shape))
   coarse = refine.with_margins(view.halved().gather(cells))
-  quantizer = Quantizer<F64>.new(1e-4, [])
+  quantizer = Quantizer<F64>.new(:absolute(1e-4), [])
   [linear, cubic] = Predictor.all.map(predictor => {
     var unkept = List<F64>()
     whole_level = Level { shape, coarse, predictor, markers: quantizer.lookup }
@@ -53,7 +53,7 @@ test "a level that's its own sample is judged by both of its slabs" {
   var cells = waves(shape)
   for edit each_cell in cells[..cells.size / 2] { each_cell = rng.normal() }
 
-  (view, quantizer) = (View.of(shape), Quantizer<F64>.new(1e-4, []))
+  (view, quantizer) = (View.of(shape), Quantizer<F64>.new(:absolute(1e-4), []))
   coarse = refine.with_margins(view.halved().gather(cells))
   linear = encode_with(:linear, cells, view, coarse, quantizer, false)
   cubic = encode_with(:cubic, cells, view, coarse, quantizer, false)
@@ -85,7 +85,7 @@ test "a level that's its own sample gets the predictor that makes the file small
   for _ in 0..10 + rng.below(150) { cells[rng.below(cells.size)] = F32(rng.below(9)) }
 
   stored = gridpress.compress(cells, shape, 0.5)
-  (view, quantizer) = (View.of(shape), Quantizer<F32>.new(0.5, [], cells))
+  (view, quantizer) = (View.of(shape), Quantizer<F32>.new(:absolute(0.5), [], cells))
   coarse = refine.with_margins(view.halved().gather(gridpress.decompress<F32>(stored).cells))
   linear = size_in_file(encode_with(:linear, cells, view, coarse, quantizer, false).slabs)
   cubic = size_in_file(encode_with(:cubic, cells, view, coarse, quantizer, false).slabs)
@@ -138,7 +138,13 @@ fn plain_cost(
 fn expect_cheapest_on_boxes(shape: Shape, given: [F32]) -> List<Costs> {
   stored = gridpress.compress(given, shape, 1e-3, missing: [-9999.0])
   returned = gridpress.decompress<F32>(stored).cells
-  trip = RoundTrip { shape, given, returned, quantizer: Quantizer<F32>.new(1e-3, [-9999.0], given) }
+  trip = RoundTrip {
+    shape,
+    given,
+    returned,
+    quantizer: Quantizer<F32>.new(:absolute(1e-3), [-9999.0], given),
+  }
+
   var found = List<Costs>()
   for depth, predictor in gridpress.describe(stored).predictors.reversed() {
     view = View.of(shape).halvings()[depth]
@@ -201,7 +207,13 @@ test "under a relative limit, a level is stored in the cheapest of the four ways
 
   // The first of the cheapest wins, so a tie goes to linear.
   returned = gridpress.decompress<F32>(stored).cells
-  trip = RoundTrip { shape, given, returned, quantizer: Quantizer.relative(1e-3, 0.0, [], given) }
+  trip = RoundTrip {
+    shape,
+    given,
+    returned,
+    quantizer: Quantizer.new(:relative(1e-3, 0.0), [], given),
+  }
+
   coarse = refine.with_margins(View.of(shape).halved().gather(returned))
   boxes = regions.pick(shape, coarse, trip.quantizer).boxes
   ways = Predictor.all.flat_map(predictor => Scale.all.map(scale => (predictor, scale)))

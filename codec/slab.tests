@@ -2,7 +2,7 @@ import ./markers { Markers }
 import ./quantize { repeat }
 import ./rows
 
-const quantizer = Quantizer<u64>.new(0.5, [])
+const quantizer = Quantizer<u64>.new(:absolute(0.5), [])
 const marker: u64 = 0x7ff8_0000_0000_07a2
 const infinity: u64 = 0xfff0_0000_0000_0000
 
@@ -66,7 +66,7 @@ test "a slab that's cut short or has extra bytes is refused" {
   expect read_back(stored + [0], 2, 0) fails Damaged {}
 }
 
-const relative = Quantizer<F64>.relative(0.01, 0.0, [])
+const relative = Quantizer<F64>.new(:relative(0.01, 0.0), [])
 
 // Every cell is predicted to be 1.
 fn store_signed(cells: [F64]) -> List<u8> {

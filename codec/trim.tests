@@ -62,7 +62,8 @@ test "each thread's part is trimmed" {
 }
 
 test "the first cell that's refused is found, in any row of any part" {
-  (trimmer, quantizer) = (Trimmer<F64>.new(unit, [-9999.0]), Quantizer<F64>.new(0.1, [-9999.0]))
+  (trimmer, quantizer) =
+    (Trimmer<F64>.new(unit, [-9999.0]), Quantizer<F64>.new(:absolute(0.1), [-9999.0]))
   var cells = List.filled_by(2 * part_size + 3, at => [0.5, -9999.0, 1.05, 0.0][at / 9 % 4])
   expect trimmer.find_refused(cells, quantizer) is none
   for at in [2 * part_size + 2, 2 * part_size, part_size + 33, part_size - 1, 1, 0] {

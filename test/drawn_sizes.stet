@@ -35,11 +35,7 @@ fn Checks.near_cheapest(
   stored = any_limit.compress(cube.cells, cube.shape, limit, missing)
   view = View.of(cube.shape)
   coarse = refine.with_margins(view.halved().gather(gridpress.decompress<F32>(stored).cells))
-  quantizer = match limit {
-    :absolute(max_error) => Quantizer<F32>.new(max_error, missing, cube.cells)
-    :relative(fraction, floor) => Quantizer<F32>.relative(fraction, floor, missing, cube.cells)
-  }
-
+  quantizer = Quantizer<F32>.new(limit, missing, cube.cells)
   var least = Int.max_value(), unkept = List<F32>()
   for predictor in Predictor.all {
     for scale in Scale.all[..1 + Int(quantizer.is_relative())] {

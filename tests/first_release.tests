@@ -15,7 +15,7 @@ pub fn compress<C: Cell>(
   missing: [C],
   predictors: [Predictor],
 ) -> List<u8> {
-  quantizer = Quantizer<C>.new(max_error, missing, cells)
+  quantizer = Quantizer<C>.new(:absolute(max_error), missing, cells)
   var views = View.of(shape.packed()).halvings()
   var coarse = (views.pop() else panic("the halvings end with the lattice")).gather(cells)
   header = Header {
