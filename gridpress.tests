@@ -127,13 +127,14 @@ test "each level is stored with the predictor that was cheaper for it" (seed: u3
   (returned, levels) = (decompress<F32>(stored).cells, container.parse(stored).levels)
   for depth, found in levels.reversed() {
     view = View.of(shape).halvings()[depth]
-    costs = sample.costs(
-      [Region { x: 0, y: 0, z: 0, shape: view.shape }],
+    source = sample.Source {
       cells,
       view,
-      refine.with_margins(view.halved().gather(returned)),
-      Quantizer.new(:absolute(1e-4), [], cells),
-    )
+      coarse: refine.with_margins(view.halved().gather(returned)),
+      quantizer: Quantizer.new(:absolute(1e-4), [], cells),
+    }
+
+    costs = source.costs([Region { x: 0, y: 0, z: 0, shape: view.shape }], :plain)
     expect 8 * found.slabs[0].size == min(costs.linear, costs.cubic)
     expect (found.predictor == :linear) == (costs.linear <= costs.cubic)
   }

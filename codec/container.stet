@@ -141,6 +141,11 @@ fn header_bytes(header: Header) -> List<u8> {
 
 pub data EncodedLevel { predictor: Predictor, scale: Scale = :plain, slabs: List<List<u8>> }
 
+// The bits that its slabs take in the file.
+pub fn EncodedLevel.bits(self) -> Size {
+  8 * @slabs.sum(slab => size_prefix(slab).size + slab.size)
+}
+
 // The levels go from coarse to fine.
 pub fn assemble(header: Header, take levels: List<EncodedLevel>) -> List<u8> {
   var pieces: List<List<u8>> = [header_bytes(header)]
@@ -158,9 +163,6 @@ pub fn assemble(header: Header, take levels: List<EncodedLevel>) -> List<u8> {
   output.store_le32(end, checksum.of(output[..end]))
   output
 }
-
-// The bytes that a slab takes in the file.
-pub fn stored_size(slab: [u8]) -> Int { size_prefix(slab).size + slab.size }
 
 fn size_prefix(slab: [u8]) -> List<u8> {
   var prefix = List<u8>()

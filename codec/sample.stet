@@ -9,14 +9,15 @@
 
 import parallel
 import ./cell { Cell }
-import ./container
+import ./container { EncodedLevel }
 import ./level
 import ./predict { Predictor, Scale }
 import ./quantize { Quantizer }
 import ./refine { Level, margin }
-import ./regions { Region, min_cells }
+import ./regions { Region, Sample, min_cells }
 import ./shape { Shape, View }
 import ./slab
+import ./threads
 
 // A sample has a slab for each `slab_cells`, up to `max_slabs`.
 const slab_cells = 1 << 15
@@ -24,6 +25,11 @@ const max_slabs = 8
 
 // A level with fewer cells than this takes less time than asking another thread would save.
 const min_shared = 256
+
+// An odd plane is predicted from planes that are up to three away (predict.stet). A box's second
+// plane is odd, and so is its last, so it needs this many more on either side.
+const planes_before = 2
+const planes_after = 3
 
 // The bits that a sample took to store, with its Huffman codes and its whole cells.
 pub data Costs { linear: Size, cubic: Size }
@@ -35,6 +41,11 @@ pub fn Costs.cheapest(self) -> Predictor {
   if @cubic < @linear { :cubic } else { :linear }
 }
 
+// A tie goes to the plain scale.
+fn cheaper_scale(plain_bits: Size, logarithmic_bits: Size) -> Scale {
+  if logarithmic_bits < plain_bits { :logarithmic } else { :plain }
+}
+
 spec fn Costs.of(self, predictor: Predictor) -> Int {
   match predictor {
     :linear => @linear
@@ -42,96 +53,45 @@ spec fn Costs.of(self, predictor: Predictor) -> Int {
   }
 }
 
-// `rebuilt` is what the decoder will make of the slabs, if that was asked for. It has margins.
-pub data Encoded<C: Cell> {
-  predictor: Predictor,
-  scale: Scale = :plain,
-  slabs: List<List<u8>>,
-  rebuilt: List<C>,
-}
+// A level that's to be encoded. `view` picks it out of `cells`, and `coarse` is the coarser level
+// as it was rebuilt, with margins.
+pub data Source<C: Cell> { cells: [C], view: View, coarse: [C], quantizer: read Quantizer<C> }
 
-// Encodes a level with the predictor that's cheaper on its sample. `view` picks the level out of
-// `cells`, and `coarse` is the coarser level as it was rebuilt, with margins.
-pub fn encode_cheapest<C: Cell>(
-  cells: [C],
-  view: View,
-  coarse: [C],
-  quantizer: Quantizer<C>,
-  is_kept: Bool,
-) -> Encoded<C> {
+// `rebuilt` is what the decoder will make of the level, if that was asked for. It has margins.
+pub data Encoded<C: Cell> { level: EncodedLevel, rebuilt: List<C> }
+
+// Encodes the level with the predictor that's cheaper on its sample.
+pub fn Source.encode_cheapest(self, is_kept: Bool) -> Encoded<C> {
   // What's stored is the level as it's encoded with the predictor and the scale that are reported.
-  claim identical(
-    result,
-    encode_with(result.predictor, cells, view, coarse, quantizer, is_kept, result.scale),
-  )
-
-  claim quantizer.is_relative() or result.scale is :plain
+  claim identical(result, @encode_with(result.level.predictor, result.level.scale, is_kept))
+  claim @quantizer.is_relative() or result.level.scale is :plain
 
   // No other predictor or scale was cheaper, and cubic was only taken if linear cost more.
-  spec picked = regions.pick(view.shape, coarse, quantizer).boxes
-  spec other = if quantizer.is_relative() { Scale.logarithmic } else { Scale.plain }
-  claim if view.shape.count() > min_cells {
+  spec picked = @pick_sample().boxes
+  spec other = if @quantizer.is_relative() { Scale.logarithmic } else { Scale.plain }
+  claim if @view.shape.count() > min_cells {
     is_best(
-      result.predictor,
-      costs(picked, cells, view, coarse, quantizer, result.scale).of(result.predictor),
-      costs(picked, cells, view, coarse, quantizer, :plain),
-      costs(picked, cells, view, coarse, quantizer, other),
+      result.level.predictor,
+      @costs(picked, result.level.scale).of(result.level.predictor),
+      @costs(picked, :plain),
+      @costs(picked, other),
     )
   } else {
     is_best(
-      result.predictor,
-      result.bits(),
+      result.level.predictor,
+      result.level.bits(),
       Costs {
-        linear: encode_with(:linear, cells, view, coarse, quantizer, is_kept, :plain).bits(),
-        cubic: encode_with(:cubic, cells, view, coarse, quantizer, is_kept, :plain).bits(),
+        linear: @encode_with(:linear, :plain, is_kept).level.bits(),
+        cubic: @encode_with(:cubic, :plain, is_kept).level.bits(),
       },
       Costs {
-        linear: encode_with(:linear, cells, view, coarse, quantizer, is_kept, other).bits(),
-        cubic: encode_with(:cubic, cells, view, coarse, quantizer, is_kept, other).bits(),
+        linear: @encode_with(:linear, other, is_kept).level.bits(),
+        cubic: @encode_with(:cubic, other, is_kept).level.bits(),
       },
     )
   }
 
-  if view.shape.count() > min_cells {
-    boxes = regions.pick(view.shape, coarse, quantizer).boxes
-    plain = costs(boxes, cells, view, coarse, quantizer, :plain)
-    logarithmic = if quantizer.is_relative() {
-      costs(boxes, cells, view, coarse, quantizer, :logarithmic)
-    } else {
-      plain
-    }
-
-    predictor = Costs {
-      linear: min(plain.linear, logarithmic.linear),
-      cubic: min(plain.cubic, logarithmic.cubic),
-    }.cheapest()
-
-    saved = match predictor {
-      :linear => plain.linear - logarithmic.linear
-      :cubic => plain.cubic - logarithmic.cubic
-    }
-
-    scale: Scale = if saved > 0 { :logarithmic } else { :plain }
-    return encode_with(predictor, cells, view, coarse, quantizer, is_kept, scale)
-  }
-
-  // The level is its own sample, so the winner needn't be encoded again.
-  (linear, cubic) = if view.shape.count() < min_shared {
-    (
-      encode_on_best_scale(:linear, cells, view, coarse, quantizer, is_kept),
-      encode_on_best_scale(:cubic, cells, view, coarse, quantizer, is_kept),
-    )
-  } else {
-    parallel.both_complete(
-      () => encode_on_best_scale(:linear, cells, view, coarse, quantizer, is_kept),
-      () => encode_on_best_scale(:cubic, cells, view, coarse, quantizer, is_kept),
-    )
-  }
-
-  match Costs { linear: linear.bits(), cubic: cubic.bits() }.cheapest() {
-    :linear => linear
-    :cubic => cubic
-  }
+  if @view.shape.count() > min_cells { @encode_large(is_kept) } else { @encode_small(is_kept) }
 }
 
 // Whether a predictor that cost this much was the one to choose, given the costs on two scales.
@@ -140,66 +100,79 @@ spec fn is_best(chosen: Predictor, bits: Int, first: Costs, second: Costs) -> Bo
     and (chosen is :linear) == (bits == min(first.linear, second.linear))
 }
 
-fn encode_on_best_scale<C: Cell>(
-  predictor: Predictor,
-  cells: [C],
-  view: View,
-  coarse: [C],
-  quantizer: Quantizer<C>,
-  is_kept: Bool,
-) -> Encoded<C> {
-  plain = encode_with(predictor, cells, view, coarse, quantizer, is_kept, :plain)
-  if not quantizer.is_relative() { return plain }
-  logarithmic = encode_with(predictor, cells, view, coarse, quantizer, is_kept, :logarithmic)
-  if logarithmic.bits() < plain.bits() { logarithmic } else { plain }
+// Tries each way on some boxes, and then encodes the level in the cheapest.
+fn Source.encode_large(self, is_kept: Bool) -> Encoded<C> {
+  boxes = @pick_sample().boxes
+  plain = @costs(boxes, :plain)
+  logarithmic = if @quantizer.is_relative() { @costs(boxes, :logarithmic) } else { plain }
+  predictor = Costs {
+    linear: min(plain.linear, logarithmic.linear),
+    cubic: min(plain.cubic, logarithmic.cubic),
+  }.cheapest()
+
+  scale = match predictor {
+    :linear => cheaper_scale(plain.linear, logarithmic.linear)
+    :cubic => cheaper_scale(plain.cubic, logarithmic.cubic)
+  }
+
+  @encode_with(predictor, scale, is_kept)
 }
 
-fn Encoded.bits(self) -> Size { 8 * @slabs.sum(stored => container.stored_size(stored)) }
+// The level is its own sample, so the winner needn't be encoded again.
+fn Source.encode_small(self, is_kept: Bool) -> Encoded<C> {
+  (linear, cubic) = threads.both(
+    is_at_once: @view.shape.count() >= min_shared,
+    () => @encode_on_cheaper_scale(:linear, is_kept),
+    () => @encode_on_cheaper_scale(:cubic, is_kept),
+  )
 
-fn encode_with<C: Cell>(
-  predictor: Predictor,
-  cells: [C],
-  view: View,
-  coarse: [C],
-  quantizer: Quantizer<C>,
-  is_kept: Bool,
-  scale: Scale = :plain,
-) -> Encoded<C> {
+  match Costs { linear: linear.level.bits(), cubic: cubic.level.bits() }.cheapest() {
+    :linear => linear
+    :cubic => cubic
+  }
+}
+
+fn Source.encode_on_cheaper_scale(self, predictor: Predictor, is_kept: Bool) -> Encoded<C> {
+  plain = @encode_with(predictor, :plain, is_kept)
+  if not @quantizer.is_relative() { return plain }
+  logarithmic = @encode_with(predictor, :logarithmic, is_kept)
+  match cheaper_scale(plain.level.bits(), logarithmic.level.bits()) {
+    :plain => plain
+    :logarithmic => logarithmic
+  }
+}
+
+fn Source.encode_with(self, predictor: Predictor, scale: Scale, is_kept: Bool) -> Encoded<C> {
   // The predictor and the scale that are reported are read from the level that was encoded.
-  claim result.predictor == predictor and result.scale == scale
+  claim result.level.predictor == predictor and result.level.scale == scale
 
-  size = if is_kept { view.shape.count() } else { 0 }
+  size = if is_kept { @view.shape.count() } else { 0 }
   var rebuilt = List.filled(size + 2 * margin, cell.zero<C>())
-  current = Level { shape: view.shape, coarse, predictor, scale, markers: quantizer.unknown() }
-  slabs = level.encode(current, cells, view, quantizer, edit rebuilt[margin..margin + size])
-  Encoded { predictor: current.predictor, scale: current.scale, slabs, rebuilt }
+  markers = @quantizer.unknown()
+  current = Level { shape: @view.shape, coarse: @coarse, predictor, scale, markers }
+  slabs = level.encode(current, @cells, @view, @quantizer, edit rebuilt[margin..margin + size])
+  Encoded {
+    level: EncodedLevel { predictor: current.predictor, scale: current.scale, slabs },
+    rebuilt,
+  }
 }
 
-// About how many bits a whole level would take on this scale, going by its sample.
-pub fn forecast<C: Cell>(
-  cells: [C],
-  view: View,
-  coarse: [C],
-  quantizer: Quantizer<C>,
-  scale: Scale,
-) -> Int {
-  regions.Sample { boxes, population } = regions.pick(view.shape, coarse, quantizer)
-  Costs { linear, cubic } = costs(boxes, cells, view, coarse, quantizer, scale)
+// About how many bits the whole level would take on this scale, going by its sample.
+pub fn Source.forecast(self, scale: Scale) -> Int {
+  Sample { boxes, population } = @pick_sample()
+  Costs { linear, cubic } = @costs(boxes, scale)
   min(linear, cubic) * population / boxes.size
 }
 
-pub fn costs<C: Cell>(
-  boxes: [Region],
-  cells: [C],
-  view: View,
-  coarse: [C],
-  quantizer: Quantizer<C>,
-  scale: Scale = :plain,
-) -> Costs {
+fn Source.pick_sample(self) -> Sample { regions.pick(@view.shape, @coarse, @quantizer) }
+
+pub fn Source.costs(self, boxes: [Region], scale: Scale) -> Costs {
   count = (boxes.sum(box => box.shape.count()) / slab_cells).clamp(1, min(boxes.size, max_slabs))
+
+  // Each slab is a pair of jobs, one for each predictor.
   bits = parallel.filled_by(2 * count, job => {
     part = boxes[job / 2 * boxes.size / count..(job / 2 + 1) * boxes.size / count]
-    cost(Predictor.all[job % 2], scale, part, cells, view, coarse, quantizer)
+    @cost(part, Predictor.all[job % 2], scale)
   })
 
   Costs {
@@ -209,30 +182,22 @@ pub fn costs<C: Cell>(
 }
 
 // The bits in a slab that has these boxes.
-fn cost<C: Cell>(
-  predictor: Predictor,
-  scale: Scale,
-  boxes: [Region],
-  cells: [C],
-  view: View,
-  coarse: [C],
-  quantizer: Quantizer<C>,
-) -> Int {
-  var writer = slab.Writer.new(quantizer.is_relative()), unkept = List<C>()
+fn Source.cost(self, boxes: [Region], predictor: Predictor, scale: Scale) -> Int {
+  var writer = slab.Writer.new(@quantizer.is_relative()), unkept = List<C>()
   var corners = List.filled(margin, cell.zero<C>())
   for box in boxes {
-    view.box(box.x, box.y, box.z, box.shape).prefetch(cells)
+    @view.box(box.x, box.y, box.z, box.shape).prefetch(@cells)
 
     // The planes on either side of a box aren't encoded, but it's predicted from them.
-    first = min(box.z, 2)
+    first = min(box.z, planes_before)
     (z, end) = (box.z - first, first + box.shape.z)
-    shape = Shape { ..box.shape, z: min(end + 3, view.shape.z - z) }
+    shape = Shape { ..box.shape, z: min(end + planes_after, @view.shape.z - z) }
     corners.truncate(margin)
-    Region { ..box, z, shape }.in_coarse(view.shape).append_to(edit corners, coarse)
+    Region { ..box, z, shape }.in_coarse(@view.shape).append_to(edit corners, @coarse)
     corners.grow_by(margin, cell.zero<C>())
-    part = Level { shape, coarse: corners, predictor, scale, markers: quantizer.unknown() }
-    around = view.box(box.x, box.y, z, shape)
-    level.encode_planes(part, first, end, cells, around, quantizer, edit writer, edit unkept)
+    part = Level { shape, coarse: corners, predictor, scale, markers: @quantizer.unknown() }
+    around = @view.box(box.x, box.y, z, shape)
+    level.encode_planes(part, first, end, @cells, around, @quantizer, edit writer, edit unkept)
   }
 
   8 * writer.finish().size

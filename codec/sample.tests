@@ -1,11 +1,13 @@
 import gridpress
 import random
-import ./container { EncodedLevel }
 
 fn costs_of(shape: Shape, cells: [F64]) -> Costs {
   (view, quantizer) = (View.of(shape), Quantizer<F64>.new(:absolute(1e-4), []))
   coarse = refine.with_margins(view.halved().gather(cells))
-  costs(regions.pick(shape, coarse, quantizer).boxes, cells, view, coarse, quantizer)
+  Source { cells, view, coarse, quantizer }.costs(
+    regions.pick(shape, coarse, quantizer).boxes,
+    :plain,
+  )
 }
 
 fn waves(shape: Shape) -> List<F64> {
@@ -18,6 +20,10 @@ fn waves(shape: Shape) -> List<F64> {
 test "a tie goes to linear" {
   expect Costs { linear: 80, cubic: 80 }.cheapest() == :linear
   expect Costs { linear: 80, cubic: 79 }.cheapest() == :cubic
+}
+
+test "a tie of scales goes to the plain one" {
+  expect cheaper_scale(80, 80) == :plain and cheaper_scale(80, 79) == :logarithmic
 }
 
 test "cubic wins on waves, linear on noise, and neither on a slope" {
@@ -55,11 +61,12 @@ test "a level that's its own sample is judged by both of its slabs" {
 
   (view, quantizer) = (View.of(shape), Quantizer<F64>.new(:absolute(1e-4), []))
   coarse = refine.with_margins(view.halved().gather(cells))
-  linear = encode_with(:linear, cells, view, coarse, quantizer, false)
-  cubic = encode_with(:cubic, cells, view, coarse, quantizer, false)
+  source = Source { cells, view, coarse, quantizer }
+  linear = source.encode_with(:linear, :plain, is_kept: false).level
+  cubic = source.encode_with(:cubic, :plain, is_kept: false).level
   expect linear.slabs.size == 2 and linear.slabs[0].size < cubic.slabs[0].size
   expect cubic.bits() < linear.bits()
-  expect encode_cheapest(cells, view, coarse, quantizer, false).slabs == cubic.slabs
+  expect source.encode_cheapest(is_kept: false).level.slabs == cubic.slabs
 }
 
 // The bytes that a level's slabs add to a file.
@@ -73,7 +80,7 @@ type SlabSize = Int where 0 <= it <= 20_000
 
 test "a level's cost is all that its slabs add to the file" (sizes: List<SlabSize>) {
   slabs = sizes.map(size => List.filled(size, u8(0)))
-  expect Encoded<F32> { predictor: :linear, slabs, rebuilt: [] }.bits() == 8 * size_in_file(slabs)
+  expect EncodedLevel { predictor: :linear, slabs }.bits() == 8 * size_in_file(slabs)
 }
 
 test "a level that's its own sample gets the predictor that makes the file smaller" {
@@ -87,8 +94,9 @@ test "a level that's its own sample gets the predictor that makes the file small
   stored = gridpress.compress(cells, shape, 0.5)
   (view, quantizer) = (View.of(shape), Quantizer<F32>.new(:absolute(0.5), [], cells))
   coarse = refine.with_margins(view.halved().gather(gridpress.decompress<F32>(stored).cells))
-  linear = size_in_file(encode_with(:linear, cells, view, coarse, quantizer, false).slabs)
-  cubic = size_in_file(encode_with(:cubic, cells, view, coarse, quantizer, false).slabs)
+  source = Source { cells, view, coarse, quantizer }
+  linear = size_in_file(source.encode_with(:linear, :plain, is_kept: false).level.slabs)
+  cubic = size_in_file(source.encode_with(:cubic, :plain, is_kept: false).level.slabs)
   expect linear - cubic == cubic_saves
   expect (gridpress.describe(stored).predictors.last() == :linear) == (linear <= cubic)
 }
@@ -154,7 +162,8 @@ fn expect_cheapest_on_boxes(shape: Shape, given: [F32]) -> List<Costs> {
     linear = plain_cost(trip, 1 << depth, boxes, :linear)
     cubic = plain_cost(trip, 1 << depth, boxes, :cubic)
     expect (predictor == :linear) == (linear <= cubic)
-    expect costs(boxes, given, view, coarse, trip.quantizer) == Costs { linear, cubic }
+    source = Source { cells: given, view, coarse, quantizer: trip.quantizer }
+    expect source.costs(boxes, :plain) == Costs { linear, cubic }
     found.push(Costs { linear, cubic })
   }
 
