@@ -5,8 +5,9 @@ part proofs/coder
 
 import masks
 import ./cell { Cell }
+import ./codes { Steps, first_steps, is_stepped, rebuild, repeat, whole }
 import ./packing { lanes }
-import ./quantize { Quantizer, Steps, first_steps, repeat, whole }
+import ./quantize { Quantizer }
 import ./stream { Damaged }
 
 pub type Encoder {
@@ -35,7 +36,7 @@ pub inline fn Encoder.encode<C: Cell>(
     if codes[k] < first_steps {
       @pattern_for<C>(old self, codes, k + 1) == rebuilt[k].pattern()
     } else {
-      quantize.is_stepped(predicted[k], codes[k], rebuilt[k], quantizer.steps())
+      is_stepped(predicted[k], codes[k], rebuilt[k], quantizer.steps())
     }
   }
 
@@ -134,7 +135,7 @@ pub inline fn Decoder.decode<C: Cell>(
       if codes[k] < first_steps {
         (old self).pattern_for<C>(codes, k + 1) is some(pattern) and is_cell_of(rebuilt[k], pattern)
       } else {
-        quantize.is_stepped(predicted[k], codes[k], rebuilt[k], steps)
+        is_stepped(predicted[k], codes[k], rebuilt[k], steps)
       }
     }
   }
@@ -144,9 +145,7 @@ pub inline fn Decoder.decode<C: Cell>(
       and @last == (old self).pattern_for<C>(codes, codes.size)
   }
 
-  if quantize.rebuild(steps, predicted, codes, edit rebuilt, upcoming) {
-    @fill_in(codes, edit rebuilt)
-  }
+  if rebuild(steps, predicted, codes, edit rebuilt, upcoming) { @fill_in(codes, edit rebuilt) }
 }
 
 // Fills in the cells whose codes are `whole` or `repeat`.

@@ -2,11 +2,11 @@
 
 import parallel
 import ./cell { Cell }
+import ./codes { Steps }
 import ./container { Header, StoredLevel }
 import ./ladder { Ladder }
 import ./level
 import ./markers { Markers }
-import ./quantize { Steps }
 import ./refine { Level, margin }
 import ./v1/level as v1
 import ./v1/refine as v1_refine

@@ -4,8 +4,9 @@
 import parallel
 import cpu/simd512
 import ./cell { Cell }
+import ./codes { Steps }
 import ./packing { lanes, max_run }
-import ./quantize { Quantizer, Steps }
+import ./quantize { Quantizer }
 import ./refine { Level, Run }
 import ./rows
 import ./shape { Shape, View }

@@ -18,7 +18,7 @@
 import masks
 import cpu/filters
 import cpu/simd512
-import ./quantize { first_steps }
+import ./codes { first_steps }
 
 pub const chunk_size = 2048
 pub const lanes = 16

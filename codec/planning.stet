@@ -1,8 +1,8 @@
 // Chooses how codes are packed, and when they've changed enough to need a new block. Any choice can
 // be decoded, so these only decide a grid's size and speed.
 
+import ./codes { first_steps }
 import ./packing { Chunk, Count, Layout, chunk_size, lanes }
-import ./quantize { first_steps }
 
 // A chunk is judged by one row in this many.
 const sparseness = 3

@@ -8,17 +8,17 @@ part relative
 import masks
 import cpu/simd512
 import ./cell { Cell, has_minus }
+import ./codes {
+  Steps, add_steps, climb, first_steps, is_stepped, max_steps, minus_zero, plus_zero, to_code,
+  whole,
+}
 import ./ladder { Ladder }
 import ./limit { Limit }
 import ./markers { Markers, max_few }
+import ./step_size { growth_for, some_magnitudes, step_for }
+import ./vectors { load_ahead }
 
-// What's stored for a cell. The codes from `first_steps` up stand for 0, -1, 1, -2, 2… steps.
-pub const whole: u32 = 0   // The cell's bit pattern is stored apart from the codes.
-pub const repeat: u32 = 1  // The cell is the same as the last one that was stored whole.
-pub const first_steps: u32 = 2
-
-// A code has to fit in 32 bits, so a larger miss than this is stored whole.
-const max_steps = 1 << 30
+// A miss that was clamped has a code of at least this.
 const too_large: u32 = 2 * max_steps
 
 pub type Quantizer<C: Cell> {
@@ -30,9 +30,6 @@ pub type Quantizer<C: Cell> {
   relative: Relative<C>? = none,
 }
   claim @lookup.has_all(@markers)
-
-// What the decoder has to know about the steps. They grow if the limit is relative.
-pub type Steps<N: Float + Ordered + Plain> = even(N) | growing(Ladder<N>)
 
 pub inline fn Quantizer.steps(self) -> Steps<C.Number> {
   if @relative is some(relative) { :growing(relative.ladder) } else { :even(@step) }
@@ -73,51 +70,6 @@ fn at_most<N: Float + Ordered + Plain>(number: F64) -> N {
   while not (F64(rounded) <= number) { rounded = rounded.nextafter(0.0) }
   rounded
 }
-
-fn step_for<N: Float + Ordered + Plain>(limit: N, take magnitudes: List<N>) -> N {
-  // Usually even the widest gap is too narrow to matter, and that saves sorting them.
-  (usual, widest) = (choose_step(limit, 0.0, 0.0), gap_below(magnitudes.max() else 0.0))
-  if widest < limit and choose_step(limit, 0.0, widest) == usual { return usual }
-  (narrow_gap, wide_gap) = float_gaps(magnitudes)
-  choose_step(limit, narrow_gap, wide_gap)
-}
-
-// The gaps are the distances between neighboring floats, at the grid's small and large values.
-fn choose_step<N: Float + Ordered>(limit: N, narrow_gap: N, wide_gap: N) -> N {
-  // A step is a little under twice the limit, so that a miss of exactly half a step still passes.
-  // Those are common in a grid of whole numbers.
-  longest = min(limit * (2.0 - 1.0 / 512.0), N.max_value())
-
-  // The final rounding can move a cell by half a gap, so leave room for that. But it can't do worse
-  // than double the error, so a step as short as the limit is always enough.
-  with_room = max(min(longest, limit + (limit - wide_gap)), limit)
-
-  // A limit that's under the gap calls for the exact cell, and steps of one gap can reach that.
-  max(with_room, narrow_gap)
-}
-
-// The magnitudes of a few of the ordinary cells that aren't 0.
-fn some_magnitudes<C: Cell>(cells: [C], markers: Markers<C>) -> List<C.Number> {
-  // Multiples of the golden ratio don't line up with the grid's rows, as every n-th cell could.
-  // The cells are all fetched first, so that their cache misses overlap.
-  var magnitudes = List.filled_by(min(cells.size, 1000), n => {
-    cells[Int((i128(cells.size) * (u32(n) *% 0x9e37_79b9)) >> 32)].number()
-  })
-
-  magnitudes.retain(number => number.is_finite() and number != 0.0 and not markers.has(number))
-  for edit magnitude in magnitudes { magnitude = magnitude.abs() }
-  magnitudes
-}
-
-// Estimates the gaps, and disregards the smallest and largest twentieth of the magnitudes. It
-// returns zeros if there are none.
-fn float_gaps<N: Float + Ordered + Plain>(take magnitudes: List<N>) -> (N, N) {
-  if magnitudes.is_empty() { return (0.0, 0.0) }
-  sorted = magnitudes.sorted()
-  (gap_below(sorted[sorted.size / 20]), gap_below(sorted[sorted.size - 1 - sorted.size / 20]))
-}
-
-fn gap_below<N: Float + Ordered>(magnitude: N) -> N { magnitude - magnitude.nextafter(0.0) }
 
 // Gives each cell its code, and the value that the decoder will have for it. Returns whether any of
 // the codes is `whole`.
@@ -295,11 +247,6 @@ inline fn has_any<C: Cell>(markers: [C], wanted: [C], rebuilt: [C]) -> Bool {
   is_found
 }
 
-// If it's called for each row of a run, it loads four of `upcoming` for every three of the run's.
-inline fn load_ahead<C: Cell>(upcoming: [C], at: Size) {
-  for n in 0..C.Number.float_bits() / 32 { upcoming.prefetch(((43 * at) >> 5) + 11 * n) }
-}
-
 // Returns a cell's code, the value that it rebuilds, and whether that's near.
 inline fn attempt<C: Cell>(
   wanted: C,
@@ -380,73 +327,6 @@ spec fn is_decoded<C: Cell>(
   }
 }
 
-pub spec fn is_stepped<C: Cell>(
-  predicted: C,
-  code: u32,
-  rebuilt: C,
-  steps: Steps<C.Number>,
-) -> Bool {
-  code >= first_steps and match steps {
-    :even(step) => identical(rebuilt, add_steps(predicted, from_code(code), step))
-    :growing(ladder) => identical(rebuilt, climb(predicted, code, ladder))
-  }
-}
-
-// Rebuilds the cells from their codes. Returns whether any of the codes is `whole` or `repeat`,
-// since the caller has to fill in those cells. Meanwhile, it may start loading `upcoming`.
-pub inline fn rebuild<C: Cell>(
-  steps: Steps<C.Number>,
-  predicted: [C],
-  codes: [u32],
-  edit rebuilt: [C],
-  upcoming: [C] = [],
-) -> Bool {
-  match steps {
-    :even(step) => rebuild_run(step, predicted, codes, edit rebuilt, upcoming)
-    :growing(ladder) => rebuild_climbed(ladder, predicted, codes, edit rebuilt)
-  }
-}
-
-// What `rebuild` does, for even steps.
-pub simd fn rebuild_run<C: Cell>(
-  step: C.Number,
-  predicted: [C],
-  codes: [u32],
-  edit rebuilt: [C],
-  upcoming: [C] = [],
-) -> Bool {
-  require codes.size == predicted.size, rebuilt.size == predicted.size
-
-  claim every k in 0..codes.size {
-    identical(rebuilt[k], add_steps(predicted[k], from_code(codes[k]), step))
-  }
-
-  claim result or every code in codes { code >= first_steps }
-
-  simd512.enable()
-  var least = [first_steps; 16], at: Size = 0
-  while at + 16 <= predicted.size {
-    invariant at % 16 == 0
-    invariant every i in 0..at { least[i % 16] <= codes[i] }
-
-    load_ahead(upcoming, at)
-    for k in 0..16 {
-      rebuilt[at + k] = add_steps(predicted[at + k], from_code(codes[at + k]), step)
-      least[k] = min(least[k], codes[at + k])
-    }
-
-    at += 16
-  }
-
-  var has_whole = masks.bitmask_x16(k => least[k] < first_steps) != 0
-  for k in at..predicted.size {
-    rebuilt[k] = add_steps(predicted[k], from_code(codes[k]), step)
-    has_whole |= codes[k] < first_steps
-  }
-
-  has_whole
-}
-
 // Whether two floats are finite and within the limit of each other. The subtraction rounds, and
 // can round a distance that's just too large down to the limit, but never below it. So this has to
 // be `<` and not `<=`.
@@ -456,22 +336,4 @@ inline fn is_near<N: Float + Ordered>(a: N, b: N, limit: N) -> Bool { (a - b).ab
 inline fn nearest_steps<N: Float + Ordered>(miss: N) -> i32 {
   steps = if miss.abs() <= N(max_steps) { miss.round_half_even() } else { 0.0 }
   i32(steps.to_int_clamped(-max_steps, max_steps))
-}
-
-// With no steps the prediction is kept bit for bit, which is how a marker can be predicted.
-inline fn add_steps<C: Cell>(predicted: C, steps: i32, step: C.Number) -> C {
-  moved = C.from_number(predicted.number() + C.Number(steps) * step)
-  if steps == 0 { predicted } else { moved }
-}
-
-inline fn to_code(steps: i32) -> u32 {
-  claim from_code(result) == steps by bits
-  claim if -max_steps <= steps <= max_steps { result >= first_steps } by bits
-
-  ((u32.wrap(steps) <<% 1) ^ u32.wrap(steps >> 31)) +% first_steps
-}
-
-inline fn from_code(code: u32) -> i32 {
-  zigzag = code -% first_steps
-  i32.wrap((zigzag >> 1) ^ (u32(0) -% (zigzag & 1)))
 }

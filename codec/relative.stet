@@ -3,11 +3,6 @@
 
 part of quantize
 
-// The zeros have codes of their own, and the codes for steps skip these. They're the last two that
-// are their own tokens (tokens.stet), so they're cheap, and out of the way of small misses.
-const plus_zero: u32 = 62
-const minus_zero: u32 = 63
-
 // What a relative limit needs beyond its floor, which is the quantizer's `limit`.
 data Relative<C: Cell> {
   fraction: C.Number,
@@ -61,12 +56,6 @@ pub fn Quantizer.unknown(self) -> read Markers<C> {
 
 // A cell that's smaller than this is stored as a zero.
 pub fn Quantizer.negligible(self) -> C.Number { @relative?.negligible else 0.0 }
-
-// It's a step in logarithms, where the gaps between floats are from half an epsilon to a whole one.
-fn growth_for<N: Float + Ordered + Plain>(fraction: N) -> N {
-  if fraction == 0.0 { return 0.0 }
-  choose_step(fraction.log1p(), N.epsilon() / 2.0, N.epsilon())
-}
 
 // The first part of `quantize_run`, for a relative limit.
 simd fn Quantizer.climb_run(
@@ -124,43 +113,6 @@ simd fn Quantizer.climb_run(
   has_whole
 }
 
-// What `rebuild` does, for steps that grow.
-simd fn rebuild_climbed<C: Cell>(
-  ladder: Ladder<C.Number>,
-  predicted: [C],
-  codes: [u32],
-  edit rebuilt: [C],
-) -> Bool {
-  require codes.size == predicted.size, rebuilt.size == predicted.size
-
-  claim every k in 0..codes.size { identical(rebuilt[k], climb(predicted[k], codes[k], ladder)) }
-  claim result or every code in codes { code >= first_steps }
-
-  simd512.enable()
-  var has_whole = false, at: Size = 0
-  while at + 16 <= codes.size {
-    // Climbing is slow, and in a smooth field most rows take no steps.
-    if masks.bitmask_x16(k => codes[at + k] != first_steps) == 0 {
-      for k in 0..16 { rebuilt[at + k] = predicted[at + k] }
-    } else {
-      for k in 0..16 {
-        rebuilt[at + k] = climb(predicted[at + k], codes[at + k], ladder)
-      }
-
-      has_whole |= masks.bitmask_x16(k => codes[at + k] < first_steps) != 0
-    }
-
-    at += 16
-  }
-
-  for k in at..codes.size {
-    rebuilt[k] = climb(predicted[k], codes[k], ladder)
-    has_whole |= codes[k] < first_steps
-  }
-
-  has_whole
-}
-
 // Whether a cell may come back as `rebuilt`. A zero may not change, and no sign may.
 spec fn is_relatively_faithful<C: Cell>(
   wanted: C,
@@ -207,13 +159,4 @@ inline fn code_for<N: Float + Ordered + Plain>(
   } else {
     stepped +% 2
   }
-}
-
-// The cell that a code stands for. With no steps, that's the prediction bit for bit.
-inline fn climb<C: Cell>(predicted: C, code: u32, ladder: Ladder<C.Number>) -> C {
-  steps = from_code(if code > minus_zero { code -% 2 } else { code })
-  size = ladder.climb(predicted.number().abs(), C.Number(steps))
-  moved = if has_minus(predicted.number()) { -size } else { size }
-  number: C.Number = if code == plus_zero { 0.0 } else if code == minus_zero { -0.0 } else { moved }
-  if code == first_steps { predicted } else { C.from_number(number) }
 }

@@ -16,9 +16,10 @@ import masks
 import cpu/simd512
 import ./cell { Cell }
 import ./coder { Decoder, Encoder }
+import ./codes { Steps }
 import ./huffman { max_symbols }
 import ./packing { lanes, max_run }
-import ./quantize { Quantizer, Steps }
+import ./quantize { Quantizer }
 import ./refine { Axis, Predictions }
 import ./signs
 import ./stream { Damaged }

@@ -1,5 +1,5 @@
+import ./codes { repeat }
 import ./markers { Markers }
-import ./quantize { repeat }
 import ./rows
 
 const quantizer = Quantizer<u64>.new(:absolute(0.5), [])

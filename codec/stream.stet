@@ -15,9 +15,9 @@
 import cursor
 import leb128
 import cursor/low_bits
+import ./codes { first_steps }
 import ./packing { Chunk, Count, Layout, Shift, chunk_size, lanes, max_run }
 import ./planning { Trend }
-import ./quantize { first_steps }
 import ./symbols
 import ./tokens
 

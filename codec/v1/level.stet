@@ -3,6 +3,7 @@
 
 import parallel
 import ../cell { Cell }
+import ../codes { rebuild_run }
 import ../quantize { Quantizer }
 import ./refine { Level, max_run }
 import ../shape { Shape, View }
@@ -103,7 +104,7 @@ fn decode_slab<C: Cell>(
   level.refine(first, end, edit planes, (run, predicted, edit rebuilt) => {
     edit codes = buffer[..predicted.size]
     if not reader.read_codes(run.axis, edit codes) { fail DamagedSlab {} }
-    has_whole = quantize.rebuild_run(step, predicted, codes, edit rebuilt)
+    has_whole = rebuild_run(step, predicted, codes, edit rebuilt)
     if has_whole and not reader.read_whole_cells(codes, edit rebuilt) { fail DamagedSlab {} }
   })
 

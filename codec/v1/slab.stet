@@ -12,7 +12,7 @@ import cursor
 import cursor/low_bits
 import ./ans
 import ../cell { Cell }
-import ../quantize { repeat, whole }
+import ../codes { repeat, whole }
 import ../tokens { join_codes, split_codes }
 
 pub type Axis = x | y | z
