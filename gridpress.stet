@@ -222,7 +222,7 @@ fn encode<C: Cell>(
     shape,
     limit,
     growth: if used.steps() is :growing(ladder) { F64(ladder.growth) } else { 0.0 },
-    step: F64(used.step),
+    step: F64(used.step()),
     bounds,
     markers: missing.map(marker => marker.pattern()),
     lattice: corners.map(each_cell => each_cell.pattern()),

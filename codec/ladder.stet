@@ -8,7 +8,7 @@ const ln_2 = 0.6931471805599453
 const root_2 = 1.4142135623730951
 
 pub type Ladder<N: Float + Ordered + Plain> {
-  step: N,                 // What a step adds, under the knee.
+  pub readonly step: N,    // What a step adds, under the knee.
   pub readonly growth: N,  // The logarithm of what it multiplies by, above the knee.
   knee: N,
 }

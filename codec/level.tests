@@ -30,16 +30,21 @@ test "the decoder rebuilds just what the encoder checked, and what the plain ver
   (cells, view, predictor) = (rough_cells(shape), View.of(shape), each(Predictor.all))
   coarse = view.halved().gather(cells)
   quantizer = Quantizer<F32>.new(:absolute(1e-3), [-9999.0])
-  level = Level { shape, coarse: with_margins(coarse), predictor, markers: quantizer.lookup }
+  level = Level {
+    shape,
+    coarse: with_margins(coarse),
+    predictor,
+    markers: quantizer.uninterpolated,
+  }
 
   var rebuilt = List.filled(cells.size, F32(0)), unkept = List<F32>()
   slabs = encode(level, cells, view, quantizer, edit rebuilt)
   expect slabs.size == if shape.z == 3 { 1 } else { 3 }
   expect encode(level, cells, view, quantizer, edit unkept) == slabs
-  expect decoded(level, quantizer.step, slabs.map(stored => stored[..])) == rebuilt
+  expect decoded(level, quantizer.step(), slabs.map(stored => stored[..])) == rebuilt
 
   var expected = List.filled(cells.size, F32(0))
-  plain_level = plain_refine.Level { shape, coarse, predictor, markers: quantizer.lookup }
+  plain_level = plain_refine.Level { shape, coarse, predictor, markers: quantizer.uninterpolated }
   _ = plain.encode(plain_level, cells, view, quantizer, edit expected)
   expect rebuilt == expected
 }
@@ -53,14 +58,14 @@ test "a slab with too few or too many cells is refused" {
     shape,
     coarse: with_margins(coarse),
     predictor: :linear,
-    markers: quantizer.lookup,
+    markers: quantizer.uninterpolated,
   }
 
   smaller = Level { ..level, shape: Shape { ..shape, z: 3 } }
 
   var unkept = List<F32>()
   slabs = encode(level, cells, view, quantizer, edit unkept)
-  expect decoded(smaller, quantizer.step, [slabs[0][..]]) fails Damaged {}
+  expect decoded(smaller, quantizer.step(), [slabs[0][..]]) fails Damaged {}
   fewer = encode(smaller, cells, View.of(smaller.shape), quantizer, edit unkept)
-  expect decoded(level, quantizer.step, [fewer[0][..]]) fails Damaged {}
+  expect decoded(level, quantizer.step(), [fewer[0][..]]) fails Damaged {}
 }

@@ -7,7 +7,7 @@ fn quantize<C: Cell>(wanted: C, predicted: C, max_error: F64, markers: [C] = [])
   var codes = [u32(0)], rebuilt = [predicted], decoded = [predicted]
   has_whole = quantizer.quantize_run([wanted], [predicted], edit codes, edit rebuilt)
   expect has_whole == (codes[0] == whole)
-  expect rebuild_run(quantizer.step, [predicted], codes, edit decoded) == has_whole
+  expect rebuild_run(quantizer.step(), [predicted], codes, edit decoded) == has_whole
   expect rebuilt[0].is_same(if has_whole { wanted } else { decoded[0] })
   (codes[0], rebuilt[0])
 }
@@ -28,10 +28,15 @@ test "a cell is stored whole if the final rounding takes it past the limit" {
 
 test "a distance that only rounds to the limit isn't near" { expect not is_near(1.0, -1e-30, 1.0) }
 
+fn narrow_limit(max_error: F64) -> F32 {
+  :absolute(rule) = Quantizer<F32>.new(:absolute(max_error), []).rule else panic("it's absolute")
+  rule.max_error
+}
+
 test "the limit for 32-bit cells is never above the one that was asked for" {
-  expect F64(Quantizer<F32>.new(:absolute(0.1), []).limit) < 0.1
-  expect Quantizer<F32>.new(:absolute(1e300), []).limit == F32.max_value()
-  expect Quantizer<F32>.new(:absolute(1e-300), []).limit == 0.0
+  expect F64(narrow_limit(0.1)) < 0.1
+  expect narrow_limit(1e300) == F32.max_value()
+  expect narrow_limit(1e-300) == 0.0
 }
 
 test "a huge miss is stored whole" {
@@ -139,6 +144,12 @@ test "a cell under the floor becomes a zero, unless that's a marker" {
   expect climbed(-1e-9, 3.0, 0.01, floor: 1e-6) == (plus_zero, 0.0)
   (code, rebuilt) = climbed(1e-9, 2e-6, 0.01, floor: 1e-6, markers: [0.0])
   expect code != whole and 0.0 < rebuilt <= 1e-6
+}
+
+test "leaving out a floor gives the rule that no floor would have" {
+  (cells, markers) = ([F32(1e-9), 3.0, 1e30], [F32(0)][..each(0, 1)])
+  stricter = Quantizer<F32>.new(:relative(0.01, 1e-6), markers, cells).without_floor()
+  expect stricter?.rule == Quantizer<F32>.new(:relative(0.01, 0.0), markers, cells).rule
 }
 
 test "a product that only rounds up to the distance isn't near" {

@@ -35,7 +35,7 @@ pub data Level<C: Cell> {
   coarse_from: Size = 0,
   predictor: Predictor,
   scale: Scale = :plain,
-  markers: read Markers<C>,
+  markers: read Markers<C>,  // The finite cells that aren't interpolated.
 }
 
 pub fn with_margins<C: Cell>(cells: [C]) -> List<C> {

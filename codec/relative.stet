@@ -3,64 +3,35 @@
 
 part of quantize
 
-// What a relative limit needs beyond its floor, which is the quantizer's `limit`.
-data Relative<C: Cell> {
-  fraction: C.Number,
-  negligible: C.Number,
-  ladder: Ladder<C.Number>,
-  unknown: Markers<C>,
+data Relative<N: Float + Ordered + Plain> {
+  fraction: N,
+  floor: N,
+  negligible: N,  // A cell that's smaller than this is stored as a zero.
+  ladder: Ladder<N>,
 }
 
-fn Quantizer.relative(fraction: F64, floor: F64, markers: [C], cells: [C]) -> Quantizer<C> {
-  require 0.0 <= fraction < 1.0, floor >= 0.0
-
-  (share, limit) = (at_most<C.Number>(fraction), at_most<C.Number>(floor))
-  lookup = Markers<C>.new(markers)
-
+// The steps suit cells of these magnitudes. Those, and whether zero is a marker, only matter if
+// there's a floor.
+fn Relative.new(
+  fraction: N,
+  floor: N,
+  magnitudes: [N] = [],
+  is_zero_listed: Bool = false,
+) -> Relative<N> {
   // Only the cells up to the knee take even steps, so only their gaps matter.
-  knee = if share > 0.0 { limit / share } else { C.Number.infinity() }
-  step = step_for(limit, some_magnitudes(cells, lookup).map(magnitude => min(magnitude, knee)))
-  relative = Relative {
-    fraction: share,
-    negligible: if lookup.has(0.0) { 0.0 } else { limit },
-    ladder: Ladder.new(step, growth_for(share)),
-    unknown: Markers.with_zero(markers),
-  }
-
-  Quantizer { limit, step, steps_per_unit: 1.0 / step, markers, lookup, relative }
-}
-
-// The same fraction and markers with no floor. It's none unless there's both a fraction and a
-// floor.
-pub fn Quantizer.without_floor(self) -> Quantizer<C>? {
-  claim if result is some(stricter) { stricter.is_as_strict_as(self) and stricter.is_relative() }
-
-  relative = try @relative
-  if not (relative.fraction > 0.0 and @limit > 0.0) { return none }
-  ladder = Ladder.new(0.0, relative.ladder.growth)
-  Quantizer {
-    ..self,
-    limit: 0.0,
-    step: 0.0,
-    steps_per_unit: C.Number.infinity(),
-    relative: Relative { ..relative, negligible: 0.0, ladder },
+  knee = if fraction > 0.0 { floor / fraction } else { N.infinity() }
+  step = step_for(floor, magnitudes.map(magnitude => min(magnitude, knee)))
+  Relative {
+    fraction,
+    floor,
+    negligible: if is_zero_listed { 0.0 } else { floor },
+    ladder: Ladder.new(step, growth_for(fraction)),
   }
 }
-
-pub fn Quantizer.is_relative(self) -> Bool { @relative is not none }
-
-// The finite cells that aren't interpolated.
-pub fn Quantizer.unknown(self) -> read Markers<C> {
-  if @relative is some(relative) { relative.unknown } else { @lookup }
-}
-
-// A cell that's smaller than this is stored as a zero.
-pub fn Quantizer.negligible(self) -> C.Number { @relative?.negligible else 0.0 }
 
 // The first part of `quantize_run`, for a relative limit.
-simd fn Quantizer.climb_run(
-  self,
-  relative: Relative<C>,
+simd fn climb_run<C: Cell>(
+  rule: Relative<C.Number>,
   wanted: [C],
   predicted: [C],
   edit codes: [u32],
@@ -69,11 +40,11 @@ simd fn Quantizer.climb_run(
   require predicted.size == wanted.size, codes.size == wanted.size, rebuilt.size == wanted.size
 
   claim every k in 0..wanted.size {
-    is_relatively_faithful(wanted[k], rebuilt[k], relative.fraction, @limit, [])
+    is_relatively_faithful(wanted[k], rebuilt[k], rule.fraction, rule.floor, [])
   }
 
   claim every k in 0..wanted.size {
-    is_decoded(wanted[k], predicted[k], codes[k], rebuilt[k], :growing(relative.ladder))
+    is_decoded(wanted[k], predicted[k], codes[k], rebuilt[k], :growing(rule.ladder))
   }
 
   claim if not result {
@@ -81,8 +52,7 @@ simd fn Quantizer.climb_run(
   }
 
   simd512.enable()
-  Relative { fraction, negligible, ladder, .. } = relative
-  floor = @limit
+  Relative { fraction, floor, negligible, ladder } = rule
 
   // The loops are apart since each is a long chain of operations, and short loops overlap more.
   for k in 0..wanted.size {

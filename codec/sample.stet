@@ -148,7 +148,7 @@ fn Source.encode_with(self, predictor: Predictor, scale: Scale, is_kept: Bool) -
 
   size = if is_kept { @view.shape.count() } else { 0 }
   var rebuilt = List.filled(size + 2 * margin, cell.zero<C>())
-  markers = @quantizer.unknown()
+  markers = @quantizer.uninterpolated
   current = Level { shape: @view.shape, coarse: @coarse, predictor, scale, markers }
   slabs = level.encode(current, @cells, @view, @quantizer, edit rebuilt[margin..margin + size])
   Encoded {
@@ -195,7 +195,7 @@ fn Source.cost(self, boxes: [Region], predictor: Predictor, scale: Scale) -> Int
     corners.truncate(margin)
     Region { ..box, z, shape }.in_coarse(@view.shape).append_to(edit corners, @coarse)
     corners.grow_by(margin, cell.zero<C>())
-    part = Level { shape, coarse: corners, predictor, scale, markers: @quantizer.unknown() }
+    part = Level { shape, coarse: corners, predictor, scale, markers: @quantizer.uninterpolated }
     around = @view.box(box.x, box.y, z, shape)
     level.encode_planes(part, first, end, @cells, around, @quantizer, edit writer, edit unkept)
   }

@@ -45,7 +45,7 @@ test "a small level's cost is just what it takes to store" {
   quantizer = Quantizer<F64>.new(:absolute(1e-4), [])
   [linear, cubic] = Predictor.all.map(predictor => {
     var unkept = List<F64>()
-    whole_level = Level { shape, coarse, predictor, markers: quantizer.lookup }
+    whole_level = Level { shape, coarse, predictor, markers: quantizer.uninterpolated }
     8 * level.encode(whole_level, cells, view, quantizer, edit unkept)[0].size
   }) else panic("there are two predictors")
 
@@ -133,7 +133,7 @@ fn plain_cost(
       shape = Shape { ..box.shape, z: grid.z.ceil_div(spacing) }
       wanted = copy_box(given, grid, corner, spacing, shape)
       coarse = refine.with_margins(copy_box(returned, grid, corner, 2 * spacing, shape.halved()))
-      column = Level { shape, coarse, predictor, scale, markers: quantizer.unknown() }
+      column = Level { shape, coarse, predictor, scale, markers: quantizer.uninterpolated }
       (view, end) = (View.of(shape), box.z + box.shape.z)
       level.encode_planes(column, box.z, end, wanted, view, quantizer, edit writer, edit unkept)
     }

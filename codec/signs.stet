@@ -24,7 +24,7 @@ pub simd fn find_flips<C: Cell>(
     guesses = row_at(predicted, at)
     var found = masks.bitmask_x16(k => has_minus(given[0][k]) != has_minus(guesses[k]))
     if found != 0 {
-      quantizer.lookup.hide(edit given)
+      quantizer.sorted_markers.hide(edit given)
       found &= masks.bitmask_x16(k => {
         size = given[0][k].abs()
         size.is_finite() & guesses[k].is_finite() & (size > 0.0) & (size >= negligible)

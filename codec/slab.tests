@@ -61,7 +61,7 @@ test "too many holes, or too few, are refused" {
 }
 
 test "a slab that's cut short or has extra bytes is refused" {
-  stored = store([marker, (1000.0 * quantizer.step).bits()], 0)
+  stored = store([marker, (1000.0 * quantizer.step()).bits()], 0)
   expect read_back(stored[..each(0..stored.size)], 2, 0) fails Damaged {}
   expect read_back(stored + [0], 2, 0) fails Damaged {}
 }

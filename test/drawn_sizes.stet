@@ -39,7 +39,14 @@ fn Checks.near_cheapest(
   var least = Int.max_value(), unkept = List<F32>()
   for predictor in Predictor.all {
     for scale in Scale.all[..1 + Int(quantizer.is_relative())] {
-      finest = Level { shape: cube.shape, coarse, predictor, scale, markers: quantizer.unknown() }
+      finest = Level {
+        shape: cube.shape,
+        coarse,
+        predictor,
+        scale,
+        markers: quantizer.uninterpolated,
+      }
+
       slabs = level.encode(finest, cube.cells, view, quantizer, edit unkept)
       least = min(least, slabs.sum(slab => slab.size))
     }

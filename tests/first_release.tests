@@ -23,7 +23,7 @@ pub fn compress<C: Cell>(
     float_bits: C.Number.float_bits(),
     shape,
     limit: :absolute(max_error),
-    step: F64(quantizer.step),
+    step: F64(quantizer.step()),
     markers: missing.map(marker => marker.pattern()),
     lattice: coarse.map(each_cell => each_cell.pattern()),
   }
@@ -34,7 +34,7 @@ pub fn compress<C: Cell>(
       shape: view.shape,
       coarse,
       predictor: predictors[number],
-      markers: quantizer.lookup,
+      markers: quantizer.uninterpolated,
     }
 
     var rebuilt = List.filled(view.shape.count(), cell.zero<C>())

@@ -40,7 +40,7 @@ proof fn keeps_the_limit<C: Cell>(
   given: C,
   rebuilt: C,
 ) {
-  require trimmer.is_for(bounds, quantizer.markers), trimmer.admits(given, quantizer)
+  require trimmer.is_for(bounds, quantizer.listed_markers), trimmer.admits(given, quantizer)
   require quantizer.allows(given, rebuilt)
   claim quantizer.allows(given, trimmer.trimmed(rebuilt))
 
@@ -70,7 +70,7 @@ pub fn trimming_keeps_the_limit<C: Cell>(
     every k in 0..given.size { quantizer.allows(given[k], rebuilt[k]) }
   }
 
-  trimmer = Trimmer<C>.new(bounds, quantizer.markers)
+  trimmer = Trimmer<C>.new(bounds, quantizer.listed_markers)
   if trimmer.find_refused(given, quantizer) is not none { return false }
   prove every k in 0..given.size {
     if quantizer.allows(given[k], rebuilt[k]) {

@@ -12,13 +12,13 @@ test "the decoder rebuilds just what the encoder checked" {
   (cells, view) = (rough_cells(shape), View.of(shape))
   coarse = view.halved().gather(cells)
   quantizer = Quantizer<F32>.new(:absolute(1e-3), [])
-  level = Level { shape, coarse, predictor: each(Predictor.all), markers: quantizer.lookup }
+  level = Level { shape, coarse, predictor: each(Predictor.all), markers: quantizer.uninterpolated }
 
   var rebuilt = List.filled(cells.size, F32(0)), unkept = List<F32>()
   slabs = encode(level, cells, view, quantizer, edit rebuilt)
   expect slabs.size == if shape.z == 3 { 1 } else { 3 }
   expect encode(level, cells, view, quantizer, edit unkept) == slabs
-  expect decode(level, quantizer.step, slabs.map(stored => stored[..])) == rebuilt
+  expect decode(level, quantizer.step(), slabs.map(stored => stored[..])) == rebuilt
 }
 
 test "a slab with too few or too many cells is refused" {
@@ -26,12 +26,12 @@ test "a slab with too few or too many cells is refused" {
   (cells, view) = (rough_cells(shape), View.of(shape))
   coarse = view.halved().gather(cells)
   quantizer = Quantizer<F32>.new(:absolute(1e-3), [])
-  level = Level { shape, coarse, predictor: :linear, markers: quantizer.lookup }
+  level = Level { shape, coarse, predictor: :linear, markers: quantizer.uninterpolated }
   smaller = Level { ..level, shape: Shape { ..shape, z: 3 } }
 
   var unkept = List<F32>()
   slabs = encode(level, cells, view, quantizer, edit unkept)
-  expect decode(smaller, quantizer.step, [slabs[0][..]]) fails DamagedSlab {}
+  expect decode(smaller, quantizer.step(), [slabs[0][..]]) fails DamagedSlab {}
   fewer = encode(smaller, cells, View.of(smaller.shape), quantizer, edit unkept)
-  expect decode(level, quantizer.step, [fewer[0][..]]) fails DamagedSlab {}
+  expect decode(level, quantizer.step(), [fewer[0][..]]) fails DamagedSlab {}
 }
