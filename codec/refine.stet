@@ -64,16 +64,18 @@ pub inline fn Level.refine<C: Cell, E>(
   edit fine: [C],
   resolve: fn(Run, Predictions<C>, edit [C]) fails E,
 ) fails E {
-  (width, height) = (@shape.x, @shape.y)
   half = @shape.halved()
   plane_size = half.x * half.y
   (tile_lines, tile_planes) =
     ((max_run / half.x).clamp(1, half.y), (max_run / plane_size).clamp(1, half.z))
   longest = min(tile_planes * tile_lines * half.x, max_run)
   var scratch = Scratch<C>.new(self, longest)
-  var odd_planes = List<C>(), odd_cells = List.filled(longest, cell.zero<C>())
+
+  // These are what the passes along z, y and x rebuild.
+  var odd_planes = List<C>()
   var odd_lines =
-    List.filled(tile_planes * min(tile_lines, height / 2) * half.x + 2 * margin, cell.zero<C>())
+    List.filled(tile_planes * min(tile_lines, @shape.y / 2) * half.x + 2 * margin, cell.zero<C>())
+  var odd_cells = List.filled(longest, cell.zero<C>())
 
   // Even planes and odd ones take turns.
   for turn in 0..2 * (end - first).ceil_div(2 * tile_planes) {
@@ -86,26 +88,11 @@ pub inline fn Level.refine<C: Cell, E>(
 
     var ready = if z % 2 == 1 { 0 } else { half.y }
     for top in 0..half.y by tile_lines {
-      // The pass along y looks two lines ahead.
+      // The pass along y looks two lines ahead, so the pass along z has to lead it.
       while ready < min(top + tile_lines + 2, half.y) {
-        lines = min(tile_lines, half.y - ready)
-        for from in 0..half.x by max_run {
-          run = Run {
-            axis: :z,
-            x: 2 * from,
-            y: 2 * ready,
-            z,
-            shape: Shape { x: min(half.x - from, max_run), y: lines, z: planes },
-          }
-
-          at = margin + ready * half.x + from
-          start = at - @coarse_from * plane_size
-          gaps = Gaps { start, reach: plane_size, count: half.z, size: run.shape.x * lines }
-          scratch.predict_between(@coarse, gaps, z / 2, z / 2 + planes)
-          scratch.hand_over([], found => resolve(run, found, edit odd_planes[at..at + run.size()]))
-        }
-
-        ready += lines
+        leading = Tile { y: 2 * ready, z, lines: min(tile_lines, half.y - ready), planes }
+        @pass_along_z(leading, edit scratch, edit odd_planes, resolve)
+        ready += leading.lines
       }
 
       known = if z % 2 == 1 {
@@ -114,62 +101,120 @@ pub inline fn Level.refine<C: Cell, E>(
         @coarse[(z / 2 - @coarse_from) * plane_size..]
       }
 
-      var ahead = ((z - first) * height + 2 * (top + tile_lines)) * width
-      odd_count = min(tile_lines, height / 2 - top)
-      for from in 0..(if odd_count > 0 { half.x } else { 0 }) by max_run {
-        run = Run {
-          axis: :y,
-          x: 2 * from,
-          y: 2 * top + 1,
-          z,
-          shape: Shape { x: min(half.x - from, max_run), y: odd_count, z: planes },
-        }
-
-        for plane in 0..planes {
-          start = margin + plane * plane_size + from
-          gaps = Gaps { start, reach: half.x, count: half.y, size: run.shape.x }
-          scratch.predict_between(known, gaps, top, top + odd_count)
-        }
-
-        scratch.hand_over(
-          next_share(fine, run, edit ahead),
-          found => resolve(run, found, edit odd_lines[margin + from..][..run.size()]),
-        )
+      even = Tile { y: 2 * top, z, lines: min(tile_lines, half.y - top), planes }
+      odd = Tile { y: 2 * top + 1, z, lines: min(tile_lines, @shape.y / 2 - top), planes }
+      var ahead = ((z - first) * @shape.y + 2 * (top + tile_lines)) * @shape.x
+      if odd.lines > 0 {
+        @pass_along_y(odd, known, edit scratch, edit odd_lines, fine, edit ahead, resolve)
       }
 
-      for y in 2 * top..min(2 * top + 2, height) {
+      for y in even.y..min(even.y + 2, @shape.y) {
+        tile = if y % 2 == 1 { odd } else { even }
         evens = if y % 2 == 1 { odd_lines[..] } else { known[top * half.x..] }
-        count = if y % 2 == 1 { odd_count } else { min(tile_lines, half.y - top) }
-        lines = Lines { count: count * planes, size: half.x }
-        for from in 0..half.x by max_run {
-          run = Run {
-            axis: :x,
-            x: 2 * from + 1,
-            y,
-            z,
-            shape: Shape { x: min(width / 2 - from, max_run), y: count, z: planes },
-          }
-
-          if run.size() > 0 {
-            scratch.predict_along(evens, lines, from, run.shape.x)
-            scratch.hand_over(
-              next_share(fine, run, edit ahead),
-              found => resolve(run, found, edit odd_cells[..run.size()]),
-            )
-          }
-
-          if not fine.is_empty() {
-            edit rest = fine[((z - first) * height + y) * width + 2 * from..]
-            interleave(evens[margin + from..], odd_cells, run, @shape, edit rest)
-          }
-        }
+        @pass_along_x(
+          tile,
+          evens,
+          edit scratch,
+          edit odd_cells,
+          first,
+          edit fine,
+          edit ahead,
+          resolve,
+        )
       }
     }
   }
 }
 
+// The lines that a pass works on in a tile: every second one from `y` on, in every second plane
+// from `z` on.
+data Tile { y: Size, z: Size, lines: Size, planes: Size }
+
+// The tile's run that starts at `x`, where each line has `left` cells still to do.
+inline fn Tile.run(self, axis: Axis, x: Size, left: Size) -> Run {
+  Run { axis, x, y: @y, z: @z, shape: Shape { x: min(left, max_run), y: @lines, z: @planes } }
+}
+
+// Predicts a tile's odd planes from the coarser level.
+inline fn Level.pass_along_z<C: Cell, E>(
+  self,
+  tile: Tile,
+  edit scratch: Scratch<C>,
+  edit odd_planes: [C],
+  resolve: fn(Run, Predictions<C>, edit [C]) fails E,
+) fails E {
+  half = @shape.halved()
+  plane_size = half.x * half.y
+  for from in 0..half.x by max_run {
+    run = tile.run(:z, 2 * from, half.x - from)
+    at = margin + tile.y / 2 * half.x + from
+    start = at - @coarse_from * plane_size
+    gaps = Gaps { start, reach: plane_size, count: half.z, size: run.shape.x * tile.lines }
+    scratch.predict_between(@coarse, gaps, tile.z / 2, tile.z / 2 + tile.planes)
+    scratch.hand_over([], found => resolve(run, found, edit odd_planes[at..at + run.size()]))
+  }
+}
+
+// Predicts a tile's odd lines from `known`, which has the even lines of its planes.
+inline fn Level.pass_along_y<C: Cell, E>(
+  self,
+  tile: Tile,
+  known: [C],
+  edit scratch: Scratch<C>,
+  edit odd_lines: [C],
+  fine: [C],
+  edit ahead: Int,
+  resolve: fn(Run, Predictions<C>, edit [C]) fails E,
+) fails E {
+  half = @shape.halved()
+  for from in 0..half.x by max_run {
+    run = tile.run(:y, 2 * from, half.x - from)
+    for plane in 0..tile.planes {
+      start = margin + plane * half.x * half.y + from
+      gaps = Gaps { start, reach: half.x, count: half.y, size: run.shape.x }
+      scratch.predict_between(known, gaps, tile.y / 2, tile.y / 2 + tile.lines)
+    }
+
+    scratch.hand_over(
+      next_share(fine, run, edit ahead),
+      found => resolve(run, found, edit odd_lines[margin + from..][..run.size()]),
+    )
+  }
+}
+
+// Predicts the odd cells of a tile's lines from `evens`. Those lines are then whole, so it writes
+// them to `fine`, which starts at the plane `first`.
+inline fn Level.pass_along_x<C: Cell, E>(
+  self,
+  tile: Tile,
+  evens: [C],
+  edit scratch: Scratch<C>,
+  edit odd_cells: [C],
+  first: Size,
+  edit fine: [C],
+  edit ahead: Int,
+  resolve: fn(Run, Predictions<C>, edit [C]) fails E,
+) fails E {
+  lines = Lines { count: tile.lines * tile.planes, size: @shape.halved().x }
+  for from in 0..lines.size by max_run {
+    run = tile.run(:x, 2 * from + 1, @shape.x / 2 - from)
+    if run.size() > 0 {
+      scratch.predict_along(evens, lines, from, run.shape.x)
+      scratch.hand_over(
+        next_share(fine, run, edit ahead),
+        found => resolve(run, found, edit odd_cells[..run.size()]),
+      )
+    }
+
+    if not fine.is_empty() {
+      edit rest = fine[((tile.z - first) * @shape.y + tile.y) * @shape.x + 2 * from..]
+      interleave(evens[margin + from..], odd_cells, run, @shape, edit rest)
+    }
+  }
+}
+
 // A tile's runs along y and x make three quarters of its cells, so between them they cover the
-// next.
+// next. `ahead` is how far into `fine` they've loaded.
 inline fn next_share<C: Cell>(fine: [C], run: Run, edit ahead: Int) -> [C] {
   fine[min(replace(edit ahead, ahead + run.size() * 4 / 3), fine.size)..]
 }
