@@ -224,26 +224,14 @@ simd fn predict_carefully<C: Cell>(
       numbers(far_after, at),
     ]
     markers.hide(edit neighbors)
-    var a = copy neighbors[0], c = copy neighbors[2], d = copy neighbors[3]
-    b = neighbors[1]
-
     edit row = predicted[to..to + lanes]
-    guess = inside(predictor, a, b, c, d)
+    guess = inside(predictor, neighbors[0], neighbors[1], neighbors[2], neighbors[3])
     if is_inside and are_finite(guess) {
       for k in 0..lanes { row[k] = C.from_number(guess[k]) }
-    } else if masks.bitmask_x16(k => b[k].is_finite() | c[k].is_finite()) == 0 {
-      for k in 0..lanes { row[k] = before[at + k] }
     } else {
-      for k in 0..lanes {
-        a[k] = if i32(k) >= edges.far_before_from { a[k] } else { C.Number.nan() }
-        c[k] = if i32(k) < edges.after_until { c[k] } else { C.Number.nan() }
-        d[k] = if i32(k) < edges.far_after_until { d[k] } else { C.Number.nan() }
-      }
-
-      for k in 0..lanes {
-        interpolated = C.from_number(interpolate(predictor, a[k], b[k], c[k], d[k]))
-        row[k] = if b[k].is_finite() | c[k].is_finite() { interpolated } else { before[at + k] }
-      }
+      predict_row(neighbors, edges, before[at..at + lanes], edit row, (a, b, c, d) => {
+        interpolate(predictor, a, b, c, d)
+      })
     }
 
     (at, to) = (at + pitch, to + predicted_pitch)
@@ -265,25 +253,42 @@ pub simd fn predict_geometric<C: Cell>(
     var neighbors = [[C.Number(0); lanes]; 4]
     for r in 0..4 { neighbors[r] = numbers(known, starts[r] + n * pitch) }
     markers.hide(edit neighbors)
-    var a = copy neighbors[0], c = copy neighbors[2], d = copy neighbors[3]
-    b = neighbors[1]
-    for k in 0..lanes {
-      a[k] = if i32(k) >= edges.far_before_from { a[k] } else { C.Number.nan() }
-      c[k] = if i32(k) < edges.after_until { c[k] } else { C.Number.nan() }
-      d[k] = if i32(k) < edges.far_after_until { d[k] } else { C.Number.nan() }
-    }
-
     before = known[starts[1] + n * pitch..][..lanes]
     edit row = predicted[n * predicted_pitch..][..lanes]
-    if masks.bitmask_x16(k => b[k].is_finite() | c[k].is_finite()) == 0 {
-      for k in 0..lanes { row[k] = before[k] }
-      continue
-    }
+    predict_row(neighbors, edges, before, edit row, (a, b, c, d) => {
+      geometric.interpolate(predictor, a, b, c, d)
+    })
+  }
+}
 
-    for k in 0..lanes {
-      interpolated = C.from_number(geometric.interpolate(predictor, a[k], b[k], c[k], d[k]))
-      row[k] = if b[k].is_finite() | c[k].is_finite() { interpolated } else { before[k] }
-    }
+// Predicts a row that may be at an edge or a hole. Each marker in `neighbors` is a NaN by now, and
+// `before` has the cells that their second row came from.
+inline fn predict_row<C: Cell>(
+  neighbors: [Numbers<C>; 4],
+  edges: Edges,
+  before: [C],
+  edit row: [C],
+  between: fn(C.Number, C.Number, C.Number, C.Number) -> C.Number,
+) {
+  var a = copy neighbors[0], c = copy neighbors[2], d = copy neighbors[3]
+  b = neighbors[1]
+
+  // A cell between two unknown ones is probably the same marker, and often a whole row is.
+  if masks.bitmask_x16(k => b[k].is_finite() | c[k].is_finite()) == 0 {
+    for k in 0..lanes { row[k] = before[k] }
+    return
+  }
+
+  // A neighbor that's outside the grid is unknown too.
+  for k in 0..lanes {
+    a[k] = if i32(k) >= edges.far_before_from { a[k] } else { C.Number.nan() }
+    c[k] = if i32(k) < edges.after_until { c[k] } else { C.Number.nan() }
+    d[k] = if i32(k) < edges.far_after_until { d[k] } else { C.Number.nan() }
+  }
+
+  for k in 0..lanes {
+    interpolated = C.from_number(between(a[k], b[k], c[k], d[k]))
+    row[k] = if b[k].is_finite() | c[k].is_finite() { interpolated } else { before[k] }
   }
 }
 
