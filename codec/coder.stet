@@ -6,9 +6,9 @@ part proofs/coder
 import masks
 import ./cell { Cell }
 import ./codes { Steps, first_steps, is_stepped, rebuild, repeat, whole }
-import ./packing { lanes }
 import ./quantize { Quantizer }
 import ./stream { Damaged }
+import ./vectors { lanes }
 
 pub type Encoder {
   pub readonly patterns: List<u8> = [],

@@ -1,28 +1,32 @@
-// The layout of a compressed grid. Fixed-width numbers are little-endian, varints are LEB128, and a
-// cell is its bit pattern in 4 or 8 bytes.
+// The layout of a compressed grid. Fixed-width numbers are little-endian, varints are LEB128, a
+// float has 8 bytes, and a cell is its bit pattern in 4 or 8 bytes.
+//
+// A file's version says what it has, so that a release that lacks one of those things refuses it:
+//
+//   1   an absolute limit, in the first release's slabs (v1/level.stet). It's no longer written
+//   2   an absolute limit
+//   3   a relative limit
+//   4   an absolute limit, and bounds
+//   5   a relative limit, and bounds
+//
+// Its parts are:
 //
 //   4 bytes    "GRDP"
-//   1 byte     the format's version, which is 2
+//   1 byte     the version
 //   1 byte     the bits in a cell, 32 or 64
 //   3 varints  the shape: x, y and z
-//   8 bytes    the allowed error, as a 64-bit float
-//   8 bytes    the step, as a 64-bit float
+//   1 float    with an absolute limit, the allowed error
+//   3 floats   with a relative limit, the fraction, the caller's floor, and the growth of a step
+//              (ladder.stet)
+//   1 float    the step, which is 0 if a floor went unused
+//   2 floats   with bounds, the lowest and the highest value. One that was left out is the infinity
+//              on its side
 //   varint     the number of missing-value markers, and then those cells
 //   cells      the lattice, which is the last of `shape.packed().halvings()`
-//   levels     the other halvings, from coarse to fine. Each has a byte for its predictor (0 for
-//              linear and 1 for cubic), and then its slabs (slab.stet), each after a varint size
+//   levels     the other halvings, from coarse to fine. Each has a byte, which is 0 for linear or 1
+//              for cubic, plus 2 for the logarithmic scale, which only a relative limit has. Then
+//              come its slabs (slab.stet), each after a varint size
 //   4 bytes    the CRC-32C of all that comes before
-//
-// Version 1 only differs in how a level is cut into slabs, and in what those hold (v1/slab.stet).
-//
-// Version 3 is for a relative limit, so that earlier releases refuse it. In place of the allowed
-// error it has three 64-bit floats: the fraction, the floor, and the growth of a step
-// (ladder.stet). A level's byte has 2 added if it's on the logarithmic scale, and its slabs have
-// signs. The floor is the caller's, and if it wasn't used, the step is 0.
-//
-// Versions 4 and 5 are versions 2 and 3 with bounds, so that earlier releases refuse those too. The
-// step is followed by the lowest and the highest value, as 64-bit floats. A bound that was left out
-// is the infinity on its side.
 
 import cursor
 import leb128
@@ -172,10 +176,10 @@ fn size_prefix(slab: [u8]) -> List<u8> {
 
 // A large output only takes memory as it's written, so the pieces are dropped a batch at a time.
 fn move_pieces(take pieces: List<List<u8>>, edit output: [u8], batch: Size) {
-  var bounds: List<Int> = [0], remaining = take pieces
-  for piece in remaining { bounds.push(bounds[bounds.size - 1] + piece.size) }
+  var offsets: List<Int> = [0], remaining = take pieces
+  for piece in remaining { offsets.push(offsets[offsets.size - 1] + piece.size) }
   if output.size < min_shared {
-    for n, piece in remaining { output[bounds[n]..bounds[n + 1]].copy_from(piece) }
+    for n, piece in remaining { output[offsets[n]..offsets[n + 1]].copy_from(piece) }
     return
   }
 
@@ -183,10 +187,10 @@ fn move_pieces(take pieces: List<List<u8>>, edit output: [u8], batch: Size) {
     decreases remaining.size
 
     end = remaining.size
-    first = min(bounds.partition_point(start => start < bounds[end] - batch), end - 1)
+    first = min(offsets.partition_point(start => start < offsets[end] - batch), end - 1)
     parallel.parts(
       edit output,
-      bounds[first..=end],
+      offsets[first..=end],
       (n, edit part) => part.copy_from(remaining[first + n]),
     )
     remaining.truncate(first)

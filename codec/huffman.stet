@@ -7,14 +7,14 @@
 //                  1       it differs by 1, and the next bit is set if it's shorter
 //                  2       no change: the number of symbols to skip follows (an Elias gamma code)
 //                  n > 2   it differs by n - 1, and the next bit is set if it's shorter
-//   the codes    for 2,048 symbols or more, see lanes.stet. For fewer, they're bits, lowest first, and
-//                padded with zeros to a whole byte
+//   the codes    for 2,048 symbols or more, see huffman_lanes.stet. For fewer, they're bits,
+//                lowest first, and padded with zeros to a whole byte
 
 import cursor
 import masks
 import cpu/filters
 import cursor/low_bits
-import ./lanes { table_size }
+import ./huffman_lanes { table_size }
 
 const max_length = 11
 const first_length = 6
@@ -185,10 +185,13 @@ pub fn Code.put(self, symbols: [u8], edit output: List<u8>) {
   put_lengths(@lengths, edit output)
   table = entries_for(@lengths)
 
-  if symbols.size >= lanes.min_symbols { return lanes.put(symbols, table, @bit_count, edit output) }
+  if symbols.size >= huffman_lanes.min_symbols {
+    return huffman_lanes.put(symbols, table, @bit_count, edit output)
+  }
 
   // The margin is for stores that are 8 bytes wide.
-  var bytes = [u8(0); lanes.min_symbols * max_length / 8 + 8], at = 0, word = u64(0), count = 0
+  var bytes = [u8(0); huffman_lanes.min_symbols * max_length / 8 + 8]
+  var at = 0, word = u64(0), count = 0
   for symbol in symbols {
     entry = table[Int(symbol)]
     low_bits.add_bits(edit word, edit count, entry >> 8, entry & 15)
@@ -326,7 +329,9 @@ pub fn read(edit input: cursor.Cursor, edit symbols: [u8]) -> Bool {
   _ = input.bytes(size) catch _ { return false }
   var table = [u32(0); table_size]
   fill_table(lengths, edit table)
-  if symbols.size >= lanes.min_symbols { return lanes.read(edit input, table, edit symbols) }
+  if symbols.size >= huffman_lanes.min_symbols {
+    return huffman_lanes.read(edit input, table, edit symbols)
+  }
 
   bits = input.rest
   var position: Size = 0, word = u64(0)

@@ -5,13 +5,14 @@ import parallel
 import cpu/simd512
 import ./cell { Cell }
 import ./codes { Steps }
-import ./packing { lanes, max_run }
+import ./packing { max_run }
 import ./quantize { Quantizer }
 import ./refine { Level, Run }
 import ./rows
 import ./shape { Shape, View }
 import ./slab
 import ./stream { Damaged }
+import ./vectors { lanes }
 
 // A slab is the fewest planes that have a 32nd of the level's cells, within these limits. Each has
 // its own Huffman codes, which a small one would spend too much on.
@@ -35,7 +36,7 @@ pub fn first_plane(shape: Shape, index: Size) -> Size {
 }
 
 // Where each slab starts in a list of the level's cells. If the list is empty, so is each part.
-fn slab_bounds(shape: Shape, list_size: Size) -> List<Int> {
+fn slab_offsets(shape: Shape, list_size: Size) -> List<Int> {
   List.filled_by(slab_count(shape) + 1, index => {
     if list_size == 0 { 0 } else { first_plane(shape, index) * shape.x * shape.y }
   })
@@ -52,8 +53,8 @@ pub fn encode<C: Cell>(
 ) -> List<List<u8>> {
   require view.shape == level.shape
 
-  bounds = slab_bounds(level.shape, rebuilt.size)
-  parallel.map_parts(edit rebuilt, bounds, (index, edit planes) => {
+  offsets = slab_offsets(level.shape, rebuilt.size)
+  parallel.map_parts(edit rebuilt, offsets, (index, edit planes) => {
     var writer = slab.Writer.new(quantizer.is_relative())
     (first, end) = (first_plane(level.shape, index), first_plane(level.shape, index + 1))
     encode_planes(level, first, end, cells, view, quantizer, edit writer, edit planes)
@@ -142,13 +143,13 @@ pub fn decode<C: Cell>(
   edit cells: [C],
 ) fails Damaged {
   shape = level.shape
-  bounds = List.filled_by(slabs.size + 1, n => {
+  offsets = List.filled_by(slabs.size + 1, n => {
     (first_plane(shape, first + n) - first_plane(shape, first)) * shape.x * shape.y
   })
 
   parallel.parts(
     edit cells,
-    bounds,
+    offsets,
     (n, edit planes) => decode_slab(level, first + n, steps, slabs[n], edit planes),
   )
 }

@@ -19,9 +19,9 @@ import masks
 import cpu/filters
 import cpu/simd512
 import ./codes { first_steps }
+import ./vectors { lanes }
 
 pub const chunk_size = 2048
-pub const lanes = 16
 
 // A chunk has room for a run of codes past its end.
 pub const max_run = 1024

@@ -2,7 +2,8 @@
 // be decoded, so these only decide a grid's size and speed.
 
 import ./codes { first_steps }
-import ./packing { Chunk, Count, Layout, chunk_size, lanes }
+import ./packing { Chunk, Count, Layout, chunk_size }
+import ./vectors { lanes }
 
 // A chunk is judged by one row in this many.
 const sparseness = 3

@@ -17,10 +17,11 @@
 import cpu/simd512
 import ./cell { Cell }
 import ./markers { Markers }
-import ./packing { lanes, max_run }
+import ./packing { max_run }
 import ./predict { Predictor, Scale }
 import ./rows { Edges, Rows }
 import ./shape { Shape }
+import ./vectors { lanes }
 
 // A list of known cells has this many spare ones at each end, since whole rows are read.
 pub const margin = 2 * lanes

@@ -8,8 +8,8 @@ import cpu/simd512
 import ./cell { Cell }
 import ./geometric
 import ./markers { Markers }
-import ./packing { lanes }
 import ./predict { Predictor, interpolate }
+import ./vectors { lanes }
 
 type Numbers<C: Cell> = [C.Number; lanes]
 type Lane = i32 where 0 <= it <= lanes

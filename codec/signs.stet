@@ -4,8 +4,8 @@
 import masks
 import cpu/simd512
 import ./cell { Cell, has_minus }
-import ./packing { lanes }
 import ./quantize { Quantizer }
+import ./vectors { lanes }
 
 // Finds the predictions that have the wrong sign. That doesn't matter to a cell that will be stored
 // as a zero or whole, so those are left alone.

@@ -18,12 +18,13 @@ import ./cell { Cell }
 import ./coder { Decoder, Encoder }
 import ./codes { Steps }
 import ./huffman { max_symbols }
-import ./packing { lanes, max_run }
+import ./packing { max_run }
 import ./quantize { Quantizer }
 import ./refine { Axis, Predictions }
 import ./signs
 import ./stream { Damaged }
 import ./symbols
+import ./vectors { lanes }
 
 pub type Writer {
   streams: [stream.Writer; 3],

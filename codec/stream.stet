@@ -16,10 +16,11 @@ import cursor
 import leb128
 import cursor/low_bits
 import ./codes { first_steps }
-import ./packing { Chunk, Count, Layout, Shift, chunk_size, lanes, max_run }
+import ./packing { Chunk, Count, Layout, Shift, chunk_size, max_run }
 import ./planning { Trend }
 import ./symbols
 import ./tokens
+import ./vectors { lanes }
 
 const max_block = 1 << 18
 

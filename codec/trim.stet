@@ -11,8 +11,8 @@ import cpu/simd512
 import ./bounds { Bounds }
 import ./cell { Cell }
 import ./markers { Markers }
-import ./packing { lanes }
 import ./quantize { Quantizer }
+import ./vectors { lanes }
 
 // A thread takes this many cells at a time.
 const part_size = 1 << 16

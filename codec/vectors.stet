@@ -2,6 +2,10 @@
 
 import ./cell { Cell }
 
+// A loop takes a *row* of this many cells or codes at a time. It's part of the format, on any
+// processor, since raw bits are stored by lane (packing.stet) and holes by row (slab.stet).
+pub const lanes = 16
+
 // Starts loading the cells that the next tile (refine.stet) will need, for a loop that calls this
 // for each row of a run. A tile's runs along y and x have three quarters of its cells, so each
 // loads four of `upcoming` for every three of its own.

@@ -1,6 +1,8 @@
-// Codes a stream of byte-sized tokens by table-driven asymmetric numeral systems (tANS). Unlike a
-// Huffman code, it can spend far less than a bit on a token, and in a smooth grid nearly every
-// token is the same one.
+// A stream of byte-sized tokens in version 1 of the format. The package only reads these, and only
+// tests use the Writer.
+//
+// They're coded by table-driven asymmetric numeral systems (tANS). Unlike a Huffman code, that can
+// spend far less than a bit on a token, and in a smooth grid nearly every token is the same one.
 //
 // A stream is a series of blocks, each with its own frequencies, so that it follows the grid from
 // calm regions to rough ones. A block is:

@@ -1,4 +1,5 @@
-// How common each token is in a block, as its share of a table whose size is a power of two.
+// How common each token is in a block of version 1 of the format, as its share of a table whose
+// size is a power of two. The package only reads these, and only tests count or write them.
 //
 // It's stored as bits, lowest first, and padded with zeros to a whole byte:
 //

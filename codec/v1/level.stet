@@ -1,5 +1,9 @@
-// Encodes and decodes one level, with its slabs shared among threads. Slabs are cut by the level's
-// shape alone, so the bytes are the same on any number of cores.
+// A level in version 1 of the format, which the first release wrote. The package only reads that
+// version now, so only tests call the encoder in this folder: to make old files, and as a plain
+// version to compare the current code with. So keep it apart from that code, however alike they
+// look.
+//
+// A level's slabs are shared among threads, and are cut by its shape alone.
 
 import parallel
 import ../cell { Cell }
@@ -22,7 +26,7 @@ pub fn slab_count(shape: Shape) -> Size { shape.z.ceil_div(planes_per_slab(shape
 fn first_plane(shape: Shape, index: Size) -> Size { min(index * planes_per_slab(shape), shape.z) }
 
 // Where each slab starts in a list of the level's cells. If the list is empty, so is each part.
-fn slab_bounds(shape: Shape, list_size: Size) -> List<Int> {
+fn slab_offsets(shape: Shape, list_size: Size) -> List<Int> {
   List.filled_by(slab_count(shape) + 1, index => {
     if list_size == 0 { 0 } else { first_plane(shape, index) * shape.x * shape.y }
   })
@@ -39,8 +43,8 @@ pub fn encode<C: Cell>(
 ) -> List<List<u8>> {
   require view.shape == level.shape
 
-  bounds = slab_bounds(level.shape, rebuilt.size)
-  parallel.map_parts(edit rebuilt, bounds, (index, edit planes) => {
+  offsets = slab_offsets(level.shape, rebuilt.size)
+  parallel.map_parts(edit rebuilt, offsets, (index, edit planes) => {
     var writer = slab.Writer.new()
     (first, end) = (first_plane(level.shape, index), first_plane(level.shape, index + 1))
     encode_planes(level, first, end, cells, view, quantizer, edit writer, edit planes)
@@ -83,8 +87,8 @@ pub fn decode<C: Cell>(level: Level<C>, step: C.Number, slabs: [[u8]]) -> List<C
   claim if succeeds { result.size == level.shape.volume() }
 
   var cells = List.filled(level.shape.count(), cell.zero<C>())
-  bounds = slab_bounds(level.shape, cells.size)
-  parallel.parts(edit cells, bounds, (index, edit planes) => {
+  offsets = slab_offsets(level.shape, cells.size)
+  parallel.parts(edit cells, offsets, (index, edit planes) => {
     decode_slab(level, index, step, slabs[index], edit planes)
   })
 

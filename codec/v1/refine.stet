@@ -1,5 +1,5 @@
-// Builds a level from the coarser one below it. The encoder and the decoder both go through here,
-// so they make the same predictions in the same order.
+// Builds a level from the coarser one below it, a line at a time, as version 1 of the format does.
+// Old files are opened by it, and tests compare the current ../refine.stet with it.
 //
 // The coarser level has the cells whose coordinates are all even. The rest come in three passes:
 //

@@ -1,5 +1,5 @@
-// Stores the codes of a slab, which is some consecutive planes of one level. Slabs share nothing,
-// so each can be written or read by its own thread.
+// A slab in version 1 of the format, which has the codes of some consecutive planes of one level.
+// The package only reads these, and only tests use the Writer. Today's slabs are in ../slab.stet.
 //
 // A slab is four streams, each after a varint with its size:
 //

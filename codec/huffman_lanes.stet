@@ -53,25 +53,25 @@ pub fn put(symbols: [u8], codes: [u32; 256], bit_count: Size, edit output: List<
 // Writes the words and then the states. Returns the number of words.
 simd fn put_words<rows>(symbols: [u8], codes: [u32; 256], edit stored: [u8]) -> Size {
   simd.enable_gathers()
-  lanes = rows * width
-  rounds = symbols.size / lanes - 2
-  last = symbols[rounds * lanes..][..2 * lanes]
+  lane_count = rows * width
+  rounds = symbols.size / lane_count - 2
+  last = symbols[rounds * lane_count..][..2 * lane_count]
   var states = [[u32(0); width]; rows], end = 0
   for r in 0..rows {
     for k in 0..width {
       lane = r * width + k
-      states[r][k] = lowest_state | u32(last[lane]) | (u32(last[lanes + lane]) << 8)
+      states[r][k] = lowest_state | u32(last[lane]) | (u32(last[lane_count + lane]) << 8)
     }
   }
 
   for round in reverse 0..rounds {
-    next = symbols[round * lanes..][..lanes]
+    next = symbols[round * lane_count..][..lane_count]
     for r in 0..rows {
       retreat(edit states[r], next[r * width..][..width], codes, edit stored, edit end)
     }
   }
 
-  edit first = stored[end..end + 4 * lanes]
+  edit first = stored[end..end + 4 * lane_count]
   for r in 0..rows {
     for k in 0..width { first.store_le32(4 * (r * width + k), states[r][k]) }
   }
@@ -127,16 +127,16 @@ pub fn read(edit input: cursor.Cursor, table: [u32; table_size], edit symbols: [
 
 simd fn read_words<rows>(stored: [u8], table: [u32; table_size], edit symbols: [u8]) -> Bool {
   simd.enable_gathers()
-  lanes = rows * width
-  var states = [[u32(0); width]; rows], end = stored.size - 4 * lanes
-  first = stored[end..][..4 * lanes]
+  lane_count = rows * width
+  var states = [[u32(0); width]; rows], end = stored.size - 4 * lane_count
+  first = stored[end..][..4 * lane_count]
   for r in 0..rows {
     for k in 0..width { states[r][k] = first.load_le32(4 * (r * width + k)) }
   }
 
-  rounds = symbols.size / lanes - 2
+  rounds = symbols.size / lane_count - 2
   for round in 0..rounds {
-    edit next = symbols[round * lanes..][..lanes]
+    edit next = symbols[round * lane_count..][..lane_count]
     for n in 0..rows {
       r = rows - 1 - n
       if not advance(edit states[r], table, stored, edit end, edit next[r * width..][..width]) {
@@ -145,11 +145,14 @@ simd fn read_words<rows>(stored: [u8], table: [u32; table_size], edit symbols: [
     }
   }
 
-  edit last = symbols[rounds * lanes..][..2 * lanes]
+  edit last = symbols[rounds * lane_count..][..2 * lane_count]
   var unread = u16(0)
   for r in 0..rows {
     for k in 0..width { last[r * width + k] = u8.wrap(states[r][k]) }
-    for k in 0..width { last[lanes + r * width + k] = u8.wrap(states[r][k] >> 8) }
+    for k in 0..width {
+      last[lane_count + r * width + k] = u8.wrap(states[r][k] >> 8)
+    }
+
     unread |= masks.bitmask_x16(k => states[r][k] >> 16 != 1)
   }
 

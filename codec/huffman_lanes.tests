@@ -20,10 +20,10 @@ fn decode(stored: [u8], count: Size) -> List<u8>? {
 }
 
 test "each number of lanes wastes at most two bytes for each" {
-  (count, lanes) = each((2048, 16), (4095, 16), (4096, 32), (16_001, 64))
+  (count, lane_count) = each((2048, 16), (4095, 16), (4096, 32), (16_001, 64))
   symbols = List.filled_by(count, i => u8(i * i % 251))
   stored = encode(symbols)
-  expect decode(stored, count) == symbols and stored.size <= count + 2 * lanes + 2
+  expect decode(stored, count) == symbols and stored.size <= count + 2 * lane_count + 2
 }
 
 test "a round too many or too few is refused" {
