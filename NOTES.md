@@ -26,7 +26,8 @@
 - **Samples.** A level of up to 65,536 cells is its own sample. A larger one is cut into boxes of
   65 × 33 × 2 cells, or deeper ones if it's narrower. Those that are flat to within the limit in the
   coarser level are left out, unless they all are. The sample is 1 in 128 of the rest, or about 65,536
-  cells if that's more, or half as many cells if most boxes were left out.
+  cells if that's more, or half as many cells if most boxes were left out. Boxes at an edge are
+  smaller, so that size is rough.
 - **Costs.** A sample's cost is the whole bytes that it's really stored in, with its tables. For a
   level that's its own sample, that's all that it adds to the file. With a relative limit, a
   predictor's cost is the lower of its costs on the values and on their logarithms. The level uses

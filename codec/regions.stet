@@ -25,6 +25,8 @@ const y_pitch = 32
 
 pub data Region { x: Size, y: Size, z: Size, shape: Shape }
 
+spec fn Region.has_cells(self) -> Bool { @shape.x > 0 and @shape.y > 0 and @shape.z > 0 }
+
 // Views those of a box's cells that are in the coarser level, whose list has margins.
 pub fn Region.in_coarse(self, level: Shape) -> View {
   View { ..View.of(level.halved()), start: margin }.box(@x / 2, @y / 2, @z / 2, @shape.halved())
@@ -35,6 +37,10 @@ pub data Sample { boxes: List<Region>, population: Size }
 
 // `coarse` is the coarser level as it was rebuilt, with margins.
 pub fn pick<C: Cell>(level: Shape, coarse: [C], quantizer: Quantizer<C>) -> Sample {
+  // There's always a box, and none is empty unless the level is.
+  claim not result.boxes.is_empty()
+  claim level.volume() == 0 or every box in result.boxes { box.has_cells() }
+
   if level.count() <= min_cells {
     return Sample { boxes: [Region { x: 0, y: 0, z: 0, shape: level }], population: 1 }
   }
@@ -43,6 +49,7 @@ pub fn pick<C: Cell>(level: Shape, coarse: [C], quantizer: Quantizer<C>) -> Samp
   all = List.filled_by(tiling.counts.count(), n => n)
   busy = parallel.filter(all, n => not tiling.box(n).is_flat(level, coarse, quantizer))
   candidates = if busy.is_empty() { all[..] } else { busy[..] }
+  prove every n in candidates { n < tiling.counts.volume() }
 
   // A level that's mostly flat is quick to encode, so its sample has to be too.
   min_size = if candidates.size < all.size / 2 { min_cells / 2 } else { min_cells }
@@ -86,7 +93,10 @@ inline fn are_alike<C: Cell>(a: C, b: C, quantizer: Quantizer<C>) -> Bool {
 
 // A level that's cut into boxes, which are numbered as cells are. `counts` says how many there are
 // along each axis.
-data Tiling { level: Shape, depth: Size, counts: Shape }
+type Tiling { level: Shape, depth: Size, counts: Shape }
+  // Even the last box along each axis starts inside the level.
+  claim (@counts.x - 1) * x_pitch < @level.x and (@counts.y - 1) * y_pitch < @level.y
+  claim @depth > 0 and (@counts.z - 1) * @depth < @level.z
 
 fn Tiling.of(level: Shape) -> Tiling {
   // A box has a pair of planes, or more pairs if the level is too narrow to fill it.
@@ -101,6 +111,7 @@ fn Tiling.of(level: Shape) -> Tiling {
 }
 
 fn Tiling.box(self, n: Size) -> Region {
+  claim if n < @counts.volume() { result.has_cells() }
   claim result.x + result.shape.x <= @level.x
     and result.y + result.shape.y <= @level.y
     and result.z + result.shape.z <= @level.z

@@ -42,6 +42,40 @@ test "a large level's boxes stand for 1 cell in 128, or 65,536" (x: Side, y: Sid
   expect (boxes.size - max(all / 128, 65_536 * all / shape.count())).abs() <= 1
 }
 
+fn sample_cells(level: Shape) -> Int { pick_from_all(level).sum(box => box.shape.count()) }
+
+type Boxes = Int where 2 <= it <= 10
+
+test "whole boxes come to 1 cell in 128, or 65,536" (x: Boxes, y: Boxes, z: Side) {
+  shape = Shape { x: 64 * x + 1, y: 32 * y + 1, z: 2 * (z + 4) }
+  (wanted, box) = (max(shape.count() / 128, 65_536), 65 * 33 * 2)
+
+  // A box shares its last line and its last column with the next, and those count in both.
+  expect wanted - box < sample_cells(shape) < wanted * (65 * 33) / (64 * 32) + box
+}
+
+// The boxes at a level's edge may be slivers, and a sample may draw many of those or few.
+fn expect_roughly_enough_cells(shape: Shape) {
+  wanted = max(shape.count() / 128, 65_536)
+  expect wanted * 3 / 8 <= sample_cells(shape) <= wanted * 9 / 5
+}
+
+test "any level's boxes come to roughly that many cells" (x: Side, y: Side, z: Side) {
+  expect_roughly_enough_cells(Shape { x: x + 40, y: y + 40, z: z + 40 })
+}
+
+test "so do those of the shapes that a search found to have the fewest and the most" {
+  expect_roughly_enough_cells(each(Shape { x: 646, y: 67, z: 188 }, Shape { x: 66, y: 47, z: 639 }))
+}
+
+test "a level that's mostly flat has a sample of half as many cells" {
+  level = Shape { x: 129, y: 129, z: 64 }
+  half = level.halved()
+  coarse = List.filled_by(half.count(), at => F32(if at < half.count() / 4 { at } else { 0 }))
+  boxes = pick(level, refine.with_margins(coarse), Quantizer<F32>.new(:absolute(0.1), [])).boxes
+  expect 32_768 <= boxes.sum(box => box.shape.count()) < 32_768 + 65 * 33 * 2
+}
+
 type Probe = Int where 0 <= it < 32
 
 test "a lone feature's boxes are all of the sample" (i: Probe, j: Probe, k: Probe) {
