@@ -2,6 +2,7 @@ import random
 import ./codec/refine
 import ./codec/regions { Region }
 import ./codec/sample
+import ./tests/promise
 
 fn cube(side: Size) -> Shape { Shape { x: side, y: side, z: side } }
 
@@ -18,8 +19,7 @@ test "a smooth grid shrinks, and comes back within the limit" {
   expect stored.size < cells.size * 4 / 20
 
   grid = decompress<F32>(stored)
-  expect grid.shape == cube(40) and grid.cells.size == cells.size
-  for i in 0..cells.size { expect (F64(grid.cells[i]) - cells[i]).abs() <= 1e-3 }
+  expect grid.shape == cube(40) and promise.are_kept(cells, grid.cells, :absolute(1e-3), [])
 }
 
 test "a grid describes itself" {

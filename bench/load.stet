@@ -5,6 +5,7 @@
 
 import cli
 import gridpress { Cell, Shape }
+import ../tests/promise
 import ./fields { Field }
 
 // Times the jobs that are named, or all of them.
@@ -71,22 +72,20 @@ fn measure<C: Cell>(cells: [C], shape: Shape, limit: F64, missing: [C], rounds: 
     start = Clock.monotonic()
     stored = grids.map(grid => gridpress.compress(grid, shape, limit, missing))
     middle = Clock.monotonic()
-    for i, each_stored in stored {
-      returned = gridpress.decompress<C>(each_stored).cells
-      if round == 0 { check(grids[i], returned, limit) }
-    }
-
+    for each_stored in stored { _ = gridpress.decompress<C>(each_stored) }
     writing.push(middle - start)
     reading.push(Clock.monotonic() - middle)
     bytes = stored.sum(each_stored => each_stored.size)
+    if round > 0 { continue }
+
+    // An exact check is slow, so it isn't timed.
+    for i, grid in grids {
+      returned = gridpress.decompress<C>(stored[i]).cells
+      if not promise.are_kept(grid, returned, :absolute(limit), missing) {
+        panic("a cell of grid {i} didn't come back within {limit}")
+      }
+    }
   }
 
   Report { bytes, writing: writing.sorted()[rounds / 2], reading: reading.sorted()[rounds / 2] }
-}
-
-fn check<C: Cell>(given: [C], returned: [C], limit: F64) {
-  for i in 0..given.size {
-    error = (F64(given[i].number()) - F64(returned[i].number())).abs()
-    if not (error <= limit) { panic("cell {i} is off by {error}") }
-  }
 }

@@ -1,5 +1,6 @@
 import gridpress
 import random
+import ../tests/promise
 import ./shape { Shape }
 
 const cube = Shape { x: 30, y: 30, z: 30 }
@@ -35,7 +36,7 @@ test "a floor that goes unused still lets a cell stray outside the bounds" {
   cells = plume(0.0)
   stored = gridpress.compress_bounded(cells, cube, :relative(0.01, 1e-12), lowest: 1e-13)
   expect container.parse(stored).header.step == 0.0
-  for at, found in gridpress.decompress<F32>(stored).cells {
-    expect found >= 1e-13 and (found - cells[at]).abs() <= max(0.01 * cells[at], 1e-12)
-  }
+  returned = gridpress.decompress<F32>(stored).cells
+  expect promise.are_kept(cells, returned, :relative(0.01, 1e-12), [])
+  expect returned.all(found => found >= 1e-13)
 }

@@ -60,16 +60,9 @@ fn main() -> u8 {
     returned = gridpress.decompress<u32>(stored).cells
     ratio = 4 * cells.size / stored.size
     Console.print("within {max_error}: {ratio} to 1")
-    if ratio < min_ratio or returned.size != cells.size { return 1 }
-
-    for at, bits in cells {
-      (before, after) = (F64(F32.from_bits(bits)), F64(F32.from_bits(returned[at])))
-      is_ordinary = before.is_finite() and bits != land.bits()
-      if returned[at] != bits and not (is_ordinary and (after - before).abs() <= max_error) {
-        Log.line("cell {at} was {before}, and came back as {after}")
-        return 1
-      }
-    }
+    is_kept = promise.are_kept(cells, returned, :absolute(max_error), [land.bits()])
+    if not is_kept { Log.line("a cell didn't come back within {max_error}") }
+    if ratio < min_ratio or not is_kept { return 1 }
   }
 
   if keeps_relative_limits(cells) and keeps_bounds(cells) { 0 } else { 1 }

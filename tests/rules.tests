@@ -2,7 +2,6 @@
 
 import crc
 import gridpress { Cell, Limit, Shape }
-import math
 import random
 import ./first_release
 import ./any_limit
@@ -39,28 +38,18 @@ fn draw(field: Field, at: Size, largest: F64, edit rng: random.Rng) -> F64 {
   }
 }
 
-// Compares by exact arithmetic, so that the test can't share a rounding with the code.
-fn is_within(a: F64, b: F64, max_error: F64) -> Bool {
-  a.is_finite() and b.is_finite() and math.exact_sum([max(a, b), -min(a, b), -max_error]) <= 0.0
-}
-
-fn expect_rules<P: Equal + Shown + Plain>(
-  given: [P],
-  returned: [P],
-  number: fn(P) -> F64,
-  missing: [P],
-  max_error: F64,
-) {
-  missing_numbers = missing.map(pattern => number(pattern))
-  expect returned.size == given.size
-  for i, pattern in given {
-    (before, after) = (number(pattern), number(returned[i]))
-    if max_error == 0.0 or not before.is_finite() or missing_numbers.has(before) {
-      expect returned[i] == pattern
-    } else {
-      expect is_within(before, after, max_error) and not missing_numbers.has(after)
-    }
+// Checks every cell of a round trip, and returns the compressed bytes.
+fn expect_rules<C: Cell>(cells: [C], shape: Shape, limit: Limit, listed: [F64]) -> List<u8> {
+  missing = listed.map(marker => C.from_number(C.Number(marker)))
+  stored = any_limit.compress(cells, shape, limit, missing)
+  grid = gridpress.decompress<C>(stored)
+  expect grid.shape == shape and grid.cells.size == cells.size
+  expect gridpress.describe(stored).limit == limit
+  for at, given in cells {
+    expect promise.is_kept(given, grid.cells[at], limit, missing)
   }
+
+  stored
 }
 
 fn expect_rules_at_both_widths(
@@ -79,15 +68,8 @@ fn expect_rules_at_both_widths(
     (narrow[at], wide[at]) = (odd_32[rng.below(5)], odd_64[rng.below(5)])
   }
 
-  missing_32 = listed.map(marker => F32(marker).bits())
-  back_32 = gridpress.decompress<u32>(gridpress.compress(narrow, shape, max_error, missing_32))
-  expect back_32.shape == shape
-  expect_rules(narrow, back_32.cells, bits => F64(F32.from_bits(bits)), missing_32, max_error)
-
-  missing_64 = listed.map(marker => marker.bits())
-  back_64 = gridpress.decompress<u64>(gridpress.compress(wide, shape, max_error, missing_64))
-  expect back_64.shape == shape
-  expect_rules(wide, back_64.cells, bits => F64.from_bits(bits), missing_64, max_error)
+  _ = expect_rules(narrow, shape, :absolute(max_error), listed)
+  _ = expect_rules(wide, shape, :absolute(max_error), listed)
 }
 
 // From none at all, through a float's own spacing near 1000, to more than any float.
@@ -109,42 +91,22 @@ test "long, flat and thin grids" {
   expect_rules_at_both_widths(Shape { x, y, z }, :islands, 0.004, 1, 2)
 }
 
-// Returns the compressed bytes.
-fn expect_relative_rules<C: Cell>(
-  cells: [C],
-  shape: Shape,
-  limit: Limit,
-  listed: [F64],
-) -> List<u8> {
-  missing = listed.map(marker => C.from_number(C.Number(marker)))
-  stored = any_limit.compress(cells, shape, limit, missing)
-  grid = gridpress.decompress<C>(stored)
-  expect grid.shape == shape and gridpress.describe(stored).limit == limit
-  for at, given in cells {
-    expect promise.is_kept(given, grid.cells[at], limit, missing)
-  }
-
-  stored
-}
-
 fn expect_relative_rules_for_each_cell_type(shape: Shape, field: Field, limit: Limit, seed: u32) {
   var rng = random.new(seed)
   (count, listed) = (shape.x * shape.y * shape.z, markers[..rng.below(4)])
   narrow = List.filled_by(count, i => F32(draw(field, i, F32.max_value(), edit rng)))
   wide = List.filled_by(count, i => draw(field, i, F64.max_value(), edit rng))
   var bits_32 = narrow.map(x => x.bits()), bits_64 = wide.map(x => x.bits())
-  expect expect_relative_rules(narrow, shape, limit, listed)
-    == expect_relative_rules(bits_32, shape, limit, listed)
-  expect expect_relative_rules(wide, shape, limit, listed)
-    == expect_relative_rules(bits_64, shape, limit, listed)
+  expect expect_rules(narrow, shape, limit, listed) == expect_rules(bits_32, shape, limit, listed)
+  expect expect_rules(wide, shape, limit, listed) == expect_rules(bits_64, shape, limit, listed)
 
   for _ in 0..1 + rng.below(count / 10 + 1) {
     at = rng.below(count)
     (bits_32[at], bits_64[at]) = (odd_32[rng.below(5)], odd_64[rng.below(5)])
   }
 
-  _ = expect_relative_rules(bits_32, shape, limit, listed)
-  _ = expect_relative_rules(bits_64, shape, limit, listed)
+  _ = expect_rules(bits_32, shape, limit, listed)
+  _ = expect_rules(bits_64, shape, limit, listed)
 }
 
 // From none at all, through each width's own spacing, to the largest that's allowed.
@@ -270,10 +232,7 @@ test "every kind of field, with many bounds" {
 
 test "plain floats keep their markers too" {
   cells: List<F32> = [1.0, F32.nan(), 1e20, -F32.infinity(), 2.0, 1e20, 3.0, 4.0, 1e20, F32.nan()]
-  stored = gridpress.compress(cells, Shape { x: 5, y: 2, z: 1 }, 1e19, missing: [1e20])
-  returned = gridpress.decompress<F32>(stored).cells.map(x => x.bits())
-  given = cells.map(x => x.bits())
-  expect_rules(given, returned, bits => F64(F32.from_bits(bits)), [F32(1e20).bits()], 1e19)
+  _ = expect_rules(cells, Shape { x: 5, y: 2, z: 1 }, :absolute(1e19), [1e20])
 }
 
 test "a long list of markers is kept as a short one is" {
@@ -283,8 +242,8 @@ test "a long list of markers is kept as a short one is" {
   cells = List.filled_by(70 * 5 * 4, i => draw(field, i, 0.0, edit rng).bits())
   missing = (List.filled_by(100, n => 25.0 - F64(n) / 2.0) + markers).map(x => x.bits()) + odd_64
   returned = gridpress.decompress<u64>(gridpress.compress(cells, shape, 0.25, missing)).cells
-  expect_rules(cells, returned, bits => F64.from_bits(bits), missing, 0.25)
-  _ = expect_relative_rules(cells, shape, :relative(0.1, 0.25), missing.map(F64.from_bits))
+  expect promise.are_kept(cells, returned, :absolute(0.25), missing)
+  _ = expect_rules(cells, shape, :relative(0.1, 0.25), missing.map(F64.from_bits))
 }
 
 test "cells that can't be predicted take little more than their own size" {
