@@ -2,6 +2,7 @@ import random
 import ./codec/refine
 import ./codec/regions { Region }
 import ./codec/sample
+import ./tests/forgery
 import ./tests/promise
 
 fn cube(side: Size) -> Shape { Shape { x: side, y: side, z: side } }
@@ -72,15 +73,9 @@ test "a grid over the caller's limit is refused" {
 
 // Writes bounds into a file that had none.
 fn with_bounds(stored: [u8], lowest: F64, highest: F64) -> List<u8> {
-  container.Contents { header, levels } = container.parse(stored)
+  (header, levels) = forgery.take_apart(stored)
   bounded = Header { ..header, version: header.version + 2, bounds: Bounds { lowest, highest } }
-  container.assemble(bounded, levels.map(level => {
-    container.EncodedLevel {
-      predictor: level.predictor,
-      scale: level.scale,
-      slabs: level.slabs.map(slab => copy slab),
-    }
-  }))
+  container.assemble(bounded, levels)
 }
 
 test "a file's values are trimmed to its bounds, and it's damaged if they can't be" {

@@ -7,6 +7,7 @@ import gridpress { Cell, Shape }
 import random
 import ../codec/bounds { Bounds }
 import ../codec/container { EncodedLevel, Header }
+import ../tests/forgery { take_apart }
 import ../tests/promise
 
 const version_1 = embed "../tests/saved/version_1/"
@@ -47,16 +48,7 @@ fn forge(stored: [u8], edit rng: random.Rng) -> List<u8> {
 
   // Putting the parts together again keeps the sizes right, so that the damage gets past the
   // parser.
-  contents = container.parse(stored)
-  var header = copy contents.header
-  var levels = contents.levels.map(level => {
-    EncodedLevel {
-      predictor: level.predictor,
-      scale: level.scale,
-      slabs: level.slabs.map(slab => copy slab),
-    }
-  })
-
+  var (header, levels) = take_apart(stored)
   for _ in 0..1 + rng.below(2) {
     forgery = if rng.chance(0.7) { :slab_bytes } else { pick(Forgery.all, edit rng) }
     apply(forgery, edit header, edit levels, edit rng)

@@ -3,8 +3,9 @@
 
 import gridpress { Cell, Limit, Shape }
 import random
-import ../codec/container { EncodedLevel, Header }
+import ../codec/container { Header }
 import ../tests/any_limit
+import ../tests/forgery
 
 const shape = Shape { x: 128, y: 128, z: 128 }
 const time_limit = 20s
@@ -12,15 +13,9 @@ const version_1: [u8] = embed "../tests/saved/version_1/flat.grdp"
 
 // None of the new markers is a cell of the grid.
 fn with_many_markers(stored: [u8]) -> List<u8> {
-  container.Contents { header, levels } = container.parse(stored)
+  (header, levels) = forgery.take_apart(stored)
   forged = List.filled_by(1_000_000, n => u64(F32(1e6 + F64(n * 7919 % 1_000_000)).bits()))
-  container.assemble(Header { ..header, markers: header.markers + forged }, levels.map(level => {
-    EncodedLevel {
-      predictor: level.predictor,
-      scale: level.scale,
-      slabs: level.slabs.map(slab => copy slab),
-    }
-  }))
+  container.assemble(Header { ..header, markers: header.markers + forged }, levels)
 }
 
 fn opens_promptly(stored: [u8]) -> Bool {
