@@ -9,13 +9,7 @@ import ../codec/bounds { Bounds }
 import ../codec/container { EncodedLevel, Header }
 import ../tests/forgery { take_apart }
 import ../tests/promise
-
-const version_1 = embed "../tests/saved/version_1/"
-const version_2 = embed "../tests/saved/version_2/"
-const version_3 = embed "../tests/saved/version_3/"
-const versions_4_and_5 = embed "../tests/saved/versions_4_and_5/"
-const small_1: [u8] = embed "../tests/version_1.grdp"
-const every_layout: [u8] = embed "../tests/version_2.grdp"
+import ../tests/saved/files
 
 // A file gets as many forgeries as come to this many cells, up to `max_forgeries`.
 const cell_budget = 150_000_000
@@ -123,12 +117,7 @@ fn opens<C: Cell>(stored: [u8]) -> Bool {
 // An argument is a seed, for a search by hand.
 fn main() -> u8 {
   var rng = random.new(Env.args().first()?.to_int() else 1), tried = 0, parsed = 0, opened = 0
-  var files: List<[u8]> = [small_1, every_layout]
-  for (_, stored) in version_1 { files.push(stored) }
-  for (_, stored) in version_2 { files.push(stored) }
-  for (_, stored) in version_3 { files.push(stored) }
-  for (_, stored) in versions_4_and_5 { files.push(stored) }
-  for stored in files {
+  for files.File { stored, .. } in files.all() {
     for _ in 0..min(cell_budget / gridpress.describe(stored).shape.count(), max_forgeries) {
       forged = forge(stored, edit rng)
       tried += 1
