@@ -1,4 +1,5 @@
-// Checks the sizes that the owner has asked for, and that every cell of those grids comes back.
+// Checks that a feature's place, a floor or a looser limit doesn't multiply a file's size, and that
+// the sizes in README.md hold. Every cell of those grids has to come back too.
 
 import gridpress { Cell, Grid, Limit }
 import ../tests/any_limit

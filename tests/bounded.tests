@@ -1,4 +1,5 @@
-// The cases of the ticket that asked for bounds, and then where bounds meet the older rules.
+// Tests bounds as a caller would: on fields that sit on them, with bounds or cells that are
+// refused, and where they meet markers, zeros and 32-bit rounding.
 
 import crc
 import gridpress { Cell, Limit, Shape }

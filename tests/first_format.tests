@@ -4,7 +4,7 @@
 
 import gridpress { Cell, Predictor, Shape }
 import random
-import ./first_release
+import ./version_1_writer
 
 type Width = Int where 1 <= it <= 70
 type Side = Int where 1 <= it <= 10
@@ -17,8 +17,13 @@ fn expect_same_cells<C: Cell + Equal>(
   missing: [C],
 ) -> (Size, Size) {
   stored = gridpress.compress(cells, shape, max_error, missing)
-  first =
-    first_release.compress(cells, shape, max_error, missing, gridpress.describe(stored).predictors)
+  first = version_1_writer.compress(
+    cells,
+    shape,
+    max_error,
+    missing,
+    gridpress.describe(stored).predictors,
+  )
   expect gridpress.decompress<C>(first) == gridpress.decompress<C>(stored)
   expect gridpress.describe(first) == gridpress.describe(stored)
   (first.size, stored.size)

@@ -1,4 +1,5 @@
-// The cases of the ticket that asked for relative limits.
+// Tests a relative limit as a caller would: on typical fields, at the edges of both widths, and
+// with numbers that are refused.
 
 import crc
 import gridpress { Cell, Limit, Shape }

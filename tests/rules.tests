@@ -3,9 +3,9 @@
 import crc
 import gridpress { Cell, Limit, Shape }
 import random
-import ./first_release
 import ./any_limit
 import ./promise
+import ./version_1_writer
 
 type Side = Int where 1 <= it <= 12
 
@@ -270,7 +270,7 @@ fn small_file_of<C: Cell>(version: Int) -> List<u8> {
 
   stored = gridpress.compress(cells, shape, 0.01, missing)
   if version == 2 { return stored }
-  first_release.compress(cells, shape, 0.01, missing, gridpress.describe(stored).predictors)
+  version_1_writer.compress(cells, shape, 0.01, missing, gridpress.describe(stored).predictors)
 }
 
 fn small_file(version: Int, float_bits: Int) -> List<u8> {

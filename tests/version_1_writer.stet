@@ -1,4 +1,5 @@
-// Writes a file as the first release would have, given each level's predictor.
+// Writes a file in version 1 of the format, as the first release would have, given each level's
+// predictor.
 
 import gridpress { Cell, Predictor, Shape }
 import ../codec/cell
