@@ -197,7 +197,7 @@ These speeds are from bench/main.stet, on made-up 512 × 512 × 512 grids of F32
 | An ocean's temperatures, with land marked as missing | 0.01 | 76 | 3.6 GB/s | 4.1 GB/s |
 | Noise | 0.0001 | 2.5 | 2.9 GB/s | 5.0 GB/s |
 
-A relative limit takes more arithmetic. Each of these speeds is the median of nine tries, which differed from it by up to a quarter.
+A relative limit takes more arithmetic. Each of these speeds is the median of nine tries, and a single try can differ from it by a quarter.
 
 | Field | Fraction | Floor | Ratio | Compress | Decompress |
 |-|-|-|-:|-:|-:|
