@@ -70,6 +70,7 @@ simd fn Trimmer.find_in_part(self, cells: [C], quantizer: Quantizer<C>) -> Int? 
 
   simd512.enable()
   for at in 0..cells.size by lanes {
+    // So the cell that's returned is the first to be refused.
     invariant every k in 0..at { @admits(cells[k], quantizer) }
 
     if at + lanes <= cells.size and not @has_outside(@values<lanes>(cells[at..at + lanes])) {
